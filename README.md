@@ -1,0 +1,2 @@
+# Catering Countdown
+Plans a meal backward from serving time around limited ovens and cooks.

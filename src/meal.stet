@@ -1,0 +1,48 @@
+// What the caterer enters: the kitchen, the dishes and the serving time.
+
+// A time, in seconds since 1970 began.
+pub type Time = Int
+
+// The forms take numbers of up to five digits, which keeps every sum far from overflowing.
+pub const max_number = 99_999
+pub type Count = Int where 0 <= it <= max_number
+pub type Positive = Int where 1 <= it <= max_number
+
+// Each oven is given by its number of racks.
+pub data Kitchen { cooks: List<Text>, ovens: List<Positive> }
+
+// Degrees are only ever compared with each other, so any one scale will do.
+pub data Heat { degrees: Positive, racks: Positive = 1 }
+
+// `hands` is how many cooks the step occupies from its start to its end.
+pub data Step { name: Text, minutes: Positive, hands: Count = 0, heat: Heat? = none }
+
+// The steps are done in order. The finished dish can then wait for `wait_minutes`.
+pub data Dish { name: Text, wait_minutes: Count, steps: List<Step> = [] }
+
+pub data Meal { serve_at: Time, kitchen: Kitchen, dishes: List<Dish> = [] }
+
+// A reason that a meal can't be planned or a change can't be made, in words for the caterer.
+pub data Refusal { message: Text }
+
+pub fn Step.seconds(self) -> Int { @minutes * 60 }
+
+pub fn Dish.label(self, step: Step) -> Text { "{@name}: {step.name}" }
+
+// Fails if a step needs more than the whole kitchen has, since no amount of time would help.
+pub fn Meal.check_kitchen_suffices(self) {
+  for dish in @dishes {
+    for step in dish.steps {
+      if step.hands > @kitchen.cooks.size {
+        fail Refusal {
+          message: "{dish.label(step)} needs more cooks than the kitchen's {@kitchen.cooks.size}.",
+        }
+      }
+
+      if step.heat is some(heat) and not @kitchen.ovens.any(racks => racks >= heat.racks) {
+        racks = heat.racks.with_noun("rack", "racks")
+        fail Refusal { message: "{dish.label(step)} needs an oven with {racks}." }
+      }
+    }
+  }
+}
