@@ -22,6 +22,14 @@ pub data Dish { name: Text, wait_minutes: Count, steps: List<Step> = [] }
 
 pub data Meal { serve_at: Time, kitchen: Kitchen, dishes: List<Dish> = [] }
 
+// A step, with the position of its dish in the menu and its own position in that dish.
+pub data Task { dish: Size, position: Size, step: Step }
+
+// When a step is done, by whom and in which oven. It doesn't include the instant `end`.
+pub data Slot { start: Time, end: Time, cooks: List<Size> = [], oven: Size? = none }
+
+pub data Booking { task: Task, slot: Slot }
+
 // A reason that a meal can't be planned or a change can't be made, in words for the caterer.
 pub data Refusal { message: Text }
 

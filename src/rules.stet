@@ -1,0 +1,192 @@
+// The rules that no plan may break. Each is stated for every instant as a spec function, and
+// `is_safe` is the quick test that's proved to imply them all. Nothing here knows how plans are
+// made.
+import ./meal { Booking, Kitchen, Slot, Time }
+
+spec fn is_during(slot: Slot, time: Int) -> Bool { slot.start <= time < slot.end }
+
+pub spec fn no_cook_is_double_booked(bookings: [Booking]) -> Bool {
+  every i in 0..bookings.size {
+    every j in 0..bookings.size {
+      every time: Int {
+        if i != j and is_during(bookings[i].slot, time) and is_during(bookings[j].slot, time) {
+          every cook in bookings[i].slot.cooks { not bookings[j].slot.cooks.has(cook) }
+        }
+      }
+    }
+  }
+}
+
+pub spec fn no_oven_has_two_temperatures(bookings: [Booking]) -> Bool {
+  every a in bookings {
+    every b in bookings {
+      every time: Int {
+        if is_during(a.slot, time) and is_during(b.slot, time) {
+          if a.slot.oven is not none and a.slot.oven == b.slot.oven {
+            a.task.step.heat?.degrees == b.task.step.heat?.degrees
+          }
+        }
+      }
+    }
+  }
+}
+
+spec fn racks_taken(booking: Booking, oven: Int, time: Int) -> Int {
+  heat = booking.task.step.heat else return 0
+  booked = booking.slot.oven else return 0
+  if booked == oven and is_during(booking.slot, time) { heat.racks } else { 0 }
+}
+
+spec fn load(bookings: [Booking], oven: Int, time: Int) -> Int {
+  bookings.sum(booking => racks_taken(booking, oven, time))
+}
+
+pub spec fn no_oven_is_overfilled(kitchen: Kitchen, bookings: [Booking]) -> Bool {
+  every oven in 0..kitchen.ovens.size {
+    every time: Int { load(bookings, oven, time) <= kitchen.ovens[oven] }
+  }
+}
+
+// The step has as many different cooks as it needs, and an oven if it needs heat, and they all
+// exist. Without this, a plan could keep the other rules by booking nothing.
+pub spec fn has_what_it_needs(kitchen: Kitchen, booking: Booking) -> Bool {
+  cooks = booking.slot.cooks
+  cooks.size == booking.task.step.hands
+    and (every i in 0..cooks.size { cooks[i] < kitchen.cooks.size })
+    and (every i in 0..cooks.size {
+      every j in 0..i { cooks[i] != cooks[j] }
+    })
+    and (booking.slot.oven is none) == (booking.task.step.heat is none)
+    and if booking.slot.oven is some(oven) { oven < kitchen.ovens.size }
+}
+
+pub spec fn steps_are_in_order(bookings: [Booking]) -> Bool {
+  every a in bookings {
+    every b in bookings {
+      if a.task.dish == b.task.dish and a.task.position < b.task.position {
+        a.slot.end <= b.slot.start
+      }
+    }
+  }
+}
+
+pub fn is_safe(kitchen: Kitchen, bookings: [Booking]) -> Bool {
+  claim if result { no_cook_is_double_booked(bookings) }
+  claim if result { no_oven_has_two_temperatures(bookings) }
+  claim if result { no_oven_is_overfilled(kitchen, bookings) }
+  claim if result { steps_are_in_order(bookings) }
+  claim if result {
+    every booking in bookings { has_what_it_needs(kitchen, booking) }
+  }
+
+  bookings.all(booking => is_equipped(kitchen, booking))
+    and are_compatible(bookings)
+    and ovens_have_room(kitchen, bookings)
+}
+
+fn is_equipped(kitchen: Kitchen, booking: Booking) -> Bool {
+  claim if result { has_what_it_needs(kitchen, booking) }
+
+  cooks = booking.slot.cooks
+  for i, cook in cooks {
+    if cook >= kitchen.cooks.size or cooks[..i].has(cook) { return false }
+  }
+
+  has_oven = match booking.slot.oven {
+    some(oven) => oven < kitchen.ovens.size and booking.task.step.heat is not none
+    none => booking.task.step.heat is none
+  }
+
+  has_oven and cooks.size == booking.task.step.hands
+}
+
+fn are_compatible(bookings: [Booking]) -> Bool {
+  claim if result { no_cook_is_double_booked(bookings) }
+  claim if result { no_oven_has_two_temperatures(bookings) }
+  claim if result { steps_are_in_order(bookings) }
+
+  every i in 0..bookings.size {
+    every j in 0..bookings.size { i == j or not clashes(bookings[i], bookings[j]) }
+  }
+}
+
+fn clashes(a: Booking, b: Booking) -> Bool {
+  comes_first = a.task.dish == b.task.dish and a.task.position < b.task.position
+  if comes_first and a.slot.end > b.slot.start { return true }
+  if max(a.slot.start, b.slot.start) >= min(a.slot.end, b.slot.end) { return false }
+
+  shares_oven = a.slot.oven is not none and a.slot.oven == b.slot.oven
+  (shares_oven and a.task.step.heat?.degrees != b.task.step.heat?.degrees)
+    or a.slot.cooks.any(cook => b.slot.cooks.has(cook))
+}
+
+// An oven only gets fuller when a step starts, so those are the only instants to test.
+fn ovens_have_room(kitchen: Kitchen, bookings: [Booking]) -> Bool {
+  claim if result { no_oven_is_overfilled(kitchen, bookings) }
+
+  for at, booking in bookings {
+    invariant every earlier in bookings[..at] { fits_at_start(kitchen, bookings, earlier) }
+
+    oven = booking.slot.oven else continue
+    racks = kitchen.ovens.get(oven) else return false
+    if racks_in_use(bookings, oven, booking.slot.start) > racks { return false }
+  }
+
+  prove every oven in 0..kitchen.ovens.size {
+    every time: Int { load(bookings, oven, time) <= kitchen.ovens[oven] }
+  } by {
+    fullest_at_a_start(kitchen, bookings, oven, time)
+  }
+
+  true
+}
+
+fn racks_in_use(bookings: [Booking], oven: Size, time: Time) -> Int {
+  claim result == load(bookings, oven, time)
+
+  var racks = 0
+  for at, booking in bookings {
+    invariant racks == load(bookings[..at], oven, time)
+
+    heat = booking.task.step.heat else continue
+    if booking.slot.oven == oven and booking.slot.start <= time < booking.slot.end {
+      racks += heat.racks
+    }
+  }
+
+  racks
+}
+
+spec fn fits_at_start(kitchen: Kitchen, bookings: [Booking], booking: Booking) -> Bool {
+  oven = booking.slot.oven else return true
+  oven < kitchen.ovens.size and load(bookings, oven, booking.slot.start) <= kitchen.ovens[oven]
+}
+
+// The position of the booking that went into this oven last, of those that are in it at this time,
+// or -1 if it's empty.
+spec fn last_in(bookings: [Booking], oven: Int, time: Int) -> Int {
+  claim -1 <= result < bookings.size
+  claim if result >= 0 { racks_taken(bookings[result], oven, time) > 0 }
+  claim every booking in bookings {
+    if racks_taken(booking, oven, time) > 0 {
+      result >= 0 and booking.slot.start <= bookings[result].slot.start
+    }
+  }
+
+  newest = bookings.last() else return -1
+  before = last_in(bookings[..bookings.size - 1], oven, time)
+  is_later = before < 0 or bookings[before].slot.start <= newest.slot.start
+  if racks_taken(newest, oven, time) > 0 and is_later { bookings.size - 1 } else { before }
+}
+
+// Whatever is in an oven now was already in it when the last of them went in.
+proof fn fullest_at_a_start(kitchen: Kitchen, bookings: [Booking], oven: Int, time: Int) {
+  require 0 <= oven < kitchen.ovens.size
+  require every booking in bookings { fits_at_start(kitchen, bookings, booking) }
+  claim load(bookings, oven, time) <= kitchen.ovens[oven]
+
+  last = last_in(bookings, oven, time)
+  if last >= 0 {
+    prove load(bookings, oven, time) <= load(bookings, oven, bookings[last].slot.start)
+  }
+}

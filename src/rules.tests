@@ -1,0 +1,50 @@
+import ./meal { Count, Heat, Positive, Step, Task }
+
+const kitchen = Kitchen { cooks: ["Ana", "Ben"], ovens: [3, 1] }
+
+fn by_hand(dish: Size, start: Time, end: Time, take cooks: List<Size>) -> Booking {
+  step = Step { name: "Chop", minutes: 1, hands: Count(cooks.size) }
+  Booking { task: Task { dish, position: 0, step }, slot: Slot { start, end, cooks } }
+}
+
+fn baked(dish: Size, start: Time, end: Time, degrees: Positive, oven: Size = 0) -> Booking {
+  step = Step { name: "Bake", minutes: 1, heat: Heat { degrees } }
+  Booking { task: Task { dish, position: 0, step }, slot: Slot { start, end, oven } }
+}
+
+test "a cook may go straight on to another job, but not a second sooner" {
+  first = by_hand(0, 0, 60, [0, 1])
+  expect is_safe(kitchen, [first, by_hand(1, 60, 120, [1])])
+  expect not is_safe(kitchen, [first, by_hand(1, 59, 120, [1])])
+}
+
+test "dishes share an oven only at one temperature" {
+  first = baked(0, 0, 60, 180)
+  expect is_safe(kitchen, [first, baked(1, 30, 90, 180)])
+  expect is_safe(kitchen, [first, baked(1, 30, 90, 200, oven: 1)])
+  expect is_safe(kitchen, [first, baked(1, 60, 90, 200)])
+  expect not is_safe(kitchen, [first, baked(1, 30, 90, 200)])
+}
+
+test "an oven takes as many dishes as it has racks" {
+  three = [baked(0, 0, 100, 180), baked(1, 10, 100, 180), baked(2, 20, 50, 180)]
+  expect is_safe(kitchen, [three[0], three[1], three[2], baked(3, 50, 100, 180)])
+  expect not is_safe(kitchen, [three[0], three[1], three[2], baked(3, 49, 100, 180)])
+}
+
+test "a dish's second step waits for its first" {
+  var second = baked(0, 60, 120, 180)
+  second.task.position = 1
+  expect is_safe(kitchen, [by_hand(0, 0, 60, [0]), second])
+  expect not is_safe(kitchen, [by_hand(0, 0, 61, [0]), second])
+}
+
+test "a step has to be given real cooks and a real oven" {
+  expect not is_safe(kitchen, [by_hand(0, 0, 60, [2])])
+  expect not is_safe(kitchen, [by_hand(0, 0, 60, [1, 1])])
+  expect not is_safe(kitchen, [baked(0, 0, 60, 180, oven: 2)])
+
+  bare = Slot { start: 0, end: 60 }
+  expect not is_safe(kitchen, [Booking { ..by_hand(0, 0, 60, [0]), slot: bare }])
+  expect not is_safe(kitchen, [Booking { ..baked(0, 0, 60, 180), slot: bare }])
+}
