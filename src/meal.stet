@@ -1,7 +1,11 @@
-// What the caterer enters: the kitchen, the dishes and the serving time.
+// What the caterer enters: the kitchen, the dishes and the serving time, and how far each step
+// has got.
 
 // A time, in seconds since 1970 began.
 pub type Time = Int
+
+// Whether this is in the years 1970 to 9999.
+pub fn is_on_calendar(time: Time) -> Bool { 0 <= time < 253_402_300_800 }
 
 // The forms take numbers of up to five digits, which keeps every sum far from overflowing.
 pub const max_number = 99_999
@@ -14,8 +18,20 @@ pub data Kitchen { cooks: List<Text>, ovens: List<Positive> }
 // Degrees are only ever compared with each other, so any one scale will do.
 pub data Heat { degrees: Positive, racks: Positive = 1 }
 
+pub type Progress =
+  | waiting
+  | put_off(until: Time)  // It hasn't started, and the caterer says that it can't before then.
+  | underway(Slot)        // The slot ends when the step is expected to.
+  | done(Slot)
+
 // `hands` is how many cooks the step occupies from its start to its end.
-pub data Step { name: Text, minutes: Positive, hands: Count = 0, heat: Heat? = none }
+pub data Step {
+  name: Text,
+  minutes: Positive,
+  hands: Count = 0,
+  heat: Heat? = none,
+  progress: Progress = :waiting,
+}
 
 // The steps are done in order. The finished dish can then wait for `wait_minutes`.
 pub data Dish { name: Text, wait_minutes: Count, steps: List<Step> = [] }
@@ -34,6 +50,24 @@ pub data Booking { task: Task, slot: Slot }
 pub data Refusal { message: Text }
 
 pub fn Step.seconds(self) -> Int { @minutes * 60 }
+
+pub fn Step.has_started(self) -> Bool { @progress is :underway(_) | :done(_) }
+
+pub fn Meal.has_started(self) -> Bool {
+  @dishes.any(dish => dish.steps.any(step => step.has_started()))
+}
+
+// Every step of every dish, in the menu's order.
+pub fn Meal.tasks(self) -> List<Task> {
+  var tasks = List<Task>()
+  for dish_at, dish in @dishes {
+    for position, step in dish.steps { tasks.push(Task { dish: dish_at, position, step }) }
+  }
+
+  tasks
+}
+
+pub fn Meal.label(self, task: Task) -> Text { @dishes[task.dish].label(task.step) }
 
 pub fn Dish.label(self, step: Step) -> Text { "{@name}: {step.name}" }
 

@@ -1,0 +1,160 @@
+// Marking a step as started, done or running late. Marks are facts about the kitchen, which the
+// planner reads and never writes.
+import ./meal { Booking, Meal, Progress, Refusal, Slot, Step, Time, is_on_calendar }
+import ./rules
+
+// How much later one press of the key makes a step.
+pub const delay_minutes = 5
+
+pub table Mark | verb: Str {
+  started      | "started"
+  done         | "done"
+  late         | "running late"
+}
+
+// Records a mark on the step of a planned booking.
+pub fn apply(edit meal: Meal, planned: Booking, mark: Mark, now: Time) {
+  require planned.task.dish < meal.dishes.size
+  require planned.task.position < meal.dishes[planned.task.dish].steps.size
+
+  claim if fails { meal == old meal }
+
+  // No other step is touched.
+  claim every dish_at, dish in (old meal).dishes {
+    every position, step in dish.steps {
+      (dish_at == planned.task.dish and position == planned.task.position)
+        or meal.dishes[dish_at].steps[position] == step
+    }
+  }
+
+  task = planned.task
+  progress = match mark {
+    :started => Progress.underway(slot_to_start(meal, planned, now))
+    :done => finished(task.step, now)
+    :late => delayed(planned, now)
+  }
+
+  meal.dishes[task.dish].steps[task.position].progress = progress
+}
+
+fn finished(step: Step, now: Time) -> Progress {
+  match step.progress {
+    :underway(slot) => :done(Slot { ..slot, end: now })
+    :done(_) => fail Refusal { message: "{step.name} is already done." }
+    :waiting | :put_off(_) => fail Refusal { message: "{step.name} hasn't been started." }
+  }
+}
+
+fn delayed(planned: Booking, now: Time) -> Progress {
+  step = planned.task.step
+  match step.progress {
+    :underway(slot) => :underway(Slot { ..slot, end: max(slot.end, now) + delay_minutes * 60 })
+    :done(_) => fail Refusal { message: "{step.name} is already done." }
+    :waiting | :put_off(_) => :put_off(max(planned.slot.start, now) + delay_minutes * 60)
+  }
+}
+
+// Where a step would go if it started now. It gets the planned cooks and oven if they're free, and
+// otherwise any that are. A step that's underway keeps what it has until it's marked done, even if
+// its time has run out.
+pub fn slot_to_start(meal: Meal, planned: Booking, now: Time) -> Slot {
+  task = planned.task
+  step = task.step
+  if step.has_started() {
+    fail Refusal { message: "{step.name} has already been started." }
+  }
+
+  earlier = meal.dishes[task.dish].steps[..task.position]
+  if earlier.first_where(each => each.progress is not :done(_)) is some(unfinished) {
+    fail Refusal { message: "{unfinished.name} has to be done first." }
+  }
+
+  underway = recorded(meal, now).filter(booking => booking.task.step.progress is :underway(_))
+  var cooks = preferring(planned.slot.cooks, meal.kitchen.cooks.size)
+  cooks.retain(cook => not underway.any(booking => booking.slot.cooks.has(cook)))
+  if cooks.size < step.hands { fail Refusal { message: "Too few cooks are free." } }
+  cooks.truncate(step.hands)
+
+  var slot = Slot { start: now, end: now + step.seconds(), cooks }
+  heat = step.heat else return slot
+  planned_ovens: List<Size> = if planned.slot.oven is some(oven) { [oven] } else { [] }
+  for oven in preferring(planned_ovens, meal.kitchen.ovens.size) {
+    inside = underway
+      .filter(booking => booking.slot.oven == oven)
+      .filter_map(booking => booking.task.step.heat)
+    has_room = inside.sum(other => Int(other.racks)) + heat.racks <= meal.kitchen.ovens[oven]
+    if has_room and inside.all(other => other.degrees == heat.degrees) {
+      return Slot { ..slot, oven }
+    }
+  }
+
+  fail Refusal { message: "No oven has room at {heat.degrees}°." }
+}
+
+// The numbers below `count`, with the preferred ones first.
+fn preferring(preferred: [Size], count: Size) -> List<Size> {
+  var all = copy preferred
+  for each in 0..count { all.push_unique(each) }
+  all
+}
+
+// Where a step that has started stands at this time. One that overruns is still going.
+pub fn recorded_slot(step: Step, now: Time) -> Slot? {
+  match step.progress {
+    :underway(slot) => Slot { ..slot, end: max(slot.end, now) }
+    :done(slot) => slot
+    :waiting | :put_off(_) => none
+  }
+}
+
+fn recorded(meal: Meal, now: Time) -> List<Booking> {
+  meal.tasks().filter_map(task => Booking { task, slot: try recorded_slot(task.step, now) })
+}
+
+// The clock's time, unless it has been set back to before a step was started or finished.
+pub fn present(meal: Meal, clock: Time) -> Time {
+  var latest = clock
+  for task in meal.tasks() {
+    match task.step.progress {
+      :underway(slot) => latest = max(latest, slot.start)
+      :done(slot) => latest = max(latest, slot.end)
+      :waiting | :put_off(_) => {}
+    }
+  }
+
+  latest
+}
+
+// Fails unless these marks could have been made by `apply`. A meal that has been edited, or read
+// from a file, has to pass this before it's planned.
+pub fn check_consistent(meal: Meal) {
+  for dish in meal.dishes {
+    for position, step in dish.steps {
+      if position > 0 and step.has_started() and dish.steps[position - 1].progress is not :done(_) {
+        fail Refusal { message: "{dish.label(step)} has started, so nothing can go before it." }
+      }
+
+      if not has_possible_times(step) {
+        fail Refusal { message: "{dish.label(step)} has impossible times." }
+      }
+    }
+  }
+
+  // A second after the last mark, everything that's underway is going at once.
+  if not rules.is_safe(meal.kitchen, recorded(meal, present(meal, 0) + 1)) {
+    fail Refusal { message: "The steps that have started don't fit the kitchen." }
+  }
+}
+
+fn has_possible_times(step: Step) -> Bool {
+  match step.progress {
+    :waiting => true
+    :put_off(until) => is_on_calendar(until)
+    :underway(slot) => is_possible(slot) and slot.end - slot.start >= step.seconds()
+    :done(slot) => is_possible(slot)
+  }
+}
+
+fn is_possible(slot: Slot) -> Bool {
+  is_on_calendar(slot.start) and is_on_calendar(slot.end) and slot.start <= slot.end
+}

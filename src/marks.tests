@@ -1,0 +1,88 @@
+import ./helpers { bake, chop, dinner, dish }
+
+// Marks the step at this place in the menu, as if the plan gave it the first cook or oven.
+fn mark_at(edit meal: Meal, at: Size, mark: Mark, now: Time) {
+  task = meal.tasks()[at]
+  cooks = List.filled_by(task.step.hands, cook => Size(cook))
+  oven: Size? = if task.step.heat is none { none } else { 0 }
+  slot = Slot { start: 1000, end: 1000 + task.step.seconds(), cooks, oven }
+  apply(edit meal, Booking { task, slot }, mark, now)
+  check_consistent(meal)
+}
+
+fn progress_at(meal: Meal, at: Size) -> Progress { meal.tasks()[at].step.progress }
+
+test "a step is started, runs late and is done" {
+  var meal = dinner(1, [], [dish("Salad", 0, [chop(10)])])
+  expect mark_at(edit meal, 0, :done, 50) fails Refusal { message: "Chop hasn't been started." }
+
+  mark_at(edit meal, 0, :started, 100)
+  expect progress_at(meal, 0) == :underway(Slot { start: 100, end: 700, cooks: [0] })
+  expect mark_at(edit meal, 0, :started, 150) fails Refusal { .. }
+
+  mark_at(edit meal, 0, :late, 200)
+  expect progress_at(meal, 0) == :underway(Slot { start: 100, end: 1000, cooks: [0] })
+
+  // Once it has overrun, the extra time is counted from now.
+  mark_at(edit meal, 0, :late, 2000)
+  expect progress_at(meal, 0) == :underway(Slot { start: 100, end: 2300, cooks: [0] })
+
+  mark_at(edit meal, 0, :done, 2100)
+  expect progress_at(meal, 0) == :done(Slot { start: 100, end: 2100, cooks: [0] })
+  expect mark_at(edit meal, 0, each(Mark.all), 2200) fails Refusal { .. }
+}
+
+test "a step that's late before it starts is put off from its planned time" {
+  var meal = dinner(1, [], [dish("Salad", 0, [chop(10)])])
+  mark_at(edit meal, 0, :late, 100)
+  expect progress_at(meal, 0) == :put_off(1300)
+}
+
+test "a step can't start until the one before it is done" {
+  var meal = dinner(1, [1], [dish("Pie", 0, [chop(10), bake(20, 180)])])
+  mark_at(edit meal, 0, :started, 0)
+  expect mark_at(edit meal, 1, :started, 900) fails Refusal {
+    message: "Chop has to be done first.",
+  }
+}
+
+test "a step takes another cook if its own is busy, and is refused if all are" {
+  var meal = dinner(2, [], List.filled(3, dish("Salad", 0, [chop(1)])))
+  mark_at(edit meal, 0, :started, 0)
+  mark_at(edit meal, 1, :started, 0)
+  expect progress_at(meal, 1) is :underway(Slot { cooks: [1], .. })
+  expect mark_at(edit meal, 2, :started, 900) fails Refusal { message: "Too few cooks are free." }
+}
+
+test "a step only goes into an oven that has room at its temperature" {
+  steps = [bake(9, 180), bake(9, 200), bake(9, 220), bake(9, 180), bake(9, 180)]
+  var meal = dinner(0, [2, 1], steps.map(step => dish("Pie", 0, [step])))
+  mark_at(edit meal, 0, :started, 0)
+  mark_at(edit meal, 1, :started, 0)
+  expect progress_at(meal, 1) is :underway(Slot { oven: some(1), .. })
+  expect mark_at(edit meal, 2, :started, 0) fails Refusal { message: "No oven has room at 220°." }
+  mark_at(edit meal, 3, :started, 0)
+  expect mark_at(edit meal, 4, :started, 0) fails Refusal { message: "No oven has room at 180°." }
+}
+
+test "time doesn't go back past a mark" {
+  var meal = dinner(1, [], [dish("Salad", 0, [chop(10)])])
+  mark_at(edit meal, 0, :started, 100)
+  expect present(meal, 40) == 100 and present(meal, 140) == 140
+}
+
+test "marks that couldn't have been made are found" {
+  first = Step { ..chop(1), progress: :underway(Slot { start: 0, end: 60, cooks: [0] }) }
+  second = Step { ..chop(1), progress: :underway(Slot { start: 90, end: 150, cooks: [0] }) }
+  trimmed = Step { ..first, minutes: 2 }
+  endless = Step { ..chop(1), progress: :put_off(Int.max_value()) }
+  dishes: List<List<Step>> = match each(0..4) {
+    0 => [[first], [second]]
+    1 => [[chop(1), first]]
+    2 => [[trimmed]]
+    else => [[endless]]
+  }
+
+  meal = dinner(1, [], dishes.map(steps => dish("Salad", 0, steps)))
+  expect check_consistent(meal) fails Refusal { .. }
+}
