@@ -1,0 +1,163 @@
+// Turns an order of steps into times, in two passes. The forward pass starts each step as soon as
+// it can, which finds the earliest that dinner could be served. The backward pass then works from
+// the serving time, and moves each step as late as it can go. A step can always stay where the
+// forward pass put it, so every order gives a workable layout.
+//
+// The cooks are only counted here, and get their jobs afterward.
+import ../marks
+import ../meal { Dish, Heat, Meal, Step, Task, Time }
+import ./timeline { Need, Timeline }
+
+// A dish that can wait is planned to be ready up to this long before it's served, so that a small
+// slip doesn't make dinner late.
+const max_cushion_seconds = 600
+
+pub data Place { start: Time, end: Time, oven: Size? = none }
+
+// What is booked in the kitchen, and the place of each task.
+pub data Layout { serve_at: Time, places: List<Place>, cooks: Timeline, ovens: List<Timeline> }
+
+// `base` holds the steps that have started, and the places of the others mean nothing yet.
+pub data Problem { meal: Meal, tasks: List<Task>, now: Time, base: Layout }
+
+// The choices that decide a layout.
+pub data Strategy {
+  order: List<Size>,     // The tasks that haven't started, with each dish's in their own order.
+  ovens: List<Size?>,    // For each task, the oven that it has to use, if it can't choose.
+  cushions: List<Bool>,  // For each dish, whether it should be ready a little early.
+}
+
+pub fn Problem.new(meal: Meal, now: Time) -> Problem {
+  tasks = meal.tasks()
+  var base = Layout {
+    serve_at: meal.serve_at,
+    places: List.filled(tasks.size, Place { start: now, end: now }),
+    cooks: Timeline.new(meal.kitchen.cooks.size),
+    ovens: meal.kitchen.ovens.map(racks => Timeline.new(racks)),
+  }
+
+  for at, task in tasks {
+    slot = marks.recorded_slot(task.step, now) else continue
+    base.book(at, task.step, Place { start: slot.start, end: slot.end, oven: slot.oven })
+  }
+
+  Problem { meal, tasks, now, base }
+}
+
+pub fn Problem.finishes_dish(self, at: Size) -> Bool {
+  at + 1 == @tasks.size or @tasks[at + 1].position == 0
+}
+
+pub fn cushion_seconds(dish: Dish) -> Int { min(dish.wait_minutes * 60 / 2, max_cushion_seconds) }
+
+pub fn cook_need(step: Step) -> Need { Need { amount: step.hands } }
+
+pub fn oven_need(heat: Heat) -> Need { Need { amount: heat.racks, degrees: heat.degrees } }
+
+pub fn lay_out(problem: Problem, strategy: Strategy) -> Layout {
+  var layout = lay_out_forward(problem, strategy)
+  for _, at in reverse strategy.order {
+    task = problem.tasks[at]
+    deadline = if not problem.finishes_dish(at) {
+      layout.places[at + 1].start
+    } else if strategy.cushions[task.dish] {
+      layout.serve_at - cushion_seconds(problem.meal.dishes[task.dish])
+    } else {
+      layout.serve_at
+    }
+
+    if deadline > layout.places[at].end {
+      layout.release(at, task.step)
+      layout.book(at, task.step, layout.latest_place(task.step, deadline, strategy.ovens[at]))
+    }
+  }
+
+  layout
+}
+
+// No step starts before the one ahead of it in the order, even if there's a gap for it. That lets
+// an order hold dinner back for a dish that can't wait.
+pub fn lay_out_forward(problem: Problem, strategy: Strategy) -> Layout {
+  var layout = problem.base, from = problem.now
+  for at in strategy.order {
+    task = problem.tasks[at]
+    if task.position > 0 { from = max(from, layout.places[at - 1].end) }
+    if task.step.progress is :put_off(until) { from = max(from, until) }
+
+    place = layout.earliest_place(task.step, from, strategy.ovens[at])
+    layout.book(at, task.step, place)
+    from = place.start
+  }
+
+  layout
+}
+
+fn Layout.book(edit self, at: Size, step: Step, place: Place) {
+  @places[at] = place
+  @serve_at = max(@serve_at, place.end)
+  if step.hands > 0 { @cooks.book(place.start, place.end, cook_need(step)) }
+  if place.oven is some(oven) and step.heat is some(heat) {
+    @ovens[oven].book(place.start, place.end, oven_need(heat))
+  }
+}
+
+fn Layout.release(edit self, at: Size, step: Step) {
+  place = @places[at]
+  if step.hands > 0 { @cooks.release(place.start, place.end, cook_need(step)) }
+  if place.oven is some(oven) and step.heat is some(heat) {
+    @ovens[oven].release(place.start, place.end, oven_need(heat))
+  }
+}
+
+// Nothing is booked to start after `from`, so whatever is free at one instant stays free.
+fn Layout.earliest_place(self, step: Step, from: Time, required: Size?) -> Place {
+  ready = @cooks.next_opening(from, cook_need(step))
+  heat = step.heat else return Place { start: ready, end: ready + step.seconds() }
+
+  (oven, start) = @best_oven(heat, required, timeline => {
+    opening = timeline.next_opening(ready, oven_need(heat))
+    (opening, timeline.is_in_use(opening))
+  })
+
+  Place { start, end: start + step.seconds(), oven }
+}
+
+fn Layout.latest_place(self, step: Step, deadline: Time, required: Size?) -> Place {
+  seconds = step.seconds()
+  latest = @cooks.latest_end(deadline, seconds, cook_need(step))
+  heat = step.heat else return Place { start: latest - seconds, end: latest }
+
+  (oven, lost) = @best_oven(heat, required, timeline => {
+    var end = latest
+    loop {
+      oven_end = timeline.latest_end(end, seconds, oven_need(heat))
+      if oven_end == end { break }
+      end = @cooks.latest_end(oven_end, seconds, cook_need(step))
+    }
+
+    (latest - end, timeline.is_in_use(end - 1) or timeline.is_in_use(end - seconds))
+  })
+
+  Place { start: latest - lost - seconds, end: latest - lost, oven }
+}
+
+// Returns the oven with the lowest cost, and that cost. `rate` also says whether the step would
+// share the oven, which breaks a tie, since that leaves another free for a different temperature.
+fn Layout.best_oven(
+  self,
+  heat: Heat,
+  required: Size?,
+  rate: fn(Timeline) -> (Int, Bool),
+) -> (Size, Int) {
+  var best: (Int, Bool, Size)? = none
+  for oven, timeline in @ovens {
+    if timeline.capacity < heat.racks or (required is not none and required != oven) { continue }
+    (cost, is_shared) = rate(timeline)
+    candidate = (cost, not is_shared, Size(oven))
+    if best is some(other) and other < candidate { continue }
+    best = candidate
+  }
+
+  (lowest, _, chosen) = best else panic("a meal is only planned if each step fits an oven")
+  (chosen, lowest)
+}
