@@ -1,0 +1,122 @@
+// Looks for a good strategy by making small random changes to one. It uses late acceptance: a
+// change is kept if it's no worse than the strategy now, or than the one of some trials ago. The
+// seed and the number of trials are fixed, so the same problem always gets the same answer.
+import random
+import ../meal { Dish, Time }
+import ./layout { Layout, Problem, Strategy, cushion_seconds, lay_out }
+
+const trials_per_step = 200
+
+// Large menus get fewer trials, so that the screen never stalls for long.
+const max_placements = 300_000
+
+// Lower is better, and each field counts only if those before it are equal.
+pub data Cost { overwait_minutes: Int, late_seconds: Int, awkwardness: Int }
+pub Cost is Ordered
+
+// Whether this is better by enough for the caterer to see it.
+pub fn Cost.is_plainly_below(self, other: Cost) -> Bool {
+  (@overwait_minutes, @late_seconds.ceil_div(60))
+    < (other.overwait_minutes, other.late_seconds.ceil_div(60))
+}
+
+// The whole minutes by which a dish that's ready at this time will wait longer than it can.
+pub fn overwait_minutes(dish: Dish, ready_at: Time, serve_at: Time) -> Int {
+  max((serve_at - ready_at) / 60 - dish.wait_minutes, 0)
+}
+
+pub fn cost_of(problem: Problem, layout: Layout) -> Cost {
+  late_seconds = layout.serve_at - problem.meal.serve_at
+  var cost = Cost { overwait_minutes: 0, late_seconds, awkwardness: 0 }
+  var first_start = layout.serve_at
+  for at, task in problem.tasks {
+    dish = problem.meal.dishes[task.dish]
+    place = layout.places[at]
+    first_start = min(first_start, place.start)
+    is_finished = problem.finishes_dish(at)
+    wait = (if is_finished { layout.serve_at } else { layout.places[at + 1].start }) - place.end
+
+    // Half-made food shouldn't stand about, least of all if it wouldn't keep when it's finished.
+    cost.awkwardness += 4 * max(wait - dish.wait_minutes * 60, 0)
+    if is_finished {
+      cost.overwait_minutes += overwait_minutes(dish, place.end, layout.serve_at)
+      cost.awkwardness += 4 * max(cushion_seconds(dish) - wait, 0) + wait / 8
+    } else {
+      cost.awkwardness += wait
+    }
+  }
+
+  // A shorter day is a better one.
+  cost.awkwardness += layout.serve_at - first_start
+  cost
+}
+
+// Orders the steps by when each would start if its dish had the kitchen to itself, and were ready
+// as early as it can be.
+pub fn first_guess(problem: Problem) -> Strategy {
+  var lead_seconds = List.filled(problem.tasks.size, 0), order = List<Size>()
+  for at, task in reverse problem.tasks {
+    wait_seconds = problem.meal.dishes[task.dish].wait_minutes * 60
+    after = if problem.finishes_dish(at) { wait_seconds } else { lead_seconds[at + 1] }
+    lead_seconds[at] = task.step.seconds() + after
+    if not task.step.has_started() { order.push(at) }
+  }
+
+  Strategy {
+    order: order.sorted_by(at => -lead_seconds[at]),
+    ovens: List.filled(problem.tasks.size, none),
+    cushions: List.filled(problem.meal.dishes.size, true),
+  }
+}
+
+// Returns the best strategy that it finds, which is never worse than the one that it's given.
+pub fn improve(problem: Problem, take start: Strategy) -> Strategy {
+  if start.order.is_empty() { return start }
+
+  trials = min(trials_per_step * start.order.size, max_placements / problem.tasks.size)
+  var current = start, current_cost = cost_of(problem, lay_out(problem, start))
+  var best = start, best_cost = current_cost
+  var history = List.filled(1 + trials / 400, current_cost), rng = random.new(1)
+  for trial in 0..trials {
+    var candidate = current
+    change(problem, edit candidate, edit rng)
+
+    // Some improvements take two changes, of which either alone is a step backward.
+    while rng.below(3) == 0 { change(problem, edit candidate, edit rng) }
+
+    cost = cost_of(problem, lay_out(problem, candidate))
+    if cost < best_cost { (best, best_cost) = (candidate, cost) }
+
+    edit earlier_cost = history[trial % history.size]
+    if cost <= current_cost or cost <= earlier_cost { (current, current_cost) = (candidate, cost) }
+    earlier_cost = current_cost
+  }
+
+  best
+}
+
+fn change(problem: Problem, edit strategy: Strategy, edit rng: random.Rng) {
+  from = rng.below(strategy.order.size)
+  at = strategy.order[from]
+  task = problem.tasks[at]
+  kind = rng.below(10)
+  if kind == 0 {
+    strategy.cushions[task.dish] = not strategy.cushions[task.dish]
+  } else if kind <= 3 and task.step.heat is some(heat) {
+    oven = rng.below(problem.base.ovens.size)
+    fits = problem.base.ovens[oven].capacity >= heat.racks
+    strategy.ovens[at] = if fits and strategy.ovens[at] != oven { oven } else { none }
+  } else {
+    move_step(problem, edit strategy.order, from, rng.below(strategy.order.size))
+  }
+}
+
+// Moves a step in the order. It takes along the steps of its own dish that it would have passed.
+fn move_step(problem: Problem, edit order: List<Size>, from: Size, to: Size) {
+  dish = problem.tasks[order[from]].dish
+  (low, high) = (min(from, to), max(from, to) + 1)
+  own = order[low..high].filter(at => problem.tasks[at].dish == dish)
+  others = order[low..high].filter(at => problem.tasks[at].dish != dish)
+  moved = if to < from { own + others } else { others + own }
+  for offset, at in moved { order[low + offset] = at }
+}

@@ -1,0 +1,117 @@
+import ../helpers { bake, before_seven, chop, dinner, dish, seven }
+import ../meal { Count, Heat, Meal, Positive, Step, Task }
+import ../sample
+
+// The minutes by which food waits too long, and by which dinner is late.
+fn outcome(meal: Meal, now: Time) -> (Int, Int) {
+  problem = Problem.new(meal, now)
+  cost = cost_of(problem, lay_out(problem, improve(problem, first_guess(problem))))
+  (cost.overwait_minutes, cost.late_seconds / 60)
+}
+
+test "the sample is on time, and nothing waits too long" {
+  expect outcome(sample.dinner(seven), before_seven(each(170, 600))) == (0, 0)
+}
+
+test "dinner is held back for a dish that can't wait" {
+  // Dinner could be on time if the eggs were made an hour early.
+  dishes = [dish("Roast", 60, [bake(60, 180), chop(10)]), dish("Eggs", 0, [chop(10)])]
+  expect outcome(dinner(1, [1], dishes), before_seven(70)) == (0, 10)
+}
+
+test "if two dishes both have to be last, the one that waits does so as briefly as it can" {
+  dishes = [dish("Souffle", 0, [bake(20, 190)]), dish("Toast", 0, [bake(5, 250)])]
+  expect outcome(dinner(0, [2], dishes), before_seven(300)) == (5, 0)
+}
+
+// The rest of this file is a slow model, which tries every minute and oven for every step.
+
+data Choice { start: Int, oven: Size }
+
+fn is_allowed(meal: Meal, tasks: [Task], chosen: [Choice], step: Step, choice: Choice) -> Bool {
+  for minute in choice.start..choice.start + step.minutes {
+    var hands: Int = step.hands, racks = 0
+    for at, other in chosen {
+      other_step = tasks[at].step
+      if not (other.start <= minute < other.start + other_step.minutes) { continue }
+      hands += other_step.hands
+      if other.oven == choice.oven and other_step.heat is some(a) and step.heat is some(b) {
+        if a.degrees != b.degrees { return false }
+        racks += a.racks
+      }
+    }
+
+    if hands > meal.kitchen.cooks.size { return false }
+    if step.heat is some(heat) and racks + heat.racks > meal.kitchen.ovens[choice.oven] {
+      return false
+    }
+  }
+
+  true
+}
+
+// Whether the steps that aren't yet chosen can be done by `serving`, with no dish waiting too long.
+fn can_serve(meal: Meal, tasks: [Task], edit chosen: List<Choice>, serving: Int) -> Bool {
+  task = tasks.get(chosen.size) else return true
+  course = meal.dishes[task.dish]
+  latest = serving - task.step.minutes
+  var earliest = 0
+  if task.position > 0 {
+    earliest = chosen[chosen.size - 1].start + tasks[chosen.size - 1].step.minutes
+  }
+
+  if task.position + 1 == course.steps.size {
+    earliest = max(earliest, latest - course.wait_minutes)
+  }
+
+  for start in earliest..=latest {
+    for oven in 0..(if task.step.heat is none { 1 } else { meal.kitchen.ovens.size }) {
+      if not is_allowed(meal, tasks, chosen, task.step, Choice { start, oven }) { continue }
+      chosen.push(Choice { start, oven })
+      is_found = can_serve(meal, tasks, edit chosen, serving)
+      _ = chosen.pop()
+      if is_found { return true }
+    }
+  }
+
+  false
+}
+
+fn small_meal(seed: Int) -> Meal {
+  var rng = random.new(seed)
+  cooks = rng.between(1, 2)
+  dishes = List.filled_by(3, _ => {
+    steps = List.filled_by(rng.between(1, 2), _ => {
+      minutes = Positive(rng.between(1, 3))
+      heat = Heat { degrees: 180 + 20 * rng.below(2), racks: rng.between(1, 2) }
+      Step {
+        name: "Cook",
+        minutes,
+        hands: Count(rng.below(cooks + 1)),
+        heat: if rng.chance(0.6) { heat } else { none },
+      }
+    })
+
+    dish("Pie", rng.below(6), steps)
+  })
+
+  dinner(cooks, if rng.chance(0.5) { [2] } else { [2, 1] }, dishes)
+}
+
+test "on small menus, it serves as early as any plan that keeps every wait could" {
+  set_time_limit(120s)
+  for seed in 0..300 {
+    meal = small_meal(seed)
+    tasks = meal.tasks()
+    var chosen = List<Choice>(), least_late: Int? = none
+    for late in 0..=tasks.sum(task => Int(task.step.minutes)) {
+      if can_serve(meal, tasks, edit chosen, 3 + late) {
+        least_late = late
+        break
+      }
+    }
+
+    (overwait, late) = outcome(meal, before_seven(3))
+    expect (seed, if overwait == 0 { some(late) } else { none }) == (seed, least_late)
+  }
+}
