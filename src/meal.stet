@@ -57,8 +57,18 @@ pub fn Meal.has_started(self) -> Bool {
   @dishes.any(dish => dish.steps.any(step => step.has_started()))
 }
 
+pub spec fn is_task(task: Task, dish: Int, position: Int, step: Step) -> Bool {
+  task.dish == dish and task.position == position and task.step == step
+}
+
 // Every step of every dish, in the menu's order.
 pub fn Meal.tasks(self) -> List<Task> {
+  claim every dish_at, dish in @dishes {
+    every position, step in dish.steps {
+      any task in result { is_task(task, dish_at, position, step) }
+    }
+  }
+
   var tasks = List<Task>()
   for dish_at, dish in @dishes {
     for position, step in dish.steps { tasks.push(Task { dish: dish_at, position, step }) }

@@ -1,7 +1,7 @@
 // The rules that no plan may break. Each is stated for every instant as a spec function, and
-// `is_safe` is the quick test that's proved to imply them all. Nothing here knows how plans are
-// made.
-import ./meal { Booking, Kitchen, Slot, Time }
+// `is_safe` and `is_faithful` are the quick tests that are proved to imply them. Nothing here knows
+// how plans are made.
+import ./meal { Booking, Kitchen, Meal, Slot, Time, is_task }
 
 spec fn is_during(slot: Slot, time: Int) -> Bool { slot.start <= time < slot.end }
 
@@ -188,5 +188,83 @@ proof fn fullest_at_a_start(kitchen: Kitchen, bookings: [Booking], oven: Int, ti
   last = last_in(bookings, oven, time)
   if last >= 0 {
     prove load(bookings, oven, time) <= load(bookings, oven, bookings[last].slot.start)
+  }
+}
+
+pub spec fn has_every_step(meal: Meal, bookings: [Booking]) -> Bool {
+  every dish_at, dish in meal.dishes {
+    every position, step in dish.steps {
+      any booking in bookings { is_task(booking.task, dish_at, position, step) }
+    }
+  }
+}
+
+// A step that's done or underway is where it was marked, though an overrun makes it longer. Any
+// other is still to come.
+pub spec fn stays_where_it_was_marked(booking: Booking, now: Time) -> Bool {
+  slot = booking.slot
+  match booking.task.step.progress {
+    :done(marked) => slot == marked
+    :underway(marked) => slot.start == marked.start
+      and slot.cooks == marked.cooks
+      and slot.oven == marked.oven
+      and slot.end == max(marked.end, now)
+    :put_off(until) => slot.start >= now and slot.start >= until
+    :waiting => slot.start >= now
+  }
+}
+
+// Only a cook can end a step early, by saying that it's done.
+pub spec fn has_its_full_time(booking: Booking) -> Bool {
+  booking.task.step.progress is :done(_)
+    or booking.slot.end - booking.slot.start >= booking.task.step.minutes * 60
+}
+
+// Dinner is served at the time that was asked for, or else just as its last step ends.
+pub spec fn is_served_when_ready(meal: Meal, bookings: [Booking], serve_at: Time) -> Bool {
+  serve_at >= meal.serve_at
+    and (every booking in bookings { booking.slot.end <= serve_at })
+    and (serve_at == meal.serve_at or any booking in bookings { booking.slot.end == serve_at })
+}
+
+// Whether the bookings are for this meal, as it stands now.
+pub fn is_faithful(meal: Meal, bookings: [Booking], now: Time, serve_at: Time) -> Bool {
+  claim if result { has_every_step(meal, bookings) }
+  claim if result {
+    every booking in bookings { stays_where_it_was_marked(booking, now) }
+  }
+
+  claim if result {
+    every booking in bookings { has_its_full_time(booking) }
+  }
+
+  claim if result { is_served_when_ready(meal, bookings, serve_at) }
+
+  var ready_at = meal.serve_at
+  for at, booking in bookings {
+    invariant is_served_when_ready(meal, bookings[..at], ready_at)
+
+    ready_at = max(ready_at, booking.slot.end)
+  }
+
+  tasks = meal.tasks()
+  serve_at == ready_at
+    and tasks.size == bookings.size
+    and (every at in 0..tasks.size { bookings[at].task == tasks[at] })
+    and bookings.all(booking => is_timed_right(booking, now))
+}
+
+fn is_timed_right(booking: Booking, now: Time) -> Bool {
+  claim if result {
+    stays_where_it_was_marked(booking, now) and has_its_full_time(booking)
+  }
+
+  slot = booking.slot
+  is_whole = slot.end - slot.start >= booking.task.step.seconds()
+  match booking.task.step.progress {
+    :done(marked) => slot == marked
+    :underway(marked) => is_whole and slot == Slot { ..marked, end: max(marked.end, now) }
+    :put_off(until) => is_whole and slot.start >= max(now, until)
+    :waiting => is_whole and slot.start >= now
   }
 }

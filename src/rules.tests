@@ -1,4 +1,4 @@
-import ./meal { Count, Heat, Positive, Step, Task }
+import ./meal { Count, Dish, Heat, Positive, Step, Task }
 
 const kitchen = Kitchen { cooks: ["Ana", "Ben"], ovens: [3, 1] }
 
@@ -47,4 +47,22 @@ test "a step has to be given real cooks and a real oven" {
   bare = Slot { start: 0, end: 60 }
   expect not is_safe(kitchen, [Booking { ..by_hand(0, 0, 60, [0]), slot: bare }])
   expect not is_safe(kitchen, [Booking { ..baked(0, 0, 60, 180), slot: bare }])
+}
+
+test "a schedule can't drop, trim or move a step, or hide that it's late" {
+  var booking = by_hand(0, 100, 160, [0])
+  var dish = Dish { name: "Slaw", wait_minutes: 0, steps: [booking.task.step] }
+  meal = Meal { serve_at: 150, kitchen, dishes: [dish] }
+  expect is_faithful(meal, [booking], 100, 160)
+  expect not is_faithful(meal, [], 100, 150)
+  expect not is_faithful(meal, [by_hand(0, 100, 150, [0])], 100, 150)
+  expect not is_faithful(meal, [booking], 101, 160)
+  expect not is_faithful(meal, [booking], 100, each(150, 170))
+
+  booking.task.step.progress = :underway(booking.slot)
+  dish.steps = [booking.task.step]
+  started = Meal { ..meal, dishes: [dish] }
+  expect is_faithful(started, [booking], 120, 160)
+  booking.slot.cooks = [1]
+  expect not is_faithful(started, [booking], 120, 160)
 }

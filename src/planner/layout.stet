@@ -5,7 +5,7 @@
 //
 // The cooks are only counted here, and get their jobs afterward.
 import ../marks
-import ../meal { Dish, Heat, Meal, Step, Task, Time }
+import ../meal { Booking, Dish, Heat, Meal, Step, Task, Time }
 import ./timeline { Need, Timeline }
 
 // A dish that can wait is planned to be ready up to this long before it's served, so that a small
@@ -41,7 +41,7 @@ pub fn Problem.new(meal: Meal, now: Time) -> Problem {
     base.book(at, task.step, Place { start: slot.start, end: slot.end, oven: slot.oven })
   }
 
-  Problem { meal, tasks, now, base }
+  Problem { meal: copy meal, tasks, now, base }
 }
 
 pub fn Problem.finishes_dish(self, at: Size) -> Bool {
@@ -80,16 +80,29 @@ pub fn lay_out(problem: Problem, strategy: Strategy) -> Layout {
 pub fn lay_out_forward(problem: Problem, strategy: Strategy) -> Layout {
   var layout = problem.base, from = problem.now
   for at in strategy.order {
-    task = problem.tasks[at]
-    if task.position > 0 { from = max(from, layout.places[at - 1].end) }
-    if task.step.progress is :put_off(until) { from = max(from, until) }
-
-    place = layout.earliest_place(task.step, from, strategy.ovens[at])
-    layout.book(at, task.step, place)
-    from = place.start
+    layout.book_earliest(problem.tasks[at], at, from, strategy.ovens[at])
+    from = layout.places[at].start
   }
 
   layout
+}
+
+// Keeps each step where it was planned if that's still possible, and otherwise pushes it later.
+pub fn nudge(problem: Problem, strategy: Strategy, planned: [Booking]) -> Layout {
+  var layout = problem.base
+  for at in strategy.order {
+    from = max(problem.now, planned[at].slot.start)
+    layout.book_earliest(problem.tasks[at], at, from, strategy.ovens[at])
+  }
+
+  layout
+}
+
+fn Layout.book_earliest(edit self, task: Task, at: Size, from: Time, oven: Size?) {
+  var ready = from
+  if task.position > 0 { ready = max(ready, @places[at - 1].end) }
+  if task.step.progress is :put_off(until) { ready = max(ready, until) }
+  @book(at, task.step, @earliest_place(task.step, ready, oven))
 }
 
 fn Layout.book(edit self, at: Size, step: Step, place: Place) {
@@ -109,17 +122,23 @@ fn Layout.release(edit self, at: Size, step: Step) {
   }
 }
 
-// Nothing is booked to start after `from`, so whatever is free at one instant stays free.
 fn Layout.earliest_place(self, step: Step, from: Time, required: Size?) -> Place {
-  ready = @cooks.next_opening(from, cook_need(step))
-  heat = step.heat else return Place { start: ready, end: ready + step.seconds() }
+  seconds = step.seconds()
+  earliest = @cooks.earliest_start(from, seconds, cook_need(step))
+  heat = step.heat else return Place { start: earliest, end: earliest + seconds }
 
-  (oven, start) = @best_oven(heat, required, timeline => {
-    opening = timeline.next_opening(ready, oven_need(heat))
-    (opening, timeline.is_in_use(opening))
+  (oven, lost) = @best_oven(heat, required, timeline => {
+    var start = earliest
+    loop {
+      oven_start = timeline.earliest_start(start, seconds, oven_need(heat))
+      if oven_start == start { break }
+      start = @cooks.earliest_start(oven_start, seconds, cook_need(step))
+    }
+
+    (start - earliest, timeline.is_in_use(start))
   })
 
-  Place { start, end: start + step.seconds(), oven }
+  Place { start: earliest + lost, end: earliest + lost + seconds, oven }
 }
 
 fn Layout.latest_place(self, step: Step, deadline: Time, required: Size?) -> Place {

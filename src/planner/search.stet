@@ -14,6 +14,8 @@ const max_placements = 300_000
 pub data Cost { overwait_minutes: Int, late_seconds: Int, awkwardness: Int }
 pub Cost is Ordered
 
+pub const no_cost = Cost { overwait_minutes: 0, late_seconds: 0, awkwardness: 0 }
+
 // Whether this is better by enough for the caterer to see it.
 pub fn Cost.is_plainly_below(self, other: Cost) -> Bool {
   (@overwait_minutes, @late_seconds.ceil_div(60))

@@ -33,13 +33,18 @@ pub fn Timeline.has_room(self, time: Time, need: Need) -> Bool {
   @admits(@spans[@span_at(time)], need)
 }
 
-// The first instant, from this one on, at which there's room.
-pub fn Timeline.next_opening(self, from: Time, need: Need) -> Time {
+// The earliest time, from this one on, after which there's room for this many seconds on end.
+pub fn Timeline.earliest_start(self, from: Time, seconds: Int, need: Need) -> Time {
   require need.amount <= @capacity
 
-  var at = @span_at(from)
-  while not @admits(@spans[at], need) { at += 1 }
-  max(from, @spans[at].from)
+  var start = from
+  for at in @span_at(from)..@spans.size {
+    span = @spans[at]
+    if span.from >= start + seconds { break }
+    if not @admits(span, need) { start = @spans[at + 1].from }
+  }
+
+  start
 }
 
 // The latest time, up to the deadline, before which there's room for this many seconds on end.

@@ -13,9 +13,9 @@ test "it finds the same room as trying every second does" (requests: List<Reques
   var timeline = Timeline.new(3), booked = List<(Time, Time, Need)>()
   for at, request in requests.first_items(12) {
     need = Need { amount: request.amount, degrees: request.degrees }
-    var opening: Time = -request.deadline
-    while not fits(booked, opening, need) { opening += 1 }
-    expect timeline.next_opening(-request.deadline, need) == opening
+    var start: Time = -request.deadline
+    while any time in start..start + request.seconds { not fits(booked, time, need) } { start += 1 }
+    expect timeline.earliest_start(-request.deadline, request.seconds, need) == start
 
     var end: Time = request.deadline
     while any time in end - request.seconds..end { not fits(booked, time, need) } { end -= 1 }
@@ -24,8 +24,8 @@ test "it finds the same room as trying every second does" (requests: List<Reques
     timeline.book(end - request.seconds, end, need)
     booked.push((end - request.seconds, end, need))
     if at % 3 == 2 {
-      (start, until, released) = booked.remove(0)
-      timeline.release(start, until, released)
+      (since, until, released) = booked.remove(0)
+      timeline.release(since, until, released)
     }
   }
 }

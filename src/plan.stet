@@ -1,0 +1,129 @@
+// A meal together with its schedule. The planner only proposes a schedule, and it's checked here
+// before anything else sees it.
+import ./marks { Mark }
+import ./meal { Booking, Meal, Time }
+import ./planner/crew
+import ./planner/layout { Layout, Problem, Strategy, lay_out, nudge }
+import ./planner/search { Cost }
+import ./rules
+
+pub type Plan {
+  pub readonly meal: Meal,
+  pub readonly made_at: Time,
+  pub readonly serve_at: Time,
+  pub readonly bookings: List<Booking>,  // These are in the menu's order.
+  cushions: List<Bool>,
+  cost: Cost,
+}
+  claim rules.no_cook_is_double_booked(@bookings)
+  claim rules.no_oven_is_overfilled(@meal.kitchen, @bookings)
+  claim rules.no_oven_has_two_temperatures(@bookings)
+  claim rules.steps_are_in_order(@bookings)
+  claim every booking in @bookings { rules.has_what_it_needs(@meal.kitchen, booking) }
+  claim rules.has_every_step(@meal, @bookings)
+  claim every booking in @bookings { rules.stays_where_it_was_marked(booking, @made_at) }
+  claim every booking in @bookings { rules.has_its_full_time(booking) }
+  claim rules.is_served_when_ready(@meal, @bookings, @serve_at)
+
+// Plans a meal from scratch. It fails if the meal can't be made in its kitchen.
+pub fn Plan.new(meal: Meal, clock: Time) -> Plan {
+  claim if succeeds { result.meal == meal }
+
+  meal.check_kitchen_suffices()
+  marks.check_consistent(meal)
+  problem = Problem.new(meal, marks.present(meal, clock))
+  strategy = search.improve(problem, search.first_guess(problem))
+  build(problem, strategy, lay_out(problem, strategy), [])
+}
+
+fn build(problem: Problem, strategy: Strategy, layout: Layout, previous: [Booking]) -> Plan {
+  claim result.meal == problem.meal and result.made_at == problem.now
+
+  meal = problem.meal
+  bookings = crew.assign(problem, layout, previous)
+  if not (rules.is_safe(meal.kitchen, bookings)
+      and rules.is_faithful(meal, bookings, problem.now, layout.serve_at)) {
+    panic("the planner proposed a schedule that breaks a rule")
+  }
+
+  Plan {
+    meal: copy meal,
+    made_at: problem.now,
+    serve_at: layout.serve_at,
+    bookings,
+    cushions: copy strategy.cushions,
+    cost: search.cost_of(problem, layout),
+  }
+}
+
+// Replans if a step should have started or ended by now, or if the clock has been set back.
+pub fn Plan.catch_up(edit self, clock: Time) {
+  claim @meal == old @meal
+
+  now = marks.present(@meal, clock)
+  if now < @made_at or @bookings.any(booking => due_at(booking) is some(due) and due < now) {
+    self = @replanned(@meal, now, only_searches_if_worse: now > @made_at)
+  }
+}
+
+// Marks the step at this position in `bookings`, and replans the rest.
+pub fn Plan.mark(edit self, at: Size, mark: Mark, clock: Time) {
+  require at < @bookings.size
+
+  now = marks.present(@meal, clock)
+  var marked = copy @meal
+  marks.apply(edit marked, @bookings[at], mark, now)
+  self = @replanned(marked, now, only_searches_if_worse: false)
+}
+
+// Cooks can't follow a plan that keeps being shuffled. So steps are only nudged while that keeps
+// dinner on time, and they keep their order unless another plainly does better.
+fn Plan.replanned(self, meal: Meal, now: Time, only_searches_if_worse: Bool) -> Plan {
+  claim result.meal == meal
+
+  problem = Problem.new(meal, now)
+  var strategy = @as_strategy(problem)
+  var layout = nudge(problem, strategy, @bookings)
+  if layout.serve_at > meal.serve_at { layout = lay_out(problem, strategy) }
+
+  cost = search.cost_of(problem, layout)
+  tolerated = if only_searches_if_worse { @cost } else { search.no_cost }
+  if tolerated.is_plainly_below(cost) {
+    found = search.improve(problem, strategy)
+    better = lay_out(problem, found)
+    if search.cost_of(problem, better).is_plainly_below(cost) {
+      (strategy, layout) = (found, better)
+    }
+  }
+
+  build(problem, strategy, layout, @bookings)
+}
+
+// The order and the ovens that this plan has for the steps that are left.
+fn Plan.as_strategy(self, problem: Problem) -> Strategy {
+  var order = List.filled_by(@bookings.size, at => Size(at))
+  order.retain(at => not problem.tasks[at].step.has_started())
+  order.sort_by(at => @bookings[at].slot.start)
+  Strategy { order, ovens: @bookings.map(booking => booking.slot.oven), cushions: copy @cushions }
+}
+
+// When a step next needs the caterer, to start it or to finish it.
+pub fn due_at(booking: Booking) -> Time? {
+  match booking.task.step.progress {
+    :waiting | :put_off(_) => booking.slot.start
+    :underway(slot) => slot.end
+    :done(_) => none
+  }
+}
+
+pub fn Plan.late_seconds(self) -> Int { @serve_at - @meal.serve_at }
+
+// The position of each dish that will wait longer than it can, and by how many minutes.
+pub fn Plan.overwaits(self) -> List<(Size, Int)> {
+  @bookings.filter_map(booking => {
+    dish = @meal.dishes[booking.task.dish]
+    minutes = search.overwait_minutes(dish, booking.slot.end, @serve_at)
+    is_last = booking.task.position + 1 == dish.steps.size
+    if is_last and minutes > 0 { some((booking.task.dish, minutes)) } else { none }
+  })
+}

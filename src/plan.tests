@@ -1,0 +1,127 @@
+import ./helpers { bake, before_seven, chop, dinner, dish, seven }
+import ./meal { Heat, Refusal, Step }
+import ./sample
+
+// The step that needs the caterer first. Finishing one comes before starting another.
+fn most_urgent(plan: Plan) -> Size? {
+  open = List
+    .filled_by(plan.bookings.size, at => Size(at))
+    .filter(at => due_at(plan.bookings[at]) is not none)
+  open.min_by(
+    at => (due_at(plan.bookings[at]) else 0, not plan.bookings[at].task.step.has_started())
+  )
+}
+
+// Cooks the whole meal, pressing each key this many seconds after it's due.
+fn cook_all(edit plan: Plan, delay: Int) {
+  var clock = plan.made_at
+  while most_urgent(plan) is some(at) {
+    booking = plan.bookings[at]
+    clock = max(clock, (due_at(booking) else clock) + delay)
+    plan.catch_up(clock)
+    plan.mark(at, if booking.task.step.has_started() { :done } else { :started }, clock)
+  }
+}
+
+test "a plan that's followed exactly doesn't change" {
+  var plan = Plan.new(sample.dinner(seven), before_seven(300))
+  planned = plan.bookings.map(booking => booking.slot)
+  cook_all(edit plan, 0)
+  expect plan.bookings.map(booking => booking.slot) == planned
+}
+
+test "a few seconds at each key doesn't make dinner late" {
+  var plan = Plan.new(sample.dinner(seven), before_seven(300))
+  cook_all(edit plan, 10)
+  expect plan.late_seconds() == 0 and plan.overwaits().is_empty()
+}
+
+test "a late step pushes back what follows it, and the other dishes wait for it" {
+  dishes = [dish("Pie", 0, [bake(30, 180), chop(5)]), dish("Eggs", 0, [chop(10)])]
+  var plan = Plan.new(dinner(2, [1], dishes), before_seven(60))
+  plan.mark(0, :started, before_seven(35))
+  plan.mark(0, :late, before_seven(20))
+  expect plan.bookings.map(booking => booking.slot.start)
+    == [before_seven(35), seven, before_seven(5)]
+  expect plan.late_seconds() == 300
+}
+
+test "a step that overruns keeps its oven, and time is won back if the clock was wrong" {
+  dishes = [dish("Pie", 60, [bake(30, 180)]), dish("Toast", 0, [bake(10, 250)])]
+  var plan = Plan.new(dinner(0, [2], dishes), before_seven(60))
+  plan.mark(0, :started, before_seven(40))
+  plan.catch_up(before_seven(3))
+  expect plan.bookings[1].slot.start == before_seven(3) and plan.late_seconds() == 7 * 60
+
+  plan.catch_up(before_seven(30))
+  expect plan.late_seconds() == 0
+}
+
+test "a delay that dinner can absorb moves only what it has to" {
+  dishes = [dish("Pie", 60, [bake(30, 180), chop(5)]), dish("Eggs", 60, [chop(4)])]
+  var plan = Plan.new(dinner(2, [1], dishes), before_seven(60))
+  eggs = plan.bookings[2].slot
+  plan.mark(0, :started, before_seven(45))
+  plan.mark(0, :late, before_seven(20))
+  expect plan.bookings[1].slot.start == before_seven(10) and plan.late_seconds() == 0
+  expect plan.bookings[2].slot == eggs
+}
+
+test "other work goes ahead of a step that's put off" {
+  dishes = [dish("Slaw", 60, [chop(5)]), dish("Salsa", 60, [chop(5)])]
+  var plan = Plan.new(dinner(1, [], dishes), before_seven(10))
+  plan.mark(most_urgent(plan) else panic("there are two steps"), :late, before_seven(10))
+  expect plan.late_seconds() == 0
+}
+
+test "a dish that waits too long is reported" {
+  var plan = Plan.new(dinner(1, [], [dish("Eggs", 5, [chop(10)])]), before_seven(60))
+  plan.mark(0, :started, before_seven(30))
+  expect plan.overwaits() == [(0, 15)]
+}
+
+test "an empty menu is on time, and one that needs a missing oven is refused" {
+  expect Plan.new(dinner(0, [], [dish("Air", 0, [])]), seven + 60).late_seconds() == 0
+  expect Plan.new(dinner(1, [], [dish("Pie", 0, [bake(5, 180)])]), 0) fails Refusal { .. }
+}
+
+type Few = Int where 0 <= it <= 2
+type Brief = Int where 1 <= it <= 20
+
+data SmallStep { minutes: Brief, hands: Few, racks: Few, is_hot: Bool }
+data Press { step: u8, mark: Mark, seconds_later: u8, is_clock_set_back: Bool }
+
+fn small_step(small: SmallStep) -> Step {
+  step = chop(small.minutes, small.hands)
+  if small.racks == 0 { return step }
+  Step { ..step, heat: Heat { degrees: if small.is_hot { 220 } else { 180 }, racks: small.racks } }
+}
+
+// Every plan is checked against the rules as it's made, so this fails if the planner breaks one.
+test "any menu can be planned, whatever is pressed" (
+  dishes: List<(Brief, List<SmallStep>)>,
+  presses: List<Press>,
+  minutes_left: u8,
+) {
+  menu = dishes.first_items(4)
+    .map(((wait, steps)) => dish("Pie", wait - 1, steps.first_items(3).map(small_step)))
+  var clock = before_seven(minutes_left), plan = Plan.new(dinner(2, [2, 1], menu), clock)
+  if plan.bookings.is_empty() { return }
+
+  for press in presses.first_items(30) {
+    clock += Int(press.seconds_later) * if press.is_clock_set_back { -1 } else { 7 }
+    before = plan.bookings
+    at = Int(press.step) % before.size
+    plan.catch_up(clock)
+    plan.mark(at, press.mark, clock) catch _ {}  // Many presses are rightly refused.
+    marks.check_consistent(plan.meal)
+    for other, was in before {
+      slot = plan.bookings[other].slot
+      if was.task.step.progress is :done(_) { expect slot == was.slot }
+      if was.task.step.has_started() {
+        expect (slot.start, slot.cooks, slot.oven)
+          == (was.slot.start, was.slot.cooks, was.slot.oven)
+      }
+    }
+  }
+}
