@@ -3,6 +3,7 @@
 import ./marks { Mark }
 import ./meal { Booking, Meal, Time }
 import ./planner/crew
+import ./planner/holdup { Holdup }
 import ./planner/layout { Layout, Problem, Strategy, lay_out, nudge }
 import ./planner/search { Cost }
 import ./rules
@@ -12,6 +13,7 @@ pub type Plan {
   pub readonly made_at: Time,
   pub readonly serve_at: Time,
   pub readonly bookings: List<Booking>,  // These are in the menu's order.
+  pub readonly holdups: List<Holdup>,
   cushions: List<Bool>,
   cost: Cost,
 }
@@ -24,6 +26,7 @@ pub type Plan {
   claim every booking in @bookings { rules.stays_where_it_was_marked(booking, @made_at) }
   claim every booking in @bookings { rules.has_its_full_time(booking) }
   claim rules.is_served_when_ready(@meal, @bookings, @serve_at)
+  claim (@serve_at > @meal.serve_at) == (@holdups.size > 0)
 
 // Plans a meal from scratch. It fails if the meal can't be made in its kitchen.
 pub fn Plan.new(meal: Meal, clock: Time) -> Plan {
@@ -51,6 +54,7 @@ fn build(problem: Problem, strategy: Strategy, layout: Layout, previous: [Bookin
     made_at: problem.now,
     serve_at: layout.serve_at,
     bookings,
+    holdups: if layout.serve_at > meal.serve_at { holdup.find(problem, strategy) } else { [] },
     cushions: copy strategy.cushions,
     cost: search.cost_of(problem, layout),
   }

@@ -1,0 +1,85 @@
+// Puts times, lengths of time and the state of a plan into words.
+import zone { Zone }
+import ./meal { Booking, Meal, Time }
+import ./plan { Plan }
+import ./planner/holdup { Holdup }
+
+pub fn clock(local: Zone, time: Time) -> Text { local.format("%H:%M", Moment.from_seconds(time)) }
+
+// This rounds up to a minute, so that a delay is never made to look shorter than it is.
+pub fn span(seconds: Int) -> Text {
+  if seconds < 60 { return "{seconds} s" }
+  minutes = seconds.ceil_div(60)
+  if minutes < 60 { return "{minutes} min" }
+  if minutes % 60 == 0 { "{minutes / 60} h" } else { "{minutes / 60} h {minutes % 60} min" }
+}
+
+// Who does a step, and in which oven.
+pub fn resources(meal: Meal, booking: Booking) -> Text {
+  var parts = booking.slot.cooks.map(cook => meal.kitchen.cooks[cook])
+  if booking.slot.oven is some(oven) and booking.task.step.heat is some(heat) {
+    parts.push("Oven {oven + 1} at {heat.degrees}°")
+  }
+
+  if parts.is_empty() { "unattended" } else { parts.join(", ") }
+}
+
+pub fn verdict(plan: Plan, local: Zone) -> Text {
+  is_ready = plan.bookings.all(booking => booking.task.step.progress is :done(_))
+  serving = clock(local, plan.serve_at)
+  if plan.bookings.is_empty() { return "There's nothing to cook yet." }
+  if plan.late_seconds() == 0 {
+    return if is_ready { "Everything is ready for {serving}." } else { "On time for {serving}." }
+  }
+
+  "Dinner {if is_ready { "was" } else { "will be" }} {span(plan.late_seconds())} late, at {serving}."
+}
+
+// The root of the delay, and then one sentence for each kind of wait that passes it on.
+pub fn holdups(plan: Plan, local: Zone) -> Text {
+  var sentences = List<Text>()
+  for kind in plan.holdups.group_by(holdup => kind_of(holdup)).values() {
+    more = if kind.size > 1 { " (and {kind.size - 1} more)" } else { "" }
+    sentences.push("{explain(plan, local, kind[0])}{more}.")
+  }
+
+  sentences.join(" ")
+}
+
+fn kind_of(holdup: Holdup) -> Int {
+  match holdup.cause {
+    :finished | :underway | :put_off | :starts_now => 0
+    :needs_oven(_) => 1
+    :needs_cook(_) => 2
+    :follows(_) => 3
+  }
+}
+
+fn explain(plan: Plan, local: Zone, holdup: Holdup) -> Text {
+  Booking { task, slot } = plan.bookings[holdup.task]
+  dish = plan.meal.dishes[task.dish]
+  overrun = slot.end - slot.start - task.step.seconds()
+  reason: Text = match holdup.cause {
+    :finished => "was done at {clock(local, slot.end)}"
+    :underway if overrun > 0 => "is running {span(overrun)} over"
+    :underway => "is underway until {clock(local, slot.end)}"
+    :put_off => "is put off until {clock(local, slot.start)}"
+    :starts_now => {
+      left = dish.steps[task.position..].sum(step => step.seconds())
+      "has yet to start, with {span(left)} to go on that dish"
+    }
+    :needs_cook(_) => "waits for a cook"
+    :needs_oven(_) => "waits for an oven"
+    :follows(other) =>
+      "waits its turn behind {plan.meal.dishes[plan.bookings[other].task.dish].name}"
+  }
+
+  "{dish.label(task.step)} {reason}"
+}
+
+// Names the dishes that will wait longer than they can, if there are any.
+pub fn overwaits(plan: Plan) -> Text? {
+  parts = plan.overwaits()
+    .map(((dish, minutes)) => "{plan.meal.dishes[dish].name} by {span(minutes * 60)}")
+  if parts.is_empty() { none } else { "Waiting too long: {parts.join(", ")}." }
+}

@@ -1,0 +1,58 @@
+import ./helpers { bake, before_seven, chop, dinner, dish }
+
+fn report(plan: Plan) -> Text {
+  "{verdict(plan, Zone.new_utc())} {holdups(plan, Zone.new_utc())}"
+}
+
+fn pie(minutes_left: Int) -> Plan {
+  Plan.new(dinner(1, [1], [dish("Pie", 0, [bake(60, 180), chop(10)])]), before_seven(minutes_left))
+}
+
+expect [span(59), span(60), span(61), span(3600), span(3660)]
+  == ["59 s", "1 min", "2 min", "1 h", "1 h 1 min"]
+
+test "a plan that's on time has nothing holding it up" {
+  expect report(pie(70)) == "On time for 19:00. " and overwaits(pie(70)) is none
+}
+
+test "a dish that takes longer than there is" {
+  expect report(pie(45))
+    == "Dinner will be 25 min late, at 19:25. "
+      + "Pie: Bake has yet to start, with 1 h 10 min to go on that dish."
+}
+
+test "a step that's put off, starts late, runs over and is done" {
+  var plan = pie(70)
+  plan.mark(0, :late, before_seven(70))
+  expect report(plan) == "Dinner will be 5 min late, at 19:05. Pie: Bake is put off until 17:55."
+
+  plan.mark(0, :started, before_seven(68))
+  expect report(plan) == "Dinner will be 2 min late, at 19:02. Pie: Bake is underway until 18:52."
+
+  plan.catch_up(before_seven(5))
+  expect report(plan) == "Dinner will be 5 min late, at 19:05. Pie: Bake is running 3 min over."
+
+  plan.mark(0, :done, before_seven(5))
+  plan.mark(1, :started, before_seven(5))
+  plan.mark(1, :done, before_seven(-4))
+  expect report(plan) == "Dinner was 4 min late, at 19:04. Pie: Chop was done at 19:04."
+}
+
+test "too few ovens" {
+  dishes = [dish("Pie", 60, [bake(30, 180)]), dish("Toast", 0, [bake(10, 250)])]
+  expect report(Plan.new(dinner(0, [4], dishes), before_seven(30)))
+    == "Dinner will be 10 min late, at 19:10. "
+      + "Pie: Bake has yet to start, with 30 min to go on that dish. Toast: Bake waits for an oven."
+}
+
+test "too few cooks" {
+  dishes = List.filled(3, dish("Slaw", 60, [chop(10)]))
+  expect report(Plan.new(dinner(1, [], dishes), before_seven(10)))
+    .ends_with("Slaw: Chop waits for a cook (and 1 more).")
+}
+
+test "food that has to wait too long" {
+  dishes = [dish("Souffle", 0, [bake(20, 190)]), dish("Toast", 0, [bake(5, 250)])]
+  expect overwaits(Plan.new(dinner(0, [2], dishes), before_seven(300)))
+    == "Waiting too long: Souffle by 5 min."
+}
