@@ -4,9 +4,12 @@
 import cli
 import io
 import screen_io { ScreenIo }
+import system
 import terminal
+import zone
 import extra/term_ui as ui
 import ./app { App }
+import ./plan { Plan }
 import ./sample
 import ./view
 
@@ -20,7 +23,7 @@ const time_to_stop = 5s
 fn run_on_screen(edit app: App) -> ui.Ending {
   (ending, received) = terminal.full_screen(time_to_stop, screen => with ScreenIo = screen.io() {
     ui.run(edit app, (edit draft, edit provider) => with ui.View = edit provider {
-      view.show(edit draft)
+      view.show(edit draft, Clock.now().seconds())
     })
   })
 
@@ -31,7 +34,8 @@ fn run_on_screen(edit app: App) -> ui.Ending {
 
 fn main() -> u8 {
   _ = cli.read<Options>("countdown") catch e { return cli.report(e) }
-  var app = App { meal: sample.dinner(Clock.now().seconds()) }
+  now = Clock.now().seconds()
+  var app = App.new(Plan.new(sample.dinner(now + 4 * 3600), now), zone.local(system.time_zone()))
   ending = run_on_screen(edit app) catch e {
     return io.report(1, "countdown: can't use the terminal: {e}")
   }

@@ -12,7 +12,8 @@ pub type Plan {
   pub readonly meal: Meal,
   pub readonly made_at: Time,
   pub readonly serve_at: Time,
-  pub readonly bookings: List<Booking>,  // These are in the menu's order.
+  pub readonly bookings: List<Booking>,    // These are in the menu's order.
+  pub readonly running_order: List<Size>,  // The positions of the bookings, by when they start.
   pub readonly holdups: List<Holdup>,
   cushions: List<Bool>,
   cost: Cost,
@@ -53,11 +54,16 @@ fn build(problem: Problem, strategy: Strategy, layout: Layout, previous: [Bookin
     meal: copy meal,
     made_at: problem.now,
     serve_at: layout.serve_at,
+    running_order: by_start(bookings),
     bookings,
     holdups: if layout.serve_at > meal.serve_at { holdup.find(problem, strategy) } else { [] },
     cushions: copy strategy.cushions,
     cost: search.cost_of(problem, layout),
   }
+}
+
+fn by_start(bookings: [Booking]) -> List<Size> {
+  List.filled_by(bookings.size, at => Size(at)).sorted_by(at => bookings[at].slot.start)
 }
 
 // Replans if a step should have started or ended by now, or if the clock has been set back.
@@ -105,9 +111,7 @@ fn Plan.replanned(self, meal: Meal, now: Time, only_searches_if_worse: Bool) -> 
 
 // The order and the ovens that this plan has for the steps that are left.
 fn Plan.as_strategy(self, problem: Problem) -> Strategy {
-  var order = List.filled_by(@bookings.size, at => Size(at))
-  order.retain(at => not problem.tasks[at].step.has_started())
-  order.sort_by(at => @bookings[at].slot.start)
+  order = @running_order.filter(at => not problem.tasks[at].step.has_started())
   Strategy { order, ovens: @bookings.map(booking => booking.slot.oven), cushions: copy @cushions }
 }
 

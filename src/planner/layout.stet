@@ -10,7 +10,7 @@ import ./timeline { Need, Timeline }
 
 // A dish that can wait is planned to be ready up to this long before it's served, so that a small
 // slip doesn't make dinner late.
-const max_cushion_seconds = 600
+const max_cushion_minutes = 10
 
 pub data Place { start: Time, end: Time, oven: Size? = none }
 
@@ -48,7 +48,7 @@ pub fn Problem.finishes_dish(self, at: Size) -> Bool {
   at + 1 == @tasks.size or @tasks[at + 1].position == 0
 }
 
-pub fn cushion_seconds(dish: Dish) -> Int { min(dish.wait_minutes * 60 / 2, max_cushion_seconds) }
+pub fn cushion_seconds(dish: Dish) -> Int { min(dish.wait_minutes / 2, max_cushion_minutes) * 60 }
 
 pub fn cook_need(step: Step) -> Need { Need { amount: step.hands } }
 
