@@ -1,24 +1,86 @@
 // The state of the interface, and what the user can do to it.
 import zone { Zone }
-import ./marks
+import ./marks { Mark }
 import ./meal { Time }
 import ./plan { Plan }
+
+// The countdowns come up by themselves this long before the first step.
+const notice_seconds = 300
+
+pub table Screen | title: Str  | key: Char {
+  plan           | "Plan"      | '1'
+  countdown      | "Countdown" | '2'
+}
+
+// What the last key did, or why it did nothing.
+pub data Notice { text: Text, is_refusal: Bool = false }
+
+// A change that can be undone, and how things stood before it.
+pub data Change { summary: Text, plan: Plan, selected: Size }
 
 pub data App {
   plan: Plan,
   local: Zone,
   now: Time,
+  screen: Screen = :plan,
   selected: Size = 0,  // A position in the plan's bookings, unless it has none.
   zoom: Size = 0,
+  notice: Notice? = none,
+  changes: List<Frozen<Change>> = [],
 }
 
 pub fn App.new(take plan: Plan, take local: Zone) -> App {
-  App { now: plan.made_at, selected: plan.running_order.first() else 0, plan, local }
+  var app = App { now: plan.made_at, plan, local }
+  app.go_to(if app.plan.meal.has_started() { :countdown } else { :plan })
+  app
 }
+
+pub fn App.go_to(edit self, screen: Screen) {
+  @screen = screen
+  @select_most_urgent()
+}
+
+fn App.select_most_urgent(edit self) { @selected = @plan.agenda().first() else 0 }
 
 pub fn App.tick(edit self, clock: Time) {
   now = marks.present(@plan.meal, clock)
   if now == @now { return }
+
+  was_in_service = @is_in_service()
   @now = now
   @plan.catch_up(now)
+  if @screen is :plan and @is_in_service() and not was_in_service { @go_to(:countdown) }
+}
+
+fn App.is_in_service(self) -> Bool {
+  @plan.meal.has_started()
+    or @plan.bookings.any(booking => booking.slot.start <= @now + notice_seconds)
+}
+
+// Marks the selected step. A late one stays selected, so that it can be given more time.
+pub fn App.mark(edit self, mark: Mark) {
+  booking = @plan.bookings.get(@selected) else return
+  summary = "{@plan.meal.label(booking.task)} is {mark.verb}."
+  had_started = @plan.meal.has_started()
+  var marked = @plan
+  marked.mark(@selected, mark, @now) catch refusal { return @refuse(refusal.message) }
+
+  @change_to(marked, summary)
+  if mark is not :late { @select_most_urgent() }
+  if mark is :started and not had_started { @screen = :countdown }
+}
+
+fn App.refuse(edit self, text: Str) { @notice = Notice { text, is_refusal: true } }
+
+fn App.change_to(edit self, take changed: Plan, summary: Str) {
+  before = replace(edit @plan, changed)
+  @changes.push(Frozen.of(Change { summary, plan: before, selected: @selected }))
+  @notice = Notice { text: summary }
+}
+
+pub fn App.undo(edit self) {
+  change = @changes.pop() else return @refuse("There's nothing to undo.")
+  (@plan, @selected) = (change.plan, change.selected)
+  @plan.catch_up(@now)
+  @notice = Notice { text: "Undone: {change.summary}" }
 }

@@ -124,6 +124,17 @@ pub fn due_at(booking: Booking) -> Time? {
   }
 }
 
+// The positions of the unfinished steps, by when they're due. At a tie, finishing one comes before
+// starting another.
+pub fn Plan.agenda(self) -> List<Size> {
+  var entries = List<(Time, Bool, Size)>()
+  for at, booking in @bookings {
+    if due_at(booking) is some(due) { entries.push((due, not booking.task.step.has_started(), at)) }
+  }
+
+  entries.sorted().map(entry => entry.2)
+}
+
 pub fn Plan.late_seconds(self) -> Int { @serve_at - @meal.serve_at }
 
 // The position of each dish that will wait longer than it can, and by how many minutes.

@@ -2,20 +2,10 @@ import ./helpers { bake, before_seven, chop, dinner, dish, seven }
 import ./meal { Heat, Refusal, Step }
 import ./sample
 
-// The step that needs the caterer first. Finishing one comes before starting another.
-fn most_urgent(plan: Plan) -> Size? {
-  open = List
-    .filled_by(plan.bookings.size, at => Size(at))
-    .filter(at => due_at(plan.bookings[at]) is not none)
-  open.min_by(
-    at => (due_at(plan.bookings[at]) else 0, not plan.bookings[at].task.step.has_started())
-  )
-}
-
 // Cooks the whole meal, pressing each key this many seconds after it's due.
 fn cook_all(edit plan: Plan, delay: Int) {
   var clock = plan.made_at
-  while most_urgent(plan) is some(at) {
+  while plan.agenda().first() is some(at) {
     booking = plan.bookings[at]
     clock = max(clock, (due_at(booking) else clock) + delay)
     plan.catch_up(clock)
@@ -70,7 +60,7 @@ test "a delay that dinner can absorb moves only what it has to" {
 test "other work goes ahead of a step that's put off" {
   dishes = [dish("Slaw", 60, [chop(5)]), dish("Salsa", 60, [chop(5)])]
   var plan = Plan.new(dinner(1, [], dishes), before_seven(10))
-  plan.mark(most_urgent(plan) else panic("there are two steps"), :late, before_seven(10))
+  plan.mark(plan.agenda()[0], :late, before_seven(10))
   expect plan.late_seconds() == 0
 }
 

@@ -1,28 +1,57 @@
 // What every screen shows, and the keys that work on all of them.
 import extra/term_ui as ui
 import extra/tui { Run, Style }
-import ./app { App }
+import ./app { App, Screen }
+import ./marks
 import ./meal { Time }
+import ./screens/countdown
 import ./screens/overview
 import ./screens/palette
 import ./wording
+
+const notice_time = 6s
 
 pub fn show(edit app: App, clock: Time) {
   // The timer only makes the view run again, often enough that no second is skipped.
   _ = ui.every("clock", 250ms)
   app.tick(clock)
 
-  header(app)
+  header(edit app)
   status(app)
-  overview.show(edit app)
+  ui.component(app.screen.name, () => match app.screen {
+    :plan => overview.show(edit app)
+    :countdown => countdown.show(edit app)
+  })
+
+  if ui.is_pressed(:char('s'), help: "start") { app.mark(:started) }
+  if ui.is_pressed(:char('d'), help: "done") { app.mark(:done) }
+  if ui.is_pressed(:char('l'), help: "{marks.delay_minutes} min late") { app.mark(:late) }
+  if ui.is_pressed(:char('u'), help: "undo") { app.undo() }
   if ui.is_pressed(:char('q'), help: "quit") { ui.quit() }
-  ui.key_help()
+  ui.column(padding: (1, 0), () => {
+    notice(edit app)
+    ui.key_help()
+  })
 }
 
-fn header(app: App) {
+fn notice(edit app: App) {
+  shown = app.notice else return ui.label("")
+  ui.label(shown.text, style: if shown.is_refusal { palette.alarm } else { Style {} })
+
+  // The timer is named after the notice, so that a new one gets its full time.
+  if ui.after("{app.changes.size} {shown.text}", notice_time) { app.notice = none }
+}
+
+fn header(edit app: App) {
   dinner = app.local.format("%a %-d %b %H:%M", Moment.from_seconds(app.plan.meal.serve_at))
   now = app.local.format("%a %H:%M:%S", Moment.from_seconds(app.now))
   ui.row(padding: (1, 0), () => {
+    for screen in Screen.all {
+      style = if screen == app.screen { Style { bold: true, reverse: true } } else { palette.muted }
+      ui.label(" {screen.key} {screen.title} ", style: style)
+      if ui.is_pressed(:char(screen.key)) { app.go_to(screen) }
+    }
+
     ui.spacer()
     ui.label("Dinner {dinner}  ", style: palette.muted)
     ui.label("Now {now}", style: palette.strong)

@@ -1,11 +1,13 @@
 // A Session runs the view with no terminal.
 import zone { Zone }
-import ./helpers { before_seven, chop, dinner, dish, seven }
+import ./helpers { bake, before_seven, chop, dinner, dish, seven }
 import ./meal { Meal }
 import ./plan { Plan }
 import ./sample
+import ./screens/digits
 
 const down = "\x1b[B"
+const right = "\x1b[C"
 const end_key = "\x1b[F"
 
 type Tester { app: App, session: ui.Session, clock: Time }
@@ -63,4 +65,66 @@ test "the plan can be drawn at any size and zoom" (columns: u8, rows: u8, zooms:
   var tester =
     Tester.new(dinner(1, [2], [dish("Slaw", 0, [chop(1), chop(900)])]), 300, (columns, rows))
   _ = tester.press("+".repeat(zooms % 6) + down.repeat(downs % 3))
+}
+
+fn Tester.wait(edit self, seconds: Int) -> Text {
+  @clock += seconds
+  @session.advance(1s * seconds)
+  @press("")
+}
+
+fn shows_figures(screen: Str, text: Str) -> Bool {
+  var frame = tui.Frame.new((17, 3))
+  digits.draw(edit frame, 0, 0, text, :small, Style {})
+  frame.text().lines().all(line => screen.contains(line.trim()))
+}
+
+fn pie() -> Meal { dinner(1, [1], [dish("Pie", 0, [chop(10), bake(30, 180)])]) }
+
+test "the countdowns come up by themselves before the first step, but only once" {
+  var tester = Tester.new(pie(), 46)
+  expect not tester.wait(59).contains("UNDERWAY")
+  expect shows_figures(tester.wait(1), "5:00")
+  _ = tester.press("1")
+  expect not tester.wait(60).contains("UNDERWAY")
+}
+
+test "one key starts a step, makes it late and finishes it" {
+  var tester = Tester.new(pie(), 40)
+  expect shows_figures(tester.press("2"), "NOW")
+  expect tester.press("s").contains("Pie: Chop is started.")
+  expect shows_figures(tester.wait(75), "8:45")
+
+  screen = tester.press("l")
+  expect shows_figures(screen, "13:45") and screen.contains("5 min late, at 19:05.")
+  expect tester.wait(525).contains("5 min late")
+  expect tester.press("d").contains("On time for 19:00.")
+
+  _ = tester.press("s")
+  _ = tester.wait(1800)
+  expect tester.press("d").contains("Everything is ready for 19:00.")
+}
+
+test "a step that overruns counts up, and the next says what it's waiting for" {
+  var tester = Tester.new(pie(), 40)
+  _ = tester.press("s")
+  screen = tester.wait(630)
+  expect shows_figures(screen, "+0:30") and screen.contains("Chop has to be done")
+  expect tester.press("{right}s").contains("Chop has to be done first.")
+  expect not tester.wait(6).contains("Chop has to be done first.")
+}
+
+test "undo takes marks back, one at a time" {
+  var tester = Tester.new(pie(), 40)
+  _ = tester.press("s")
+  started = tester.app.plan.meal
+  expect tester.press("du").contains("Undone: Pie: Chop is done.")
+  expect tester.app.plan.meal == started
+  expect tester.press("uu").contains("nothing to undo") and tester.app.plan.meal == pie()
+}
+
+test "the countdowns can be drawn at any size" (columns: u8, rows: u8, downs: u8) {
+  var tester =
+    Tester.new(dinner(9, [], List.filled(4, dish("Slaw", 0, [chop(5)]))), 5, (columns, rows))
+  _ = tester.press("ss" + down.repeat(downs % 3))
 }
