@@ -26,6 +26,7 @@ pub data App {
   selected: Size = 0,  // A position in the plan's bookings, unless it has none.
   zoom: Size = 0,
   notice: Notice? = none,
+  save_problem: Text? = none,
   changes: List<Frozen<Change>> = [],
 }
 

@@ -1,29 +1,81 @@
-// countdown
+// countdown [FOLDER]
 //
 // Plans a meal backward from its serving time, and counts down its steps.
 import cli
 import io
+import json
 import screen_io { ScreenIo }
 import system
 import terminal
-import zone
+import time { TimeOfDay }
+import zone { Zone }
 import extra/term_ui as ui
 import ./app { App }
+import ./calendar
+import ./meal { Meal, Refusal, Time }
 import ./plan { Plan }
 import ./sample
+import ./storage
 import ./view
 
-// Plans a meal backward from its serving time, and counts down its steps.
-data Options is cli.Cli {}
+// Plans a meal backward from its serving time, and counts down its steps. The meal is kept in
+// FOLDER, which is ./dinner unless you name another.
+data Options {
+  folder: cli.File?,
+  empty: Bool,  // start a new folder with no dishes, and not with the sample menu
+}
+
+Options is cli.Cli { folder as "FOLDER" }
 
 // How long the program has to finish after a signal such as SIGTERM.
 const time_to_stop = 5s
 
+const save_retry_interval = 1s
+const seven_pm = TimeOfDay { hour: 19, minute: 0, second: 0, ms: 0 }
+
+// A new meal is served at the first seven o'clock that leaves this long to cook it.
+const new_meal_lead_seconds = 3 * 3600
+
+type Failure { message: LogLine }
+
+// `saved` is the meal that the folder holds.
+type State { app: App, saved: Meal? }
+
+fn new_meal(local: Zone, now: Time, is_empty: Bool) -> Meal {
+  meal = sample.dinner(calendar.next(local, seven_pm, now + new_meal_lead_seconds))
+  if is_empty { Meal { ..meal, dishes: [] } } else { meal }
+}
+
+fn resume(folder: Path, is_empty: Bool) -> State {
+  local = zone.local(system.time_zone())
+  now = Clock.now().seconds()
+  saved = storage.load(folder)
+  plan = Plan.new(saved else new_meal(local, now, is_empty), now)
+  State { app: App.new(plan, local), saved }
+}
+
+fn save_changes(folder: Path, edit state: State) {
+  if state.saved != state.app.plan.meal {
+    storage.save(folder, state.app.plan.meal)
+    state.saved = state.app.plan.meal
+  }
+}
+
+// A change is saved before it's drawn. Dinner won't wait for a full disk, so after a failure the
+// program carries on, says so and keeps trying.
+fn autosave(folder: Path, edit state: State) {
+  if state.app.save_problem is none or ui.every("save again", save_retry_interval) {
+    state.app.save_problem = none
+    save_changes(folder, edit state) catch e { state.app.save_problem = "Not saved: {e}" }
+  }
+}
+
 // Takes over the terminal, runs the view until it ends, and then puts the terminal back.
-fn run_on_screen(edit app: App) -> ui.Ending {
+fn run_on_screen(folder: Path, edit state: State) -> ui.Ending {
   (ending, received) = terminal.full_screen(time_to_stop, screen => with ScreenIo = screen.io() {
-    ui.run(edit app, (edit draft, edit provider) => with ui.View = edit provider {
-      view.show(edit draft, Clock.now().seconds())
+    ui.run(edit state, (edit draft, edit provider) => with ui.View = edit provider {
+      view.show(edit draft.app, Clock.now().seconds())
+      autosave(folder, edit draft)
     })
   })
 
@@ -32,15 +84,42 @@ fn run_on_screen(edit app: App) -> ui.Ending {
   ending
 }
 
-fn main() -> u8 {
-  _ = cli.read<Options>("countdown") catch e { return cli.report(e) }
-  now = Clock.now().seconds()
-  var app = App.new(Plan.new(sample.dinner(now + 4 * 3600), now), zone.local(system.time_zone()))
-  ending = run_on_screen(edit app) catch e {
-    return io.report(1, "countdown: can't use the terminal: {e}")
+fn run(folder: Path, is_empty: Bool) -> ui.Ending {
+  _lock = storage.open(folder) catch e {
+    if e.reason is :busy {
+      fail Failure { message: "that meal is open in another window" }
+    }
+
+    fail Failure { message: "can't open the meal's folder: {e}" }
   }
 
-  // Save the user's work however it ended, but act on what they chose only after a quit.
+  var state = resume(folder, is_empty) catch e {
+    fail Failure {
+      message: match e {
+        io.Error(problem) => "can't read the meal: {problem}"
+        json.Error(problem) => "meal.json doesn't hold a meal: {problem}"
+        Refusal(refusal) => "meal.json can't be planned: {refusal.message}"
+        zone.UnknownZone(problem) => "{problem}"
+      },
+    }
+  }
+
+  ending = run_on_screen(folder, edit state) catch e {
+    fail Failure { message: "can't use the terminal: {e}" }
+  }
+
+  save_changes(folder, edit state) catch e {
+    Console.print(json.encode(state.app.plan.meal))
+    fail Failure { message: "can't save the meal, so it's printed above: {e}" }
+  }
+
+  ending
+}
+
+fn main() -> u8 {
+  options = cli.read<Options>("countdown") catch e { return cli.report(e) }
+  folder: Path = options.folder?.path() else "dinner"
+  ending = run(folder, options.empty) catch e { return io.report(1, "countdown: {e.message}") }
   match ending {
     :quit => 0
     :interrupted => 130  // as a shell reports Ctrl-C

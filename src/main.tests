@@ -1,38 +1,129 @@
-// These tests run the real main on a fake terminal. Time is simulated, so waiting takes no time.
-import sockets { FakeSignals }
-import system { FakeDisk, FakeEnv, FakeLog, FakeStdin, FakeStdout }
-import unix { FakeTerminal }
+// These tests run the real main on a simulated machine.
+import extra/tui
+import server/scenarios {
+  HostProcess, becomes_true, move_clock, power_loss, read_file, run_command, set_disk_fault,
+  start_command, write_file,
+}
+import ./helpers { chop, dinner, dish }
 
-with Env = FakeEnv.new(),
-  Fs, Disk = FakeDisk.new(),
-  Log = FakeLog.new(),
-  Signals = FakeSignals.new(),
-  Stdin = FakeStdin { input: [], stays_open: true },
-  Stdout, Console = FakeStdout.new(),
-  Terminal = FakeTerminal.new()
+fn on_machine(scene: fn()) { scenarios.run(main, autostart: false, scene) }
 
-test "q quits, and the terminal is put back" {
-  // If the q were lost, the program would rightly keep running.
-  run_as_written()
-  Stdin.after(2s, "q")
-  expect main() == 0 and Terminal.mode is :normal
-  expect Stdout.out.contains("Roast beef")
+fn screen(process: HostProcess) -> Text {
+  var pane = tui.Pane.new(80, 24, 0)
+  _ = pane.push(process.terminal_output().bytes)
+  pane.frame(0).text()
 }
 
-test "Ctrl-C isn't a success" {
-  run_as_written()
-  Stdin.after(1s, "\x03")
-  expect main() == 130
+// Types the keys, and waits for the screen to show the text.
+fn press(process: HostProcess, keys: Str, expected: Str) {
+  process.type_text(keys)
+  _ = becomes_true(2s, () => screen(process).contains(expected))
+  expect screen(process).contains(expected)
 }
 
-test "the terminal is put back after SIGTERM" {
-  run_as_written()  // If the signal were lost, the program would rightly keep running.
-  Signals.after(1s, :term)
-  _ = main()
-  expect Terminal.mode is :normal and Signals.exit_signal == :term
+fn open(arguments: Str, expected: Str) -> HostProcess {
+  process = start_command(arguments, has_terminal: true)
+  press(process, "", expected)
+  process
 }
 
-test "it says so if there's no terminal" {
-  Terminal.attached = false
-  expect main() == 1 and Log.lines.any(line => line.contains("can't use the terminal"))
+fn quit(process: HostProcess) -> Int? {
+  process.type_text("q")
+  process.wait_for_exit(2s)
+}
+
+fn saved_meal() -> Meal {
+  json.decode_saved<Meal>(read_file("dinner/meal.json") else panic("nothing was saved"))
+}
+
+test "a new folder starts with the sample, or with nothing" with scenarios {
+  on_machine(() => {
+    expect quit(open("", "On time for 19:00.")) == 0 and saved_meal().dishes.size == 9
+    expect quit(open("party --empty", "nothing to cook")) == 0
+
+    // The flag never erases a meal.
+    expect quit(open("--empty", "Roast beef")) == 0
+  })
+}
+
+test "a service resumes after any interruption, and its timers have kept running" with scenarios {
+  interruption = each(0..5)
+  on_machine(() => {
+    first = open("", "On time")
+    press(first, "s", "is started")
+    marked = saved_meal()
+    match interruption {
+      0 => first.signal(:kill)
+      1 => first.signal(:hup)
+      2 => first.signal(:term)
+      3 => first.type_text("\x03")
+      else => power_loss()
+    }
+
+    _ = first.wait_for_exit(10s)
+    expect marked.has_started() and saved_meal() == marked
+
+    move_clock(48h)
+    second = open("", "UNDERWAY")
+    press(second, "", "Dinner will be 40 h")
+    press(second, "d", "Season and sear is done.")
+    expect quit(second) == 0
+    expect saved_meal().dishes[0].steps[0].progress is :done(slot)
+      and slot.end - slot.start >= 48 * 3600
+  })
+}
+
+test "a second copy can't open the same meal" with scenarios {
+  on_machine(() => {
+    first = open("", "On time")
+    second = run_command("", has_terminal: true)
+    expect second.exit_code == 1 and (second.stdout + second.stderr).contains("another window")
+    press(first, "s", "is started")
+    expect quit(first) == 0 and saved_meal().has_started()
+  })
+}
+
+test "service goes on with a full disk, and is saved once there's room" with scenarios {
+  on_machine(() => {
+    process = open("", "On time")
+    set_disk_fault(:full)
+    press(process, "s", "Not saved")
+    expect not saved_meal().has_started()
+
+    set_disk_fault(:ok)
+    expect becomes_true(2s, () => not screen(process).contains("Not saved"))
+    expect saved_meal().has_started() and quit(process) == 0
+  })
+}
+
+test "a meal that still can't be saved is printed at the end" with scenarios {
+  on_machine(() => {
+    process = open("", "On time")
+    set_disk_fault(:full)
+    press(process, "s", "Not saved")
+    expect quit(process) == 1
+    expect (process.terminal_output() + process.stdout()).contains(`"underway"`)
+  })
+}
+
+test "a file that can't be used is left alone" with scenarios {
+  contents: Text = match each(0..3) {
+    0 => "shopping list"
+    1 => json.encode(dinner(0, [], [dish("Slaw", 0, [chop(5)])]))
+    else => json.encode(Meal { ..dinner(1, [], []), serve_at: Int.max_value() })
+  }
+
+  on_machine(() => {
+    write_file("dinner/meal.json", contents)
+    result = run_command("")
+    expect result.exit_code == 1 and result.stderr.starts_with("countdown: meal.json ")
+    expect read_file("dinner/meal.json") == contents
+  })
+}
+
+test "it says so if there's no terminal" with scenarios {
+  on_machine(() => {
+    result = run_command("")
+    expect result.exit_code == 1 and result.stderr.contains("can't use the terminal")
+  })
 }

@@ -1,5 +1,6 @@
 // What the caterer enters: the kitchen, the dishes and the serving time, and how far each step
 // has got.
+import json { Json }
 
 // A time, in seconds since 1970 began.
 pub type Time = Int
@@ -37,6 +38,7 @@ pub data Step {
 pub data Dish { name: Text, wait_minutes: Count, steps: List<Step> = [] }
 
 pub data Meal { serve_at: Time, kitchen: Kitchen, dishes: List<Dish> = [] }
+pub Meal is Json { is_saved = true }
 
 // A step, with the position of its dish in the menu and its own position in that dish.
 pub data Task { dish: Size, position: Size, step: Step }

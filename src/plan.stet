@@ -1,7 +1,7 @@
 // A meal together with its schedule. The planner only proposes a schedule, and it's checked here
 // before anything else sees it.
 import ./marks { Mark }
-import ./meal { Booking, Meal, Time }
+import ./meal { Booking, Meal, Refusal, Time, is_on_calendar }
 import ./planner/crew
 import ./planner/holdup { Holdup }
 import ./planner/layout { Layout, Problem, Strategy, lay_out, nudge }
@@ -32,6 +32,10 @@ pub type Plan {
 // Plans a meal from scratch. It fails if the meal can't be made in its kitchen.
 pub fn Plan.new(meal: Meal, clock: Time) -> Plan {
   claim if succeeds { result.meal == meal }
+
+  if not is_on_calendar(meal.serve_at) {
+    fail Refusal { message: "Dinner has to be in the years 1970 to 9999." }
+  }
 
   meal.check_kitchen_suffices()
   marks.check_consistent(meal)

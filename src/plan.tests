@@ -1,5 +1,5 @@
 import ./helpers { bake, before_seven, chop, dinner, dish, seven }
-import ./meal { Heat, Refusal, Step }
+import ./meal { Heat, Step }
 import ./sample
 
 // Cooks the whole meal, pressing each key this many seconds after it's due.

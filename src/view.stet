@@ -29,6 +29,7 @@ pub fn show(edit app: App, clock: Time) {
   if ui.is_pressed(:char('u'), help: "undo") { app.undo() }
   if ui.is_pressed(:char('q'), help: "quit") { ui.quit() }
   ui.column(padding: (1, 0), () => {
+    if app.save_problem is some(problem) { ui.label(problem, style: palette.alarm) }
     notice(edit app)
     ui.key_help()
   })
