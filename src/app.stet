@@ -7,9 +7,9 @@ import ./plan { Plan }
 // The countdowns come up by themselves this long before the first step.
 const notice_seconds = 300
 
-pub table Screen | title: Str  | key: Char {
-  plan           | "Plan"      | '1'
-  countdown      | "Countdown" | '2'
+pub table Screen | title: Str  | key: Char | hint: Str {
+  plan           | "Plan"      | '1'       | "↑ ↓ choose a step. ▸ is underway, ✓ is done and ▼ is now."
+  countdown      | "Countdown" | '2'       | "↑ ↓ ← → choose the step to mark."
 }
 
 // What the last key did, or why it did nothing.

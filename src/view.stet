@@ -36,7 +36,7 @@ pub fn show(edit app: App, clock: Time) {
 }
 
 fn notice(edit app: App) {
-  shown = app.notice else return ui.label("")
+  shown = app.notice else return ui.label(app.screen.hint, style: palette.muted)
   ui.label(shown.text, style: if shown.is_refusal { palette.alarm } else { Style {} })
 
   // The timer is named after the notice, so that a new one gets its full time.

@@ -128,3 +128,13 @@ test "the countdowns can be drawn at any size" (columns: u8, rows: u8, downs: u8
     Tester.new(dinner(9, [], List.filled(4, dish("Slaw", 0, [chop(5)]))), 5, (columns, rows))
   _ = tester.press("ss" + down.repeat(downs % 3))
 }
+
+test "a step that's due names a cook who is really free" {
+  dishes = [dish("Slaw", 0, [chop(10), chop(10)]), dish("Eggs", 0, [chop(10)])]
+  var tester = Tester.new(dinner(2, [], dishes), 20)
+  _ = tester.press("s")
+  screen = tester.wait(610)
+  expect shows_figures(screen, "NOW")
+    and screen.count("Cook 1") == 1
+    and screen.count("Cook 2") == 1
+}

@@ -21,7 +21,7 @@ pub fn show(edit app: App) {
 
   column = if underway.has(app.selected) { underway } else { next }
   row = column.find(app.selected) else 0
-  if ui.is_pressed(:up, help: "↓ ← → choose") { select(edit app, column, row - 1) }
+  if ui.is_pressed(:up) { select(edit app, column, row - 1) }
   if ui.is_pressed(:down) { select(edit app, column, row + 1) }
   if ui.is_pressed(:left) { select(edit app, underway, row) }
   if ui.is_pressed(:right) { select(edit app, next, row) }
@@ -71,10 +71,13 @@ fn draw_card(edit frame: Frame, app: App, at: Size, top: Int, scale: Scale) {
   } else if seconds_left > warning_seconds {
     style = Style { color: :cyan }
   } else if seconds_left <= 0 {
-    if obstacle(app, booking) is some(reason) {
-      (detail, style) = (reason, palette.muted)
-    } else {
+    // If the planned cook is still busy, the card names the one who would take the step.
+    {
+      slot = marks.slot_to_start(app.plan.meal, booking, app.now)
+      detail = wording.resources(app.plan.meal, Booking { task, slot })
       (figures, style) = ("NOW", palette.good)
+    } catch refusal {
+      (detail, style) = (refusal.message, palette.muted)
     }
   }
 
@@ -98,10 +101,4 @@ fn draw_card(edit frame: Frame, app: App, at: Size, top: Int, scale: Scale) {
   for row, (text, text_style) in lines.first_items(scale.rows) {
     frame.put(left, top + row, tui.truncate(text, max(frame.columns - left, 0)), text_style)
   }
-}
-
-// Why a step can't be started now, if it can't.
-fn obstacle(app: App, booking: Booking) -> Text? {
-  _ = marks.slot_to_start(app.plan.meal, booking, app.now) catch refusal { return refusal.message }
-  none
 }
