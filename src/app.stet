@@ -1,7 +1,8 @@
 // The state of the interface, and what the user can do to it.
 import zone { Zone }
+import ./edits { Item }
 import ./marks { Mark }
-import ./meal { Time }
+import ./meal { Meal, Refusal, Time }
 import ./plan { Plan }
 
 // The countdowns come up by themselves this long before the first step.
@@ -10,6 +11,7 @@ const notice_seconds = 300
 pub table Screen | title: Str  | key: Char | hint: Str {
   plan           | "Plan"      | '1'       | "↑ ↓ choose a step. ▸ is underway, ✓ is done and ▼ is now."
   countdown      | "Countdown" | '2'       | "↑ ↓ ← → choose the step to mark."
+  menu           | "Menu"      | '3'       | "[ and ] move a step. C clears every mark, for another service."
 }
 
 // What the last key did, or why it did nothing.
@@ -25,6 +27,7 @@ pub data App {
   screen: Screen = :plan,
   selected: Size = 0,  // A position in the plan's bookings, unless it has none.
   zoom: Size = 0,
+  menu_row: Size = 0,
   notice: Notice? = none,
   save_problem: Text? = none,
   changes: List<Frozen<Change>> = [],
@@ -84,4 +87,43 @@ pub fn App.undo(edit self) {
   (@plan, @selected) = (change.plan, change.selected)
   @plan.catch_up(@now)
   @notice = Notice { text: "Undone: {change.summary}" }
+}
+
+// Plans the meal afresh after an edit, which returns its summary and may be refused.
+fn App.edit_meal(edit self, change: fn(edit Meal) -> Text fails Refusal) {
+  var edited = copy @plan.meal
+  summary = change(edit edited)
+  @change_to(Plan.new(edited, @now), summary)
+  @select_most_urgent()
+}
+
+fn App.show_item(edit self, item: Item) {
+  @menu_row = edits.items(@plan.meal).find(item) else panic("it was just put on the menu")
+}
+
+pub fn App.remove(edit self, item: Item) {
+  @edit_meal((edit edited) => "{edits.remove(edit edited, item)} is removed.") catch refusal {
+    @refuse(refusal.message)
+  }
+}
+
+pub fn App.move_step(edit self, item: Item, offset: Int) {
+  var moved = item
+  @edit_meal((edit edited) => {
+    moved = edits.move_step(edit edited, item, offset)
+    "The step is moved."
+  }) catch refusal {
+    return @refuse(refusal.message)
+  }
+
+  @show_item(moved)
+}
+
+pub fn App.clear_marks(edit self) {
+  @edit_meal((edit edited) => {
+    edits.clear_marks(edit edited)
+    "Every mark is cleared."
+  }) catch refusal {
+    @refuse(refusal.message)
+  }
 }

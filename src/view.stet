@@ -5,6 +5,7 @@ import ./app { App, Screen }
 import ./marks
 import ./meal { Time }
 import ./screens/countdown
+import ./screens/menu
 import ./screens/overview
 import ./screens/palette
 import ./wording
@@ -21,11 +22,15 @@ pub fn show(edit app: App, clock: Time) {
   ui.component(app.screen.name, () => match app.screen {
     :plan => overview.show(edit app)
     :countdown => countdown.show(edit app)
+    :menu => menu.show(edit app)
   })
 
-  if ui.is_pressed(:char('s'), help: "start") { app.mark(:started) }
-  if ui.is_pressed(:char('d'), help: "done") { app.mark(:done) }
-  if ui.is_pressed(:char('l'), help: "{marks.delay_minutes} min late") { app.mark(:late) }
+  if app.screen is not :menu {
+    if ui.is_pressed(:char('s'), help: "start") { app.mark(:started) }
+    if ui.is_pressed(:char('d'), help: "done") { app.mark(:done) }
+    if ui.is_pressed(:char('l'), help: "{marks.delay_minutes} min late") { app.mark(:late) }
+  }
+
   if ui.is_pressed(:char('u'), help: "undo") { app.undo() }
   if ui.is_pressed(:char('q'), help: "quit") { ui.quit() }
   ui.column(padding: (1, 0), () => {

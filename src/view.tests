@@ -138,3 +138,35 @@ test "a step that's due names a cook who is really free" {
     and screen.count("Cook 1") == 1
     and screen.count("Cook 2") == 1
 }
+
+fn step_names(tester: Tester) -> List<Text> {
+  tester.app.plan.meal.tasks().map(task => task.step.name)
+}
+
+test "the menu lists what each step needs" {
+  var tester = Tester.new(sample.dinner(seven), 300)
+  screen = tester.press("3")
+  expect line_with(screen, "Kitchen").contains("Ana, Ben, Chloe · oven racks: 3, 2")
+  expect line_with(screen, "Roast beef").contains("can wait 15 min")
+  expect screen.contains("1 h 20 min  2 racks at 180°")
+}
+
+test "steps are moved and removed, and that can be undone" {
+  var tester = Tester.new(pie(), 300)
+  _ = tester.press("3{end_key}[")
+  expect step_names(tester) == ["Bake", "Chop"]
+  expect tester.press("[").contains("can't move any further")
+  expect tester.press("x").contains("Bake is removed.") and step_names(tester) == ["Chop"]
+  _ = tester.press("uu")
+  expect tester.app.plan.meal == pie()
+}
+
+test "a step that has started can't be moved, passed or removed until the marks are cleared" {
+  var tester = Tester.new(pie(), 40)
+  _ = tester.press("s3")
+  keys = each("{end_key}[", "{down.repeat(3)}]", "{down.repeat(3)}x")
+  expect tester.press(keys).contains("Chop has started, so it can't be changed.")
+  expect step_names(tester) == ["Chop", "Bake"]
+  _ = tester.press("C")
+  expect tester.app.plan.meal == pie()
+}

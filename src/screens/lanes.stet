@@ -170,12 +170,7 @@ fn draw_block(
   width = max(window.column(slot.end) - left, 1)
   dish = plan.meal.dishes[task.dish].name
   heat: Text = if task.step.heat is some(needed) { "{needed.degrees}° " } else { "" }
-  state = match task.step.progress {
-    :underway(_) => "▸"
-    :done(_) => "✓"
-    :waiting | :put_off(_) => " "
-  }
-
+  state = palette.sign(task.step.progress)
   first_line = "{palette.letter(task.dish)}{state}{heat}{task.step.name}"
   lines: List<Text> = if height > 1 { [first_line, dish] } else { ["{first_line} · {dish}"] }
   is_selected = at == view.selected

@@ -37,12 +37,7 @@ pub fn show(edit app: App) {
 fn cell(app: App, booking: Booking, column: Size) {
   Booking { task, slot } = booking
   style = Style { dim: task.step.progress is :done(_) }
-  state = match task.step.progress {
-    :underway(_) => "▸"
-    :done(_) => "✓"
-    :waiting | :put_off(_) => " "
-  }
-
+  state = palette.sign(task.step.progress)
   match column {
     0 => ui.label("{state}{wording.clock(app.local, slot.start)}", style: style)
     1 => ui.label(

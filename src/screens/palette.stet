@@ -1,6 +1,7 @@
 // Each dish has a color and a letter, which are the same on every screen. The letter is for
 // terminals without color, and for blocks that are too narrow for a name.
 import extra/tui { Color, Style }
+import ../meal { Progress }
 
 pub const muted = Style { dim: true }
 pub const strong = Style { bold: true }
@@ -11,6 +12,14 @@ pub const alarm = Style { color: :red, bold: true }
 const dish_colors: [u8; 10] = [174, 179, 111, 209, 108, 80, 176, 187, 141, 149]
 
 pub fn color(dish: Size) -> Color { :numbered(dish_colors[dish % dish_colors.size]) }
+
+pub fn sign(progress: Progress) -> Char {
+  match progress {
+    :underway(_) => '▸'
+    :done(_) => '✓'
+    :waiting | :put_off(_) => ' '
+  }
+}
 
 // A to Z, and then A2 to Z2 and so on.
 pub fn letter(dish: Size) -> Text {
