@@ -19,3 +19,26 @@ pub fn next(local: Zone, time: TimeOfDay, from: Time) -> Time {
   if at(local, today, time) >= from { return at(local, today, time) }
   at(local, today.plus_days(1) else panic("the clock is at the end of the calendar"), time)
 }
+
+// Reads a time on the 24-hour clock, such as 19:00, or one such as 7pm or 7:30 pm.
+pub fn parse_time(text: Str) -> TimeOfDay? {
+  lower = text.lower_ascii()
+  is_afternoon = lower.ends_with("pm")
+  has_suffix = is_afternoon or lower.ends_with("am")
+  (hours, minutes) = (if has_suffix { lower[..lower.size - 2] } else { lower[..] }).trim().cut(':')
+  hour = try Size.of(try hours.parse_digits(10))
+
+  // A bare 7 could be morning or evening.
+  minute_digits = minutes else if has_suffix { "00" } else { return none }
+  minute = try Size.of(try minute_digits.parse_digits(10))
+  if minute_digits.size != 2 or (has_suffix and not (1 <= hour <= 12)) { return none }
+  TimeOfDay.of(
+    if has_suffix {
+      hour % 12 + if is_afternoon { 12 } else { 0 }
+    } else {
+      hour
+    },
+    minute,
+    0,
+  )
+}

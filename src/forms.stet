@@ -1,0 +1,154 @@
+// The forms for entering a meal: what each one asks, and how its answers are read.
+import time { Date }
+import unicode
+import zone { Zone }
+import ./calendar
+import ./edits { Item }
+import ./meal { Count, Dish, Heat, Kitchen, Meal, Positive, Step, Time, max_number }
+import ./wording
+
+pub data Field { label: Text, value: Text = "", hint: Text = "" }
+
+// If the item is new, it's inserted at its position when the form is accepted.
+pub data Form { item: Item, is_new: Bool, title: Text, fields: List<Field>, problem: Text = "" }
+
+pub data InvalidField { at: Size, message: Text }
+
+pub fn for_item(meal: Meal, item: Item, local: Zone, now: Time) -> Form {
+  (title, fields) = match item {
+    :serving => ("Serving time", serving_fields(meal, local, now))
+    :kitchen => ("Kitchen", kitchen_fields(meal.kitchen))
+    :dish(dish) => ("Dish", dish_fields(meal.dishes[dish]))
+    :step(dish, position) => {
+      step = meal.dishes[dish].steps[position]
+      edits.check_not_started(step)
+      ("Step", step_fields(step))
+    }
+  }
+
+  Form { item, is_new: false, title, fields }
+}
+
+pub fn for_new_dish(meal: Meal) -> Form {
+  fields = dish_fields(Dish { name: "", wait_minutes: 10 })
+  Form { item: :dish(meal.dishes.size), is_new: true, title: "New dish", fields }
+}
+
+pub fn for_new_step(meal: Meal, dish: Size, position: Size) -> Form {
+  var fields = step_fields(Step { name: "", minutes: 1, hands: min(meal.kitchen.cooks.size, 1) })
+  fields[1].value.clear()
+  title = "New step for {meal.dishes[dish].name}"
+  Form { item: :step(dish, position), is_new: true, title, fields }
+}
+
+// A date that has gone by is offered as today's, unless that dinner is still being cooked.
+fn serving_fields(meal: Meal, local: Zone, now: Time) -> List<Field> {
+  day = if meal.has_started() { meal.serve_at } else { max(meal.serve_at, now) }
+  [
+    Field { label: "Time", value: wording.clock(local, meal.serve_at), hint: "19:00 or 7pm" },
+    Field { label: "Date", value: "{calendar.date_of(local, day)}", hint: "year-month-day" },
+  ]
+}
+
+fn kitchen_fields(kitchen: Kitchen) -> List<Field> {
+  racks = kitchen.ovens.map(count => "{count}").join(", ")
+  [
+    Field { label: "Cooks", value: kitchen.cooks.join(", "), hint: "names, with commas" },
+    Field { label: "Racks", value: racks, hint: "3, 2 is two ovens" },
+  ]
+}
+
+fn dish_fields(dish: Dish) -> List<Field> {
+  [
+    Field { label: "Name", value: dish.name },
+    Field { label: "Can wait", value: "{dish.wait_minutes}", hint: "minutes, once ready" },
+  ]
+}
+
+fn step_fields(step: Step) -> List<Field> {
+  degrees: Text = if step.heat is some(heat) { "{heat.degrees}" } else { "" }
+  [
+    Field { label: "Name", value: step.name },
+    Field { label: "Minutes", value: "{step.minutes}" },
+    Field { label: "Cooks", value: "{step.hands}", hint: "0 if unattended" },
+    Field { label: "Degrees", value: degrees, hint: "blank for no oven" },
+    Field { label: "Racks", value: "{step.heat?.racks else 1}", hint: "in one oven" },
+  ]
+}
+
+pub fn Form.apply(self, edit meal: Meal, local: Zone) {
+  match @item {
+    :serving => {
+      time = calendar.parse_time(@text(0)) else fail @invalid(0, "has to be like 19:00 or 7pm")
+      date = Date.parse(@text(1)) else fail @invalid(1, "has to be like 2027-12-31")
+      meal.serve_at = calendar.at(local, date, time)
+    }
+    :kitchen => meal.kitchen = @kitchen(meal)
+    :dish(at) => {
+      var dish = Dish { name: @name(), wait_minutes: @number(1, @text(1), 0) }
+      if not @is_new { dish.steps = meal.dishes.remove(at).steps }
+      meal.dishes.insert(at, dish)
+    }
+    :step(dish, position) => {
+      var step = @step()
+      if not @is_new {
+        step.progress = meal.dishes[dish].steps.remove(position).progress
+      }
+
+      meal.dishes[dish].steps.insert(position, step)
+    }
+  }
+}
+
+fn Form.step(self) -> Step {
+  var step = Step {
+    name: @name(),
+    minutes: @number(1, @text(1), 1),
+    hands: @number(2, @text(2), 0),
+  }
+
+  if not @text(3).is_empty() {
+    step.heat = Heat { degrees: @number(3, @text(3), 1), racks: @number(4, @text(4), 1) }
+  }
+
+  step
+}
+
+fn Form.kitchen(self, meal: Meal) -> Kitchen {
+  cooks = @parts(0)
+  if Set.of(cooks.map(name => unicode.lower(name))).size < cooks.size {
+    fail @invalid(0, "need different names")
+  }
+
+  ovens = @parts(1).map(part => Positive(@number(1, part, 1)))
+
+  // Marks name cooks and ovens by their positions, so those have to keep their meanings.
+  if meal.has_started() {
+    only_added = "can only be added at the end once a step has started"
+    was = meal.kitchen
+    if cooks.first_items(was.cooks.size) != was.cooks { fail @invalid(0, only_added) }
+    if ovens.first_items(was.ovens.size) != was.ovens { fail @invalid(1, only_added) }
+  }
+
+  Kitchen { cooks, ovens }
+}
+
+fn Form.text(self, at: Size) -> Str { unicode.trim(@fields[at].value) }
+
+fn Form.parts(self, at: Size) -> List<Text> {
+  @text(at).split(',').map(part => "{unicode.trim(part)}").filter(part => not part.is_empty())
+}
+
+fn Form.name(self) -> Text {
+  if @text(0).is_empty() { fail @invalid(0, "can't be blank") }
+  @text(0)
+}
+
+fn Form.number(self, at: Size, text: Str, least: Count) -> Count {
+  if text.to_int() is some(number) and least <= number <= max_number { return number }
+  fail @invalid(at, "has to be a whole number from {least} to {max_number.with_commas()}")
+}
+
+fn Form.invalid(self, at: Size, complaint: Str) -> InvalidField {
+  InvalidField { at, message: "{@fields[at].label} {complaint}." }
+}

@@ -1,0 +1,51 @@
+import ./helpers { bake, chop, dinner, dish, seven }
+import ./meal { Slot }
+import ./sample
+
+fn pie() -> Meal { dinner(1, [1], [dish("Pie", 0, [chop(10), bake(30, 180)])]) }
+
+fn answered(meal: Meal, item: Item, values: [Str]) -> Meal {
+  var form = for_item(meal, item, Zone.new_utc(), seven), edited = copy meal
+  for at, value in values { form.fields[at].value = value }
+  form.apply(edit edited, Zone.new_utc())
+  edited
+}
+
+test "accepting any form as it opens changes nothing" {
+  meal = sample.dinner(seven)
+  for item in edits.items(meal) { expect answered(meal, item, []) == meal }
+}
+
+test "each form's answers are read" {
+  expect answered(pie(), :serving, ["7:30 pm", "2027-01-07"]).serve_at == seven + 86_400 + 1800
+  expect answered(pie(), :kitchen, [" Ana,Ben, ", "4, 1"]).kitchen
+    == Kitchen { cooks: ["Ana", "Ben"], ovens: [4, 1] }
+  expect answered(pie(), :dish(0), ["Tart", "5"]).dishes
+    == [dish("Tart", 5, [chop(10), bake(30, 180)])]
+  expect answered(pie(), :step(0, 0), ["Bake", "9", "0", "200", "2"]).dishes[0].steps
+    == [bake(9, 200, 2), bake(30, 180)]
+}
+
+test "a wrong answer is refused, with its field" {
+  expect answered(pie(), :step(0, 0), [" "]) fails InvalidField { at: 0, .. }
+  expect answered(pie(), :step(0, 0), [
+    "Chop",
+    each("", "0", "-1", "1.5", "100000", "x"),
+  ]) fails InvalidField { at: 1, message: "Minutes has to be a whole number from 1 to 99,999." }
+  expect answered(pie(), :serving, ["19:00", "2027-02-30"]) fails InvalidField { at: 1, .. }
+  expect answered(pie(), :kitchen, ["Ana, ana"]) fails InvalidField { at: 0, .. }
+  expect answered(pie(), :kitchen, ["Ana", "2, 0"]) fails InvalidField { at: 1, .. }
+}
+
+test "during service, the kitchen can only grow" {
+  var meal = pie()
+  meal.dishes[0].steps[0].progress = :done(Slot { start: 0, end: 60, cooks: [0] })
+  expect answered(meal, :kitchen, ["Cook 1, Ben", "1, 2"]).kitchen.cooks.size == 2
+  expect answered(meal, :kitchen, ["Ben, Cook 1"]) fails InvalidField { at: 0, .. }
+  expect answered(meal, :kitchen, ["Cook 1", ""]) fails InvalidField { at: 1, .. }
+}
+
+test "last week's menu is offered today's date" {
+  form = for_item(pie(), :serving, Zone.new_utc(), seven + 7 * 86_400)
+  expect form.fields[1].value == "2027-01-13"
+}
