@@ -1,6 +1,7 @@
 // The state of the interface, and what the user can do to it.
 import zone { Zone }
 import ./edits { Item }
+import ./forms { Form }
 import ./marks { Mark }
 import ./meal { Meal, Refusal, Time }
 import ./plan { Plan }
@@ -28,6 +29,7 @@ pub data App {
   selected: Size = 0,  // A position in the plan's bookings, unless it has none.
   zoom: Size = 0,
   menu_row: Size = 0,
+  form: Form? = none,
   notice: Notice? = none,
   save_problem: Text? = none,
   changes: List<Frozen<Change>> = [],
@@ -89,12 +91,21 @@ pub fn App.undo(edit self) {
   @notice = Notice { text: "Undone: {change.summary}" }
 }
 
-// Plans the meal afresh after an edit, which returns its summary and may be refused.
-fn App.edit_meal(edit self, change: fn(edit Meal) -> Text fails Refusal) {
-  var edited = copy @plan.meal
-  summary = change(edit edited)
+// Plans an edited meal afresh. It fails if the meal can't be planned.
+fn App.adopt(edit self, edited: Meal, summary: Str) {
   @change_to(Plan.new(edited, @now), summary)
   @select_most_urgent()
+}
+
+// Makes an edit, which returns its summary, or shows why it was refused.
+fn App.edit_meal(edit self, change: fn(edit Meal) -> Text fails Refusal) {
+  var edited = copy @plan.meal
+  {
+    summary = change(edit edited)
+    @adopt(edited, summary)
+  } catch refusal {
+    @refuse(refusal.message)
+  }
 }
 
 fn App.show_item(edit self, item: Item) {
@@ -102,9 +113,7 @@ fn App.show_item(edit self, item: Item) {
 }
 
 pub fn App.remove(edit self, item: Item) {
-  @edit_meal((edit edited) => "{edits.remove(edit edited, item)} is removed.") catch refusal {
-    @refuse(refusal.message)
-  }
+  @edit_meal((edit edited) => "{edits.remove(edit edited, item)} is removed.")
 }
 
 pub fn App.move_step(edit self, item: Item, offset: Int) {
@@ -112,9 +121,7 @@ pub fn App.move_step(edit self, item: Item, offset: Int) {
   @edit_meal((edit edited) => {
     moved = edits.move_step(edit edited, item, offset)
     "The step is moved."
-  }) catch refusal {
-    return @refuse(refusal.message)
-  }
+  })
 
   @show_item(moved)
 }
@@ -123,7 +130,46 @@ pub fn App.clear_marks(edit self) {
   @edit_meal((edit edited) => {
     edits.clear_marks(edit edited)
     "Every mark is cleared."
-  }) catch refusal {
-    @refuse(refusal.message)
+  })
+}
+
+pub fn App.open_form(edit self, item: Item) {
+  @form = forms.for_item(@plan.meal, item, @local, @now) catch refusal {
+    return @refuse(refusal.message)
   }
+}
+
+pub fn App.add_dish(edit self) { @form = forms.for_new_dish(@plan.meal) }
+
+// The new step goes after this step, or at the end of this dish.
+pub fn App.add_step(edit self, item: Item) {
+  meal = @plan.meal
+  match item {
+    :serving | :kitchen => @refuse("Choose a dish first, or press n for a new one.")
+    :dish(dish) => @form = forms.for_new_step(meal, dish, meal.dishes[dish].steps.size)
+    :step(dish, position) => @form = forms.for_new_step(meal, dish, position + 1)
+  }
+}
+
+// A form that's refused stays open. Returns the label of the field that's at fault, if one is.
+pub fn App.accept_form(edit self) -> Text? {
+  form = @form.take() else return none
+  var edited = copy @plan.meal
+  {
+    form.apply(edit edited, @local)
+    @adopt(edited, "{form.title} is saved.")
+  } catch e {
+    @form = Form {
+      ..form,
+      problem: match e {
+        forms.InvalidField(invalid) => invalid.message
+        Refusal(refusal) => refusal.message
+      },
+    }
+
+    return if e is forms.InvalidField(invalid) { form.fields[invalid.at].label } else { none }
+  }
+
+  @show_item(form.item)
+  none
 }

@@ -5,6 +5,7 @@ import ./app { App, Screen }
 import ./marks
 import ./meal { Time }
 import ./screens/countdown
+import ./screens/dialog
 import ./screens/menu
 import ./screens/overview
 import ./screens/palette
@@ -31,6 +32,7 @@ pub fn show(edit app: App, clock: Time) {
     if ui.is_pressed(:char('l'), help: "{marks.delay_minutes} min late") { app.mark(:late) }
   }
 
+  if ui.is_pressed(:char('t'), help: "time") { app.open_form(:serving) }
   if ui.is_pressed(:char('u'), help: "undo") { app.undo() }
   if ui.is_pressed(:char('q'), help: "quit") { ui.quit() }
   ui.column(padding: (1, 0), () => {
@@ -38,6 +40,8 @@ pub fn show(edit app: App, clock: Time) {
     notice(edit app)
     ui.key_help()
   })
+
+  dialog.show(edit app)
 }
 
 fn notice(edit app: App) {

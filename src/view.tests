@@ -8,6 +8,8 @@ import ./screens/digits
 
 const down = "\x1b[B"
 const right = "\x1b[C"
+const clear = "\x15"
+const escape = "\x1b"
 const end_key = "\x1b[F"
 
 type Tester { app: App, session: ui.Session, clock: Time }
@@ -169,4 +171,48 @@ test "a step that has started can't be moved, passed or removed until the marks 
   expect step_names(tester) == ["Chop", "Bake"]
   _ = tester.press("C")
   expect tester.app.plan.meal == pie()
+}
+
+test "a dish is entered from nothing, and planned" {
+  var tester = Tester.new(dinner(1, [1], []), 300)
+  _ = tester.press("3nPie\t{clear}0\r" + "aChop\t10\r" + "aBake\t30\t{clear}0\t180\r")
+  expect tester.app.plan.meal == pie()
+  expect line_with(tester.press("1"), "18:20 A Pie").contains("Chop")
+}
+
+test "a form that's refused stays open, at the field that's wrong" {
+  var tester = Tester.new(pie(), 300)
+  expect tester.press("3{end_key}aSlice\r").contains("Minutes has to be a whole number")
+  expect tester.session.focused_name() == "Minutes"
+  expect tester.press("5\t{clear}2\r").contains("Pie: Slice needs more cooks")
+  expect not tester.press(escape).contains("New step") and tester.app.plan.meal == pie()
+}
+
+test "a step can't be put in ahead of one that has started" {
+  var tester = Tester.new(pie(), 40)
+  _ = tester.press("sds3{down.repeat(3)}")
+  expect tester.press("aSalt\t1\r").contains("Pie: Bake has started, so nothing can go before it.")
+}
+
+test "dinner can be moved during service, and what has started stays" {
+  var tester = Tester.new(pie(), 40)
+  _ = tester.press("s")
+  started = tester.app.plan.bookings[0]
+  expect tester.press("t{clear}7:30pm\r").contains("On time for 19:30.")
+  expect tester.app.plan.bookings[0] == started and tester.app.plan.bookings[1].slot.start == seven
+}
+
+test "no keys or clicks cause a panic, and undo leads back to the start" (choices: List<(u8, u8)>) {
+  meal = dinner(1, [2], [dish("Pie", 0, [chop(5), bake(9, 180)]), dish("Bun", 5, [bake(3, 220)])])
+  var tester = Tester.new(meal, 20)
+  _ = tester.press("")
+  for (choice, seconds) in choices.first_items(40) {
+    events = tester.session.active_events().filter(event => event != :key(:char('q'), :plain))
+    tester.session.send_event(events[choice % events.size])
+    _ = tester.wait(seconds)
+  }
+
+  _ = tester.press(escape)
+  _ = tester.press("u".repeat(tester.app.changes.size))
+  expect tester.app.plan.meal == meal
 }

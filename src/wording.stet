@@ -27,7 +27,7 @@ pub fn resources(meal: Meal, booking: Booking) -> Text {
 pub fn verdict(plan: Plan, local: Zone) -> Text {
   is_ready = plan.bookings.all(booking => booking.task.step.progress is :done(_))
   serving = clock(local, plan.serve_at)
-  if plan.bookings.is_empty() { return "There's nothing to cook yet." }
+  if plan.bookings.is_empty() { return "There's nothing to cook yet. Press 3 for the menu." }
   if plan.late_seconds() == 0 {
     return if is_ready { "Everything is ready for {serving}." } else { "On time for {serving}." }
   }

@@ -13,6 +13,9 @@ pub fn show(edit app: App) {
   app.menu_row = ui.list("menu", items.size, app.menu_row, at => line(app, items[at]))
 
   item = items[app.menu_row]
+  if ui.is_pressed(:enter, help: "edit") { app.open_form(item) }
+  if ui.is_pressed(:char('n'), help: "new dish") { app.add_dish() }
+  if ui.is_pressed(:char('a'), help: "add step") { app.add_step(item) }
   if ui.is_pressed(:char('x'), help: "remove") { app.remove(item) }
   if ui.is_pressed(:char('[')) { app.move_step(item, -1) }
   if ui.is_pressed(:char(']')) { app.move_step(item, 1) }
