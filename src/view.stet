@@ -75,6 +75,9 @@ fn status(app: App) {
       Run { text: wording.verdict(app.plan, app.local), style },
       Run { text: " {wording.holdups(app.plan, app.local)}", style: Style {} },
     ])
-    if wording.overwaits(app.plan) is some(warning) { ui.text(warning, style: palette.caution) }
   })
+
+  if wording.overwaits(app.plan) is some(warning) {
+    ui.column(height: :at_most(2), padding: (1, 0), () => ui.text(warning, style: palette.caution))
+  }
 }

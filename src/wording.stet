@@ -24,9 +24,15 @@ pub fn resources(meal: Meal, booking: Booking) -> Text {
   if parts.is_empty() { "unattended" } else { parts.join(", ") }
 }
 
+// This rounds as `span` does, so that the time and the delay agree.
+pub fn serving_clock(plan: Plan, local: Zone) -> Text {
+  late = plan.late_seconds()
+  clock(local, plan.meal.serve_at + if late < 60 { late } else { late.round_up(60) })
+}
+
 pub fn verdict(plan: Plan, local: Zone) -> Text {
   is_ready = plan.bookings.all(booking => booking.task.step.progress is :done(_))
-  serving = clock(local, plan.serve_at)
+  serving = serving_clock(plan, local)
   if plan.bookings.is_empty() { return "There's nothing to cook yet. Press 3 for the menu." }
   if plan.late_seconds() == 0 {
     return if is_ready { "Everything is ready for {serving}." } else { "On time for {serving}." }
@@ -69,13 +75,14 @@ fn explain(plan: Plan, local: Zone, holdup: Holdup) -> Text {
       "has yet to start, with {span(left)} to go on that dish"
     }
     :needs_cook(_) => "waits for a cook"
-    :needs_oven(_) => "waits for an oven"
-    :follows(other) =>
-      "waits its turn behind {plan.meal.dishes[plan.bookings[other].task.dish].name}"
+    :needs_oven(other) => "waits for the oven that {dish_name(plan, other)} is in"
+    :follows(other) => "waits its turn behind {dish_name(plan, other)}"
   }
 
   "{dish.label(task.step)} {reason}"
 }
+
+fn dish_name(plan: Plan, at: Size) -> Str { plan.meal.dishes[plan.bookings[at].task.dish].name }
 
 // Names the dishes that will wait longer than they can, if there are any.
 pub fn overwaits(plan: Plan) -> Text? {

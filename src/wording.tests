@@ -38,11 +38,20 @@ test "a step that's put off, starts late, runs over and is done" {
   expect report(plan) == "Dinner was 4 min late, at 19:04. Pie: Chop was done at 19:04."
 }
 
+test "the delay and the serving time are rounded alike" {
+  var plan = pie(70)
+  plan.catch_up(before_seven(70) + 20)
+  expect report(plan).starts_with("Dinner will be 20 s late, at 19:00.")
+  plan.catch_up(before_seven(70) + 80)
+  expect report(plan).starts_with("Dinner will be 2 min late, at 19:02.")
+}
+
 test "too few ovens" {
   dishes = [dish("Pie", 60, [bake(30, 180)]), dish("Toast", 0, [bake(10, 250)])]
   expect report(Plan.new(dinner(0, [4], dishes), before_seven(30)))
     == "Dinner will be 10 min late, at 19:10. "
-      + "Pie: Bake has yet to start, with 30 min to go on that dish. Toast: Bake waits for an oven."
+      + "Pie: Bake has yet to start, with 30 min to go on that dish. "
+      + "Toast: Bake waits for the oven that Pie is in."
 }
 
 test "too few cooks" {

@@ -41,11 +41,7 @@ pub fn draw(edit frame: Frame, plan: Plan, local: Zone, view: Viewpoint) {
   tracks = lanes.sum(lane => lane.tracks)
   gap = if tracks + lanes.size - 1 <= room { 1 } else { 0 }
   height = ((room - gap * (lanes.size - 1)) / tracks).clamp(1, 3)
-  scrolled = if tracks > room {
-    (selected_track(lanes, view) - room / 2).clamp(0, tracks - room)
-  } else {
-    0
-  }
+  scrolled = if tracks > room { max(selected_track(lanes, view) - room + 1, 0) } else { 0 }
 
   var body = Frame.new((frame.columns, room)), top = -scrolled
   for lane in lanes {
@@ -217,7 +213,7 @@ fn draw_axis(edit frame: Frame, plan: Plan, local: Zone, view: Viewpoint, window
 
   if window.shows(plan.serve_at) {
     style = if plan.late_seconds() > 0 { palette.alarm } else { palette.good }
-    frame.put(window.column(plan.serve_at) - 6, 0, " {wording.clock(local, plan.serve_at)}╷", style)
+    frame.put(window.column(plan.serve_at) - 6, 0, " {wording.serving_clock(plan, local)}╷", style)
   }
 
   if window.shows(view.now) { frame.put(window.column(view.now), 0, "▼", palette.caution) }
