@@ -1,0 +1,89 @@
+#!/usr/bin/env python3
+"""Runs a banquet through the built program, $PROGRAM, on a pseudo-terminal. There's too little time
+to cook it, so every mark starts a search. The program is killed partway, and has to resume."""
+import fcntl
+import json
+import os
+import pty
+import random
+import select
+import struct
+import subprocess
+import sys
+import termios
+import time
+
+DISHES = int(sys.argv[1]) if len(sys.argv) > 1 else 100
+
+
+def make_step(rng, number):
+    step = {"name": f"Step {number}", "minutes": rng.randint(5, 40), "hands": rng.randint(0, 2)}
+    if rng.random() < 0.3:
+        step["heat"] = {"degrees": rng.choice([160, 180, 220]), "racks": rng.randint(1, 2)}
+    return step
+
+
+def write_meal():
+    rng = random.Random(1)
+    dishes = [
+        {
+            "name": f"Dish {number}",
+            "wait_minutes": rng.choice([30, 120, 600]),
+            "steps": [make_step(rng, position) for position in range(5)],
+        }
+        for number in range(DISHES)
+    ]
+    kitchen = {"cooks": [f"Cook {n}" for n in range(1 + DISHES // 4)], "ovens": [4] * (1 + DISHES // 10)}
+    os.makedirs("banquet", exist_ok=True)
+    with open("banquet/meal.json", "w") as file:
+        json.dump({"serve_at": int(time.time()) + 600, "kitchen": kitchen, "dishes": dishes}, file)
+
+
+def states():
+    with open("banquet/meal.json") as file:
+        dishes = json.load(file)["dishes"]
+    marked = [step["progress"] for dish in dishes for step in dish["steps"]]
+    return [name for progress in marked if progress != "waiting" for name in progress]
+
+
+class Program:
+    def __init__(self):
+        self.keyboard, terminal = pty.openpty()
+        fcntl.ioctl(terminal, termios.TIOCSWINSZ, struct.pack("4H", 40, 140, 0, 0))
+        command = [os.environ["PROGRAM"], "banquet"]
+        self.process = subprocess.Popen(command, stdin=terminal, stdout=terminal)
+        os.close(terminal)
+
+    def press(self, keys, expected):
+        """Types the keys, and waits for a word. Only changes are drawn, so Ctrl-L asks for all."""
+        began, output = time.monotonic(), b""
+        os.write(self.keyboard, keys + b"\x0c" if keys else b"")
+        while expected not in output:
+            left = began + 60 - time.monotonic()
+            assert left > 0 and select.select([self.keyboard], [], [], left)[0], (expected, output)
+            output += os.read(self.keyboard, 65536)
+        print(f"{expected.decode()}: {time.monotonic() - began:.2f} s")
+
+
+write_meal()
+first = Program()
+try:
+    first.press(b"", b"late,")
+    first.press(b"s", b"started.")
+finally:
+    first.process.kill()
+    first.process.wait()
+assert states() == ["underway"], states()
+
+second = Program()
+try:
+    second.press(b"", b"UNDERWAY")
+    second.press(b"\x1b[Dl", b"late.")
+    second.press(b"d", b"done.")
+    second.press(b"1", b"zoom")
+    second.press(b"3", b"Kitchen")
+    second.press(b"q", b"\x1b[?1049l")  # This gives the shell its screen back.
+    assert second.process.wait(60) == 0
+finally:
+    second.process.kill()
+assert states() == ["done"], states()
