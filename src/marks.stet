@@ -18,6 +18,7 @@ pub fn apply(edit meal: Meal, planned: Booking, mark: Mark, now: Time) {
   require planned.task.position < meal.dishes[planned.task.dish].steps.size
 
   claim if fails { meal == old meal }
+  claim rules.keeps_what_has_started(old meal, meal)
 
   // No other step is touched.
   claim every dish_at, dish in (old meal).dishes {
@@ -28,10 +29,11 @@ pub fn apply(edit meal: Meal, planned: Booking, mark: Mark, now: Time) {
   }
 
   task = planned.task
+  step = meal.dishes[task.dish].steps[task.position]
   progress = match mark {
     :started => Progress.underway(slot_to_start(meal, planned, now))
-    :done => finished(task.step, now)
-    :late => delayed(planned, now)
+    :done => finished(step, now)
+    :late => delayed(step, planned.slot.start, now)
   }
 
   meal.dishes[task.dish].steps[task.position].progress = progress
@@ -45,12 +47,11 @@ fn finished(step: Step, now: Time) -> Progress {
   }
 }
 
-fn delayed(planned: Booking, now: Time) -> Progress {
-  step = planned.task.step
+fn delayed(step: Step, planned_start: Time, now: Time) -> Progress {
   match step.progress {
     :underway(slot) => :underway(Slot { ..slot, end: max(slot.end, now) + delay_minutes * 60 })
     :done(_) => fail Refusal { message: "{step.name} is already done." }
-    :waiting | :put_off(_) => :put_off(max(planned.slot.start, now) + delay_minutes * 60)
+    :waiting | :put_off(_) => :put_off(max(planned_start, now) + delay_minutes * 60)
   }
 }
 
@@ -59,7 +60,7 @@ fn delayed(planned: Booking, now: Time) -> Progress {
 // its time has run out.
 pub fn slot_to_start(meal: Meal, planned: Booking, now: Time) -> Slot {
   task = planned.task
-  step = task.step
+  step = meal.dishes[task.dish].steps[task.position]
   if step.has_started() {
     fail Refusal { message: "{step.name} has already been started." }
   }

@@ -1,7 +1,7 @@
 // The rules that no plan may break. Each is stated for every instant as a spec function, and
 // `is_safe` and `is_faithful` are the quick tests that are proved to imply them. Nothing here knows
 // how plans are made.
-import ./meal { Booking, Kitchen, Meal, Slot, Time, is_task }
+import ./meal { Booking, Kitchen, Meal, Slot, Step, Time, is_task }
 
 spec fn is_during(slot: Slot, time: Int) -> Bool { slot.start <= time < slot.end }
 
@@ -266,5 +266,26 @@ fn is_timed_right(booking: Booking, now: Time) -> Bool {
     :underway(marked) => is_whole and slot == Slot { ..marked, end: max(marked.end, now) }
     :put_off(until) => is_whole and slot.start >= max(now, until)
     :waiting => is_whole and slot.start >= now
+  }
+}
+
+// Every step is still on the menu, and takes as long as it did. One that's done hasn't changed, and
+// one that was underway has the same start, cooks and oven.
+pub spec fn keeps_what_has_started(before: Meal, after: Meal) -> Bool {
+  after.dishes.size == before.dishes.size and every at, dish in before.dishes {
+    after.dishes[at].steps.size == dish.steps.size
+      and every position, step in dish.steps { is_kept(step, after.dishes[at].steps[position]) }
+  }
+}
+
+spec fn is_kept(before: Step, after: Step) -> Bool {
+  after.minutes == before.minutes and match before.progress {
+    :done(_) => after.progress == before.progress
+    :underway(was) => match after.progress {
+      :underway(slot) | :done(slot) =>
+        slot.start == was.start and slot.cooks == was.cooks and slot.oven == was.oven
+      :waiting | :put_off(_) => false
+    }
+    :waiting | :put_off(_) => true
   }
 }

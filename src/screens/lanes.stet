@@ -70,7 +70,7 @@ fn lanes_of(plan: Plan) -> List<Lane> {
   }
 
   for cook, name in plan.meal.kitchen.cooks {
-    lanes.push(pack(plan, name, booking => if booking.slot.cooks.has(cook) { 1 } else { 0 }))
+    lanes.push(pack(plan, name, booking => if booking.slot.cooks.has(Size(cook)) { 1 } else { 0 }))
   }
 
   unattended = pack(plan, "Standing", booking => {
