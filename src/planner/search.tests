@@ -115,3 +115,35 @@ test "on small menus, it serves as early as any plan that keeps every wait could
     expect (seed, if overwait == 0 { some(late) } else { none }) == (seed, least_late)
   }
 }
+
+// Makes a meal of nine dishes that's known to be possible. Its steps are laid out in a random
+// order, and each dish may then wait ten minutes longer than it did there. Also returns when that
+// began.
+fn possible_meal(seed: Int) -> (Meal, Time) {
+  var rng = random.new(seed)
+  dishes = List.filled_by(9, _ => dish("Pie", 0, List.filled_by(rng.between(2, 4), _ => {
+    if rng.chance(0.35) {
+      bake(rng.between(10, 60), 160 + 30 * rng.below(3), rng.between(1, 2))
+    } else {
+      chop(rng.between(5, 25), rng.between(0, 2))
+    }
+  })))
+
+  var meal = dinner(3, [3, 2], dishes)
+  problem = Problem.new(meal, before_seven(5000))
+  var strategy = first_guess(problem)
+  for _ in 0..100 { change(problem, edit strategy, edit rng) }
+
+  places = lay_out(problem, strategy).places
+  for at, task in problem.tasks {
+    meal.dishes[task.dish].wait_minutes = (seven - places[at].end) / 60 + 10
+  }
+
+  (meal, places.map(place => place.start).min() else seven)
+}
+
+test "a full-sized dinner that's known to be possible is planned on time" {
+  set_time_limit(120s)
+  (meal, began) = possible_meal(each(0..10))
+  expect outcome(meal, began) == (0, 0)
+}
