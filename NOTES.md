@@ -13,3 +13,21 @@
 5. The planner never trims a step's time, drops a step or takes a dish's steps out of order.
 6. If dinner will be late, I'm told how late and what's holding it up.
 7. An interruption doesn't lose what I've entered or marked.
+
+## Other rules
+- A step holds its cooks and its oven racks from start to end. It uses one oven, and any cook can do any step.
+- A step that needs more cooks or racks than the kitchen has is refused as it's entered. Numbers go up to 99,999, and lengths are whole minutes.
+- Where it can, a dish is planned to be ready early by half of its waiting limit, and ten minutes at most. Waiting too long counts only in whole minutes.
+- A delay of under a minute is shown in seconds, and a longer one is rounded up.
+- Nothing starts or ends by itself. A step that isn't started slides later, and one whose time runs out keeps its cooks and oven until it's marked done.
+- A step can be started early, and marked done early. A start is refused until the step before it is done, and while too few cooks or no suitable oven is free. If the planned ones are busy, it takes others.
+- Marking a step late before it starts puts it off by five minutes.
+- After a step is started or done, the selection moves to whichever step is due first.
+- While dinner is on time, a mark only pushes back the steps that it has to. Their order changes only if that saves a minute of lateness or of waiting too long. An edit or a restart plans the remaining steps afresh.
+- The Plan screen gives way to the countdowns five minutes before the first step, or when the first step is started. A meal that has started reopens on them.
+- A step that has started can't be edited, moved or removed, though its whole dish can be removed. From then on, cooks and ovens can only be added.
+- Undo goes back through every mark and edit since the program was started.
+- If the clock is set back to before the last mark, time stands still until it has caught up.
+- A new meal is served at the first 19:00 that's at least three hours away. `--empty` does nothing to a folder that already has a meal.
+- One copy of the program can use a folder at a time. A meal.json that can't be read or planned is left alone, and the program exits with 1.
+- If a save fails, the program says so and tries again each second. If it still fails on quitting, the meal is printed and the exit code is 1.

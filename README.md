@@ -1,2 +1,44 @@
 # Catering Countdown
-Plans a meal backward from serving time around limited ovens and cooks.
+Plans a meal backward from serving time around limited ovens and cooks, and then runs live countdowns that adjust when a step runs late. It fills a terminal of 80 by 24 or more.
+
+    stet build                  # writes tmp/main
+    tmp/main                    # keeps the meal in ./dinner, starting with a sample of nine dishes
+    tmp/main wedding --empty    # keeps another meal in ./wedding, starting with no dishes
+
+To try a service without waiting for seven o'clock, press `t` and set dinner for two hours from now.
+
+| Screen | What it shows | Keys |
+|-|-|-|
+| `1` Plan | A lane for every oven and cook, and the running order | `↑` `↓` choose a step, `+` `-` zoom |
+| `2` Countdown | Large timers for what's underway and what's next | The arrows choose a step |
+| `3` Menu | The serving time, kitchen, dishes and steps | `Enter` edit, `n` new dish, `a` add step, `x` remove, `[` `]` move a step, `C` clear every mark |
+
+On the first two screens, `s` marks the chosen step started, `d` done and `l` five minutes late. Anywhere, `t` changes the serving time, `u` undoes and `q` quits.
+
+Each change is saved at once. After an interruption, run the program again on the same folder. The timers will have kept running, and the remaining work is planned from that moment.
+
+## How it plans
+For one order of the steps, a forward pass finds the earliest possible serving time, and a backward pass moves each step as late as it can go. A search tries thousands of orders. It aims first to keep food from waiting too long, then to serve on time, and then for a short day with a little slack. It isn't exhaustive, so it may be late where a better plan exists.
+
+## What's proved, checked and tested
+**Checked on every plan,** before it's shown. It's proved that no plan skips the check, and that one which passes keeps these rules at every instant:
+- No cook is double-booked, no oven is overfilled, and no oven has two temperatures.
+- Every step is there, in its dish's order, with the cooks and oven that it needs. Unless it's marked done, it has its full time.
+- Started and finished steps are where they were marked.
+- Dinner is planned for the time that you asked for, or else for when its last step ends.
+
+That the planner always passes this check is only tested.
+
+**Proved:** marking a step or replanning never changes a finished step, the start, cooks or oven of one that's underway, or the minutes that you entered. A late plan always has a holdup to report. That it's the right one is only tested.
+
+**Only tested:** how good the plans are (against an exhaustive search on small menus, and on full-sized ones that are known to be possible), the warnings about food that waits too long, the screens and their wording, editing and undo, and saving and resuming after a kill, a power cut or a full disk.
+
+## Where things are
+| In src/ | What it has |
+|-|-|
+| meal, marks | What's entered, and what has happened to each step |
+| rules, plan | The rules, and the plan that has to keep them |
+| planner/ | The layout, the search, the cooks' jobs and the holdups |
+| app, edits, forms | What the user can do |
+| view, screens/, wording | What's shown, and the keys |
+| main, storage | Starting, saving and resuming |
