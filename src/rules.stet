@@ -124,9 +124,7 @@ fn clashes(a: Booking, b: Booking) -> Bool {
 fn ovens_have_room(kitchen: Kitchen, bookings: [Booking]) -> Bool {
   claim if result { no_oven_is_overfilled(kitchen, bookings) }
 
-  for at, booking in bookings {
-    invariant every earlier in bookings[..at] { fits_at_start(kitchen, bookings, earlier) }
-
+  for booking in bookings {
     oven = booking.slot.oven else continue
     racks = kitchen.ovens.get(oven) else return false
     if racks_in_use(bookings, oven, booking.slot.start) > racks { return false }
@@ -145,9 +143,7 @@ fn racks_in_use(bookings: [Booking], oven: Size, time: Time) -> Int {
   claim result == load(bookings, oven, time)
 
   var racks = 0
-  for at, booking in bookings {
-    invariant racks == load(bookings[..at], oven, time)
-
+  for booking in bookings {
     heat = booking.task.step.heat else continue
     if booking.slot.oven == oven and booking.slot.start <= time < booking.slot.end {
       racks += heat.racks
