@@ -5,7 +5,7 @@ Plans a meal backward from serving time around limited ovens and cooks, and then
     tmp/main                    # keeps the meal in ./dinner, starting with a sample of nine dishes
     tmp/main wedding --empty    # keeps another meal in ./wedding, starting with no dishes
 
-To try a service without waiting for seven o'clock, press `t` and set dinner for two hours from now.
+To try a service without waiting for seven o'clock, press `t` and set dinner for two and a half hours from now.
 
 | Screen | What it shows | Keys |
 |-|-|-|

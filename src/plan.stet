@@ -88,6 +88,7 @@ pub fn Plan.mark(edit self, at: Size, mark: Mark, clock: Time) {
   now = marks.present(@meal, clock)
   var marked = copy @meal
   marks.apply(edit marked, @bookings[at], mark, now)
+  marks.check_consistent(marked)  // Otherwise it could be saved and never read back.
   self = @replanned(marked, now, only_searches_if_worse: false)
 }
 

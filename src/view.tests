@@ -216,3 +216,13 @@ test "no keys or clicks cause a panic, and undo leads back to the start" (choice
   _ = tester.press("u".repeat(tester.app.changes.size))
   expect tester.app.plan.meal == meal
 }
+
+test "dinner at either end of the calendar can be shown, and marked only within it" {
+  var tester = Tester.new(pie(), 300)
+  expect tester.press("t\t{clear}1969-12-31\r").contains("years 1970 to 9999")
+  expect tester.press("{clear}1970-01-01\r").contains("Dinner will be")
+  expect tester.press("t{clear}23:59\t{clear}9999-12-31\r").contains("On time for 23:59.")
+  expect tester.press("l".repeat(10)).contains("impossible times")
+  _ = tester.press("2s1")
+  expect Plan.new(tester.app.plan.meal, tester.clock) succeeds
+}
