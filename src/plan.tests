@@ -1,5 +1,5 @@
 import ./helpers { bake, before_seven, chop, dinner, dish, seven }
-import ./meal { Heat, Step }
+import ./meal { Heat, Slot, Step }
 import ./sample
 
 // Cooks the whole meal, pressing each key this many seconds after it's due.
@@ -73,6 +73,42 @@ test "a dish that waits too long is reported" {
 test "an empty menu is on time, and one that needs a missing oven is refused" {
   expect Plan.new(dinner(0, [], [dish("Air", 0, [])]), seven + 60).late_seconds() == 0
   expect Plan.new(dinner(1, [], [dish("Pie", 0, [bake(5, 180)])]), 0) fails Refusal { .. }
+}
+
+fn sample_for_two_cooks() -> Meal {
+  var meal = sample.dinner(seven)
+  meal.kitchen.cooks = ["Ana", "Ben"]
+  meal
+}
+
+fn triple_sample() -> Meal {
+  dishes = sample.dinner(seven).dishes
+  dinner(9, [3, 2, 3, 2, 3, 2], dishes + dishes + dishes)
+}
+
+test "two cooks can serve the sample in 2 h 18 min" {
+  plan = Plan.new(sample_for_two_cooks(), before_seven(138))
+  expect plan.late_seconds() == 0 and plan.overwaits().is_empty()
+}
+
+test "two cooks who have only two hours begin at once" {
+  plan = Plan.new(sample_for_two_cooks(), before_seven(120))
+  expect plan.late_seconds() <= 15 * 60 and plan.overwaits().is_empty()
+  expect due_at(plan.bookings[plan.agenda()[0]]) == before_seven(120)
+}
+
+test "three kitchens can serve three samples in two and a half hours" {
+  plan = Plan.new(triple_sample(), before_seven(150))
+  expect plan.late_seconds() == 0 and plan.overwaits().is_empty()
+}
+
+test "a step that was done long ago doesn't keep the rest from beginning sooner" {
+  pastry = Slot { start: before_seven(220), end: before_seven(205), cooks: [0] }
+  var meal = triple_sample()
+  meal.dishes[8].steps[0].progress = :done(pastry)
+  plan = Plan.new(meal, before_seven(160))
+  expect plan.late_seconds() == 0 and plan.overwaits().is_empty()
+  expect plan.bookings.first_where(booking => booking.task.dish == 8)?.slot == pastry
 }
 
 type Few = Int where 0 <= it <= 2
