@@ -1,4 +1,7 @@
-import ./helpers { bake, before_seven, chop, dinner, dish, seven }
+import random
+import ./helpers {
+  bake, before_seven, chop, could_serve_sooner, dinner, dish, random_dinner, seven,
+}
 import ./meal { Heat, Slot, Step }
 import ./sample
 
@@ -111,6 +114,41 @@ test "a step that was done long ago doesn't keep the rest from beginning sooner"
   expect plan.bookings.first_where(booking => booking.task.dish == 8)?.slot == pastry
 }
 
+// Starts or puts off the first step of some dishes, as far as the kitchen allows.
+fn mark_at_random(edit meal: Meal, edit rng: random.Rng, now: Time) {
+  for task in meal.tasks() {
+    if task.position > 0 or rng.chance(0.7) { continue }
+    planned = Booking { task, slot: Slot { start: now, end: now } }
+    marks.apply(edit meal, planned, if rng.chance(0.7) { :started } else { :late }, now) catch _ {}
+  }
+}
+
+// Takes the dishes' steps in turn at random, in place of the order that the search would choose.
+fn random_strategy(problem: Problem, edit rng: random.Rng) -> Strategy {
+  guess = search.first_guess(problem)
+  var turns = guess.order.map(at => problem.tasks[at].dish), order = List<Size>()
+  rng.shuffle(edit turns)
+  for turn in turns {
+    next = guess.order.first_where(at => problem.tasks[at].dish == turn and not order.has(at))
+    order.push(next else panic("a dish has a turn for each of its steps"))
+  }
+
+  Strategy { ..guess, order }
+}
+
+// On small menus the search hides a bad layout by finding another, so this does without it.
+test "in any order of the steps, dinner isn't late if beginning sooner would help" (seed: Int) {
+  var rng = random.new(seed)
+  for dish_count in 1..=12 {
+    var meal = random_dinner(edit rng, dish_count)
+    began = before_seven(rng.below(180))
+    if rng.chance(0.5) { mark_at_random(edit meal, edit rng, began) }
+    problem = Problem.new(meal, began + rng.below(3) * rng.below(600))
+    strategy = random_strategy(problem, edit rng)
+    expect not could_serve_sooner(build(problem, strategy, lay_out(problem, strategy), []))
+  }
+}
+
 type Few = Int where 0 <= it <= 2
 type Brief = Int where 1 <= it <= 20
 
@@ -141,6 +179,7 @@ test "any menu can be planned, whatever is pressed" (
     plan.catch_up(clock)
     plan.mark(at, press.mark, clock) catch _ {}  // Many presses are rightly refused.
     marks.check_consistent(plan.meal)
+    expect not could_serve_sooner(plan)
     for other, was in before {
       slot = plan.bookings[other].slot
       if was.task.step.progress is :done(_) { expect slot == was.slot }
