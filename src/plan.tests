@@ -3,6 +3,7 @@ import ./helpers {
   bake, before_seven, chop, could_serve_sooner, dinner, dish, random_dinner, seven,
 }
 import ./meal { Heat, Slot, Step }
+import ./planner/layout { sketch }
 import ./sample
 
 // Cooks the whole meal, pressing each key this many seconds after it's due.
@@ -145,7 +146,15 @@ test "in any order of the steps, dinner isn't late if beginning sooner would hel
     if rng.chance(0.5) { mark_at_random(edit meal, edit rng, began) }
     problem = Problem.new(meal, began + rng.below(3) * rng.below(600))
     strategy = random_strategy(problem, edit rng)
-    expect not could_serve_sooner(build(problem, strategy, lay_out(problem, strategy), []))
+    plan = build(problem, strategy, lay_out(problem, strategy), [])
+    expect not could_serve_sooner(plan)
+
+    // The time isn't won by making a dish wait.
+    sketched = sketch(problem, strategy)
+    expect plan.serve_at <= sketched.serve_at
+    for at, booking in plan.bookings {
+      expect plan.serve_at - booking.slot.end <= sketched.serve_at - sketched.places[at].end
+    }
   }
 }
 

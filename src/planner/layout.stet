@@ -1,7 +1,7 @@
-// Turns an order of steps into times, in two passes. The forward pass starts each step as soon as
-// it can, which finds the earliest that dinner could be served. The backward pass then works from
-// the serving time, and moves each step as late as it can go. A step can always stay where the
-// forward pass put it, so every order gives a workable layout.
+// Turns an order of steps into times. The forward pass starts each step as soon as it can, which
+// finds a time by which dinner can be served. The backward pass then works from the serving time,
+// and moves each step as late as it can go. A step can always stay where the forward pass put it,
+// so every order gives a workable layout. If that's late, it's then begun as soon as it can be.
 //
 // The cooks are only counted here, and get their jobs afterward.
 import ../marks
@@ -55,6 +55,12 @@ pub fn cook_need(step: Step) -> Need { Need { amount: step.hands } }
 pub fn oven_need(heat: Heat) -> Need { Need { amount: heat.racks, degrees: heat.degrees } }
 
 pub fn lay_out(problem: Problem, strategy: Strategy) -> Layout {
+  hasten(problem, sketch(problem, strategy))
+}
+
+// The two passes alone, which are quick enough to compare thousands of strategies by. The backward
+// one may pack the steps more tightly than the forward one did, and so be late for no reason.
+pub fn sketch(problem: Problem, strategy: Strategy) -> Layout {
   var layout = lay_out_forward(problem, strategy)
   for _, at in reverse strategy.order {
     task = problem.tasks[at]
@@ -82,6 +88,42 @@ pub fn lay_out_forward(problem: Problem, strategy: Strategy) -> Layout {
   for at in strategy.order {
     layout.book_earliest(problem.tasks[at], at, from, strategy.ovens[at])
     from = layout.places[at].start
+  }
+
+  layout
+}
+
+// Brings dinner forward until it's on time, or can't gain another second. A move only counts if
+// dinner gains as much as any step does, so that no dish waits longer than it did.
+fn hasten(problem: Problem, take planned: Layout) -> Layout {
+  var layout = planned, seconds = 1
+  while layout.serve_at > problem.meal.serve_at {
+    sooner = start_sooner(problem, layout, seconds)
+    gain = layout.serve_at - sooner.serve_at
+    if gain == seconds {
+      layout = sooner
+      seconds = min(seconds * 8, layout.serve_at - problem.meal.serve_at)
+    } else if seconds > 1 {
+      seconds = max(gain, 1)
+    } else {
+      break
+    }
+  }
+
+  layout
+}
+
+// Moves each unstarted step earlier by this many seconds, or by as many of them as it can. The
+// steps keep their ovens and go in the order that they start, so none is ever pushed later.
+fn start_sooner(problem: Problem, planned: Layout, seconds: Int) -> Layout {
+  var order = List.filled_by(problem.tasks.size, at => Size(at))
+  order.retain(at => not problem.tasks[at].step.has_started())
+  order.sort_by_int(at => planned.places[at].start)
+
+  var layout = problem.base
+  for at in order {
+    place = planned.places[at]
+    layout.book_earliest(problem.tasks[at], at, max(problem.now, place.start - seconds), place.oven)
   }
 
   layout

@@ -3,7 +3,7 @@
 // seed and the number of trials are fixed, so the same problem always gets the same answer.
 import random
 import ../meal { Dish, Time }
-import ./layout { Layout, Problem, Strategy, cushion_seconds, lay_out }
+import ./layout { Layout, Problem, Strategy, cushion_seconds, sketch }
 
 const trials_per_step = 200
 
@@ -76,7 +76,7 @@ pub fn improve(problem: Problem, take start: Strategy) -> Strategy {
   if start.order.is_empty() { return start }
 
   trials = min(trials_per_step * start.order.size, max_placements / problem.tasks.size)
-  var current = start, current_cost = cost_of(problem, lay_out(problem, start))
+  var current = start, current_cost = cost_of(problem, sketch(problem, start))
   var best = start, best_cost = current_cost
   var history = List.filled(1 + trials / 400, current_cost), rng = random.new(1)
   for trial in 0..trials {
@@ -86,7 +86,7 @@ pub fn improve(problem: Problem, take start: Strategy) -> Strategy {
     // Some improvements take two changes, of which either alone is a step backward.
     while rng.below(3) == 0 { change(problem, edit candidate, edit rng) }
 
-    cost = cost_of(problem, lay_out(problem, candidate))
+    cost = cost_of(problem, sketch(problem, candidate))
     if cost < best_cost { (best, best_cost) = (candidate, cost) }
 
     edit earlier_cost = history[trial % history.size]

@@ -1,6 +1,7 @@
 import ../helpers { bake, before_seven, chop, dinner, dish, seven }
 import ../meal { Count, Heat, Meal, Positive, Step, Task }
 import ../sample
+import ./layout { lay_out }
 
 // The minutes by which food waits too long, and by which dinner is late.
 fn outcome(meal: Meal, now: Time) -> (Int, Int) {
