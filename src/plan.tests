@@ -99,6 +99,8 @@ test "two cooks who have only two hours begin at once" {
   plan = Plan.new(sample_for_two_cooks(), before_seven(120))
   expect plan.late_seconds() <= 15 * 60 and plan.overwaits().is_empty()
   expect due_at(plan.bookings[plan.agenda()[0]]) == before_seven(120)
+  expect plan.holdups[0].cause is :starts_now
+  expect due_at(plan.bookings[plan.holdups[0].task]) == before_seven(120)
 }
 
 test "three kitchens can serve three samples in two and a half hours" {

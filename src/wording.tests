@@ -1,4 +1,5 @@
 import ./helpers { bake, before_seven, chop, dinner, dish }
+import ./meal { Step }
 
 fn report(plan: Plan) -> Text {
   "{verdict(plan, Zone.new_utc())} {holdups(plan, Zone.new_utc())}"
@@ -58,6 +59,23 @@ test "too few cooks" {
   dishes = List.filled(3, dish("Slaw", 60, [chop(10)]))
   expect report(Plan.new(dinner(1, [], dishes), before_seven(10)))
     .ends_with("Slaw: Chop waits for a cook (and 1 more).")
+}
+
+test "the oven is blamed, with or without other dishes that have time to spare" {
+  salad = dish("Salad", 0, [Step { name: "Soak", minutes: 15 }, Step { ..chop(15), name: "Toss" }])
+  fish_pie = dish("Fish pie", 5, [Step { name: "Cool", minutes: 25 }, bake(25, 160)])
+  soup =
+    dish("Soup", 20, [Step { name: "Simmer", minutes: 35 }, Step { ..chop(15), name: "Blend" }])
+  roast = Step { ..bake(40, 160, racks: 2), name: "Roast" }
+  lamb = dish("Lamb", 5, [roast, Step { name: "Rest", minutes: 15 }])
+  meal =
+    dinner(3, [2], if each(false, true) { [salad, fish_pie, soup, lamb] } else { [fish_pie, lamb] })
+  plan = Plan.new(meal, before_seven(60))
+  expect overwaits(plan) is none
+  expect report(plan)
+    == "Dinner will be 5 min late, at 19:05. "
+      + "Lamb: Roast has yet to start, with 55 min to go on that dish. "
+      + "Fish pie: Bake waits for the oven that Lamb is in."
 }
 
 test "food that has to wait too long" {
