@@ -28,6 +28,7 @@ pub type Plan {
   claim every booking in @bookings { rules.has_its_full_time(booking) }
   claim rules.is_served_when_ready(@meal, @bookings, @serve_at)
   claim (@serve_at > @meal.serve_at) == (@holdups.size > 0)
+  claim rules.shows_holdups(@bookings, @holdups, @made_at, @serve_at)
   claim every method { rules.keeps_what_has_started(old @meal, @meal) }
 
 // Plans a meal from scratch. It fails if the meal can't be made in its kitchen.

@@ -140,7 +140,7 @@ fn random_strategy(problem: Problem, edit rng: random.Rng) -> Strategy {
 }
 
 // On small menus the search hides a bad layout by finding another, so this does without it.
-test "in any order of the steps, dinner isn't late if beginning sooner would help" (seed: Int) {
+test "in any order of the steps, dinner is late only for a reason that can be seen" (seed: Int) {
   var rng = random.new(seed)
   for dish_count in 1..=12 {
     var meal = random_dinner(edit rng, dish_count)
@@ -150,6 +150,7 @@ test "in any order of the steps, dinner isn't late if beginning sooner would hel
     strategy = random_strategy(problem, edit rng)
     plan = build(problem, strategy, lay_out(problem, strategy), [])
     expect not could_serve_sooner(plan)
+    expect rules.shows_holdups(plan.bookings, plan.holdups, problem.now, plan.serve_at)
 
     // The time isn't won by making a dish wait.
     sketched = sketch(problem, strategy)

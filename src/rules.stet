@@ -1,7 +1,8 @@
-// The rules that no plan may break. Each is stated for every instant as a spec function, and
-// `is_safe` and `is_faithful` are the quick tests that are proved to imply them. Nothing here knows
-// how plans are made.
+// The rules that no plan may break. Those on its schedule are stated for every instant as spec
+// functions, and `is_safe` and `is_faithful` are the quick tests that are proved to imply them.
+// Nothing here knows how plans are made.
 import ./meal { Booking, Kitchen, Meal, Slot, Step, Time, is_task }
+import ./planner/holdup { Holdup }
 
 spec fn is_during(slot: Slot, time: Int) -> Bool { slot.start <= time < slot.end }
 
@@ -284,4 +285,52 @@ spec fn is_kept(before: Step, after: Step) -> Bool {
     }
     :waiting | :put_off(_) => true
   }
+}
+
+// Each holdup is true of these bookings, and they lead from one to the next and on to the serving
+// time with no time to spare.
+pub fn shows_holdups(bookings: [Booking], holdups: [Holdup], now: Time, serve_at: Time) -> Bool {
+  var previous: Size? = none
+  for holdup in holdups {
+    if not is_true(bookings, holdup, now) { return false }
+    is_linked = match holdup.cause {
+      :needs_cook(other) | :needs_oven(other) | :follows(other) =>
+        previous is some(from) and runs_on(bookings, from, other)
+      :finished | :underway | :put_off | :starts_now => previous is none
+    }
+
+    if not is_linked { return false }
+    previous = holdup.task
+  }
+
+  last = previous else return true
+  any at in last..bookings.size {
+    bookings[at].slot.end == serve_at and runs_on(bookings, last, at)
+  }
+}
+
+fn is_true(bookings: [Booking], holdup: Holdup, now: Time) -> Bool {
+  Booking { task, slot } = bookings[holdup.task]
+  match holdup.cause {
+    :finished => task.step.progress is :done(_)
+    :underway => task.step.progress is :underway(_)
+    :put_off => task.step.progress == :put_off(slot.start)
+    :starts_now => not task.step.has_started() and slot.start == now
+    :needs_oven(other) => slot.oven is not none
+      and bookings[other].slot.oven == slot.oven
+      and bookings[other].slot.end == slot.start
+    :needs_cook(other) => not bookings[other].slot.cooks.is_empty()
+      and bookings[other].slot.end == slot.start
+      and bookings.any(before => {
+        before.slot.end == slot.start and before.slot.cooks.any(cook => slot.cooks.has(cook))
+      })
+    :follows(_) => false  // The planner's own order can't be seen in a plan.
+  }
+}
+
+// Whether one dish goes from the first of these bookings to the second without a pause.
+fn runs_on(bookings: [Booking], from: Size, to: Size) -> Bool {
+  from <= to
+    and bookings[from].task.dish == bookings[to].task.dish
+    and every at in from..to { bookings[at].slot.end == bookings[at + 1].slot.start }
 }

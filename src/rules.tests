@@ -1,4 +1,5 @@
 import ./meal { Count, Dish, Heat, Positive, Step, Task }
+import ./planner/holdup { Cause }
 
 const kitchen = Kitchen { cooks: ["Ana", "Ben"], ovens: [3, 1] }
 
@@ -65,4 +66,31 @@ test "a schedule can't drop, trim or move a step, or hide that it's late" {
   expect is_faithful(started, [booking], 120, 160)
   booking.slot.cooks = [1]
   expect not is_faithful(started, [booking], 120, 160)
+}
+
+test "a step that's blamed for having yet to start is due now, and leads to the serving time" {
+  bookings = [baked(0, 0, 60, 180), by_hand(1, 0, 30, [0]), by_hand(2, 30, 60, [1])]
+  expect shows_holdups(bookings, [Holdup { task: 0, cause: :starts_now }], 0, 60)
+  expect not shows_holdups(bookings, [Holdup { task: each(1, 2), cause: :starts_now }], 0, 60)
+}
+
+// Whether the second booking can be said to wait for the first, which is due now.
+fn shows_wait(take first: Booking, take second: Booking, cause: Cause) -> Bool {
+  holdups = [Holdup { task: 0, cause: :starts_now }, Holdup { task: 1, cause }]
+  serve_at = second.slot.end
+  shows_holdups([first, second], holdups, 0, serve_at)
+}
+
+test "a step that waits for an oven goes in as the other dish leaves it" {
+  first = baked(0, 0, 60, 180)
+  expect shows_wait(first, baked(1, 60, 120, 200), :needs_oven(0))
+  expect not shows_wait(first, baked(1, 61, 120, 200), :needs_oven(0))
+  expect not shows_wait(first, baked(1, 60, 120, 200, oven: 1), :needs_oven(0))
+}
+
+test "a step that waits for a cook starts as one of its cooks comes free" {
+  first = by_hand(0, 0, 60, [0])
+  expect shows_wait(first, by_hand(1, 60, 120, [0, 1]), :needs_cook(0))
+  expect not shows_wait(first, by_hand(1, 61, 120, [0]), :needs_cook(0))
+  expect not shows_wait(first, by_hand(1, 60, 120, [1]), :needs_cook(0))
 }
