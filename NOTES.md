@@ -14,12 +14,14 @@
 6. If dinner will be late, I'm told how late and what's holding it up.
 7. An interruption doesn't lose what I've entered or marked.
 8. Dinner isn't late if beginning the same remaining work sooner would help.
+9. Whatever is said to hold dinner up can be seen doing so in the plan.
 
 ## Other rules
 - A step holds its cooks and its oven racks from start to end. It uses one oven, and any cook can do any step.
 - A step that needs more cooks or racks than the kitchen has is refused as it's entered. Numbers go up to 99,999, and lengths are whole minutes.
 - Where it can, a dish is planned to be ready early by half of its waiting limit, and ten minutes at most. Waiting too long counts only in whole minutes.
 - A late plan is brought forward even if that only wins a second. No dish waits longer for it, but one may lose the minutes by which it was to be ready early.
+- A step that's blamed for having yet to start is due now. One that's said to wait for an oven goes in as the named dish leaves that oven. One that's said to wait for a cook is given a cook who comes free just as it starts.
 - A delay of under a minute is shown in seconds, and a longer one is rounded up.
 - Nothing starts or ends by itself. A step that isn't started slides later, and one whose time runs out keeps its cooks and oven until it's marked done.
 - A step can be started early, and marked done early. A start is refused until the step before it is done, and while too few cooks or no suitable oven is free. If the planned ones are busy, it takes others.

@@ -50,9 +50,11 @@ fn build(problem: Problem, strategy: Strategy, layout: Layout, previous: [Bookin
   claim result.meal == problem.meal and result.made_at == problem.now
 
   meal = problem.meal
-  bookings = crew.assign(problem, layout, previous)
+  holdups = if layout.serve_at > meal.serve_at { holdup.find(problem, layout) } else { [] }
+  bookings = crew.assign(problem, layout, holdups, previous)
   if not (rules.is_safe(meal.kitchen, bookings)
-      and rules.is_faithful(meal, bookings, problem.now, layout.serve_at)) {
+      and rules.is_faithful(meal, bookings, problem.now, layout.serve_at)
+      and rules.shows_holdups(bookings, holdups, problem.now, layout.serve_at)) {
     panic("the planner proposed a schedule that breaks a rule")
   }
 
@@ -62,7 +64,7 @@ fn build(problem: Problem, strategy: Strategy, layout: Layout, previous: [Bookin
     serve_at: layout.serve_at,
     running_order: by_start(bookings),
     bookings,
-    holdups: if layout.serve_at > meal.serve_at { holdup.find(problem, strategy) } else { [] },
+    holdups,
     cushions: copy strategy.cushions,
     cost: search.cost_of(problem, layout),
   }

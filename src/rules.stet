@@ -294,7 +294,7 @@ pub fn shows_holdups(bookings: [Booking], holdups: [Holdup], now: Time, serve_at
   for holdup in holdups {
     if not is_true(bookings, holdup, now) { return false }
     is_linked = match holdup.cause {
-      :needs_cook(other) | :needs_oven(other) | :follows(other) =>
+      :needs_cook(other) | :needs_oven(other) =>
         previous is some(from) and runs_on(bookings, from, other)
       :finished | :underway | :put_off | :starts_now => previous is none
     }
@@ -324,7 +324,6 @@ fn is_true(bookings: [Booking], holdup: Holdup, now: Time) -> Bool {
       and bookings.any(before => {
         before.slot.end == slot.start and before.slot.cooks.any(cook => slot.cooks.has(cook))
       })
-    :follows(_) => false  // The planner's own order can't be seen in a plan.
   }
 }
 

@@ -57,7 +57,6 @@ fn kind_of(holdup: Holdup) -> Int {
     :finished | :underway | :put_off | :starts_now => 0
     :needs_oven(_) => 1
     :needs_cook(_) => 2
-    :follows(_) => 3
   }
 }
 
@@ -76,7 +75,6 @@ fn explain(plan: Plan, local: Zone, holdup: Holdup) -> Text {
     }
     :needs_cook(_) => "waits for a cook"
     :needs_oven(other) => "waits for the oven that {dish_name(plan, other)} is in"
-    :follows(other) => "waits its turn behind {dish_name(plan, other)}"
   }
 
   "{dish.label(task.step)} {reason}"

@@ -83,7 +83,7 @@ pub fn sketch(problem: Problem, strategy: Strategy) -> Layout {
 
 // No step starts before the one ahead of it in the order, even if there's a gap for it. That lets
 // an order hold dinner back for a dish that can't wait.
-pub fn lay_out_forward(problem: Problem, strategy: Strategy) -> Layout {
+fn lay_out_forward(problem: Problem, strategy: Strategy) -> Layout {
   var layout = problem.base, from = problem.now
   for at in strategy.order {
     layout.book_earliest(problem.tasks[at], at, from, strategy.ovens[at])
@@ -115,7 +115,7 @@ fn hasten(problem: Problem, take planned: Layout) -> Layout {
 
 // Moves each unstarted step earlier by this many seconds, or by as many of them as it can. The
 // steps keep their ovens and go in the order that they start, so none is ever pushed later.
-fn start_sooner(problem: Problem, planned: Layout, seconds: Int) -> Layout {
+pub fn start_sooner(problem: Problem, planned: Layout, seconds: Int) -> Layout {
   var order = List.filled_by(problem.tasks.size, at => Size(at))
   order.retain(at => not problem.tasks[at].step.has_started())
   order.sort_by_int(at => planned.places[at].start)
