@@ -22,6 +22,7 @@
 - Where it can, a dish is planned to be ready early by half of its waiting limit, and ten minutes at most. Waiting too long counts only in whole minutes.
 - A late plan is brought forward even if that only wins a second. No dish waits longer for it, but one may lose the minutes by which it was to be ready early.
 - A step that's blamed for having yet to start is due now. One that's said to wait for an oven goes in as the named dish leaves that oven. One that's said to wait for a cook is given a cook who comes free just as it starts.
+- If dinner is held back to keep a dish from waiting too long, and no other reason is true, I'm told that, and which dish.
 - A delay of under a minute is shown in seconds, and a longer one is rounded up.
 - Nothing starts or ends by itself. A step that isn't started slides later, and one whose time runs out keeps its cooks and oven until it's marked done.
 - A step can be started early, and marked done early. A start is refused until the step before it is done, and while too few cooks or no suitable oven is free. If the planned ones are busy, it takes others.

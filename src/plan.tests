@@ -151,6 +151,11 @@ test "in any order of the steps, dinner is late only for a reason that can be se
     plan = build(problem, strategy, lay_out(problem, strategy), [])
     expect not could_serve_sooner(plan)
     expect rules.shows_holdups(plan.bookings, plan.holdups, problem.now, plan.serve_at)
+    if plan.holdups.first() is some(root) and root.cause is :held_back {
+      Booking { task, slot } = plan.bookings[root.task]
+      expect task.position + 1 == meal.dishes[task.dish].steps.size
+      expect plan.serve_at - slot.end >= meal.dishes[task.dish].wait_minutes * 60
+    }
 
     // The time isn't won by making a dish wait.
     sketched = sketch(problem, strategy)

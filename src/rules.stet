@@ -296,7 +296,7 @@ pub fn shows_holdups(bookings: [Booking], holdups: [Holdup], now: Time, serve_at
     is_linked = match holdup.cause {
       :needs_cook(other) | :needs_oven(other) =>
         previous is some(from) and runs_on(bookings, from, other)
-      :finished | :underway | :put_off | :starts_now => previous is none
+      :finished | :underway | :put_off | :starts_now | :held_back => previous is none
     }
 
     if not is_linked { return false }
@@ -316,6 +316,7 @@ fn is_true(bookings: [Booking], holdup: Holdup, now: Time) -> Bool {
     :underway => task.step.progress is :underway(_)
     :put_off => task.step.progress == :put_off(slot.start)
     :starts_now => not task.step.has_started() and slot.start == now
+    :held_back => not task.step.has_started() and slot.start > now
     :needs_oven(other) => slot.oven is not none
       and bookings[other].slot.oven == slot.oven
       and bookings[other].slot.end == slot.start

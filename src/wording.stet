@@ -54,7 +54,7 @@ pub fn holdups(plan: Plan, local: Zone) -> Text {
 
 fn kind_of(holdup: Holdup) -> Int {
   match holdup.cause {
-    :finished | :underway | :put_off | :starts_now => 0
+    :finished | :underway | :put_off | :starts_now | :held_back => 0
     :needs_oven(_) => 1
     :needs_cook(_) => 2
   }
@@ -73,6 +73,7 @@ fn explain(plan: Plan, local: Zone, holdup: Holdup) -> Text {
       left = dish.steps[task.position..].sum(step => step.seconds())
       "has yet to start, with {span(left)} to go on that dish"
     }
+    :held_back => return "Dinner is held back to keep {dish.name} from waiting too long"
     :needs_cook(_) => "waits for a cook"
     :needs_oven(other) => "waits for the oven that {dish_name(plan, other)} is in"
   }

@@ -1,5 +1,5 @@
 import ./helpers { bake, before_seven, chop, dinner, dish }
-import ./meal { Step }
+import ./meal { Count, Step }
 
 fn report(plan: Plan) -> Text {
   "{verdict(plan, Zone.new_utc())} {holdups(plan, Zone.new_utc())}"
@@ -76,6 +76,41 @@ test "the oven is blamed, with or without other dishes that have time to spare" 
     == "Dinner will be 5 min late, at 19:05. "
       + "Lamb: Roast has yet to start, with 55 min to go on that dish. "
       + "Fish pie: Bake waits for the oven that Lamb is in."
+}
+
+// Pie keeps one of the three cooks until 19:00, and the other two are idle. Eggs and Toast need all
+// three between them, so dinner is only on time if one of those is made early.
+fn last_minute_dishes(wait_minutes: Count) -> Plan {
+  dishes = [
+    dish("Pie", 10, [bake(35, 190), chop(10)]),
+    dish("Eggs", 0, [chop(5, hands: 2)]),
+    dish("Toast", wait_minutes, [Step { name: "Cool", minutes: 15 }, chop(5)]),
+  ]
+  Plan.new(dinner(3, [1], dishes), before_seven(45))
+}
+
+test "dinner is held back for a dish that can't wait, while cooks stand idle" {
+  expect overwaits(last_minute_dishes(0)) is none
+  expect report(last_minute_dishes(0))
+    == "Dinner will be 5 min late, at 19:05. "
+      + "Dinner is held back to keep Toast from waiting too long."
+  expect report(last_minute_dishes(5)) == "On time for 19:00. "
+}
+
+test "a dish that can't wait isn't named while another reason is true" {
+  dishes = [dish("Pie", 60, [bake(60, 180), chop(10)]), dish("Eggs", 0, [chop(10)])]
+  expect report(Plan.new(dinner(1, [1], dishes), before_seven(70)))
+    == "Dinner will be 10 min late, at 19:10. "
+      + "Pie: Bake has yet to start, with 1 h 10 min to go on that dish. "
+      + "Eggs: Chop waits for a cook."
+}
+
+test "a dish that can't wait isn't named if making it early wouldn't help" {
+  dishes = [dish("Slaw", 60, [chop(5)]), dish("Eggs", 0, [chop(10)]), dish("Toast", 0, [chop(10)])]
+  expect report(Plan.new(dinner(2, [], dishes), before_seven(10)))
+    == "Dinner will be 5 min late, at 19:05. "
+      + "Slaw: Chop has yet to start, with 5 min to go on that dish. "
+      + "Toast: Chop waits for a cook."
 }
 
 test "food that has to wait too long" {

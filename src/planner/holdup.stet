@@ -2,9 +2,17 @@
 // are stuck. It starts at a stuck step that ends last, and keeps asking what that step was waiting
 // for, until it comes to one that waited for no other.
 import ./layout { Layout, Problem, cook_need, oven_need, start_sooner }
+import ./search { overwait_minutes }
 
 // A case's value is the other task that's involved.
-pub type Cause = finished | underway | put_off | starts_now | needs_cook(Size) | needs_oven(Size)
+pub type Cause =
+  | finished
+  | underway
+  | put_off
+  | starts_now
+  | held_back  // It could start sooner, but its dish would wait too long.
+  | needs_cook(Size)
+  | needs_oven(Size)
 
 pub data Holdup { task: Size, cause: Cause }
 
@@ -25,7 +33,7 @@ pub fn find(problem: Problem, planned: Layout) -> List<Holdup> {
     chain.push(Holdup { task: at, cause })
     match cause {
       :needs_cook(other) | :needs_oven(other) => at = other
-      :finished | :underway | :put_off | :starts_now => return chain.reversed()
+      :finished | :underway | :put_off | :starts_now | :held_back => return chain.reversed()
     }
   }
 }
@@ -50,6 +58,7 @@ fn cause_of(problem: Problem, planned: Layout, sooner: Layout, at: Size) -> Caus
   })
 
   if task.position > 0 and ending.has(Size(at - 1)) { return none }
+  if is_held_back(problem, planned, at) { return :held_back }
 
   if place.oven is some(oven)
       and task.step.heat is some(heat)
@@ -65,4 +74,28 @@ fn cause_of(problem: Problem, planned: Layout, sooner: Layout, at: Size) -> Caus
 
   // Nothing else can keep a step from starting sooner.
   :starts_now
+}
+
+// Whether a stuck step finishes a dish that can't wait a minute longer, and nothing else explains
+// it: its cooks and oven stand free, and dinner would be sooner if that dish were made early.
+fn is_held_back(problem: Problem, planned: Layout, at: Size) -> Bool {
+  task = problem.tasks[at]
+  place = planned.places[at]
+  dish = problem.meal.dishes[task.dish]
+  if not problem.finishes_dish(at)
+      or overwait_minutes(dish, place.end - 60, planned.serve_at) == 0
+      or not planned.cooks.has_room(place.start - 1, cook_need(task.step)) {
+    return false
+  }
+
+  if place.oven is some(oven)
+      and task.step.heat is some(heat)
+      and not planned.ovens[oven].has_room(place.start - 1, oven_need(heat)) {
+    return false
+  }
+
+  early = start_sooner(problem, planned, 1, early_dish: task.dish)
+  early.serve_at < planned.serve_at
+    and overwait_minutes(dish, early.places[at].end, early.serve_at)
+      > overwait_minutes(dish, place.end, planned.serve_at)
 }

@@ -115,15 +115,28 @@ fn hasten(problem: Problem, take planned: Layout) -> Layout {
 
 // Moves each unstarted step earlier by this many seconds, or by as many of them as it can. The
 // steps keep their ovens and go in the order that they start, so none is ever pushed later.
-pub fn start_sooner(problem: Problem, planned: Layout, seconds: Int) -> Layout {
+// The steps of `early_dish` move as far as they can.
+pub fn start_sooner(
+  problem: Problem,
+  planned: Layout,
+  seconds: Int,
+  early_dish: Size? = none,
+) -> Layout {
   var order = List.filled_by(problem.tasks.size, at => Size(at))
   order.retain(at => not problem.tasks[at].step.has_started())
   order.sort_by_int(at => planned.places[at].start)
 
   var layout = problem.base
   for at in order {
+    task = problem.tasks[at]
     place = planned.places[at]
-    layout.book_earliest(problem.tasks[at], at, max(problem.now, place.start - seconds), place.oven)
+    from = if early_dish == task.dish {
+      problem.now
+    } else {
+      max(problem.now, place.start - seconds)
+    }
+
+    layout.book_earliest(task, at, from, place.oven)
   }
 
   layout
