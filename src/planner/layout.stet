@@ -93,24 +93,25 @@ fn lay_out_forward(problem: Problem, strategy: Strategy) -> Layout {
   layout
 }
 
-// Brings dinner forward until it's on time, or can't gain another second. A move only counts if
-// dinner gains as much as any step does, so that no dish waits longer than it did.
+// Brings dinner forward until it's on time, or can't gain another second.
 fn hasten(problem: Problem, take planned: Layout) -> Layout {
-  var layout = planned, seconds = 1
-  while layout.serve_at > problem.meal.serve_at {
-    sooner = start_sooner(problem, layout, seconds)
-    gain = layout.serve_at - sooner.serve_at
-    if gain == seconds {
-      layout = sooner
-      seconds = min(seconds * 8, layout.serve_at - problem.meal.serve_at)
-    } else if seconds > 1 {
-      seconds = max(gain, 1)
-    } else {
-      break
-    }
+  var layout = planned
+  while try_to_gain(problem, edit layout, 1) {
+    // This is a binary search, though one move may make room for more.
+    for power in reverse 0..63 { _ = try_to_gain(problem, edit layout, 1 << power) }
   }
 
   layout
+}
+
+// Serves this many seconds sooner, if dinner is that late and they can all be won. No step moves
+// further than dinner does, so no dish waits longer than it did.
+fn try_to_gain(problem: Problem, edit layout: Layout, seconds: Int) -> Bool {
+  if layout.serve_at - problem.meal.serve_at < seconds { return false }
+  sooner = start_sooner(problem, layout, seconds)
+  if sooner.serve_at > layout.serve_at - seconds { return false }
+  layout = sooner
+  true
 }
 
 // Moves each unstarted step earlier by this many seconds, or by as many of them as it can. The
