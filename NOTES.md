@@ -1,9 +1,7 @@
 # Notes
 
 ## Open questions
-- **Which gives way, the serving time or a dish's waiting limit?** The spec doesn't say. Here the limit wins: dinner is planned late if that keeps food from waiting too long. If no plan that's found keeps every limit, the plan names the dishes that will wait too long, and by how much.
-- **May a dish pause between its steps?** The spec limits only the wait of finished food. Here it may, and the planner keeps such pauses short where it can.
-- **Does an oven take time to change its heat?** The spec doesn't say, so it takes none. A caterer who needs that time adds it to the step.
+- **Is "waits for a cook" a true reason while enough cooks stand idle?** That can happen when several steps start together just as a cook comes free, and likewise with an oven's racks. Here it counts as one, unless the step ends a dish that can't wait any longer, and making that dish early would bring dinner forward. Only then is dinner said to be held back for a dish.
 
 ## Rules that must always hold
 1. No cook is given two jobs at once.
@@ -17,6 +15,9 @@
 9. Whatever is said to hold dinner up can be seen doing so in the plan.
 
 ## Other rules
+- A dish's waiting limit outranks the serving time, so dinner is planned late if that keeps food from waiting too long. If no plan that's found keeps every limit, the plan names the dishes that will wait too long, and by how much.
+- A dish may pause between its steps. The planner keeps such pauses short where it can.
+- An oven changes its heat at once. A caterer who needs time for that adds it to the step.
 - A step holds its cooks and its oven racks from start to end. It uses one oven, and any cook can do any step.
 - A step that needs more cooks or racks than the kitchen has is refused as it's entered. Numbers go up to 99,999, and lengths are whole minutes.
 - Where it can, a dish is planned to be ready early by half of its waiting limit, and ten minutes at most. Waiting too long counts only in whole minutes.

@@ -18,7 +18,9 @@ On the first two screens, `s` marks the chosen step started, `d` done and `l` fi
 Each change is saved at once. After an interruption, run the program again on the same folder. The timers will have kept running, and the remaining work is planned from that moment.
 
 ## How it plans
-For one order of the steps, a forward pass finds the earliest possible serving time, and a backward pass moves each step as late as it can go. A search tries thousands of orders. It aims first to keep food from waiting too long, then to serve on time, and then for a short day with a little slack. It isn't exhaustive, so it may be late where a better plan exists.
+For one order of the steps, a forward pass finds a serving time that can be met, and a backward pass moves each step as late as it can go. A search tries thousands of orders. It aims first to keep food from waiting too long, then to serve on time, and then for a short day with a little slack. It isn't exhaustive, so it may be late where a better plan exists.
+
+If the chosen plan is late, its unstarted steps are moved earlier until it's on time or can't gain another second. The steps that then can't move are what's reported as holding dinner up.
 
 ## What's proved, checked and tested
 **Checked on every plan,** before it's shown. It's proved that no plan skips the check, and that one which passes keeps these rules at every instant:
@@ -26,12 +28,13 @@ For one order of the steps, a forward pass finds the earliest possible serving t
 - Every step is there, in its dish's order, with the cooks and oven that it needs. Unless it's marked done, it has its full time.
 - Started and finished steps are where they were marked.
 - Dinner is planned for the time that you asked for, or else for when its last step ends.
+- The holdups lead to the serving time with no time to spare. A step that's blamed for having yet to start is due when the plan is made. One that waits for an oven goes in as the named dish leaves it, and one that waits for a cook starts as one of its cooks comes free.
 
 That the planner always passes this check is only tested.
 
-**Proved:** marking a step or replanning never changes a finished step, the start, cooks or oven of one that's underway, or the minutes that you entered. A late plan always has a holdup to report. That it's the right one is only tested.
+**Proved:** marking a step or replanning never changes a finished step, the start, cooks or oven of one that's underway, or the minutes that you entered. A late plan always has a holdup to report.
 
-**Only tested:** how good the plans are (against an exhaustive search on small menus, and on full-sized ones that are known to be possible), the warnings about food that waits too long, the screens and their wording, editing and undo, and saving and resuming after a kill, a power cut or a full disk.
+**Only tested:** that dinner isn't late if beginning the remaining work sooner would help, that a dish for which dinner is said to be held back really can't wait, how good the plans are (against an exhaustive search on small menus, and on full-sized ones that are known to be possible), the warnings about food that waits too long, the screens and their wording, editing and undo, and saving and resuming after a kill, a power cut or a full disk.
 
 ## Where things are
 | In src/ | What it has |
