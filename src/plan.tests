@@ -2,7 +2,7 @@ import random
 import ./helpers {
   bake, before_seven, chop, could_serve_sooner, dinner, dish, random_dinner, seven,
 }
-import ./meal { Heat, Slot, Step }
+import ./meal { Heat, Positive, Slot, Step }
 import ./planner/layout { sketch }
 import ./sample
 
@@ -115,6 +115,55 @@ test "a step that was done long ago doesn't keep the rest from beginning sooner"
   plan = Plan.new(meal, before_seven(160))
   expect plan.late_seconds() == 0 and plan.overwaits().is_empty()
   expect plan.bookings.first_where(booking => booking.task.dish == 8)?.slot == pastry
+}
+
+// The sample's dishes in order, and then round again, for its three cooks.
+fn long_sample(dish_count: Size, take ovens: List<Positive>) -> Meal {
+  dishes = sample.dinner(seven).dishes
+  dinner(3, ovens, List.filled_by(dish_count, at => dishes[at % dishes.size]))
+}
+
+// Each is a number of dishes, the ovens, the minutes left and the minutes by which dinner is late.
+const tight_dinners: List<(Size, List<Positive>, Int, Int)> = [
+  (18, [3, 2], 180, 5),
+  (18, [3, 2], 185, 0),
+  (13, [3, 2, 3, 2], 120, 10),
+  (20, [3, 2, 3, 2], 180, 3),
+]
+
+test "a second with no key pressed costs a tight dinner a second at most" {
+  (dish_count, ovens, minutes_left, minutes_late) = tight_dinners[each(0..tight_dinners.size)]
+  opened = before_seven(minutes_left)
+  var plan = Plan.new(long_sample(dish_count, ovens), opened)
+  expect plan.late_seconds() == minutes_late * 60
+  for seconds in 1..=10 {
+    plan.catch_up(opened + seconds)
+    expect plan.late_seconds() <= minutes_late * 60 + seconds and plan.overwaits().is_empty()
+  }
+}
+
+test "starting the first step on the dot costs a tight dinner nothing" {
+  (dish_count, ovens, minutes_left, minutes_late) = tight_dinners[each(0..tight_dinners.size)]
+  opened = before_seven(minutes_left)
+  var plan = Plan.new(long_sample(dish_count, ovens), opened)
+  first = plan.agenda()[0]
+  expect due_at(plan.bookings[first]) == opened
+  plan.mark(first, :started, opened)
+  expect plan.late_seconds() <= minutes_late * 60 and plan.overwaits().is_empty()
+}
+
+test "a real delay is passed on" {
+  fish_pie = dish("Fish pie", 5, [Step { name: "Cool", minutes: 25 }, bake(25, 160)])
+  lamb = dish("Lamb", 5, [bake(40, 160, racks: 2), Step { name: "Rest", minutes: 15 }])
+  var plan = Plan.new(dinner(3, [2], [fish_pie, lamb]), before_seven(60))
+  expect plan.late_seconds() == 5 * 60
+
+  var put_off = copy plan
+  put_off.mark(2, :late, before_seven(60))
+  expect put_off.late_seconds() == 10 * 60 and put_off.overwaits().is_empty()
+
+  for seconds in 1..=30 { plan.catch_up(before_seven(60) + seconds) }
+  expect plan.late_seconds() == 5 * 60 + 30 and plan.overwaits().is_empty()
 }
 
 // Starts or puts off the first step of some dishes, as far as the kitchen allows.
