@@ -1,5 +1,8 @@
 import random
-import ./helpers { before_seven, could_serve_sooner, random_dinner }
+import ./helpers {
+  before_seven, costs_no_more_than, could_serve_sooner, long_sample, random_dinner,
+}
+import ./plan { due_at }
 import ./rules
 
 type Action = mark(Mark) | wait | remove_dish | undo | restart
@@ -32,5 +35,54 @@ test "whatever is done to a large dinner, it's late only for a reason that can b
     app.tick(clock)
     expect not could_serve_sooner(app.plan)
     expect rules.shows_holdups(app.plan.bookings, app.plan.holdups, clock, app.plan.serve_at)
+  }
+}
+
+// Lets this many seconds go by with no key pressed.
+fn App.wait(edit self, seconds: Int) {
+  before = @plan
+  @tick(@now + seconds)
+  expect costs_no_more_than(seconds, before, @plan)
+}
+
+// Marks a step, unless that's refused. A start that strays from the plan may cost any time.
+fn App.press(edit self, at: Size, mark: Mark) {
+  before = @plan
+  @selected = at
+  @mark(mark)
+  (planned, slot) = (before.bookings[at].slot, @plan.bookings[at].slot)
+  if mark is :started and (slot.start, slot.oven) != (planned.start, planned.oven) { return }
+  expect costs_no_more_than(if mark is :late { 5 * 60 } else { 0 }, before, @plan)
+}
+
+// It takes a large menu to show a bad replan, since on a small one the search mends it.
+test "whatever happens during service, a delay costs dinner no more than its length" {
+  set_time_limit(120s)
+  dish_count = each(2, 4, 8, 14, 17, 20, 26)
+  var rng = random.new(dish_count)
+  meal = each(random_dinner(edit rng, dish_count), long_sample(dish_count, [3, 2]))
+  var app = App.new(Plan.new(meal, before_seven(rng.below(150))), Zone.new_utc())
+  var changed_at = List<Time>()
+  for _ in 0..20 {
+    agenda = app.plan.agenda()
+    next = agenda.first() else break
+    booking = app.plan.bookings[next]
+    match rng.below(8) {
+      0 | 1 => app.wait(rng.between(1, 2))
+      2 => app.wait(rng.below(1800))
+      3 | 4 => {
+        app.wait(max((due_at(booking) else app.now) - app.now, 0))
+        app.press(next, if booking.task.step.has_started() { :done } else { :started })
+      }
+      5 | 6 => app.press(agenda[rng.below(agenda.size)], Mark.all[rng.below(Mark.all.size)])
+      else => if changed_at.pop() is some(then) {
+        before = app.changes[changed_at.size].plan
+        app.undo()
+        expect costs_no_more_than(app.now - then, before, app.plan)
+      }
+    }
+
+    changed_at.grow_to(app.changes.size, app.now)
+    expect not could_serve_sooner(app.plan)
   }
 }

@@ -3,6 +3,7 @@ import random
 import ./meal { Booking, Count, Dish, Heat, Kitchen, Meal, Positive, Slot, Step, Time }
 import ./plan { Plan }
 import ./rules
+import ./sample
 
 // 19:00 UTC on 6 January 2027.
 pub const seven: Time = 1_799_262_000
@@ -22,6 +23,12 @@ pub fn dish(name: Str, wait_minutes: Count, take steps: List<Step>) -> Dish {
 pub fn dinner(cooks: Size, take ovens: List<Positive>, take dishes: List<Dish>) -> Meal {
   names = List.filled_by(cooks, at => "Cook {at + 1}")
   Meal { serve_at: seven, kitchen: Kitchen { cooks: names, ovens }, dishes }
+}
+
+// The sample's dishes in order, and then round again, for its three cooks.
+pub fn long_sample(dish_count: Size, take ovens: List<Positive>) -> Meal {
+  dishes = sample.dinner(seven).dishes
+  dinner(3, ovens, List.filled_by(dish_count, at => dishes[at % dishes.size]))
 }
 
 // The kitchen grows with the menu. Steps take multiples of five minutes, so that many coincide.
@@ -52,4 +59,21 @@ pub fn could_serve_sooner(plan: Plan) -> Bool {
     rules.is_faithful(plan.meal, moved, plan.made_at, plan.serve_at - seconds)
       and rules.is_safe(plan.meal.kitchen, moved)
   })
+}
+
+// Whether a new plan is no worse than carrying on with the old one, with dinner and every step
+// that's still to start made later by the delay. Its food may not wait too long by more than it
+// would then, and only if it does so by less may dinner be any later.
+pub fn costs_no_more_than(delay: Int, before: Plan, after: Plan) -> Bool {
+  serve_at = before.serve_at + delay
+  var overwait = 0
+  for at, booking in after.bookings {
+    Booking { task, slot } = booking
+    course = after.meal.dishes[task.dish]
+    if task.position + 1 < course.steps.size { continue }
+    ready_at = if task.step.has_started() { slot.end } else { before.bookings[at].slot.end + delay }
+    overwait += max((serve_at - ready_at) / 60 - course.wait_minutes, 0)
+  }
+
+  (after.overwaits().sum(each => each.1), after.serve_at) <= (overwait, serve_at)
 }

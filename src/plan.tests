@@ -1,6 +1,6 @@
 import random
 import ./helpers {
-  bake, before_seven, chop, could_serve_sooner, dinner, dish, random_dinner, seven,
+  bake, before_seven, chop, could_serve_sooner, dinner, dish, long_sample, random_dinner, seven,
 }
 import ./meal { Heat, Positive, Slot, Step }
 import ./planner/layout { sketch }
@@ -115,12 +115,6 @@ test "a step that was done long ago doesn't keep the rest from beginning sooner"
   plan = Plan.new(meal, before_seven(160))
   expect plan.late_seconds() == 0 and plan.overwaits().is_empty()
   expect plan.bookings.first_where(booking => booking.task.dish == 8)?.slot == pastry
-}
-
-// The sample's dishes in order, and then round again, for its three cooks.
-fn long_sample(dish_count: Size, take ovens: List<Positive>) -> Meal {
-  dishes = sample.dinner(seven).dishes
-  dinner(3, ovens, List.filled_by(dish_count, at => dishes[at % dishes.size]))
 }
 
 // Each is a number of dishes, the ovens, the minutes left and the minutes by which dinner is late.
