@@ -4,8 +4,8 @@ import ./marks { Mark }
 import ./meal { Booking, Meal, Refusal, Time, is_on_calendar }
 import ./planner/crew
 import ./planner/holdup { Holdup }
-import ./planner/layout { Layout, Problem, Strategy, lay_out, nudge }
-import ./planner/search { Cost }
+import ./planner/layout { Layout, Problem, Strategy, hasten, lay_out, nudge, postpone }
+import ./planner/search { Cost, better_of }
 import ./rules
 
 pub type Plan {
@@ -96,14 +96,17 @@ pub fn Plan.mark(edit self, at: Size, mark: Mark, clock: Time) {
 }
 
 // Cooks can't follow a plan that keeps being shuffled. So steps are only nudged while that keeps
-// dinner on time, and they keep their order unless another plainly does better.
+// dinner on time, and they keep their order unless another plainly does better. Laying the same
+// order out again can do far worse than this plan did, so that too has to beat carrying on.
 fn Plan.replanned(self, meal: Meal, now: Time, only_searches_if_worse: Bool) -> Plan {
   claim result.meal == meal
 
   problem = Problem.new(meal, now)
   var strategy = @as_strategy(problem)
   var layout = nudge(problem, strategy, @bookings)
-  if layout.serve_at > meal.serve_at { layout = lay_out(problem, strategy) }
+  if layout.serve_at > meal.serve_at {
+    layout = better_of(problem, @carried_on(problem, strategy, layout), lay_out(problem, strategy))
+  }
 
   cost = search.cost_of(problem, layout)
   tolerated = if only_searches_if_worse { @cost } else { search.no_cost }
@@ -116,6 +119,14 @@ fn Plan.replanned(self, meal: Meal, now: Time, only_searches_if_worse: Bool) -> 
   }
 
   build(problem, strategy, layout, @bookings)
+}
+
+// Carries on with this plan, given its late, nudged layout. If dinner has slipped, the steps that
+// weren't delayed may either stay where they are or slip with it.
+fn Plan.carried_on(self, problem: Problem, strategy: Strategy, take nudged: Layout) -> Layout {
+  if nudged.serve_at <= @serve_at { return hasten(problem, nudged) }
+  postponed = postpone(problem, strategy, @bookings, @serve_at)
+  better_of(problem, hasten(problem, nudged), hasten(problem, postponed))
 }
 
 // The order and the ovens that this plan has for the steps that are left.

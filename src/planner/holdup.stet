@@ -17,7 +17,7 @@ pub type Cause =
 pub data Holdup { task: Size, cause: Cause }
 
 // Returns the chain from its root. A step that only waited for its own dish is left out. `planned`
-// has to be a late layout from `lay_out`, which can't be served a second sooner.
+// has to be a late layout from `hasten`, which can't be served a second sooner.
 pub fn find(problem: Problem, planned: Layout) -> List<Holdup> {
   claim result.size > 0
 

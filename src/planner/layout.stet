@@ -94,7 +94,7 @@ fn lay_out_forward(problem: Problem, strategy: Strategy) -> Layout {
 }
 
 // Brings dinner forward until it's on time, or can't gain another second.
-fn hasten(problem: Problem, take planned: Layout) -> Layout {
+pub fn hasten(problem: Problem, take planned: Layout) -> Layout {
   var layout = planned
   while try_to_gain(problem, edit layout, 1) {
     // This is a binary search, though one move may make room for more.
@@ -143,15 +143,33 @@ pub fn start_sooner(
   layout
 }
 
-// Keeps each step where it was planned if that's still possible, and otherwise pushes it later.
-pub fn nudge(problem: Problem, strategy: Strategy, planned: [Booking]) -> Layout {
+// Keeps each step where it was planned, or `slip` seconds after that, if that's still possible, and
+// otherwise pushes it later. The order has to be the one in which they were planned to start. Then
+// no step moves further than the slip or the longest delay, since it would fit there as it did.
+pub fn nudge(problem: Problem, strategy: Strategy, planned: [Booking], slip: Int = 0) -> Layout {
   var layout = problem.base
   for at in strategy.order {
-    from = max(problem.now, planned[at].slot.start)
+    from = max(problem.now, planned[at].slot.start + slip)
     layout.book_earliest(problem.tasks[at], at, from, strategy.ovens[at])
   }
 
   layout
+}
+
+// Like `nudge`, but every unstarted step slips at least as far as dinner does from `planned_for`,
+// so that a dish that wasn't delayed doesn't wait for one that was.
+pub fn postpone(
+  problem: Problem,
+  strategy: Strategy,
+  planned: [Booking],
+  planned_for: Time,
+) -> Layout {
+  var slip = 0
+  loop {
+    layout = nudge(problem, strategy, planned, slip)
+    if layout.serve_at <= planned_for + slip { return layout }
+    slip = layout.serve_at - planned_for
+  }
 }
 
 fn Layout.book_earliest(edit self, task: Task, at: Size, from: Time, oven: Size?) {

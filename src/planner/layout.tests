@@ -1,5 +1,6 @@
 import ../helpers { bake, before_seven, chop, dinner, dish, seven }
 import ../meal { Slot }
+import ../plan { Plan }
 
 // Lays the steps out in the menu's order, and returns how many minutes before seven each starts and
 // dinner is served.
@@ -50,4 +51,14 @@ test "the rest is placed around a step that's underway" {
   started = Step { ..chop(15), progress: :underway(slot) }
   meal = dinner(1, [], [dish("Slaw", 60, [chop(10)]), dish("Salsa", 60, [started])])
   expect minutes_before(meal, before_seven(18)) == ([5, 20], -5)
+}
+
+test "a step that wasn't delayed stays if the plan is nudged, and slips if it's postponed" {
+  meal = dinner(2, [], [dish("Stew", 0, [chop(30)]), dish("Eggs", 0, [chop(10)])])
+  planned = Plan.new(meal, before_seven(30)).bookings
+  problem = Problem.new(meal, before_seven(27))
+  strategy = Strategy { order: [0, 1], ovens: [none, none], cushions: [false, false] }
+  expect nudge(problem, strategy, planned).places.map(place => place.end) == [seven + 180, seven]
+  expect postpone(problem, strategy, planned, seven).places.map(place => place.end)
+    == [seven + 180, seven + 180]
 }

@@ -53,6 +53,10 @@ pub fn cost_of(problem: Problem, layout: Layout) -> Cost {
   cost
 }
 
+pub fn better_of(problem: Problem, take layout: Layout, take other: Layout) -> Layout {
+  if cost_of(problem, other) < cost_of(problem, layout) { other } else { layout }
+}
+
 // Orders the steps by when each would start if its dish had the kitchen to itself, and were ready
 // as early as it can be.
 pub fn first_guess(problem: Problem) -> Strategy {
