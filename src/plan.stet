@@ -48,6 +48,7 @@ pub fn Plan.new(meal: Meal, clock: Time) -> Plan {
 
 fn build(problem: Problem, strategy: Strategy, layout: Layout, previous: [Booking]) -> Plan {
   claim result.meal == problem.meal and result.made_at == problem.now
+  claim result.serve_at == layout.serve_at and result.cost == search.cost_of(problem, layout)
 
   meal = problem.meal
   holdups = if layout.serve_at > meal.serve_at { holdup.find(problem, layout) } else { [] }
@@ -80,7 +81,7 @@ pub fn Plan.catch_up(edit self, clock: Time) {
 
   now = marks.present(@meal, clock)
   if now < @made_at or @bookings.any(booking => due_at(booking) is some(due) and due < now) {
-    self = @replanned(@meal, now, only_searches_if_worse: now > @made_at)
+    self = @replanned(Problem.new(@meal, now), only_searches_if_worse: now > @made_at)
   }
 }
 
@@ -92,21 +93,24 @@ pub fn Plan.mark(edit self, at: Size, mark: Mark, clock: Time) {
   var marked = copy @meal
   marks.apply(edit marked, @bookings[at], mark, now)
   marks.check_consistent(marked)  // Otherwise it could be saved and never read back.
-  self = @replanned(marked, now, only_searches_if_worse: false)
+  self = @replanned(Problem.new(marked, now), only_searches_if_worse: false)
 }
 
 // Cooks can't follow a plan that keeps being shuffled. So steps are only nudged while that keeps
 // dinner on time, and they keep their order unless another plainly does better. Laying the same
 // order out again can do far worse than this plan did, so that too has to beat carrying on.
-fn Plan.replanned(self, meal: Meal, now: Time, only_searches_if_worse: Bool) -> Plan {
-  claim result.meal == meal
+fn Plan.replanned(self, problem: Problem, only_searches_if_worse: Bool) -> Plan {
+  claim result.meal == problem.meal
+  claim result.cost.late_seconds == result.serve_at - problem.meal.serve_at
+  claim @is_no_worse_than_carrying_on(problem, result.cost)
 
-  problem = Problem.new(meal, now)
   var strategy = @as_strategy(problem)
   var layout = nudge(problem, strategy, @bookings)
-  if layout.serve_at > meal.serve_at {
+  if layout.serve_at > problem.meal.serve_at {
     layout = better_of(problem, @carried_on(problem, strategy, layout), lay_out(problem, strategy))
   }
+
+  prove @is_no_worse_than_carrying_on(problem, search.cost_of(problem, layout))
 
   cost = search.cost_of(problem, layout)
   tolerated = if only_searches_if_worse { @cost } else { search.no_cost }
@@ -119,6 +123,17 @@ fn Plan.replanned(self, meal: Meal, now: Time, only_searches_if_worse: Bool) -> 
   }
 
   build(problem, strategy, layout, @bookings)
+}
+
+// Food waits too long by no more than it would by carrying on, and only if it does so by less is
+// dinner any later.
+spec fn Plan.is_no_worse_than_carrying_on(self, problem: Problem, next: Cost) -> Bool {
+  strategy = @as_strategy(problem)
+  nudged = nudge(problem, strategy, @bookings)
+  is_late = nudged.serve_at > problem.meal.serve_at
+  carried =
+    search.cost_of(problem, if is_late { @carried_on(problem, strategy, nudged) } else { nudged })
+  (next.overwait_minutes, next.late_seconds) <= (carried.overwait_minutes, carried.late_seconds)
 }
 
 // Carries on with this plan, given its late, nudged layout. If dinner has slipped, the steps that

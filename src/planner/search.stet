@@ -28,6 +28,8 @@ pub fn overwait_minutes(dish: Dish, ready_at: Time, serve_at: Time) -> Int {
 }
 
 pub fn cost_of(problem: Problem, layout: Layout) -> Cost {
+  claim result.late_seconds == layout.serve_at - problem.meal.serve_at
+
   late_seconds = layout.serve_at - problem.meal.serve_at
   var cost = Cost { overwait_minutes: 0, late_seconds, awkwardness: 0 }
   var first_start = layout.serve_at
@@ -54,6 +56,8 @@ pub fn cost_of(problem: Problem, layout: Layout) -> Cost {
 }
 
 pub fn better_of(problem: Problem, take layout: Layout, take other: Layout) -> Layout {
+  claim cost_of(problem, result) <= cost_of(problem, layout)
+
   if cost_of(problem, other) < cost_of(problem, layout) { other } else { layout }
 }
 
