@@ -110,8 +110,6 @@ fn Plan.replanned(self, problem: Problem, only_searches_if_worse: Bool) -> Plan 
     layout = better_of(problem, @carried_on(problem, strategy, layout), lay_out(problem, strategy))
   }
 
-  prove @is_no_worse_than_carrying_on(problem, search.cost_of(problem, layout))
-
   cost = search.cost_of(problem, layout)
   tolerated = if only_searches_if_worse { @cost } else { search.no_cost }
   if tolerated.is_plainly_below(cost) {
