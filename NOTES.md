@@ -1,7 +1,7 @@
 # Notes
 
 ## Open questions
-- **Is "waits for a cook" a true reason while enough cooks stand idle?** That can happen when several steps start together just as a cook comes free, and likewise with an oven's racks. Here it counts as one, unless the step ends a dish that can't wait any longer, and making that dish early would bring dinner forward. Only then is dinner said to be held back for a dish.
+None.
 
 ## Rules that must always hold
 1. No cook is given two jobs at once.
@@ -13,6 +13,8 @@
 7. An interruption doesn't lose what I've entered or marked.
 8. Dinner isn't late if beginning the same remaining work sooner would help.
 9. Whatever is said to hold dinner up can be seen doing so in the plan.
+10. A delay never costs dinner more than its own length, unless that keeps food from waiting too long.
+11. Doing just what the plan says never makes dinner later, with that same exception.
 
 ## Other rules
 - A dish's waiting limit outranks the serving time, so dinner is planned late if that keeps food from waiting too long. If no plan that's found keeps every limit, the plan names the dishes that will wait too long, and by how much.
@@ -23,12 +25,16 @@
 - Where it can, a dish is planned to be ready early by half of its waiting limit, and ten minutes at most. Waiting too long counts only in whole minutes.
 - A late plan is brought forward even if that only wins a second. No dish waits longer for it, but one may lose the minutes by which it was to be ready early.
 - A step that's blamed for having yet to start is due now. One that's said to wait for an oven goes in as the named dish leaves that oven. One that's said to wait for a cook is given a cook who comes free just as it starts.
+- When several steps start together just as a cook comes free, "waits for a cook" is a true reason even if enough cooks stood idle, and likewise with an oven's racks. It isn't if the step ends a dish that can't wait any longer, and making that dish early would bring dinner forward.
 - If dinner is held back to keep a dish from waiting too long, and no other reason is true, I'm told that, and which dish.
 - A delay of under a minute is shown in seconds, and a longer one is rounded up.
 - Nothing starts or ends by itself. A step that isn't started slides later, and one whose time runs out keeps its cooks and oven until it's marked done.
 - A step can be started early, and marked done early. A start is refused until the step before it is done, and while too few cooks or no suitable oven is free. If the planned ones are busy, it takes others.
 - Marking a step late before it starts puts it off by five minutes.
 - After a step is started or done, the selection moves to whichever step is due first.
+- Replanning never leaves dinner later than carrying on with the plan on the screen would, unless its dishes then wait too long by fewer minutes in total. To carry on, the delayed steps push back what they have to, and the other unstarted steps either stay or slip with dinner, whichever does better.
+- With that same exception, dinner gets later by no more than the time that passes, by five minutes at most for a late mark, and not at all when a step is marked done, or started when it's due and in its planned oven. A step that's started early or in another oven can cost more.
+- An undo gives back the earlier serving time, later by no more than the time that has passed since, again with that exception.
 - While dinner is on time, a mark only pushes back the steps that it has to. Their order changes only if that saves a minute of lateness or of waiting too long. An edit or a restart plans the remaining steps afresh.
 - The Plan screen gives way to the countdowns five minutes before the first step, or when the first step is started. A meal that has started reopens on them.
 - A step that has started can't be edited, moved or removed, though its whole dish can be removed. From then on, cooks and ovens can only be added.

@@ -22,6 +22,8 @@ For one order of the steps, a forward pass finds a serving time that can be met,
 
 If the chosen plan is late, its unstarted steps are moved earlier until it's on time or can't gain another second. The steps that then can't move are what's reported as holding dinner up.
 
+During service, the plan on the screen is carried on with, and a delay only moves its steps later. Another plan replaces it only if food then waits too long by less, or by the same with dinner no later.
+
 ## What's proved, checked and tested
 **Checked on every plan,** before it's shown. It's proved that no plan skips the check, and that one which passes keeps these rules at every instant:
 - No cook is double-booked, no oven is overfilled, and no oven has two temperatures.
@@ -32,9 +34,9 @@ If the chosen plan is late, its unstarted steps are moved earlier until it's on 
 
 That the planner always passes this check is only tested.
 
-**Proved:** marking a step or replanning never changes a finished step, the start, cooks or oven of one that's underway, or the minutes that you entered. A late plan always has a holdup to report.
+**Proved:** marking a step or replanning never changes a finished step, the start, cooks or oven of one that's underway, or the minutes that you entered. A late plan always has a holdup to report. After a mark or as time passes, the plan that's chosen is no later than the one worked out by carrying on, unless by the planner's count its food waits too long by less.
 
-**Only tested:** that dinner isn't late if beginning the remaining work sooner would help, that a dish for which dinner is said to be held back really can't wait, how good the plans are (against an exhaustive search on small menus, and on full-sized ones that are known to be possible), the warnings about food that waits too long, the screens and their wording, editing and undo, and saving and resuming after a kill, a power cut or a full disk.
+**Only tested:** that carrying on costs dinner no more than the delay, and nothing if you do just what the plan says, that dinner isn't late if beginning the remaining work sooner would help, that a dish for which dinner is said to be held back really can't wait, how good the plans are (against an exhaustive search on small menus, and on full-sized ones that are known to be possible), the warnings about food that waits too long, the screens and their wording, editing and undo, and saving and resuming after a kill, a power cut or a full disk.
 
 ## Where things are
 | In src/ | What it has |
