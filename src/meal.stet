@@ -63,8 +63,23 @@ pub spec fn is_task(task: Task, dish: Int, position: Int, step: Step) -> Bool {
   task.dish == dish and task.position == position and task.step == step
 }
 
+pub spec fn is_on_menu(meal: Meal, task: Task) -> Bool {
+  task.dish < meal.dishes.size
+    and task.position < meal.dishes[task.dish].steps.size
+    and task.step == meal.dishes[task.dish].steps[task.position]
+}
+
+pub spec fn is_listed_before(a: Task, b: Task) -> Bool {
+  a.dish < b.dish or (a.dish == b.dish and a.position < b.position)
+}
+
 // Every step of every dish, in the menu's order.
 pub fn Meal.tasks(self) -> List<Task> {
+  claim every task in result { is_on_menu(self, task) }
+  claim every j in 0..result.size {
+    every i in 0..j { is_listed_before(result[i], result[j]) }
+  }
+
   claim every dish_at, dish in @dishes {
     every position, step in dish.steps {
       any task in result { is_task(task, dish_at, position, step) }

@@ -24,6 +24,9 @@ pub type Plan {
   claim rules.steps_are_in_order(@bookings)
   claim every booking in @bookings { rules.has_what_it_needs(@meal.kitchen, booking) }
   claim rules.has_every_step(@meal, @bookings)
+  claim rules.has_each_step_once(@bookings)
+  claim rules.has_nothing_else(@meal, @bookings)
+  claim is_running_order(@bookings, @running_order)
   claim every booking in @bookings { rules.stays_where_it_was_marked(booking, @made_at) }
   claim every booking in @bookings { rules.has_its_full_time(booking) }
   claim rules.is_served_when_ready(@meal, @bookings, @serve_at)
@@ -71,7 +74,20 @@ fn build(problem: Problem, strategy: Strategy, layout: Layout, previous: [Bookin
   }
 }
 
+// The order has each booking once, and none comes after one that starts later.
+spec fn is_running_order(bookings: [Booking], order: [Size]) -> Bool {
+  (every at in order { at < bookings.size })
+    and (every at in 0..bookings.size { order.has(at) })
+    and every j in 0..order.size {
+      every i in 0..j {
+        order[i] != order[j] and bookings[order[i]].slot.start <= bookings[order[j]].slot.start
+      }
+    }
+}
+
 fn by_start(bookings: [Booking]) -> List<Size> {
+  claim is_running_order(bookings, result)
+
   List.filled_by(bookings.size, at => Size(at)).sorted_by(at => bookings[at].slot.start)
 }
 

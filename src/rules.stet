@@ -1,7 +1,7 @@
 // The rules that no plan may break. Those on its schedule are stated for every instant as spec
 // functions, and `is_safe` and `is_faithful` are the quick tests that are proved to imply them.
 // Nothing here knows how plans are made.
-import ./meal { Booking, Kitchen, Meal, Slot, Step, Time, is_task }
+import ./meal { Booking, Kitchen, Meal, Slot, Step, Time, is_listed_before, is_on_menu, is_task }
 import ./planner/holdup { Holdup }
 
 spec fn is_during(slot: Slot, time: Int) -> Bool { slot.start <= time < slot.end }
@@ -196,6 +196,17 @@ pub spec fn has_every_step(meal: Meal, bookings: [Booking]) -> Bool {
   }
 }
 
+pub spec fn has_nothing_else(meal: Meal, bookings: [Booking]) -> Bool {
+  every booking in bookings { is_on_menu(meal, booking.task) }
+}
+
+// The bookings are in the menu's order, so no two are for the same step.
+pub spec fn has_each_step_once(bookings: [Booking]) -> Bool {
+  every j in 0..bookings.size {
+    every i in 0..j { is_listed_before(bookings[i].task, bookings[j].task) }
+  }
+}
+
 // A step that's done or underway is where it was marked, though an overrun makes it longer. Any
 // other is still to come.
 pub spec fn stays_where_it_was_marked(booking: Booking, now: Time) -> Bool {
@@ -227,6 +238,10 @@ pub spec fn is_served_when_ready(meal: Meal, bookings: [Booking], serve_at: Time
 // Whether the bookings are for this meal, as it stands now.
 pub fn is_faithful(meal: Meal, bookings: [Booking], now: Time, serve_at: Time) -> Bool {
   claim if result { has_every_step(meal, bookings) }
+  claim if result {
+    has_nothing_else(meal, bookings) and has_each_step_once(bookings)
+  }
+
   claim if result {
     every booking in bookings { stays_where_it_was_marked(booking, now) }
   }

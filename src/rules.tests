@@ -68,6 +68,16 @@ test "a schedule can't drop, trim or move a step, or hide that it's late" {
   expect not is_faithful(started, [booking], 120, 160)
 }
 
+test "a schedule can't book a step twice, or one that isn't on the menu" {
+  (slaw, salsa) = (by_hand(0, 0, 60, [0]), by_hand(1, 0, 60, [1]))
+  dish = Dish { name: "Salad", wait_minutes: 0, steps: [slaw.task.step] }
+  meal = Meal { serve_at: 60, kitchen, dishes: [dish, dish] }
+  expect is_faithful(meal, [slaw, salsa], 0, 60)
+  expect not is_faithful(meal, [slaw, slaw], 0, 60)
+  expect not is_faithful(meal, [slaw, salsa, salsa], 0, 60)
+  expect not is_faithful(meal, [slaw, salsa, by_hand(2, 0, 60, [])], 0, 60)
+}
+
 test "a step that's blamed for having yet to start is due now, and leads to the serving time" {
   bookings = [baked(0, 0, 60, 180), by_hand(1, 0, 30, [0]), by_hand(2, 30, 60, [1])]
   expect shows_holdups(bookings, [Holdup { task: 0, cause: :starts_now }], 0, 60)
