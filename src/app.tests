@@ -34,7 +34,8 @@ test "whatever is done to a large dinner, it's late only for a reason that can b
 
     app.tick(clock)
     expect not could_serve_sooner(app.plan)
-    expect rules.shows_holdups(app.plan.bookings, app.plan.holdups, clock, app.plan.serve_at)
+    plan = app.plan
+    expect rules.shows_holdups(plan.meal, plan.bookings, plan.holdups, clock, plan.serve_at)
   }
 }
 

@@ -31,7 +31,7 @@ pub type Plan {
   claim every booking in @bookings { rules.has_its_full_time(booking) }
   claim rules.is_served_when_ready(@meal, @bookings, @serve_at)
   claim (@serve_at > @meal.serve_at) == (@holdups.size > 0)
-  claim rules.shows_holdups(@bookings, @holdups, @made_at, @serve_at)
+  claim rules.explains_lateness(@meal, @bookings, @holdups, @made_at, @serve_at)
   claim every method { rules.keeps_what_has_started(old @meal, @meal) }
 
 // Plans a meal from scratch. It fails if the meal can't be made in its kitchen.
@@ -58,7 +58,7 @@ fn build(problem: Problem, strategy: Strategy, layout: Layout, previous: [Bookin
   bookings = crew.assign(problem, layout, holdups, previous)
   if not (rules.is_safe(meal.kitchen, bookings)
       and rules.is_faithful(meal, bookings, problem.now, layout.serve_at)
-      and rules.shows_holdups(bookings, holdups, problem.now, layout.serve_at)) {
+      and rules.shows_holdups(meal, bookings, holdups, problem.now, layout.serve_at)) {
     panic("the planner proposed a schedule that breaks a rule")
   }
 

@@ -193,7 +193,7 @@ test "in any order of the steps, dinner is late only for a reason that can be se
     strategy = random_strategy(problem, edit rng)
     plan = build(problem, strategy, lay_out(problem, strategy), [])
     expect not could_serve_sooner(plan)
-    expect rules.shows_holdups(plan.bookings, plan.holdups, problem.now, plan.serve_at)
+    expect rules.shows_holdups(meal, plan.bookings, plan.holdups, problem.now, plan.serve_at)
     if plan.holdups.first() is some(root) and root.cause is :held_back {
       Booking { task, slot } = plan.bookings[root.task]
       expect task.position + 1 == meal.dishes[task.dish].steps.size

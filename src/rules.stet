@@ -304,16 +304,98 @@ spec fn is_kept(before: Step, after: Step) -> Bool {
 
 // Each holdup is true of these bookings, and they lead from one to the next and on to the serving
 // time with no time to spare.
-pub fn shows_holdups(bookings: [Booking], holdups: [Holdup], now: Time, serve_at: Time) -> Bool {
+pub spec fn explains_lateness(
+  meal: Meal,
+  bookings: [Booking],
+  holdups: [Holdup],
+  now: Time,
+  serve_at: Time,
+) -> Bool {
+  (every holdup in holdups { can_be_seen(meal, bookings, holdup, now, serve_at) })
+    and (every at in 0..holdups.size { is_passed_on(bookings, holdups, at) })
+    and if holdups.last() is some(last) {
+      any at in 0..bookings.size {
+        bookings[at].slot.end == serve_at and has_no_pause(bookings, last.task, at)
+      }
+    }
+}
+
+spec fn can_be_seen(
+  meal: Meal,
+  bookings: [Booking],
+  holdup: Holdup,
+  now: Time,
+  serve_at: Time,
+) -> Bool {
+  Booking { task, slot } = bookings.get(holdup.task) else return false
+  is_to_come = task.step.progress is :waiting | :put_off(_)
+  match holdup.cause {
+    :finished => task.step.progress is :done(_)
+    :underway => task.step.progress is :underway(_)
+    :put_off => task.step.progress == :put_off(slot.start)
+    :starts_now => is_to_come and slot.start == now
+
+    // It finishes a dish that will already have waited as long as it can.
+    :held_back => is_to_come
+      and slot.start > now
+      and meal.dishes.get(task.dish) is some(dish)
+      and task.position + 1 == dish.steps.size
+      and serve_at - slot.end >= dish.wait_minutes * 60
+    :needs_oven(other) => bookings.get(other) is some(holder)
+      and holder.slot.end == slot.start
+      and slot.oven is not none
+      and holder.slot.oven == slot.oven
+    :needs_cook(other) => bookings.get(other) is some(holder)
+      and holder.slot.end == slot.start
+      and holder.slot.cooks.size > 0
+      and any before in bookings {
+        before.slot.end == slot.start and any cook in before.slot.cooks { slot.cooks.has(cook) }
+      }
+  }
+}
+
+// The first holdup waits for nothing. Each later one waits for the dish of the one before it.
+spec fn is_passed_on(bookings: [Booking], holdups: [Holdup], at: Int) -> Bool {
+  require 0 <= at < holdups.size
+
+  match holdups[at].cause {
+    :needs_cook(other) | :needs_oven(other) =>
+      at > 0 and has_no_pause(bookings, holdups[at - 1].task, other)
+    :finished | :underway | :put_off | :starts_now | :held_back => at == 0
+  }
+}
+
+// One dish goes from the first of these bookings to the second without a pause.
+spec fn has_no_pause(bookings: [Booking], from: Int, to: Int) -> Bool {
+  0 <= from <= to < bookings.size
+    and bookings[from].task.dish == bookings[to].task.dish
+    and every at in from..to { bookings[at].slot.end == bookings[at + 1].slot.start }
+}
+
+pub fn shows_holdups(
+  meal: Meal,
+  bookings: [Booking],
+  holdups: [Holdup],
+  now: Time,
+  serve_at: Time,
+) -> Bool {
+  claim result == explains_lateness(meal, bookings, holdups, now, serve_at)
+
   var previous: Size? = none
-  for holdup in holdups {
-    if not is_true(bookings, holdup, now) { return false }
+  for at, holdup in holdups {
+    invariant previous == holdups[..at].last()?.task
+    invariant every i in 0..at {
+      can_be_seen(meal, bookings, holdups[i], now, serve_at) and is_passed_on(bookings, holdups, i)
+    }
+
+    if not is_true(meal, bookings, holdup, now, serve_at) { return false }
     is_linked = match holdup.cause {
       :needs_cook(other) | :needs_oven(other) =>
         previous is some(from) and runs_on(bookings, from, other)
       :finished | :underway | :put_off | :starts_now | :held_back => previous is none
     }
 
+    prove is_linked == is_passed_on(bookings, holdups, at)
     if not is_linked { return false }
     previous = holdup.task
   }
@@ -324,14 +406,19 @@ pub fn shows_holdups(bookings: [Booking], holdups: [Holdup], now: Time, serve_at
   }
 }
 
-fn is_true(bookings: [Booking], holdup: Holdup, now: Time) -> Bool {
+fn is_true(meal: Meal, bookings: [Booking], holdup: Holdup, now: Time, serve_at: Time) -> Bool {
+  claim result == can_be_seen(meal, bookings, holdup, now, serve_at)
+
   Booking { task, slot } = bookings[holdup.task]
   match holdup.cause {
     :finished => task.step.progress is :done(_)
     :underway => task.step.progress is :underway(_)
     :put_off => task.step.progress == :put_off(slot.start)
     :starts_now => not task.step.has_started() and slot.start == now
-    :held_back => not task.step.has_started() and slot.start > now
+    :held_back => not task.step.has_started()
+      and slot.start > now
+      and task.position + 1 == meal.dishes[task.dish].steps.size
+      and serve_at - slot.end >= meal.dishes[task.dish].wait_minutes * 60
     :needs_oven(other) => slot.oven is not none
       and bookings[other].slot.oven == slot.oven
       and bookings[other].slot.end == slot.start
@@ -343,8 +430,9 @@ fn is_true(bookings: [Booking], holdup: Holdup, now: Time) -> Bool {
   }
 }
 
-// Whether one dish goes from the first of these bookings to the second without a pause.
 fn runs_on(bookings: [Booking], from: Size, to: Size) -> Bool {
+  claim result == has_no_pause(bookings, from, to)
+
   from <= to
     and bookings[from].task.dish == bookings[to].task.dish
     and every at in from..to { bookings[at].slot.end == bookings[at + 1].slot.start }

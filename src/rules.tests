@@ -78,17 +78,23 @@ test "a schedule can't book a step twice, or one that isn't on the menu" {
   expect not is_faithful(meal, [slaw, salsa, by_hand(2, 0, 60, [])], 0, 60)
 }
 
+// Whether the holdups are true at time 0 of a menu that has a dish for each booking.
+fn shows(bookings: [Booking], holdups: [Holdup], serve_at: Time, wait_minutes: Count = 0) -> Bool {
+  dishes = bookings.map(booking => Dish { name: "Pie", wait_minutes, steps: [booking.task.step] })
+  shows_holdups(Meal { serve_at: 0, kitchen, dishes }, bookings, holdups, 0, serve_at)
+}
+
 test "a step that's blamed for having yet to start is due now, and leads to the serving time" {
   bookings = [baked(0, 0, 60, 180), by_hand(1, 0, 30, [0]), by_hand(2, 30, 60, [1])]
-  expect shows_holdups(bookings, [Holdup { task: 0, cause: :starts_now }], 0, 60)
-  expect not shows_holdups(bookings, [Holdup { task: each(1, 2), cause: :starts_now }], 0, 60)
+  expect shows(bookings, [Holdup { task: 0, cause: :starts_now }], 60)
+  expect not shows(bookings, [Holdup { task: each(1, 2), cause: :starts_now }], 60)
 }
 
 // Whether the second booking can be said to wait for the first, which is due now.
 fn shows_wait(take first: Booking, take second: Booking, cause: Cause) -> Bool {
   holdups = [Holdup { task: 0, cause: :starts_now }, Holdup { task: 1, cause }]
   serve_at = second.slot.end
-  shows_holdups([first, second], holdups, 0, serve_at)
+  shows([first, second], holdups, serve_at)
 }
 
 test "a step that waits for an oven goes in as the other dish leaves it" {
@@ -103,4 +109,21 @@ test "a step that waits for a cook starts as one of its cooks comes free" {
   expect shows_wait(first, by_hand(1, 60, 120, [0, 1]), :needs_cook(0))
   expect not shows_wait(first, by_hand(1, 61, 120, [0]), :needs_cook(0))
   expect not shows_wait(first, by_hand(1, 60, 120, [1]), :needs_cook(0))
+}
+
+test "dinner is held back only for a dish that will have waited as long as it can" {
+  bookings = [by_hand(0, 60, 120, [0]), by_hand(1, 120, 180, [0])]
+  holdups = [Holdup { task: 0, cause: :held_back }, Holdup { task: 1, cause: :needs_cook(0) }]
+  expect shows(bookings, holdups, 180, wait_minutes: each(0, 1))
+  expect not shows(bookings, holdups, 180, wait_minutes: 2)
+}
+
+test "dinner is held back only for the step that finishes a dish" {
+  var second = by_hand(0, 120, 180, [0])
+  second.task.position = 1
+  bookings = [by_hand(0, 60, 120, [0]), second]
+  dish = Dish { name: "Eggs", wait_minutes: 0, steps: bookings.map(booking => booking.task.step) }
+  meal = Meal { serve_at: 0, kitchen, dishes: [dish] }
+  expect shows_holdups(meal, bookings, [Holdup { task: 1, cause: :held_back }], 0, 180)
+  expect not shows_holdups(meal, bookings, [Holdup { task: 0, cause: :held_back }], 0, 180)
 }
