@@ -73,22 +73,79 @@ pub spec fn is_listed_before(a: Task, b: Task) -> Bool {
   a.dish < b.dish or (a.dish == b.dish and a.position < b.position)
 }
 
-// Every step of every dish, in the menu's order.
-pub fn Meal.tasks(self) -> List<Task> {
-  claim every task in result { is_on_menu(self, task) }
-  claim every j in 0..result.size {
-    every i in 0..j { is_listed_before(result[i], result[j]) }
+// The tasks are every step of every dish, in the menu's order, and nothing else.
+pub spec fn lists_the_steps(meal: Meal, tasks: [Task]) -> Bool {
+  lists_the_steps_before(meal, tasks, meal.dishes.size, 0)
+}
+
+spec fn lists_the_steps_before(
+  meal: Meal,
+  tasks: [Task],
+  end_dish: Int,
+  end_position: Int,
+) -> Bool {
+  (every task in tasks {
+    is_on_menu(meal, task)
+      and (task.dish < end_dish or (task.dish == end_dish and task.position < end_position))
+  })
+    and (every j in 0..tasks.size {
+      every i in 0..j { is_listed_before(tasks[i], tasks[j]) }
+    })
+    and every dish_at, dish in meal.dishes {
+      every position, step in dish.steps {
+        if dish_at < end_dish or (dish_at == end_dish and position < end_position) {
+          any task in tasks { is_task(task, dish_at, position, step) }
+        }
+      }
+    }
+}
+
+// So a dish's steps are side by side in the list.
+pub proof fn steps_are_adjacent(meal: Meal, tasks: [Task], at: Int) {
+  require lists_the_steps(meal, tasks), 0 <= at < tasks.size
+  claim if tasks[at].position > 0 {
+    at > 0
+      and tasks[at - 1].dish == tasks[at].dish
+      and tasks[at - 1].position + 1 == tasks[at].position
   }
 
-  claim every dish_at, dish in @dishes {
-    every position, step in dish.steps {
-      any task in result { is_task(task, dish_at, position, step) }
+  claim (tasks[at].position + 1 < meal.dishes[tasks[at].dish].steps.size)
+    == (at + 1 < tasks.size and tasks[at + 1].position > 0)
+
+  task = tasks[at]
+  steps = meal.dishes[task.dish].steps
+  prove if task.position > 0 {
+    any other in tasks {
+      is_task(other, task.dish, task.position - 1, steps[task.position - 1])
     }
   }
 
+  prove if task.position + 1 < steps.size {
+    any other in tasks {
+      is_task(other, task.dish, task.position + 1, steps[task.position + 1])
+    }
+  }
+
+  if at + 1 < tasks.size and tasks[at + 1].position > 0 {
+    next = tasks[at + 1]
+    prove any other in tasks {
+      is_task(other, next.dish, next.position - 1, meal.dishes[next.dish].steps[next.position - 1])
+    }
+  }
+}
+
+pub fn Meal.tasks(self) -> List<Task> {
+  claim lists_the_steps(self, result)
+
   var tasks = List<Task>()
   for dish_at, dish in @dishes {
-    for position, step in dish.steps { tasks.push(Task { dish: dish_at, position, step }) }
+    invariant lists_the_steps_before(self, tasks, dish_at, 0)
+
+    for position, step in dish.steps {
+      invariant lists_the_steps_before(self, tasks, dish_at, position)
+
+      tasks.push(Task { dish: dish_at, position, step })
+    }
   }
 
   tasks

@@ -32,6 +32,9 @@ pub type Plan {
   claim rules.is_served_when_ready(@meal, @bookings, @serve_at)
   claim (@serve_at > @meal.serve_at) == (@holdups.size > 0)
   claim rules.explains_lateness(@meal, @bookings, @holdups, @made_at, @serve_at)
+  // The count that can excuse a later dinner is the one that `overwaits` warns of.
+  claim @cost.overwait_minutes == rules.total_too_long(@meal, @bookings, @serve_at)
+  claim @cost.late_seconds == @serve_at - @meal.serve_at
   claim every method { rules.keeps_what_has_started(old @meal, @meal) }
 
 // Plans a meal from scratch. It fails if the meal can't be made in its kitchen.
@@ -58,10 +61,12 @@ fn build(problem: Problem, strategy: Strategy, layout: Layout, previous: [Bookin
   bookings = crew.assign(problem, layout, holdups, previous)
   if not (rules.is_safe(meal.kitchen, bookings)
       and rules.is_faithful(meal, bookings, problem.now, layout.serve_at)
+      and follows_layout(problem, layout, bookings)
       and rules.shows_holdups(meal, bookings, holdups, problem.now, layout.serve_at)) {
     panic("the planner proposed a schedule that breaks a rule")
   }
 
+  proof overwait_is_counted(problem, layout, bookings, bookings.size)
   Plan {
     meal: copy meal,
     made_at: problem.now,
@@ -72,6 +77,25 @@ fn build(problem: Problem, strategy: Strategy, layout: Layout, previous: [Bookin
     cushions: copy strategy.cushions,
     cost: search.cost_of(problem, layout),
   }
+}
+
+// The cost is worked out from the layout, so the bookings have to agree with that.
+fn follows_layout(problem: Problem, layout: Layout, bookings: [Booking]) -> Bool {
+  every at, booking in bookings {
+    problem.tasks.get(at) == booking.task and layout.places.get(at)?.end == booking.slot.end
+  }
+}
+
+proof fn overwait_is_counted(problem: Problem, layout: Layout, bookings: [Booking], count: Int) {
+  require 0 <= count <= bookings.size, count <= problem.tasks.size, count <= layout.places.size
+  require every at in 0..count {
+    bookings[at].task == problem.tasks[at] and bookings[at].slot.end == layout.places[at].end
+  }
+
+  claim search.total_overwait(problem, layout, count)
+    == rules.total_too_long(problem.meal, bookings[..count], layout.serve_at)
+
+  if count > 0 { overwait_is_counted(problem, layout, bookings, count - 1) }
 }
 
 // The order has each booking once, and none comes after one that starts later.
@@ -188,10 +212,42 @@ pub fn Plan.late_seconds(self) -> Int { @serve_at - @meal.serve_at }
 
 // The position of each dish that will wait longer than it can, and by how many minutes.
 pub fn Plan.overwaits(self) -> List<(Size, Int)> {
-  @bookings.filter_map(booking => {
+  // No dish goes a minute past its limit without a warning.
+  claim every booking in @bookings {
+    dish = @meal.dishes[booking.task.dish]
+    is_last = booking.task.position + 1 == dish.steps.size
+    if is_last and @serve_at - booking.slot.end >= (dish.wait_minutes + 1) * 60 {
+      any warning in result { warning.0 == booking.task.dish }
+    }
+  }
+
+  // Each warning is true, no dish has two, and they add up to the planner's count.
+  claim every warning in result {
+    warning.1 > 0 and any booking in @bookings {
+      booking.task.dish == warning.0
+        and rules.minutes_too_long(@meal, booking.task, booking.slot.end, @serve_at) == warning.1
+    }
+  }
+
+  claim every j in 0..result.size {
+    every i in 0..j { result[i].0 < result[j].0 }
+  }
+
+  claim result.sum(warning => warning.1) == @cost.overwait_minutes
+
+  var warnings = List<(Size, Int)>()
+  for at, booking in @bookings {
+    invariant warnings.sum(warning => warning.1)
+      == rules.total_too_long(@meal, @bookings[..at], @serve_at)
+    invariant every warning in warnings {
+      every later in at..@bookings.size { warning.0 < @bookings[later].task.dish }
+    }
+
     dish = @meal.dishes[booking.task.dish]
     minutes = search.overwait_minutes(dish, booking.slot.end, @serve_at)
     is_last = booking.task.position + 1 == dish.steps.size
-    if is_last and minutes > 0 { some((booking.task.dish, minutes)) } else { none }
-  })
+    if is_last and minutes > 0 { warnings.push((booking.task.dish, minutes)) }
+  }
+
+  warnings
 }

@@ -1,7 +1,9 @@
 // The rules that no plan may break. Those on its schedule are stated for every instant as spec
 // functions, and `is_safe` and `is_faithful` are the quick tests that are proved to imply them.
 // Nothing here knows how plans are made.
-import ./meal { Booking, Kitchen, Meal, Slot, Step, Time, is_listed_before, is_on_menu, is_task }
+import ./meal {
+  Booking, Kitchen, Meal, Slot, Step, Task, Time, is_listed_before, is_on_menu, is_task,
+}
 import ./planner/holdup { Holdup }
 
 spec fn is_during(slot: Slot, time: Int) -> Bool { slot.start <= time < slot.end }
@@ -300,6 +302,17 @@ spec fn is_kept(before: Step, after: Step) -> Bool {
     }
     :waiting | :put_off(_) => true
   }
+}
+
+// If this step finishes its dish, the whole minutes by which that then waits longer than it can.
+pub spec fn minutes_too_long(meal: Meal, task: Task, ready_at: Int, serve_at: Int) -> Int {
+  dish = meal.dishes.get(task.dish) else return 0
+  seconds_over = serve_at - (ready_at + dish.wait_minutes * 60)
+  if task.position + 1 == dish.steps.size and seconds_over > 0 { seconds_over / 60 } else { 0 }
+}
+
+pub spec fn total_too_long(meal: Meal, bookings: [Booking], serve_at: Int) -> Int {
+  bookings.sum(booking => minutes_too_long(meal, booking.task, booking.slot.end, serve_at))
 }
 
 // Each holdup is true of these bookings, and they lead from one to the next and on to the serving

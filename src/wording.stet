@@ -3,6 +3,7 @@ import zone { Zone }
 import ./meal { Booking, Meal, Time }
 import ./plan { Plan }
 import ./planner/holdup { Holdup }
+import ./rules
 
 pub fn clock(local: Zone, time: Time) -> Text { local.format("%H:%M", Moment.from_seconds(time)) }
 
@@ -85,6 +86,8 @@ fn dish_name(plan: Plan, at: Size) -> Str { plan.meal.dishes[plan.bookings[at].t
 
 // Names the dishes that will wait longer than they can, if there are any.
 pub fn overwaits(plan: Plan) -> Text? {
+  claim (result is none) == (rules.total_too_long(plan.meal, plan.bookings, plan.serve_at) == 0)
+
   parts = plan.overwaits()
     .map(((dish, minutes)) => "{plan.meal.dishes[dish].name} by {span(minutes * 60)}")
   if parts.is_empty() { none } else { "Waiting too long: {parts.join(", ")}." }

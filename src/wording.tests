@@ -118,3 +118,13 @@ test "food that has to wait too long" {
   expect overwaits(Plan.new(dinner(0, [2], dishes), before_seven(300)))
     == "Waiting too long: Souffle by 5 min."
 }
+
+test "each dish is warned of from its first whole minute too long, in the menu's order" {
+  dishes = [dish("Slaw", 60, [chop(1)]), dish("Eggs", 5, [chop(1)]), dish("Toast", 0, [chop(1)])]
+  (seconds_early, warning) =
+    each((6 * 60 - 1, "Toast by 5 min"), (6 * 60, "Eggs by 1 min, Toast by 6 min"))
+  began = before_seven(1) - seconds_early
+  var plan = Plan.new(dinner(3, [], dishes), began)
+  for at in 0..3 { plan.mark(at, :started, began) }
+  expect overwaits(plan) == "Waiting too long: {warning}."
+}

@@ -5,7 +5,7 @@
 //
 // The cooks are only counted here, and get their jobs afterward.
 import ../marks
-import ../meal { Booking, Dish, Heat, Meal, Step, Task, Time }
+import ../meal { Booking, Dish, Heat, Meal, Step, Task, Time, lists_the_steps, steps_are_adjacent }
 import ./timeline { Need, Timeline }
 
 // A dish that can wait is planned to be ready up to this long before it's served, so that a small
@@ -18,7 +18,13 @@ pub data Place { start: Time, end: Time, oven: Size? = none }
 pub data Layout { serve_at: Time, places: List<Place>, cooks: Timeline, ovens: List<Timeline> }
 
 // `base` holds the steps that have started, and the places of the others mean nothing yet.
-pub data Problem { meal: Meal, tasks: List<Task>, now: Time, base: Layout }
+pub type Problem {
+  pub readonly meal: Meal,
+  pub readonly tasks: List<Task>,
+  pub readonly now: Time,
+  pub readonly base: Layout,
+}
+  claim lists_the_steps(@meal, @tasks)
 
 // The choices that decide a layout.
 pub data Strategy {
@@ -45,6 +51,11 @@ pub fn Problem.new(meal: Meal, now: Time) -> Problem {
 }
 
 pub fn Problem.finishes_dish(self, at: Size) -> Bool {
+  claim if at < @tasks.size {
+    result == (@tasks[at].position + 1 == @meal.dishes[@tasks[at].dish].steps.size)
+  }
+
+  proof if at < @tasks.size { steps_are_adjacent(@meal, @tasks, at) }
   at + 1 == @tasks.size or @tasks[at + 1].position == 0
 }
 

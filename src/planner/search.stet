@@ -3,6 +3,7 @@
 // seed and the number of trials are fixed, so the same problem always gets the same answer.
 import random
 import ../meal { Dish, Time }
+import ../rules
 import ./layout { Layout, Problem, Strategy, cushion_seconds, sketch }
 
 const trials_per_step = 200
@@ -27,13 +28,27 @@ pub fn overwait_minutes(dish: Dish, ready_at: Time, serve_at: Time) -> Int {
   max((serve_at - ready_at) / 60 - dish.wait_minutes, 0)
 }
 
+// The same over the first `count` tasks of a layout, as the rules count it.
+pub spec fn total_overwait(problem: Problem, layout: Layout, count: Int) -> Int {
+  require count <= problem.tasks.size, count <= layout.places.size
+
+  range_list(0, count).sum(at => {
+    rules.minutes_too_long(problem.meal, problem.tasks[at], layout.places[at].end, layout.serve_at)
+  })
+}
+
 pub fn cost_of(problem: Problem, layout: Layout) -> Cost {
+  claim layout.places.size >= problem.tasks.size
+    and result.overwait_minutes == total_overwait(problem, layout, problem.tasks.size)
   claim result.late_seconds == layout.serve_at - problem.meal.serve_at
 
   late_seconds = layout.serve_at - problem.meal.serve_at
   var cost = Cost { overwait_minutes: 0, late_seconds, awkwardness: 0 }
   var first_start = layout.serve_at
   for at, task in problem.tasks {
+    invariant at <= layout.places.size
+      and cost.overwait_minutes == total_overwait(problem, layout, at)
+
     dish = problem.meal.dishes[task.dish]
     place = layout.places[at]
     first_start = min(first_start, place.start)
