@@ -5,6 +5,7 @@ import ./forms { Form }
 import ./marks { Mark }
 import ./meal { Meal, Refusal, Time }
 import ./plan { Plan }
+import ./rules
 
 // The countdowns come up by themselves this long before the first step.
 const notice_seconds = 300
@@ -21,19 +22,23 @@ pub data Notice { text: Text, is_refusal: Bool = false }
 // A change that can be undone, and how things stood before it.
 pub data Change { summary: Text, plan: Plan, selected: Size }
 
-pub data App {
-  plan: Plan,
-  local: Zone,
-  now: Time,
-  screen: Screen = :plan,
-  selected: Size = 0,  // A position in the plan's bookings, unless it has none.
-  zoom: Size = 0,
-  menu_row: Size = 0,
-  form: Form? = none,
-  notice: Notice? = none,
-  save_problem: Text? = none,
-  changes: List<Frozen<Change>> = [],
+pub type App {
+  pub readonly plan: Plan,
+  pub local: Zone,
+  pub readonly now: Time,
+  pub screen: Screen = :plan,
+  pub selected: Size = 0,  // A position in the plan's bookings, unless it has none.
+  pub zoom: Size = 0,
+  pub menu_row: Size = 0,
+  pub form: Form? = none,
+  pub notice: Notice? = none,
+  pub save_problem: Text? = none,
+  pub readonly changes: List<Frozen<Change>> = [],
 }
+  // Only these four can touch a step that has started, and each claims what it does to one.
+  claim every pub method except [mark, undo, remove, clear_marks] {
+    rules.leaves_started_steps_alone(old @plan.meal, @plan.meal)
+  }
 
 pub fn App.new(take plan: Plan, take local: Zone) -> App {
   var app = App { now: plan.made_at, plan, local }
@@ -65,6 +70,8 @@ fn App.is_in_service(self) -> Bool {
 
 // Marks the selected step. A late one stays selected, so that it can be given more time.
 pub fn App.mark(edit self, mark: Mark) {
+  claim rules.keeps_what_has_started(old @plan.meal, @plan.meal)
+
   booking = @plan.bookings.get(@selected) else return
   summary = "{@plan.meal.label(booking.task)} is {mark.verb}."
   had_started = @plan.meal.has_started()
@@ -79,12 +86,18 @@ pub fn App.mark(edit self, mark: Mark) {
 fn App.refuse(edit self, text: Str) { @notice = Notice { text, is_refusal: true } }
 
 fn App.change_to(edit self, take changed: Plan, summary: Str) {
+  // An undo leads back to the plan that this replaces.
+  claim @plan == old changed
+  claim @changes.size == old @changes.size + 1 and @changes.last()?.plan == old @plan
+
   before = replace(edit @plan, changed)
   @changes.push(Frozen.of(Change { summary, plan: before, selected: @selected }))
   @notice = Notice { text: summary }
 }
 
 pub fn App.undo(edit self) {
+  claim @plan.meal == ((old @changes).last()?.plan.meal else old @plan.meal)
+
   change = @changes.pop() else return @refuse("There's nothing to undo.")
   (@plan, @selected) = (change.plan, change.selected)
   @plan.catch_up(@now)
@@ -93,6 +106,8 @@ pub fn App.undo(edit self) {
 
 // Plans an edited meal afresh. It fails if the meal can't be planned.
 fn App.adopt(edit self, edited: Meal, summary: Str) {
+  claim @plan.meal == if succeeds { edited } else { old @plan.meal }
+
   @change_to(Plan.new(edited, @now), summary)
   @select_most_urgent()
 }
@@ -113,6 +128,9 @@ fn App.show_item(edit self, item: Item) {
 }
 
 pub fn App.remove(edit self, item: Item) {
+  claim rules.leaves_started_steps_alone(old @plan.meal, @plan.meal)
+    or (item is :dish(dish) and rules.drops_dish(old @plan.meal, @plan.meal, dish))
+
   @edit_meal((edit edited) => "{edits.remove(edit edited, item)} is removed.")
 }
 
@@ -127,6 +145,8 @@ pub fn App.move_step(edit self, item: Item, offset: Int) {
 }
 
 pub fn App.clear_marks(edit self) {
+  claim rules.clears_marks(old @plan.meal, @plan.meal) or @plan.meal == old @plan.meal
+
   @edit_meal((edit edited) => {
     edits.clear_marks(edit edited)
     "Every mark is cleared."

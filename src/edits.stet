@@ -1,5 +1,7 @@
 // The parts of a meal that can be edited, and the edits that need no form.
+import ./marks
 import ./meal { Meal, Refusal, Step }
+import ./rules
 
 // A dish is given by its position, and a step by its dish's and its own.
 pub type Item = serving | kitchen | dish(Size) | step(Size, Size)
@@ -22,6 +24,12 @@ pub fn check_not_started(step: Step) {
 
 // Returns the name of what was removed. A whole dish can be dropped even once it has started.
 pub fn remove(edit meal: Meal, item: Item) -> Text {
+  claim if succeeds and item is :dish(dish) {
+    rules.drops_dish(old meal, meal, dish)
+  } else {
+    rules.leaves_started_steps_alone(old meal, meal) or not marks.are_in_turn(old meal)
+  }
+
   match item {
     :serving | :kitchen => fail Refusal { message: "Only a dish or a step can be removed." }
     :dish(dish) => meal.dishes.remove(dish).name
@@ -34,6 +42,8 @@ pub fn remove(edit meal: Meal, item: Item) -> Text {
 
 // Swaps a step with its neighbor in the dish, and returns where it is now.
 pub fn move_step(edit meal: Meal, item: Item, offset: Int) -> Item {
+  claim rules.leaves_started_steps_alone(old meal, meal)
+
   :step(dish, position) = item else fail Refusal { message: "Only a step can be moved." }
   edit steps = meal.dishes[dish].steps
   neighbor = steps.get(position + offset)
@@ -46,6 +56,8 @@ pub fn move_step(edit meal: Meal, item: Item, offset: Int) -> Item {
 
 // Makes the menu ready for another service.
 pub fn clear_marks(edit meal: Meal) {
+  claim rules.clears_marks(old meal, meal)
+
   for edit dish in meal.dishes {
     for edit step in dish.steps { step.progress = :waiting }
   }

@@ -4,12 +4,14 @@ import unicode
 import zone { Zone }
 import ./calendar
 import ./edits { Item }
+import ./marks
 import ./meal { Count, Dish, Heat, Kitchen, Meal, Positive, Step, Time, max_number }
+import ./rules
 import ./wording
 
 pub data Field { label: Text, value: Text = "", hint: Text = "" }
 
-// If the item is new, it's inserted at its position when the form is accepted.
+// A new step is inserted at its position when the form is accepted, and a new dish goes last.
 pub data Form { item: Item, is_new: Bool, title: Text, fields: List<Field>, problem: Text = "" }
 
 pub data InvalidField { at: Size, message: Text }
@@ -77,6 +79,9 @@ fn step_fields(step: Step) -> List<Field> {
 }
 
 pub fn Form.apply(self, edit meal: Meal, local: Zone) {
+  // A new step that's put ahead of a started one is out of turn, so it can't be planned.
+  claim if succeeds and marks.are_in_turn(meal) { rules.leaves_started_steps_alone(old meal, meal) }
+
   match @item {
     :serving => {
       time = calendar.parse_time(@text(0)) else fail @invalid(0, "has to be like 19:00 or 7pm")
@@ -86,16 +91,17 @@ pub fn Form.apply(self, edit meal: Meal, local: Zone) {
     :kitchen => meal.kitchen = @kitchen(meal)
     :dish(at) => {
       var dish = Dish { name: @name(), wait_minutes: @number(1, @text(1), 0) }
-      if not @is_new { dish.steps = meal.dishes.remove(at).steps }
-      meal.dishes.insert(at, dish)
+      if @is_new { return meal.dishes.push(dish) }
+      swap(edit dish.steps, edit meal.dishes[at].steps)
+      meal.dishes[at] = dish
     }
     :step(dish, position) => {
       var step = @step()
-      if not @is_new {
-        step.progress = meal.dishes[dish].steps.remove(position).progress
-      }
-
-      meal.dishes[dish].steps.insert(position, step)
+      edit steps = meal.dishes[dish].steps
+      if @is_new { return steps.insert(position, step) }
+      edits.check_not_started(steps[position])
+      step.progress = steps[position].progress
+      steps[position] = step
     }
   }
 }
@@ -115,6 +121,10 @@ fn Form.step(self) -> Step {
 }
 
 fn Form.kitchen(self, meal: Meal) -> Kitchen {
+  claim if succeeds and meal.has_started() {
+    meal.kitchen.cooks.is_prefix_of(result.cooks) and meal.kitchen.ovens.is_prefix_of(result.ovens)
+  }
+
   cooks = @parts(0)
   if Set.of(cooks.map(name => unicode.lower(name))).size < cooks.size {
     fail @invalid(0, "need different names")

@@ -1,5 +1,5 @@
 import ./helpers { bake, chop, dinner, dish, seven }
-import ./meal { Slot }
+import ./meal { Refusal, Slot }
 import ./sample
 
 fn pie() -> Meal { dinner(1, [1], [dish("Pie", 0, [chop(10), bake(30, 180)])]) }
@@ -48,4 +48,19 @@ test "during service, the kitchen can only grow" {
 test "last week's menu is offered today's date" {
   form = for_item(pie(), :serving, Zone.new_utc(), seven + 7 * 86_400)
   expect form.fields[1].value == "2027-01-13"
+}
+
+test "a form can't change a step that has started since it was opened" {
+  var meal = pie()
+  form = for_item(meal, :step(0, 0), Zone.new_utc(), seven)
+  meal.dishes[0].steps[0].progress = :underway(Slot { start: 0, end: 600, cooks: [0] })
+  expect form.apply(edit meal, Zone.new_utc()) fails Refusal {
+    message: "Chop has started, so it can't be changed.",
+  }
+}
+
+test "a step that's put off stays put off when it's edited" {
+  var meal = pie()
+  meal.dishes[0].steps[0].progress = :put_off(seven)
+  expect answered(meal, :step(0, 0), ["Slice"]).dishes[0].steps[0].progress == :put_off(seven)
 }

@@ -126,9 +126,22 @@ pub fn present(meal: Meal, clock: Time) -> Time {
   latest
 }
 
+// A step has only started if the ones before it in its dish are done.
+pub spec fn are_in_turn(meal: Meal) -> Bool {
+  every dish in meal.dishes {
+    every position, step in dish.steps {
+      if step.has_started() {
+        every earlier in 0..position { dish.steps[earlier].progress is :done(_) }
+      }
+    }
+  }
+}
+
 // Fails unless these marks could have been made by `apply`. A meal that has been edited, or read
 // from a file, has to pass this before it's planned.
 pub fn check_consistent(meal: Meal) {
+  claim if succeeds { are_in_turn(meal) }
+
   for dish in meal.dishes {
     for position, step in dish.steps {
       if position > 0 and step.has_started() and dish.steps[position - 1].progress is not :done(_) {

@@ -53,9 +53,17 @@ pub data Refusal { message: Text }
 
 pub fn Step.seconds(self) -> Int { @minutes * 60 }
 
-pub fn Step.has_started(self) -> Bool { @progress is :underway(_) | :done(_) }
+pub fn Step.has_started(self) -> Bool {
+  claim result == not (@progress is :waiting | :put_off(_))
+
+  @progress is :underway(_) | :done(_)
+}
 
 pub fn Meal.has_started(self) -> Bool {
+  claim result == any dish in @dishes {
+    any step in dish.steps { step.has_started() }
+  }
+
   @dishes.any(dish => dish.steps.any(step => step.has_started()))
 }
 

@@ -304,6 +304,49 @@ spec fn is_kept(before: Step, after: Step) -> Bool {
   }
 }
 
+// What an edit has to keep. Each step that has started is just as it was and where it was, in a
+// kitchen that has only grown, and no other has started.
+pub spec fn leaves_started_steps_alone(before: Meal, after: Meal) -> Bool {
+  has_started_steps_of(before, after)
+    and has_started_steps_of(after, before)
+    and if before.has_started() {
+      before.kitchen.cooks.is_prefix_of(after.kitchen.cooks)
+        and before.kitchen.ovens.is_prefix_of(after.kitchen.ovens)
+    }
+}
+
+spec fn has_started_steps_of(meal: Meal, other: Meal) -> Bool {
+  every at, dish in other.dishes {
+    every position, step in dish.steps {
+      if step.has_started() {
+        at < meal.dishes.size
+          and position < meal.dishes[at].steps.size
+          and meal.dishes[at].steps[position] == step
+      }
+    }
+  }
+}
+
+// The two edits that may lose a mark are to remove a whole dish, and to clear every mark.
+pub spec fn drops_dish(before: Meal, after: Meal, dish: Int) -> Bool {
+  0 <= dish < before.dishes.size
+    and after.dishes == before.dishes.without(dish)
+    and (after.serve_at, after.kitchen) == (before.serve_at, before.kitchen)
+}
+
+pub spec fn clears_marks(before: Meal, after: Meal) -> Bool {
+  (after.serve_at, after.kitchen) == (before.serve_at, before.kitchen)
+    and after.dishes.size == before.dishes.size
+    and every at, dish in before.dishes {
+      cleared = after.dishes[at]
+      (cleared.name, cleared.wait_minutes) == (dish.name, dish.wait_minutes)
+        and cleared.steps.size == dish.steps.size
+        and every position, step in dish.steps {
+          cleared.steps[position] == Step { ..step, progress: :waiting }
+        }
+    }
+}
+
 // If this step finishes its dish, the whole minutes by which that then waits longer than it can.
 pub spec fn minutes_too_long(meal: Meal, task: Task, ready_at: Int, serve_at: Int) -> Int {
   dish = meal.dishes.get(task.dish) else return 0
