@@ -1,6 +1,12 @@
 // Marking a step as started, done or running late. Marks are facts about the kitchen, which the
 // planner reads and never writes.
-import ./meal { Booking, Meal, Progress, Refusal, Slot, Step, Time, is_on_calendar }
+part proofs/marks
+
+import ./loads { all_cooks }
+import ./meal {
+  Booking, Dish, Kitchen, Meal, Progress, Refusal, Slot, Step, Task, Time, is_on_calendar, is_task,
+  lists_the_steps,
+}
 import ./rules
 
 // How much later one press of the key makes a step.
@@ -70,7 +76,8 @@ pub fn slot_to_start(meal: Meal, planned: Booking, now: Time) -> Slot {
     fail Refusal { message: "{unfinished.name} has to be done first." }
   }
 
-  underway = recorded(meal, now).filter(booking => booking.task.step.progress is :underway(_))
+  underway =
+    recorded(meal.tasks(), now).filter(booking => booking.task.step.progress is :underway(_))
   var cooks = preferring(planned.slot.cooks, meal.kitchen.cooks.size)
   cooks.retain(cook => not underway.any(booking => booking.slot.cooks.has(cook)))
   if cooks.size < step.hands { fail Refusal { message: "Too few cooks are free." } }
@@ -108,14 +115,34 @@ pub fn recorded_slot(step: Step, now: Time) -> Slot? {
   }
 }
 
-fn recorded(meal: Meal, now: Time) -> List<Booking> {
-  meal.tasks().filter_map(task => Booking { task, slot: try recorded_slot(task.step, now) })
+fn recorded(tasks: [Task], now: Time) -> List<Booking> {
+  claim records(tasks, result, now)
+
+  var bookings = List<Booking>()
+  for at, task in tasks {
+    invariant records(tasks[..at], bookings, now)
+
+    if recorded_slot(task.step, now) is some(slot) { bookings.push(Booking { task, slot }) }
+  }
+
+  bookings
 }
 
 // The clock's time, unless it has been set back to before a step was started or finished.
 pub fn present(meal: Meal, clock: Time) -> Time {
+  claim result >= clock and were_made_by(meal, result)
+  claim result == clock or any step in meal.steps() { marked_at(step) == result }
+
   var latest = clock
-  for task in meal.tasks() {
+  tasks = meal.tasks()
+  for at, task in tasks {
+    invariant latest >= clock and every i in 0..at {
+      if marked_at(tasks[i].step) is some(time) { time <= latest }
+    }
+
+    invariant latest == clock or any step in meal.steps() { marked_at(step) == latest }
+
+    prove task.step == meal.steps()[at]
     match task.step.progress {
       :underway(slot) => latest = max(latest, slot.start)
       :done(slot) => latest = max(latest, slot.end)
@@ -123,40 +150,126 @@ pub fn present(meal: Meal, clock: Time) -> Time {
     }
   }
 
+  prove every at in 0..tasks.size { meal.steps()[at] == tasks[at].step }
   latest
 }
 
-// A step has only started if the ones before it in its dish are done.
+// When a step was last started or finished.
+pub spec fn marked_at(step: Step) -> Time? {
+  match step.progress {
+    :underway(slot) => slot.start
+    :done(slot) => slot.end
+    :waiting | :put_off(_) => none
+  }
+}
+
+pub spec fn were_made_by(meal: Meal, now: Time) -> Bool {
+  every step in meal.steps() {
+    if marked_at(step) is some(time) { time <= now }
+  }
+}
+
+// A step has only started if the ones before it in its dish were done by then.
 pub spec fn are_in_turn(meal: Meal) -> Bool {
   every dish in meal.dishes {
     every position, step in dish.steps {
-      if step.has_started() {
-        every earlier in 0..position { dish.steps[earlier].progress is :done(_) }
-      }
+      every earlier in 0..position { follows(dish.steps[earlier], step) }
     }
   }
+}
+
+pub spec fn follows(earlier: Step, later: Step) -> Bool {
+  if later.progress is :underway(slot) | :done(slot) {
+    earlier.progress is :done(done) and done.end <= slot.start
+  }
+}
+
+// The slot that a step holds at this time, if nothing more is ever marked done.
+pub spec fn held_slot(step: Step, time: Int) -> Slot? {
+  match step.progress {
+    :underway(slot) => if slot.start <= time { slot } else { none }
+    :done(slot) => if slot.start <= time < slot.end { slot } else { none }
+    :waiting | :put_off(_) => none
+  }
+}
+
+pub spec fn held_share(step: Step, resource: Int, time: Int) -> Int {
+  if held_slot(step, time) is some(slot) { loads.amount(step, slot.oven, resource) } else { 0 }
+}
+
+// The steps that have started keep the rules, however long those that are underway go on.
+pub spec fn fit_the_kitchen(kitchen: Kitchen, steps: [Step]) -> Bool {
+  (every step in steps { is_well_marked(kitchen, step) })
+    and (every i in 0..steps.size {
+      every j in 0..steps.size {
+        every time: Int { i == j or can_overlap(steps[i], steps[j], time) }
+      }
+    })
+    and every resource in all_cooks..kitchen.ovens.size {
+      every time: Int {
+        steps.sum(step => held_share(step, resource, time)) <= loads.capacity(kitchen, resource)
+      }
+    }
+}
+
+pub spec fn is_well_marked(kitchen: Kitchen, step: Step) -> Bool {
+  match step.progress {
+    :underway(slot) =>
+      rules.is_enough(kitchen, step, slot) and slot.end - slot.start >= step.minutes * 60
+    :done(slot) => rules.is_enough(kitchen, step, slot) and slot.end >= slot.start
+    :waiting | :put_off(_) => true
+  }
+}
+
+pub spec fn can_overlap(a: Step, b: Step, time: Int) -> Bool {
+  (some(of_a), some(of_b)) = (held_slot(a, time), held_slot(b, time)) else return true
+  (every cook in of_a.cooks { not of_b.cooks.has(cook) })
+    and if of_a.oven is not none and of_a.oven == of_b.oven { a.heat?.degrees == b.heat?.degrees }
+}
+
+pub spec fn are_consistent(meal: Meal) -> Bool {
+  are_in_turn(meal) and fit_the_kitchen(meal.kitchen, meal.steps())
 }
 
 // Fails unless these marks could have been made by `apply`. A meal that has been edited, or read
 // from a file, has to pass this before it's planned.
 pub fn check_consistent(meal: Meal) {
-  claim if succeeds { are_in_turn(meal) }
+  claim if succeeds { are_consistent(meal) }
 
-  for dish in meal.dishes {
-    for position, step in dish.steps {
-      if position > 0 and step.has_started() and dish.steps[position - 1].progress is not :done(_) {
-        fail Refusal { message: "{dish.label(step)} has started, so nothing can go before it." }
-      }
-
-      if not has_possible_times(step) {
-        fail Refusal { message: "{dish.label(step)} has impossible times." }
-      }
-    }
-  }
+  for dish in meal.dishes { check_dish(dish) }
 
   // A second after the last mark, everything that's underway is going at once.
-  if not rules.is_safe(meal.kitchen, recorded(meal, present(meal, 0) + 1)) {
+  tasks = meal.tasks()
+  last_mark = present(meal, 0)
+  bookings = recorded(tasks, last_mark + 1)
+  if not rules.is_safe(meal.kitchen, bookings) {
     fail Refusal { message: "The steps that have started don't fit the kitchen." }
+  }
+
+  prove every at in 0..tasks.size { meal.steps()[at] == tasks[at].step }
+  proof safe_marks_are_consistent(meal, tasks, bookings, last_mark + 1)
+}
+
+spec fn could_be_marked(dish: Dish) -> Bool {
+  every position, step in dish.steps {
+    has_possible_times(step)
+      and if step.has_started() {
+        every earlier in 0..position { dish.steps[earlier].progress is :done(_) }
+      }
+  }
+}
+
+fn check_dish(dish: Dish) {
+  claim if succeeds { could_be_marked(dish) }
+
+  for position, step in dish.steps {
+    if position > 0 and step.has_started() and dish.steps[position - 1].progress is not :done(_) {
+      fail Refusal { message: "{dish.label(step)} has started, so nothing can go before it." }
+    }
+
+    if not has_possible_times(step) {
+      fail Refusal { message: "{dish.label(step)} has impossible times." }
+    }
   }
 }
 

@@ -142,15 +142,21 @@ pub proof fn steps_are_adjacent(meal: Meal, tasks: [Task], at: Int) {
   }
 }
 
+pub spec fn Meal.steps(self) -> [Step] { @dishes.flat_map(dish => dish.steps) }
+
 pub fn Meal.tasks(self) -> List<Task> {
   claim lists_the_steps(self, result)
+  claim result.map(task => task.step) == @steps()
 
   var tasks = List<Task>()
   for dish_at, dish in @dishes {
     invariant lists_the_steps_before(self, tasks, dish_at, 0)
+    invariant tasks.map(task => task.step) == @dishes[..dish_at].flat_map(each => each.steps)
 
     for position, step in dish.steps {
       invariant lists_the_steps_before(self, tasks, dish_at, position)
+      invariant tasks.map(task => task.step)
+        == @dishes[..dish_at].flat_map(each => each.steps) + dish.steps[..position]
 
       tasks.push(Task { dish: dish_at, position, step })
     }

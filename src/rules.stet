@@ -6,7 +6,7 @@ import ./meal {
 }
 import ./planner/holdup { Holdup }
 
-spec fn is_during(slot: Slot, time: Int) -> Bool { slot.start <= time < slot.end }
+pub spec fn is_during(slot: Slot, time: Int) -> Bool { slot.start <= time < slot.end }
 
 pub spec fn no_cook_is_double_booked(bookings: [Booking]) -> Bool {
   every i in 0..bookings.size {
@@ -40,7 +40,7 @@ spec fn racks_taken(booking: Booking, oven: Int, time: Int) -> Int {
   if booked == oven and is_during(booking.slot, time) { heat.racks } else { 0 }
 }
 
-spec fn load(bookings: [Booking], oven: Int, time: Int) -> Int {
+pub spec fn load(bookings: [Booking], oven: Int, time: Int) -> Int {
   bookings.sum(booking => racks_taken(booking, oven, time))
 }
 
@@ -53,14 +53,18 @@ pub spec fn no_oven_is_overfilled(kitchen: Kitchen, bookings: [Booking]) -> Bool
 // The step has as many different cooks as it needs, and an oven if it needs heat, and they all
 // exist. Without this, a plan could keep the other rules by booking nothing.
 pub spec fn has_what_it_needs(kitchen: Kitchen, booking: Booking) -> Bool {
-  cooks = booking.slot.cooks
-  cooks.size == booking.task.step.hands
+  is_enough(kitchen, booking.task.step, booking.slot)
+}
+
+pub spec fn is_enough(kitchen: Kitchen, step: Step, slot: Slot) -> Bool {
+  cooks = slot.cooks
+  cooks.size == step.hands
     and (every i in 0..cooks.size { cooks[i] < kitchen.cooks.size })
     and (every i in 0..cooks.size {
       every j in 0..i { cooks[i] != cooks[j] }
     })
-    and (booking.slot.oven is none) == (booking.task.step.heat is none)
-    and if booking.slot.oven is some(oven) { oven < kitchen.ovens.size }
+    and (slot.oven is none) == (step.heat is none)
+    and if slot.oven is some(oven) { oven < kitchen.ovens.size }
 }
 
 pub spec fn steps_are_in_order(bookings: [Booking]) -> Bool {
