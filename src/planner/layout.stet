@@ -7,6 +7,7 @@
 import ../marks
 import ../meal { Booking, Dish, Heat, Meal, Step, Task, Time, lists_the_steps, steps_are_adjacent }
 import ./timeline { Need, Timeline }
+import ./usage
 
 // A dish that can wait is planned to be ready up to this long before it's served, so that a small
 // slip doesn't make dinner late.
@@ -191,6 +192,10 @@ fn Layout.book_earliest(edit self, task: Task, at: Size, from: Time, oven: Size?
 }
 
 fn Layout.book(edit self, at: Size, step: Step, place: Place) {
+  claim at < @places.size and @places == (old @places).with_item_at(at, place)
+  claim @serve_at == max(old @serve_at, place.end)
+  claim usage.books(old self, self, step, place)
+
   @places[at] = place
   @serve_at = max(@serve_at, place.end)
   if step.hands > 0 { @cooks.book(place.start, place.end, cook_need(step)) }
@@ -200,6 +205,9 @@ fn Layout.book(edit self, at: Size, step: Step, place: Place) {
 }
 
 fn Layout.release(edit self, at: Size, step: Step) {
+  claim @places == old @places and @serve_at == old @serve_at
+  claim at < @places.size and usage.releases(old self, self, step, @places[at])
+
   place = @places[at]
   if step.hands > 0 { @cooks.release(place.start, place.end, cook_need(step)) }
   if place.oven is some(oven) and step.heat is some(heat) {
@@ -207,61 +215,180 @@ fn Layout.release(edit self, at: Size, step: Step) {
   }
 }
 
+// The place is as long as the step, and has an oven just if the step needs one.
+pub spec fn suits(place: Place, step: Step, oven_count: Int, required: Size?) -> Bool {
+  place.end == place.start + step.minutes * 60 and match place.oven {
+    some(oven) => step.heat is not none and is_allowed(oven, oven_count, required)
+    none => step.heat is none
+  }
+}
+
+spec fn is_allowed(oven: Size, oven_count: Int, required: Size?) -> Bool {
+  oven < oven_count and (required is none or required == oven)
+}
+
 fn Layout.earliest_place(self, step: Step, from: Time, required: Size?) -> Place {
+  claim result.start >= from and suits(result, step, @ovens.size, required)
+  claim usage.has_room(self, step, result.oven, result.start, result.end)
+  claim every sooner in from..result.start {
+    not usage.has_room(self, step, result.oven, sooner, sooner + step.minutes * 60)
+  }
+
   seconds = step.seconds()
   earliest = @cooks.earliest_start(from, seconds, cook_need(step))
   heat = step.heat else return Place { start: earliest, end: earliest + seconds }
 
-  (oven, lost) = @best_oven(heat, required, timeline => {
-    var start = earliest
-    loop {
-      oven_start = timeline.earliest_start(start, seconds, oven_need(heat))
-      if oven_start == start { break }
-      start = @cooks.earliest_start(oven_start, seconds, cook_need(step))
+  var best: Offer? = none
+  for oven, timeline in @ovens {
+    invariant if best is some(offer) {
+      start = earliest + offer.lost
+      is_allowed(offer.oven, @ovens.size, required)
+        and offer.lost >= 0
+        and @are_both_free(@ovens[offer.oven], step, heat, start, start + seconds)
+        and every sooner in earliest..start {
+          not @are_both_free(@ovens[offer.oven], step, heat, sooner, sooner + seconds)
+        }
     }
 
-    (start - earliest, timeline.is_in_use(start))
-  })
+    if not @can_use(oven, heat, required) { continue }
+    start = @earliest_with(timeline, step, heat, earliest)
+    best = better_offer(best, Offer {
+      lost: start - earliest,
+      is_alone: not timeline.is_in_use(start),
+      oven,
+    })
+  }
 
+  Offer { lost, oven, .. } = best else panic("a meal is only planned if each step fits an oven")
   Place { start: earliest + lost, end: earliest + lost + seconds, oven }
 }
 
-fn Layout.latest_place(self, step: Step, deadline: Time, required: Size?) -> Place {
-  seconds = step.seconds()
-  latest = @cooks.latest_end(deadline, seconds, cook_need(step))
-  heat = step.heat else return Place { start: latest - seconds, end: latest }
+spec fn Layout.are_both_free(
+  self,
+  oven: Timeline,
+  step: Step,
+  heat: Heat,
+  start: Int,
+  end: Int,
+) -> Bool {
+  @cooks.is_free(start, end, step.hands, 0) and oven.is_free(start, end, heat.racks, heat.degrees)
+}
 
-  (oven, lost) = @best_oven(heat, required, timeline => {
-    var end = latest
-    loop {
-      oven_end = timeline.latest_end(end, seconds, oven_need(heat))
-      if oven_end == end { break }
-      end = @cooks.latest_end(oven_end, seconds, cook_need(step))
+// The earliest start at which this oven is free as well as the cooks, who are free at `from`.
+fn Layout.earliest_with(self, oven: Timeline, step: Step, heat: Heat, from: Time) -> Time {
+  spec seconds_needed = step.minutes * 60
+  claim if @cooks.is_free(from, from + seconds_needed, step.hands, 0) {
+    @are_both_free(oven, step, heat, result, result + seconds_needed)
+  }
+
+  claim result >= from and every sooner in from..result {
+    not @are_both_free(oven, step, heat, sooner, sooner + seconds_needed)
+  }
+
+  var start = from
+  loop {
+    invariant start == from or @cooks.is_free(start, start + seconds_needed, step.hands, 0)
+    invariant start >= from and every sooner in from..start {
+      not @are_both_free(oven, step, heat, sooner, sooner + seconds_needed)
     }
 
-    (latest - end, timeline.is_in_use(end - 1) or timeline.is_in_use(end - seconds))
-  })
+    oven_start = oven.earliest_start(start, step.seconds(), oven_need(heat))
+    if oven_start == start { return start }
+    start = @cooks.earliest_start(oven_start, step.seconds(), cook_need(step))
+  }
+}
+
+spec fn Layout.could_take(self, step: Step, place: Place, required: Size?) -> Bool {
+  suits(place, step, @ovens.size, required)
+    and usage.has_room(self, step, place.oven, place.start, place.end)
+    and if place.oven is some(oven) and step.heat is some(heat) {
+      @ovens[oven].capacity >= heat.racks
+    }
+}
+
+fn Layout.latest_place(self, step: Step, deadline: Time, required: Size?) -> Place {
+  claim result.end <= deadline and suits(result, step, @ovens.size, required)
+  claim usage.has_room(self, step, result.oven, result.start, result.end)
+  claim every other: Place {
+    if other.end <= deadline and @could_take(step, other, required) { other.end <= result.end }
+  }
+
+  seconds = step.seconds()
+  latest = @cooks.latest_end(deadline, seconds, cook_need(step))
+  prove every other: Place {
+    if other.end <= deadline and @could_take(step, other, required) { other.end <= latest }
+  } by {
+    prove @cooks.is_free(other.end - seconds, other.end, step.hands, 0)
+  }
+
+  heat = step.heat else return Place { start: latest - seconds, end: latest }
+
+  var best: Offer? = none
+  for oven, timeline in @ovens {
+    invariant if best is some(offer) {
+      end = latest - offer.lost
+      is_allowed(offer.oven, @ovens.size, required)
+        and offer.lost >= 0
+        and @are_both_free(@ovens[offer.oven], step, heat, end - seconds, end)
+    }
+
+    invariant every other in 0..oven {
+      if @can_use(other, heat, required) {
+        best is some(offer) and every later in latest - offer.lost + 1..latest + 1 {
+          not @are_both_free(@ovens[other], step, heat, later - seconds, later)
+        }
+      }
+    }
+
+    if not @can_use(oven, heat, required) { continue }
+    end = @latest_with(timeline, step, heat, latest)
+    is_shared = timeline.is_in_use(end - 1) or timeline.is_in_use(end - seconds)
+    best = better_offer(best, Offer { lost: latest - end, is_alone: not is_shared, oven })
+  }
+
+  Offer { lost, oven, .. } = best else panic("a meal is only planned if each step fits an oven")
+  prove every other: Place {
+    if other.end <= deadline and @could_take(step, other, required) { other.end <= latest - lost }
+  } by {
+    prove @are_both_free(@ovens[other.oven else 0], step, heat, other.end - seconds, other.end)
+  }
 
   Place { start: latest - lost - seconds, end: latest - lost, oven }
 }
 
-// Returns the oven with the lowest cost, and that cost. `rate` also says whether the step would
-// share the oven, which breaks a tie, since that leaves another free for a different temperature.
-fn Layout.best_oven(
-  self,
-  heat: Heat,
-  required: Size?,
-  rate: fn(Timeline) -> (Int, Bool),
-) -> (Size, Int) {
-  var best: (Int, Bool, Size)? = none
-  for oven, timeline in @ovens {
-    if timeline.capacity < heat.racks or (required is not none and required != oven) { continue }
-    (cost, is_shared) = rate(timeline)
-    candidate = (cost, not is_shared, Size(oven))
-    if best is some(other) and other < candidate { continue }
-    best = candidate
+// The latest end at which this oven is free as well as the cooks, who are free until `deadline`.
+fn Layout.latest_with(self, oven: Timeline, step: Step, heat: Heat, deadline: Time) -> Time {
+  spec seconds_needed = step.minutes * 60
+  claim if @cooks.is_free(deadline - seconds_needed, deadline, step.hands, 0) {
+    @are_both_free(oven, step, heat, result - seconds_needed, result)
   }
 
-  (lowest, _, chosen) = best else panic("a meal is only planned if each step fits an oven")
-  (chosen, lowest)
+  claim result <= deadline and every later in result + 1..deadline + 1 {
+    not @are_both_free(oven, step, heat, later - seconds_needed, later)
+  }
+
+  var end = deadline
+  loop {
+    invariant end == deadline or @cooks.is_free(end - seconds_needed, end, step.hands, 0)
+    invariant end <= deadline and every later in end + 1..deadline + 1 {
+      not @are_both_free(oven, step, heat, later - seconds_needed, later)
+    }
+
+    oven_end = oven.latest_end(end, step.seconds(), oven_need(heat))
+    if oven_end == end { return end }
+    end = @cooks.latest_end(oven_end, step.seconds(), cook_need(step))
+  }
+}
+
+// An oven for a step, and the seconds that waiting for it would lose. Sharing one breaks a tie,
+// since that leaves another free for a different temperature.
+data Offer { lost: Int, is_alone: Bool, oven: Size }
+Offer is Ordered
+
+fn better_offer(best: Offer?, offer: Offer) -> Offer {
+  if best is some(other) and other < offer { other } else { offer }
+}
+
+fn Layout.can_use(self, oven: Size, heat: Heat, required: Size?) -> Bool {
+  @ovens[oven].capacity >= heat.racks and (required is none or required == oven)
 }

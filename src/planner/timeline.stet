@@ -45,7 +45,9 @@ pub spec fn Timeline.can_take(self, time: Int, amount: Int, degrees: Int) -> Boo
 }
 
 pub spec fn Timeline.is_free(self, start: Int, end: Int, amount: Int, degrees: Int) -> Bool {
-  every time in start..end { @can_take(time, amount, degrees) }
+  every time: Int {
+    if start <= time < end { @can_take(time, amount, degrees) }
+  }
 }
 
 pub fn Timeline.new(capacity: Int) -> Timeline {
@@ -159,10 +161,7 @@ pub fn Timeline.earliest_start(self, from: Time, seconds: Int, need: Need) -> Ti
 pub fn Timeline.latest_end(self, deadline: Time, seconds: Int, need: Need) -> Time {
   require need.amount <= @capacity
   claim result <= deadline
-  claim every time: Int {
-    if result - seconds <= time < result { @can_take(time, need.amount, need.degrees) }
-  }
-
+  claim @is_free(result - seconds, result, need.amount, need.degrees)
   claim if seconds > 0 {
     every later in result + 1..deadline + 1 {
       not @is_free(later - seconds, later, need.amount, need.degrees)
