@@ -25,6 +25,7 @@ pub fn apply(edit meal: Meal, planned: Booking, mark: Mark, now: Time) {
 
   claim if fails { meal == old meal }
   claim rules.keeps_what_has_started(old meal, meal)
+  claim if were_made_by(old meal, now) { were_made_by(meal, now) }
 
   // No other step is touched.
   claim every dish_at, dish in (old meal).dishes {
@@ -131,7 +132,7 @@ fn recorded(tasks: [Task], now: Time) -> List<Booking> {
 // The clock's time, unless it has been set back to before a step was started or finished.
 pub fn present(meal: Meal, clock: Time) -> Time {
   claim result >= clock and were_made_by(meal, result)
-  claim result == clock or any step in meal.steps() { marked_at(step) == result }
+  claim if were_made_by(meal, clock) { result == clock }
 
   var latest = clock
   tasks = meal.tasks()
@@ -140,9 +141,8 @@ pub fn present(meal: Meal, clock: Time) -> Time {
       if marked_at(tasks[i].step) is some(time) { time <= latest }
     }
 
-    invariant latest == clock or any step in meal.steps() { marked_at(step) == latest }
+    invariant if were_made_by(meal, clock) { latest == clock }
 
-    prove task.step == meal.steps()[at]
     match task.step.progress {
       :underway(slot) => latest = max(latest, slot.start)
       :done(slot) => latest = max(latest, slot.end)
@@ -150,7 +150,6 @@ pub fn present(meal: Meal, clock: Time) -> Time {
     }
   }
 
-  prove every at in 0..tasks.size { meal.steps()[at] == tasks[at].step }
   latest
 }
 
@@ -164,8 +163,10 @@ pub spec fn marked_at(step: Step) -> Time? {
 }
 
 pub spec fn were_made_by(meal: Meal, now: Time) -> Bool {
-  every step in meal.steps() {
-    if marked_at(step) is some(time) { time <= now }
+  every dish in meal.dishes {
+    every step in dish.steps {
+      if marked_at(step) is some(time) { time <= now }
+    }
   }
 }
 
@@ -199,6 +200,8 @@ pub spec fn held_share(step: Step, resource: Int, time: Int) -> Int {
 
 // The steps that have started keep the rules, however long those that are underway go on.
 pub spec fn fit_the_kitchen(kitchen: Kitchen, steps: [Step]) -> Bool {
+  opaque
+
   (every step in steps { is_well_marked(kitchen, step) })
     and (every i in 0..steps.size {
       every j in 0..steps.size {
@@ -246,7 +249,6 @@ pub fn check_consistent(meal: Meal) {
     fail Refusal { message: "The steps that have started don't fit the kitchen." }
   }
 
-  prove every at in 0..tasks.size { meal.steps()[at] == tasks[at].step }
   proof safe_marks_are_consistent(meal, tasks, bookings, last_mark + 1)
 }
 

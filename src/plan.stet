@@ -18,7 +18,7 @@ pub type Plan {
   cushions: List<Bool>,
   cost: Cost,
 }
-  claim marks.are_in_turn(@meal)
+  claim marks.are_consistent(@meal)
   claim rules.no_cook_is_double_booked(@bookings)
   claim rules.no_oven_is_overfilled(@meal.kitchen, @bookings)
   claim rules.no_oven_has_two_temperatures(@bookings)
@@ -54,7 +54,6 @@ pub fn Plan.new(meal: Meal, clock: Time) -> Plan {
 }
 
 fn build(problem: Problem, strategy: Strategy, layout: Layout, previous: [Booking]) -> Plan {
-  proved require marks.are_in_turn(problem.meal)
   claim result.meal == problem.meal and result.made_at == problem.now
   claim result.serve_at == layout.serve_at and result.cost == search.cost_of(problem, layout)
 
@@ -142,7 +141,6 @@ pub fn Plan.mark(edit self, at: Size, mark: Mark, clock: Time) {
 // dinner on time, and they keep their order unless another plainly does better. Laying the same
 // order out again can do far worse than this plan did, so that too has to beat carrying on.
 fn Plan.replanned(self, problem: Problem, only_searches_if_worse: Bool) -> Plan {
-  proved require marks.are_in_turn(problem.meal)
   claim result.meal == problem.meal
   claim result.cost.late_seconds == result.serve_at - problem.meal.serve_at
   claim @is_no_worse_than_carrying_on(problem, result.cost)

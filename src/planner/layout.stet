@@ -6,6 +6,7 @@
 // The cooks are only counted here, and get their jobs afterward.
 import ../marks
 import ../meal { Booking, Dish, Heat, Meal, Step, Task, Time, lists_the_steps, steps_are_adjacent }
+import ./soundness { is_sound }
 import ./timeline { Need, Timeline }
 import ./usage
 
@@ -25,7 +26,9 @@ pub type Problem {
   pub readonly now: Time,
   pub readonly base: Layout,
 }
-  claim lists_the_steps(@meal, @tasks)
+  claim lists_the_steps(@meal, @tasks) and soundness.is_plannable(@meal, @tasks, @now)
+  claim soundness.is_sound_for(@meal, @tasks, @now, @base)
+  claim @base.places == soundness.marked_places(@tasks, @now)
 
 // The choices that decide a layout.
 pub data Strategy {
@@ -35,6 +38,9 @@ pub data Strategy {
 }
 
 pub fn Problem.new(meal: Meal, now: Time) -> Problem {
+  proved require marks.are_consistent(meal) and marks.were_made_by(meal, now)
+  claim result.meal == meal and result.now == now
+
   tasks = meal.tasks()
   var base = Layout {
     serve_at: meal.serve_at,
@@ -43,9 +49,31 @@ pub fn Problem.new(meal: Meal, now: Time) -> Problem {
     ovens: meal.kitchen.ovens.map(racks => Timeline.new(racks)),
   }
 
+  spec marked = soundness.marked_places(tasks, now)
+  prove soundness.is_plannable(meal, tasks, now)
+  proof soundness.marks_are_workable(meal, tasks, now)
+  proof usage.nothing_adds_up(meal.kitchen, tasks, base)
   for at, task in tasks {
+    invariant base.places.size == tasks.size and base.ovens.size == meal.kitchen.ovens.size
+    invariant usage.adds_up(meal.kitchen, tasks, base.places, base)
+    invariant every other in 0..tasks.size {
+      base.places[other] == if other < at { marked[other] } else { Place { start: now, end: now } }
+    }
+
+    invariant base.serve_at >= meal.serve_at and every other in 0..at {
+      if tasks[other].step.has_started() { marked[other].end <= base.serve_at }
+    }
+
+    invariant base.serve_at == meal.serve_at or any other in 0..at {
+      tasks[other].step.has_started() and marked[other].end == base.serve_at
+    }
+
     slot = marks.recorded_slot(task.step, now) else continue
+    spec before = base
+    proof soundness.marks_hold(meal, tasks, now, at)
+    proof usage.fits_as_planned(meal.kitchen, tasks, base.places, base, marked, at, 0)
     base.book(at, task.step, Place { start: slot.start, end: slot.end, oven: slot.oven })
+    proof usage.booking_adds_up(meal.kitchen, tasks, before.places, before, base, at, marked[at])
   }
 
   Problem { meal: copy meal, tasks, now, base }

@@ -154,6 +154,27 @@ pub proof fn load_has_a_source(tasks: [Task], places: [Place], resource: Int, ti
     or any at in 0..tasks.size { share(tasks[at].step, places[at], resource, time) > 0 }
 }
 
+pub proof fn nothing_adds_up(kitchen: Kitchen, tasks: [Task], layout: Layout) {
+  require layout.places.size == tasks.size,
+    every place in layout.places { place.start == place.end }
+  require layout.ovens.size == kitchen.ovens.size
+  require every resource in all_cooks..kitchen.ovens.size {
+    timeline = timeline_of(layout, resource)
+    timeline.capacity == capacity(kitchen, resource)
+      and every time: Int { timeline.used_at(time) == 0 }
+  }
+
+  claim adds_up(kitchen, tasks, layout.places, layout)
+
+  prove every resource in all_cooks..kitchen.ovens.size {
+    every time: Int {
+      adds_up_at(kitchen, tasks, layout.places, timeline_of(layout, resource), resource, time)
+    }
+  } by {
+    load_has_a_source(tasks, layout.places, resource, time)
+  }
+}
+
 pub proof fn booking_adds_up(
   kitchen: Kitchen,
   tasks: [Task],
