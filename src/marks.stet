@@ -4,8 +4,8 @@ part proofs/marks
 
 import ./loads { all_cooks }
 import ./meal {
-  Booking, Dish, Kitchen, Meal, Progress, Refusal, Slot, Step, Task, Time, is_on_calendar, is_task,
-  lists_the_steps,
+  Booking, Dish, Kitchen, Meal, Progress, Refusal, Slot, Step, Task, Time, differs_only_in_marks,
+  is_on_calendar, is_task, lists_the_steps,
 }
 import ./rules
 
@@ -24,7 +24,7 @@ pub fn apply(edit meal: Meal, planned: Booking, mark: Mark, now: Time) {
   require planned.task.position < meal.dishes[planned.task.dish].steps.size
 
   claim if fails { meal == old meal }
-  claim rules.keeps_what_has_started(old meal, meal)
+  claim differs_only_in_marks(old meal, meal) and rules.keeps_what_has_started(old meal, meal)
   claim if were_made_by(old meal, now) { were_made_by(meal, now) }
 
   // No other step is touched.

@@ -142,6 +142,49 @@ pub proof fn steps_are_adjacent(meal: Meal, tasks: [Task], at: Int) {
   }
 }
 
+// The same meal, but for how far its steps have got.
+pub spec fn differs_only_in_marks(a: Meal, b: Meal) -> Bool {
+  (a.serve_at, a.kitchen) == (b.serve_at, b.kitchen)
+    and a.dishes.size == b.dishes.size
+    and every at, dish in a.dishes {
+      other = b.dishes[at]
+      (other.name, other.wait_minutes) == (dish.name, dish.wait_minutes)
+        and other.steps.size == dish.steps.size
+        and every position, step in dish.steps {
+          other.steps[position] == Step { ..step, progress: other.steps[position].progress }
+        }
+    }
+}
+
+// So marks don't change which step is where in the list.
+pub proof fn lists_agree(a: Meal, of_a: [Task], b: Meal, of_b: [Task], count: Int) {
+  require differs_only_in_marks(a, b), lists_the_steps(a, of_a), lists_the_steps(b, of_b)
+  require count >= 0
+  claim min(of_a.size, count) == min(of_b.size, count) and every at in 0..min(of_a.size, count) {
+    of_a[at].dish == of_b[at].dish and of_a[at].position == of_b[at].position
+  }
+
+  if count > 0 {
+    at = count - 1
+    lists_agree(a, of_a, b, of_b, at)
+    if of_a.get(at) is some(task) {
+      prove any other in of_b {
+        is_task(other, task.dish, task.position, b.dishes[task.dish].steps[task.position])
+      }
+
+      prove at < of_b.size and not is_listed_before(task, of_b[at])
+    }
+
+    if of_b.get(at) is some(task) {
+      prove any other in of_a {
+        is_task(other, task.dish, task.position, a.dishes[task.dish].steps[task.position])
+      }
+
+      prove at < of_a.size and not is_listed_before(task, of_a[at])
+    }
+  }
+}
+
 pub spec fn Meal.steps(self) -> [Step] { @dishes.flat_map(dish => dish.steps) }
 
 pub fn Meal.tasks(self) -> List<Task> {

@@ -1,11 +1,15 @@
 // A meal together with its schedule. The planner only proposes a schedule, and it's checked here
 // before anything else sees it.
 import ./marks { Mark }
-import ./meal { Booking, Meal, Refusal, Time, is_on_calendar }
+import ./meal {
+  Booking, Meal, Refusal, Step, Time, differs_only_in_marks, is_on_calendar, lists_agree,
+  lists_the_steps,
+}
 import ./planner/crew
 import ./planner/holdup { Holdup }
 import ./planner/layout { Layout, Problem, Strategy, hasten, lay_out, nudge, postpone }
 import ./planner/search { Cost, better_of }
+import ./planner/soundness
 import ./rules
 
 pub type Plan {
@@ -141,10 +145,13 @@ pub fn Plan.mark(edit self, at: Size, mark: Mark, clock: Time) {
 // dinner on time, and they keep their order unless another plainly does better. Laying the same
 // order out again can do far worse than this plan did, so that too has to beat carrying on.
 fn Plan.replanned(self, problem: Problem, only_searches_if_worse: Bool) -> Plan {
+  proved require differs_only_in_marks(@meal, problem.meal)
+  proved require rules.keeps_what_has_started(@meal, problem.meal)
   claim result.meal == problem.meal
   claim result.cost.late_seconds == result.serve_at - problem.meal.serve_at
-  claim @is_no_worse_than_carrying_on(problem, result.cost)
+  claim @has_same_steps(problem) and @is_no_worse_than_carrying_on(problem, result.cost)
 
+  proof marks_keep_the_steps(self, problem)
   var strategy = @as_strategy(problem)
   var layout = nudge(problem, strategy, @bookings)
   if layout.serve_at > problem.meal.serve_at {
@@ -167,6 +174,8 @@ fn Plan.replanned(self, problem: Problem, only_searches_if_worse: Bool) -> Plan 
 // Food waits too long by no more than it would by carrying on, and only if it does so by less is
 // dinner any later.
 spec fn Plan.is_no_worse_than_carrying_on(self, problem: Problem, next: Cost) -> Bool {
+  require @has_same_steps(problem)
+
   strategy = @as_strategy(problem)
   nudged = nudge(problem, strategy, @bookings)
   is_late = nudged.serve_at > problem.meal.serve_at
@@ -183,8 +192,41 @@ fn Plan.carried_on(self, problem: Problem, strategy: Strategy, take nudged: Layo
   better_of(problem, hasten(problem, nudged), hasten(problem, postponed))
 }
 
+// The problem is this plan's meal, perhaps with more marks.
+spec fn Plan.has_same_steps(self, problem: Problem) -> Bool {
+  problem.meal.serve_at == @meal.serve_at
+    and problem.meal.kitchen == @meal.kitchen
+    and problem.tasks.size == @bookings.size
+    and every at, task in problem.tasks {
+      was = @bookings[at].task
+      (task.dish, task.position) == (was.dish, was.position)
+        and task.step == Step { ..was.step, progress: task.step.progress }
+        and (task.step.has_started() or not was.step.has_started())
+    }
+}
+
+proof fn marks_keep_the_steps(plan: Plan, problem: Problem) {
+  require differs_only_in_marks(plan.meal, problem.meal)
+  require rules.keeps_what_has_started(plan.meal, problem.meal)
+  claim plan.has_same_steps(problem)
+
+  tasks = plan.bookings.map(booking => booking.task)
+  prove lists_the_steps(plan.meal, tasks)
+  lists_agree(plan.meal, tasks, problem.meal, problem.tasks, tasks.size + 1)
+}
+
 // The order and the ovens that this plan has for the steps that are left.
 fn Plan.as_strategy(self, problem: Problem) -> Strategy {
+  proved require @has_same_steps(problem)
+  claim soundness.is_valid_order(problem.tasks, result.order)
+  claim every j in 0..result.order.size {
+    every i in 0..j {
+      @bookings[result.order[i]].slot.start <= @bookings[result.order[j]].slot.start
+    }
+  }
+
+  claim result.ovens == @bookings.map(booking => booking.slot.oven)
+
   order = @running_order.filter(at => not problem.tasks[at].step.has_started())
   Strategy { order, ovens: @bookings.map(booking => booking.slot.oven), cushions: copy @cushions }
 }

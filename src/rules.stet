@@ -2,7 +2,8 @@
 // functions, and `is_safe` and `is_faithful` are the quick tests that are proved to imply them.
 // Nothing here knows how plans are made.
 import ./meal {
-  Booking, Kitchen, Meal, Slot, Step, Task, Time, is_listed_before, is_on_menu, is_task,
+  Booking, Kitchen, Meal, Slot, Step, Task, Time, differs_only_in_marks, is_listed_before,
+  is_on_menu, is_task,
 }
 import ./planner/holdup { Holdup }
 
@@ -339,16 +340,9 @@ pub spec fn drops_dish(before: Meal, after: Meal, dish: Int) -> Bool {
 }
 
 pub spec fn clears_marks(before: Meal, after: Meal) -> Bool {
-  (after.serve_at, after.kitchen) == (before.serve_at, before.kitchen)
-    and after.dishes.size == before.dishes.size
-    and every at, dish in before.dishes {
-      cleared = after.dishes[at]
-      (cleared.name, cleared.wait_minutes) == (dish.name, dish.wait_minutes)
-        and cleared.steps.size == dish.steps.size
-        and every position, step in dish.steps {
-          cleared.steps[position] == Step { ..step, progress: :waiting }
-        }
-    }
+  differs_only_in_marks(before, after) and every dish in after.dishes {
+    every step in dish.steps { step.progress is :waiting }
+  }
 }
 
 // If this step finishes its dish, the whole minutes by which that then waits longer than it can.

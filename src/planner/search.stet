@@ -5,6 +5,7 @@ import random
 import ../meal { Dish, Time }
 import ../rules
 import ./layout { Layout, Problem, Strategy, cushion_seconds, sketch }
+import ./soundness { is_valid_order, keeps_dishes_in_order }
 
 const trials_per_step = 200
 
@@ -79,8 +80,35 @@ pub fn better_of(problem: Problem, take layout: Layout, take other: Layout) -> L
 // Orders the steps by when each would start if its dish had the kitchen to itself, and were ready
 // as early as it can be.
 pub fn first_guess(problem: Problem) -> Strategy {
+  claim is_valid_order(problem.tasks, result.order)
+
+  spec tasks = problem.tasks
   var lead_seconds = List.filled(problem.tasks.size, 0), order = List<Size>()
   for at, task in reverse problem.tasks {
+    invariant lead_seconds.size == tasks.size and every j in at..tasks.size {
+      every i in at..j {
+        tasks[i].dish != tasks[j].dish or lead_seconds[i] > lead_seconds[j]
+      }
+    }
+
+    invariant every each in order {
+      at <= each < tasks.size and not tasks[each].step.has_started()
+    }
+
+    invariant every other in at..tasks.size {
+      tasks[other].step.has_started() or any each in order { each == other }
+    }
+
+    invariant every j in 0..order.size {
+      every i in 0..j { order[i] != order[j] }
+    }
+
+    prove every j in at + 1..tasks.size {
+      if tasks[j].dish == task.dish {
+        tasks[at + 1].dish == task.dish and tasks[at + 1].position > 0
+      }
+    }
+
     wait_seconds = problem.meal.dishes[task.dish].wait_minutes * 60
     after = if problem.finishes_dish(at) { wait_seconds } else { lead_seconds[at + 1] }
     lead_seconds[at] = task.step.seconds() + after
@@ -96,6 +124,9 @@ pub fn first_guess(problem: Problem) -> Strategy {
 
 // Returns the best strategy that it finds, which is never worse than the one that it's given.
 pub fn improve(problem: Problem, take start: Strategy) -> Strategy {
+  proved require is_valid_order(problem.tasks, start.order)
+  claim is_valid_order(problem.tasks, result.order)
+
   if start.order.is_empty() { return start }
 
   trials = min(trials_per_step * start.order.size, max_placements / problem.tasks.size)
@@ -103,11 +134,18 @@ pub fn improve(problem: Problem, take start: Strategy) -> Strategy {
   var best = start, best_cost = current_cost
   var history = List.filled(1 + trials / 400, current_cost), rng = random.new(1)
   for trial in 0..trials {
+    invariant is_valid_order(problem.tasks, current.order)
+      and is_valid_order(problem.tasks, best.order)
+
     var candidate = current
     change(problem, edit candidate, edit rng)
 
     // Some improvements take two changes, of which either alone is a step backward.
-    while rng.below(3) == 0 { change(problem, edit candidate, edit rng) }
+    while rng.below(3) == 0 {
+      invariant is_valid_order(problem.tasks, candidate.order)
+
+      change(problem, edit candidate, edit rng)
+    }
 
     cost = cost_of(problem, sketch(problem, candidate))
     if cost < best_cost { (best, best_cost) = (candidate, cost) }
@@ -121,6 +159,9 @@ pub fn improve(problem: Problem, take start: Strategy) -> Strategy {
 }
 
 fn change(problem: Problem, edit strategy: Strategy, edit rng: random.Rng) {
+  proved require is_valid_order(problem.tasks, strategy.order)
+  claim is_valid_order(problem.tasks, strategy.order)
+
   from = rng.below(strategy.order.size)
   at = strategy.order[from]
   task = problem.tasks[at]
@@ -138,10 +179,24 @@ fn change(problem: Problem, edit strategy: Strategy, edit rng: random.Rng) {
 
 // Moves a step in the order. It takes along the steps of its own dish that it would have passed.
 fn move_step(problem: Problem, edit order: List<Size>, from: Size, to: Size) {
+  proved require is_valid_order(problem.tasks, order)
+  claim is_valid_order(problem.tasks, order)
+
   dish = problem.tasks[order[from]].dish
   (low, high) = (min(from, to), max(from, to) + 1)
   own = order[low..high].filter(at => problem.tasks[at].dish == dish)
   others = order[low..high].filter(at => problem.tasks[at].dish != dish)
+  prove keeps_dishes_in_order(problem.tasks, order[low..high])
+  prove keeps_dishes_in_order(problem.tasks, own) and keeps_dishes_in_order(problem.tasks, others)
   moved = if to < from { own + others } else { others + own }
-  for offset, at in moved { order[low + offset] = at }
+  spec before = order
+  prove keeps_dishes_in_order(problem.tasks, moved)
+  prove is_permutation(moved, before[low..high])
+  for offset, at in moved {
+    invariant order == before[..low] + moved[..offset] + before[low + offset..]
+
+    order[low + offset] = at
+  }
+
+  proof soundness.reordering_part_is_valid(problem.tasks, before, low, high, moved)
 }

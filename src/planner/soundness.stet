@@ -133,3 +133,42 @@ proof fn marks_hold_their_places(
     marks_hold_their_places(tasks, steps, now, resource, time, count - 1)
   }
 }
+
+// The order has each task that hasn't started once, with each dish's in their own order.
+pub spec fn is_valid_order(tasks: [Task], order: [Size]) -> Bool {
+  (every at in order { at < tasks.size and not tasks[at].step.has_started() })
+    and (every at in 0..tasks.size {
+      tasks[at].step.has_started() or any each in order { each == at }
+    })
+    and keeps_dishes_in_order(tasks, order)
+}
+
+pub spec fn keeps_dishes_in_order(tasks: [Task], order: [Size]) -> Bool {
+  every j in 0..order.size {
+    every i in 0..j { may_precede(tasks, order[i], order[j]) }
+  }
+}
+
+pub spec fn may_precede(tasks: [Task], a: Size, b: Size) -> Bool {
+  a < b or tasks.get(a)?.dish != tasks.get(b)?.dish
+}
+
+pub proof fn reordering_part_is_valid(
+  tasks: [Task],
+  order: [Size],
+  low: Int,
+  high: Int,
+  part: [Size],
+) {
+  require is_valid_order(tasks, order), 0 <= low <= high <= order.size
+  require is_permutation(part, order[low..high]), keeps_dishes_in_order(tasks, part)
+  claim is_valid_order(tasks, order[..low] + part + order[high..])
+
+  prove part.size == high - low
+  prove every each in part {
+    any i in low..high { order[i] == each }
+  }
+
+  prove every i in low..high { part.has(order[i]) }
+  prove every i in 0..order.size { (order[..low] + part + order[high..]).has(order[i]) }
+}
