@@ -27,16 +27,16 @@ During service, the plan on the screen is carried on with, and a delay only move
 ## What's proved, checked and tested
 **Checked on every plan,** before it's shown. It's proved that no plan skips the check, and that one which passes keeps these rules at every instant:
 - No cook is double-booked, no oven is overfilled, and no oven has two temperatures.
-- Every step is there, in its dish's order, with the cooks and oven that it needs. Unless it's marked done, it has its full time.
+- Every step is there once, and nothing else is. Each is in its dish's order, with the cooks and oven that it needs. Unless it's marked done, it has its full time.
 - Started and finished steps are where they were marked.
 - Dinner is planned for the time that you asked for, or else for when its last step ends.
-- The holdups lead to the serving time with no time to spare. A step that's blamed for having yet to start is due when the plan is made. One that waits for an oven goes in as the named dish leaves it, and one that waits for a cook starts as one of its cooks comes free.
+- The holdups lead to the serving time with no time to spare. A step that's blamed for having yet to start is due when the plan is made. One that waits for an oven goes in as the named dish leaves it, and one that waits for a cook starts as one of its cooks comes free. A dish for which dinner is held back will have waited as long as it can.
 
 That the planner always passes this check is only tested.
 
-**Proved:** marking a step or replanning never changes a finished step, the start, cooks or oven of one that's underway, or the minutes that you entered. A late plan always has a holdup to report. After a mark or as time passes, the plan that's chosen is no later than the one worked out by carrying on, unless by the planner's count its food waits too long by less.
+**Proved:** marking a step or replanning never changes a finished step, the start, cooks or oven of one that's underway, or the minutes that you entered. An edit leaves every started or finished step as it was, unless it removes that step's whole dish or clears every mark. A late plan always has a holdup to report. The warning about waiting too long lists just the dishes that go a whole minute past their limits, and its minutes add up to the planner's count. After a mark or as time passes, the plan that's chosen is no later than the one worked out by carrying on, unless by the planner's count its food waits too long by less.
 
-**Only tested:** that carrying on costs dinner no more than the delay, and nothing if you do just what the plan says, that dinner isn't late if beginning the remaining work sooner would help, that a dish for which dinner is said to be held back really can't wait, how good the plans are (against an exhaustive search on small menus, and on full-sized ones that are known to be possible), the warnings about food that waits too long, the screens and their wording, editing and undo, and saving and resuming after a kill, a power cut or a full disk.
+**Only tested:** that carrying on costs dinner no more than the delay, and nothing if you do just what the plan says, that dinner isn't late if beginning the remaining work sooner would help, how good the plans are (against an exhaustive search on small menus, and on full-sized ones that are known to be possible), the screens and their wording, that an edit does what was asked, and saving and resuming after a kill, a power cut or a full disk.
 
 ## Where things are
 | In src/ | What it has |
