@@ -58,6 +58,7 @@ pub fn Plan.new(meal: Meal, clock: Time) -> Plan {
 }
 
 fn build(problem: Problem, strategy: Strategy, layout: Layout, previous: [Booking]) -> Plan {
+  proved require soundness.is_finished(problem, layout)
   claim result.meal == problem.meal and result.made_at == problem.now
   claim result.serve_at == layout.serve_at and result.cost == search.cost_of(problem, layout)
 
@@ -177,16 +178,21 @@ spec fn Plan.is_no_worse_than_carrying_on(self, problem: Problem, next: Cost) ->
   require @has_same_steps(problem)
 
   strategy = @as_strategy(problem)
-  nudged = nudge(problem, strategy, @bookings)
-  is_late = nudged.serve_at > problem.meal.serve_at
-  carried =
-    search.cost_of(problem, if is_late { @carried_on(problem, strategy, nudged) } else { nudged })
-  (next.overwait_minutes, next.late_seconds) <= (carried.overwait_minutes, carried.late_seconds)
+  if nudge(problem, strategy, @bookings) returns nudged {
+    is_late = nudged.serve_at > problem.meal.serve_at
+    carried =
+      search.cost_of(problem, if is_late { @carried_on(problem, strategy, nudged) } else { nudged })
+    (next.overwait_minutes, next.late_seconds) <= (carried.overwait_minutes, carried.late_seconds)
+  }
 }
 
 // Carries on with this plan, given its late, nudged layout. If dinner has slipped, the steps that
 // weren't delayed may either stay where they are or slip with it.
 fn Plan.carried_on(self, problem: Problem, strategy: Strategy, take nudged: Layout) -> Layout {
+  proved require soundness.is_valid_order(problem.tasks, strategy.order)
+    and soundness.is_finished(problem, nudged)
+  claim soundness.is_finished(problem, result)
+
   if nudged.serve_at <= @serve_at { return hasten(problem, nudged) }
   postponed = postpone(problem, strategy, @bookings, @serve_at)
   better_of(problem, hasten(problem, nudged), hasten(problem, postponed))

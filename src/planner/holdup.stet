@@ -3,6 +3,7 @@
 // for, until it comes to one that waited for no other.
 import ./layout { Layout, Problem, cook_need, oven_need, start_sooner }
 import ./search { overwait_minutes }
+import ./soundness { is_finished }
 
 // A case's value is the other task that's involved.
 pub type Cause =
@@ -19,6 +20,7 @@ pub data Holdup { task: Size, cause: Cause }
 // Returns the chain from its root. A step that only waited for its own dish is left out. `planned`
 // has to be a late layout from `hasten`, which can't be served a second sooner.
 pub fn find(problem: Problem, planned: Layout) -> List<Holdup> {
+  proved require is_finished(problem, planned)
   claim result.size > 0
 
   sooner = start_sooner(problem, planned, 1)
@@ -40,6 +42,8 @@ pub fn find(problem: Problem, planned: Layout) -> List<Holdup> {
 
 // Why a task is stuck, or none if it's waiting for the step before it in its dish.
 fn cause_of(problem: Problem, planned: Layout, sooner: Layout, at: Size) -> Cause? {
+  proved require is_finished(problem, planned)
+
   task = problem.tasks[at]
   place = planned.places[at]
   match task.step.progress {
@@ -79,6 +83,8 @@ fn cause_of(problem: Problem, planned: Layout, sooner: Layout, at: Size) -> Caus
 // Whether a stuck step finishes a dish that can't wait a minute longer, and nothing else explains
 // it: its cooks and oven stand free, and dinner would be sooner if that dish were made early.
 fn is_held_back(problem: Problem, planned: Layout, at: Size) -> Bool {
+  proved require is_finished(problem, planned)
+
   task = problem.tasks[at]
   place = planned.places[at]
   dish = problem.meal.dishes[task.dish]

@@ -6,7 +6,7 @@
 // The cooks are only counted here, and get their jobs afterward.
 import ../marks
 import ../meal { Booking, Dish, Heat, Meal, Step, Task, Time, lists_the_steps, steps_are_adjacent }
-import ./soundness { is_sound }
+import ./soundness { has_placed, is_finished, is_sound, is_valid_order }
 import ./timeline { Need, Timeline }
 import ./usage
 
@@ -95,14 +95,22 @@ pub fn cook_need(step: Step) -> Need { Need { amount: step.hands } }
 pub fn oven_need(heat: Heat) -> Need { Need { amount: heat.racks, degrees: heat.degrees } }
 
 pub fn lay_out(problem: Problem, strategy: Strategy) -> Layout {
+  proved require is_valid_order(problem.tasks, strategy.order)
+  claim is_finished(problem, result)
+
   hasten(problem, sketch(problem, strategy))
 }
 
 // The two passes alone, which are quick enough to compare thousands of strategies by. The backward
 // one may pack the steps more tightly than the forward one did, and so be late for no reason.
 pub fn sketch(problem: Problem, strategy: Strategy) -> Layout {
+  proved require is_valid_order(problem.tasks, strategy.order)
+  claim is_finished(problem, result)
+
   var layout = lay_out_forward(problem, strategy)
   for _, at in reverse strategy.order {
+    invariant is_finished(problem, layout) and has_chosen_ovens(problem, strategy, layout)
+
     task = problem.tasks[at]
     deadline = if not problem.finishes_dish(at) {
       layout.places[at + 1].start
@@ -112,21 +120,38 @@ pub fn sketch(problem: Problem, strategy: Strategy) -> Layout {
       layout.serve_at
     }
 
+    proof steps_are_adjacent(problem.meal, problem.tasks, at)
     if deadline > layout.places[at].end {
-      layout.release(at, task.step)
-      layout.book(at, task.step, layout.latest_place(task.step, deadline, strategy.ovens[at]))
+      layout.move_later(problem, at, deadline, strategy.ovens[at])
     }
   }
 
   layout
 }
 
+spec fn has_chosen_ovens(problem: Problem, strategy: Strategy, layout: Layout) -> Bool {
+  layout.places.size == problem.tasks.size
+    and every at in 0..min(problem.tasks.size, strategy.ovens.size) {
+      (step, place) = (problem.tasks[at].step, layout.places[at])
+      if not step.has_started() and place.start != place.end and place.oven is not none {
+        strategy.ovens[at] is none or strategy.ovens[at] == place.oven
+      }
+    }
+}
+
 // No step starts before the one ahead of it in the order, even if there's a gap for it. That lets
 // an order hold dinner back for a dish that can't wait.
 fn lay_out_forward(problem: Problem, strategy: Strategy) -> Layout {
+  proved require is_valid_order(problem.tasks, strategy.order)
+  claim is_finished(problem, result) and has_chosen_ovens(problem, strategy, result)
+
   var layout = problem.base, from = problem.now
-  for at in strategy.order {
-    layout.book_earliest(problem.tasks[at], at, from, strategy.ovens[at])
+  for turn, at in strategy.order {
+    invariant from >= problem.now and has_placed(problem, layout, strategy.order, turn)
+    invariant has_chosen_ovens(problem, strategy, layout)
+
+    proof soundness.next_in_order(problem, layout, strategy.order, turn)
+    layout.book_earliest(problem, at, from, strategy.ovens[at])
     from = layout.places[at].start
   }
 
@@ -135,10 +160,19 @@ fn lay_out_forward(problem: Problem, strategy: Strategy) -> Layout {
 
 // Brings dinner forward until it's on time, or can't gain another second.
 pub fn hasten(problem: Problem, take planned: Layout) -> Layout {
+  proved require is_finished(problem, planned)
+  claim is_finished(problem, result) and soundness.is_no_worse(result, old planned)
+
   var layout = planned
   while try_to_gain(problem, edit layout, 1) {
+    invariant is_finished(problem, layout) and soundness.is_no_worse(layout, old planned)
+
     // This is a binary search, though one move may make room for more.
-    for power in reverse 0..63 { _ = try_to_gain(problem, edit layout, 1 << power) }
+    for power in reverse 0..63 {
+      invariant is_finished(problem, layout) and soundness.is_no_worse(layout, old planned)
+
+      _ = try_to_gain(problem, edit layout, 1 << power)
+    }
   }
 
   layout
@@ -147,6 +181,9 @@ pub fn hasten(problem: Problem, take planned: Layout) -> Layout {
 // Serves this many seconds sooner, if dinner is that late and they can all be won. No step moves
 // further than dinner does, so no dish waits longer than it did.
 fn try_to_gain(problem: Problem, edit layout: Layout, seconds: Int) -> Bool {
+  proved require is_finished(problem, layout) and seconds > 0
+  claim is_finished(problem, layout) and soundness.is_no_worse(layout, old layout)
+
   if layout.serve_at - problem.meal.serve_at < seconds { return false }
   sooner = start_sooner(problem, layout, seconds)
   if sooner.serve_at > layout.serve_at - seconds { return false }
@@ -163,12 +200,25 @@ pub fn start_sooner(
   seconds: Int,
   early_dish: Size? = none,
 ) -> Layout {
-  var order = List.filled_by(problem.tasks.size, at => Size(at))
-  order.retain(at => not problem.tasks[at].step.has_started())
-  order.sort_by_int(at => planned.places[at].start)
+  proved require is_finished(problem, planned) and seconds > 0
+  claim is_finished(problem, result)
+    and soundness.keeps_up(problem.tasks, result.places, planned.places, 0)
+  claim if early_dish is none { moves_at_most(problem, planned, result, seconds) }
+  claim if early_dish is none and seconds == 1 {
+    soundness.gains_a_second_where_it_can(problem, planned, result)
+  }
 
+  order = by_start(problem, planned)
   var layout = problem.base
-  for at in order {
+  proof soundness.finished_can_be_followed(problem, planned)
+  for turn, at in order {
+    invariant has_placed(problem, layout, order, turn)
+    invariant soundness.keeps_up(problem.tasks, layout.places, planned.places, 0)
+    invariant if early_dish is none { moves_at_most(problem, planned, layout, seconds) }
+    invariant if early_dish is none and seconds == 1 {
+      soundness.gains_a_second_where_it_can(problem, planned, layout)
+    }
+
     task = problem.tasks[at]
     place = planned.places[at]
     from = if early_dish == task.dish {
@@ -177,20 +227,67 @@ pub fn start_sooner(
       max(problem.now, place.start - seconds)
     }
 
-    layout.book_earliest(task, at, from, place.oven)
+    proof soundness.next_in_order(problem, layout, order, turn)
+    proof soundness.next_can_keep_up(problem, layout, planned.places, 0, order, turn)
+    spec before = layout
+    layout.book_earliest(problem, at, from, place.oven)
+    prove layout.places[at].oven == place.oven
+      and layout.places[at].start <= place.start
+      and layout.places[at].end <= place.end
+    proof if early_dish is none and seconds == 1 {
+      soundness.booking_gains_a_second(problem, planned, before, layout, at)
+    }
   }
 
   layout
+}
+
+spec fn moves_at_most(problem: Problem, planned: Layout, sooner: Layout, seconds: Int) -> Bool {
+  planned.places.size == problem.tasks.size
+    and sooner.places.size == problem.tasks.size
+    and every at, task in problem.tasks {
+      if soundness.is_placed(task, sooner.places[at]) {
+        sooner.places[at].end >= planned.places[at].end - seconds
+      }
+    }
+}
+
+// The tasks that haven't started, in the order that they're planned to.
+fn by_start(problem: Problem, planned: Layout) -> List<Size> {
+  proved require is_finished(problem, planned)
+  claim is_valid_order(problem.tasks, result) and soundness.is_by_start(result, planned.places)
+
+  var order = List.filled_by(problem.tasks.size, at => Size(at))
+  order.retain(at => not problem.tasks[at].step.has_started())
+  order.sort_by_int(at => planned.places[at].start)
+  prove every j in 0..order.size {
+    every i in 0..j { order[i] != order[j] }
+  }
+
+  prove every j in 0..order.size {
+    every i in 0..j { soundness.may_precede(problem.tasks, order[i], order[j]) }
+  } by {
+    soundness.dish_is_in_order(problem, planned, order[j], order[i])
+    prove soundness.is_timed(problem.meal, problem.tasks, problem.now, planned.places, order[j])
+  }
+
+  order
 }
 
 // Keeps each step where it was planned, or `slip` seconds after that, if that's still possible, and
 // otherwise pushes it later. The order has to be the one in which they were planned to start. Then
 // no step moves further than the slip or the longest delay, since it would fit there as it did.
 pub fn nudge(problem: Problem, strategy: Strategy, planned: [Booking], slip: Int = 0) -> Layout {
+  proved require is_valid_order(problem.tasks, strategy.order)
+  claim is_finished(problem, result)
+
   var layout = problem.base
-  for at in strategy.order {
+  for turn, at in strategy.order {
+    invariant has_placed(problem, layout, strategy.order, turn)
+
     from = max(problem.now, planned[at].slot.start + slip)
-    layout.book_earliest(problem.tasks[at], at, from, strategy.ovens[at])
+    proof soundness.next_in_order(problem, layout, strategy.order, turn)
+    layout.book_earliest(problem, at, from, strategy.ovens[at])
   }
 
   layout
@@ -204,6 +301,9 @@ pub fn postpone(
   planned: [Booking],
   planned_for: Time,
 ) -> Layout {
+  proved require is_valid_order(problem.tasks, strategy.order)
+  claim is_finished(problem, result)
+
   var slip = 0
   loop {
     layout = nudge(problem, strategy, planned, slip)
@@ -212,11 +312,63 @@ pub fn postpone(
   }
 }
 
-fn Layout.book_earliest(edit self, task: Task, at: Size, from: Time, oven: Size?) {
+fn Layout.book_earliest(edit self, problem: Problem, at: Size, from: Time, oven: Size?) {
+  spec step = problem.tasks[at].step
+  proved require is_sound(problem, self)
+    and soundness.is_next(problem.tasks, @places, at)
+    and from >= problem.now
+  claim is_sound(problem, self) and @places == (old @places).with_item_at(at, @places[at])
+  claim @places[at].start >= from and suits(@places[at], step, @ovens.size, oven)
+  claim usage.books(old self, self, step, @places[at])
+  claim usage.has_room(old self, step, @places[at].oven, @places[at].start, @places[at].end)
+  claim every sooner in from..@places[at].start {
+    not soundness.is_ready(problem.tasks, problem.now, old @places, at, sooner)
+      or not usage.has_room(old self, step, @places[at].oven, sooner, sooner + step.minutes * 60)
+  }
+
+  task = problem.tasks[at]
   var ready = from
   if task.position > 0 { ready = max(ready, @places[at - 1].end) }
   if task.step.progress is :put_off(until) { ready = max(ready, until) }
-  @book(at, task.step, @earliest_place(task.step, ready, oven))
+  place = @earliest_place(task.step, ready, oven)
+  spec before = self
+  @book(at, task.step, place)
+  proof usage.booking_adds_up(
+    problem.meal.kitchen, problem.tasks, before.places, before, self, at, place,
+  )
+  proof soundness.placing_is_sound(problem, before, self, at, place)
+}
+
+// Moves a task to its last place that ends by the deadline. At worst it stays where it is.
+fn Layout.move_later(edit self, problem: Problem, at: Size, deadline: Time, oven: Size?) {
+  spec tasks = problem.tasks
+  proved require is_finished(problem, self) and at < tasks.size and not tasks[at].step.has_started()
+  proved require @places[at].end <= deadline
+    and (oven is none or @places[at].oven is none or oven == @places[at].oven)
+  proved require deadline
+    <= if at + 1 < tasks.size and tasks[at + 1].position > 0 {
+      @places[at + 1].start
+    } else {
+      @serve_at
+    }
+
+  claim is_finished(problem, self) and @places == (old @places).with_item_at(at, @places[at])
+  claim suits(@places[at], tasks[at].step, @ovens.size, oven)
+
+  step = problem.tasks[at].step
+  spec before = self
+  prove soundness.is_timed(problem.meal, tasks, problem.now, before.places, at)
+  @release(at, step)
+  spec released = self
+  proof soundness.can_stay(problem, before, released, at)
+  prove @could_take(step, before.places[at], oven)
+  place = @latest_place(step, deadline, oven)
+  prove place.end >= before.places[at].end
+  @book(at, step, place)
+  spec rest = before.places.with_item_at(at, usage.nowhere)
+  proof usage.booking_adds_up(problem.meal.kitchen, tasks, rest, released, self, at, place)
+  prove rest.with_item_at(at, place) == @places
+  proof soundness.placing_is_sound(problem, before, self, at, place)
 }
 
 fn Layout.book(edit self, at: Size, step: Step, place: Place) {

@@ -72,6 +72,7 @@ pub fn cost_of(problem: Problem, layout: Layout) -> Cost {
 }
 
 pub fn better_of(problem: Problem, take layout: Layout, take other: Layout) -> Layout {
+  claim identical(result, old layout) or identical(result, old other)
   claim cost_of(problem, result) <= cost_of(problem, layout)
 
   if cost_of(problem, other) < cost_of(problem, layout) { other } else { layout }

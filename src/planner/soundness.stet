@@ -1,7 +1,7 @@
 // What's claimed of every layout, and the lemmas by which each pass keeps it.
 import ../loads { all_cooks }
 import ../marks
-import ../meal { Meal, Step, Task, Time, lists_the_steps, steps_are_adjacent }
+import ../meal { Booking, Meal, Step, Task, Time, lists_the_steps, steps_are_adjacent }
 import ./layout { Layout, Place, Problem, suits }
 import ./usage { adds_up, books, has_room, is_workable, nowhere }
 
@@ -171,4 +171,362 @@ pub proof fn reordering_part_is_valid(
 
   prove every i in low..high { part.has(order[i]) }
   prove every i in 0..order.size { (order[..low] + part + order[high..]).has(order[i]) }
+}
+
+// Every task has its place, and they keep the rules.
+pub spec fn is_finished(problem: Problem, layout: Layout) -> Bool {
+  is_sound(problem, layout)
+    and every at in 0..problem.tasks.size { is_placed(problem.tasks[at], layout.places[at]) }
+}
+
+// Just the first `count` tasks of the order have been placed.
+pub spec fn has_placed(problem: Problem, layout: Layout, order: [Size], count: Int) -> Bool {
+  is_sound(problem, layout) and every i in 0..order.size {
+    order[i] < problem.tasks.size
+      and is_placed(problem.tasks[order[i]], layout.places[order[i]]) == (i < count)
+  }
+}
+
+// The task has no place yet, but the one before it in its dish has.
+pub spec fn is_next(tasks: [Task], places: [Place], at: Int) -> Bool {
+  places.size == tasks.size
+    and 0 <= at < tasks.size
+    and not is_placed(tasks[at], places[at])
+    and if tasks[at].position > 0 { at > 0 and is_placed(tasks[at - 1], places[at - 1]) }
+}
+
+pub proof fn next_in_order(problem: Problem, layout: Layout, order: [Size], turn: Int) {
+  require is_valid_order(problem.tasks, order),
+    0 <= turn < order.size,
+    has_placed(problem, layout, order, turn)
+  claim is_next(problem.tasks, layout.places, order[turn])
+  claim every i in 0..order.size { i == turn or order[i] != order[turn] }
+
+  steps_are_adjacent(problem.meal, problem.tasks, order[turn])
+}
+
+// A sound layout stays sound if a task gets its first place, or a later one that keeps it ahead
+// of the next step and of dinner.
+pub proof fn placing_is_sound(
+  problem: Problem,
+  before: Layout,
+  after: Layout,
+  at: Int,
+  place: Place,
+) {
+  spec (meal, tasks, now) = (problem.meal, problem.tasks, problem.now)
+
+  require is_sound(problem, before), 0 <= at < tasks.size, not tasks[at].step.has_started()
+  require after.places == before.places.with_item_at(at, place),
+    after.serve_at == max(before.serve_at, place.end)
+  require adds_up(meal.kitchen, tasks, after.places, after)
+  require suits(place, tasks[at].step, meal.kitchen.ovens.size, none),
+    is_ready(tasks, now, before.places, at, place.start)
+  require if is_placed(tasks[at], before.places[at]) {
+    before.places[at].end <= place.end
+      and if at + 1 < tasks.size and tasks[at + 1].position > 0 {
+        place.end <= before.places[at + 1].start
+      }
+  }
+
+  claim is_sound(problem, after)
+
+  unfold adds_up(meal.kitchen, tasks, after.places, after)
+  prove every other in 0..tasks.size { is_timed(meal, tasks, now, after.places, other) } by {
+    prove is_timed(meal, tasks, now, before.places, other)
+  }
+
+  prove is_served_when_ready(meal, tasks, after.places, after.serve_at) by {
+    prove is_placed(tasks[at], after.places[at]) and after.places[at].end == place.end
+  }
+}
+
+// Once it's released, a task's own place is free for it.
+pub proof fn can_stay(problem: Problem, layout: Layout, released: Layout, at: Int) {
+  spec (kitchen, tasks) = (problem.meal.kitchen, problem.tasks)
+
+  require is_finished(problem, layout), 0 <= at < tasks.size, not tasks[at].step.has_started()
+  require usage.releases(layout, released, tasks[at].step, layout.places[at])
+
+  claim adds_up(kitchen, tasks, layout.places.with_item_at(at, nowhere), released)
+    and released.ovens.size == kitchen.ovens.size
+  claim has_room(
+    released,
+    tasks[at].step,
+    layout.places[at].oven,
+    layout.places[at].start,
+    layout.places[at].end,
+  )
+  claim if layout.places[at].oven is some(oven) and tasks[at].step.heat is some(heat) {
+    oven < released.ovens.size and released.ovens[oven].capacity >= heat.racks
+  }
+
+  (place, rest) = (layout.places[at], layout.places.with_item_at(at, nowhere))
+  prove is_timed(problem.meal, tasks, problem.now, layout.places, at)
+  usage.release_adds_up(kitchen, tasks, layout.places, layout, released, at)
+  usage.what_adds_up_is_workable(kitchen, tasks, layout.places, layout)
+  usage.fits_as_planned(kitchen, tasks, rest, released, layout.places, at, 0)
+  unfold adds_up(kitchen, tasks, rest, released)
+  if place.oven is some(oven) {
+    prove usage.has_room_at(released, tasks[at].step, place.oven, place.start)
+    prove usage.adds_up_at(
+      kitchen,
+      tasks,
+      rest,
+      usage.timeline_of(released, oven),
+      oven,
+      place.start,
+    )
+    usage.load_has_a_source(tasks, rest, oven, place.start)
+  }
+}
+
+// The tasks that haven't started could all be done `delay` seconds after these places, whatever
+// has happened to the others.
+pub spec fn can_follow(problem: Problem, planned: [Place], delay: Int) -> Bool {
+  tasks = problem.tasks
+  planned.size == tasks.size
+    and delay >= 0
+    and is_workable(problem.meal.kitchen, tasks, planned)
+    and every at in 0..tasks.size {
+      (step, place) = (tasks[at].step, planned[at])
+      if step.has_started() {
+        marked = marked_place(step, problem.now)
+        marked.oven == place.oven
+          and marked.end <= place.end + delay
+          and every other in 0..tasks.size {
+            tasks[other].step.has_started() or place.start <= planned[other].start
+          }
+      } else {
+        suits(place, step, problem.meal.kitchen.ovens.size, none)
+          and place.start + delay >= problem.now
+          and (if step.progress is :put_off(until) { place.start + delay >= until })
+          and if tasks[at].position > 0 { at > 0 and planned[at - 1].end <= place.start }
+      }
+    }
+}
+
+// Each task that has a place is in its planned oven, and no more than `delay` seconds late.
+pub spec fn keeps_up(tasks: [Task], places: [Place], planned: [Place], delay: Int) -> Bool {
+  places.size == tasks.size and planned.size == tasks.size and every at in 0..tasks.size {
+    if is_placed(tasks[at], places[at]) {
+      places[at].oven == planned[at].oven and places[at].end <= planned[at].end + delay
+    }
+  }
+}
+
+pub spec fn is_by_start(order: [Size], planned: [Place]) -> Bool {
+  (every at in order { at < planned.size }) and every j in 0..order.size {
+    every i in 0..j { planned[order[i]].start <= planned[order[j]].start }
+  }
+}
+
+// If the tasks before it have kept up, the next one by planned start can too.
+pub proof fn next_can_keep_up(
+  problem: Problem,
+  layout: Layout,
+  planned: [Place],
+  delay: Int,
+  order: [Size],
+  turn: Int,
+) {
+  spec tasks = problem.tasks
+
+  require is_valid_order(tasks, order),
+    0 <= turn < order.size,
+    has_placed(problem, layout, order, turn)
+  require can_follow(problem, planned, delay),
+    is_by_start(order, planned),
+    keeps_up(tasks, layout.places, planned, delay)
+
+  claim is_ready(tasks, problem.now, layout.places, order[turn], planned[order[turn]].start + delay)
+  claim has_room(
+    layout,
+    tasks[order[turn]].step,
+    planned[order[turn]].oven,
+    planned[order[turn]].start + delay,
+    planned[order[turn]].end + delay,
+  )
+
+  at = order[turn]
+  next_in_order(problem, layout, order, turn)
+  prove every other in 0..tasks.size {
+    if is_placed(tasks[other], layout.places[other]) { planned[other].start <= planned[at].start }
+  }
+
+  usage.fits_as_planned(problem.meal.kitchen, tasks, layout.places, layout, planned, at, delay)
+}
+
+pub proof fn finished_can_be_followed(problem: Problem, layout: Layout) {
+  require is_finished(problem, layout)
+  claim can_follow(problem, layout.places, 0)
+
+  usage.what_adds_up_is_workable(problem.meal.kitchen, problem.tasks, layout.places, layout)
+  prove every at in 0..problem.tasks.size {
+    problem.tasks[at].step.has_started()
+      == (layout.places[at] == marked_place(problem.tasks[at].step, problem.now))
+  }
+
+  prove every at in 0..problem.tasks.size {
+    if problem.tasks[at].step.has_started() { layout.places[at].start <= problem.now }
+  } by {
+    marks_hold(problem.meal, problem.tasks, problem.now, at)
+  }
+}
+
+// In a finished layout, each step of a dish ends before any later one starts.
+pub proof fn dish_is_in_order(problem: Problem, layout: Layout, earlier: Int, later: Int) {
+  require is_finished(problem, layout), 0 <= earlier < later < problem.tasks.size
+  require problem.tasks[earlier].dish == problem.tasks[later].dish
+  decreases later
+  claim layout.places[earlier].end <= layout.places[later].start
+
+  steps_are_adjacent(problem.meal, problem.tasks, later)
+  marks_hold(problem.meal, problem.tasks, problem.now, later)
+  marks_hold(problem.meal, problem.tasks, problem.now, later - 1)
+  prove is_timed(problem.meal, problem.tasks, problem.now, layout.places, later)
+  prove is_timed(problem.meal, problem.tasks, problem.now, layout.places, later - 1)
+  if earlier < later - 1 { dish_is_in_order(problem, layout, earlier, later - 1) }
+}
+
+// The task couldn't start a second sooner than it does in this layout.
+pub spec fn is_blocked(problem: Problem, layout: Layout, at: Int) -> Bool {
+  require layout.places.size == problem.tasks.size, 0 <= at < problem.tasks.size
+
+  place = layout.places[at]
+  not is_ready(problem.tasks, problem.now, layout.places, at, place.start - 1)
+    or not usage.has_room_at(layout, problem.tasks[at].step, place.oven, place.start - 1)
+}
+
+// Each unstarted task that has a place begins a second sooner than was planned, or else can't.
+pub spec fn gains_a_second_where_it_can(problem: Problem, planned: Layout, sooner: Layout) -> Bool {
+  planned.places.size == problem.tasks.size
+    and sooner.places.size == problem.tasks.size
+    and every at in 0..problem.tasks.size {
+      (was, place) = (planned.places[at], sooner.places[at])
+      if not problem.tasks[at].step.has_started() and place.start != place.end {
+        place.start == was.start - 1
+          or (place.start == was.start and is_blocked(problem, sooner, at))
+      }
+    }
+}
+
+pub proof fn booking_unblocks_nothing(
+  problem: Problem,
+  before: Layout,
+  after: Layout,
+  at: Int,
+  other: Int,
+) {
+  spec tasks = problem.tasks
+
+  require is_sound(problem, before), is_next(tasks, before.places, at), 0 <= other < tasks.size
+  require after.places.size == tasks.size,
+    after.places == before.places.with_item_at(at, after.places[at])
+  require books(before, after, tasks[at].step, after.places[at])
+  require has_room(
+    before,
+    tasks[at].step,
+    after.places[at].oven,
+    after.places[at].start,
+    after.places[at].end,
+  )
+  require not tasks[other].step.has_started(), after.places[other].start != after.places[other].end
+  require if tasks[other].position > 0 {
+    other > 0 and is_placed(tasks[other - 1], before.places[other - 1])
+  }
+
+  require is_ready(tasks, problem.now, after.places, other, after.places[other].start - 1)
+  require usage.has_room_at(
+    after,
+    tasks[other].step,
+    after.places[other].oven,
+    after.places[other].start - 1,
+  )
+
+  claim is_ready(tasks, problem.now, before.places, other, after.places[other].start - 1)
+  claim usage.has_room_at(
+    before,
+    tasks[other].step,
+    after.places[other].oven,
+    after.places[other].start - 1,
+  )
+
+  time = after.places[other].start - 1
+  usage.nothing_is_owed(problem.meal.kitchen, tasks, before.places, before, time)
+  usage.booking_makes_no_room(
+    before,
+    after,
+    tasks[at].step,
+    after.places[at],
+    tasks[other].step,
+    after.places[other].oven,
+    time,
+  )
+}
+
+// Dinner is no later than it was, and no step ends any longer before it.
+pub spec fn is_no_worse(layout: Layout, was: Layout) -> Bool {
+  layout.serve_at <= was.serve_at
+    and layout.places.size == was.places.size
+    and every at, place in layout.places {
+      layout.serve_at - place.end <= was.serve_at - was.places[at].end
+    }
+}
+
+pub spec fn places_of(bookings: [Booking]) -> [Place] {
+  bookings.map(booking => Place {
+    start: booking.slot.start,
+    end: booking.slot.end,
+    oven: booking.slot.oven,
+  })
+}
+
+pub proof fn booking_gains_a_second(
+  problem: Problem,
+  planned: Layout,
+  before: Layout,
+  after: Layout,
+  at: Int,
+) {
+  spec tasks = problem.tasks
+
+  require is_sound(problem, before),
+    is_next(tasks, before.places, at),
+    gains_a_second_where_it_can(problem, planned, before)
+  require after.places.size == tasks.size,
+    after.places == before.places.with_item_at(at, after.places[at])
+  require books(before, after, tasks[at].step, after.places[at])
+  require has_room(
+    before,
+    tasks[at].step,
+    after.places[at].oven,
+    after.places[at].start,
+    after.places[at].end,
+  )
+  require planned.places[at].start - 1 <= after.places[at].start <= planned.places[at].start
+  require if after.places[at].start == planned.places[at].start {
+    not is_ready(tasks, problem.now, before.places, at, after.places[at].start - 1)
+      or not has_room(
+        before,
+        tasks[at].step,
+        after.places[at].oven,
+        after.places[at].start - 1,
+        after.places[at].end - 1,
+      )
+  }
+
+  claim gains_a_second_where_it_can(problem, planned, after)
+
+  prove every other in 0..tasks.size {
+    place = after.places[other]
+    if not tasks[other].step.has_started()
+        and place.start != place.end
+        and place.start == planned.places[other].start {
+      is_blocked(problem, after, other)
+    }
+  } by {
+    prove is_timed(problem.meal, tasks, problem.now, before.places, other)
+    booking_unblocks_nothing(problem, before, after, at, other)
+  }
 }

@@ -344,3 +344,49 @@ pub proof fn fits_as_planned(
     }
   }
 }
+
+// Booking a step never makes room for another.
+pub proof fn booking_makes_no_room(
+  before: Layout,
+  after: Layout,
+  booked: Step,
+  place: Place,
+  step: Step,
+  oven: Size?,
+  time: Int,
+) {
+  require books(before, after, booked, place),
+    has_room(before, booked, place.oven, place.start, place.end)
+  require Int.min_value() <= time <= Int.max_value()
+  require every resource in all_cooks..before.ovens.size {
+    timeline_of(before, resource).used_at(time) >= 0
+  }
+
+  claim if has_room_at(after, step, oven, time) { has_room_at(before, step, oven, time) }
+
+  unfold books(before, after, booked, place)
+  prove if place.start <= time < place.end { has_room_at(before, booked, place.oven, time) }
+  prove timeline_of(after, all_cooks).used_at(time)
+    == timeline_of(before, all_cooks).used_at(time) + share(booked, place, all_cooks, time)
+  if oven is some(given) and given < before.ovens.size {
+    prove timeline_of(after, given).used_at(time)
+      == timeline_of(before, given).used_at(time) + share(booked, place, given, time)
+  }
+}
+
+pub proof fn nothing_is_owed(
+  kitchen: Kitchen,
+  tasks: [Task],
+  places: [Place],
+  layout: Layout,
+  time: Time,
+) {
+  require adds_up(kitchen, tasks, places, layout)
+  claim every resource in all_cooks..layout.ovens.size {
+    timeline_of(layout, resource).used_at(time) >= 0
+  } by {
+    unfold adds_up(kitchen, tasks, places, layout)
+    prove adds_up_at(kitchen, tasks, places, timeline_of(layout, resource), resource, time)
+    load_has_a_source(tasks, places, resource, time)
+  }
+}
