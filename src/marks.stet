@@ -27,6 +27,17 @@ pub fn apply(edit meal: Meal, planned: Booking, mark: Mark, now: Time) {
   claim differs_only_in_marks(old meal, meal) and rules.keeps_what_has_started(old meal, meal)
   claim if were_made_by(old meal, now) { were_made_by(meal, now) }
 
+  claim if succeeds {
+    Task { dish, position, .. } = planned.task
+    is_recorded(
+      (old meal).dishes[dish].steps[position],
+      meal.dishes[dish].steps[position],
+      planned.slot.start,
+      mark,
+      now,
+    )
+  }
+
   // No other step is touched.
   claim every dish_at, dish in (old meal).dishes {
     every position, step in dish.steps {
@@ -44,6 +55,29 @@ pub fn apply(edit meal: Meal, planned: Booking, mark: Mark, now: Time) {
   }
 
   meal.dishes[task.dish].steps[task.position].progress = progress
+}
+
+// A start is for the step's full time from now, a finish is now, and a delay is five minutes.
+pub spec fn is_recorded(
+  before: Step,
+  after: Step,
+  planned_start: Time,
+  mark: Mark,
+  now: Time,
+) -> Bool {
+  match (mark, before.progress) {
+    (:started, :waiting | :put_off(_)) => after.progress is :underway(slot)
+      and slot.start == now
+      and slot.end == now + before.minutes * 60
+    (:late, :waiting | :put_off(_)) =>
+      after.progress is :put_off(until) and until == max(planned_start, now) + 300
+    (:late, :underway(was)) => after.progress is :underway(slot)
+      and slot.end == max(was.end, now) + 300
+      and slot.oven == was.oven
+    (:done, :underway(was)) =>
+      after.progress is :done(slot) and slot.end == now and slot.oven == was.oven
+    else => false
+  }
 }
 
 fn finished(step: Step, now: Time) -> Progress {

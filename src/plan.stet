@@ -1,13 +1,16 @@
 // A meal together with its schedule. The planner only proposes a schedule, and it's checked here
 // before anything else sees it.
+part proofs/plan
+
 import ./marks { Mark }
 import ./meal {
   Booking, Meal, Refusal, Step, Time, differs_only_in_marks, is_on_calendar, lists_agree,
-  lists_the_steps,
+  lists_the_steps, steps_are_adjacent,
 }
 import ./planner/crew
+import ./planner/delays
 import ./planner/holdup { Holdup }
-import ./planner/layout { Layout, Problem, Strategy, hasten, lay_out, nudge, postpone }
+import ./planner/layout { Layout, Problem, Strategy, hasten, lay_out, nudge, postpone, suits }
 import ./planner/search { Cost, better_of }
 import ./planner/soundness
 import ./rules
@@ -22,7 +25,7 @@ pub type Plan {
   cushions: List<Bool>,
   cost: Cost,
 }
-  claim marks.are_consistent(@meal)
+  claim marks.are_consistent(@meal) and marks.were_made_by(@meal, @made_at)
   claim rules.no_cook_is_double_booked(@bookings)
   claim rules.no_oven_is_overfilled(@meal.kitchen, @bookings)
   claim rules.no_oven_has_two_temperatures(@bookings)
@@ -34,6 +37,10 @@ pub type Plan {
   claim is_running_order(@bookings, @running_order)
   claim every booking in @bookings { rules.stays_where_it_was_marked(booking, @made_at) }
   claim every booking in @bookings { rules.has_its_full_time(booking) }
+  claim every booking in @bookings {
+    booking.task.step.has_started()
+      or booking.slot.end == booking.slot.start + booking.task.step.minutes * 60
+  }
   claim rules.is_served_when_ready(@meal, @bookings, @serve_at)
   claim (@serve_at > @meal.serve_at) == (@holdups.size > 0)
   claim rules.explains_lateness(@meal, @bookings, @holdups, @made_at, @serve_at)
@@ -60,6 +67,7 @@ pub fn Plan.new(meal: Meal, clock: Time) -> Plan {
 fn build(problem: Problem, strategy: Strategy, layout: Layout, previous: [Booking]) -> Plan {
   proved require soundness.is_finished(problem, layout)
   claim result.meal == problem.meal and result.made_at == problem.now
+  claim result.bookings.map(booking => booking.task) == problem.tasks
   claim result.serve_at == layout.serve_at and result.cost == search.cost_of(problem, layout)
 
   meal = problem.meal
@@ -72,6 +80,17 @@ fn build(problem: Problem, strategy: Strategy, layout: Layout, previous: [Bookin
     panic("the planner proposed a schedule that breaks a rule")
   }
 
+  prove marks.are_consistent(meal) and marks.were_made_by(meal, problem.now) by {
+    unfold soundness.is_plannable(meal, problem.tasks, problem.now)
+  }
+
+  proof lists_agree(
+    meal,
+    problem.tasks,
+    meal,
+    bookings.map(booking => booking.task),
+    problem.tasks.size + 1,
+  )
   proof overwait_is_counted(problem, layout, bookings, bookings.size)
   Plan {
     meal: copy meal,
@@ -88,20 +107,10 @@ fn build(problem: Problem, strategy: Strategy, layout: Layout, previous: [Bookin
 // The cost is worked out from the layout, so the bookings have to agree with that.
 fn follows_layout(problem: Problem, layout: Layout, bookings: [Booking]) -> Bool {
   every at, booking in bookings {
-    problem.tasks.get(at) == booking.task and layout.places.get(at)?.end == booking.slot.end
+    problem.tasks.get(at) == booking.task
+      and layout.places.get(at)?.end == booking.slot.end
+      and layout.places[at].start == booking.slot.start
   }
-}
-
-proof fn overwait_is_counted(problem: Problem, layout: Layout, bookings: [Booking], count: Int) {
-  require 0 <= count <= bookings.size, count <= problem.tasks.size, count <= layout.places.size
-  require every at in 0..count {
-    bookings[at].task == problem.tasks[at] and bookings[at].slot.end == layout.places[at].end
-  }
-
-  claim search.total_overwait(problem, layout, count)
-    == rules.total_too_long(problem.meal, bookings[..count], layout.serve_at)
-
-  if count > 0 { overwait_is_counted(problem, layout, bookings, count - 1) }
 }
 
 // The order has each booking once, and none comes after one that starts later.
@@ -121,13 +130,66 @@ fn by_start(bookings: [Booking]) -> List<Size> {
   List.filled_by(bookings.size, at => Size(at)).sorted_by(at => bookings[at].slot.start)
 }
 
+// The plan has no step that should have started or ended before this time.
+pub spec fn Plan.is_up_to_date(self, time: Int) -> Bool {
+  every booking in @bookings {
+    match booking.task.step.progress {
+      :waiting | :put_off(_) => booking.slot.start >= time
+      :underway(_) => booking.slot.end >= time
+      :done(_) => true
+    }
+  }
+}
+
+// Suppose that dinner and every unstarted step of `before` simply slipped by the delay. This plan's
+// food waits too long by no more than it would then, and only if by less is dinner any later.
+pub spec fn Plan.costs_no_more_than(self, delay: Int, before: Plan) -> Bool {
+  (rules.total_too_long(@meal, @bookings, @serve_at), @serve_at)
+    <= (@overwait_if_slipped(delay, before), before.serve_at + delay)
+}
+
+spec fn Plan.overwait_if_slipped(self, delay: Int, before: Plan) -> Int {
+  range_list(0, min(@bookings.size, before.bookings.size))
+    .sum(at => @minutes_if_slipped(delay, before, at))
+}
+
+spec fn Plan.minutes_if_slipped(self, delay: Int, before: Plan, at: Int) -> Int {
+  require 0 <= at < @bookings.size, at < before.bookings.size
+
+  Booking { task, slot } = @bookings[at]
+  ready_at = if task.step.has_started() { slot.end } else { before.bookings[at].slot.end + delay }
+  rules.minutes_too_long(@meal, task, ready_at, before.serve_at + delay)
+}
+
 // Replans if a step should have started or ended by now, or if the clock has been set back.
 pub fn Plan.catch_up(edit self, clock: Time) {
-  claim @meal == old @meal
+  spec present = marks.present(old @meal, clock)
+  claim @meal == old @meal and @is_up_to_date(present)
+
+  // Time that passes costs dinner no more than its own length.
+  claim every delay: Int {
+    if delay >= 0 and (old self).is_up_to_date(present - delay) {
+      @costs_no_more_than(delay, old self)
+    }
+  }
 
   now = marks.present(@meal, clock)
   if now < @made_at or @bookings.any(booking => due_at(booking) is some(due) and due < now) {
-    self = @replanned(Problem.new(@meal, now), only_searches_if_worse: now > @made_at)
+    problem = Problem.new(@meal, now)
+    proof marks_keep_the_steps(self, problem)
+    prove every delay: Int {
+      if delay >= 0 and @is_up_to_date(now - delay) { @can_absorb(problem, delay) }
+    } by {
+      time_can_be_absorbed(self, problem, delay)
+    }
+
+    self = @replanned(problem, only_searches_if_worse: now > @made_at)
+  } else {
+    prove every delay: Int {
+      if delay >= 0 { @costs_no_more_than(delay, self) }
+    } by {
+      keeping_a_plan_costs_nothing(self, delay, @bookings.size)
+    }
   }
 }
 
@@ -135,11 +197,54 @@ pub fn Plan.catch_up(edit self, clock: Time) {
 pub fn Plan.mark(edit self, at: Size, mark: Mark, clock: Time) {
   require at < @bookings.size
 
+  spec present = marks.present(old @meal, clock)
+  claim if fails {
+    identical(self, old self)
+  } else {
+    @is_up_to_date(present) and @bookings.size == old @bookings.size
+  }
+
+  // A late mark costs five minutes at most. Finishing a step costs nothing, and nor does starting
+  // it when and where it was planned.
+  claim if succeeds and (old self).is_up_to_date(present) {
+    match mark {
+      :late => @costs_no_more_than(5 * 60, old self)
+      :done => @costs_no_more_than(0, old self)
+      :started => {
+        planned = (old self).bookings[at].slot
+        if present == planned.start
+            and @bookings.get(at) is some(booking)
+            and booking.slot.oven == planned.oven {
+          @costs_no_more_than(0, old self)
+        }
+      }
+    }
+  }
+
   now = marks.present(@meal, clock)
   var marked = copy @meal
   marks.apply(edit marked, @bookings[at], mark, now)
   marks.check_consistent(marked)  // Otherwise it could be saved and never read back.
-  self = @replanned(Problem.new(marked, now), only_searches_if_worse: false)
+  problem = Problem.new(marked, now)
+  proof marks_keep_the_steps(self, problem)
+  prove every other, task in problem.tasks {
+    other == at or task.step == @bookings[other].task.step
+  }
+
+  spec place = soundness.marked_place(problem.tasks[at].step, now)
+  spec is_as_planned = mark is not :started
+    or (now == @bookings[at].slot.start and place.oven == @bookings[at].slot.oven)
+  prove marks.is_recorded(
+    @bookings[at].task.step,
+    problem.tasks[at].step,
+    @bookings[at].slot.start,
+    mark,
+    now,
+  )
+  proof if @is_up_to_date(now) and is_as_planned { mark_can_be_absorbed(self, problem, at, mark) }
+  self = @replanned(problem, only_searches_if_worse: false)
+  prove @bookings[at].task == problem.tasks[at]
+    and rules.stays_where_it_was_marked(@bookings[at], now)
 }
 
 // Cooks can't follow a plan that keeps being shuffled. So steps are only nudged while that keeps
@@ -148,13 +253,34 @@ pub fn Plan.mark(edit self, at: Size, mark: Mark, clock: Time) {
 fn Plan.replanned(self, problem: Problem, only_searches_if_worse: Bool) -> Plan {
   proved require differs_only_in_marks(@meal, problem.meal)
   proved require rules.keeps_what_has_started(@meal, problem.meal)
-  claim result.meal == problem.meal
+  claim result.meal == problem.meal and result.made_at == problem.now
+  claim result.bookings.map(booking => booking.task) == problem.tasks
+  claim every delay: Int {
+    if @can_absorb(problem, delay) { result.costs_no_more_than(delay, self) }
+  }
+
   claim result.cost.late_seconds == result.serve_at - problem.meal.serve_at
   claim @has_same_steps(problem) and @is_no_worse_than_carrying_on(problem, result.cost)
 
   proof marks_keep_the_steps(self, problem)
   var strategy = @as_strategy(problem)
   var layout = nudge(problem, strategy, @bookings)
+  prove soundness.is_by_start(strategy.order, soundness.places_of(@bookings))
+  prove every delay: Int {
+    if @can_absorb(problem, delay) { delays.can_slip(problem, strategy, @bookings, delay) }
+  } by {
+    absorbed_delay_can_be_followed(self, problem, delay)
+  }
+
+  prove every delay: Int {
+    if @can_absorb(problem, delay) and layout.serve_at <= @serve_at {
+      delays.beats_slipping(problem, layout, @bookings, @serve_at, delay)
+    }
+  } by {
+    delays.slipping_carries_on(problem, strategy, layout, @bookings, @serve_at, 0, delay)
+    delays.carrying_on_waits_no_longer(problem, layout, @bookings, @serve_at, delay)
+  }
+
   if layout.serve_at > problem.meal.serve_at {
     layout = better_of(problem, @carried_on(problem, strategy, layout), lay_out(problem, strategy))
   }
@@ -169,7 +295,20 @@ fn Plan.replanned(self, problem: Problem, only_searches_if_worse: Bool) -> Plan 
     }
   }
 
-  build(problem, strategy, layout, @bookings)
+  prove every delay: Int {
+    if @can_absorb(problem, delay) {
+      delays.beats_slipping(problem, layout, @bookings, @serve_at, delay)
+    }
+  }
+
+  next = build(problem, strategy, layout, @bookings)
+  prove every delay: Int {
+    if @can_absorb(problem, delay) { next.costs_no_more_than(delay, self) }
+  } by {
+    beating_a_slip_costs_no_more(self, problem, layout, next, delay)
+  }
+
+  next
 }
 
 // Food waits too long by no more than it would by carrying on, and only if it does so by less is
@@ -191,34 +330,40 @@ spec fn Plan.is_no_worse_than_carrying_on(self, problem: Problem, next: Cost) ->
 fn Plan.carried_on(self, problem: Problem, strategy: Strategy, take nudged: Layout) -> Layout {
   proved require soundness.is_valid_order(problem.tasks, strategy.order)
     and soundness.is_finished(problem, nudged)
+  proved require delays.has_slipped(problem, nudged, @bookings, 0)
+    and @meal.serve_at == problem.meal.serve_at
   claim soundness.is_finished(problem, result)
-
-  if nudged.serve_at <= @serve_at { return hasten(problem, nudged) }
-  postponed = postpone(problem, strategy, @bookings, @serve_at)
-  better_of(problem, hasten(problem, nudged), hasten(problem, postponed))
-}
-
-// The problem is this plan's meal, perhaps with more marks.
-spec fn Plan.has_same_steps(self, problem: Problem) -> Bool {
-  problem.meal.serve_at == @meal.serve_at
-    and problem.meal.kitchen == @meal.kitchen
-    and problem.tasks.size == @bookings.size
-    and every at, task in problem.tasks {
-      was = @bookings[at].task
-      (task.dish, task.position) == (was.dish, was.position)
-        and task.step == Step { ..was.step, progress: task.step.progress }
-        and (task.step.has_started() or not was.step.has_started())
+  claim every delay: Int {
+    if delays.can_slip(problem, strategy, @bookings, delay) {
+      delays.beats_slipping(problem, result, @bookings, @serve_at, delay)
     }
-}
+  }
 
-proof fn marks_keep_the_steps(plan: Plan, problem: Problem) {
-  require differs_only_in_marks(plan.meal, problem.meal)
-  require rules.keeps_what_has_started(plan.meal, problem.meal)
-  claim plan.has_same_steps(problem)
+  if nudged.serve_at <= @serve_at {
+    hastened = hasten(problem, nudged)
+    prove every delay: Int {
+      if delays.can_slip(problem, strategy, @bookings, delay) {
+        delays.beats_slipping(problem, hastened, @bookings, @serve_at, delay)
+      }
+    } by {
+      delays.slipping_carries_on(problem, strategy, old nudged, @bookings, @serve_at, 0, delay)
+      delays.carrying_on_waits_no_longer(problem, hastened, @bookings, @serve_at, delay)
+    }
 
-  tasks = plan.bookings.map(booking => booking.task)
-  prove lists_the_steps(plan.meal, tasks)
-  lists_agree(plan.meal, tasks, problem.meal, problem.tasks, tasks.size + 1)
+    return hastened
+  }
+
+  postponed = hasten(problem, postpone(problem, strategy, @bookings, @serve_at))
+  prove delays.is_ready_by(problem, @bookings, @serve_at)
+  prove every delay: Int {
+    if delays.can_slip(problem, strategy, @bookings, delay) {
+      delays.beats_slipping(problem, postponed, @bookings, @serve_at, delay)
+    }
+  } by {
+    delays.carrying_on_waits_no_longer(problem, postponed, @bookings, @serve_at, delay)
+  }
+
+  better_of(problem, hasten(problem, nudged), postponed)
 }
 
 // The order and the ovens that this plan has for the steps that are left.

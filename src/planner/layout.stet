@@ -6,6 +6,7 @@
 // The cooks are only counted here, and get their jobs afterward.
 import ../marks
 import ../meal { Booking, Dish, Heat, Meal, Step, Task, Time, lists_the_steps, steps_are_adjacent }
+import ./delays { can_slip }
 import ./soundness { has_placed, is_finished, is_sound, is_valid_order }
 import ./timeline { Need, Timeline }
 import ./usage
@@ -279,15 +280,38 @@ fn by_start(problem: Problem, planned: Layout) -> List<Size> {
 // no step moves further than the slip or the longest delay, since it would fit there as it did.
 pub fn nudge(problem: Problem, strategy: Strategy, planned: [Booking], slip: Int = 0) -> Layout {
   proved require is_valid_order(problem.tasks, strategy.order)
-  claim is_finished(problem, result)
+  claim is_finished(problem, result) and delays.has_slipped(problem, result, planned, slip)
+  claim every delay: Int {
+    if slip <= delay and can_slip(problem, strategy, planned, delay) {
+      soundness.keeps_up(problem.tasks, result.places, soundness.places_of(planned), delay)
+    }
+  }
 
+  spec places = soundness.places_of(planned)
   var layout = problem.base
   for turn, at in strategy.order {
     invariant has_placed(problem, layout, strategy.order, turn)
+      and delays.has_slipped(problem, layout, planned, slip)
+    invariant every delay: Int {
+      if slip <= delay and can_slip(problem, strategy, planned, delay) {
+        soundness.keeps_up(problem.tasks, layout.places, places, delay)
+      }
+    }
 
     from = max(problem.now, planned[at].slot.start + slip)
     proof soundness.next_in_order(problem, layout, strategy.order, turn)
+    spec before = layout
     layout.book_earliest(problem, at, from, strategy.ovens[at])
+    prove every delay: Int {
+      if slip <= delay and can_slip(problem, strategy, planned, delay) {
+        soundness.keeps_up(problem.tasks, layout.places, places, delay)
+      }
+    } by {
+      soundness.next_can_keep_up(problem, before, places, delay, strategy.order, turn)
+      prove suits(places[at], problem.tasks[at].step, layout.ovens.size, none)
+      prove layout.places[at].oven == places[at].oven
+      prove layout.places[at].start <= places[at].start + delay
+    }
   }
 
   layout
@@ -303,10 +327,34 @@ pub fn postpone(
 ) -> Layout {
   proved require is_valid_order(problem.tasks, strategy.order)
   claim is_finished(problem, result)
+  claim every delay: Int {
+    if can_slip(problem, strategy, planned, delay)
+        and delays.is_ready_by(problem, planned, planned_for) {
+      delays.carries_on(problem, result, planned, planned_for, delay)
+    }
+  }
 
+  spec is_ready = delays.is_ready_by(problem, planned, planned_for)
   var slip = 0
   loop {
+    invariant every delay: Int {
+      if is_ready and can_slip(problem, strategy, planned, delay) { slip <= delay }
+    }
+
     layout = nudge(problem, strategy, planned, slip)
+    prove every delay: Int {
+      if is_ready and can_slip(problem, strategy, planned, delay) {
+        layout.serve_at <= planned_for + delay
+          and (layout.serve_at > planned_for + slip
+            or delays.carries_on(problem, layout, planned, planned_for, delay))
+      }
+    } by {
+      delays.keeping_up_serves_in_time(problem, layout, planned, planned_for, delay)
+      if layout.serve_at <= planned_for + slip {
+        delays.slipping_carries_on(problem, strategy, layout, planned, planned_for, slip, delay)
+      }
+    }
+
     if layout.serve_at <= planned_for + slip { return layout }
     slip = layout.serve_at - planned_for
   }

@@ -71,9 +71,19 @@ pub fn cost_of(problem: Problem, layout: Layout) -> Cost {
   cost
 }
 
+// Food waits too long by less, or by the same with dinner no later.
+pub spec fn is_as_good(problem: Problem, layout: Layout, other: Layout) -> Bool {
+  count = problem.tasks.size
+  count <= layout.places.size
+    and count <= other.places.size
+    and (total_overwait(problem, layout, count), layout.serve_at)
+      <= (total_overwait(problem, other, count), other.serve_at)
+}
+
 pub fn better_of(problem: Problem, take layout: Layout, take other: Layout) -> Layout {
   claim identical(result, old layout) or identical(result, old other)
   claim cost_of(problem, result) <= cost_of(problem, layout)
+  claim is_as_good(problem, result, old layout) and is_as_good(problem, result, old other)
 
   if cost_of(problem, other) < cost_of(problem, layout) { other } else { layout }
 }

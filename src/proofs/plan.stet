@@ -1,0 +1,160 @@
+// The lemmas that carry what's proved of layouts over to plans.
+part of plan
+
+// The plan could still be followed `delay` seconds late, with the problem's marks and time.
+spec fn Plan.can_absorb(self, problem: Problem, delay: Int) -> Bool {
+  delay >= 0 and problem.tasks.size == @bookings.size and every at, task in problem.tasks {
+    was = @bookings[at]
+    if task.step.has_started() {
+      marked = soundness.marked_place(task.step, problem.now)
+      marked.oven == was.slot.oven
+        and marked.end <= was.slot.end + delay
+        and (was.task.step.has_started() or every other in @bookings {
+          other.task.step.has_started() or was.slot.start <= other.slot.start
+        })
+    } else {
+      was.slot.start + delay >= problem.now
+        and if task.step.progress is :put_off(until) { was.slot.start + delay >= until }
+    }
+  }
+}
+
+proof fn absorbed_delay_can_be_followed(plan: Plan, problem: Problem, delay: Int) {
+  require plan.has_same_steps(problem), plan.can_absorb(problem, delay)
+  claim soundness.can_follow(problem, soundness.places_of(plan.bookings), delay)
+
+  (tasks, bookings) = (problem.tasks, plan.bookings)
+  delays.safe_bookings_are_workable(problem.meal.kitchen, tasks, bookings)
+  prove every booking in bookings {
+    if booking.task.step.has_started() {
+      booking.slot.start <= plan.made_at
+    } else {
+      booking.slot.start >= plan.made_at
+    }
+  }
+
+  prove every at in 0..tasks.size {
+    if tasks[at].position > 0 {
+      at > 0 and bookings[at - 1].slot.end <= bookings[at].slot.start
+    }
+  } by {
+    steps_are_adjacent(problem.meal, tasks, at)
+  }
+
+  prove every at in 0..tasks.size {
+    tasks[at].step.has_started()
+      or suits(
+        soundness.places_of(bookings)[at],
+        tasks[at].step,
+        problem.meal.kitchen.ovens.size,
+        none,
+      )
+  } by {
+    prove rules.has_what_it_needs(plan.meal.kitchen, bookings[at])
+  }
+}
+
+proof fn beating_a_slip_costs_no_more(
+  before: Plan,
+  problem: Problem,
+  layout: Layout,
+  after: Plan,
+  delay: Int,
+) {
+  require delays.beats_slipping(problem, layout, before.bookings, before.serve_at, delay)
+  require after.meal == problem.meal,
+    after.made_at == problem.now,
+    after.serve_at == layout.serve_at
+  require after.bookings.map(booking => booking.task) == problem.tasks,
+    before.bookings.size == problem.tasks.size
+  require after.cost.overwait_minutes == search.total_overwait(problem, layout, problem.tasks.size)
+  claim after.costs_no_more_than(delay, before)
+
+  prove every at, booking in after.bookings {
+    booking.task == problem.tasks[at]
+      and if booking.task.step.has_started() {
+        booking.slot.end == soundness.marked_place(booking.task.step, problem.now).end
+      }
+  }
+
+  prove after.overwait_if_slipped(delay, before)
+    == delays.slipped_overwait(problem, before.bookings, before.serve_at, delay)
+}
+
+proof fn keeping_a_plan_costs_nothing(plan: Plan, delay: Int, count: Int) {
+  require delay >= 0, 0 <= count <= plan.bookings.size
+  claim rules.total_too_long(plan.meal, plan.bookings[..count], plan.serve_at)
+    <= range_list(0, count).sum(at => plan.minutes_if_slipped(delay, plan, at))
+
+  if count > 0 { keeping_a_plan_costs_nothing(plan, delay, count - 1) }
+}
+
+proof fn time_can_be_absorbed(plan: Plan, problem: Problem, delay: Int) {
+  require problem.meal == plan.meal,
+    plan.has_same_steps(problem),
+    delay >= 0,
+    plan.is_up_to_date(problem.now - delay)
+  claim plan.can_absorb(problem, delay)
+
+  prove every at, task in problem.tasks { task.step == plan.bookings[at].task.step }
+}
+
+proof fn mark_can_be_absorbed(plan: Plan, problem: Problem, at: Int, mark: Mark) {
+  require plan.has_same_steps(problem),
+    plan.is_up_to_date(problem.now),
+    0 <= at < plan.bookings.size
+  require every other, task in problem.tasks {
+    other == at or task.step == plan.bookings[other].task.step
+  }
+
+  require marks.is_recorded(
+    plan.bookings[at].task.step,
+    problem.tasks[at].step,
+    plan.bookings[at].slot.start,
+    mark,
+    problem.now,
+  )
+  require if mark is :started {
+    marked = soundness.marked_place(problem.tasks[at].step, problem.now)
+    marked.start == plan.bookings[at].slot.start and marked.oven == plan.bookings[at].slot.oven
+  }
+
+  claim plan.can_absorb(problem, if mark is :late { 5 * 60 } else { 0 })
+
+  prove rules.stays_where_it_was_marked(plan.bookings[at], plan.made_at)
+}
+
+// The problem is this plan's meal, perhaps with more marks.
+spec fn Plan.has_same_steps(self, problem: Problem) -> Bool {
+  problem.meal.serve_at == @meal.serve_at
+    and problem.meal.kitchen == @meal.kitchen
+    and problem.tasks.size == @bookings.size
+    and every at, task in problem.tasks {
+      was = @bookings[at].task
+      (task.dish, task.position) == (was.dish, was.position)
+        and task.step == Step { ..was.step, progress: task.step.progress }
+        and (task.step.has_started() or not was.step.has_started())
+    }
+}
+
+proof fn marks_keep_the_steps(plan: Plan, problem: Problem) {
+  require differs_only_in_marks(plan.meal, problem.meal)
+  require rules.keeps_what_has_started(plan.meal, problem.meal)
+  claim plan.has_same_steps(problem)
+
+  tasks = plan.bookings.map(booking => booking.task)
+  prove lists_the_steps(plan.meal, tasks)
+  lists_agree(plan.meal, tasks, problem.meal, problem.tasks, tasks.size + 1)
+}
+
+proof fn overwait_is_counted(problem: Problem, layout: Layout, bookings: [Booking], count: Int) {
+  require 0 <= count <= bookings.size, count <= problem.tasks.size, count <= layout.places.size
+  require every at in 0..count {
+    bookings[at].task == problem.tasks[at] and bookings[at].slot.end == layout.places[at].end
+  }
+
+  claim search.total_overwait(problem, layout, count)
+    == rules.total_too_long(problem.meal, bookings[..count], layout.serve_at)
+
+  if count > 0 { overwait_is_counted(problem, layout, bookings, count - 1) }
+}
