@@ -10,7 +10,9 @@ import ./meal {
 import ./planner/crew
 import ./planner/delays
 import ./planner/holdup { Holdup }
-import ./planner/layout { Layout, Problem, Strategy, hasten, lay_out, nudge, postpone, suits }
+import ./planner/layout {
+  Layout, Problem, Strategy, hasten, is_tight, lay_out, nudge, postpone, suits,
+}
 import ./planner/search { Cost, better_of }
 import ./planner/soundness
 import ./rules
@@ -65,7 +67,7 @@ pub fn Plan.new(meal: Meal, clock: Time) -> Plan {
 }
 
 fn build(problem: Problem, strategy: Strategy, layout: Layout, previous: [Booking]) -> Plan {
-  proved require soundness.is_finished(problem, layout)
+  proved require is_tight(problem, layout)
   claim result.meal == problem.meal and result.made_at == problem.now
   claim result.bookings.map(booking => booking.task) == problem.tasks
   claim result.serve_at == layout.serve_at and result.cost == search.cost_of(problem, layout)
@@ -332,7 +334,7 @@ fn Plan.carried_on(self, problem: Problem, strategy: Strategy, take nudged: Layo
     and soundness.is_finished(problem, nudged)
   proved require delays.has_slipped(problem, nudged, @bookings, 0)
     and @meal.serve_at == problem.meal.serve_at
-  claim soundness.is_finished(problem, result)
+  claim is_tight(problem, result)
   claim every delay: Int {
     if delays.can_slip(problem, strategy, @bookings, delay) {
       delays.beats_slipping(problem, result, @bookings, @serve_at, delay)

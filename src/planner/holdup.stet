@@ -1,9 +1,14 @@
 // Finds what's making dinner late, by trying to start every step a second sooner. Those that can't
 // are stuck. It starts at a stuck step that ends last, and keeps asking what that step was waiting
 // for, until it comes to one that waited for no other.
-import ./layout { Layout, Problem, cook_need, oven_need, start_sooner }
+part proofs/holdup
+
+import ../loads { all_cooks, amount }
+import ../meal { Time, steps_are_adjacent }
+import ./layout { Layout, Problem, cook_need, is_tight, oven_need, start_sooner }
 import ./search { overwait_minutes }
 import ./soundness { is_finished }
+import ./usage
 
 // A case's value is the other task that's involved.
 pub type Cause =
@@ -17,33 +22,135 @@ pub type Cause =
 
 pub data Holdup { task: Size, cause: Cause }
 
-// Returns the chain from its root. A step that only waited for its own dish is left out. `planned`
-// has to be a late layout from `hasten`, which can't be served a second sooner.
+pub spec fn holder_of(cause: Cause) -> Size? {
+  if cause is :needs_cook(other) | :needs_oven(other) { other } else { none }
+}
+
+// What `rules.explains_lateness` asks of a holdup, for a layout whose cooks are only counted.
+pub spec fn is_real(problem: Problem, layout: Layout, holdup: Holdup) -> Bool {
+  (tasks, places) = (problem.tasks, layout.places)
+  if places.size != tasks.size or holdup.task >= tasks.size { return false }
+  (task, place) = (tasks[holdup.task], places[holdup.task])
+  match holdup.cause {
+    :finished => task.step.progress is :done(_)
+    :underway => task.step.progress is :underway(_)
+    :put_off => task.step.progress == :put_off(place.start)
+    :starts_now => not task.step.has_started() and place.start == problem.now
+    :held_back => not task.step.has_started()
+      and place.start > problem.now
+      and problem.meal.dishes.get(task.dish) is some(dish)
+      and task.position + 1 == dish.steps.size
+      and layout.serve_at - place.end >= dish.wait_minutes * 60
+    :needs_oven(other) => other < tasks.size
+      and places[other].end == place.start
+      and place.oven is not none
+      and places[other].oven == place.oven
+    :needs_cook(other) => other < tasks.size
+      and places[other].start < places[other].end
+      and places[other].end == place.start
+      and not task.step.has_started()
+      and tasks[other].step.hands > 0
+      and task.step.hands > 0
+      and (place.start > problem.now
+        or (problem.now > Int.min_value()
+          and usage.load(tasks, places, all_cooks, problem.now - 1) + task.step.hands
+            > problem.meal.kitchen.cooks.size))
+  }
+}
+
+pub spec fn runs_on(problem: Problem, layout: Layout, from: Int, to: Int) -> Bool {
+  0 <= from <= to < min(problem.tasks.size, layout.places.size)
+    and problem.tasks[from].dish == problem.tasks[to].dish
+    and every at in from..to { layout.places[at].end == layout.places[at + 1].start }
+}
+
+pub spec fn start_of(layout: Layout, holdup: Holdup) -> Int {
+  layout.places.get(holdup.task)?.start else 0
+}
+
+// The holdups are real, each starts after the one before it, and they lead to the serving time.
+pub spec fn is_chain(problem: Problem, layout: Layout, holdups: [Holdup]) -> Bool {
+  (every holdup in holdups { is_real(problem, layout, holdup) })
+    and (every j in 0..holdups.size {
+      every i in 0..j { start_of(layout, holdups[i]) < start_of(layout, holdups[j]) }
+    })
+    and (every i in 0..holdups.size {
+      if holder_of(holdups[i].cause) is some(other) {
+        i > 0 and runs_on(problem, layout, holdups[i - 1].task, other)
+      } else {
+        i == 0
+      }
+    })
+    and if holdups.last() is some(last) {
+      any at in 0..layout.places.size {
+        layout.places[at].end == layout.serve_at and runs_on(problem, layout, last.task, at)
+      }
+    }
+}
+
+// Returns the chain from its root. A step that only waited for its own dish is left out.
 pub fn find(problem: Problem, planned: Layout) -> List<Holdup> {
-  proved require is_finished(problem, planned)
-  claim result.size > 0
+  proved require is_tight(problem, planned) and planned.serve_at > problem.meal.serve_at
+  claim result.size > 0 and is_chain(problem, planned, result)
 
   sooner = start_sooner(problem, planned, 1)
   var at = sooner.places.find_max_by(place => place.end) else panic("an empty menu is never late")
   var chain = List<Holdup>()
+  spec last = at
+  spec var target = at
+  proof each_moves_a_second_or_is_stuck(problem, planned, sooner)
+  prove sooner.serve_at >= planned.serve_at
+  prove sooner.places[last].end == planned.serve_at and planned.places[last].end == planned.serve_at
   loop {
+    invariant is_stuck(planned, sooner, at) and runs_on(problem, planned, at, target)
+    invariant leads_back(problem, planned, chain, last, target)
+    invariant every holdup in chain { planned.places[at].start < start_of(planned, holdup) }
+    invariant every j in 0..chain.size {
+      every i in 0..j { start_of(planned, chain[i]) > start_of(planned, chain[j]) }
+    }
+
+    proof steps_are_adjacent(problem.meal, problem.tasks, at)
     cause = cause_of(problem, planned, sooner, at) else {
       at -= 1
       continue
     }
 
+    spec earlier = chain
     chain.push(Holdup { task: at, cause })
     match cause {
-      :needs_cook(other) | :needs_oven(other) => at = other
-      :finished | :underway | :put_off | :starts_now | :held_back => return chain.reversed()
+      :needs_cook(other) | :needs_oven(other) => {
+        at = other
+        spec target = other
+      }
+      :finished | :underway | :put_off | :starts_now | :held_back => {
+        proof root_completes_the_chain(
+          problem,
+          planned,
+          earlier,
+          Holdup { task: at, cause },
+          last,
+          target,
+        )
+        return chain.reversed()
+      }
     }
   }
 }
 
 // Why a task is stuck, or none if it's waiting for the step before it in its dish.
 fn cause_of(problem: Problem, planned: Layout, sooner: Layout, at: Size) -> Cause? {
-  proved require is_finished(problem, planned)
+  proved require is_attempt(problem, planned, sooner) and is_stuck(planned, sooner, at)
+  claim if result is some(cause) { is_real(problem, planned, Holdup { task: at, cause }) }
+  claim if result is some(cause) and holder_of(cause) is some(other) {
+    holds_until(problem, planned, sooner, other, planned.places[at].start)
+  }
 
+  claim if result is none {
+    problem.tasks[at].position > 0
+      and holds_until(problem, planned, sooner, at - 1, planned.places[at].start)
+  }
+
+  proof each_moves_a_second_or_is_stuck(problem, planned, sooner)
   task = problem.tasks[at]
   place = planned.places[at]
   match task.step.progress {
@@ -61,6 +168,12 @@ fn cause_of(problem: Problem, planned: Layout, sooner: Layout, at: Size) -> Caus
       and problem.tasks[other].step.progress is not :done(_)
   })
 
+  prove every other in ending { holds_until(problem, planned, sooner, other, place.start) }
+  prove every other in 0..problem.tasks.size {
+    if holds_until(problem, planned, sooner, other, place.start) { ending.has(Size(other)) }
+  }
+
+  proof if place.start > problem.now { stuck_step_waits(problem, planned, sooner, at) }
   if task.position > 0 and ending.has(Size(at - 1)) { return none }
   if is_held_back(problem, planned, at) { return :held_back }
 
@@ -73,6 +186,7 @@ fn cause_of(problem: Problem, planned: Layout, sooner: Layout, at: Size) -> Caus
 
   if not sooner.cooks.has_room(place.start - 1, cook_need(task.step))
       and ending.first_where(other => problem.tasks[other].step.hands > 0) is some(holder) {
+    proof cooks_only_run_out(problem, planned, sooner, task.step.hands, place.start - 1)
     return :needs_cook(holder)
   }
 
@@ -84,6 +198,11 @@ fn cause_of(problem: Problem, planned: Layout, sooner: Layout, at: Size) -> Caus
 // it: its cooks and oven stand free, and dinner would be sooner if that dish were made early.
 fn is_held_back(problem: Problem, planned: Layout, at: Size) -> Bool {
   proved require is_finished(problem, planned)
+    and at < problem.tasks.size
+    and not problem.tasks[at].step.has_started()
+  claim if result {
+    is_real(problem, planned, Holdup { task: at, cause: :held_back })
+  }
 
   task = problem.tasks[at]
   place = planned.places[at]
@@ -101,6 +220,8 @@ fn is_held_back(problem: Problem, planned: Layout, at: Size) -> Bool {
   }
 
   early = start_sooner(problem, planned, 1, early_dish: task.dish)
+  prove soundness.is_timed(problem.meal, problem.tasks, problem.now, planned.places, at)
+  prove soundness.is_timed(problem.meal, problem.tasks, problem.now, early.places, at)
   early.serve_at < planned.serve_at
     and overwait_minutes(dish, early.places[at].end, early.serve_at)
       > overwait_minutes(dish, place.end, planned.serve_at)

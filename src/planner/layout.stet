@@ -97,7 +97,7 @@ pub fn oven_need(heat: Heat) -> Need { Need { amount: heat.racks, degrees: heat.
 
 pub fn lay_out(problem: Problem, strategy: Strategy) -> Layout {
   proved require is_valid_order(problem.tasks, strategy.order)
-  claim is_finished(problem, result)
+  claim is_tight(problem, result)
 
   hasten(problem, sketch(problem, strategy))
 }
@@ -159,10 +159,18 @@ fn lay_out_forward(problem: Problem, strategy: Strategy) -> Layout {
   layout
 }
 
+// The layout is finished, and if it's late, starting its steps a second sooner wouldn't help.
+pub spec fn is_tight(problem: Problem, layout: Layout) -> Bool {
+  is_finished(problem, layout)
+    and if layout.serve_at > problem.meal.serve_at {
+      if start_sooner(problem, layout, 1) returns sooner { sooner.serve_at >= layout.serve_at }
+    }
+}
+
 // Brings dinner forward until it's on time, or can't gain another second.
 pub fn hasten(problem: Problem, take planned: Layout) -> Layout {
   proved require is_finished(problem, planned)
-  claim is_finished(problem, result) and soundness.is_no_worse(result, old planned)
+  claim is_tight(problem, result) and soundness.is_no_worse(result, old planned)
 
   var layout = planned
   while try_to_gain(problem, edit layout, 1) {
@@ -184,6 +192,7 @@ pub fn hasten(problem: Problem, take planned: Layout) -> Layout {
 fn try_to_gain(problem: Problem, edit layout: Layout, seconds: Int) -> Bool {
   proved require is_finished(problem, layout) and seconds > 0
   claim is_finished(problem, layout) and soundness.is_no_worse(layout, old layout)
+  claim if seconds == 1 and not result { is_tight(problem, layout) }
 
   if layout.serve_at - problem.meal.serve_at < seconds { return false }
   sooner = start_sooner(problem, layout, seconds)
