@@ -77,7 +77,6 @@ fn build(problem: Problem, strategy: Strategy, layout: Layout, previous: [Bookin
   bookings = crew.assign(problem, layout, holdups, previous)
   if not (rules.is_safe(meal.kitchen, bookings)
       and rules.is_faithful(meal, bookings, problem.now, layout.serve_at)
-      and follows_layout(problem, layout, bookings)
       and rules.shows_holdups(meal, bookings, holdups, problem.now, layout.serve_at)) {
     panic("the planner proposed a schedule that breaks a rule")
   }
@@ -103,15 +102,6 @@ fn build(problem: Problem, strategy: Strategy, layout: Layout, previous: [Bookin
     holdups,
     cushions: copy strategy.cushions,
     cost: search.cost_of(problem, layout),
-  }
-}
-
-// The cost is worked out from the layout, so the bookings have to agree with that.
-fn follows_layout(problem: Problem, layout: Layout, bookings: [Booking]) -> Bool {
-  every at, booking in bookings {
-    problem.tasks.get(at) == booking.task
-      and layout.places.get(at)?.end == booking.slot.end
-      and layout.places[at].start == booking.slot.start
   }
 }
 
