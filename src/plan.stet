@@ -2,6 +2,7 @@
 // before anything else sees it.
 part proofs/plan
 
+import ./loads
 import ./marks { Mark }
 import ./meal {
   Booking, Meal, Refusal, Step, Time, differs_only_in_marks, is_on_calendar, lists_agree,
@@ -15,6 +16,7 @@ import ./planner/layout {
 }
 import ./planner/search { Cost, better_of }
 import ./planner/soundness
+import ./planner/usage
 import ./rules
 
 pub type Plan {
@@ -68,6 +70,9 @@ pub fn Plan.new(meal: Meal, clock: Time) -> Plan {
 
 fn build(problem: Problem, strategy: Strategy, layout: Layout, previous: [Booking]) -> Plan {
   proved require is_tight(problem, layout)
+
+  // The planner always passes the check, which stays as a second line of defense.
+  claim broke_a_rule never called
   claim result.meal == problem.meal and result.made_at == problem.now
   claim result.bookings.map(booking => booking.task) == problem.tasks
   claim result.serve_at == layout.serve_at and result.cost == search.cost_of(problem, layout)
@@ -75,10 +80,13 @@ fn build(problem: Problem, strategy: Strategy, layout: Layout, previous: [Bookin
   meal = problem.meal
   holdups = if layout.serve_at > meal.serve_at { holdup.find(problem, layout) } else { [] }
   bookings = crew.assign(problem, layout, holdups, previous)
+  proof layout_is_safe(problem, layout, bookings)
+  proof layout_follows_the_meal(problem, layout, bookings)
+  proof chain_explains_lateness(problem, layout, bookings, holdups)
   if not (rules.is_safe(meal.kitchen, bookings)
       and rules.is_faithful(meal, bookings, problem.now, layout.serve_at)
       and rules.shows_holdups(meal, bookings, holdups, problem.now, layout.serve_at)) {
-    panic("the planner proposed a schedule that breaks a rule")
+    broke_a_rule()
   }
 
   prove marks.are_consistent(meal) and marks.were_made_by(meal, problem.now) by {
@@ -104,6 +112,8 @@ fn build(problem: Problem, strategy: Strategy, layout: Layout, previous: [Bookin
     cost: search.cost_of(problem, layout),
   }
 }
+
+fn broke_a_rule() -> never { panic("the planner proposed a schedule that breaks a rule") }
 
 // The order has each booking once, and none comes after one that starts later.
 spec fn is_running_order(bookings: [Booking], order: [Size]) -> Bool {

@@ -1,9 +1,9 @@
 // The rules that no plan may break. Those on its schedule are stated for every instant as spec
-// functions, and `is_safe` and `is_faithful` are the quick tests that are proved to imply them.
+// functions, and `is_safe` and `is_faithful` are the quick tests that are proved to match them.
 // Nothing here knows how plans are made.
 import ./meal {
   Booking, Kitchen, Meal, Slot, Step, Task, Time, differs_only_in_marks, is_listed_before,
-  is_on_menu, is_task,
+  is_on_menu, is_task, lists_agree, lists_the_steps,
 }
 import ./planner/holdup { Holdup }
 
@@ -78,14 +78,17 @@ pub spec fn steps_are_in_order(bookings: [Booking]) -> Bool {
   }
 }
 
+pub spec fn keeps_the_kitchen_safe(kitchen: Kitchen, bookings: [Booking]) -> Bool {
+  no_cook_is_double_booked(bookings)
+    and no_oven_has_two_temperatures(bookings)
+    and no_oven_is_overfilled(kitchen, bookings)
+    and steps_are_in_order(bookings)
+    and every booking in bookings { has_what_it_needs(kitchen, booking) }
+}
+
 pub fn is_safe(kitchen: Kitchen, bookings: [Booking]) -> Bool {
-  claim if result { no_cook_is_double_booked(bookings) }
-  claim if result { no_oven_has_two_temperatures(bookings) }
-  claim if result { no_oven_is_overfilled(kitchen, bookings) }
-  claim if result { steps_are_in_order(bookings) }
-  claim if result {
-    every booking in bookings { has_what_it_needs(kitchen, booking) }
-  }
+  claim if result { keeps_the_kitchen_safe(kitchen, bookings) }
+  claim if keeps_the_kitchen_safe(kitchen, bookings) { result }
 
   bookings.all(booking => is_equipped(kitchen, booking))
     and are_compatible(bookings)
@@ -93,7 +96,7 @@ pub fn is_safe(kitchen: Kitchen, bookings: [Booking]) -> Bool {
 }
 
 fn is_equipped(kitchen: Kitchen, booking: Booking) -> Bool {
-  claim if result { has_what_it_needs(kitchen, booking) }
+  claim result == has_what_it_needs(kitchen, booking)
 
   cooks = booking.slot.cooks
   for i, cook in cooks {
@@ -112,6 +115,19 @@ fn are_compatible(bookings: [Booking]) -> Bool {
   claim if result { no_cook_is_double_booked(bookings) }
   claim if result { no_oven_has_two_temperatures(bookings) }
   claim if result { steps_are_in_order(bookings) }
+  claim if no_cook_is_double_booked(bookings)
+      and no_oven_has_two_temperatures(bookings)
+      and steps_are_in_order(bookings) {
+    result
+  }
+
+  prove every a in bookings {
+    every b in bookings {
+      later_start = max(a.slot.start, b.slot.start)
+      later_start >= min(a.slot.end, b.slot.end)
+        or (is_during(a.slot, later_start) and is_during(b.slot, later_start))
+    }
+  }
 
   every i in 0..bookings.size {
     every j in 0..bookings.size { i == j or not clashes(bookings[i], bookings[j]) }
@@ -131,6 +147,10 @@ fn clashes(a: Booking, b: Booking) -> Bool {
 // An oven only gets fuller when a step starts, so those are the only instants to test.
 fn ovens_have_room(kitchen: Kitchen, bookings: [Booking]) -> Bool {
   claim if result { no_oven_is_overfilled(kitchen, bookings) }
+  claim if no_oven_is_overfilled(kitchen, bookings)
+      and (every booking in bookings { has_what_it_needs(kitchen, booking) }) {
+    result
+  }
 
   for booking in bookings {
     oven = booking.slot.oven else continue
@@ -242,22 +262,20 @@ pub spec fn is_served_when_ready(meal: Meal, bookings: [Booking], serve_at: Time
     and (serve_at == meal.serve_at or any booking in bookings { booking.slot.end == serve_at })
 }
 
-// Whether the bookings are for this meal, as it stands now.
+// The bookings are for this meal, as it stands now.
+pub spec fn follows_the_meal(meal: Meal, bookings: [Booking], now: Time, serve_at: Time) -> Bool {
+  has_every_step(meal, bookings)
+    and has_each_step_once(bookings)
+    and has_nothing_else(meal, bookings)
+    and (every booking in bookings {
+      stays_where_it_was_marked(booking, now) and has_its_full_time(booking)
+    })
+    and is_served_when_ready(meal, bookings, serve_at)
+}
+
 pub fn is_faithful(meal: Meal, bookings: [Booking], now: Time, serve_at: Time) -> Bool {
-  claim if result { has_every_step(meal, bookings) }
-  claim if result {
-    has_nothing_else(meal, bookings) and has_each_step_once(bookings)
-  }
-
-  claim if result {
-    every booking in bookings { stays_where_it_was_marked(booking, now) }
-  }
-
-  claim if result {
-    every booking in bookings { has_its_full_time(booking) }
-  }
-
-  claim if result { is_served_when_ready(meal, bookings, serve_at) }
+  claim if result { follows_the_meal(meal, bookings, now, serve_at) }
+  claim if follows_the_meal(meal, bookings, now, serve_at) { result }
 
   var ready_at = meal.serve_at
   for at, booking in bookings {
@@ -267,6 +285,12 @@ pub fn is_faithful(meal: Meal, bookings: [Booking], now: Time, serve_at: Time) -
   }
 
   tasks = meal.tasks()
+  spec booked = bookings.map(booking => booking.task)
+  prove if follows_the_meal(meal, bookings, now, serve_at) { tasks == booked } by {
+    prove lists_the_steps(meal, booked)
+    lists_agree(meal, tasks, meal, booked, tasks.size + 1)
+  }
+
   serve_at == ready_at
     and tasks.size == bookings.size
     and (every at in 0..tasks.size { bookings[at].task == tasks[at] })
@@ -274,9 +298,7 @@ pub fn is_faithful(meal: Meal, bookings: [Booking], now: Time, serve_at: Time) -
 }
 
 fn is_timed_right(booking: Booking, now: Time) -> Bool {
-  claim if result {
-    stays_where_it_was_marked(booking, now) and has_its_full_time(booking)
-  }
+  claim result == (stays_where_it_was_marked(booking, now) and has_its_full_time(booking))
 
   slot = booking.slot
   is_whole = slot.end - slot.start >= booking.task.step.seconds()
@@ -374,7 +396,7 @@ pub spec fn explains_lateness(
     }
 }
 
-spec fn can_be_seen(
+pub spec fn can_be_seen(
   meal: Meal,
   bookings: [Booking],
   holdup: Holdup,
@@ -420,7 +442,7 @@ spec fn is_passed_on(bookings: [Booking], holdups: [Holdup], at: Int) -> Bool {
 }
 
 // One dish goes from the first of these bookings to the second without a pause.
-spec fn has_no_pause(bookings: [Booking], from: Int, to: Int) -> Bool {
+pub spec fn has_no_pause(bookings: [Booking], from: Int, to: Int) -> Bool {
   0 <= from <= to < bookings.size
     and bookings[from].task.dish == bookings[to].task.dish
     and every at in from..to { bookings[at].slot.end == bookings[at + 1].slot.start }

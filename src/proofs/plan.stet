@@ -158,3 +158,115 @@ proof fn overwait_is_counted(problem: Problem, layout: Layout, bookings: [Bookin
 
   if count > 0 { overwait_is_counted(problem, layout, bookings, count - 1) }
 }
+
+proof fn layout_is_safe(problem: Problem, layout: Layout, bookings: [Booking]) {
+  spec (kitchen, tasks) = (problem.meal.kitchen, problem.tasks)
+
+  require soundness.is_finished(problem, layout),
+    crew.follows_layout(problem, layout, bookings),
+    rules.no_cook_is_double_booked(bookings)
+  require every booking in bookings {
+    booking.slot.cooks.size == booking.task.step.hands
+      and loads.are_different_cooks(booking.slot.cooks, kitchen.cooks.size)
+  }
+
+  claim rules.keeps_the_kitchen_safe(kitchen, bookings)
+
+  prove every at in 0..bookings.size { rules.has_what_it_needs(kitchen, bookings[at]) } by {
+    soundness.marks_hold(problem.meal, tasks, problem.now, at)
+    prove soundness.is_timed(problem.meal, tasks, problem.now, layout.places, at)
+  }
+
+  prove every i in 0..bookings.size {
+    every j in 0..bookings.size {
+      if tasks[i].dish == tasks[j].dish and tasks[i].position < tasks[j].position {
+        bookings[i].slot.end <= bookings[j].slot.start
+      }
+    }
+  } by {
+    soundness.dish_is_in_order(problem, layout, i, j)
+  }
+
+  prove rules.steps_are_in_order(bookings)
+
+  prove every oven in 0..kitchen.ovens.size {
+    every time: Int { rules.load(bookings, oven, time) <= kitchen.ovens[oven] }
+  } by {
+    crew.load_is_booked(problem, layout, bookings, oven, time)
+    prove loads.booked_load(bookings, oven, time) == rules.load(bookings, oven, time)
+  }
+
+  prove every i in 0..bookings.size {
+    every j in 0..bookings.size {
+      every time: Int {
+        (a, b) = (bookings[i], bookings[j])
+        if rules.is_during(a.slot, time)
+            and rules.is_during(b.slot, time)
+            and a.slot.oven is not none
+            and a.slot.oven == b.slot.oven {
+          a.task.step.heat?.degrees == b.task.step.heat?.degrees
+        }
+      }
+    }
+  } by {
+    oven = bookings[i].slot.oven else 0
+    prove rules.has_what_it_needs(kitchen, bookings[i])
+      and rules.has_what_it_needs(kitchen, bookings[j])
+    crew.load_is_booked(problem, layout, bookings, oven, time)
+    prove usage.share(tasks[i].step, layout.places[i], oven, time) > 0
+      and usage.share(tasks[j].step, layout.places[j], oven, time) > 0
+  }
+}
+
+proof fn layout_follows_the_meal(problem: Problem, layout: Layout, bookings: [Booking]) {
+  require soundness.is_finished(problem, layout), crew.follows_layout(problem, layout, bookings)
+  claim rules.follows_the_meal(problem.meal, bookings, problem.now, layout.serve_at)
+
+  prove bookings.map(booking => booking.task) == problem.tasks
+  prove every at in 0..bookings.size {
+    rules.stays_where_it_was_marked(bookings[at], problem.now)
+      and rules.has_its_full_time(bookings[at])
+  } by {
+    soundness.marks_hold(problem.meal, problem.tasks, problem.now, at)
+    prove soundness.is_timed(problem.meal, problem.tasks, problem.now, layout.places, at)
+  }
+
+  prove rules.is_served_when_ready(problem.meal, bookings, layout.serve_at)
+  prove rules.has_every_step(problem.meal, bookings)
+}
+
+proof fn chain_explains_lateness(
+  problem: Problem,
+  layout: Layout,
+  bookings: [Booking],
+  holdups: [Holdup],
+) {
+  require crew.follows_layout(problem, layout, bookings),
+    holdup.is_chain(problem, layout, holdups),
+    layout.places.size == bookings.size
+  require every booking in bookings { booking.slot.cooks.size == booking.task.step.hands }
+  require every each in holdups {
+    if each.cause is :needs_cook(_) { crew.takes_over(bookings, each.task) }
+  }
+
+  claim rules.explains_lateness(problem.meal, bookings, holdups, problem.now, layout.serve_at)
+
+  prove every at, booking in bookings {
+    booking.task == problem.tasks[at]
+      and booking.slot.start == layout.places[at].start
+      and booking.slot.end == layout.places[at].end
+      and booking.slot.oven == layout.places[at].oven
+  }
+
+  prove every each in holdups {
+    rules.can_be_seen(problem.meal, bookings, each, problem.now, layout.serve_at)
+  } by {
+    prove holdup.is_real(problem, layout, each)
+  }
+
+  prove every from: Int {
+    every to: Int {
+      if holdup.runs_on(problem, layout, from, to) { rules.has_no_pause(bookings, from, to) }
+    }
+  }
+}
