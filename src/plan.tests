@@ -250,3 +250,30 @@ test "any menu can be planned, whatever is pressed" (
     }
   }
 }
+
+// The check is proved to pass, but not that planning ends, or that no index or sum goes out of
+// range.
+test "a service with odd lengths, bursts of presses and a jumping clock never panics" (seed: Int) {
+  set_time_limit(120s)
+  var rng = random.new(seed), meal = random_dinner(edit rng, 5)
+  for edit course in meal.dishes {
+    course.wait_minutes = [0, 1, 99_999][rng.below(3)]
+    for edit step in course.steps { step.minutes = [1, 1, 2, 7, 99_999][rng.below(5)] }
+  }
+
+  meal.dishes.insert(rng.below(5), dish("Air", 0, []))
+  var clock = before_seven(rng.below(10)), plan = Plan.new(meal, clock)
+  for _ in 0..15 {
+    clock += [0, 0, 1, 59, 60, -90, 400 * 86_400][rng.below(7)]
+    plan.catch_up(clock)
+    agenda = plan.agenda()
+    at = agenda.get(rng.below(3)) else continue
+    next: Mark = if plan.bookings[at].task.step.has_started() { :done } else { :started }
+
+    // It may be refused.
+    plan.mark(at, if rng.chance(0.2) { :late } else { next }, clock) catch _ {}
+  }
+
+  // Whatever was marked can be read back and planned after a restart.
+  expect Plan.new(plan.meal, clock) succeeds
+}
