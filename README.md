@@ -25,18 +25,24 @@ If the chosen plan is late, its unstarted steps are moved earlier until it's on 
 During service, the plan on the screen is carried on with, and a delay only moves its steps later. Another plan replaces it only if food then waits too long by less, or by the same with dinner no later.
 
 ## What's proved, checked and tested
-**Checked on every plan,** before it's shown. It's proved that no plan skips the check, and that one which passes keeps these rules at every instant:
+The proofs are about planning that finishes. That it always does, with no other panic such as an index or a sum out of range, is only tested.
+
+**Every plan is proved to keep these rules,** at every instant:
 - No cook is double-booked, no oven is overfilled, and no oven has two temperatures.
-- Every step is there once, and nothing else is. Each is in its dish's order, with the cooks and oven that it needs. Unless it's marked done, it has its full time.
+- Every step is booked once, and nothing else is. Each is in its dish's order, with the cooks and oven that it needs. Unless it's marked done, it has its full time.
 - Started and finished steps are where they were marked.
 - Dinner is planned for the time that you asked for, or else for when its last step ends.
-- The holdups lead to the serving time with no time to spare. A step that's blamed for having yet to start is due when the plan is made. One that waits for an oven goes in as the named dish leaves it, and one that waits for a cook starts as one of its cooks comes free. A dish for which dinner is held back will have waited as long as it can.
+- A late plan has holdups, which lead to the serving time with no time to spare. A step that's blamed for having yet to start is due when the plan is made. One that waits for an oven goes in as the named dish leaves it, and one that waits for a cook starts as one of its cooks comes free. A dish for which dinner is held back will have waited as long as it can.
 
-That the planner always passes this check is only tested.
+Each plan is also checked against them before it's shown, and it's proved that the planner never fails that check.
 
-**Proved:** marking a step or replanning never changes a finished step, the start, cooks or oven of one that's underway, or the minutes that you entered. An edit leaves every started or finished step as it was, unless it removes that step's whole dish or clears every mark. A late plan always has a holdup to report. The warning about waiting too long lists just the dishes that go a whole minute past their limits, and its minutes add up to the planner's count. After a mark or as time passes, the plan that's chosen is no later than the one worked out by carrying on, unless by the planner's count its food waits too long by less.
+**Also proved:**
+- **Marks.** Marking a step or replanning never changes a finished step, the start, cooks or oven of one that's underway, or the minutes that you entered. That a fair mark is accepted is only tested.
+- **Edits.** An edit leaves every started or finished step as it was, and starts no other, unless it removes a whole dish or clears every mark. Those two change nothing else. That an edit does what you asked is only tested.
+- **Delays.** Time that passes makes dinner later by no more than its length, and a late mark by five minutes at most. Finishing a step costs nothing, and nor does starting it when it's due and in its planned oven. Dinner can only be later than that if food then waits too long by fewer minutes than if every unstarted step had simply slipped with it, and the food never waits too long by more. For a mark, this takes a plan that has caught up with the clock. That the screen keeps it so, and what an undo costs, are only tested.
+- **Waiting too long.** There's a warning just when some dish goes a whole minute past its limit. The list behind it has each such dish once, with the right minutes, and they add up to the count that can excuse a later dinner. Putting that list into words is only tested.
 
-**Only tested:** that carrying on costs dinner no more than the delay, and nothing if you do just what the plan says, that dinner isn't late if beginning the remaining work sooner would help, how good the plans are (against an exhaustive search on small menus, and on full-sized ones that are known to be possible), the screens and their wording, that an edit does what was asked, and saving and resuming after a kill, a power cut or a full disk.
+**Only tested:** that dinner isn't late if beginning the remaining work sooner would help, that dinner is said to be held back only when no other reason is true, how good the plans are (against an exhaustive search on small menus, and on full-sized ones that are known to be possible), that a meal which can be made isn't refused, the screens and their wording, and saving and resuming after a kill, a power cut or a full disk.
 
 ## Where things are
 | In src/ | What it has |
@@ -44,6 +50,7 @@ That the planner always passes this check is only tested.
 | meal, marks | What's entered, and what has happened to each step |
 | rules, plan | The rules, and the plan that has to keep them |
 | planner/ | The layout, the search, the cooks' jobs and the holdups |
+| loads, proofs/, and in planner/ usage, soundness, delays and proofs/ | Only proofs, which aren't built into the program |
 | app, edits, forms | What the user can do |
 | view, screens/, wording | What's shown, and the keys |
 | main, storage | Starting, saving and resuming |
