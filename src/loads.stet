@@ -110,7 +110,6 @@ pub proof fn safe_bookings_fit(kitchen: Kitchen, bookings: [Booking], resource: 
 
   if resource == all_cooks {
     each_job_takes_a_cook(bookings, kitchen.cooks.size, time)
-    prove booked_load(bookings, resource, time) == jobs_at(bookings, time)
   } else {
     prove booked_load(bookings, resource, time) == rules.load(bookings, resource, time)
   }

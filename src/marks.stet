@@ -154,9 +154,7 @@ fn recorded(tasks: [Task], now: Time) -> List<Booking> {
   claim records(tasks, result, now)
 
   var bookings = List<Booking>()
-  for at, task in tasks {
-    invariant records(tasks[..at], bookings, now)
-
+  for task in tasks {
     if recorded_slot(task.step, now) is some(slot) { bookings.push(Booking { task, slot }) }
   }
 
@@ -170,13 +168,7 @@ pub fn present(meal: Meal, clock: Time) -> Time {
 
   var latest = clock
   tasks = meal.tasks()
-  for at, task in tasks {
-    invariant latest >= clock and every i in 0..at {
-      if marked_at(tasks[i].step) is some(time) { time <= latest }
-    }
-
-    invariant if were_made_by(meal, clock) { latest == clock }
-
+  for task in tasks {
     match task.step.progress {
       :underway(slot) => latest = max(latest, slot.start)
       :done(slot) => latest = max(latest, slot.end)

@@ -127,19 +127,6 @@ pub proof fn steps_are_adjacent(meal: Meal, tasks: [Task], at: Int) {
       is_task(other, task.dish, task.position - 1, steps[task.position - 1])
     }
   }
-
-  prove if task.position + 1 < steps.size {
-    any other in tasks {
-      is_task(other, task.dish, task.position + 1, steps[task.position + 1])
-    }
-  }
-
-  if at + 1 < tasks.size and tasks[at + 1].position > 0 {
-    next = tasks[at + 1]
-    prove any other in tasks {
-      is_task(other, next.dish, next.position - 1, meal.dishes[next.dish].steps[next.position - 1])
-    }
-  }
 }
 
 // The same meal, but for how far its steps have got.
@@ -167,21 +154,6 @@ pub proof fn lists_agree(a: Meal, of_a: [Task], b: Meal, of_b: [Task], count: In
   if count > 0 {
     at = count - 1
     lists_agree(a, of_a, b, of_b, at)
-    if of_a.get(at) is some(task) {
-      prove any other in of_b {
-        is_task(other, task.dish, task.position, b.dishes[task.dish].steps[task.position])
-      }
-
-      prove at < of_b.size and not is_listed_before(task, of_b[at])
-    }
-
-    if of_b.get(at) is some(task) {
-      prove any other in of_a {
-        is_task(other, task.dish, task.position, a.dishes[task.dish].steps[task.position])
-      }
-
-      prove at < of_a.size and not is_listed_before(task, of_a[at])
-    }
   }
 }
 
@@ -193,9 +165,6 @@ pub fn Meal.tasks(self) -> List<Task> {
 
   var tasks = List<Task>()
   for dish_at, dish in @dishes {
-    invariant lists_the_steps_before(self, tasks, dish_at, 0)
-    invariant tasks.map(task => task.step) == @dishes[..dish_at].flat_map(each => each.steps)
-
     for position, step in dish.steps {
       invariant lists_the_steps_before(self, tasks, dish_at, position)
       invariant tasks.map(task => task.step)

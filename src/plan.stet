@@ -89,17 +89,6 @@ fn build(problem: Problem, strategy: Strategy, layout: Layout, previous: [Bookin
     broke_a_rule()
   }
 
-  prove marks.are_consistent(meal) and marks.were_made_by(meal, problem.now) by {
-    unfold soundness.is_plannable(meal, problem.tasks, problem.now)
-  }
-
-  proof lists_agree(
-    meal,
-    problem.tasks,
-    meal,
-    bookings.map(booking => booking.task),
-    problem.tasks.size + 1,
-  )
   proof overwait_is_counted(problem, layout, bookings, bookings.size)
   Plan {
     meal: copy meal,
@@ -186,12 +175,6 @@ pub fn Plan.catch_up(edit self, clock: Time) {
     }
 
     self = @replanned(problem, only_searches_if_worse: now > @made_at)
-  } else {
-    prove every delay: Int {
-      if delay >= 0 { @costs_no_more_than(delay, self) }
-    } by {
-      keeping_a_plan_costs_nothing(self, delay, @bookings.size)
-    }
   }
 }
 
@@ -229,24 +212,12 @@ pub fn Plan.mark(edit self, at: Size, mark: Mark, clock: Time) {
   marks.check_consistent(marked)  // Otherwise it could be saved and never read back.
   problem = Problem.new(marked, now)
   proof marks_keep_the_steps(self, problem)
-  prove every other, task in problem.tasks {
-    other == at or task.step == @bookings[other].task.step
-  }
 
   spec place = soundness.marked_place(problem.tasks[at].step, now)
   spec is_as_planned = mark is not :started
     or (now == @bookings[at].slot.start and place.oven == @bookings[at].slot.oven)
-  prove marks.is_recorded(
-    @bookings[at].task.step,
-    problem.tasks[at].step,
-    @bookings[at].slot.start,
-    mark,
-    now,
-  )
   proof if @is_up_to_date(now) and is_as_planned { mark_can_be_absorbed(self, problem, at, mark) }
   self = @replanned(problem, only_searches_if_worse: false)
-  prove @bookings[at].task == problem.tasks[at]
-    and rules.stays_where_it_was_marked(@bookings[at], now)
 }
 
 // Cooks can't follow a plan that keeps being shuffled. So steps are only nudged while that keeps
@@ -267,7 +238,6 @@ fn Plan.replanned(self, problem: Problem, only_searches_if_worse: Bool) -> Plan 
   proof marks_keep_the_steps(self, problem)
   var strategy = @as_strategy(problem)
   var layout = nudge(problem, strategy, @bookings)
-  prove soundness.is_by_start(strategy.order, soundness.places_of(@bookings))
   prove every delay: Int {
     if @can_absorb(problem, delay) { delays.can_slip(problem, strategy, @bookings, delay) }
   } by {
@@ -356,7 +326,6 @@ fn Plan.carried_on(self, problem: Problem, strategy: Strategy, take nudged: Layo
   }
 
   postponed = hasten(problem, postpone(problem, strategy, @bookings, @serve_at))
-  prove delays.is_ready_by(problem, @bookings, @serve_at)
   prove every delay: Int {
     if delays.can_slip(problem, strategy, @bookings, delay) {
       delays.beats_slipping(problem, postponed, @bookings, @serve_at, delay)

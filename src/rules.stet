@@ -287,7 +287,6 @@ pub fn is_faithful(meal: Meal, bookings: [Booking], now: Time, serve_at: Time) -
   tasks = meal.tasks()
   spec booked = bookings.map(booking => booking.task)
   prove if follows_the_meal(meal, bookings, now, serve_at) { tasks == booked } by {
-    prove lists_the_steps(meal, booked)
     lists_agree(meal, tasks, meal, booked, tasks.size + 1)
   }
 
@@ -471,7 +470,6 @@ pub fn shows_holdups(
       :finished | :underway | :put_off | :starts_now | :held_back => previous is none
     }
 
-    prove is_linked == is_passed_on(bookings, holdups, at)
     if not is_linked { return false }
     previous = holdup.task
   }

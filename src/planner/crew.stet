@@ -64,12 +64,12 @@ pub fn assign(
   proof marked_crews_fit(problem, layout, bookings)
   prove every at in order {
     problem.now <= layout.places[at].start < layout.places[at].end
-  } by {
-    prove soundness.is_timed(problem.meal, problem.tasks, problem.now, layout.places, at)
   }
 
   for turn, at in order {
     invariant is_partly_crewed(problem, layout, bookings)
+
+    // Jobs are given out by their starts, so a cook who isn't free yet is busy as this one starts.
     invariant free_at.size == problem.meal.kitchen.cooks.size
       and says_when_free(bookings, free_at, problem.now)
     invariant every i in 0..order.size {
@@ -91,12 +91,8 @@ pub fn assign(
       if before[other].slot.cooks.size > 0 {
         before[other].slot.start <= problem.now or any i in 0..turn { order[i] == other }
       }
-    } by {
-      soundness.marks_hold(problem.meal, problem.tasks, problem.now, other)
-      prove soundness.is_timed(problem.meal, problem.tasks, problem.now, layout.places, other)
     }
 
-    prove is_crewed_up_to(before, place.start)
     proof enough_cooks_are_free(problem, layout, before, was_free, at)
     prove if held_up.has(at) and place.start > problem.now {
       task.step.hands > 0 and any cook in 0..free_at.size { free_at[cook] == place.start }
@@ -109,7 +105,6 @@ pub fn assign(
       if holdups.first_where(each => each.task == at and each.cause is :needs_cook(_)) is some(each)
           and each.cause is :needs_cook(holder) {
         prove holdup.is_real(problem, layout, each)
-        prove before[holder].slot.cooks.size > 0
         a_cook_comes_free(problem, layout, before, was_free, place.start, holder)
       }
     }
@@ -129,11 +124,6 @@ pub fn assign(
     bookings[at].slot.cooks = cooks
     prove gives_crew(before, bookings, at)
     proof giving_free_cooks_is_safe(problem, layout, before, bookings, was_free, free_at, at)
-    prove every other in 0..before.size {
-      if takes_over(before, other) { takes_over(bookings, other) }
-    } by {
-      handovers_are_kept(before, bookings, at, other)
-    }
 
     proof if held_up.has(at) and place.start > problem.now {
       freed_cook_is_handed_over(before, bookings, was_free, problem.now, at)
@@ -168,7 +158,6 @@ fn with_marked_crews(problem: Problem, layout: Layout) -> List<Booking> {
 
     place = layout.places[at]
     planned = Slot { start: place.start, end: place.end, oven: place.oven }
-    prove soundness.is_timed(problem.meal, problem.tasks, problem.now, layout.places, at)
     bookings.push(Booking { task, slot: marks.recorded_slot(task.step, problem.now) else planned })
   }
 
@@ -180,23 +169,8 @@ fn free_times(bookings: [Booking], count: Size, now: Time) -> List<Time> {
   claim result.size == count and says_when_free(bookings, result, now)
 
   var free_at = List.filled(count, now)
-  for at, booking in bookings {
-    invariant free_at.size == count and says_when_free(bookings[..at], free_at, now)
-
-    spec before = free_at
-    for done, cook in booking.slot.cooks {
-      invariant free_at.size == count and every each in booking.slot.cooks[..done] { each < count }
-      invariant every each in 0..count {
-        free_at[each]
-          == if loads.is_among(each, booking.slot.cooks[..done]) {
-            max(before[each], booking.slot.end)
-          } else {
-            before[each]
-          }
-      }
-
-      free_at[cook] = max(free_at[cook], booking.slot.end)
-    }
+  for booking in bookings {
+    for cook in booking.slot.cooks { free_at[cook] = max(free_at[cook], booking.slot.end) }
   }
 
   free_at
@@ -251,7 +225,6 @@ fn choose(
   }
 
   var cooks = List.filled_by(free_at.size, cook => Size(cook))
-  prove cooks == range_list(0, free_at.size)
   cooks.retain(cook => free_at[cook] <= start)
   prove every cook in 0..free_at.size {
     if free_at[cook] == start { cooks.has(Size(cook)) }

@@ -61,14 +61,6 @@ pub proof fn slipping_carries_on(
     layout.serve_at <= planned_for + slip,
     slip <= delay
   claim carries_on(problem, layout, planned, planned_for, delay)
-
-  prove every at, task in problem.tasks {
-    task.step.has_started() or layout.places[at].end >= planned[at].slot.end + slip
-  } by {
-    prove soundness.is_timed(problem.meal, problem.tasks, problem.now, layout.places, at)
-    prove places_of(planned)[at].end == planned[at].slot.end
-      and places_of(planned)[at].start == planned[at].slot.start
-  }
 }
 
 pub proof fn keeping_up_serves_in_time(
@@ -122,8 +114,6 @@ pub proof fn carrying_on_waits_no_longer(
 
     minutes_too_long(problem.meal, task, layout.places[at].end, layout.serve_at)
       <= minutes_too_long(problem.meal, task, ready_at, planned_for + delay)
-  } by {
-    prove soundness.is_timed(problem.meal, problem.tasks, problem.now, layout.places, at)
   }
 }
 
@@ -171,7 +161,6 @@ pub proof fn safe_bookings_are_workable(kitchen: Kitchen, tasks: [Task], booking
       usage.is_workable_at(kitchen, tasks, places_of(bookings), resource, time)
     }
   } by {
-    loads_agree(tasks, bookings, resource, time, tasks.size)
     loads.safe_bookings_fit(kitchen, bookings, resource, time)
   }
 }

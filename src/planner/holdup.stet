@@ -99,8 +99,6 @@ pub fn find(problem: Problem, planned: Layout) -> List<Holdup> {
   spec last = at
   spec var target = at
   proof each_moves_a_second_or_is_stuck(problem, planned, sooner)
-  prove sooner.serve_at >= planned.serve_at
-  prove sooner.places[last].end == planned.serve_at and planned.places[last].end == planned.serve_at
   loop {
     invariant is_stuck(planned, sooner, at) and runs_on(problem, planned, at, target)
     invariant leads_back(problem, planned, chain, last, target)
@@ -115,24 +113,13 @@ pub fn find(problem: Problem, planned: Layout) -> List<Holdup> {
       continue
     }
 
-    spec earlier = chain
     chain.push(Holdup { task: at, cause })
     match cause {
       :needs_cook(other) | :needs_oven(other) => {
         at = other
         spec target = other
       }
-      :finished | :underway | :put_off | :starts_now | :held_back => {
-        proof root_completes_the_chain(
-          problem,
-          planned,
-          earlier,
-          Holdup { task: at, cause },
-          last,
-          target,
-        )
-        return chain.reversed()
-      }
+      :finished | :underway | :put_off | :starts_now | :held_back => return chain.reversed()
     }
   }
 }
@@ -168,7 +155,6 @@ fn cause_of(problem: Problem, planned: Layout, sooner: Layout, at: Size) -> Caus
       and problem.tasks[other].step.progress is not :done(_)
   })
 
-  prove every other in ending { holds_until(problem, planned, sooner, other, place.start) }
   prove every other in 0..problem.tasks.size {
     if holds_until(problem, planned, sooner, other, place.start) { ending.has(Size(other)) }
   }
@@ -220,8 +206,6 @@ fn is_held_back(problem: Problem, planned: Layout, at: Size) -> Bool {
   }
 
   early = start_sooner(problem, planned, 1, early_dish: task.dish)
-  prove soundness.is_timed(problem.meal, problem.tasks, problem.now, planned.places, at)
-  prove soundness.is_timed(problem.meal, problem.tasks, problem.now, early.places, at)
   early.serve_at < planned.serve_at
     and overwait_minutes(dish, early.places[at].end, early.serve_at)
       > overwait_minutes(dish, place.end, planned.serve_at)

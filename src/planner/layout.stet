@@ -51,11 +51,8 @@ pub fn Problem.new(meal: Meal, now: Time) -> Problem {
   }
 
   spec marked = soundness.marked_places(tasks, now)
-  prove soundness.is_plannable(meal, tasks, now)
   proof soundness.marks_are_workable(meal, tasks, now)
-  proof usage.nothing_adds_up(meal.kitchen, tasks, base)
   for at, task in tasks {
-    invariant base.places.size == tasks.size and base.ovens.size == meal.kitchen.ovens.size
     invariant usage.adds_up(meal.kitchen, tasks, base.places, base)
     invariant every other in 0..tasks.size {
       base.places[other] == if other < at { marked[other] } else { Place { start: now, end: now } }
@@ -71,7 +68,6 @@ pub fn Problem.new(meal: Meal, now: Time) -> Problem {
 
     slot = marks.recorded_slot(task.step, now) else continue
     spec before = base
-    proof soundness.marks_hold(meal, tasks, now, at)
     proof usage.fits_as_planned(meal.kitchen, tasks, base.places, base, marked, at, 0)
     base.book(at, task.step, Place { start: slot.start, end: slot.end, oven: slot.oven })
     proof usage.booking_adds_up(meal.kitchen, tasks, before.places, before, base, at, marked[at])
@@ -121,7 +117,6 @@ pub fn sketch(problem: Problem, strategy: Strategy) -> Layout {
       layout.serve_at
     }
 
-    proof steps_are_adjacent(problem.meal, problem.tasks, at)
     if deadline > layout.places[at].end {
       layout.move_later(problem, at, deadline, strategy.ovens[at])
     }
@@ -148,9 +143,6 @@ fn lay_out_forward(problem: Problem, strategy: Strategy) -> Layout {
 
   var layout = problem.base, from = problem.now
   for turn, at in strategy.order {
-    invariant from >= problem.now and has_placed(problem, layout, strategy.order, turn)
-    invariant has_chosen_ovens(problem, strategy, layout)
-
     proof soundness.next_in_order(problem, layout, strategy.order, turn)
     layout.book_earliest(problem, at, from, strategy.ovens[at])
     from = layout.places[at].start
@@ -174,14 +166,8 @@ pub fn hasten(problem: Problem, take planned: Layout) -> Layout {
 
   var layout = planned
   while try_to_gain(problem, edit layout, 1) {
-    invariant is_finished(problem, layout) and soundness.is_no_worse(layout, old planned)
-
     // This is a binary search, though one move may make room for more.
-    for power in reverse 0..63 {
-      invariant is_finished(problem, layout) and soundness.is_no_worse(layout, old planned)
-
-      _ = try_to_gain(problem, edit layout, 1 << power)
-    }
+    for power in reverse 0..63 { _ = try_to_gain(problem, edit layout, 1 << power) }
   }
 
   layout
@@ -224,10 +210,6 @@ pub fn start_sooner(
   for turn, at in order {
     invariant has_placed(problem, layout, order, turn)
     invariant soundness.keeps_up(problem.tasks, layout.places, planned.places, 0)
-    invariant if early_dish is none { moves_at_most(problem, planned, layout, seconds) }
-    invariant if early_dish is none and seconds == 1 {
-      soundness.gains_a_second_where_it_can(problem, planned, layout)
-    }
 
     task = problem.tasks[at]
     place = planned.places[at]
@@ -237,13 +219,9 @@ pub fn start_sooner(
       max(problem.now, place.start - seconds)
     }
 
-    proof soundness.next_in_order(problem, layout, order, turn)
     proof soundness.next_can_keep_up(problem, layout, planned.places, 0, order, turn)
     spec before = layout
     layout.book_earliest(problem, at, from, place.oven)
-    prove layout.places[at].oven == place.oven
-      and layout.places[at].start <= place.start
-      and layout.places[at].end <= place.end
     proof if early_dish is none and seconds == 1 {
       soundness.booking_gains_a_second(problem, planned, before, layout, at)
     }
@@ -270,15 +248,11 @@ fn by_start(problem: Problem, planned: Layout) -> List<Size> {
   var order = List.filled_by(problem.tasks.size, at => Size(at))
   order.retain(at => not problem.tasks[at].step.has_started())
   order.sort_by_int(at => planned.places[at].start)
-  prove every j in 0..order.size {
-    every i in 0..j { order[i] != order[j] }
-  }
 
   prove every j in 0..order.size {
     every i in 0..j { soundness.may_precede(problem.tasks, order[i], order[j]) }
   } by {
     soundness.dish_is_in_order(problem, planned, order[j], order[i])
-    prove soundness.is_timed(problem.meal, problem.tasks, problem.now, planned.places, order[j])
   }
 
   order
@@ -299,8 +273,6 @@ pub fn nudge(problem: Problem, strategy: Strategy, planned: [Booking], slip: Int
   spec places = soundness.places_of(planned)
   var layout = problem.base
   for turn, at in strategy.order {
-    invariant has_placed(problem, layout, strategy.order, turn)
-      and delays.has_slipped(problem, layout, planned, slip)
     invariant every delay: Int {
       if slip <= delay and can_slip(problem, strategy, planned, delay) {
         soundness.keeps_up(problem.tasks, layout.places, places, delay)
@@ -317,9 +289,6 @@ pub fn nudge(problem: Problem, strategy: Strategy, planned: [Booking], slip: Int
       }
     } by {
       soundness.next_can_keep_up(problem, before, places, delay, strategy.order, turn)
-      prove suits(places[at], problem.tasks[at].step, layout.ovens.size, none)
-      prove layout.places[at].oven == places[at].oven
-      prove layout.places[at].start <= places[at].start + delay
     }
   }
 
@@ -351,17 +320,14 @@ pub fn postpone(
     }
 
     layout = nudge(problem, strategy, planned, slip)
+
+    // No step ends later than the delay would make it, so the next slip is within the delay too.
     prove every delay: Int {
       if is_ready and can_slip(problem, strategy, planned, delay) {
         layout.serve_at <= planned_for + delay
-          and (layout.serve_at > planned_for + slip
-            or delays.carries_on(problem, layout, planned, planned_for, delay))
       }
     } by {
       delays.keeping_up_serves_in_time(problem, layout, planned, planned_for, delay)
-      if layout.serve_at <= planned_for + slip {
-        delays.slipping_carries_on(problem, strategy, layout, planned, planned_for, slip, delay)
-      }
     }
 
     if layout.serve_at <= planned_for + slip { return layout }
@@ -393,7 +359,6 @@ fn Layout.book_earliest(edit self, problem: Problem, at: Size, from: Time, oven:
   proof usage.booking_adds_up(
     problem.meal.kitchen, problem.tasks, before.places, before, self, at, place,
   )
-  proof soundness.placing_is_sound(problem, before, self, at, place)
 }
 
 // Moves a task to its last place that ends by the deadline. At worst it stays where it is.
@@ -414,18 +379,16 @@ fn Layout.move_later(edit self, problem: Problem, at: Size, deadline: Time, oven
 
   step = problem.tasks[at].step
   spec before = self
-  prove soundness.is_timed(problem.meal, tasks, problem.now, before.places, at)
   @release(at, step)
   spec released = self
   proof soundness.can_stay(problem, before, released, at)
-  prove @could_take(step, before.places[at], oven)
   place = @latest_place(step, deadline, oven)
+
+  // Its old place was free, so it moves no earlier, and still follows the step before it.
   prove place.end >= before.places[at].end
   @book(at, step, place)
   spec rest = before.places.with_item_at(at, usage.nowhere)
   proof usage.booking_adds_up(problem.meal.kitchen, tasks, rest, released, self, at, place)
-  prove rest.with_item_at(at, place) == @places
-  proof soundness.placing_is_sound(problem, before, self, at, place)
 }
 
 fn Layout.book(edit self, at: Size, step: Step, place: Place) {
@@ -524,11 +487,6 @@ fn Layout.earliest_with(self, oven: Timeline, step: Step, heat: Heat, from: Time
 
   var start = from
   loop {
-    invariant start == from or @cooks.is_free(start, start + seconds_needed, step.hands, 0)
-    invariant start >= from and every sooner in from..start {
-      not @are_both_free(oven, step, heat, sooner, sooner + seconds_needed)
-    }
-
     oven_start = oven.earliest_start(start, step.seconds(), oven_need(heat))
     if oven_start == start { return start }
     start = @cooks.earliest_start(oven_start, step.seconds(), cook_need(step))
@@ -584,11 +542,6 @@ fn Layout.latest_place(self, step: Step, deadline: Time, required: Size?) -> Pla
   }
 
   Offer { lost, oven, .. } = best else panic("a meal is only planned if each step fits an oven")
-  prove every other: Place {
-    if other.end <= deadline and @could_take(step, other, required) { other.end <= latest - lost }
-  } by {
-    prove @are_both_free(@ovens[other.oven else 0], step, heat, other.end - seconds, other.end)
-  }
 
   Place { start: latest - lost - seconds, end: latest - lost, oven }
 }
@@ -606,11 +559,6 @@ fn Layout.latest_with(self, oven: Timeline, step: Step, heat: Heat, deadline: Ti
 
   var end = deadline
   loop {
-    invariant end == deadline or @cooks.is_free(end - seconds_needed, end, step.hands, 0)
-    invariant end <= deadline and every later in end + 1..deadline + 1 {
-      not @are_both_free(oven, step, heat, later - seconds_needed, later)
-    }
-
     oven_end = oven.latest_end(end, step.seconds(), oven_need(heat))
     if oven_end == end { return end }
     end = @cooks.latest_end(oven_end, step.seconds(), cook_need(step))

@@ -114,12 +114,6 @@ pub fn first_guess(problem: Problem) -> Strategy {
       every i in 0..j { order[i] != order[j] }
     }
 
-    prove every j in at + 1..tasks.size {
-      if tasks[j].dish == task.dish {
-        tasks[at + 1].dish == task.dish and tasks[at + 1].position > 0
-      }
-    }
-
     wait_seconds = problem.meal.dishes[task.dish].wait_minutes * 60
     after = if problem.finishes_dish(at) { wait_seconds } else { lead_seconds[at + 1] }
     lead_seconds[at] = task.step.seconds() + after
@@ -145,18 +139,11 @@ pub fn improve(problem: Problem, take start: Strategy) -> Strategy {
   var best = start, best_cost = current_cost
   var history = List.filled(1 + trials / 400, current_cost), rng = random.new(1)
   for trial in 0..trials {
-    invariant is_valid_order(problem.tasks, current.order)
-      and is_valid_order(problem.tasks, best.order)
-
     var candidate = current
     change(problem, edit candidate, edit rng)
 
     // Some improvements take two changes, of which either alone is a step backward.
-    while rng.below(3) == 0 {
-      invariant is_valid_order(problem.tasks, candidate.order)
-
-      change(problem, edit candidate, edit rng)
-    }
+    while rng.below(3) == 0 { change(problem, edit candidate, edit rng) }
 
     cost = cost_of(problem, sketch(problem, candidate))
     if cost < best_cost { (best, best_cost) = (candidate, cost) }

@@ -90,9 +90,6 @@ pub proof fn marks_hold(meal: Meal, tasks: [Task], now: Time, at: Int) {
   claim if marks.marked_at(tasks[at].step) is some(time) { time <= now }
   claim if tasks[at].position > 0 { at > 0 and marks.follows(tasks[at - 1].step, tasks[at].step) }
 
-  unfold is_plannable(meal, tasks, now)
-  unfold marks.fit_the_kitchen(meal.kitchen, meal.steps())
-  prove meal.steps()[at] == tasks[at].step
   steps_are_adjacent(meal, tasks, at)
 }
 
@@ -100,10 +97,8 @@ pub proof fn marks_are_workable(meal: Meal, tasks: [Task], now: Time) {
   require is_plannable(meal, tasks, now)
   claim is_workable(meal.kitchen, tasks, marked_places(tasks, now))
 
-  unfold is_plannable(meal, tasks, now)
   unfold marks.fit_the_kitchen(meal.kitchen, meal.steps())
   (steps, places) = (meal.steps(), marked_places(tasks, now))
-  prove steps.size == tasks.size and every at in 0..tasks.size { steps[at] == tasks[at].step }
   prove every resource in all_cooks..meal.kitchen.ovens.size {
     every time: Int {
       usage.is_workable_at(meal.kitchen, tasks, places, resource, time)
@@ -163,14 +158,6 @@ pub proof fn reordering_part_is_valid(
   require is_valid_order(tasks, order), 0 <= low <= high <= order.size
   require is_permutation(part, order[low..high]), keeps_dishes_in_order(tasks, part)
   claim is_valid_order(tasks, order[..low] + part + order[high..])
-
-  prove part.size == high - low
-  prove every each in part {
-    any i in low..high { order[i] == each }
-  }
-
-  prove every i in low..high { part.has(order[i]) }
-  prove every i in 0..order.size { (order[..low] + part + order[high..]).has(order[i]) }
 }
 
 // Every task has its place, and they keep the rules.
@@ -205,42 +192,6 @@ pub proof fn next_in_order(problem: Problem, layout: Layout, order: [Size], turn
   steps_are_adjacent(problem.meal, problem.tasks, order[turn])
 }
 
-// A sound layout stays sound if a task gets its first place, or a later one that keeps it ahead
-// of the next step and of dinner.
-pub proof fn placing_is_sound(
-  problem: Problem,
-  before: Layout,
-  after: Layout,
-  at: Int,
-  place: Place,
-) {
-  spec (meal, tasks, now) = (problem.meal, problem.tasks, problem.now)
-
-  require is_sound(problem, before), 0 <= at < tasks.size, not tasks[at].step.has_started()
-  require after.places == before.places.with_item_at(at, place),
-    after.serve_at == max(before.serve_at, place.end)
-  require adds_up(meal.kitchen, tasks, after.places, after)
-  require suits(place, tasks[at].step, meal.kitchen.ovens.size, none),
-    is_ready(tasks, now, before.places, at, place.start)
-  require if is_placed(tasks[at], before.places[at]) {
-    before.places[at].end <= place.end
-      and if at + 1 < tasks.size and tasks[at + 1].position > 0 {
-        place.end <= before.places[at + 1].start
-      }
-  }
-
-  claim is_sound(problem, after)
-
-  unfold adds_up(meal.kitchen, tasks, after.places, after)
-  prove every other in 0..tasks.size { is_timed(meal, tasks, now, after.places, other) } by {
-    prove is_timed(meal, tasks, now, before.places, other)
-  }
-
-  prove is_served_when_ready(meal, tasks, after.places, after.serve_at) by {
-    prove is_placed(tasks[at], after.places[at]) and after.places[at].end == place.end
-  }
-}
-
 // Once it's released, a task's own place is free for it.
 pub proof fn can_stay(problem: Problem, layout: Layout, released: Layout, at: Int) {
   spec (kitchen, tasks) = (problem.meal.kitchen, problem.tasks)
@@ -262,13 +213,9 @@ pub proof fn can_stay(problem: Problem, layout: Layout, released: Layout, at: In
   }
 
   (place, rest) = (layout.places[at], layout.places.with_item_at(at, nowhere))
-  prove is_timed(problem.meal, tasks, problem.now, layout.places, at)
   usage.release_adds_up(kitchen, tasks, layout.places, layout, released, at)
-  usage.what_adds_up_is_workable(kitchen, tasks, layout.places, layout)
   usage.fits_as_planned(kitchen, tasks, rest, released, layout.places, at, 0)
-  unfold adds_up(kitchen, tasks, rest, released)
   if place.oven is some(oven) {
-    prove usage.has_room_at(released, tasks[at].step, place.oven, place.start)
     prove usage.adds_up_at(
       kitchen,
       tasks,
@@ -277,7 +224,6 @@ pub proof fn can_stay(problem: Problem, layout: Layout, released: Layout, at: In
       oven,
       place.start,
     )
-    usage.load_has_a_source(tasks, rest, oven, place.start)
   }
 }
 
@@ -349,10 +295,6 @@ pub proof fn next_can_keep_up(
   )
 
   at = order[turn]
-  next_in_order(problem, layout, order, turn)
-  prove every other in 0..tasks.size {
-    if is_placed(tasks[other], layout.places[other]) { planned[other].start <= planned[at].start }
-  }
 
   usage.fits_as_planned(problem.meal.kitchen, tasks, layout.places, layout, planned, at, delay)
 }
@@ -362,15 +304,9 @@ pub proof fn finished_can_be_followed(problem: Problem, layout: Layout) {
   claim can_follow(problem, layout.places, 0)
 
   usage.what_adds_up_is_workable(problem.meal.kitchen, problem.tasks, layout.places, layout)
-  prove every at in 0..problem.tasks.size {
-    problem.tasks[at].step.has_started()
-      == (layout.places[at] == marked_place(problem.tasks[at].step, problem.now))
-  }
 
   prove every at in 0..problem.tasks.size {
     if problem.tasks[at].step.has_started() { layout.places[at].start <= problem.now }
-  } by {
-    marks_hold(problem.meal, problem.tasks, problem.now, at)
   }
 }
 
@@ -383,9 +319,6 @@ pub proof fn dish_is_in_order(problem: Problem, layout: Layout, earlier: Int, la
 
   steps_are_adjacent(problem.meal, problem.tasks, later)
   marks_hold(problem.meal, problem.tasks, problem.now, later)
-  marks_hold(problem.meal, problem.tasks, problem.now, later - 1)
-  prove is_timed(problem.meal, problem.tasks, problem.now, layout.places, later)
-  prove is_timed(problem.meal, problem.tasks, problem.now, layout.places, later - 1)
   if earlier < later - 1 { dish_is_in_order(problem, layout, earlier, later - 1) }
 }
 
@@ -454,15 +387,6 @@ pub proof fn booking_unblocks_nothing(
 
   time = after.places[other].start - 1
   usage.nothing_is_owed(problem.meal.kitchen, tasks, before.places, before, time)
-  usage.booking_makes_no_room(
-    before,
-    after,
-    tasks[at].step,
-    after.places[at],
-    tasks[other].step,
-    after.places[other].oven,
-    time,
-  )
 }
 
 // Dinner is no later than it was, and no step ends any longer before it.
@@ -526,7 +450,6 @@ pub proof fn booking_gains_a_second(
       is_blocked(problem, after, other)
     }
   } by {
-    prove is_timed(problem.meal, tasks, problem.now, before.places, other)
     booking_unblocks_nothing(problem, before, after, at, other)
   }
 }

@@ -92,15 +92,7 @@ pub fn Timeline.release(edit self, start: Time, end: Time, need: Need) {
   first = @split(start)
   last = @split(end)
   spec before = @spans
-  for at in first..last {
-    invariant @spans.size == before.size and every i, span in before {
-      @spans[i].from == span.from
-        and @spans[i].used == span.used - (if first <= i < at { need.amount } else { 0 })
-        and @spans[i].degrees == span.degrees
-    }
-
-    @spans[at].used -= need.amount
-  }
+  for at in first..last { @spans[at].used -= need.amount }
 
   prove every time: Int { position_of(@spans, time) == position_of(before, time) }
 }
@@ -126,17 +118,9 @@ pub fn Timeline.earliest_start(self, from: Time, seconds: Int, need: Need) -> Ti
   var start = from
   first = @span_at(from)
   for at in first..@spans.size {
-    invariant start >= from
-    invariant at == @spans.size or position_of(@spans, start) <= at
     invariant every time: Int {
       if start <= time and position_of(@spans, time) < at {
         @can_take(time, need.amount, need.degrees)
-      }
-    }
-
-    invariant if seconds > 0 {
-      every sooner in from..start {
-        not @is_free(sooner, sooner + seconds, need.amount, need.degrees)
       }
     }
 
@@ -224,10 +208,6 @@ fn Timeline.split(edit self, time: Time) -> Size {
   at = @span_at(time)
   if @spans[at].from == time { return at }
   @spans.insert(at + 1, Span { ..@spans[at], from: time })
-  prove every other: Int {
-    position_of(@spans, other)
-      == position_of(old @spans, other) + (if other >= time { 1 } else { 0 })
-  }
 
   at + 1
 }

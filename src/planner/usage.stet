@@ -154,27 +154,6 @@ pub proof fn load_has_a_source(tasks: [Task], places: [Place], resource: Int, ti
     or any at in 0..tasks.size { share(tasks[at].step, places[at], resource, time) > 0 }
 }
 
-pub proof fn nothing_adds_up(kitchen: Kitchen, tasks: [Task], layout: Layout) {
-  require layout.places.size == tasks.size,
-    every place in layout.places { place.start == place.end }
-  require layout.ovens.size == kitchen.ovens.size
-  require every resource in all_cooks..kitchen.ovens.size {
-    timeline = timeline_of(layout, resource)
-    timeline.capacity == capacity(kitchen, resource)
-      and every time: Int { timeline.used_at(time) == 0 }
-  }
-
-  claim adds_up(kitchen, tasks, layout.places, layout)
-
-  prove every resource in all_cooks..kitchen.ovens.size {
-    every time: Int {
-      adds_up_at(kitchen, tasks, layout.places, timeline_of(layout, resource), resource, time)
-    }
-  } by {
-    load_has_a_source(tasks, layout.places, resource, time)
-  }
-}
-
 pub proof fn booking_adds_up(
   kitchen: Kitchen,
   tasks: [Task],
@@ -191,20 +170,13 @@ pub proof fn booking_adds_up(
   claim adds_up(kitchen, tasks, places.with_item_at(at, place), after)
 
   unfold adds_up(kitchen, tasks, places, before)
-  unfold books(before, after, tasks[at].step, place)
   moved = places.with_item_at(at, place)
   prove every resource in all_cooks..kitchen.ovens.size {
     every time: Int {
       adds_up_at(kitchen, tasks, moved, timeline_of(after, resource), resource, time)
     }
   } by {
-    prove adds_up_at(kitchen, tasks, places, timeline_of(before, resource), resource, time)
-    prove if place.start <= time < place.end {
-      has_room_at(before, tasks[at].step, place.oven, time)
-    }
-
     load_after_move(tasks, places, at, place, resource, time)
-    load_has_a_source(tasks, places, resource, time)
   }
 }
 
@@ -220,15 +192,12 @@ pub proof fn release_adds_up(
   require releases(before, after, tasks[at].step, places[at])
   claim adds_up(kitchen, tasks, places.with_item_at(at, nowhere), after)
 
-  unfold adds_up(kitchen, tasks, places, before)
-  unfold releases(before, after, tasks[at].step, places[at])
   rest = places.with_item_at(at, nowhere)
   prove every resource in all_cooks..kitchen.ovens.size {
     every time: Int {
       adds_up_at(kitchen, tasks, rest, timeline_of(after, resource), resource, time)
     }
   } by {
-    prove adds_up_at(kitchen, tasks, places, timeline_of(before, resource), resource, time)
     load_after_move(tasks, places, at, nowhere, resource, time)
   }
 }
@@ -242,11 +211,8 @@ pub proof fn what_adds_up_is_workable(
   require adds_up(kitchen, tasks, places, layout)
   claim is_workable(kitchen, tasks, places)
 
-  unfold adds_up(kitchen, tasks, places, layout)
   prove every resource in all_cooks..kitchen.ovens.size {
     every time: Int { is_workable_at(kitchen, tasks, places, resource, time) }
-  } by {
-    prove adds_up_at(kitchen, tasks, places, timeline_of(layout, resource), resource, time)
   }
 }
 
@@ -279,13 +245,9 @@ pub proof fn can_take_as_planned(
     degrees(tasks[at].step, resource),
   )
 
-  prove adds_up_at(kitchen, tasks, places, timeline_of(layout, resource), resource, time) by {
-    unfold adds_up(kitchen, tasks, places, layout)
-  }
+  prove adds_up_at(kitchen, tasks, places, timeline_of(layout, resource), resource, time)
 
-  prove is_workable_at(kitchen, tasks, planned, resource, planned_time) by {
-    unfold is_workable(kitchen, tasks, planned)
-  }
+  prove is_workable_at(kitchen, tasks, planned, resource, planned_time)
 
   others = planned.with_item_at(at, nowhere)
   load_after_move(tasks, planned, at, nowhere, resource, planned_time)
@@ -329,10 +291,6 @@ pub proof fn fits_as_planned(
     planned[at].end + delay,
   )
 
-  prove layout.ovens.size == kitchen.ovens.size by {
-    unfold adds_up(kitchen, tasks, places, layout)
-  }
-
   prove every time: Int {
     if planned[at].start + delay <= time < planned[at].end + delay {
       has_room_at(layout, tasks[at].step, planned[at].oven, time)
@@ -342,35 +300,6 @@ pub proof fn fits_as_planned(
     if planned[at].oven is some(oven) and tasks[at].step.heat is not none {
       can_take_as_planned(kitchen, tasks, places, layout, planned, at, oven, time, time - delay)
     }
-  }
-}
-
-// Booking a step never makes room for another.
-pub proof fn booking_makes_no_room(
-  before: Layout,
-  after: Layout,
-  booked: Step,
-  place: Place,
-  step: Step,
-  oven: Size?,
-  time: Int,
-) {
-  require books(before, after, booked, place),
-    has_room(before, booked, place.oven, place.start, place.end)
-  require Int.min_value() <= time <= Int.max_value()
-  require every resource in all_cooks..before.ovens.size {
-    timeline_of(before, resource).used_at(time) >= 0
-  }
-
-  claim if has_room_at(after, step, oven, time) { has_room_at(before, step, oven, time) }
-
-  unfold books(before, after, booked, place)
-  prove if place.start <= time < place.end { has_room_at(before, booked, place.oven, time) }
-  prove timeline_of(after, all_cooks).used_at(time)
-    == timeline_of(before, all_cooks).used_at(time) + share(booked, place, all_cooks, time)
-  if oven is some(given) and given < before.ovens.size {
-    prove timeline_of(after, given).used_at(time)
-      == timeline_of(before, given).used_at(time) + share(booked, place, given, time)
   }
 }
 
@@ -386,7 +315,5 @@ pub proof fn nothing_is_owed(
     timeline_of(layout, resource).used_at(time) >= 0
   } by {
     unfold adds_up(kitchen, tasks, places, layout)
-    prove adds_up_at(kitchen, tasks, places, timeline_of(layout, resource), resource, time)
-    load_has_a_source(tasks, places, resource, time)
   }
 }

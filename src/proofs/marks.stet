@@ -39,8 +39,6 @@ proof fn safe_marks_are_consistent(meal: Meal, tasks: [Task], bookings: [Booking
   claim are_consistent(meal)
 
   steps = meal.steps()
-  prove steps.size == tasks.size and every at in 0..tasks.size { steps[at] == tasks[at].step }
-  prove every task in tasks { has_possible_times(task.step) }
   prove every at in 0..tasks.size { is_well_marked(meal.kitchen, tasks[at].step) }
   prove every i in 0..tasks.size {
     every j in 0..tasks.size {
@@ -62,23 +60,6 @@ proof fn safe_marks_are_consistent(meal: Meal, tasks: [Task], bookings: [Booking
       task => held_share(task.step, resource, time),
       task => held_share(task.step, resource, checked),
     )
-    prove steps.sum(step => held_share(step, resource, time))
-      == tasks.sum(task => held_share(task.step, resource, time))
-  }
-
-  prove every dish_at, dish in meal.dishes {
-    every position, step in dish.steps {
-      every earlier in 0..position { follows(dish.steps[earlier], step) }
-    }
-  } by {
-    prove any booking in bookings {
-      is_task(booking.task, dish_at, position, step) and booking.slot == recorded_slot(step, now)
-    }
-
-    prove any booking in bookings {
-      is_task(booking.task, dish_at, earlier, dish.steps[earlier])
-        and booking.slot == recorded_slot(dish.steps[earlier], now)
-    }
   }
 }
 
@@ -101,7 +82,6 @@ proof fn safe_marks_can_overlap(
 
   (a, b) = (position_in(bookings, tasks[i], now), position_in(bookings, tasks[j], now))
   if held_slot(tasks[i].step, time) is not none and held_slot(tasks[j].step, time) is not none {
-    prove a != b and 0 <= a < bookings.size and 0 <= b < bookings.size
     prove rules.is_during(bookings[a].slot, min(time, now - 1))
       and rules.is_during(bookings[b].slot, min(time, now - 1))
   }

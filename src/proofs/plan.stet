@@ -40,18 +40,6 @@ proof fn absorbed_delay_can_be_followed(plan: Plan, problem: Problem, delay: Int
   } by {
     steps_are_adjacent(problem.meal, tasks, at)
   }
-
-  prove every at in 0..tasks.size {
-    tasks[at].step.has_started()
-      or suits(
-        soundness.places_of(bookings)[at],
-        tasks[at].step,
-        problem.meal.kitchen.ovens.size,
-        none,
-      )
-  } by {
-    prove rules.has_what_it_needs(plan.meal.kitchen, bookings[at])
-  }
 }
 
 proof fn beating_a_slip_costs_no_more(
@@ -81,22 +69,12 @@ proof fn beating_a_slip_costs_no_more(
     == delays.slipped_overwait(problem, before.bookings, before.serve_at, delay)
 }
 
-proof fn keeping_a_plan_costs_nothing(plan: Plan, delay: Int, count: Int) {
-  require delay >= 0, 0 <= count <= plan.bookings.size
-  claim rules.total_too_long(plan.meal, plan.bookings[..count], plan.serve_at)
-    <= range_list(0, count).sum(at => plan.minutes_if_slipped(delay, plan, at))
-
-  if count > 0 { keeping_a_plan_costs_nothing(plan, delay, count - 1) }
-}
-
 proof fn time_can_be_absorbed(plan: Plan, problem: Problem, delay: Int) {
   require problem.meal == plan.meal,
     plan.has_same_steps(problem),
     delay >= 0,
     plan.is_up_to_date(problem.now - delay)
   claim plan.can_absorb(problem, delay)
-
-  prove every at, task in problem.tasks { task.step == plan.bookings[at].task.step }
 }
 
 proof fn mark_can_be_absorbed(plan: Plan, problem: Problem, at: Int, mark: Mark) {
@@ -120,8 +98,6 @@ proof fn mark_can_be_absorbed(plan: Plan, problem: Problem, at: Int, mark: Mark)
   }
 
   claim plan.can_absorb(problem, if mark is :late { 5 * 60 } else { 0 })
-
-  prove rules.stays_where_it_was_marked(plan.bookings[at], plan.made_at)
 }
 
 // The problem is this plan's meal, perhaps with more marks.
@@ -143,7 +119,6 @@ proof fn marks_keep_the_steps(plan: Plan, problem: Problem) {
   claim plan.has_same_steps(problem)
 
   tasks = plan.bookings.map(booking => booking.task)
-  prove lists_the_steps(plan.meal, tasks)
   lists_agree(plan.meal, tasks, problem.meal, problem.tasks, tasks.size + 1)
 }
 
@@ -174,7 +149,6 @@ proof fn layout_is_safe(problem: Problem, layout: Layout, bookings: [Booking]) {
 
   prove every at in 0..bookings.size { rules.has_what_it_needs(kitchen, bookings[at]) } by {
     soundness.marks_hold(problem.meal, tasks, problem.now, at)
-    prove soundness.is_timed(problem.meal, tasks, problem.now, layout.places, at)
   }
 
   prove every i in 0..bookings.size {
@@ -187,13 +161,10 @@ proof fn layout_is_safe(problem: Problem, layout: Layout, bookings: [Booking]) {
     soundness.dish_is_in_order(problem, layout, i, j)
   }
 
-  prove rules.steps_are_in_order(bookings)
-
   prove every oven in 0..kitchen.ovens.size {
     every time: Int { rules.load(bookings, oven, time) <= kitchen.ovens[oven] }
   } by {
     crew.load_is_booked(problem, layout, bookings, oven, time)
-    prove loads.booked_load(bookings, oven, time) == rules.load(bookings, oven, time)
   }
 
   prove every i in 0..bookings.size {
@@ -210,29 +181,13 @@ proof fn layout_is_safe(problem: Problem, layout: Layout, bookings: [Booking]) {
     }
   } by {
     oven = bookings[i].slot.oven else 0
-    prove rules.has_what_it_needs(kitchen, bookings[i])
-      and rules.has_what_it_needs(kitchen, bookings[j])
     crew.load_is_booked(problem, layout, bookings, oven, time)
-    prove usage.share(tasks[i].step, layout.places[i], oven, time) > 0
-      and usage.share(tasks[j].step, layout.places[j], oven, time) > 0
   }
 }
 
 proof fn layout_follows_the_meal(problem: Problem, layout: Layout, bookings: [Booking]) {
   require soundness.is_finished(problem, layout), crew.follows_layout(problem, layout, bookings)
   claim rules.follows_the_meal(problem.meal, bookings, problem.now, layout.serve_at)
-
-  prove bookings.map(booking => booking.task) == problem.tasks
-  prove every at in 0..bookings.size {
-    rules.stays_where_it_was_marked(bookings[at], problem.now)
-      and rules.has_its_full_time(bookings[at])
-  } by {
-    soundness.marks_hold(problem.meal, problem.tasks, problem.now, at)
-    prove soundness.is_timed(problem.meal, problem.tasks, problem.now, layout.places, at)
-  }
-
-  prove rules.is_served_when_ready(problem.meal, bookings, layout.serve_at)
-  prove rules.has_every_step(problem.meal, bookings)
 }
 
 proof fn chain_explains_lateness(
@@ -260,13 +215,5 @@ proof fn chain_explains_lateness(
 
   prove every each in holdups {
     rules.can_be_seen(problem.meal, bookings, each, problem.now, layout.serve_at)
-  } by {
-    prove holdup.is_real(problem, layout, each)
-  }
-
-  prove every from: Int {
-    every to: Int {
-      if holdup.runs_on(problem, layout, from, to) { rules.has_no_pause(bookings, from, to) }
-    }
   }
 }

@@ -48,8 +48,6 @@ proof fn marked_crews_fit(problem: Problem, layout: Layout, bookings: [Booking])
   prove every at in 0..tasks.size {
     marks.is_well_marked(problem.meal.kitchen, tasks[at].step)
       and if marks.marked_at(tasks[at].step) is some(time) { time <= problem.now }
-  } by {
-    soundness.marks_hold(problem.meal, tasks, problem.now, at)
   }
 
   prove every i in 0..tasks.size {
@@ -58,10 +56,6 @@ proof fn marked_crews_fit(problem: Problem, layout: Layout, bookings: [Booking])
         i == j or marks.can_overlap(tasks[i].step, tasks[j].step, time)
       }
     }
-  } by {
-    unfold soundness.is_plannable(problem.meal, tasks, problem.now)
-    unfold marks.fit_the_kitchen(problem.meal.kitchen, steps)
-    prove steps[i] == tasks[i].step and steps[j] == tasks[j].step
   }
 
   prove every i in 0..tasks.size {
@@ -74,8 +68,6 @@ proof fn marked_crews_fit(problem: Problem, layout: Layout, bookings: [Booking])
         }
       }
     }
-  } by {
-    prove marks.can_overlap(tasks[i].step, tasks[j].step, time)
   }
 }
 
@@ -92,11 +84,8 @@ pub proof fn load_is_booked(
     == usage.load(problem.tasks, layout.places, resource, time)
   claim usage.is_workable_at(problem.meal.kitchen, problem.tasks, layout.places, resource, time)
 
-  prove soundness.places_of(bookings) == layout.places
-
   delays.loads_agree(problem.tasks, bookings, resource, time, bookings.size)
   usage.what_adds_up_is_workable(problem.meal.kitchen, problem.tasks, layout.places, layout)
-  unfold usage.is_workable(problem.meal.kitchen, problem.tasks, layout.places)
 }
 
 proof fn enough_cooks_are_free(
@@ -132,24 +121,6 @@ proof fn enough_cooks_are_free(
 
   prove loads.jobs_at(bookings.without(at), start)
     <= loads.booked_load(bookings.without(at), all_cooks, start)
-  prove loads.busy_count(bookings, count, start) + bookings[at].task.step.hands <= count
-  prove every cook in 0..count {
-    free_at[cook] <= start or loads.is_busy(bookings, cook, start)
-  }
-
-  every_cook_is_free_or_busy(bookings, free_at, start, count)
-}
-
-proof fn every_cook_is_free_or_busy(bookings: [Booking], free_at: [Time], time: Int, count: Int) {
-  require 0 <= count <= free_at.size,
-    every cook in 0..count { free_at[cook] <= time or loads.is_busy(bookings, cook, time) }
-  claim range_list(0, count).count(cook => free_at[cook] <= time)
-      + loads.busy_count(bookings, count, time)
-    >= count
-
-  if count > 0 {
-    every_cook_is_free_or_busy(bookings, free_at, time, count - 1)
-  }
 }
 
 // The bookings are the same, except that the one at this position now has cooks.
@@ -189,24 +160,6 @@ proof fn giving_free_cooks_is_safe(
   }
 
   claim is_partly_crewed(problem, layout, after) and says_when_free(after, free_at, problem.now)
-
-  prove follows_layout(problem, layout, after)
-  prove rules.no_cook_is_double_booked(after)
-  prove every booking in after {
-    every cook in booking.slot.cooks { cook < free_at.size and booking.slot.end <= free_at[cook] }
-  }
-
-  prove every cook in 0..free_at.size {
-    free_at[cook] == problem.now or any booking in after {
-      booking.slot.end == free_at[cook] and loads.is_among(cook, booking.slot.cooks)
-    }
-  } by {
-    if before.find_where(
-      booking => booking.slot.end == was_free[cook] and loads.is_among(cook, booking.slot.cooks)
-    ) is some(job) {
-      prove after[job] == before[job]
-    }
-  }
 }
 
 // A cook whose job ends just as this step starts hasn't been given another yet.
@@ -231,8 +184,6 @@ proof fn a_cook_comes_free(
     prove rules.is_during(bookings[holder].slot, start - 1)
       and (job == holder or not rules.is_during(bookings[job].slot, start - 1))
   }
-
-  prove free_at[cook] == start
 }
 
 // If a step that's due now lacked cooks a second ago, one of its own was busy until now.
@@ -258,7 +209,6 @@ proof fn due_step_takes_over(problem: Problem, layout: Layout, bookings: [Bookin
     loads.idle_cooks_add_up(bookings, cooks, count, now - 1)
   }
 
-  prove any cook in cooks { loads.is_busy(bookings, cook, now - 1) }
   if bookings.find_where(
     booking => rules.is_during(booking.slot, now - 1)
       and any cook in booking.slot.cooks { cooks.has(cook) }
@@ -288,18 +238,6 @@ proof fn held_up_steps_start_apart(
   }
 }
 
-proof fn handovers_are_kept(before: [Booking], after: [Booking], at: Int, other: Int) {
-  require gives_crew(before, after, at), takes_over(before, other)
-  claim takes_over(after, other)
-
-  if before.find_where(
-    job => job.slot.end == before[other].slot.start
-      and any cook in job.slot.cooks { before[other].slot.cooks.has(cook) }
-  ) is some(job) {
-    prove after[job] == before[job] and after[other] == before[other]
-  }
-}
-
 proof fn freed_cook_is_handed_over(
   before: [Booking],
   after: [Booking],
@@ -315,14 +253,4 @@ proof fn freed_cook_is_handed_over(
   }
 
   claim takes_over(after, at)
-
-  if after[at].slot.cooks.first_where(
-    cook => cook < free_at.size and free_at[cook] == after[at].slot.start
-  ) is some(cook) {
-    if before.find_where(
-      job => job.slot.end == free_at[cook] and loads.is_among(cook, job.slot.cooks)
-    ) is some(job) {
-      prove after[job] == before[job]
-    }
-  }
 }

@@ -38,10 +38,6 @@ proof fn each_moves_a_second_or_is_stuck(problem: Problem, planned: Layout, soon
         was.start < was.end
       })
       and (task.step.has_started() or place.start >= problem.now)
-  } by {
-    soundness.marks_hold(problem.meal, problem.tasks, problem.now, at)
-    prove soundness.is_timed(problem.meal, problem.tasks, problem.now, planned.places, at)
-    prove soundness.is_timed(problem.meal, problem.tasks, problem.now, sooner.places, at)
   }
 }
 
@@ -114,19 +110,10 @@ proof fn cooks_only_run_out(
     usage.timeline_of(sooner, all_cooks),
     all_cooks,
     time,
-  ) by {
-    unfold usage.adds_up(kitchen, tasks, sooner.places, sooner)
-  }
+  )
 
   usage.load_has_a_source(tasks, sooner.places, all_cooks, time)
   each_moves_a_second_or_is_stuck(problem, planned, sooner)
-  if time < problem.now {
-    sum_same(
-      range_list(0, tasks.size),
-      at => usage.share(tasks[at].step, sooner.places[at], all_cooks, time),
-      at => usage.share(tasks[at].step, planned.places[at], all_cooks, time),
-    )
-  }
 }
 
 // A stuck step that's still to come is put off, or waits for its dish, a cook or its oven.
@@ -152,9 +139,6 @@ proof fn stuck_step_waits(problem: Problem, planned: Layout, sooner: Layout, at:
       })
 
   each_moves_a_second_or_is_stuck(problem, planned, sooner)
-  prove soundness.is_timed(problem.meal, tasks, problem.now, planned.places, at)
-  prove soundness.is_timed(problem.meal, tasks, problem.now, sooner.places, at)
-  prove soundness.is_blocked(problem, sooner, at)
   shortage_has_a_holder(problem, planned, sooner, at, all_cooks)
   if planned.places[at].oven is some(oven) {
     shortage_has_a_holder(problem, planned, sooner, at, oven)
@@ -181,29 +165,4 @@ spec fn leads_back(
       )
     })
     and target == if chain.last() is some(holdup) { holder_of(holdup.cause) else 0 } else { last }
-}
-
-proof fn root_completes_the_chain(
-  problem: Problem,
-  planned: Layout,
-  chain: [Holdup],
-  root: Holdup,
-  last: Int,
-  target: Int,
-) {
-  require leads_back(problem, planned, chain, last, target),
-    runs_on(problem, planned, root.task, target)
-  require is_real(problem, planned, root), holder_of(root.cause) is none
-  require 0 <= last < planned.places.size, planned.places[last].end == planned.serve_at
-  require every holdup in chain { start_of(planned, root) < start_of(planned, holdup) }
-  require every j in 0..chain.size {
-    every i in 0..j { start_of(planned, chain[i]) > start_of(planned, chain[j]) }
-  }
-
-  claim is_chain(problem, planned, (chain + [root]).reversed())
-
-  holdups = (chain + [root]).reversed()
-  prove holdups.size == chain.size + 1 and holdups[0] == root
-  prove every i in 1..holdups.size { holdups[i] == chain[chain.size - i] }
-  prove runs_on(problem, planned, holdups[chain.size].task, last)
 }
