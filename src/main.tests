@@ -106,6 +106,19 @@ test "a meal that still can't be saved is printed at the end" with scenarios {
   })
 }
 
+test "a dish whose removal was undone isn't lost to a save that failed partway" with scenarios {
+  on_machine(() => {
+    process = open("", "On time")
+    set_disk_fault(:error_after(1))  // The file is replaced, and then its folder can't be synced.
+    press(process, "3\x1b[B\x1b[Bx", "Not saved")
+    press(process, "u", "Undone: Roast beef is removed.")
+
+    set_disk_fault(:ok)
+    expect quit(process) == 0
+    expect saved_meal().dishes.size == 9
+  })
+}
+
 test "a file that can't be used is left alone" with scenarios {
   contents: Text = match each(0..3) {
     0 => "shopping list"
