@@ -1,4 +1,5 @@
 // These tests run the real main on a simulated machine.
+import system { FakeDisk }
 import extra/tui
 import server/scenarios {
   HostProcess, becomes_true, move_clock, power_loss, read_file, run_command, set_disk_fault,
@@ -117,6 +118,20 @@ test "a dish whose removal was undone isn't lost to a save that failed partway" 
     expect quit(process) == 0
     expect saved_meal().dishes.size == 9
   })
+}
+
+test "wherever the disk fails, a meal that's said to be saved is the one that's read back" (
+  turns: List<(Bool, u8)>,
+) with Fs, Disk, FileInfo, FileControl = FakeDisk.new() {
+  io.make_folders("dinner")
+  meal = dinner(1, [], List.filled(2, dish("Slaw", 0, [chop(5)])))
+  var state = State { app: App.new(Plan.new(meal, 0), Zone.new_utc()), saved: none }
+  for (is_undo, changes_before_fault) in turns.first_items(20) {
+    if is_undo { state.app.undo() } else { state.app.mark(:late) }
+    Fs.failing_changes = [changes_before_fault % 16]
+    save_changes("dinner", edit state) catch _ { continue }
+    expect storage.load("dinner") == state.app.plan.meal
+  }
 }
 
 test "a file that can't be used is left alone" with scenarios {
