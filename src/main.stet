@@ -38,7 +38,7 @@ const new_meal_lead_seconds = 3 * 3600
 
 type Failure { message: LogLine }
 
-// `saved` is the meal that the folder holds.
+// `saved` is the meal that the folder is known to hold.
 type State { app: App, saved: Meal? }
 
 fn new_meal(local: Zone, now: Time, is_empty: Bool) -> Meal {
@@ -56,6 +56,7 @@ fn resume(folder: Path, is_empty: Bool) -> State {
 
 fn save_changes(folder: Path, edit state: State) {
   if state.saved != state.app.plan.meal {
+    state.saved = none  // A save that fails may still have replaced the file.
     storage.save(folder, state.app.plan.meal)
     state.saved = state.app.plan.meal
   }
