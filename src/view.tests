@@ -1,7 +1,7 @@
 // A Session runs the view with no terminal.
 import zone { Zone }
 import ./helpers { bake, before_seven, chop, dinner, dish, seven }
-import ./meal { Meal }
+import ./meal { Dish, Meal, Slot, Step }
 import ./plan { Plan }
 import ./sample
 import ./screens/digits
@@ -139,6 +139,31 @@ test "a step that's due names a cook who is really free" {
   expect shows_figures(screen, "NOW")
     and screen.count("Cook 1") == 1
     and screen.count("Cook 2") == 1
+}
+
+// The buns are due in the first oven at 18:05, but the toast is still in it.
+fn overrun_toast(other_dishes: List<Dish>) -> Tester {
+  slot = Slot { start: before_seven(60), end: before_seven(55), oven: 0 }
+  toast = dish("Toast", 60, [Step { ..bake(5, 250), progress: :underway(slot) }])
+  meal = dinner(0, [1, 2], [toast, dish("Buns", 0, [bake(55, 200)])] + other_dishes)
+  var tester = Tester.new(meal, 55)
+  expect tester.wait(1).contains("1 s late") and tester.app.plan.bookings[1].slot.oven == 0
+  tester
+}
+
+test "a step isn't called into an oven that another dish is about to need" {
+  var tester = overrun_toast([dish("Roast", 0, [bake(50, 180, racks: 2)])])
+  screen = tester.press("")
+  expect not shows_figures(screen, "NOW") and screen.contains("Oven 1 isn't free.")
+
+  // The caterer may still choose to.
+  expect tester.press("{right}s").contains("51 min late")
+}
+
+test "a step whose oven is busy is called into one that can be spared" {
+  var tester = overrun_toast([])
+  screen = tester.press("")
+  expect shows_figures(screen, "NOW") and screen.contains("Oven 2 at 200°")
 }
 
 fn step_names(tester: Tester) -> List<Text> {
