@@ -1,8 +1,9 @@
 // A Session runs the view with no terminal.
+import random
 import zone { Zone }
-import ./helpers { bake, before_seven, chop, dinner, dish, seven }
-import ./meal { Dish, Meal, Slot, Step }
-import ./plan { Plan }
+import ./helpers { bake, before_seven, chop, costs_no_more_than, dinner, dish, seven }
+import ./meal { Dish, Meal, Positive, Slot, Step }
+import ./plan { Plan, due_at }
 import ./sample
 import ./screens/digits
 
@@ -164,6 +165,38 @@ test "a step whose oven is busy is called into one that can be spared" {
   var tester = overrun_toast([])
   screen = tester.press("")
   expect shows_figures(screen, "NOW") and screen.contains("Oven 2 at 200°")
+}
+
+fn selected_card(screen: Str) -> Text {
+  screen.lines().filter(line => line.contains("▌")).join("\n")
+}
+
+test "starting whatever the screen says to start now never makes dinner later" {
+  set_time_limit(120s)
+  var rng = random.new(each(0..12))
+  dishes = List.filled_by(7, _ => {
+    heat = bake(Positive(5 * rng.between(1, 6)), 160 + 30 * rng.below(3), rng.between(1, 2))
+    dish("Pie", 60, if rng.chance(0.5) { [heat] } else { [chop(5), heat] })
+  })
+
+  var tester = Tester.new(dinner(2, [1, 2, 1], dishes), 50)
+  _ = tester.press("2")
+  while tester.app.plan.agenda().first() is some(next) {
+    booking = tester.app.plan.bookings[next]
+    _ = tester.wait(max((due_at(booking) else 0) - tester.clock, 0) + rng.below(3))
+    for at in tester.app.plan.agenda() {
+      if tester.app.plan.bookings[at].task.step.has_started() { continue }
+      tester.app.selected = at
+      if not shows_figures(selected_card(tester.press("")), "NOW") { continue }
+      var started = copy tester.app.plan
+      started.mark(at, :started, tester.clock)
+      expect costs_no_more_than(0, tester.app.plan, started)
+    }
+
+    tester.app.go_to(:countdown)
+    is_underway = tester.app.plan.bookings[tester.app.selected].task.step.has_started()
+    _ = tester.press(if is_underway { "d" } else { "s" })
+  }
 }
 
 fn step_names(tester: Tester) -> List<Text> {
