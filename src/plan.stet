@@ -373,6 +373,15 @@ pub fn Plan.agenda(self) -> List<Size> {
   entries.sorted().map(entry => entry.2)
 }
 
+// Whether a step could take this oven for its planned time, and leave every other where it is.
+pub fn Plan.can_spare(self, oven: Size, at: Size) -> Bool {
+  if @bookings[at].slot.oven == oven { return true }
+
+  var moved = copy @bookings
+  moved[at].slot.oven = oven
+  rules.is_safe(@meal.kitchen, moved)
+}
+
 pub fn Plan.late_seconds(self) -> Int { @serve_at - @meal.serve_at }
 
 // The position of each dish that will wait longer than it can, and by how many minutes.

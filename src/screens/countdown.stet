@@ -71,11 +71,15 @@ fn draw_card(edit frame: Frame, app: App, at: Size, top: Int, scale: Scale) {
   } else if seconds_left > warning_seconds {
     style = Style { color: :cyan }
   } else if seconds_left <= 0 {
-    // If the planned cook is still busy, the card names the one who would take the step.
+    // If the planned cook or oven is still busy, the card names the one that would take the step.
     {
       slot = marks.slot_to_start(app.plan.meal, booking, app.now)
-      detail = wording.resources(app.plan.meal, Booking { task, slot })
-      (figures, style) = ("NOW", palette.good)
+      if (slot.oven, booking.slot.oven) is (some(oven), some(planned)) and not app.plan.can_spare(oven, at) {
+        (detail, style) = ("Oven {planned + 1} isn't free.", palette.muted)
+      } else {
+        detail = wording.resources(app.plan.meal, Booking { task, slot })
+        (figures, style) = ("NOW", palette.good)
+      }
     } catch refusal {
       (detail, style) = (refusal.message, palette.muted)
     }
