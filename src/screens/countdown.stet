@@ -74,7 +74,8 @@ fn draw_card(edit frame: Frame, app: App, at: Size, top: Int, scale: Scale) {
     // If the planned cook or oven is still busy, the card names the one that would take the step.
     {
       slot = marks.slot_to_start(app.plan.meal, booking, app.now)
-      if (slot.oven, booking.slot.oven) is (some(oven), some(planned)) and not app.plan.can_spare(oven, at) {
+      if (slot.oven, booking.slot.oven) is (some(oven), some(planned))
+          and not app.plan.can_spare(oven, at) {
         (detail, style) = ("Oven {planned + 1} isn't free.", palette.muted)
       } else {
         detail = wording.resources(app.plan.meal, Booking { task, slot })
