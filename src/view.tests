@@ -199,6 +199,15 @@ test "starting whatever the screen says to start now never makes dinner later" {
   }
 }
 
+test "putting one step off doesn't hide another that's due" {
+  dishes = [dish("Slaw", 60, [chop(30)]), dish("Soup", 60, [chop(30)])]
+  salads = List.filled(4, dish("Salad", 60, [chop(28)]))
+  var tester = Tester.new(dinner(6, [], dishes + salads), 40)
+  screen = tester.press("2l")
+  expect selected_card(screen).contains("Slaw")
+  expect screen.contains("Soup") and shows_figures(screen, "NOW")
+}
+
 fn step_names(tester: Tester) -> List<Text> {
   tester.app.plan.meal.tasks().map(task => task.step.name)
 }
