@@ -8,6 +8,7 @@ import ./sample
 import ./screens/digits
 
 const down = "\x1b[B"
+const left = "\x1b[D"
 const right = "\x1b[C"
 const clear = "\x15"
 const escape = "\x1b"
@@ -206,6 +207,26 @@ test "putting one step off doesn't hide another that's due" {
   screen = tester.press("2l")
   expect selected_card(screen).contains("Slaw")
   expect screen.contains("Soup") and shows_figures(screen, "NOW")
+}
+
+test "whatever is pressed, the countdowns show the chosen step and each column's first" (
+  presses: List<(u8, u8)>,
+  is_large: Bool,
+) {
+  dishes = List.filled_by(10, at => dish("Slaw", 60, [chop(Positive(20 + at))]))
+  var tester = Tester.new(dinner(10, [], dishes), 40, if is_large { (120, 30) } else { (80, 24) })
+  _ = tester.press("2")
+  keys: List<Text> = ["s", "s{right}", "d", "l", down, down.repeat(5), left, right]
+  for (key, seconds) in presses.first_items(15) {
+    _ = tester.press(keys[key % keys.size])
+    screen = tester.wait(seconds % 20)
+    plan = tester.app.plan
+    for _, column in plan.agenda().group_by(at => plan.bookings[at].task.step.has_started()) {
+      for at in column.filter(each => each == column[0] or each == tester.app.selected) {
+        expect screen.contains("{palette.letter(at)} Slaw")
+      }
+    }
+  }
 }
 
 fn step_names(tester: Tester) -> List<Text> {
