@@ -32,7 +32,8 @@ None.
 - A step can be started early, and marked done early. A start is refused until the step before it is done, and while too few cooks or no suitable oven is free. If the planned ones are busy, it takes others.
 - A step that's due says NOW only if starting it costs dinner nothing. If its oven is still busy, it's called into another only if no other step has to move for it. Otherwise it says that its oven isn't free, and I may still start it.
 - Marking a step late before it starts puts it off by five minutes.
-- After a step is started or done, the selection moves to whichever step is due first.
+- After a step is started or done, the selection moves to whichever step is due first. One that's marked late stays selected.
+- Each column of countdowns shows the steps that are due first, and says how many more there are. If the selected step isn't among them, it takes the last place.
 - Replanning never leaves dinner later than carrying on with the plan on the screen would, unless its dishes then wait too long by fewer minutes in total. To carry on, the delayed steps push back what they have to, and the other unstarted steps either stay or slip with dinner, whichever does better.
 - With that same exception, dinner gets later by no more than the time that passes, by five minutes at most for a late mark, and not at all when a step is marked done, or started when it's due and in its planned oven. A step that's started early or in another oven can cost more.
 - An undo gives back the earlier serving time, later by no more than the time that has passed since, again with that exception.

@@ -39,15 +39,14 @@ fn draw_column(edit frame: Frame, app: App, title: Str, steps: [Size]) {
   running = app.plan.bookings.count(booking => booking.task.step.progress is :underway(_))
   pitch = if scale is :small and running * 4 > room + 1 { 3 } else { scale.rows + 1 }
   fitting = max((room + pitch - scale.rows) / pitch, 1)
-  first = max((steps.find(app.selected) else 0) - fitting + 1, 0)
-  shown = steps[first..].first_items(fitting)
+
+  // The most urgent cards never scroll away. A selected one from further down takes the last place.
+  var shown = copy steps.first_items(fitting)
+  if steps[shown.size..].has(app.selected) { shown[fitting - 1] = app.selected }
   for row, at in shown { draw_card(edit frame, app, at, 1 + row * pitch, scale) }
   if steps.is_empty() { frame.put(2, 1, "Nothing", palette.muted) }
 
-  below = steps.size - first - shown.size
-  var more = ""
-  if first > 0 { more += "{first} more ↑ " }
-  if below > 0 { more += "{below} more ↓ " }
+  more: Text = if steps.size > fitting { "{steps.size - fitting} more " } else { "" }
   frame.put_row(1, 0, [
     Run { text: "{title} ", style: palette.strong },
     Run { text: more, style: palette.muted },
