@@ -241,6 +241,16 @@ test "the menu lists what each step needs" {
   expect screen.contains("1 h 20 min  2 racks at 180°")
 }
 
+test "a dish that the warning has no room for is still said to wait too long" {
+  var meal = sample.dinner(seven)
+  for edit course in meal.dishes { course.steps = [Step { name: "Cool", minutes: 1 }] }
+  var tester = Tester.new(meal, 41)
+  screen = tester.press("2" + "s{right}".repeat(9))
+  expect screen.contains("Waiting too long: Roast beef by 25 min")
+    and not screen.contains("gravy by")
+  expect line_with(tester.press("3"), "G Red wine gravy").contains("waits 20 min too long")
+}
+
 test "steps are moved and removed, and that can be undone" {
   var tester = Tester.new(pie(), 300)
   _ = tester.press("3{end_key}[")
