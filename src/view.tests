@@ -251,6 +251,24 @@ test "a dish that the warning has no room for is still said to wait too long" {
   expect line_with(tester.press("3"), "G Red wine gravy").contains("waits 20 min too long")
 }
 
+test "however many dishes wait too long, the menu says which and by how much" (limits: List<u8>) {
+  dishes = limits.first_items(15)
+    .map(limit => dish("Jelly", limit % 60, [Step { name: "Cool", minutes: 1 }]))
+
+  // They're all ready 40 minutes before dinner.
+  var tester = Tester.new(dinner(0, [], dishes), 41)
+  _ = tester.press("2" + "s{right}".repeat(dishes.size) + "3")
+  for at, course in dishes {
+    screen = tester.press(down.repeat(2))
+    (_, warning) = line_with(screen, "{palette.letter(at)} Jelly").cut_text("waits ")
+    if course.wait_minutes < 40 {
+      expect warning is some(text) and text.starts_with("{40 - course.wait_minutes} min too long")
+    } else {
+      expect warning is none
+    }
+  }
+}
+
 test "steps are moved and removed, and that can be undone" {
   var tester = Tester.new(pie(), 300)
   _ = tester.press("3{end_key}[")
