@@ -17,7 +17,7 @@ None.
 11. Doing just what the plan says never makes dinner later, with that same exception.
 
 ## Other rules
-- A dish's waiting limit outranks the serving time, so dinner is planned late if that keeps food from waiting too long. If no plan that's found keeps every limit, the plan names the dishes that will wait too long, and by how much.
+- A dish's waiting limit outranks the serving time, so dinner is planned late if that keeps food from waiting too long. If no plan that's found keeps every limit, the plan names the dishes that will wait too long, and by how much. The warning at the top has two rows for them, and the Menu screen has them all.
 - A dish may pause between its steps. The planner keeps such pauses short where it can.
 - An oven changes its heat at once. A caterer who needs time for that adds it to the step.
 - A step holds its cooks and its oven racks from start to end. It uses one oven, and any cook can do any step.

@@ -38,10 +38,15 @@ fn line(app: App, item: Item) {
     }
     :dish(at) => {
       dish = meal.dishes[at]
-      wait: Text = if dish.wait_minutes == 0 {
+      var wait: Text = if dish.wait_minutes == 0 {
         "can't wait"
       } else {
         "can wait {wording.span(dish.wait_minutes * 60)}"
+      }
+
+      // The warning above may not have room for every dish.
+      if app.plan.overwaits().first_where(warning => warning.0 == at) is some((_, minutes)) {
+        wait += " · waits {wording.span(minutes * 60)} too long"
       }
 
       columns("{palette.letter(at)} {dish.name}", wait, Style {
