@@ -87,3 +87,24 @@ test "whatever happens during service, a delay costs dinner no more than its len
     expect not could_serve_sooner(app.plan)
   }
 }
+
+// Starts or finishes the next step just as it falls due.
+fn App.follow_plan(edit self) {
+  booking = @plan.bookings[@selected]
+  @tick(due_at(booking) else panic("there's a step left"))
+  @mark(if booking.task.step.has_started() { :done } else { :started })
+}
+
+fn App.answer(edit self, item: Item, field: Size, value: Str) {
+  @open_form(item)
+  if edit @form is some(form) { form.fields[field].value = value }
+  expect @accept_form() is none and @form is none
+}
+
+test "renaming a dish during service doesn't make dinner late" {
+  var app = App.new(Plan.new(long_sample(9, [3, 2]), before_seven(135)), Zone.new_utc())
+  for _ in 0..3 { app.follow_plan() }
+  expect app.plan.late_seconds() == 0
+  app.answer(:dish(0), 0, "Sirloin")
+  expect app.plan.late_seconds() == 0 and app.plan.overwaits().is_empty()
+}
