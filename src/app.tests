@@ -108,3 +108,42 @@ test "renaming a dish during service doesn't make dinner late" {
   app.answer(:dish(0), 0, "Sirloin")
   expect app.plan.late_seconds() == 0 and app.plan.overwaits().is_empty()
 }
+
+test "an edit that asks no more of the kitchen never costs dinner anything" {
+  set_time_limit(120s)
+  (cooks, minutes_left, presses) =
+    each((2, 130, 2), (2, 145, 12), (2, 300, 20), (3, 100, 5), (3, 138, 18))
+  var meal = long_sample(9, [3, 2]), rng = random.new(presses)
+  meal.kitchen.cooks.truncate(cooks)
+  var before = App.new(Plan.new(meal, before_seven(minutes_left)), Zone.new_utc())
+  for _ in 0..presses { before.follow_plan() }
+
+  // Removing a dish's last step could leave it ready too soon.
+  removable = before.plan.meal.tasks().filter(task => {
+    not task.step.has_started() and task.position + 1 < meal.dishes[task.dish].steps.size
+  })
+
+  for kind in 0..6 {
+    var app = copy before
+    task = removable[rng.below(removable.size)]
+    match kind {
+      0 => app.answer(:step(task.dish, task.position), 0, "Stir")
+      1 => app.answer(:dish(task.dish), 1, "{meal.dishes[task.dish].wait_minutes + 1}")
+      2 => app.answer(:kitchen, 0, "{meal.kitchen.cooks.join(", ")}, Dev")
+      3 => app.answer(:kitchen, 1, "3, 2, 1")
+      4 => app.remove(:step(task.dish, task.position))
+      else => app.remove(:dish(task.dish))
+    }
+
+    expect app.plan.meal != before.plan.meal and shortfall(app.plan) <= shortfall(before.plan)
+  }
+
+  var postponed = copy before
+  postponed.answer(:serving, 0, "19:02")
+  delay = max(postponed.plan.meal.serve_at - before.plan.serve_at, 0)
+  expect costs_no_more_than(delay, before.plan, postponed.plan)
+}
+
+fn shortfall(plan: Plan) -> (Int, Int) {
+  (plan.overwaits().sum(warning => warning.1), plan.late_seconds())
+}
