@@ -3,8 +3,9 @@ import zone { Zone }
 import ./edits { Item }
 import ./forms { Form }
 import ./marks { Mark }
-import ./meal { Meal, Refusal, Time }
+import ./meal { Meal, Refusal, Slot, Time }
 import ./plan { Plan }
+import ./planner/schedule { Schedule }
 import ./rules
 
 // The countdowns come up by themselves this long before the first step.
@@ -104,20 +105,20 @@ pub fn App.undo(edit self) {
   @notice = Notice { text: "Undone: {change.summary}" }
 }
 
-// Plans an edited meal afresh. It fails if the meal can't be planned.
-fn App.adopt(edit self, edited: Meal, summary: Str) {
+// Plans an edited meal, given the times that its steps had. It fails if the meal can't be planned.
+fn App.adopt(edit self, edited: Meal, times: Schedule, summary: Str) {
   claim @plan.meal == if succeeds { edited } else { old @plan.meal }
 
-  @change_to(Plan.new(edited, @now), summary)
+  @change_to(Plan.resume(edited, times, @now), summary)
   @select_most_urgent()
 }
 
 // Makes an edit, which returns its summary, or shows why it was refused.
-fn App.edit_meal(edit self, change: fn(edit Meal) -> Text fails Refusal) {
-  var edited = copy @plan.meal
+fn App.edit_meal(edit self, change: fn(edit Meal, edit Schedule) -> Text fails Refusal) {
+  var edited = copy @plan.meal, times = @plan.schedule()
   {
-    summary = change(edit edited)
-    @adopt(edited, summary)
+    summary = change(edit edited, edit times)
+    @adopt(edited, times, summary)
   } catch refusal {
     @refuse(refusal.message)
   }
@@ -131,12 +132,17 @@ pub fn App.remove(edit self, item: Item) {
   claim rules.leaves_started_steps_alone(old @plan.meal, @plan.meal)
     or (item is :dish(dish) and rules.drops_dish(old @plan.meal, @plan.meal, dish))
 
-  @edit_meal((edit edited) => "{edits.remove(edit edited, item)} is removed.")
+  @edit_meal((edit edited, edit times) => {
+    name = edits.remove(edit edited, item)
+    if item is :dish(dish) { _ = times.dishes.remove(dish) }
+    if item is :step(dish, position) { _ = times.dishes[dish].remove(position) }
+    "{name} is removed."
+  })
 }
 
 pub fn App.move_step(edit self, item: Item, offset: Int) {
   var moved = item
-  @edit_meal((edit edited) => {
+  @edit_meal((edit edited, edit _times) => {
     moved = edits.move_step(edit edited, item, offset)
     "The step is moved."
   })
@@ -147,7 +153,7 @@ pub fn App.move_step(edit self, item: Item, offset: Int) {
 pub fn App.clear_marks(edit self) {
   claim rules.clears_marks(old @plan.meal, @plan.meal) or @plan.meal == old @plan.meal
 
-  @edit_meal((edit edited) => {
+  @edit_meal((edit edited, edit _times) => {
     edits.clear_marks(edit edited)
     "Every mark is cleared."
   })
@@ -174,10 +180,14 @@ pub fn App.add_step(edit self, item: Item) {
 // A form that's refused stays open. Returns the label of the field that's at fault, if one is.
 pub fn App.accept_form(edit self) -> Text? {
   form = @form.take() else return none
-  var edited = copy @plan.meal
+  var edited = copy @plan.meal, times = @plan.schedule()
+  if form.is_new and form.item is :step(dish, position) {
+    times.dishes[dish].insert(position, Slot { start: @now, end: @now })
+  }
+
   {
     form.apply(edit edited, @local)
-    @adopt(edited, "{form.title} is saved.")
+    @adopt(edited, times, "{form.title} is saved.")
   } catch e {
     @form = Form {
       ..form,

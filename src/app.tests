@@ -147,3 +147,21 @@ test "an edit that asks no more of the kitchen never costs dinner anything" {
 fn shortfall(plan: Plan) -> (Int, Int) {
   (plan.overwaits().sum(warning => warning.1), plan.late_seconds())
 }
+
+test "a step that's added where there's time for it doesn't make dinner late" {
+  var app = App.new(Plan.new(long_sample(9, [3, 2]), before_seven(135)), Zone.new_utc())
+  for _ in 0..3 { app.follow_plan() }
+  app.add_step(:step(5, 0))
+  if edit app.form is some(form) {
+    for at, value in ["Rinse", "1", "0"] { form.fields[at].value = value }
+  }
+
+  expect app.accept_form() is none and app.plan.meal.dishes[5].steps.size == 3
+  expect shortfall(app.plan) == (0, 0)
+}
+
+test "a late dinner can lose an oven that its plan was using" {
+  var app = App.new(Plan.new(long_sample(9, [3, 2]), before_seven(100)), Zone.new_utc())
+  app.answer(:kitchen, 1, each("3", "1, 2", "3, 1"))
+  expect app.plan.meal.kitchen.ovens != [3, 2] and not could_serve_sooner(app.plan)
+}

@@ -5,7 +5,7 @@ part proofs/plan
 import ./loads
 import ./marks { Mark }
 import ./meal {
-  Booking, Meal, Refusal, Step, Time, differs_only_in_marks, is_on_calendar, lists_agree,
+  Booking, Meal, Refusal, Slot, Step, Time, differs_only_in_marks, is_on_calendar, lists_agree,
   lists_the_steps, steps_are_adjacent,
 }
 import ./planner/crew
@@ -14,6 +14,7 @@ import ./planner/holdup { Holdup }
 import ./planner/layout {
   Layout, Problem, Strategy, hasten, is_tight, lay_out, nudge, postpone, suits,
 }
+import ./planner/schedule { Schedule }
 import ./planner/search { Cost, better_of }
 import ./planner/soundness
 import ./planner/usage
@@ -66,6 +67,30 @@ pub fn Plan.new(meal: Meal, clock: Time) -> Plan {
   problem = Problem.new(meal, marks.present(meal, clock))
   strategy = search.improve(problem, search.first_guess(problem))
   build(problem, strategy, lay_out(problem, strategy), [])
+}
+
+// Plans a meal that has had a plan before. The search may not find as good a one again, so if
+// carrying on with the earlier schedule does better than starting from scratch, it does that.
+pub fn Plan.resume(meal: Meal, earlier: Schedule, clock: Time) -> Plan {
+  claim if succeeds { result.meal == meal }
+
+  fresh = Plan.new(meal, clock)
+  if fresh.shortfall() == (0, 0) { return fresh }
+
+  problem = Problem.new(meal, fresh.made_at)
+  (bookings, strategy) = earlier.suggest(problem)
+  nudged = nudge(problem, strategy, bookings, slip: max(meal.serve_at - earlier.serve_at, 0))
+  carried = build(problem, strategy, hasten(problem, nudged), bookings)
+    .replanned(problem, only_searches_if_worse: false)
+  if carried.shortfall() < fresh.shortfall() { carried } else { fresh }
+}
+
+fn Plan.shortfall(self) -> (Int, Int) { (@cost.overwait_minutes, @cost.late_seconds) }
+
+pub fn Plan.schedule(self) -> Schedule {
+  var dishes = List.filled(@meal.dishes.size, List<Slot>())
+  for booking in @bookings { dishes[booking.task.dish].push(booking.slot) }
+  Schedule { serve_at: @serve_at, dishes }
 }
 
 fn build(problem: Problem, strategy: Strategy, layout: Layout, previous: [Booking]) -> Plan {

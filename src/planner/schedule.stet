@@ -1,0 +1,51 @@
+// The times that an earlier plan had, from which a meal can carry on. They may no longer suit the
+// meal, so they're only a suggestion, and any schedule gives a layout that keeps the rules.
+import ../meal { Booking, Slot, Task, Time }
+import ./layout { Problem, Strategy }
+import ./soundness { is_valid_order }
+
+// `dishes` has a slot for each step of each dish.
+pub data Schedule { serve_at: Time, dishes: List<List<Slot>> }
+
+// Where each task would like to be, and the strategy that takes them in that order.
+pub fn Schedule.suggest(self, problem: Problem) -> (List<Booking>, Strategy) {
+  claim is_valid_order(problem.tasks, result.1.order)
+
+  var bookings = List<Booking>()
+  for done, task in problem.tasks {
+    invariant bookings.size == done and every j in 0..done {
+      bookings[j].task == problem.tasks[j] and every i in 0..j {
+        if problem.tasks[i].dish == problem.tasks[j].dish {
+          bookings[i].slot.start <= bookings[j].slot.start
+        }
+      }
+    }
+
+    var slot = @slot_for(problem, task)
+    if bookings.last() is some(previous) and previous.task.dish == task.dish {
+      slot.start = max(slot.start, previous.slot.start)
+    }
+
+    bookings.push(Booking { task, slot })
+  }
+
+  var order = List.filled_by(bookings.size, at => Size(at))
+  order.retain(at => not problem.tasks[at].step.has_started())
+  strategy = Strategy {
+    order: order.sorted_by(at => (bookings[at].slot.start, at)),
+    ovens: bookings.map(booking => booking.slot.oven),
+    cushions: List.filled(problem.meal.dishes.size, true),
+  }
+
+  (bookings, strategy)
+}
+
+// A step keeps its oven only if that's still there, and large enough.
+fn Schedule.slot_for(self, problem: Problem, task: Task) -> Slot {
+  slot = @dishes.get(task.dish)?.get(task.position)
+    else return Slot { start: problem.now, end: problem.now }
+  fits = (slot.oven, task.step.heat) is (some(oven), some(heat))
+    and problem.meal.kitchen.ovens.get(oven) is some(racks)
+    and racks >= heat.racks
+  if fits { slot } else { Slot { ..slot, oven: none } }
+}
