@@ -1,11 +1,13 @@
 // These tests run the real main on a simulated machine.
 import system { FakeDisk }
+import tasks
 import extra/tui
 import server/scenarios {
   HostProcess, becomes_true, move_clock, power_loss, read_file, run_command, set_disk_fault,
   start_command, write_file,
 }
 import ./helpers { chop, dinner, dish }
+import ./plan { due_at }
 
 fn on_machine(scene: fn()) { scenarios.run(main, autostart: false, scene) }
 
@@ -132,6 +134,29 @@ test "wherever the disk fails, a meal that's said to be saved is the one that's 
     save_changes("dinner", edit state) catch _ { continue }
     expect storage.load("dinner") == state.app.plan.meal
   }
+}
+
+// Follows the sample's plan to the second for this many marks, and saves it.
+fn saved_service(cooks: Size, minutes_left: Int, presses: Int) -> App {
+  now = Clock.now().seconds()
+  var meal = sample.dinner(now + minutes_left * 60)
+  meal.kitchen.cooks.truncate(cooks)
+  var state = State { app: App.new(Plan.new(meal, now), Zone.new_utc()), saved: none }
+  for _ in 0..presses {
+    booking = state.app.plan.bookings[state.app.selected]
+    state.app.tick(due_at(booking) else panic("there's a step left"))
+    state.app.mark(if booking.task.step.has_started() { :done } else { :started })
+  }
+
+  _ = tasks.sleep(1s * (state.app.now - now))
+  io.make_folders("dinner")
+  save_changes("dinner", edit state)
+  state.app
+}
+
+test "a restart doesn't make dinner late" with Fs, Disk, FileInfo, FileControl = FakeDisk.new() {
+  expect saved_service(3, 135, 3).plan.late_seconds() == 0
+  expect resume("dinner", false).app.plan.late_seconds() == 0
 }
 
 test "a file that can't be used is left alone" with scenarios {
