@@ -6,7 +6,7 @@ import server/scenarios {
   HostProcess, becomes_true, move_clock, power_loss, read_file, run_command, set_disk_fault,
   start_command, write_file,
 }
-import ./helpers { chop, dinner, dish }
+import ./helpers { chop, costs_no_more_than, dinner, dish }
 import ./plan { due_at }
 
 fn on_machine(scene: fn()) { scenarios.run(main, autostart: false, scene) }
@@ -157,6 +157,19 @@ fn saved_service(cooks: Size, minutes_left: Int, presses: Int) -> App {
 test "a restart doesn't make dinner late" with Fs, Disk, FileInfo, FileControl = FakeDisk.new() {
   expect saved_service(3, 135, 3).plan.late_seconds() == 0
   expect resume("dinner", false).app.plan.late_seconds() == 0
+}
+
+test "an interruption costs dinner no more than its length"
+    with Fs, Disk, FileInfo, FileControl = FakeDisk.new() {
+  set_time_limit(120s)
+  (cooks, minutes_left, presses) =
+    each((2, 130, 2), (2, 145, 12), (2, 300, 20), (3, 100, 0), (3, 138, 18))
+  before = saved_service(cooks, minutes_left, presses)
+  for pause in [0s, 1s, 45s, 7m, 24h] {
+    _ = tasks.sleep(pause)
+    after = resume("dinner", false).app
+    expect costs_no_more_than(after.now - before.now, before.plan, after.plan)
+  }
 }
 
 test "a file that can't be used is left alone" with scenarios {
