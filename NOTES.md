@@ -37,8 +37,9 @@ None.
 - Replanning never leaves dinner later than carrying on with the plan on the screen would, unless its dishes then wait too long by fewer minutes in total. To carry on, the delayed steps push back what they have to, and the other unstarted steps either stay or slip with dinner, whichever does better.
 - With that same exception, dinner gets later by no more than the time that passes, by five minutes at most for a late mark, and not at all when a step is marked done, or started when it's due and in its planned oven. A step that's started early or in another oven can cost more.
 - An undo gives back the earlier serving time, later by no more than the time that has passed since, again with that exception.
-- While dinner is on time, a mark only pushes back the steps that it has to. Their order changes only if that saves a minute of lateness or of waiting too long. A restart plans the remaining steps afresh.
+- While dinner is on time, a mark only pushes back the steps that it has to. Their order changes only if that saves a minute of lateness or of waiting too long.
 - An edit plans the remaining steps afresh, unless carrying on with the plan on the screen does better. So renaming something, adding a cook or an oven, or removing a dish costs dinner nothing, with the same exception for food that would wait too long.
+- A restart also plans afresh, unless carrying on with the plan as it was at the last mark or edit does better. Dinner is later by no more than the time that has passed since, with that exception. If meal.schedule.json is missing or can't be read, the meal is simply planned afresh.
 - The Plan screen gives way to the countdowns five minutes before the first step, or when the first step is started. A meal that has started reopens on them.
 - A step that has started can't be edited, moved or removed, though its whole dish can be removed. From then on, cooks and ovens can only be added.
 - Undo goes back through every mark and edit since the program was started.

@@ -15,7 +15,7 @@ To try a service without waiting for seven o'clock, press `t` and set dinner for
 
 On the first two screens, `s` marks the chosen step started, `d` done and `l` five minutes late. Anywhere, `t` changes the serving time, `u` undoes and `q` quits.
 
-Each change is saved at once. After an interruption, run the program again on the same folder. The timers will have kept running, and the remaining work is planned from that moment.
+Each change is saved at once. After an interruption, run the program again on the same folder. The timers will have kept running, and the remaining work is planned from that moment. The plan that you were following is saved too, and is carried on with if a new one would do worse.
 
 ## How it plans
 For one order of the steps, a forward pass finds a serving time that can be met, and a backward pass moves each step as late as it can go. A search tries thousands of orders. It aims first to keep food from waiting too long, then to serve on time, and then for a short day with a little slack. It isn't exhaustive, so it may be late where a better plan exists.

@@ -115,7 +115,7 @@ fn App.adopt(edit self, edited: Meal, times: Schedule, summary: Str) {
 
 // Makes an edit, which returns its summary, or shows why it was refused.
 fn App.edit_meal(edit self, change: fn(edit Meal, edit Schedule) -> Text fails Refusal) {
-  var edited = copy @plan.meal, times = @plan.schedule()
+  var edited = copy @plan.meal, times = @plan.schedule(@now)
   {
     summary = change(edit edited, edit times)
     @adopt(edited, times, summary)
@@ -180,7 +180,7 @@ pub fn App.add_step(edit self, item: Item) {
 // A form that's refused stays open. Returns the label of the field that's at fault, if one is.
 pub fn App.accept_form(edit self) -> Text? {
   form = @form.take() else return none
-  var edited = copy @plan.meal, times = @plan.schedule()
+  var edited = copy @plan.meal, times = @plan.schedule(@now)
   if form.is_new and form.item is :step(dish, position) {
     times.dishes[dish].insert(position, Slot { start: @now, end: @now })
   }

@@ -50,7 +50,12 @@ fn resume(folder: Path, is_empty: Bool) -> State {
   local = zone.local(system.time_zone())
   now = Clock.now().seconds()
   saved = storage.load(folder)
-  plan = Plan.new(saved else new_meal(local, now, is_empty), now)
+  plan = if saved is some(meal) and storage.load_schedule(folder) is some(schedule) {
+    Plan.resume(meal, schedule, now)
+  } else {
+    Plan.new(saved else new_meal(local, now, is_empty), now)
+  }
+
   State { app: App.new(plan, local), saved }
 }
 
@@ -58,6 +63,7 @@ fn save_changes(folder: Path, edit state: State) {
   if state.saved != state.app.plan.meal {
     state.saved = none  // A save that fails may still have replaced the file.
     storage.save(folder, state.app.plan.meal)
+    storage.save_schedule(folder, state.app.plan.schedule(state.app.now))
     state.saved = state.app.plan.meal
   }
 }

@@ -172,6 +172,18 @@ test "an interruption costs dinner no more than its length"
   }
 }
 
+test "a service resumes even if its schedule is damaged or missing"
+    with Fs, Disk, FileInfo, FileControl = FakeDisk.new() {
+  meal = saved_service(3, 100, 1).plan.meal
+  if each(false, true) {
+    io.save("dinner/meal.schedule.json", "shopping list")
+  } else {
+    io.remove("dinner/meal.schedule.json")
+  }
+
+  expect resume("dinner", false).app.plan.meal == meal
+}
+
 test "a file that can't be used is left alone" with scenarios {
   contents: Text = match each(0..3) {
     0 => "shopping list"

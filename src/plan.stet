@@ -75,22 +75,23 @@ pub fn Plan.resume(meal: Meal, earlier: Schedule, clock: Time) -> Plan {
   claim if succeeds { result.meal == meal }
 
   fresh = Plan.new(meal, clock)
-  if fresh.shortfall() == (0, 0) { return fresh }
+  if fresh.shortfall() == (0, 0) or not earlier.has_possible_times() { return fresh }
 
-  problem = Problem.new(meal, fresh.made_at)
+  // The earlier plan is made again as it stood, and then brought up to the present.
+  problem = Problem.new(meal, marks.present(meal, min(earlier.as_of, clock)))
   (bookings, strategy) = earlier.suggest(problem)
   nudged = nudge(problem, strategy, bookings, slip: max(meal.serve_at - earlier.serve_at, 0))
   carried = build(problem, strategy, hasten(problem, nudged), bookings)
-    .replanned(problem, only_searches_if_worse: false)
+    .replanned(Problem.new(meal, fresh.made_at), only_searches_if_worse: false)
   if carried.shortfall() < fresh.shortfall() { carried } else { fresh }
 }
 
 fn Plan.shortfall(self) -> (Int, Int) { (@cost.overwait_minutes, @cost.late_seconds) }
 
-pub fn Plan.schedule(self) -> Schedule {
+pub fn Plan.schedule(self, as_of: Time) -> Schedule {
   var dishes = List.filled(@meal.dishes.size, List<Slot>())
   for booking in @bookings { dishes[booking.task.dish].push(booking.slot) }
-  Schedule { serve_at: @serve_at, dishes }
+  Schedule { as_of, serve_at: @serve_at, dishes }
 }
 
 fn build(problem: Problem, strategy: Strategy, layout: Layout, previous: [Booking]) -> Plan {

@@ -277,3 +277,27 @@ test "a service with odd lengths, bursts of presses and a jumping clock never pa
   // Whatever was marked can be read back and planned after a restart.
   expect Plan.new(plan.meal, clock) succeeds
 }
+
+fn odd_time(edit rng: random.Rng) -> Time {
+  if rng.chance(0.02) { return [Int.min_value(), Int.max_value()][rng.below(2)] }
+  if rng.chance(0.2) { [0, 253_402_300_799][rng.below(2)] } else { seven - rng.below(7200) }
+}
+
+// A kill between the two saves leaves a meal with the schedule of the one before it.
+test "resuming from any schedule does no worse than planning afresh" (seed: Int) {
+  var rng = random.new(seed)
+  meal = random_dinner(edit rng, 3)
+  dishes = List.filled_by(rng.below(5), _ => List.filled_by(rng.below(4), _ => {
+    Slot {
+      start: odd_time(edit rng),
+      end: odd_time(edit rng),
+      cooks: [rng.below(9)],
+      oven: rng.below(3),
+    }
+  }))
+
+  schedule = Schedule { as_of: odd_time(edit rng), serve_at: odd_time(edit rng), dishes }
+  clock = before_seven(rng.below(60))
+  resumed = Plan.resume(meal, schedule, clock)
+  expect resumed.made_at == clock and resumed.shortfall() <= Plan.new(meal, clock).shortfall()
+}

@@ -1,11 +1,19 @@
 // The times that an earlier plan had, from which a meal can carry on. They may no longer suit the
 // meal, so they're only a suggestion, and any schedule gives a layout that keeps the rules.
-import ../meal { Booking, Slot, Task, Time }
+import json { Json }
+import ../meal { Booking, Slot, Task, Time, is_on_calendar }
 import ./layout { Problem, Strategy }
 import ./soundness { is_valid_order }
 
-// `dishes` has a slot for each step of each dish.
-pub data Schedule { serve_at: Time, dishes: List<List<Slot>> }
+// `dishes` has a slot for each step of each dish, as things stood at `as_of`.
+pub data Schedule { as_of: Time, serve_at: Time, dishes: List<List<Slot>> }
+pub Schedule is Json { is_saved = true }
+
+pub fn Schedule.has_possible_times(self) -> Bool {
+  is_on_calendar(@as_of)
+    and is_on_calendar(@serve_at)
+    and @dishes.all(slots => slots.all(slot => is_on_calendar(slot.start)))
+}
 
 // Where each task would like to be, and the strategy that takes them in that order.
 pub fn Schedule.suggest(self, problem: Problem) -> (List<Booking>, Strategy) {
