@@ -37,9 +37,9 @@ The proofs are about planning that finishes. That it always does, with no other 
 Each plan is also checked against them before it's shown, and it's proved that the planner never fails that check.
 
 **Also proved:**
-- **Marks.** Marking a step or replanning never changes a finished step, the start, cooks or oven of one that's underway, or the minutes that you entered. That a fair mark is accepted is only tested.
+- **Marks.** A mark that the plan accepts is recorded on that step, and on no other. Marking a step or replanning never changes a finished step, the start, cooks or oven of one that's underway, or the minutes that you entered. That a key marks the chosen step, and that a fair mark is accepted, are only tested.
 - **Edits.** An edit leaves every started or finished step as it was, and starts no other, unless it removes a whole dish or clears every mark. Those two change nothing else. That an edit does what you asked is only tested.
-- **Delays.** Time that passes makes dinner later by no more than its length, and a late mark by five minutes at most. Finishing a step costs nothing, and nor does starting it when it's due and in its planned oven. Dinner can only be later than that if food then waits too long by fewer minutes than if every unstarted step had simply slipped with it, and the food never waits too long by more. For a mark, this takes a plan that has caught up with the clock. That the screen keeps it so, and what an undo costs, are only tested.
+- **Delays.** Time that passes makes dinner later by no more than its length, and a late mark by five minutes at most. Finishing a step costs nothing, and nor does starting it when it's due and in its planned oven. Dinner can only be later than that if food then waits too long by fewer minutes than if every unstarted step had simply slipped with it, and the food never waits too long by more. For a mark, this takes a plan that has caught up with the time on the screen, as the plan there always has. That this time follows the clock, and what an undo, an edit or a restart costs, are only tested.
 - **Waiting too long.** There's a warning just when some dish goes a whole minute past its limit. The list behind it has each such dish once, with the right minutes, and they add up to the count that can excuse a later dinner. Putting that list into words is only tested.
 
 **Only tested:** that dinner isn't late if beginning the remaining work sooner would help, that dinner is said to be held back only when no other reason is true, how good the plans are (against an exhaustive search on small menus, and on full-sized ones that are known to be possible), that a meal which can be made isn't refused, the screens and their wording, and saving and resuming after a kill, a power cut or a full disk.

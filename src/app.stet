@@ -36,6 +36,9 @@ pub type App {
   pub save_problem: Text? = none,
   pub readonly changes: List<Frozen<Change>> = [],
 }
+  // The plan on the screen has caught up with the time on the screen, so a mark starts from that.
+  claim @plan.is_up_to_date(@now)
+
   // Only these four can touch a step that has started, and each claims what it does to one.
   claim every pub method except [mark, undo, remove, clear_marks] {
     rules.leaves_started_steps_alone(old @plan.meal, @plan.meal)
@@ -87,6 +90,8 @@ pub fn App.mark(edit self, mark: Mark) {
 fn App.refuse(edit self, text: Str) { @notice = Notice { text, is_refusal: true } }
 
 fn App.change_to(edit self, take changed: Plan, summary: Str) {
+  proved require changed.is_up_to_date(@now)
+
   // An undo leads back to the plan that this replaces.
   claim @plan == old changed
   claim @changes.size == old @changes.size + 1 and @changes.last()?.plan == old @plan

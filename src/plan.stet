@@ -56,7 +56,9 @@ pub type Plan {
 
 // Plans a meal from scratch. It fails if the meal can't be made in its kitchen.
 pub fn Plan.new(meal: Meal, clock: Time) -> Plan {
-  claim if succeeds { result.meal == meal }
+  claim if succeeds {
+    result.meal == meal and result.made_at == marks.present(meal, clock)
+  }
 
   if not is_on_calendar(meal.serve_at) {
     fail Refusal { message: "Dinner has to be in the years 1970 to 9999." }
@@ -72,7 +74,9 @@ pub fn Plan.new(meal: Meal, clock: Time) -> Plan {
 // Plans a meal that has had a plan before. The search may not find as good a one again, so if
 // carrying on with the earlier schedule does better than starting from scratch, it does that.
 pub fn Plan.resume(meal: Meal, earlier: Schedule, clock: Time) -> Plan {
-  claim if succeeds { result.meal == meal }
+  claim if succeeds {
+    result.meal == meal and result.made_at == marks.present(meal, clock)
+  }
 
   fresh = Plan.new(meal, clock)
   if fresh.shortfall() == (0, 0) or not earlier.has_possible_times() { return fresh }
@@ -213,6 +217,21 @@ pub fn Plan.mark(edit self, at: Size, mark: Mark, clock: Time) {
     identical(self, old self)
   } else {
     @is_up_to_date(present) and @bookings.size == old @bookings.size
+  }
+
+  // The mark is recorded on that step, and on no other.
+  claim if succeeds {
+    Booking { task, slot } = (old self).bookings[at]
+    differs_only_in_marks(old @meal, @meal) and every dish_at, dish in (old @meal).dishes {
+      every position, step in dish.steps {
+        after = @meal.dishes[dish_at].steps[position]
+        if dish_at == task.dish and position == task.position {
+          marks.is_recorded(step, after, slot.start, mark, present)
+        } else {
+          after == step
+        }
+      }
+    }
   }
 
   // A late mark costs five minutes at most. Finishing a step costs nothing, and nor does starting
