@@ -1,7 +1,9 @@
 # Notes
 
 ## Open questions
-None.
+1. Should `s` be refused when the step's oven is busy, and the only free one is about to be needed? Today the step takes that oven, which can cost most of an hour, and `u` takes it back. The alternative is to refuse until the planned oven is free.
+2. What should happen if the clock is set back to before the last mark? Today every timer stands still, with no warning, until the clock has caught up, so food could overcook. The alternatives are to warn, or to move the marks back with the clock.
+3. Should a step that's put off stay put off when dinner is moved earlier? Today it does, so one late mark on tomorrow's dinner makes it a day late if it's moved to today, until that step is started or the mark is undone or cleared.
 
 ## Rules that must always hold
 1. No cook is given two jobs at once.
@@ -30,7 +32,7 @@ None.
 - A delay of under a minute is shown in seconds, and a longer one is rounded up.
 - Nothing starts or ends by itself. A step that isn't started slides later, and one whose time runs out keeps its cooks and oven until it's marked done.
 - A step can be started early, and marked done early. A start is refused until the step before it is done, and while too few cooks or no suitable oven is free. If the planned ones are busy, it takes others.
-- A step that's due says NOW only if starting it costs dinner nothing. If its oven is still busy, it's called into another only if no other step has to move for it. Otherwise it says that its oven isn't free, and I may still start it.
+- A step that's due says NOW only if starting it costs dinner nothing, unless a later dinner keeps food from waiting too long. If its oven is still busy, it's called into another only if no other step has to move for it. Otherwise it says that its oven isn't free, and I may still start it.
 - Marking a step late before it starts puts it off by five minutes.
 - After a step is started or done, the selection moves to whichever step is due first. One that's marked late stays selected.
 - Each column of countdowns shows the steps that are due first, and says how many more there are. If the selected step isn't among them, it takes the last place.
@@ -40,7 +42,7 @@ None.
 - While dinner is on time, a mark only pushes back the steps that it has to. Their order changes only if that saves a minute of lateness or of waiting too long.
 - An edit plans the remaining steps afresh, unless carrying on with the plan on the screen does better. So renaming something, adding a cook or an oven, or removing a dish costs dinner nothing, with the same exception for food that would wait too long.
 - A restart also plans afresh, unless carrying on with the plan as it was at the last mark or edit does better. Dinner is later by no more than the time that has passed since, with that exception. If meal.schedule.json is missing or can't be read, the meal is simply planned afresh.
-- The Plan screen gives way to the countdowns five minutes before the first step, or when the first step is started. A meal that has started reopens on them.
+- The Plan screen gives way to the countdowns five minutes before the first step, or when the first step is started. A meal that has started reopens on them. One that's opened or edited with less than five minutes to go stays on its Plan screen until a step is started.
 - A step that has started can't be edited, moved or removed, though its whole dish can be removed. From then on, cooks and ovens can only be added.
 - Undo goes back through every mark and edit since the program was started.
 - If the clock is set back to before the last mark, time stands still until it has caught up.

@@ -42,7 +42,7 @@ Each plan is also checked against them before it's shown, and it's proved that t
 - **Delays.** Time that passes makes dinner later by no more than its length, and a late mark by five minutes at most. Finishing a step costs nothing, and nor does starting it when it's due and in its planned oven. Dinner can only be later than that if food then waits too long by fewer minutes than if every unstarted step had simply slipped with it, and the food never waits too long by more. For a mark, this takes a plan that has caught up with the time on the screen, as the plan there always has. That this time follows the clock, and what an undo, an edit or a restart costs, are only tested.
 - **Waiting too long.** There's a warning just when some dish goes a whole minute past its limit. The list behind it has each such dish once, with the right minutes, and they add up to the count that can excuse a later dinner. Putting that list into words is only tested.
 
-**Only tested:** that dinner isn't late if beginning the remaining work sooner would help, that dinner is said to be held back only when no other reason is true, how good the plans are (against an exhaustive search on small menus, and on full-sized ones that are known to be possible), that a meal which can be made isn't refused, the screens and their wording, and saving and resuming after a kill, a power cut or a full disk.
+**Only tested:** that dinner isn't late if beginning the remaining work sooner would help, that dinner is said to be held back only when no other reason is true, how good the plans are (against an exhaustive search on small menus, and on full-sized ones that are known to be possible), that a meal which can be made isn't refused, that a step says NOW only when starting it costs dinner nothing, the screens and their wording, and saving and resuming after a kill, a power cut or a full disk.
 
 ## Where things are
 | In src/ | What it has |
