@@ -41,7 +41,7 @@
 - An undo gives back the earlier serving time, later by no more than the time that has passed since, again with that exception.
 - While dinner is on time, a mark only pushes back the steps that it has to. Their order changes only if that saves a minute of lateness or of waiting too long.
 - An edit plans the remaining steps afresh, unless carrying on with the plan on the screen does better. So renaming something, adding a cook or an oven, or removing a dish costs dinner nothing, with the same exception for food that would wait too long.
-- A restart also plans afresh, unless carrying on with the plan as it was at the last mark or edit does better. Dinner is later by no more than the time that has passed since, with that exception. If meal.schedule.json is missing or can't be read, the meal is simply planned afresh.
+- A restart also plans afresh, unless carrying on with the plan as it was at the last mark or edit does better. Dinner is later by no more than the time that has passed since, with that exception. That takes meal.schedule.json, which is saved just after the meal. If it's missing, damaged or out of date, the plan is no worse than a fresh one.
 - The Plan screen gives way to the countdowns five minutes before the first step, or when the first step is started. A meal that has started reopens on them. One that's opened or edited with less than five minutes to go stays on its Plan screen until a step is started.
 - A step that has started can't be edited, moved or removed, though its whole dish can be removed. From then on, cooks and ovens can only be added.
 - Undo goes back through every mark and edit since the program was started.

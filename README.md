@@ -49,7 +49,7 @@ Each plan is also checked against them before it's shown, and it's proved that t
 |-|-|
 | meal, marks | What's entered, and what has happened to each step |
 | rules, plan | The rules, and the plan that has to keep them |
-| planner/ | The layout, the search, the cooks' jobs and the holdups |
+| planner/ | The layout, the search, the cooks' jobs, the holdups, and the schedule that outlasts an edit or a restart |
 | loads, proofs/, and in planner/ usage, soundness, delays and proofs/ | Only proofs, which aren't built into the program |
 | app, edits, forms | What the user can do |
 | view, screens/, wording | What's shown, and the keys |
