@@ -200,6 +200,71 @@ test "starting whatever the screen says to start now never makes dinner later" {
   }
 }
 
+// It's 18:00:02. The tart is due in the first oven, but the rolls haven't been marked done, and the
+// roast is about to need the second. The tart is chosen.
+fn tart_behind_rolls() -> Tester {
+  slot = Slot { start: before_seven(70), end: before_seven(60), oven: 0 }
+  meal = dinner(
+    0,
+    [1, 2],
+    [
+      dish("Rolls", 120, [Step { ..bake(10, 200), progress: :underway(slot) }]),
+      dish("Tart", 0, [bake(50, 160), Step { name: "Cool", minutes: 10 }]),
+      dish("Roast", 0, [bake(59, 220, racks: 2)]),
+    ],
+  )
+
+  var tester = Tester.new(meal, 60)
+  _ = tester.wait(2)
+  card = selected_card(tester.press(right))
+  expect card.contains("B Tart") and card.contains("Oven 1 isn't free.")
+  tester
+}
+
+// The oven that a step has been started in, counting from one as the screen does.
+fn Tester.started_in(self, at: Size) -> Int? {
+  :underway(slot) = @app.plan.bookings[at].task.step.progress else return none
+  slot.oven.map(oven => oven + 1)
+}
+
+const tart_offer = " Oven 1 is busy. Oven 2 makes dinner 50 min late. Press s again to use it."
+
+test "it takes a second press to put the tart in the roast's oven" {
+  var tester = tart_behind_rolls()
+  unmarked = tester.app.plan.meal
+  screen = tester.press("s")
+  expect tester.app.plan.meal == unmarked and screen.contains("Dinner will be 2 s late")
+  expect screen.lines().has(tart_offer)
+
+  started = tester.press("s")
+  expect tester.started_in(1) == 2 and started.contains("Dinner will be 50 min late")
+  expect not started.contains("s again")
+  expect tester.press("u").contains("Dinner will be 2 s late") and tester.app.plan.meal == unmarked
+}
+
+test "after any other key, or once the message has gone, I'm asked again" {
+  var tester = tart_behind_rolls()
+  unmarked = tester.app.plan.meal
+  _ = tester.press("s")
+  screen = if each(true, false) {
+    tester.press(each("2", "1", "z", "S", "\t", "\r", escape, right, down, "t"))
+  } else {
+    tester.wait(6)
+  }
+
+  expect not screen.contains("s again")
+  if tester.app.form is not none { _ = tester.press(escape) }
+  tester.app.selected = 1
+  expect tester.press("s").contains("s again") and tester.app.plan.meal == unmarked
+}
+
+test "once the rolls are marked done, one press starts the tart in their oven" {
+  var tester = tart_behind_rolls()
+  expect tester.press("s{left}d").contains("Rolls: Bake is done.")
+  _ = tester.wait(3)
+  expect tester.press("s").contains("Dinner will be 5 s late") and tester.started_in(1) == 1
+}
+
 test "putting one step off doesn't hide another that's due" {
   dishes = [dish("Slaw", 60, [chop(30)]), dish("Soup", 60, [chop(30)])]
   salads = List.filled(4, dish("Salad", 60, [chop(28)]))
