@@ -265,6 +265,61 @@ test "once the rolls are marked done, one press starts the tart in their oven" {
   expect tester.press("s").contains("Dinner will be 5 s late") and tester.started_in(1) == 1
 }
 
+// Presses s on the chosen step, and again after a pause if it asks. Returns whether it asked.
+fn Tester.start_chosen(edit self, pause_seconds: Int) -> Bool {
+  card = selected_card(@press(""))
+  (before, at) = (@app.plan, @app.selected)
+  var started = copy before
+  started.mark(at, :started, @clock) catch _ { return false }
+  (planned, taken) = (before.bookings[at].slot.oven else 0, started.bookings[at].slot.oven else 0)
+  was_told = planned == taken or (shows_figures(card, "NOW") and card.contains("Oven {taken + 1}"))
+
+  screen = @press("s")
+  if was_told or started.serve_at <= before.serve_at {
+    expect @app.plan == started
+    return false
+  }
+
+  expect @app.plan == before
+  message = line_with(screen, "Press s again")
+  expect message.contains("Oven {planned + 1}") and message.contains("Oven {taken + 1}")
+  expect message.contains("{wording.span(started.late_seconds())} late")
+
+  // However the plan has changed by then, the step goes where the message says.
+  @clock += pause_seconds
+  expect @press("").contains(message)
+  _ = @press("s")
+  expect @started_in(at) == taken + 1
+  true
+}
+
+test "a start takes two presses just when it would cost time in an oven that I wasn't told of" {
+  set_time_limit(120s)
+  var rng = random.new(each(0..4)), times_asked = 0
+  for _ in 0..6 {
+    dishes = List.filled_by(6, _ => {
+      heat = bake(Positive(5 * rng.between(1, 6)), 160 + 30 * rng.below(3), rng.between(1, 2))
+      dish("Pie", [0, 60][rng.below(2)], [heat])
+    })
+
+    var tester = Tester.new(dinner(0, [1, 2, 2], dishes), 30)
+    for _ in 0..12 {
+      _ = tester.wait([0, 2, 300, 900][rng.below(4)])
+      _ = tester.press(["1", "2"][rng.below(2)])
+      agenda = tester.app.plan.agenda()
+      if agenda.is_empty() { break }
+      tester.app.selected = agenda[rng.below(agenda.size)]
+      if tester.app.plan.bookings[tester.app.selected].task.step.has_started() {
+        _ = tester.press("d")
+      } else if tester.start_chosen([0, 5, 900][rng.below(3)]) {
+        times_asked += 1
+      }
+    }
+  }
+
+  expect times_asked > 0
+}
+
 test "putting one step off doesn't hide another that's due" {
   dishes = [dish("Slaw", 60, [chop(30)]), dish("Soup", 60, [chop(30)])]
   salads = List.filled(4, dish("Salad", 60, [chop(28)]))
