@@ -1,9 +1,8 @@
 # Notes
 
 ## Open questions
-1. Should `s` be refused when the step's oven is busy, and the only free one is about to be needed? Today the step takes that oven, which can cost most of an hour, and `u` takes it back. The alternative is to refuse until the planned oven is free.
-2. What should happen if the clock is set back to before the last mark? Today every timer stands still, with no warning, until the clock has caught up, so food could overcook. The alternatives are to warn, or to move the marks back with the clock.
-3. Should a step that's put off stay put off when dinner is moved earlier? Today it does, so one late mark on tomorrow's dinner makes it a day late if it's moved to today, until that step is started or the mark is undone or cleared.
+1. What should happen if the clock is set back to before the last mark? Today every timer stands still, with no warning, until the clock has caught up, so food could overcook. The alternatives are to warn, or to move the marks back with the clock.
+2. Should a step that's put off stay put off when dinner is moved earlier? Today it does, so one late mark on tomorrow's dinner makes it a day late if it's moved to today, until that step is started or the mark is undone or cleared.
 
 ## Rules that must always hold
 1. No cook is given two jobs at once.
@@ -17,6 +16,7 @@
 9. Whatever is said to hold dinner up can be seen doing so in the plan.
 10. A delay never costs dinner more than its own length, unless that keeps food from waiting too long.
 11. Doing just what the plan says never makes dinner later, with that same exception.
+12. One press never makes dinner later by putting a step in an oven that I wasn't told of.
 
 ## Other rules
 - A dish's waiting limit outranks the serving time, so dinner is planned late if that keeps food from waiting too long. If no plan that's found keeps every limit, the plan names the dishes that will wait too long, and by how much. The warning at the top has two rows for them, and the Menu screen has them all.
@@ -32,6 +32,8 @@
 - A delay of under a minute is shown in seconds, and a longer one is rounded up.
 - Nothing starts or ends by itself. A step that isn't started slides later, and one whose time runs out keeps its cooks and oven until it's marked done.
 - A step can be started early, and marked done early. A start is refused until the step before it is done, and while too few cooks or no suitable oven is free. If the planned ones are busy, it takes others.
+- If `s` would take an oven other than the planned one, and dinner would then be later, nothing is marked yet. I'm told both ovens and how late dinner would be. A second `s` during the six seconds that this shows starts the step in that oven, even if the plan has changed meanwhile. Any other key, or choosing another step with the mouse, withdraws the offer and does its usual job.
+- A card that says NOW has named its oven, so it always takes one press. The Plan screen names only the planned oven, so the same start may take two there.
 - A step that's due says NOW only if starting it costs dinner nothing, unless a later dinner keeps food from waiting too long. If its oven is still busy, it's called into another only if no other step has to move for it. Otherwise it says that its oven isn't free, and I may still start it.
 - Marking a step late before it starts puts it off by five minutes.
 - After a step is started or done, the selection moves to whichever step is due first. One that's marked late stays selected.

@@ -7,6 +7,7 @@ import ./meal { Meal, Refusal, Slot, Time }
 import ./plan { Plan }
 import ./planner/schedule { Schedule }
 import ./rules
+import ./wording
 
 // The countdowns come up by themselves this long before the first step.
 const notice_seconds = 300
@@ -17,8 +18,11 @@ pub table Screen | title: Str  | key: Char | hint: Str {
   menu           | "Menu"      | '3'       | "[ and ] move a step. C clears every mark, for another service."
 }
 
-// What the last key did, or why it did nothing.
-pub data Notice { text: Text, is_refusal: Bool = false }
+// A start that waits for a second press. `at` is a position in the plan's bookings.
+pub data Offer { at: Size, oven: Size }
+
+// What the last key did, or why it did nothing. An offer stands for as long as its notice does.
+pub data Notice { text: Text, is_refusal: Bool = false, offer: Offer? = none }
 
 // A change that can be undone, and how things stood before it.
 pub data Change { summary: Text, plan: Plan, selected: Size }
@@ -76,15 +80,49 @@ fn App.is_in_service(self) -> Bool {
 pub fn App.mark(edit self, mark: Mark) {
   claim rules.keeps_what_has_started(old @plan.meal, @plan.meal)
 
+  // A start only makes dinner later in its planned oven, or in one that the screen has named.
+  claim if mark is :started and @plan.serve_at > old @plan.serve_at {
+    oven = @plan.bookings[old @selected].slot.oven
+    planned = (old self).plan.bookings[old @selected].slot.oven
+    if (planned, oven) is (some(one), some(other)) { one == other or (old self).names_oven(other) }
+  }
+
   booking = @plan.bookings.get(@selected) else return
   summary = "{@plan.meal.label(booking.task)} is {mark.verb}."
   had_started = @plan.meal.has_started()
   var marked = @plan
-  marked.mark(@selected, mark, @now) catch refusal { return @refuse(refusal.message) }
+  marked.mark(@selected, mark, @now, @offered_oven()) catch refusal {
+    return @refuse(refusal.message)
+  }
+
+  if mark is :started
+      and (booking.slot.oven, marked.bookings[@selected].slot.oven) is (some(planned), some(oven))
+      and oven != planned
+      and marked.serve_at > @plan.serve_at
+      and not @names_oven(oven) {
+    text = wording.other_oven(planned, oven, marked.late_seconds())
+    @notice = Notice { text, is_refusal: true, offer: Offer { at: @selected, oven } }
+    return
+  }
 
   @change_to(marked, summary)
   if mark is not :late { @select_most_urgent() }
   if mark is :started and not had_started { @screen = :countdown }
+}
+
+fn App.offered_oven(self) -> Size? {
+  offer = try @notice?.offer
+  if offer.at == @selected { offer.oven } else { none }
+}
+
+// Whether the screen names this free oven for the selected step, in an offer or on a NOW card.
+fn App.names_oven(self, oven: Size) -> Bool {
+  is_due = @plan.bookings[@selected].slot.start <= @now
+  @offered_oven() == oven or (@screen is :countdown and is_due and @plan.can_spare(oven, @selected))
+}
+
+pub fn App.withdraw_offer(edit self) {
+  if @notice?.offer is not none { @notice = none }
 }
 
 fn App.refuse(edit self, text: Str) { @notice = Notice { text, is_refusal: true } }

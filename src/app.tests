@@ -51,6 +51,7 @@ fn App.press(edit self, at: Size, mark: Mark) {
   before = @plan
   @selected = at
   @mark(mark)
+  if @offered_oven() is not none { @mark(mark) }
   (planned, slot) = (before.bookings[at].slot, @plan.bookings[at].slot)
   if mark is :started and (slot.start, slot.oven) != (planned.start, planned.oven) { return }
   expect costs_no_more_than(if mark is :late { 5 * 60 } else { 0 }, before, @plan)

@@ -208,8 +208,9 @@ pub fn Plan.catch_up(edit self, clock: Time) {
   }
 }
 
-// Marks the step at this position in `bookings`, and replans the rest.
-pub fn Plan.mark(edit self, at: Size, mark: Mark, clock: Time) {
+// Marks the step at this position in `bookings`, and replans the rest. If a start is given an oven,
+// it prefers that to its planned one.
+pub fn Plan.mark(edit self, at: Size, mark: Mark, clock: Time, oven: Size? = none) {
   require at < @bookings.size
 
   spec present = marks.present(old @meal, clock)
@@ -252,8 +253,9 @@ pub fn Plan.mark(edit self, at: Size, mark: Mark, clock: Time) {
   }
 
   now = marks.present(@meal, clock)
-  var marked = copy @meal
-  marks.apply(edit marked, @bookings[at], mark, now)
+  var marked = copy @meal, wanted = copy @bookings[at]
+  wanted.slot.oven = oven else wanted.slot.oven
+  marks.apply(edit marked, wanted, mark, now)
   marks.check_consistent(marked)  // Otherwise it could be saved and never read back.
   problem = Problem.new(marked, now)
   proof marks_keep_the_steps(self, problem)

@@ -18,6 +18,11 @@ pub fn show(edit app: App, clock: Time) {
   _ = ui.every("clock", 250ms)
   app.tick(clock)
 
+  ui.intercept_keys(event => {
+    if event != :key(:char('s'), :plain) { app.withdraw_offer() }
+    false  // The key still does its usual job.
+  })
+
   header(edit app)
   status(app)
   ui.component(app.screen.name, () => match app.screen {
@@ -46,7 +51,10 @@ pub fn show(edit app: App, clock: Time) {
 
 fn notice(edit app: App) {
   shown = app.notice else return ui.label(app.screen.hint, style: palette.muted)
-  ui.label(shown.text, style: if shown.is_refusal { palette.alarm } else { Style {} })
+  style = if shown.is_refusal { palette.alarm } else { Style {} }
+
+  // An offer has to be read whole, so it takes a second row if its numbers are long.
+  if shown.offer is none { ui.label(shown.text, style: style) } else { ui.text(shown.text, style) }
 
   // The timer is named after the notice, so that a new one gets its full time.
   if ui.after("{app.changes.size} {shown.text}", notice_time) { app.notice = none }

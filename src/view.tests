@@ -2,7 +2,7 @@
 import random
 import zone { Zone }
 import ./helpers { bake, before_seven, chop, costs_no_more_than, dinner, dish, seven }
-import ./meal { Dish, Meal, Positive, Slot, Step }
+import ./meal { Count, Dish, Meal, Positive, Slot, Step }
 import ./plan { Plan, due_at }
 import ./sample
 import ./screens/digits
@@ -159,7 +159,7 @@ test "a step isn't called into an oven that another dish is about to need" {
   expect not shows_figures(screen, "NOW") and screen.contains("Oven 1 isn't free.")
 
   // The caterer may still choose to.
-  expect tester.press("{right}s").contains("51 min late")
+  expect tester.press("{right}ss").contains("Dinner will be 51 min late")
 }
 
 test "a step whose oven is busy is called into one that can be spared" {
@@ -200,21 +200,18 @@ test "starting whatever the screen says to start now never makes dinner later" {
   }
 }
 
-// It's 18:00:02. The tart is due in the first oven, but the rolls haven't been marked done, and the
-// roast is about to need the second. The tart is chosen.
-fn tart_behind_rolls() -> Tester {
+// They went into the first oven at 17:50 for ten minutes, and haven't been marked done.
+fn rolls(wait_minutes: Count, degrees: Positive) -> Dish {
   slot = Slot { start: before_seven(70), end: before_seven(60), oven: 0 }
-  meal = dinner(
-    0,
-    [1, 2],
-    [
-      dish("Rolls", 120, [Step { ..bake(10, 200), progress: :underway(slot) }]),
-      dish("Tart", 0, [bake(50, 160), Step { name: "Cool", minutes: 10 }]),
-      dish("Roast", 0, [bake(59, 220, racks: 2)]),
-    ],
-  )
+  dish("Rolls", wait_minutes, [Step { ..bake(10, degrees), progress: :underway(slot) }])
+}
 
-  var tester = Tester.new(meal, 60)
+// It's 18:00:02, and the tart is chosen. It's due in the rolls' oven, and the roast is about to
+// need the other.
+fn tart_behind_rolls() -> Tester {
+  tart = dish("Tart", 0, [bake(50, 160), Step { name: "Cool", minutes: 10 }])
+  roast = dish("Roast", 0, [bake(59, 220, racks: 2)])
+  var tester = Tester.new(dinner(0, [1, 2], [rolls(120, 200), tart, roast]), 60)
   _ = tester.wait(2)
   card = selected_card(tester.press(right))
   expect card.contains("B Tart") and card.contains("Oven 1 isn't free.")
@@ -265,6 +262,26 @@ test "once the rolls are marked done, one press starts the tart in their oven" {
   expect tester.press("s").contains("Dinner will be 5 s late") and tester.started_in(1) == 1
 }
 
+test "choosing another step with the mouse withdraws the offer" {
+  var tester = tart_behind_rolls()
+  _ = tester.press("1")
+  tester.app.selected = 1
+  screen = tester.press("s")
+  expect screen.lines().has(tart_offer)
+  row = screen.lines().find_where(line => line.contains("C Roast")) else panic("it's listed")
+  expect not tester.press("\x1b[<0;10;{row + 1}M").contains("s again") and tester.app.selected == 3
+}
+
+test "an offer with long numbers is whole at 80 columns" {
+  ham = dish("Ham", 99_999, [bake(99_999, 160)])
+  ox = dish("Ox", 99_999, [bake(99_999, 220, racks: 2)])
+  var tester = Tester.new(dinner(0, [1, 2], [rolls(99_999, 200), ham, ox]), 60)
+  words = tester.press("{right}s").words().list().join(" ")
+  expect words.contains(
+    "Oven 1 is busy. Oven 2 makes dinner 3332 h 18 min late. Press s again to use it."
+  )
+}
+
 // Presses s on the chosen step, and again after a pause if it asks. Returns whether it asked.
 fn Tester.start_chosen(edit self, pause_seconds: Int) -> Bool {
   card = selected_card(@press(""))
@@ -293,10 +310,36 @@ fn Tester.start_chosen(edit self, pause_seconds: Int) -> Bool {
   true
 }
 
+test "the second press takes the oven that was offered, though the plan has since found another" {
+  dishes = [
+    rolls(60, 250),
+    dish("Ham", 60, [bake(50, 190, racks: 2)]),
+    dish("Souffle", 0, [Step { ..bake(20, 190), hands: 1 }]),
+    dish("Toast", 10, [Step { ..bake(10, 190), hands: 1 }]),
+    dish("Flan", 10, [bake(30, 160)]),
+    dish("Pie", 10, [bake(30, 190)]),
+  ]
+  var tester = Tester.new(dinner(1, [1, 2, 1], dishes), 60)
+  tester.app.selected = 5
+  expect tester.start_chosen(5) and tester.started_in(5) == 2
+  _ = tester.press("u")
+  expect tester.app.plan.bookings[5].slot.oven == 2
+}
+
+test "a step that isn't due is asked about, even if the oven could be spared at its planned time" {
+  ham = dish("Ham", 60, [Step { ..bake(50, 220, racks: 2), hands: 1 }, chop(10)])
+  meal = dinner(1, [1, 2], [rolls(0, 250), ham, dish("Flan", 60, [bake(10, 160), chop(10)])])
+  var tester = Tester.new(meal, 60)
+  _ = tester.wait(2)
+  tester.app.selected = 3
+  expect tester.app.plan.can_spare(1, 3) and tester.start_chosen(0)
+}
+
 test "a start takes two presses just when it would cost time in an oven that I wasn't told of" {
   set_time_limit(120s)
-  var rng = random.new(each(0..4)), times_asked = 0
-  for _ in 0..6 {
+  var times_asked = 0
+  for seed in 0..100 {
+    var rng = random.new(seed)
     dishes = List.filled_by(6, _ => {
       heat = bake(Positive(5 * rng.between(1, 6)), 160 + 30 * rng.below(3), rng.between(1, 2))
       dish("Pie", [0, 60][rng.below(2)], [heat])
@@ -317,7 +360,7 @@ test "a start takes two presses just when it would cost time in an oven that I w
     }
   }
 
-  expect times_asked > 0
+  expect times_asked >= 10
 }
 
 test "putting one step off doesn't hide another that's due" {

@@ -25,6 +25,11 @@ pub fn resources(meal: Meal, booking: Booking) -> Text {
   if parts.is_empty() { "unattended" } else { parts.join(", ") }
 }
 
+pub fn other_oven(planned: Size, other: Size, late_seconds: Int) -> Text {
+  "Oven {planned + 1} is busy. Oven {other + 1} makes dinner {span(late_seconds)} late. "
+    + "Press s again to use it."
+}
+
 // This rounds as `span` does, so that the time and the delay agree.
 pub fn serving_clock(plan: Plan, local: Zone) -> Text {
   late = plan.late_seconds()

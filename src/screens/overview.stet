@@ -28,7 +28,10 @@ pub fn show(edit app: App) {
     cell(app, app.plan.bookings[order[at]], column)
   })
 
-  if chosen != row { app.selected = order[chosen] }
+  if chosen != row {
+    app.selected = order[chosen]
+    app.withdraw_offer()  // The mouse can choose a step too.
+  }
 
   if ui.is_pressed(:char('+'), help: "zoom") { app.zoom = min(app.zoom + 1, max_zoom) }
   if ui.is_pressed(:char('-'), help: "out") { app.zoom = max(app.zoom - 1, 0) }
