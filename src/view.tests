@@ -481,6 +481,24 @@ test "dinner can be moved during service, and what has started stays" {
   expect tester.app.plan.bookings[0] == started and tester.app.plan.bookings[1].slot.start == seven
 }
 
+test "moving dinner from tomorrow to today cancels a put-off, and one undo brings both back" {
+  tomorrow = seven + 86_400
+  meal = Meal { ..dinner(0, [1], [dish("Pie", 10, [bake(30, 180)])]), serve_at: tomorrow }
+  var tester = Tester.new(meal, 120)
+  expect tester.press("").contains("18:25 A Pie") and tester.press("l").contains("18:30 A Pie")
+  put_off = tester.app.plan.meal
+
+  screen = tester.press("t\t{clear}2027-01-06\r")
+  expect screen.contains("On time for 19:00.")
+    and tester.app.plan.bookings[0].slot.start == before_seven(35)
+  expect screen.contains("Serving time is saved. The put-off is cancelled.")
+
+  expect tester.press("u").contains("18:30 A Pie") and tester.app.plan.meal == put_off
+  expect not tester.press("t{clear}19:01\r").contains("cancelled")
+  expect tester.app.plan.meal == Meal { ..put_off, serve_at: tomorrow + 60 }
+  expect tester.app.plan.bookings[0].slot.start == tomorrow - 30 * 60
+}
+
 test "no keys or clicks cause a panic, and undo leads back to the start" (choices: List<(u8, u8)>) {
   meal = dinner(1, [2], [dish("Pie", 0, [chop(5), bake(9, 180)]), dish("Bun", 5, [bake(3, 220)])])
   var tester = Tester.new(meal, 20)
