@@ -48,6 +48,11 @@ pub type App {
     rules.leaves_started_steps_alone(old @plan.meal, @plan.meal)
   }
 
+  // No step stays put off for a later dinner than this one. An undo gives back both together.
+  claim every pub method except [undo] {
+    if rules.is_served_earlier(old @plan.meal, @plan.meal) { rules.has_no_put_off(@plan.meal) }
+  }
+
 pub fn App.new(take plan: Plan, take local: Zone) -> App {
   var app = App { now: plan.made_at, plan, local }
   app.go_to(if app.plan.meal.has_started() { :countdown } else { :plan })

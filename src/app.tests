@@ -1,6 +1,6 @@
 import random
 import ./helpers {
-  before_seven, costs_no_more_than, could_serve_sooner, long_sample, random_dinner,
+  before_seven, costs_no_more_than, could_serve_sooner, long_sample, random_dinner, seven,
 }
 import ./plan { due_at }
 import ./rules
@@ -165,4 +165,36 @@ test "a late dinner can lose an oven that its plan was using" {
   var app = App.new(Plan.new(long_sample(9, [3, 2]), before_seven(100)), Zone.new_utc())
   app.answer(:kitchen, 1, each("3", "1, 2", "3, 1"))
   expect app.plan.meal.kitchen.ovens != [3, 2] and not could_serve_sooner(app.plan)
+}
+
+test "whatever is marked, moving dinner changes only the put-offs, and only if it's earlier" (
+  presses: List<(u8, Mark)>,
+  seconds_past_seven: u8,
+) {
+  (time, date, minutes_later) = each(
+    ("19:00", "2027-01-05", -1440),
+    ("18:59", "2027-01-06", -1),
+    ("19:00", "2027-01-06", 0),
+    ("19:01", "2027-01-06", 1),
+    ("18:00", "2027-01-07", 1380),
+  )
+
+  meal = Meal { ..long_sample(2, [3]), serve_at: seven + seconds_past_seven % 60 }
+  var app = App.new(Plan.new(meal, before_seven(300)), Zone.new_utc())
+  for (at, mark) in presses.first_items(8) { app.press(at % app.plan.bookings.size, mark) }
+
+  before = app.plan.meal
+  var expected = Meal { ..before, serve_at: seven + minutes_later * 60 }
+  for task in before.tasks() {
+    if minutes_later < 0 and task.step.progress is :put_off(_) {
+      expected.dishes[task.dish].steps[task.position].progress = :waiting
+    }
+  }
+
+  app.open_form(:serving)
+  if edit app.form is some(form) { (form.fields[0].value, form.fields[1].value) = (time, date) }
+  expect app.accept_form() is none and app.plan.meal == expected
+  expect app.notice?.text.contains("cancelled") == (expected.dishes != before.dishes)
+  app.undo()
+  expect app.plan.meal == before
 }

@@ -366,6 +366,17 @@ pub spec fn clears_marks(before: Meal, after: Meal) -> Bool {
   }
 }
 
+// The serving time is shown and entered in whole minutes, though a file may give it seconds.
+pub spec fn is_served_earlier(before: Meal, after: Meal) -> Bool {
+  after.serve_at.floor_div(60) < before.serve_at.floor_div(60)
+}
+
+pub spec fn has_no_put_off(meal: Meal) -> Bool {
+  every dish in meal.dishes {
+    every step in dish.steps { step.progress is not :put_off(_) }
+  }
+}
+
 // If this step finishes its dish, the whole minutes by which that then waits longer than it can.
 pub spec fn minutes_too_long(meal: Meal, task: Task, ready_at: Int, serve_at: Int) -> Int {
   dish = meal.dishes.get(task.dish) else return 0
