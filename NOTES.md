@@ -2,13 +2,12 @@
 
 ## Open questions
 1. What should happen if the clock is set back to before the last mark? Today every timer stands still, with no warning, until the clock has caught up, so food could overcook. The alternatives are to warn, or to move the marks back with the clock.
-2. Should a step that's put off stay put off when dinner is moved earlier? Today it does, so one late mark on tomorrow's dinner makes it a day late if it's moved to today, until that step is started or the mark is undone or cleared.
 
 ## Rules that must always hold
 1. No cook is given two jobs at once.
 2. No oven holds more than it has racks for.
 3. Dishes never share an oven at different temperatures.
-4. Replanning never moves a step that I've started or finished.
+4. Replanning never moves a step that I've started or finished, and nor does a change of the serving time or of the clock.
 5. The planner never trims a step's time, drops a step or takes a dish's steps out of order.
 6. If dinner will be late, I'm told how late and what's holding it up.
 7. An interruption doesn't lose what I've entered or marked.
@@ -36,6 +35,7 @@
 - A card that says NOW has named its oven, so it always takes one press. The Plan screen names only the planned oven, so the same start may take two there.
 - A step that's due says NOW only if starting it costs dinner nothing, unless a later dinner keeps food from waiting too long. If its oven is still busy, it's called into another only if no other step has to move for it. Otherwise it says that its oven isn't free, and I may still start it.
 - Marking a step late before it starts puts it off by five minutes.
+- Moving dinner earlier cancels every put-off, and says so if there were any. One undo brings back both the time and the put-offs. Moving it later, or saving the time that's shown, leaves them. Extra time for a step that's underway always stays.
 - After a step is started or done, the selection moves to whichever step is due first. One that's marked late stays selected.
 - Each column of countdowns shows the steps that are due first, and says how many more there are. If the selected step isn't among them, it takes the last place.
 - Replanning never leaves dinner later than carrying on with the plan on the screen would, unless its dishes then wait too long by fewer minutes in total. To carry on, the delayed steps push back what they have to, and the other unstarted steps either stay or slip with dinner, whichever does better.

@@ -235,7 +235,8 @@ pub fn App.accept_form(edit self) -> Text? {
 
   {
     form.apply(edit edited, @local)
-    @adopt(edited, times, "{form.title} is saved.")
+    cancelled = @plan.meal.count_put_offs() - edited.count_put_offs()
+    @adopt(edited, times, wording.saved(form.title, cancelled))
   } catch e {
     @form = Form {
       ..form,

@@ -1,6 +1,6 @@
 // The parts of a meal that can be edited, and the edits that need no form.
 import ./marks
-import ./meal { Meal, Refusal, Step }
+import ./meal { Meal, Refusal, Step, Time }
 import ./rules
 
 // A dish is given by its position, and a step by its dish's and its own.
@@ -52,6 +52,21 @@ pub fn move_step(edit meal: Meal, item: Item, offset: Int) -> Item {
   check_not_started(neighbor)
   steps.swap(position, position + offset)
   :step(dish, position + offset)
+}
+
+// A step is put off until a time that suited the old dinner, so an earlier one cancels that.
+pub fn move_dinner(edit meal: Meal, serve_at: Time) {
+  claim rules.moves_dinner(old meal, meal) and meal.serve_at == serve_at
+
+  is_earlier = serve_at.floor_div(60) < meal.serve_at.floor_div(60)
+  meal.serve_at = serve_at
+  if not is_earlier { return }
+
+  for edit dish in meal.dishes {
+    dish.steps = dish.steps.map(step => {
+      if step.progress is :put_off(_) { Step { ..step, progress: :waiting } } else { step }
+    })
+  }
 }
 
 // Makes the menu ready for another service.

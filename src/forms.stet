@@ -81,12 +81,19 @@ fn step_fields(step: Step) -> List<Field> {
 pub fn Form.apply(self, edit meal: Meal, local: Zone) {
   // A new step that's put ahead of a started one is out of turn, so it can't be planned.
   claim if succeeds and marks.are_in_turn(meal) { rules.leaves_started_steps_alone(old meal, meal) }
+  claim if succeeds {
+    if @item is :serving {
+      rules.moves_dinner(old meal, meal)
+    } else {
+      meal.serve_at == old meal.serve_at
+    }
+  }
 
   match @item {
     :serving => {
       time = calendar.parse_time(@text(0)) else fail @invalid(0, "has to be like 19:00 or 7pm")
       date = Date.parse(@text(1)) else fail @invalid(1, "has to be like 2027-12-31")
-      meal.serve_at = calendar.at(local, date, time)
+      edits.move_dinner(edit meal, calendar.at(local, date, time))
     }
     :kitchen => meal.kitchen = @kitchen(meal)
     :dish(at) => {

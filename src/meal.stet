@@ -67,6 +67,10 @@ pub fn Meal.has_started(self) -> Bool {
   @dishes.any(dish => dish.steps.any(step => step.has_started()))
 }
 
+pub fn Meal.count_put_offs(self) -> Int {
+  @dishes.sum(dish => dish.steps.count(step => step.progress is :put_off(_)))
+}
+
 pub spec fn is_task(task: Task, dish: Int, position: Int, step: Step) -> Bool {
   task.dish == dish and task.position == position and task.step == step
 }

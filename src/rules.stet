@@ -377,6 +377,19 @@ pub spec fn has_no_put_off(meal: Meal) -> Bool {
   }
 }
 
+// An earlier dinner cancels every put-off. No other step changes.
+pub spec fn moves_dinner(before: Meal, after: Meal) -> Bool {
+  after.kitchen == before.kitchen
+    and after.dishes.size == before.dishes.size
+    and every at, dish in before.dishes {
+      after.dishes[at].steps.size == dish.steps.size and every position, step in dish.steps {
+        is_cancelled = is_served_earlier(before, after) and step.progress is :put_off(_)
+        after.dishes[at].steps[position]
+          == if is_cancelled { Step { ..step, progress: :waiting } } else { step }
+      }
+    }
+}
+
 // If this step finishes its dish, the whole minutes by which that then waits longer than it can.
 pub spec fn minutes_too_long(meal: Meal, task: Task, ready_at: Int, serve_at: Int) -> Int {
   dish = meal.dishes.get(task.dish) else return 0

@@ -30,6 +30,14 @@ pub fn other_oven(planned: Size, other: Size, late_seconds: Int) -> Text {
     + "Press s again to use it."
 }
 
+pub fn saved(title: Str, put_offs_cancelled: Int) -> Text {
+  match put_offs_cancelled {
+    0 => "{title} is saved."
+    1 => "{title} is saved. The put-off is cancelled."
+    else => "{title} is saved. {put_offs_cancelled} put-offs are cancelled."
+  }
+}
+
 // This rounds as `span` does, so that the time and the delay agree.
 pub fn serving_clock(plan: Plan, local: Zone) -> Text {
   late = plan.late_seconds()
