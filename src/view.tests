@@ -2,7 +2,7 @@
 import random
 import zone { Zone }
 import ./helpers { bake, before_seven, chop, costs_no_more_than, dinner, dish, seven }
-import ./meal { Count, Dish, Meal, Positive, Slot, Step }
+import ./meal { Count, Dish, Kitchen, Meal, Positive, Slot, Step }
 import ./plan { Plan, due_at }
 import ./sample
 import ./screens/digits
@@ -390,6 +390,44 @@ test "whatever is pressed, the countdowns show the chosen step and each column's
       }
     }
   }
+}
+
+// All the cooks bake a pie for half an hour, which only the last of the ovens can hold.
+fn pie_for(cooks: [Text], oven_count: Size, degrees: Positive) -> Meal {
+  step = Step { ..bake(30, degrees, racks: 2), hands: cooks.size }
+  ovens = List.filled_by(oven_count, at => Positive(if at + 1 == oven_count { 2 } else { 1 }))
+  Meal { serve_at: seven, kitchen: Kitchen { cooks, ovens }, dishes: [dish("Pie", 0, [step])] }
+}
+
+test "the running order and the card give the cook, the oven and its heat, all whole" {
+  var tester = Tester.new(pie_for(["Chloe"], 1, 180), 60)
+  expect line_with(tester.press("1"), "18:30 A Pie").ends_with("Chloe, Oven 1 180°")
+  expect selected_card(tester.press("2")).ends_with("Chloe, Oven 1 180°")
+}
+
+test "three cooks' names are cut before the heat is" {
+  (size, in_row, on_card) = each(
+    ((80, 24), "Ana, B… Oven 1 180°", "Ana, Be… Oven 1 180°"),
+    ((100, 30), "Ana, Ben, Ch… Oven 1 180°", "Ana, Ben, Chloe, Oven 1 180°"),
+    ((120, 30), "Ana, Ben, Chloe, Oven 1 at 180°", "Ana, Ben,… Oven 1 180°"),
+  )
+
+  var tester = Tester.new(pie_for(["Ana", "Ben", "Chloe"], 1, 180), 60, size)
+  expect line_with(tester.press("1"), "18:30 A Pie").ends_with(in_row)
+  expect selected_card(tester.press("2")).contains(on_card)
+}
+
+test "a card that's waiting for an oven gives the heat whole" {
+  (size, reason) = each(
+    ((80, 24), "No room at 180°."),
+    ((100, 30), "No oven has room at 180°."),
+    ((120, 30), "No room at 180°."),
+  )
+
+  meal = dinner(0, [1], [rolls(120, 200), dish("Pie", 0, [bake(60, 180)])])
+  var tester = Tester.new(meal, 60, size)
+  expect selected_card(tester.press(right)).contains(reason)
+  expect tester.press("s").lines().has(" No oven has room at 180°.")
 }
 
 fn step_names(tester: Tester) -> List<Text> {
