@@ -430,6 +430,39 @@ test "a card that's waiting for an oven gives the heat whole" {
   expect tester.press("s").lines().has(" No oven has room at 180°.")
 }
 
+// The oven is whole. So are the names, unless they're shown to be cut and the line is full.
+fn expect_whole_oven(line: Str, cooks: [Text], oven: Str, heat: Str, last_column: Int) {
+  (before, some(after)) = line.cut_text(oven) else panic("{oven} isn't in {line}")
+  names = cooks.join(", ")
+  if names.is_empty() or before.ends_with("{names}, ") or before.ends_with("{names} ") {
+    expect after.starts_with(" {heat}") or after.starts_with(" at {heat}")
+  } else {
+    expect before.ends_with("… ") and after.starts_with(" {heat}")
+
+    // A wide character may leave one column unused.
+    expect tui.display_width("{before}{oven} {heat}") >= last_column - 1
+  }
+}
+
+test "at any size and with any cooks, the oven's number and heat are whole" (
+  name_sizes: List<u8>,
+  extra: (u8, u8),
+  degrees: Positive,
+) {
+  letters: List<Text> = ["a", "é", "花"]
+  cooks = name_sizes.first_items(4).map(size => "K{letters[size % 3].repeat(size % 11)}")
+  (columns, rows) = (80 + extra.0 % 100, 24 + extra.1 % 20)
+  oven_count = each(1, 12, 100)
+  (oven, heat) = ("Oven {oven_count}", "{degrees}°")
+  var tester = Tester.new(pie_for(cooks, oven_count, degrees), 31, (columns, rows))
+  expect_whole_oven(line_with(tester.press("1"), "18:30 A Pie"), cooks, oven, heat, columns - 1)
+
+  // The step is next, then due, and then underway.
+  expect_whole_oven(line_with(tester.press("2"), "Oven"), cooks, oven, heat, columns)
+  expect_whole_oven(line_with(tester.wait(60), "Oven"), cooks, oven, heat, columns)
+  expect_whole_oven(line_with(tester.press("s"), "Oven"), cooks, oven, heat, columns / 2)
+}
+
 fn step_names(tester: Tester) -> List<Text> {
   tester.app.plan.meal.tasks().map(task => task.step.name)
 }
