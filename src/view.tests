@@ -28,9 +28,11 @@ fn Tester.new(meal: Meal, minutes_left: Int, size: (Int, Int) = (80, 24)) -> Tes
 // Types the keys, and returns the screen.
 fn Tester.press(edit self, keys: Str) -> Text {
   @session.send_keys(keys)
-  frame =
-    @session.render((edit provider) => with ui.View = edit provider { show(edit @app, @clock) })
-  frame.text()
+  @frame().text()
+}
+
+fn Tester.frame(edit self) -> tui.Frame {
+  @session.render((edit provider) => with ui.View = edit provider { show(edit @app, @clock) })
 }
 
 fn line_with(screen: Str, text: Str) -> Text {
@@ -402,6 +404,7 @@ fn pie_for(cooks: [Text], oven_count: Size, degrees: Positive) -> Meal {
 test "the running order and the card give the cook, the oven and its heat, all whole" {
   var tester = Tester.new(pie_for(["Chloe"], 1, 180), 60)
   expect line_with(tester.press("1"), "18:30 A Pie").ends_with("Chloe, Oven 1 180°")
+  expect ui.highlighted_text(tester.frame()).contains("Chloe, Oven 1 180°")
   expect selected_card(tester.press("2")).ends_with("Chloe, Oven 1 180°")
 }
 

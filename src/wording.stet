@@ -1,6 +1,7 @@
 // Puts times, lengths of time and the state of a plan into words.
 import zone { Zone }
-import ./meal { Booking, Meal, Time }
+import extra/tui
+import ./meal { Booking, Meal, Refusal, Time }
 import ./plan { Plan }
 import ./planner/holdup { Holdup }
 import ./rules
@@ -15,14 +16,30 @@ pub fn span(seconds: Int) -> Text {
   if minutes % 60 == 0 { "{minutes / 60} h" } else { "{minutes / 60} h {minutes % 60} min" }
 }
 
-// Who does a step, and in which oven.
-pub fn resources(meal: Meal, booking: Booking) -> Text {
-  var parts = booking.slot.cooks.map(cook => meal.kitchen.cooks[cook])
-  if booking.slot.oven is some(oven) and booking.task.step.heat is some(heat) {
-    parts.push("Oven {oven + 1} at {heat.degrees}°")
-  }
+// Who does a step, and in which oven. To keep the oven and its heat within this many columns, the
+// wording is shortened first, and then the names are cut.
+pub fn resources(meal: Meal, booking: Booking, columns: Size) -> Text {
+  names = booking.slot.cooks.map(cook => meal.kitchen.cooks[cook]).join(", ")
+  has_cooks = not booking.slot.cooks.is_empty()
+  (some(oven), some(heat)) = (booking.slot.oven, booking.task.step.heat)
+    else return if has_cooks { names } else { "unattended" }
 
-  if parts.is_empty() { "unattended" } else { parts.join(", ") }
+  (long, short) = ("Oven {oven + 1} at {heat.degrees}°", "Oven {oven + 1} {heat.degrees}°")
+  if not has_cooks { return first_that_fits([long], columns) else short }
+
+  room_for_names = max(columns - tui.display_width(short) - 1, 0)
+  first_that_fits(["{names}, {long}", "{names}, {short}"], columns)
+    else "{tui.truncate(names, room_for_names)} {short}"
+}
+
+// Why a step can't start. The one reason that gives a heat is shortened, so that it isn't cut.
+pub fn refusal(reason: Refusal, columns: Size) -> Text {
+  first_that_fits([reason.message], columns)
+    else reason.message.replace("No oven has room at", "No room at")
+}
+
+fn first_that_fits(wordings: [Text], columns: Size) -> Text? {
+  wordings.first_where(text => tui.display_width(text) <= columns)
 }
 
 pub fn other_oven(planned: Size, other: Size, late_seconds: Int) -> Text {

@@ -62,8 +62,10 @@ fn draw_card(edit frame: Frame, app: App, at: Size, top: Int, scale: Scale) {
   task = booking.task
   due = due_at(booking) else panic("the agenda has no finished steps")
   seconds_left = due - app.now
+  left = scale.columns() + 2 + scale.dot_columns
+  width = max(frame.columns - left, 0)
   var figures = digits.reading(seconds_left)
-  var detail = wording.resources(app.plan.meal, booking)
+  var detail = wording.resources(app.plan.meal, booking, width)
   var style = if seconds_left <= warning_seconds { palette.caution } else { Style {} }
   if task.step.has_started() {
     if seconds_left <= 0 { style = palette.alarm }
@@ -77,11 +79,11 @@ fn draw_card(edit frame: Frame, app: App, at: Size, top: Int, scale: Scale) {
           and not app.plan.can_spare(oven, at) {
         (detail, style) = ("Oven {planned + 1} isn't free.", palette.muted)
       } else {
-        detail = wording.resources(app.plan.meal, Booking { task, slot })
+        detail = wording.resources(app.plan.meal, Booking { task, slot }, width)
         (figures, style) = ("NOW", palette.good)
       }
     } catch refusal {
-      (detail, style) = (refusal.message, palette.muted)
+      (detail, style) = (wording.refusal(refusal, width), palette.muted)
     }
   }
 
@@ -101,8 +103,7 @@ fn draw_card(edit frame: Frame, app: App, at: Size, top: Int, scale: Scale) {
     (when, palette.muted),
   ]
 
-  left = scale.columns() + 2 + scale.dot_columns
   for row, (text, text_style) in lines.first_items(scale.rows) {
-    frame.put(left, top + row, tui.truncate(text, max(frame.columns - left, 0)), text_style)
+    frame.put(left, top + row, tui.truncate(text, width), text_style)
   }
 }

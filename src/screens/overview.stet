@@ -49,6 +49,8 @@ fn cell(app: App, booking: Booking, column: Size) {
     )
     2 => ui.label(task.step.name, style: style)
     3 => ui.label(wording.span(slot.end - slot.start), style: style)
-    else => ui.label(wording.resources(app.plan.meal, booking), style: style)
+    else => ui.with_size(height: :fixed(1), (width, _) => {
+      ui.label(wording.resources(app.plan.meal, booking, width), style: style)
+    })
   }
 }
