@@ -76,6 +76,23 @@ test "a service resumes after any interruption, and its timers have kept running
   })
 }
 
+test "a clock that's set back is warned of with no key pressed, and after a restart"
+    with scenarios {
+  on_machine(() => {
+    first = open("", "On time")
+    press(first, "s", "is started")
+    marked = saved_meal()
+    move_clock(-59m)
+    press(first, "", "The clock was set back.")
+    expect quit(first) == 0
+
+    second = open("", "The clock was set back.")
+    move_clock(1h)
+    expect becomes_true(2s, () => not screen(second).contains("set back"))
+    expect quit(second) == 0 and saved_meal() == marked
+  })
+}
+
 test "a second copy can't open the same meal" with scenarios {
   on_machine(() => {
     first = open("", "On time")

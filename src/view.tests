@@ -573,6 +573,26 @@ test "moving dinner from tomorrow to today cancels a put-off, and one undo bring
   expect tester.app.plan.bookings[0].slot.start == tomorrow - 30 * 60
 }
 
+test "while the clock is behind the last mark, each screen says that the timers are stopped" {
+  beans = dish("Beans", 60, [Step { name: "Boil", minutes: 10 }])
+  var tester = Tester.new(dinner(0, [], [beans]), 60)
+  _ = tester.press("s")
+  started = tester.app.plan.meal
+  tester.clock = before_seven(119)
+  if each(false, true) { tester = Tester.new(started, 119) }  // It's quit and opened again.
+
+  for key in ["1", "3", "2"] {
+    expect tester.press(key)
+      .lines()
+      .has(" The clock was set back. The timers are stopped until 18:00.")
+  }
+
+  expect shows_figures(tester.wait(30), "10:00")
+  screen = tester.wait(before_seven(60) + 1 - tester.clock)
+  expect shows_figures(screen, "9:59") and not screen.contains("set back")
+  expect tester.app.plan.meal == started
+}
+
 test "no keys or clicks cause a panic, and undo leads back to the start" (choices: List<(u8, u8)>) {
   meal = dinner(1, [2], [dish("Pie", 0, [chop(5), bake(9, 180)]), dish("Bun", 5, [bake(3, 220)])])
   var tester = Tester.new(meal, 20)
