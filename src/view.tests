@@ -593,6 +593,41 @@ test "while the clock is behind the last mark, each screen says that the timers 
   expect tester.app.plan.meal == started
 }
 
+test "the warning gives the day and the second, where they matter" {
+  var tester = Tester.new(pie(), 40)
+  _ = tester.wait(45)
+  _ = tester.press("s")
+  tester.clock -= 1
+  expect tester.press("").contains("stopped until 18:20:45.")
+  tester.clock -= 86_400
+  expect tester.press("")
+    .lines()
+    .has(" The clock was set back. The timers are stopped until 18:20:45 on 6 Jan 2027.")
+}
+
+test "whatever is pressed and however the clock jumps, I'm warned just when time stands still" (
+  turns: List<(u8, u8)>,
+) {
+  meal = dinner(1, [2], [dish("Pie", 0, [chop(5), bake(9, 180)]), dish("Bun", 5, [bake(3, 220)])])
+  var tester = Tester.new(meal, 10)
+  _ = tester.press("s")
+  jumps = [-2, -1, 0, 1, 600, -3600, 3600, -86_400, 86_400]
+  for (choice, jump) in turns.first_items(30) {
+    events = tester.session.active_events().filter(event => event != :key(:char('q'), :plain))
+    tester.session.send_event(events[choice % events.size])
+    _ = tester.press("")
+    marked = tester.app.plan.meal
+
+    tester.clock += jumps[jump % jumps.size]
+    (screen, now) = (tester.press(""), tester.app.now)
+    _ = tester.wait(1)
+    expect screen.contains("The clock was set back.") == (tester.app.now == now)
+    expect screen.contains("stopped until {wording.clock(tester.app.local, now)}")
+      == (tester.app.now == now)
+    expect tester.app.plan.meal == marked
+  }
+}
+
 test "no keys or clicks cause a panic, and undo leads back to the start" (choices: List<(u8, u8)>) {
   meal = dinner(1, [2], [dish("Pie", 0, [chop(5), bake(9, 180)]), dish("Bun", 5, [bake(3, 220)])])
   var tester = Tester.new(meal, 20)
