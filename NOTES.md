@@ -1,7 +1,7 @@
 # Notes
 
 ## Open questions
-1. What should happen if the clock is set back to before the last mark? Today every timer stands still, with no warning, until the clock has caught up, so food could overcook. The alternatives are to warn, or to move the marks back with the clock.
+None.
 
 ## Rules that must always hold
 1. No cook is given two jobs at once.
@@ -16,6 +16,7 @@
 10. A delay never costs dinner more than its own length, unless that keeps food from waiting too long.
 11. Doing just what the plan says never makes dinner later, with that same exception.
 12. One press never makes dinner later by putting a step in an oven that I wasn't told of.
+13. The timers never stand still without my being told.
 
 ## Other rules
 - A dish's waiting limit outranks the serving time, so dinner is planned late if that keeps food from waiting too long. If no plan that's found keeps every limit, the plan names the dishes that will wait too long, and by how much. The warning at the top has two rows for them, and the Menu screen has them all.
@@ -48,7 +49,7 @@
 - The Plan screen gives way to the countdowns five minutes before the first step, or when the first step is started. A meal that has started reopens on them. One that's opened or edited with less than five minutes to go stays on its Plan screen until a step is started.
 - A step that has started can't be edited, moved or removed, though its whole dish can be removed. From then on, cooks and ovens can only be added.
 - Undo goes back through every mark and edit since the program was started.
-- If the clock is set back to before the last mark, time stands still until it has caught up.
+- If the clock is set back to before the last start or finish, the marks stay where they are, and time stands still until it has caught up. Meanwhile all three screens warn of it, and say until when. They give the seconds unless they're zero, and the date if it isn't the clock's.
 - A new meal is served at the first 19:00 that's at least three hours away. `--empty` does nothing to a folder that already has a meal.
 - One copy of the program can use a folder at a time. A meal.json that can't be read or planned is left alone, and the program exits with 1.
 - If a save fails, the program says so and tries again each second. If it still fails on quitting, the meal is printed and the exit code is 1.

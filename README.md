@@ -17,6 +17,8 @@ On the first two screens, `s` marks the chosen step started, `d` done and `l` fi
 
 Each change is saved at once. After an interruption, run the program again on the same folder. The timers will have kept running, and the remaining work is planned from that moment. The plan that you were following is saved too, and is carried on with if a new one would do worse.
 
+The timers follow the computer's clock, so setting that forward or back moves them too. If it's set back to before the last step that you started or finished, they stop until it has caught up, and every screen warns you of that. Time the food some other way until then. A smaller setback gets no warning.
+
 ## How it plans
 For one order of the steps, a forward pass finds a serving time that can be met, and a backward pass moves each step as late as it can go. A search tries thousands of orders. It aims first to keep food from waiting too long, then to serve on time, and then for a short day with a little slack. It isn't exhaustive, so it may be late where a better plan exists.
 

@@ -24,6 +24,10 @@ pub fn show(edit app: App, clock: Time) {
   })
 
   header(edit app)
+  if wording.stopped_timers(app.local, app.now, clock) is some(warning) {
+    ui.column(padding: (1, 0), () => ui.text(warning, style: palette.alarm))
+  }
+
   status(app)
   ui.component(app.screen.name, () => match app.screen {
     :plan => overview.show(edit app)

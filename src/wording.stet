@@ -1,6 +1,7 @@
 // Puts times, lengths of time and the state of a plan into words.
 import zone { Zone }
 import extra/tui
+import ./calendar
 import ./meal { Booking, Meal, Refusal, Time }
 import ./plan { Plan }
 import ./planner/holdup { Holdup }
@@ -53,6 +54,17 @@ pub fn saved(title: Str, put_offs_cancelled: Int) -> Text {
     1 => "{title} is saved. The put-off is cancelled."
     else => "{title} is saved. {put_offs_cancelled} put-offs are cancelled."
   }
+}
+
+// The screen's time, `now`, stands still for as long as the computer's clock is behind it.
+pub fn stopped_timers(local: Zone, now: Time, clock_time: Time) -> Text? {
+  if clock_time >= now { return none }
+
+  time = if now % 60 == 0 { "%H:%M" } else { "%H:%M:%S" }
+  is_today = calendar.date_of(local, now) == calendar.date_of(local, clock_time)
+  until =
+    local.format(if is_today { time } else { "{time} on %-d %b %Y" }, Moment.from_seconds(now))
+  "The clock was set back. The timers are stopped until {until}."
 }
 
 // This rounds as `span` does, so that the time and the delay agree.
