@@ -67,6 +67,10 @@ pub fn App.go_to(edit self, screen: Screen) {
 fn App.select_most_urgent(edit self) { @selected = @plan.agenda().first() else 0 }
 
 pub fn App.tick(edit self, clock: Time) {
+  // The step that was chosen stays chosen, unless the countdowns come up by themselves.
+  claim (@screen, @selected) == (old @screen, old @selected)
+    or (old @screen is :plan and @screen is :countdown and not (old self).is_in_service())
+
   now = marks.present(@plan.meal, clock)
   if now == @now { return }
 

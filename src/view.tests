@@ -95,6 +95,23 @@ test "the countdowns come up by themselves before the first step, but only once"
   expect not tester.wait(60).contains("UNDERWAY")
 }
 
+test "a meal that's opened with under five minutes to go stays on its Plan screen" {
+  var tester = Tester.new(pie(), 44)
+  for _ in 0..10 { expect not tester.wait(60).contains("UNDERWAY") }
+  expect tester.press("s").contains("UNDERWAY")
+}
+
+test "the step that I choose is the one that's started, however long I take" {
+  soup = dish("Soup", 0, [Step { name: "Simmer", minutes: 50 }])
+  rice = dish("Rice", 0, [Step { name: "Steam", minutes: 20 }])
+  var tester = Tester.new(dinner(0, [], [soup, rice]), 60)
+  (screen_key, seconds) = each(("2", 2), ("2", 3600), ("1", 2))
+  _ = tester.press("{screen_key}{down}")
+  _ = tester.wait(seconds)
+  expect tester.press("s").contains("Rice: Steam is started.")
+  expect tester.app.plan.meal.tasks().map(task => task.step.has_started()) == [false, true]
+}
+
 test "one key starts a step, makes it late and finishes it" {
   var tester = Tester.new(pie(), 40)
   expect shows_figures(tester.press("2"), "NOW")
