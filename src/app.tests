@@ -4,6 +4,7 @@ import ./helpers {
 }
 import ./plan { due_at }
 import ./rules
+import ./sample
 
 type Action = mark(Mark) | wait | remove_dish | undo | restart
 
@@ -110,6 +111,56 @@ test "renaming a dish during service doesn't make dinner late" {
   expect app.plan.late_seconds() == 0 and app.plan.overwaits().is_empty()
 }
 
+// The sample, opened at 16:40 with only two cooks, after this many marks that were just on time.
+// The search can't always find so tight a plan again, so an edit has to carry on with this one.
+fn tight_service(presses: Int) -> App {
+  var meal = sample.dinner(seven)
+  meal.kitchen.cooks = ["Ana", "Ben"]
+  var app = App.new(Plan.new(meal, before_seven(140)), Zone.new_utc())
+  for _ in 0..presses { app.follow_plan() }
+  expect shortfall(app.plan) == (0, 0)
+  app
+}
+
+test "removing any dish leaves a tight dinner on time" {
+  set_time_limit(120s)
+  before = tight_service(each(3, 6))
+  for at, course in before.plan.meal.dishes {
+    var app = copy before
+    app.remove(:dish(at))
+    expect not app.plan.meal.dishes.has(course) and shortfall(app.plan) == (0, 0)
+  }
+}
+
+test "removing a step leaves a tight dinner on time" {
+  set_time_limit(120s)
+  before = tight_service(6)
+  for (dish, position) in [(0, 2), (2, 0), (6, 1)] {
+    var app = copy before
+    app.remove(:step(dish, position))
+    expect app.plan.bookings.size == before.plan.bookings.size - 1 and shortfall(app.plan) == (0, 0)
+  }
+}
+
+fn App.add_rinse(edit self, after: Item) {
+  @add_step(after)
+  if edit @form is some(form) {
+    for at, value in ["Rinse", "1", "0"] { form.fields[at].value = value }
+  }
+
+  expect @accept_form() is none and @form is none
+}
+
+test "adding a step where there's time for it leaves a tight dinner on time" {
+  set_time_limit(120s)
+  before = tight_service(6)
+  for dish in [2, 3, 7] {
+    var app = copy before
+    app.add_rinse(:step(dish, 0))
+    expect app.plan.bookings.size == before.plan.bookings.size + 1 and shortfall(app.plan) == (0, 0)
+  }
+}
+
 test "an edit that asks no more of the kitchen never costs dinner anything" {
   set_time_limit(120s)
   (cooks, minutes_left, presses) =
@@ -152,12 +203,8 @@ fn shortfall(plan: Plan) -> (Int, Int) {
 test "a step that's added where there's time for it doesn't make dinner late" {
   var app = App.new(Plan.new(long_sample(9, [3, 2]), before_seven(135)), Zone.new_utc())
   for _ in 0..3 { app.follow_plan() }
-  app.add_step(:step(5, 0))
-  if edit app.form is some(form) {
-    for at, value in ["Rinse", "1", "0"] { form.fields[at].value = value }
-  }
-
-  expect app.accept_form() is none and app.plan.meal.dishes[5].steps.size == 3
+  app.add_rinse(:step(5, 0))
+  expect app.plan.meal.dishes[5].steps.size == 3
   expect shortfall(app.plan) == (0, 0)
 }
 
