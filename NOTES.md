@@ -39,6 +39,8 @@ None.
 - Moving dinner earlier cancels every put-off, and says so if there were any. One undo brings back both the time and the put-offs. Moving it later, or saving the time that's shown, leaves them. Extra time for a step that's underway always stays.
 - After a step is started or done, the selection moves to whichever step is due first. One that's marked late stays selected.
 - Where a card or the running order gives a step's oven, its number and heat are whole at any size from 80 by 24. The wording is shortened first, as in "Chloe, Oven 1 180°". Only then are the cooks' names cut, and they end in "…". A card that's waiting for any oven gives the heat whole too.
+- The step that I choose stays chosen as time passes, unless the countdowns come up by themselves.
+- A timer turns yellow for its last minute, and red once its time has run out. That's the only alarm.
 - Each column of countdowns shows the steps that are due first, and says how many more there are. If the selected step isn't among them, it takes the last place.
 - Replanning never leaves dinner later than carrying on with the plan on the screen would, unless its dishes then wait too long by fewer minutes in total. To carry on, the delayed steps push back what they have to, and the other unstarted steps either stay or slip with dinner, whichever does better.
 - With that same exception, dinner gets later by no more than the time that passes, by five minutes at most for a late mark, and not at all when a step is marked done, or started when it's due and in its planned oven. A step that's started early or in another oven can cost more.

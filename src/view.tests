@@ -137,6 +137,30 @@ test "a step that overruns counts up, and the next says what it's waiting for" {
   expect not tester.wait(6).contains("Chop has to be done first.")
 }
 
+// The colors of the large figures, each given once.
+fn Tester.timer_colors(edit self) -> List<tui.Color> {
+  var colors = List<tui.Color>()
+  for row in @frame().runs() {
+    for run in row {
+      if run.text.contains("█") { colors.push_unique(run.style.color) }
+    }
+  }
+
+  colors
+}
+
+test "a timer turns red as its time runs out, and stays red until it's given more" {
+  meal = dinner(1, [], [dish("Slaw", 60, [chop(10)])])
+  var tester = Tester.new(meal, 60, each((80, 24), (120, 30)))
+  _ = tester.press("s")
+  expect tester.timer_colors() == [:usual]
+  expect tester.wait(599).contains("18:09:59") and tester.timer_colors() == [:yellow]
+  expect tester.wait(1).contains("18:10:00") and tester.timer_colors() == [:red]
+  expect tester.wait(300).contains("18:15:00") and tester.timer_colors() == [:red]
+  _ = tester.press("l")
+  expect tester.timer_colors() == [:usual]
+}
+
 test "undo takes marks back, one at a time" {
   var tester = Tester.new(pie(), 40)
   _ = tester.press("s")
