@@ -97,10 +97,10 @@ pub fn Form.apply(self, edit meal: Meal, local: Zone) {
     }
     :kitchen => meal.kitchen = @kitchen(meal)
     :dish(at) => {
-      var dish = Dish { name: @name(), wait_minutes: @number(1, @text(1), 0) }
-      if @is_new { return meal.dishes.push(dish) }
-      swap(edit dish.steps, edit meal.dishes[at].steps)
-      meal.dishes[at] = dish
+      (name, wait_minutes) = (@name(), @number(1, @text(1), 0))
+      if @is_new { return meal.dishes.push(Dish { name, wait_minutes }) }
+      edit dish = meal.dishes[at]
+      (dish.name, dish.wait_minutes) = (name, wait_minutes)
     }
     :step(dish, position) => {
       var step = @step()

@@ -1,5 +1,5 @@
-// What the caterer enters: the kitchen, the dishes and the serving time, and how far each step
-// has got.
+// What the caterer enters: the kitchen, the courses, the dishes and the serving time, and how far
+// each step has got.
 import json { Json }
 
 // A time, in seconds since 1970 began.
@@ -34,10 +34,21 @@ pub data Step {
   progress: Progress = :waiting,
 }
 
-// The steps are done in order. The finished dish can then wait for `wait_minutes`.
-pub data Dish { name: Text, wait_minutes: Count, steps: List<Step> = [] }
+// The steps are done in order. The finished dish can then wait for `wait_minutes`. `course` is a
+// position in the meal's courses.
+pub data Dish { name: Text, wait_minutes: Count, steps: List<Step> = [], course: Size = 0 }
 
-pub data Meal { serve_at: Time, kitchen: Kitchen, dishes: List<Dish> = [] }
+// The gap is after the course before it, so the first course's isn't used.
+pub data Course { name: Text, gap_minutes: Positive = 30 }
+
+// The first course is asked for at `serve_at`.
+pub data Meal {
+  serve_at: Time,
+  kitchen: Kitchen,
+  dishes: List<Dish> = [],
+  courses: List<Course> = [Course { name: "Dinner" }],
+}
+
 pub Meal is Json { is_saved = true }
 
 // A step, with the position of its dish in the menu and its own position in that dish.
@@ -69,6 +80,44 @@ pub fn Meal.has_started(self) -> Bool {
 
 pub fn Meal.count_put_offs(self) -> Int {
   @dishes.sum(dish => dish.steps.count(step => step.progress is :put_off(_)))
+}
+
+// There's at least one course, and each dish is in one.
+pub spec fn is_in_courses(meal: Meal) -> Bool {
+  meal.courses.size > 0 and every dish in meal.dishes { dish.course < meal.courses.size }
+}
+
+// The seconds from the serving time to when a course is asked for.
+pub spec fn gaps_up_to(courses: [Course], course: Int) -> Int {
+  if not (0 < course < courses.size) { return 0 }
+  gaps_up_to(courses, course - 1) + courses[course].gap_minutes * 60
+}
+
+pub spec fn Meal.asked_at(self, course: Int) -> Int { @serve_at + gaps_up_to(@courses, course) }
+
+// When each course is served if none is late.
+pub fn Meal.asked_times(self) -> List<Time> {
+  claim result.size == @courses.size and every at, time in result { time == @asked_at(at) }
+
+  var times = List<Time>()
+  for course in @courses {
+    times.push(if times.last() is some(last) { last + course.gap_minutes * 60 } else { @serve_at })
+  }
+
+  times
+}
+
+// Fails unless each dish is in a course, and each course is on the calendar.
+pub fn Meal.check_courses(self) {
+  claim if succeeds { is_in_courses(self) }
+
+  if @courses.is_empty() or @dishes.any(dish => dish.course >= @courses.size) {
+    fail Refusal { message: "A meal needs a course, and each dish has to be in one." }
+  }
+
+  if not (is_on_calendar(@serve_at) and @asked_times().all(is_on_calendar)) {
+    fail Refusal { message: "Dinner has to be in the years 1970 to 9999." }
+  }
 }
 
 pub spec fn is_task(task: Task, dish: Int, position: Int, step: Step) -> Bool {
@@ -135,11 +184,11 @@ pub proof fn steps_are_adjacent(meal: Meal, tasks: [Task], at: Int) {
 
 // The same meal, but for how far its steps have got.
 pub spec fn differs_only_in_marks(a: Meal, b: Meal) -> Bool {
-  (a.serve_at, a.kitchen) == (b.serve_at, b.kitchen)
+  (a.serve_at, a.kitchen, a.courses) == (b.serve_at, b.kitchen, b.courses)
     and a.dishes.size == b.dishes.size
     and every at, dish in a.dishes {
       other = b.dishes[at]
-      (other.name, other.wait_minutes) == (dish.name, dish.wait_minutes)
+      (other.name, other.wait_minutes, other.course) == (dish.name, dish.wait_minutes, dish.course)
         and other.steps.size == dish.steps.size
         and every position, step in dish.steps {
           other.steps[position] == Step { ..step, progress: other.steps[position].progress }

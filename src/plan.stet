@@ -5,8 +5,8 @@ part proofs/plan
 import ./loads
 import ./marks { Mark }
 import ./meal {
-  Booking, Meal, Refusal, Slot, Step, Time, differs_only_in_marks, is_on_calendar, lists_agree,
-  lists_the_steps, steps_are_adjacent,
+  Booking, Meal, Refusal, Slot, Step, Time, differs_only_in_marks, lists_agree, lists_the_steps,
+  steps_are_adjacent,
 }
 import ./planner/crew
 import ./planner/delays
@@ -60,10 +60,7 @@ pub fn Plan.new(meal: Meal, clock: Time) -> Plan {
     result.meal == meal and result.made_at == marks.present(meal, clock)
   }
 
-  if not is_on_calendar(meal.serve_at) {
-    fail Refusal { message: "Dinner has to be in the years 1970 to 9999." }
-  }
-
+  meal.check_courses()
   meal.check_kitchen_suffices()
   marks.check_consistent(meal)
   problem = Problem.new(meal, marks.present(meal, clock))
