@@ -90,7 +90,7 @@ pub fn App.mark(edit self, mark: Mark) {
   claim rules.keeps_what_has_started(old @plan.meal, @plan.meal)
 
   // A start only makes dinner later in its planned oven, or in one that the screen has named.
-  claim if mark is :started and @plan.serve_at > old @plan.serve_at {
+  claim if mark is :started and @plan.serve_times[0] > old @plan.serve_times[0] {
     oven = @plan.bookings[old @selected].slot.oven
     planned = (old self).plan.bookings[old @selected].slot.oven
     if (planned, oven) is (some(one), some(other)) { one == other or (old self).names_oven(other) }
@@ -107,9 +107,9 @@ pub fn App.mark(edit self, mark: Mark) {
   if mark is :started
       and (booking.slot.oven, marked.bookings[@selected].slot.oven) is (some(planned), some(oven))
       and oven != planned
-      and marked.serve_at > @plan.serve_at
+      and marked.serve_times[0] > @plan.serve_times[0]
       and not @names_oven(oven) {
-    text = wording.other_oven(planned, oven, marked.late_seconds())
+    text = wording.other_oven(planned, oven, marked.late_seconds(0))
     @notice = Notice { text, is_refusal: true, offer: Offer { at: @selected, oven } }
     return
   }

@@ -1,6 +1,7 @@
 import random
 import ./helpers {
-  before_seven, costs_no_more_than, could_serve_sooner, long_sample, random_dinner, seven,
+  before_seven, costs_no_more_than, could_serve_sooner, in_courses, long_sample, random_dinner,
+  seven,
 }
 import ./plan { due_at }
 import ./rules
@@ -36,7 +37,7 @@ test "whatever is done to a large dinner, it's late only for a reason that can b
     app.tick(clock)
     expect not could_serve_sooner(app.plan)
     plan = app.plan
-    expect rules.shows_holdups(plan.meal, plan.bookings, plan.holdups, clock, plan.serve_at)
+    expect rules.shows_holdups(plan.meal, plan.bookings, plan.holdups, clock, plan.serve_times)
   }
 }
 
@@ -64,9 +65,22 @@ test "whatever happens during service, a delay costs dinner no more than its len
   dish_count = each(2, 4, 8, 14, 17, 20, 26)
   var rng = random.new(dish_count)
   meal = each(random_dinner(edit rng, dish_count), long_sample(dish_count, [3, 2]))
+  serve_at_random(meal, 20, edit rng)
+}
+
+test "whatever happens during service, a delay costs no course more than its length" {
+  set_time_limit(120s)
+  (dish_count, course_count, turns) =
+    each((3, 2, 60), (4, 3, 60), (6, 5, 60), (9, 3, 30), (16, 3, 15))
+  var rng = random.new(dish_count)
+  meal = each(random_dinner(edit rng, dish_count), long_sample(dish_count, [3, 2]))
+  serve_at_random(in_courses(meal, course_count, edit rng), turns, edit rng)
+}
+
+fn serve_at_random(meal: Meal, turns: Size, edit rng: random.Rng) {
   var app = App.new(Plan.new(meal, before_seven(rng.below(150))), Zone.new_utc())
   var changed_at = List<Time>()
-  for _ in 0..20 {
+  for _ in 0..turns {
     agenda = app.plan.agenda()
     next = agenda.first() else break
     booking = app.plan.bookings[next]
@@ -106,9 +120,9 @@ fn App.answer(edit self, item: Item, field: Size, value: Str) {
 test "renaming a dish during service doesn't make dinner late" {
   var app = App.new(Plan.new(long_sample(9, [3, 2]), before_seven(135)), Zone.new_utc())
   for _ in 0..3 { app.follow_plan() }
-  expect app.plan.late_seconds() == 0
+  expect app.plan.late_seconds(0) == 0
   app.answer(:dish(0), 0, "Sirloin")
-  expect app.plan.late_seconds() == 0 and app.plan.overwaits().is_empty()
+  expect app.plan.late_seconds(0) == 0 and app.plan.overwaits().is_empty()
 }
 
 // The sample, opened at 16:40 with only two cooks, after this many marks that were just on time.
@@ -192,12 +206,12 @@ test "an edit that asks no more of the kitchen never costs dinner anything" {
 
   var postponed = copy before
   postponed.answer(:serving, 0, "19:02")
-  delay = max(postponed.plan.meal.serve_at - before.plan.serve_at, 0)
+  delay = max(postponed.plan.meal.serve_at - before.plan.serve_times[0], 0)
   expect costs_no_more_than(delay, before.plan, postponed.plan)
 }
 
 fn shortfall(plan: Plan) -> (Int, Int) {
-  (plan.overwaits().sum(warning => warning.1), plan.late_seconds())
+  (plan.overwaits().sum(warning => warning.1), plan.late_seconds(0))
 }
 
 test "a step that's added where there's time for it doesn't make dinner late" {

@@ -1,6 +1,7 @@
 // Short ways to write a meal in a test, and to judge its plan.
 import random
-import ./meal { Booking, Count, Dish, Heat, Kitchen, Meal, Positive, Slot, Step, Time }
+import zone { Zone }
+import ./meal { Booking, Count, Course, Dish, Heat, Kitchen, Meal, Positive, Slot, Step, Time }
 import ./plan { Plan }
 import ./rules
 import ./sample
@@ -46,34 +47,132 @@ pub fn random_dinner(edit rng: random.Rng, dish_count: Size) -> Meal {
   dinner(rng.between(2, 3) + dish_count / 6, List.filled(1 + dish_count / 6, 2), dishes)
 }
 
+// A starter, a main course 30 min later and a dessert 40 min after that, with a dish each in turn.
+// There's one oven, with one rack, and no cook.
+pub fn three_courses(take dishes: List<Dish>) -> Meal {
+  var meal = dinner(0, [1], dishes)
+  meal.courses = [
+    Course { name: "Starter" },
+    Course { name: "Main", gap_minutes: 30 },
+    Course { name: "Dessert", gap_minutes: 40 },
+  ]
+  for at in 0..meal.dishes.size { meal.dishes[at].course = at }
+  meal
+}
+
+pub fn three_bakes(pie_minutes: Positive = 30, souffle_wait: Count = 0) -> Meal {
+  three_courses([
+    dish("Soufflé", souffle_wait, [bake(20, 200)]),
+    dish("Pie", 0, [bake(pie_minutes, 180)]),
+    dish("Tart", 0, [bake(35, 190)]),
+  ])
+}
+
+// The soup was started at 18:40 and the beef at 18:30. The dessert has no dishes.
+pub fn soup_and_beef() -> Meal {
+  simmering = Slot { start: before_seven(20), end: seven }
+  roasting = Slot { start: before_seven(30), end: before_seven(-30), oven: 0 }
+  three_courses([
+    dish("Soup", 0, [Step { name: "Simmer", minutes: 20, progress: :underway(simmering) }]),
+    dish("Beef", 5, [Step { ..bake(60, 180), name: "Roast", progress: :underway(roasting) }]),
+  ])
+}
+
+// Deals the dishes into this many courses, some of which may be left empty. One course draws
+// nothing.
+pub fn in_courses(take meal: Meal, count: Size, edit rng: random.Rng) -> Meal {
+  if count == 1 { return meal }
+  var dealt = meal
+  dealt.courses = List.filled_by(count, at => {
+    Course { name: "Course {at + 1}", gap_minutes: [1, 10, 20, 45][rng.below(4)] }
+  })
+
+  for edit each in dealt.dishes { each.course = rng.below(count) }
+  dealt
+}
+
+// These give times as the clock shows them, with the seconds unless they're zero.
+fn clocks(times: [Time]) -> Text {
+  utc = Zone.new_utc()
+  times
+    .map(time => utc.format(if time % 60 == 0 { "%H:%M" } else { "%T" }, Moment.from_seconds(time)))
+    .join(" ")
+}
+
+pub fn course_times(plan: Plan) -> Text { clocks(plan.serve_times) }
+
+pub fn start_times(plan: Plan) -> Text { clocks(plan.bookings.map(booking => booking.slot.start)) }
+
+// When each course is served if its steps end at these times.
+pub fn times_for(meal: Meal, bookings: [Booking]) -> List<Time> {
+  var times = List<Time>()
+  for at, course in meal.courses {
+    turn = if times.last() is some(last) { last + course.gap_minutes * 60 } else { meal.serve_at }
+    own = bookings.filter(booking => meal.dishes[booking.task.dish].course == at)
+    times.push(max(turn, own.map(booking => booking.slot.end).max() else turn))
+  }
+
+  times
+}
+
 // Whether moving all the unstarted steps earlier together, by a second or by whole minutes, would
-// keep every rule and serve that much sooner. No dish would then wait any longer than it does now.
+// keep every rule and serve a course that much sooner, with no dish pushed past its limit for it.
+// It also tries the later courses' steps alone, but by a second, so that they pass no other step.
 pub fn could_serve_sooner(plan: Plan) -> Bool {
-  List.filled_by(plan.late_seconds() / 60 + 1, minutes => max(minutes * 60, 1)).any(seconds => {
+  any first in 0..plan.serve_times.size { could_serve_sooner_from(plan, first) }
+}
+
+fn could_serve_sooner_from(plan: Plan, first: Size) -> Bool {
+  meal = plan.meal
+  most = if first == 0 { plan.late_seconds(meal.courses.size - 1) } else { 1 }
+  List.filled_by(most / 60 + 1, minutes => max(minutes * 60, 1)).any(seconds => {
     moved = plan.bookings.map(booking => {
       Booking { task, slot } = booking
-      shift = if task.step.has_started() { 0 } else { seconds }
+      shift = if task.step.has_started() or meal.course_of(task) < first { 0 } else { seconds }
       Booking { task, slot: Slot { ..slot, start: slot.start - shift, end: slot.end - shift } }
     })
 
-    rules.is_faithful(plan.meal, moved, plan.made_at, plan.serve_at - seconds)
-      and rules.is_safe(plan.meal.kitchen, moved)
+    times = times_for(meal, moved)
+    gains =
+      List.filled_by(times.size, course => times[course] <= plan.serve_times[course] - seconds)
+    is_fresh = moved.all(booking => {
+      food = meal.dishes[booking.task.dish]
+      gains[food.course]
+        or food.course < first
+        or booking.task.step.has_started()
+        or booking.task.position + 1 < food.steps.size
+        or plan.serve_times[food.course] - booking.slot.end <= food.wait_minutes * 60
+    })
+
+    gains.has(true)
+      and is_fresh
+      and rules.is_faithful(meal, moved, plan.made_at, times)
+      and rules.is_safe(meal.kitchen, moved)
   })
 }
 
-// Whether a new plan is no worse than carrying on with the old one, with dinner and every step
-// that's still to start made later by the delay. Its food may not wait too long by more than it
-// would then, and only if it does so by less may dinner be any later.
+// Whether a new plan is no worse than carrying on with the old one, with every step that's still to
+// start made later by the delay, and each course too from the first that has work left. Its food
+// may not wait too long by more than it would then, and only if it does so by less may a course be
+// later.
 pub fn costs_no_more_than(delay: Int, before: Plan, after: Plan) -> Bool {
-  serve_at = before.serve_at + delay
+  unfinished = after.meal.tasks().filter(task => task.step.progress is not :done(_))
+  first = unfinished.map(task => after.meal.dishes[task.dish].course).min()
+  times = List.filled_by(before.serve_times.size, course => {
+    before.serve_times[course] + if first is some(at) and at <= course { delay } else { 0 }
+  })
+
   var overwait = 0
   for at, booking in after.bookings {
     Booking { task, slot } = booking
-    course = after.meal.dishes[task.dish]
-    if task.position + 1 < course.steps.size { continue }
+    food = after.meal.dishes[task.dish]
+    if task.position + 1 < food.steps.size { continue }
     ready_at = if task.step.has_started() { slot.end } else { before.bookings[at].slot.end + delay }
-    overwait += max((serve_at - ready_at) / 60 - course.wait_minutes, 0)
+    overwait += max((times[food.course] - ready_at) / 60 - food.wait_minutes, 0)
   }
 
-  (after.overwaits().sum(each => each.1), after.serve_at) <= (overwait, serve_at)
+  total = after.overwaits().sum(each => each.1)
+  total < overwait
+    or (total == overwait
+      and every course in 0..times.size { after.serve_times[course] <= times[course] })
 }

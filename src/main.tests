@@ -172,8 +172,8 @@ fn saved_service(cooks: Size, minutes_left: Int, presses: Int) -> App {
 }
 
 test "a restart doesn't make dinner late" with Fs, Disk, FileInfo, FileControl = FakeDisk.new() {
-  expect saved_service(3, 135, 3).plan.late_seconds() == 0
-  expect resume("dinner", false).app.plan.late_seconds() == 0
+  expect saved_service(3, 135, 3).plan.late_seconds(0) == 0
+  expect resume("dinner", false).app.plan.late_seconds(0) == 0
 }
 
 test "an interruption costs dinner no more than its length"

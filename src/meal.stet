@@ -230,6 +230,8 @@ pub fn Meal.tasks(self) -> List<Task> {
   tasks
 }
 
+pub fn Meal.course_of(self, task: Task) -> Size { @dishes[task.dish].course }
+
 pub fn Meal.label(self, task: Task) -> Text { @dishes[task.dish].label(task.step) }
 
 pub fn Dish.label(self, step: Step) -> Text { "{@name}: {step.name}" }

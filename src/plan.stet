@@ -5,8 +5,8 @@ part proofs/plan
 import ./loads
 import ./marks { Mark }
 import ./meal {
-  Booking, Meal, Refusal, Slot, Step, Time, differs_only_in_marks, lists_agree, lists_the_steps,
-  steps_are_adjacent,
+  Booking, Meal, Refusal, Slot, Step, Time, differs_only_in_marks, is_in_courses, lists_agree,
+  lists_the_steps, steps_are_adjacent,
 }
 import ./planner/crew
 import ./planner/delays
@@ -23,14 +23,14 @@ import ./rules
 pub type Plan {
   pub readonly meal: Meal,
   pub readonly made_at: Time,
-  pub readonly serve_at: Time,
+  pub readonly serve_times: List<Time>,    // When each course is planned for.
   pub readonly bookings: List<Booking>,    // These are in the menu's order.
   pub readonly running_order: List<Size>,  // The positions of the bookings, by when they start.
-  pub readonly holdups: List<Holdup>,
+  pub readonly holdups: List<Holdup>,      // These explain one course.
   cushions: List<Bool>,
   cost: Cost,
 }
-  claim marks.are_consistent(@meal) and marks.were_made_by(@meal, @made_at)
+  claim is_in_courses(@meal) and marks.are_consistent(@meal) and marks.were_made_by(@meal, @made_at)
   claim rules.no_cook_is_double_booked(@bookings)
   claim rules.no_oven_is_overfilled(@meal.kitchen, @bookings)
   claim rules.no_oven_has_two_temperatures(@bookings)
@@ -46,12 +46,23 @@ pub type Plan {
     booking.task.step.has_started()
       or booking.slot.end == booking.slot.start + booking.task.step.minutes * 60
   }
-  claim rules.is_served_when_ready(@meal, @bookings, @serve_at)
-  claim (@serve_at > @meal.serve_at) == (@holdups.size > 0)
-  claim rules.explains_lateness(@meal, @bookings, @holdups, @made_at, @serve_at)
+  claim rules.is_served_when_ready(@meal, @bookings, @serve_times)
+  claim rules.is_late(@meal, @serve_times) == (@holdups.size > 0)
+  claim rules.explains_lateness(@meal, @bookings, @holdups, @made_at, @serve_times)
+  claim if @holdups.last() is some(last) {
+    @bookings.get(last.task) is some(booking)
+      and rules.is_most_delayed(
+        @meal,
+        @bookings.map(each => each.task),
+        @serve_times,
+        rules.course_of(@meal, booking.task),
+      )
+  }
   // The count that can excuse a later dinner is the one that `overwaits` warns of.
-  claim @cost.overwait_minutes == rules.total_too_long(@meal, @bookings, @serve_at)
-  claim @cost.late_seconds == @serve_at - @meal.serve_at
+  claim @cost.overwait_minutes == rules.total_too_long(@meal, @bookings, @serve_times)
+  claim @cost.late_seconds.size == @serve_times.size and every course, time in @serve_times {
+    @cost.late_seconds[course] == time - @meal.asked_at(course)
+  }
   claim every method { rules.keeps_what_has_started(old @meal, @meal) }
 
 // Plans a meal from scratch. It fails if the meal can't be made in its kitchen.
@@ -76,23 +87,26 @@ pub fn Plan.resume(meal: Meal, earlier: Schedule, clock: Time) -> Plan {
   }
 
   fresh = Plan.new(meal, clock)
-  if fresh.shortfall() == (0, 0) or not earlier.has_possible_times() { return fresh }
+  if not fresh.cost.has_shortfall() or not earlier.has_possible_times() { return fresh }
 
   // The earlier plan is made again as it stood, and then brought up to the present.
   problem = Problem.new(meal, marks.present(meal, min(earlier.as_of, clock)))
   (bookings, strategy) = earlier.suggest(problem)
-  nudged = nudge(problem, strategy, bookings, slip: max(meal.serve_at - earlier.serve_at, 0))
+  nudged = nudge(
+    problem,
+    strategy,
+    bookings,
+    List.filled(meal.dishes.size, max(meal.serve_at - earlier.serve_at, 0)),
+  )
   carried = build(problem, strategy, hasten(problem, nudged), bookings)
     .replanned(Problem.new(meal, fresh.made_at), only_searches_if_worse: false)
-  if carried.shortfall() < fresh.shortfall() { carried } else { fresh }
+  if fresh.cost.can_replace(carried.cost) { fresh } else { carried }
 }
-
-fn Plan.shortfall(self) -> (Int, Int) { (@cost.overwait_minutes, @cost.late_seconds) }
 
 pub fn Plan.schedule(self, as_of: Time) -> Schedule {
   var dishes = List.filled(@meal.dishes.size, List<Slot>())
   for booking in @bookings { dishes[booking.task.dish].push(booking.slot) }
-  Schedule { as_of, serve_at: @serve_at, dishes }
+  Schedule { as_of, serve_at: @serve_times[0], dishes }
 }
 
 fn build(problem: Problem, strategy: Strategy, layout: Layout, previous: [Booking]) -> Plan {
@@ -102,17 +116,17 @@ fn build(problem: Problem, strategy: Strategy, layout: Layout, previous: [Bookin
   claim broke_a_rule never called
   claim result.meal == problem.meal and result.made_at == problem.now
   claim result.bookings.map(booking => booking.task) == problem.tasks
-  claim result.serve_at == layout.serve_at and result.cost == search.cost_of(problem, layout)
+  claim result.serve_times == layout.serve_times and result.cost == search.cost_of(problem, layout)
 
   meal = problem.meal
-  holdups = if layout.serve_at > meal.serve_at { holdup.find(problem, layout) } else { [] }
+  holdups = if problem.is_late(layout) { holdup.find(problem, layout) } else { [] }
   bookings = crew.assign(problem, layout, holdups, previous)
   proof layout_is_safe(problem, layout, bookings)
   proof layout_follows_the_meal(problem, layout, bookings)
   proof chain_explains_lateness(problem, layout, bookings, holdups)
   if not (rules.is_safe(meal.kitchen, bookings)
-      and rules.is_faithful(meal, bookings, problem.now, layout.serve_at)
-      and rules.shows_holdups(meal, bookings, holdups, problem.now, layout.serve_at)) {
+      and rules.is_faithful(meal, bookings, problem.now, layout.serve_times)
+      and rules.shows_holdups(meal, bookings, holdups, problem.now, layout.serve_times)) {
     broke_a_rule()
   }
 
@@ -120,7 +134,7 @@ fn build(problem: Problem, strategy: Strategy, layout: Layout, previous: [Bookin
   Plan {
     meal: copy meal,
     made_at: problem.now,
-    serve_at: layout.serve_at,
+    serve_times: copy layout.serve_times,
     running_order: by_start(bookings),
     bookings,
     holdups,
@@ -159,11 +173,18 @@ pub spec fn Plan.is_up_to_date(self, time: Int) -> Bool {
   }
 }
 
-// Suppose that dinner and every unstarted step of `before` simply slipped by the delay. This plan's
-// food waits too long by no more than it would then, and only if by less is dinner any later.
+// Suppose that the courses and every unstarted step of `before` simply slipped by the delay. This
+// plan's food waits too long by no more than it would then, and only if by less is a course later.
 pub spec fn Plan.costs_no_more_than(self, delay: Int, before: Plan) -> Bool {
-  (rules.total_too_long(@meal, @bookings, @serve_at), @serve_at)
-    <= (@overwait_if_slipped(delay, before), before.serve_at + delay)
+  overwait = rules.total_too_long(@meal, @bookings, @serve_times)
+  slipped = @overwait_if_slipped(delay, before)
+  overwait < slipped
+    or (overwait == slipped
+      and every course, time in @serve_times { time <= @time_if_slipped(delay, before, course) })
+}
+
+spec fn Plan.time_if_slipped(self, delay: Int, before: Plan, course: Int) -> Int {
+  rules.slipped_time(@meal, @bookings.map(each => each.task), before.serve_times, delay, course)
 }
 
 spec fn Plan.overwait_if_slipped(self, delay: Int, before: Plan) -> Int {
@@ -176,7 +197,8 @@ spec fn Plan.minutes_if_slipped(self, delay: Int, before: Plan, at: Int) -> Int 
 
   Booking { task, slot } = @bookings[at]
   ready_at = if task.step.has_started() { slot.end } else { before.bookings[at].slot.end + delay }
-  rules.minutes_too_long(@meal, task, ready_at, before.serve_at + delay)
+  serve_at = @time_if_slipped(delay, before, rules.course_of(@meal, task))
+  rules.minutes_too_long(@meal, task, ready_at, serve_at)
 }
 
 // Replans if a step should have started or ended by now, or if the clock has been set back.
@@ -184,7 +206,7 @@ pub fn Plan.catch_up(edit self, clock: Time) {
   spec present = marks.present(old @meal, clock)
   claim @meal == old @meal and @is_up_to_date(present)
 
-  // Time that passes costs dinner no more than its own length.
+  // Time that passes costs no course more than its own length.
   claim every delay: Int {
     if delay >= 0 and (old self).is_up_to_date(present - delay) {
       @costs_no_more_than(delay, old self)
@@ -276,44 +298,51 @@ fn Plan.replanned(self, problem: Problem, only_searches_if_worse: Bool) -> Plan 
     if @can_absorb(problem, delay) { result.costs_no_more_than(delay, self) }
   }
 
-  claim result.cost.late_seconds == result.serve_at - problem.meal.serve_at
-  claim @has_same_steps(problem) and @is_no_worse_than_carrying_on(problem, result.cost)
+  claim @has_same_steps(problem) and @is_no_worse_than_carrying_on(problem, result)
 
   proof marks_keep_the_steps(self, problem)
   var strategy = @as_strategy(problem)
   var layout = nudge(problem, strategy, @bookings)
   prove every delay: Int {
-    if @can_absorb(problem, delay) { delays.can_slip(problem, strategy, @bookings, delay) }
+    if @can_absorb(problem, delay) { @can_carry_on(problem, strategy, delay) }
   } by {
     absorbed_delay_can_be_followed(self, problem, delay)
   }
 
   prove every delay: Int {
-    if @can_absorb(problem, delay) and layout.serve_at <= @serve_at {
-      delays.beats_slipping(problem, layout, @bookings, @serve_at, delay)
+    if @can_absorb(problem, delay) and not rules.is_late(problem.meal, layout.serve_times) {
+      delays.beats_slipping(problem, layout, @bookings, @serve_times, delay)
     }
   } by {
-    delays.slipping_carries_on(problem, strategy, layout, @bookings, @serve_at, 0, delay)
-    delays.carrying_on_waits_no_longer(problem, layout, @bookings, @serve_at, delay)
+    soundness.only_own_delays_matter(
+      problem.meal, layout.serve_times, @serve_times, @serve_times.size,
+    )
+    delays.staying_beats_slipping(problem, strategy, layout, @bookings, @serve_times, delay)
   }
 
-  if layout.serve_at > problem.meal.serve_at {
+  if problem.is_late(layout) {
     layout = better_of(problem, @carried_on(problem, strategy, layout), lay_out(problem, strategy))
   }
 
   cost = search.cost_of(problem, layout)
-  tolerated = if only_searches_if_worse { @cost } else { search.no_cost }
-  if tolerated.is_plainly_below(cost) {
+  is_wanting = if only_searches_if_worse {
+    @cost.is_plainly_below(cost)
+  } else {
+    cost.has_shortfall()
+  }
+
+  if is_wanting {
     found = search.improve(problem, strategy)
     better = lay_out(problem, found)
-    if search.cost_of(problem, better).is_plainly_below(cost) {
+    better_cost = search.cost_of(problem, better)
+    if better_cost.is_plainly_below(cost) and better_cost.can_replace(cost) {
       (strategy, layout) = (found, better)
     }
   }
 
   prove every delay: Int {
     if @can_absorb(problem, delay) {
-      delays.beats_slipping(problem, layout, @bookings, @serve_at, delay)
+      delays.beats_slipping(problem, layout, @bookings, @serve_times, delay)
     }
   }
 
@@ -328,57 +357,66 @@ fn Plan.replanned(self, problem: Problem, only_searches_if_worse: Bool) -> Plan 
 }
 
 // Food waits too long by no more than it would by carrying on, and only if it does so by less is
-// dinner any later.
-spec fn Plan.is_no_worse_than_carrying_on(self, problem: Problem, next: Cost) -> Bool {
+// any course later.
+spec fn Plan.is_no_worse_than_carrying_on(self, problem: Problem, next: Plan) -> Bool {
   require @has_same_steps(problem)
 
   strategy = @as_strategy(problem)
   if nudge(problem, strategy, @bookings) returns nudged {
-    is_late = nudged.serve_at > problem.meal.serve_at
-    carried =
-      search.cost_of(problem, if is_late { @carried_on(problem, strategy, nudged) } else { nudged })
-    (next.overwait_minutes, next.late_seconds) <= (carried.overwait_minutes, carried.late_seconds)
+    is_late = rules.is_late(problem.meal, nudged.serve_times)
+    carried = if is_late { @carried_on(problem, strategy, nudged) } else { nudged }
+    overwait = search.total_overwait(problem, carried, problem.tasks.size)
+    next.cost.overwait_minutes < overwait
+      or (next.cost.overwait_minutes == overwait
+        and soundness.are_no_later(next.serve_times, carried.serve_times))
   }
 }
 
-// Carries on with this plan, given its late, nudged layout. If dinner has slipped, the steps that
+// Carries on with this plan, given its late, nudged layout. If a course has slipped, the steps that
 // weren't delayed may either stay where they are or slip with it.
 fn Plan.carried_on(self, problem: Problem, strategy: Strategy, take nudged: Layout) -> Layout {
+  spec places = soundness.places_of(@bookings)
   proved require soundness.is_valid_order(problem.tasks, strategy.order)
     and soundness.is_finished(problem, nudged)
-  proved require delays.has_slipped(problem, nudged, @bookings, 0)
-    and @meal.serve_at == problem.meal.serve_at
-  claim is_tight(problem, result)
-  claim every delay: Int {
+  proved require delays.has_slipped(problem, nudged, @bookings, [])
+    and @serve_times.size == problem.meal.courses.size
+  proved require every delay: Int {
     if delays.can_slip(problem, strategy, @bookings, delay) {
-      delays.beats_slipping(problem, result, @bookings, @serve_at, delay)
+      soundness.keeps_up(problem.tasks, nudged.places, places, delay)
     }
   }
 
-  if nudged.serve_at <= @serve_at {
-    hastened = hasten(problem, nudged)
+  claim is_tight(problem, result)
+  claim every delay: Int {
+    if @can_carry_on(problem, strategy, delay) {
+      delays.beats_slipping(problem, result, @bookings, @serve_times, delay)
+    }
+  }
+
+  has_slipped = any course in 0..@serve_times.size {
+    nudged.serve_times[course] > @serve_times[course]
+  }
+
+  hastened = hasten(problem, nudged)
+  if not has_slipped {
     prove every delay: Int {
-      if delays.can_slip(problem, strategy, @bookings, delay) {
-        delays.beats_slipping(problem, hastened, @bookings, @serve_at, delay)
+      if @can_carry_on(problem, strategy, delay) {
+        delays.beats_slipping(problem, hastened, @bookings, @serve_times, delay)
       }
     } by {
-      delays.slipping_carries_on(problem, strategy, old nudged, @bookings, @serve_at, 0, delay)
-      delays.carrying_on_waits_no_longer(problem, hastened, @bookings, @serve_at, delay)
+      delays.staying_beats_slipping(problem, strategy, old nudged, @bookings, @serve_times, delay)
     }
 
     return hastened
   }
 
-  postponed = hasten(problem, postpone(problem, strategy, @bookings, @serve_at))
-  prove every delay: Int {
-    if delays.can_slip(problem, strategy, @bookings, delay) {
-      delays.beats_slipping(problem, postponed, @bookings, @serve_at, delay)
-    }
-  } by {
-    delays.carrying_on_waits_no_longer(problem, postponed, @bookings, @serve_at, delay)
-  }
+  postponed = postpone(problem, strategy, @bookings, @serve_times)
+  better_of(problem, hastened, hasten(problem, postponed))
+}
 
-  better_of(problem, hasten(problem, nudged), postponed)
+spec fn Plan.can_carry_on(self, problem: Problem, strategy: Strategy, delay: Int) -> Bool {
+  delays.can_slip(problem, strategy, @bookings, delay)
+    and delays.is_ready_by(problem, @bookings, @serve_times)
 }
 
 // The order and the ovens that this plan has for the steps that are left.
@@ -426,7 +464,7 @@ pub fn Plan.can_spare(self, oven: Size, at: Size) -> Bool {
   rules.is_safe(@meal.kitchen, moved)
 }
 
-pub fn Plan.late_seconds(self) -> Int { @serve_at - @meal.serve_at }
+pub fn Plan.late_seconds(self, course: Size) -> Int { @cost.late_seconds[course] }
 
 // The position of each dish that will wait longer than it can, and by how many minutes.
 pub fn Plan.overwaits(self) -> List<(Size, Int)> {
@@ -434,7 +472,8 @@ pub fn Plan.overwaits(self) -> List<(Size, Int)> {
   claim every booking in @bookings {
     dish = @meal.dishes[booking.task.dish]
     is_last = booking.task.position + 1 == dish.steps.size
-    if is_last and @serve_at - booking.slot.end >= (dish.wait_minutes + 1) * 60 {
+    serve_at = rules.time_for(@meal, @serve_times, booking.task)
+    if is_last and serve_at - booking.slot.end >= (dish.wait_minutes + 1) * 60 {
       any warning in result { warning.0 == booking.task.dish }
     }
   }
@@ -442,8 +481,9 @@ pub fn Plan.overwaits(self) -> List<(Size, Int)> {
   // Each warning is true, no dish has two, and they add up to the planner's count.
   claim every warning in result {
     warning.1 > 0 and any booking in @bookings {
+      serve_at = rules.time_for(@meal, @serve_times, booking.task)
       booking.task.dish == warning.0
-        and rules.minutes_too_long(@meal, booking.task, booking.slot.end, @serve_at) == warning.1
+        and rules.minutes_too_long(@meal, booking.task, booking.slot.end, serve_at) == warning.1
     }
   }
 
@@ -456,13 +496,13 @@ pub fn Plan.overwaits(self) -> List<(Size, Int)> {
   var warnings = List<(Size, Int)>()
   for at, booking in @bookings {
     invariant warnings.sum(warning => warning.1)
-      == rules.total_too_long(@meal, @bookings[..at], @serve_at)
+      == rules.total_too_long(@meal, @bookings[..at], @serve_times)
     invariant every warning in warnings {
       every later in at..@bookings.size { warning.0 < @bookings[later].task.dish }
     }
 
     dish = @meal.dishes[booking.task.dish]
-    minutes = search.overwait_minutes(dish, booking.slot.end, @serve_at)
+    minutes = search.overwait_minutes(dish, booking.slot.end, @serve_times[dish.course])
     is_last = booking.task.position + 1 == dish.steps.size
     if is_last and minutes > 0 { warnings.push((booking.task.dish, minutes)) }
   }

@@ -1,6 +1,7 @@
 import random
 import ./helpers {
-  bake, before_seven, chop, could_serve_sooner, dinner, dish, long_sample, random_dinner, seven,
+  bake, before_seven, chop, could_serve_sooner, course_times, dinner, dish, in_courses, long_sample,
+  random_dinner, seven, soup_and_beef, start_times, three_bakes, three_courses,
 }
 import ./meal { Heat, Positive, Slot, Step }
 import ./planner/layout { sketch }
@@ -27,7 +28,7 @@ test "a plan that's followed exactly doesn't change" {
 test "a few seconds at each key doesn't make dinner late" {
   var plan = Plan.new(sample.dinner(seven), before_seven(300))
   cook_all(edit plan, 10)
-  expect plan.late_seconds() == 0 and plan.overwaits().is_empty()
+  expect plan.late_seconds(0) == 0 and plan.overwaits().is_empty()
 }
 
 test "a late step pushes back what follows it, and the other dishes wait for it" {
@@ -37,7 +38,7 @@ test "a late step pushes back what follows it, and the other dishes wait for it"
   plan.mark(0, :late, before_seven(20))
   expect plan.bookings.map(booking => booking.slot.start)
     == [before_seven(35), seven, before_seven(5)]
-  expect plan.late_seconds() == 300
+  expect plan.late_seconds(0) == 300
 }
 
 test "a step that overruns keeps its oven, and time is won back if the clock was wrong" {
@@ -45,10 +46,10 @@ test "a step that overruns keeps its oven, and time is won back if the clock was
   var plan = Plan.new(dinner(0, [2], dishes), before_seven(60))
   plan.mark(0, :started, before_seven(40))
   plan.catch_up(before_seven(3))
-  expect plan.bookings[1].slot.start == before_seven(3) and plan.late_seconds() == 7 * 60
+  expect plan.bookings[1].slot.start == before_seven(3) and plan.late_seconds(0) == 7 * 60
 
   plan.catch_up(before_seven(30))
-  expect plan.late_seconds() == 0
+  expect plan.late_seconds(0) == 0
 }
 
 test "a delay that dinner can absorb moves only what it has to" {
@@ -57,7 +58,7 @@ test "a delay that dinner can absorb moves only what it has to" {
   eggs = plan.bookings[2].slot
   plan.mark(0, :started, before_seven(45))
   plan.mark(0, :late, before_seven(20))
-  expect plan.bookings[1].slot.start == before_seven(10) and plan.late_seconds() == 0
+  expect plan.bookings[1].slot.start == before_seven(10) and plan.late_seconds(0) == 0
   expect plan.bookings[2].slot == eggs
 }
 
@@ -65,7 +66,7 @@ test "other work goes ahead of a step that's put off" {
   dishes = [dish("Slaw", 60, [chop(5)]), dish("Salsa", 60, [chop(5)])]
   var plan = Plan.new(dinner(1, [], dishes), before_seven(10))
   plan.mark(plan.agenda()[0], :late, before_seven(10))
-  expect plan.late_seconds() == 0
+  expect plan.late_seconds(0) == 0
 }
 
 test "a dish that waits too long is reported" {
@@ -75,7 +76,7 @@ test "a dish that waits too long is reported" {
 }
 
 test "an empty menu is on time, and one that needs a missing oven is refused" {
-  expect Plan.new(dinner(0, [], [dish("Air", 0, [])]), seven + 60).late_seconds() == 0
+  expect Plan.new(dinner(0, [], [dish("Air", 0, [])]), seven + 60).late_seconds(0) == 0
   expect Plan.new(dinner(1, [], [dish("Pie", 0, [bake(5, 180)])]), 0) fails Refusal { .. }
 }
 
@@ -92,12 +93,12 @@ fn triple_sample() -> Meal {
 
 test "two cooks can serve the sample in 2 h 18 min" {
   plan = Plan.new(sample_for_two_cooks(), before_seven(138))
-  expect plan.late_seconds() == 0 and plan.overwaits().is_empty()
+  expect plan.late_seconds(0) == 0 and plan.overwaits().is_empty()
 }
 
 test "two cooks who have only two hours begin at once" {
   plan = Plan.new(sample_for_two_cooks(), before_seven(120))
-  expect plan.late_seconds() <= 15 * 60 and plan.overwaits().is_empty()
+  expect plan.late_seconds(0) <= 15 * 60 and plan.overwaits().is_empty()
   expect due_at(plan.bookings[plan.agenda()[0]]) == before_seven(120)
   expect plan.holdups[0].cause is :starts_now
   expect due_at(plan.bookings[plan.holdups[0].task]) == before_seven(120)
@@ -105,7 +106,7 @@ test "two cooks who have only two hours begin at once" {
 
 test "three kitchens can serve three samples in two and a half hours" {
   plan = Plan.new(triple_sample(), before_seven(150))
-  expect plan.late_seconds() == 0 and plan.overwaits().is_empty()
+  expect plan.late_seconds(0) == 0 and plan.overwaits().is_empty()
 }
 
 test "a step that was done long ago doesn't keep the rest from beginning sooner" {
@@ -113,7 +114,7 @@ test "a step that was done long ago doesn't keep the rest from beginning sooner"
   var meal = triple_sample()
   meal.dishes[8].steps[0].progress = :done(pastry)
   plan = Plan.new(meal, before_seven(160))
-  expect plan.late_seconds() == 0 and plan.overwaits().is_empty()
+  expect plan.late_seconds(0) == 0 and plan.overwaits().is_empty()
   expect plan.bookings.first_where(booking => booking.task.dish == 8)?.slot == pastry
 }
 
@@ -129,10 +130,10 @@ test "a second with no key pressed costs a tight dinner a second at most" {
   (dish_count, ovens, minutes_left, minutes_late) = tight_dinners[each(0..tight_dinners.size)]
   opened = before_seven(minutes_left)
   var plan = Plan.new(long_sample(dish_count, ovens), opened)
-  expect plan.late_seconds() == minutes_late * 60
+  expect plan.late_seconds(0) == minutes_late * 60
   for seconds in 1..=10 {
     plan.catch_up(opened + seconds)
-    expect plan.late_seconds() <= minutes_late * 60 + seconds and plan.overwaits().is_empty()
+    expect plan.late_seconds(0) <= minutes_late * 60 + seconds and plan.overwaits().is_empty()
   }
 }
 
@@ -143,21 +144,21 @@ test "starting the first step on the dot costs a tight dinner nothing" {
   first = plan.agenda()[0]
   expect due_at(plan.bookings[first]) == opened
   plan.mark(first, :started, opened)
-  expect plan.late_seconds() <= minutes_late * 60 and plan.overwaits().is_empty()
+  expect plan.late_seconds(0) <= minutes_late * 60 and plan.overwaits().is_empty()
 }
 
 test "a real delay is passed on" {
   fish_pie = dish("Fish pie", 5, [Step { name: "Cool", minutes: 25 }, bake(25, 160)])
   lamb = dish("Lamb", 5, [bake(40, 160, racks: 2), Step { name: "Rest", minutes: 15 }])
   var plan = Plan.new(dinner(3, [2], [fish_pie, lamb]), before_seven(60))
-  expect plan.late_seconds() == 5 * 60
+  expect plan.late_seconds(0) == 5 * 60
 
   var put_off = copy plan
   put_off.mark(2, :late, before_seven(60))
-  expect put_off.late_seconds() == 10 * 60 and put_off.overwaits().is_empty()
+  expect put_off.late_seconds(0) == 10 * 60 and put_off.overwaits().is_empty()
 
   for seconds in 1..=30 { plan.catch_up(before_seven(60) + seconds) }
-  expect plan.late_seconds() == 5 * 60 + 30 and plan.overwaits().is_empty()
+  expect plan.late_seconds(0) == 5 * 60 + 30 and plan.overwaits().is_empty()
 }
 
 // Starts or puts off the first step of some dishes, as far as the kitchen allows.
@@ -193,19 +194,39 @@ test "in any order of the steps, dinner is late only for a reason that can be se
     strategy = random_strategy(problem, edit rng)
     plan = build(problem, strategy, lay_out(problem, strategy), [])
     expect not could_serve_sooner(plan)
-    expect rules.shows_holdups(meal, plan.bookings, plan.holdups, problem.now, plan.serve_at)
+    expect rules.shows_holdups(meal, plan.bookings, plan.holdups, problem.now, plan.serve_times)
     if plan.holdups.first() is some(root) and root.cause is :held_back {
       Booking { task, slot } = plan.bookings[root.task]
       expect task.position + 1 == meal.dishes[task.dish].steps.size
-      expect plan.serve_at - slot.end >= meal.dishes[task.dish].wait_minutes * 60
+      expect plan.serve_times[0] - slot.end >= meal.dishes[task.dish].wait_minutes * 60
     }
 
     // The time isn't won by making a dish wait.
     sketched = sketch(problem, strategy)
-    expect plan.serve_at <= sketched.serve_at
+    expect plan.serve_times[0] <= sketched.serve_times[0]
     for at, booking in plan.bookings {
-      expect plan.serve_at - booking.slot.end <= sketched.serve_at - sketched.places[at].end
+      expect plan.serve_times[0] - booking.slot.end
+        <= sketched.serve_times[0] - sketched.places[at].end
     }
+  }
+}
+
+test "in any order of the steps, a course is late only for a reason that can be seen" (seed: Int) {
+  set_time_limit(120s)
+  var rng = random.new(seed)
+  for dish_count in 1..=8 {
+    var meal = in_courses(random_dinner(edit rng, dish_count), rng.between(2, 4), edit rng)
+    began = before_seven(rng.below(180))
+    if rng.chance(0.5) { mark_at_random(edit meal, edit rng, began) }
+    problem = Problem.new(meal, began + rng.below(3) * rng.below(600))
+    strategy = random_strategy(problem, edit rng)
+    plan = build(problem, strategy, lay_out(problem, strategy), [])
+    expect plan.serve_times == helpers.times_for(meal, plan.bookings)
+    expect not could_serve_sooner(plan)
+    expect plan.holdups.is_empty() == (plan.serve_times == meal.asked_times())
+
+    // The time isn't won from another course, or by making food wait too long.
+    expect plan.cost.can_replace(search.cost_of(problem, sketch(problem, strategy)))
   }
 }
 
@@ -299,5 +320,48 @@ test "resuming from any schedule does no worse than planning afresh" (seed: Int)
   schedule = Schedule { as_of: odd_time(edit rng), serve_at: odd_time(edit rng), dishes }
   clock = before_seven(rng.below(60))
   resumed = Plan.resume(meal, schedule, clock)
-  expect resumed.made_at == clock and resumed.shortfall() <= Plan.new(meal, clock).shortfall()
+  expect resumed.made_at == clock and resumed.cost.can_replace(Plan.new(meal, clock).cost)
+}
+
+test "each course's dishes are planned backward from its own time" {
+  plan = Plan.new(three_bakes(), before_seven(180))
+  expect course_times(plan) == "19:00 19:30 20:10" and start_times(plan) == "18:40 19:00 19:35"
+  expect plan.holdups.is_empty() and plan.overwaits().is_empty()
+}
+
+test "a late course pushes back those after it" {
+  plan = Plan.new(three_bakes(), before_seven(10))
+  expect course_times(plan) == "19:10 19:40 20:20" and start_times(plan) == "18:50 19:10 19:45"
+  expect [0, 1, 2].map(course => plan.late_seconds(course)) == [600, 600, 600]
+  expect plan.holdups == [Holdup { task: 0, cause: :starts_now }]
+}
+
+test "a gap isn't shortened to keep a dish from waiting too long" {
+  var plan = Plan.new(soup_and_beef(), before_seven(10))
+  plan.mark(0, :late, before_seven(10))
+  expect course_times(plan) == "19:05 19:35 20:15" and plan.overwaits().is_empty()
+  plan.mark(0, :late, before_seven(10))
+  expect course_times(plan) == "19:10 19:40 20:20" and plan.overwaits() == [(1, 5)]
+}
+
+test "an earlier course isn't held to keep in step with a late one" {
+  var plan = Plan.new(three_bakes(), before_seven(180))
+  plan.mark(2, :late, before_seven(180))
+  expect course_times(plan) == "19:00 19:30 20:15" and start_times(plan) == "18:40 19:00 19:40"
+}
+
+test "the course that's explained adds the most delay of its own, or is the first to" {
+  (main_minutes, dessert_minutes, explained) = each((50, 100, 0), (51, 101, 1), (51, 103, 2))
+  dishes = [10, main_minutes, dessert_minutes].map(minutes => dish("Jelly", 0, [
+    Step { name: "Set", minutes },
+  ]))
+  expect Plan.new(three_courses(dishes), seven).holdups.map(root => root.task) == [explained]
+}
+
+test "courses that are cooked just as planned don't change" {
+  var rng = random.new(each(0..3))
+  var plan = Plan.new(in_courses(sample.dinner(seven), 3, edit rng), before_seven(300))
+  (times, slots) = (plan.serve_times, plan.bookings.map(booking => booking.slot))
+  cook_all(edit plan, 0)
+  expect plan.serve_times == times and plan.bookings.map(booking => booking.slot) == slots
 }

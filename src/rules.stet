@@ -2,8 +2,8 @@
 // functions, and `is_safe` and `is_faithful` are the quick tests that are proved to match them.
 // Nothing here knows how plans are made.
 import ./meal {
-  Booking, Kitchen, Meal, Slot, Step, Task, Time, differs_only_in_marks, is_listed_before,
-  is_on_menu, is_task, lists_agree, lists_the_steps,
+  Booking, Kitchen, Meal, Slot, Step, Task, Time, differs_only_in_marks, is_in_courses,
+  is_listed_before, is_on_menu, is_task, lists_agree, lists_the_steps,
 }
 import ./planner/holdup { Holdup }
 
@@ -255,45 +255,95 @@ pub spec fn has_its_full_time(booking: Booking) -> Bool {
     or booking.slot.end - booking.slot.start >= booking.task.step.minutes * 60
 }
 
-// Dinner is served at the time that was asked for, or else just as its last step ends.
-pub spec fn is_served_when_ready(meal: Meal, bookings: [Booking], serve_at: Time) -> Bool {
-  serve_at >= meal.serve_at
-    and (every booking in bookings { booking.slot.end <= serve_at })
-    and (serve_at == meal.serve_at or any booking in bookings { booking.slot.end == serve_at })
+pub spec fn course_of(meal: Meal, task: Task) -> Int { meal.dishes.get(task.dish)?.course else 0 }
+
+// Here and below, `times` has the time that's planned for each course.
+pub spec fn time_for(meal: Meal, times: [Time], task: Task) -> Int {
+  times.get(course_of(meal, task)) else 0
+}
+
+// A course's turn comes at the serving time if it's first, or else its gap after the one before.
+pub spec fn turn_of(meal: Meal, times: [Time], course: Int) -> Int {
+  (some(before), some(own)) =
+    (times.get(course - 1), meal.courses.get(course)) else return meal.serve_at
+  before + own.gap_minutes * 60
+}
+
+pub spec fn own_delay(meal: Meal, times: [Time], course: Int) -> Int {
+  (times.get(course) else 0) - turn_of(meal, times, course)
+}
+
+// Each course has a time, and none is before its turn.
+pub spec fn keeps_the_gaps(meal: Meal, times: [Time]) -> Bool {
+  times.size == meal.courses.size
+    and every course in 0..times.size { times[course] >= turn_of(meal, times, course) }
+}
+
+pub spec fn is_late(meal: Meal, times: [Time]) -> Bool {
+  any course in 0..times.size { own_delay(meal, times, course) > 0 }
+}
+
+// Each course is served at its turn, or else just as its last step ends.
+pub spec fn is_served_when_ready(meal: Meal, bookings: [Booking], times: [Time]) -> Bool {
+  keeps_the_gaps(meal, times)
+    and (every booking in bookings { booking.slot.end <= time_for(meal, times, booking.task) })
+    and every course in 0..times.size {
+      times[course] == turn_of(meal, times, course) or any booking in bookings {
+        course_of(meal, booking.task) == course and booking.slot.end == times[course]
+      }
+    }
+}
+
+fn are_served_when_ready(meal: Meal, bookings: [Booking], times: [Time]) -> Bool {
+  proved require is_in_courses(meal) and has_nothing_else(meal, bookings)
+  claim result == is_served_when_ready(meal, bookings, times)
+
+  if times.size != meal.courses.size { return false }
+  for course, time in times {
+    turn = if course == 0 {
+      meal.serve_at
+    } else {
+      times[course - 1] + meal.courses[course].gap_minutes * 60
+    }
+
+    if time < turn { return false }
+    if time > turn
+        and not bookings.any(
+          each => meal.course_of(each.task) == course and each.slot.end == time
+        ) {
+      return false
+    }
+  }
+
+  bookings.all(booking => booking.slot.end <= times[meal.course_of(booking.task)])
 }
 
 // The bookings are for this meal, as it stands now.
-pub spec fn follows_the_meal(meal: Meal, bookings: [Booking], now: Time, serve_at: Time) -> Bool {
+pub spec fn follows_the_meal(meal: Meal, bookings: [Booking], now: Time, times: [Time]) -> Bool {
   has_every_step(meal, bookings)
     and has_each_step_once(bookings)
     and has_nothing_else(meal, bookings)
     and (every booking in bookings {
       stays_where_it_was_marked(booking, now) and has_its_full_time(booking)
     })
-    and is_served_when_ready(meal, bookings, serve_at)
+    and is_served_when_ready(meal, bookings, times)
 }
 
-pub fn is_faithful(meal: Meal, bookings: [Booking], now: Time, serve_at: Time) -> Bool {
-  claim if result { follows_the_meal(meal, bookings, now, serve_at) }
-  claim if follows_the_meal(meal, bookings, now, serve_at) { result }
-
-  var ready_at = meal.serve_at
-  for at, booking in bookings {
-    invariant is_served_when_ready(meal, bookings[..at], ready_at)
-
-    ready_at = max(ready_at, booking.slot.end)
-  }
+pub fn is_faithful(meal: Meal, bookings: [Booking], now: Time, times: [Time]) -> Bool {
+  proved require is_in_courses(meal)
+  claim if result { follows_the_meal(meal, bookings, now, times) }
+  claim if follows_the_meal(meal, bookings, now, times) { result }
 
   tasks = meal.tasks()
   spec booked = bookings.map(booking => booking.task)
-  prove if follows_the_meal(meal, bookings, now, serve_at) { tasks == booked } by {
+  prove if follows_the_meal(meal, bookings, now, times) { tasks == booked } by {
     lists_agree(meal, tasks, meal, booked, tasks.size + 1)
   }
 
-  serve_at == ready_at
-    and tasks.size == bookings.size
+  tasks.size == bookings.size
     and (every at in 0..tasks.size { bookings[at].task == tasks[at] })
     and bookings.all(booking => is_timed_right(booking, now))
+    and are_served_when_ready(meal, bookings, times)
 }
 
 fn is_timed_right(booking: Booking, now: Time) -> Bool {
@@ -397,24 +447,59 @@ pub spec fn minutes_too_long(meal: Meal, task: Task, ready_at: Int, serve_at: In
   if task.position + 1 == dish.steps.size and seconds_over > 0 { seconds_over / 60 } else { 0 }
 }
 
-pub spec fn total_too_long(meal: Meal, bookings: [Booking], serve_at: Int) -> Int {
-  bookings.sum(booking => minutes_too_long(meal, booking.task, booking.slot.end, serve_at))
+pub spec fn total_too_long(meal: Meal, bookings: [Booking], times: [Time]) -> Int {
+  bookings.sum(booking => {
+    minutes_too_long(meal, booking.task, booking.slot.end, time_for(meal, times, booking.task))
+  })
 }
 
-// Each holdup is true of these bookings, and they lead from one to the next and on to the serving
-// time with no time to spare.
+pub spec fn has_work_left(meal: Meal, tasks: [Task], course: Int) -> Bool {
+  any task in tasks {
+    course_of(meal, task) == course and task.step.progress is not :done(_)
+  }
+}
+
+// When a course is served if the meal slips by a delay. One that's done, along with all those
+// before it, stays where it is.
+pub spec fn slipped_time(meal: Meal, tasks: [Task], times: [Time], delay: Int, course: Int) -> Int {
+  is_over = every task in tasks {
+    course_of(meal, task) > course or task.step.progress is :done(_)
+  }
+
+  (times.get(course) else 0) + if is_over { 0 } else { delay }
+}
+
+// Of the courses that have work left, this adds the most delay of its own, and is the earliest to.
+// If none of them adds any, it's the last course that did.
+pub spec fn is_most_delayed(meal: Meal, tasks: [Task], times: [Time], course: Int) -> Bool {
+  delay = own_delay(meal, times, course)
+  0 <= course < times.size and delay > 0 and every other in 0..times.size {
+    if other != course and own_delay(meal, times, other) > 0 {
+      if has_work_left(meal, tasks, other) {
+        has_work_left(meal, tasks, course)
+          and (own_delay(meal, times, other), course) < (delay, other)
+      } else {
+        has_work_left(meal, tasks, course) or other < course
+      }
+    }
+  }
+}
+
+// Each holdup is true of these bookings, and they lead from one to the next and on to the time
+// of the last one's course with no time to spare.
 pub spec fn explains_lateness(
   meal: Meal,
   bookings: [Booking],
   holdups: [Holdup],
   now: Time,
-  serve_at: Time,
+  times: [Time],
 ) -> Bool {
-  (every holdup in holdups { can_be_seen(meal, bookings, holdup, now, serve_at) })
+  (every holdup in holdups { can_be_seen(meal, bookings, holdup, now, times) })
     and (every at in 0..holdups.size { is_passed_on(bookings, holdups, at) })
     and if holdups.last() is some(last) {
       any at in 0..bookings.size {
-        bookings[at].slot.end == serve_at and has_no_pause(bookings, last.task, at)
+        bookings[at].slot.end == time_for(meal, times, bookings[at].task)
+          and has_no_pause(bookings, last.task, at)
       }
     }
 }
@@ -424,7 +509,7 @@ pub spec fn can_be_seen(
   bookings: [Booking],
   holdup: Holdup,
   now: Time,
-  serve_at: Time,
+  times: [Time],
 ) -> Bool {
   Booking { task, slot } = bookings.get(holdup.task) else return false
   is_to_come = task.step.progress is :waiting | :put_off(_)
@@ -439,7 +524,7 @@ pub spec fn can_be_seen(
       and slot.start > now
       and meal.dishes.get(task.dish) is some(dish)
       and task.position + 1 == dish.steps.size
-      and serve_at - slot.end >= dish.wait_minutes * 60
+      and time_for(meal, times, task) - slot.end >= dish.wait_minutes * 60
     :needs_oven(other) => bookings.get(other) is some(holder)
       and holder.slot.end == slot.start
       and slot.oven is not none
@@ -476,18 +561,18 @@ pub fn shows_holdups(
   bookings: [Booking],
   holdups: [Holdup],
   now: Time,
-  serve_at: Time,
+  times: [Time],
 ) -> Bool {
-  claim result == explains_lateness(meal, bookings, holdups, now, serve_at)
+  claim result == explains_lateness(meal, bookings, holdups, now, times)
 
   var previous: Size? = none
   for at, holdup in holdups {
     invariant previous == holdups[..at].last()?.task
     invariant every i in 0..at {
-      can_be_seen(meal, bookings, holdups[i], now, serve_at) and is_passed_on(bookings, holdups, i)
+      can_be_seen(meal, bookings, holdups[i], now, times) and is_passed_on(bookings, holdups, i)
     }
 
-    if not is_true(meal, bookings, holdup, now, serve_at) { return false }
+    if not is_true(meal, bookings, holdup, now, times) { return false }
     is_linked = match holdup.cause {
       :needs_cook(other) | :needs_oven(other) =>
         previous is some(from) and runs_on(bookings, from, other)
@@ -500,12 +585,13 @@ pub fn shows_holdups(
 
   last = previous else return true
   any at in last..bookings.size {
-    bookings[at].slot.end == serve_at and runs_on(bookings, last, at)
+    runs_on(bookings, last, at)
+      and bookings[at].slot.end == times[meal.course_of(bookings[at].task)]
   }
 }
 
-fn is_true(meal: Meal, bookings: [Booking], holdup: Holdup, now: Time, serve_at: Time) -> Bool {
-  claim result == can_be_seen(meal, bookings, holdup, now, serve_at)
+fn is_true(meal: Meal, bookings: [Booking], holdup: Holdup, now: Time, times: [Time]) -> Bool {
+  claim result == can_be_seen(meal, bookings, holdup, now, times)
 
   Booking { task, slot } = bookings[holdup.task]
   match holdup.cause {
@@ -516,7 +602,7 @@ fn is_true(meal: Meal, bookings: [Booking], holdup: Holdup, now: Time, serve_at:
     :held_back => not task.step.has_started()
       and slot.start > now
       and task.position + 1 == meal.dishes[task.dish].steps.size
-      and serve_at - slot.end >= meal.dishes[task.dish].wait_minutes * 60
+      and times[meal.course_of(task)] - slot.end >= meal.dishes[task.dish].wait_minutes * 60
     :needs_oven(other) => slot.oven is not none
       and bookings[other].slot.oven == slot.oven
       and bookings[other].slot.end == slot.start

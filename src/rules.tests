@@ -1,4 +1,4 @@
-import ./meal { Count, Dish, Heat, Positive, Step, Task }
+import ./meal { Count, Course, Dish, Heat, Positive, Step, Task }
 import ./planner/holdup { Cause }
 
 const kitchen = Kitchen { cooks: ["Ana", "Ben"], ovens: [3, 1] }
@@ -54,34 +54,54 @@ test "a schedule can't drop, trim or move a step, or hide that it's late" {
   var booking = by_hand(0, 100, 160, [0])
   var dish = Dish { name: "Slaw", wait_minutes: 0, steps: [booking.task.step] }
   meal = Meal { serve_at: 150, kitchen, dishes: [dish] }
-  expect is_faithful(meal, [booking], 100, 160)
-  expect not is_faithful(meal, [], 100, 150)
-  expect not is_faithful(meal, [by_hand(0, 100, 150, [0])], 100, 150)
-  expect not is_faithful(meal, [booking], 101, 160)
-  expect not is_faithful(meal, [booking], 100, each(150, 170))
+  expect is_faithful(meal, [booking], 100, [160])
+  expect not is_faithful(meal, [], 100, [150])
+  expect not is_faithful(meal, [by_hand(0, 100, 150, [0])], 100, [150])
+  expect not is_faithful(meal, [booking], 101, [160])
+  expect not is_faithful(meal, [booking], 100, [each(150, 170)])
 
   booking.task.step.progress = :underway(booking.slot)
   dish.steps = [booking.task.step]
   started = Meal { ..meal, dishes: [dish] }
-  expect is_faithful(started, [booking], 120, 160)
+  expect is_faithful(started, [booking], 120, [160])
   booking.slot.cooks = [1]
-  expect not is_faithful(started, [booking], 120, 160)
+  expect not is_faithful(started, [booking], 120, [160])
 }
 
 test "a schedule can't book a step twice, or one that isn't on the menu" {
   (slaw, salsa) = (by_hand(0, 0, 60, [0]), by_hand(1, 0, 60, [1]))
   dish = Dish { name: "Salad", wait_minutes: 0, steps: [slaw.task.step] }
   meal = Meal { serve_at: 60, kitchen, dishes: [dish, dish] }
-  expect is_faithful(meal, [slaw, salsa], 0, 60)
-  expect not is_faithful(meal, [slaw, slaw], 0, 60)
-  expect not is_faithful(meal, [slaw, salsa, salsa], 0, 60)
-  expect not is_faithful(meal, [slaw, salsa, by_hand(2, 0, 60, [])], 0, 60)
+  expect is_faithful(meal, [slaw, salsa], 0, [60])
+  expect not is_faithful(meal, [slaw, slaw], 0, [60])
+  expect not is_faithful(meal, [slaw, salsa, salsa], 0, [60])
+  expect not is_faithful(meal, [slaw, salsa, by_hand(2, 0, 60, [])], 0, [60])
+}
+
+test "a course comes when its own dishes are ready, and never sooner than its gap" {
+  bookings = [by_hand(0, 100, 160, [0]), by_hand(1, 240, 300, [0])]
+  dishes = bookings.map(each => {
+    Dish { name: "Slaw", wait_minutes: 0, steps: [each.task.step], course: each.task.dish }
+  })
+
+  courses = List.filled(3, Course { name: "Salad", gap_minutes: 2 })
+  meal = Meal { serve_at: 150, kitchen, dishes, courses }
+  expect is_faithful(meal, bookings, 0, [160, 300, 420])
+  wrong: List<List<Time>> = [
+    [150, 300, 420],
+    [180, 300, 420],
+    [160, 280, 400],
+    [160, 300, 419],
+    [160, 300, 421],
+    [160, 300],
+  ]
+  for times in wrong { expect not is_faithful(meal, bookings, 0, times) }
 }
 
 // Whether the holdups are true at time 0 of a menu that has a dish for each booking.
 fn shows(bookings: [Booking], holdups: [Holdup], serve_at: Time, wait_minutes: Count = 0) -> Bool {
   dishes = bookings.map(booking => Dish { name: "Pie", wait_minutes, steps: [booking.task.step] })
-  shows_holdups(Meal { serve_at: 0, kitchen, dishes }, bookings, holdups, 0, serve_at)
+  shows_holdups(Meal { serve_at: 0, kitchen, dishes }, bookings, holdups, 0, [serve_at])
 }
 
 test "a step that's blamed for having yet to start is due now, and leads to the serving time" {
@@ -124,6 +144,6 @@ test "dinner is held back only for the step that finishes a dish" {
   bookings = [by_hand(0, 60, 120, [0]), second]
   dish = Dish { name: "Eggs", wait_minutes: 0, steps: bookings.map(booking => booking.task.step) }
   meal = Meal { serve_at: 0, kitchen, dishes: [dish] }
-  expect shows_holdups(meal, bookings, [Holdup { task: 1, cause: :held_back }], 0, 180)
-  expect not shows_holdups(meal, bookings, [Holdup { task: 0, cause: :held_back }], 0, 180)
+  expect shows_holdups(meal, bookings, [Holdup { task: 1, cause: :held_back }], 0, [180])
+  expect not shows_holdups(meal, bookings, [Holdup { task: 0, cause: :held_back }], 0, [180])
 }

@@ -81,7 +81,7 @@ fn header(edit app: App) {
 }
 
 fn status(app: App) {
-  style = if app.plan.late_seconds() > 0 { palette.alarm } else { palette.good }
+  style = if app.plan.late_seconds(0) > 0 { palette.alarm } else { palette.good }
   ui.column(height: :at_most(4), padding: (1, 0), () => {
     ui.styled_text([
       Run { text: wording.verdict(app.plan, app.local), style },

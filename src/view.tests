@@ -335,7 +335,7 @@ fn Tester.start_chosen(edit self, pause_seconds: Int) -> Bool {
   was_told = planned == taken or (shows_figures(card, "NOW") and card.contains("Oven {taken + 1}"))
 
   screen = @press("s")
-  if was_told or started.serve_at <= before.serve_at {
+  if was_told or started.serve_times[0] <= before.serve_times[0] {
     expect @app.plan == started
     return false
   }
@@ -343,7 +343,7 @@ fn Tester.start_chosen(edit self, pause_seconds: Int) -> Bool {
   expect @app.plan == before
   message = line_with(screen, "Press s again")
   expect message.contains("Oven {planned + 1}") and message.contains("Oven {taken + 1}")
-  expect message.contains("{wording.span(started.late_seconds())} late")
+  expect message.contains("{wording.span(started.late_seconds(0))} late")
 
   // However the plan has changed by then, the step goes where the message says.
   @clock += pause_seconds

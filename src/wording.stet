@@ -69,7 +69,7 @@ pub fn stopped_timers(local: Zone, now: Time, clock_time: Time) -> Text? {
 
 // This rounds as `span` does, so that the time and the delay agree.
 pub fn serving_clock(plan: Plan, local: Zone) -> Text {
-  late = plan.late_seconds()
+  late = plan.late_seconds(0)
   clock(local, plan.meal.serve_at + if late < 60 { late } else { late.round_up(60) })
 }
 
@@ -77,11 +77,11 @@ pub fn verdict(plan: Plan, local: Zone) -> Text {
   is_ready = plan.bookings.all(booking => booking.task.step.progress is :done(_))
   serving = serving_clock(plan, local)
   if plan.bookings.is_empty() { return "There's nothing to cook yet. Press 3 for the menu." }
-  if plan.late_seconds() == 0 {
+  if plan.late_seconds(0) == 0 {
     return if is_ready { "Everything is ready for {serving}." } else { "On time for {serving}." }
   }
 
-  "Dinner {if is_ready { "was" } else { "will be" }} {span(plan.late_seconds())} late, at {serving}."
+  "Dinner {if is_ready { "was" } else { "will be" }} {span(plan.late_seconds(0))} late, at {serving}."
 }
 
 // The root of the delay, and then one sentence for each kind of wait that passes it on.
@@ -128,7 +128,7 @@ fn dish_name(plan: Plan, at: Size) -> Str { plan.meal.dishes[plan.bookings[at].t
 
 // Names the dishes that will wait longer than they can, if there are any.
 pub fn overwaits(plan: Plan) -> Text? {
-  claim (result is none) == (rules.total_too_long(plan.meal, plan.bookings, plan.serve_at) == 0)
+  claim (result is none) == (rules.total_too_long(plan.meal, plan.bookings, plan.serve_times) == 0)
 
   parts = plan.overwaits()
     .map(((dish, minutes)) => "{plan.meal.dishes[dish].name} by {span(minutes * 60)}")

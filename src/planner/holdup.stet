@@ -1,13 +1,14 @@
-// Finds what's making dinner late, by trying to start every step a second sooner. Those that can't
-// are stuck. It starts at a stuck step that ends last, and keeps asking what that step was waiting
-// for, until it comes to one that waited for no other.
+// Finds what's making a course late, by trying to start every step a second sooner. Those that
+// can't are stuck. It starts at the course's last stuck step, and keeps asking what that step was
+// waiting for, until it comes to one that waited for no other.
 part proofs/holdup
 
 import ../loads { all_cooks, amount }
 import ../meal { Time, steps_are_adjacent }
-import ./layout { Layout, Problem, cook_need, is_tight, oven_need, start_sooner }
+import ../rules
+import ./layout { Layout, Problem, cook_need, is_tight, oven_need, serve_sooner, start_sooner }
 import ./search { overwait_minutes }
-import ./soundness { is_finished }
+import ./soundness { is_attempt, is_finished }
 import ./usage
 
 // A case's value is the other task that's involved.
@@ -40,7 +41,8 @@ pub spec fn is_real(problem: Problem, layout: Layout, holdup: Holdup) -> Bool {
       and place.start > problem.now
       and problem.meal.dishes.get(task.dish) is some(dish)
       and task.position + 1 == dish.steps.size
-      and layout.serve_at - place.end >= dish.wait_minutes * 60
+      and rules.time_for(problem.meal, layout.serve_times, task) - place.end
+        >= dish.wait_minutes * 60
     :needs_oven(other) => other < tasks.size
       and places[other].end == place.start
       and place.oven is not none
@@ -68,7 +70,7 @@ pub spec fn start_of(layout: Layout, holdup: Holdup) -> Int {
   layout.places.get(holdup.task)?.start else 0
 }
 
-// The holdups are real, each starts after the one before it, and they lead to the serving time.
+// The holdups are real, each starts after the one before it, and they lead to a course's time.
 pub spec fn is_chain(problem: Problem, layout: Layout, holdups: [Holdup]) -> Bool {
   (every holdup in holdups { is_real(problem, layout, holdup) })
     and (every j in 0..holdups.size {
@@ -83,18 +85,59 @@ pub spec fn is_chain(problem: Problem, layout: Layout, holdups: [Holdup]) -> Boo
     })
     and if holdups.last() is some(last) {
       any at in 0..layout.places.size {
-        layout.places[at].end == layout.serve_at and runs_on(problem, layout, last.task, at)
+        runs_on(problem, layout, last.task, at)
+          and layout.places[at].end
+            == rules.time_for(problem.meal, layout.serve_times, problem.tasks[at])
       }
     }
 }
 
+// The course whose lateness is explained. One that adds delay of its own ends with a step, so it's
+// still to come just if it has work left.
+fn most_delayed(problem: Problem, planned: Layout) -> Size {
+  proved require is_finished(problem, planned) and rules.is_late(problem.meal, planned.serve_times)
+  claim rules.is_most_delayed(problem.meal, problem.tasks, planned.serve_times, result)
+
+  (meal, times) = (problem.meal, planned.serve_times)
+  var worst: Size? = none, worst_delay = 0
+  for course, time in times {
+    turn = if course == 0 {
+      meal.serve_at
+    } else {
+      times[course - 1] + meal.courses[course].gap_minutes * 60
+    }
+
+    if time - turn <= worst_delay { continue }
+    has_work_left = problem.tasks.any(
+      task => meal.course_of(task) == course and task.step.progress is not :done(_)
+    )
+    if has_work_left { worst_delay = time - turn }
+    if has_work_left or worst_delay == 0 { worst = course }
+  }
+
+  worst else panic("a late meal has a course that adds delay")
+}
+
 // Returns the chain from its root. A step that only waited for its own dish is left out.
 pub fn find(problem: Problem, planned: Layout) -> List<Holdup> {
-  proved require is_tight(problem, planned) and planned.serve_at > problem.meal.serve_at
-  claim result.size > 0 and is_chain(problem, planned, result)
+  proved require is_tight(problem, planned) and rules.is_late(problem.meal, planned.serve_times)
+  claim is_chain(problem, planned, result)
+    and result.last() is some(last)
+    and rules.is_most_delayed(
+      problem.meal,
+      problem.tasks,
+      planned.serve_times,
+      rules.course_of(problem.meal, problem.tasks[last.task]),
+    )
 
-  sooner = start_sooner(problem, planned, 1)
-  var at = sooner.places.find_max_by(place => place.end) else panic("an empty menu is never late")
+  course = most_delayed(problem, planned)
+  :stuck(attempts) = serve_sooner(problem, planned, 1) else panic("the layout is tight")
+  sooner = attempts.first_where(each => each.serve_times[course] >= planned.serve_times[course])
+    else panic("each late course was tried")
+  var at = List
+      .filled_by(problem.tasks.size, each => Size(each))
+      .find_max_by(each => (problem.course_of(each) == course, sooner.places[each].end))
+    else panic("an empty menu is never late")
   var chain = List<Holdup>()
   spec last = at
   spec var target = at
@@ -108,7 +151,7 @@ pub fn find(problem: Problem, planned: Layout) -> List<Holdup> {
     }
 
     proof steps_are_adjacent(problem.meal, problem.tasks, at)
-    cause = cause_of(problem, planned, sooner, at) else {
+    cause = cause_of(problem, planned, sooner, course, at) else {
       at -= 1
       continue
     }
@@ -125,7 +168,7 @@ pub fn find(problem: Problem, planned: Layout) -> List<Holdup> {
 }
 
 // Why a task is stuck, or none if it's waiting for the step before it in its dish.
-fn cause_of(problem: Problem, planned: Layout, sooner: Layout, at: Size) -> Cause? {
+fn cause_of(problem: Problem, planned: Layout, sooner: Layout, course: Size, at: Size) -> Cause? {
   proved require is_attempt(problem, planned, sooner) and is_stuck(planned, sooner, at)
   claim if result is some(cause) { is_real(problem, planned, Holdup { task: at, cause }) }
   claim if result is some(cause) and holder_of(cause) is some(other) {
@@ -161,7 +204,7 @@ fn cause_of(problem: Problem, planned: Layout, sooner: Layout, at: Size) -> Caus
 
   proof if place.start > problem.now { stuck_step_waits(problem, planned, sooner, at) }
   if task.position > 0 and ending.has(Size(at - 1)) { return none }
-  if is_held_back(problem, planned, at) { return :held_back }
+  if is_held_back(problem, planned, course, at) { return :held_back }
 
   if place.oven is some(oven)
       and task.step.heat is some(heat)
@@ -177,12 +220,12 @@ fn cause_of(problem: Problem, planned: Layout, sooner: Layout, at: Size) -> Caus
   }
 
   // Nothing else can keep a step from starting sooner.
-  :starts_now
+  if place.start > problem.now { :held_back } else { :starts_now }
 }
 
 // Whether a stuck step finishes a dish that can't wait a minute longer, and nothing else explains
-// it: its cooks and oven stand free, and dinner would be sooner if that dish were made early.
-fn is_held_back(problem: Problem, planned: Layout, at: Size) -> Bool {
+// it: its cooks and oven stand free, and the course would be sooner if that dish were early.
+fn is_held_back(problem: Problem, planned: Layout, course: Size, at: Size) -> Bool {
   proved require is_finished(problem, planned)
     and at < problem.tasks.size
     and not problem.tasks[at].step.has_started()
@@ -194,7 +237,7 @@ fn is_held_back(problem: Problem, planned: Layout, at: Size) -> Bool {
   place = planned.places[at]
   dish = problem.meal.dishes[task.dish]
   if not problem.finishes_dish(at)
-      or overwait_minutes(dish, place.end - 60, planned.serve_at) == 0
+      or overwait_minutes(dish, place.end - 60, planned.serve_times[dish.course]) == 0
       or not planned.cooks.has_room(place.start - 1, cook_need(task.step)) {
     return false
   }
@@ -205,8 +248,9 @@ fn is_held_back(problem: Problem, planned: Layout, at: Size) -> Bool {
     return false
   }
 
-  early = start_sooner(problem, planned, 1, early_dish: task.dish)
-  early.serve_at < planned.serve_at
-    and overwait_minutes(dish, early.places[at].end, early.serve_at)
-      > overwait_minutes(dish, place.end, planned.serve_at)
+  every_course = List.filled(planned.serve_times.size, true)
+  early = start_sooner(problem, planned, 1, every_course, early_dish: task.dish)
+  early.serve_times[course] < planned.serve_times[course]
+    and overwait_minutes(dish, early.places[at].end, early.serve_times[dish.course])
+      > overwait_minutes(dish, place.end, planned.serve_times[dish.course])
 }

@@ -1,11 +1,14 @@
 // Turns an order of steps into times. The forward pass starts each step as soon as it can, which
-// finds a time by which dinner can be served. The backward pass then works from the serving time,
+// finds a time by which each course can be served. The backward pass then works from those times,
 // and moves each step as late as it can go. A step can always stay where the forward pass put it,
 // so every order gives a workable layout. If that's late, it's then begun as soon as it can be.
 //
 // The cooks are only counted here, and get their jobs afterward.
 import ../marks
-import ../meal { Booking, Dish, Heat, Meal, Step, Task, Time, lists_the_steps, steps_are_adjacent }
+import ../meal {
+  Booking, Dish, Heat, Meal, Step, Task, Time, is_in_courses, lists_the_steps, steps_are_adjacent,
+}
+import ../rules
 import ./delays { can_slip }
 import ./soundness { has_placed, is_finished, is_sound, is_valid_order }
 import ./timeline { Need, Timeline }
@@ -17,16 +20,24 @@ const max_cushion_minutes = 10
 
 pub data Place { start: Time, end: Time, oven: Size? = none }
 
-// What is booked in the kitchen, and the place of each task.
-pub data Layout { serve_at: Time, places: List<Place>, cooks: Timeline, ovens: List<Timeline> }
+// What is booked in the kitchen, the place of each task and the time of each course.
+pub data Layout {
+  serve_times: List<Time>,
+  places: List<Place>,
+  cooks: Timeline,
+  ovens: List<Timeline>,
+}
 
 // `base` holds the steps that have started, and the places of the others mean nothing yet.
 pub type Problem {
   pub readonly meal: Meal,
   pub readonly tasks: List<Task>,
   pub readonly now: Time,
+  pub readonly asked_times: List<Time>,
   pub readonly base: Layout,
 }
+  claim is_in_courses(@meal) and @asked_times.size == @meal.courses.size
+  claim every course, time in @asked_times { time == @meal.asked_at(course) }
   claim lists_the_steps(@meal, @tasks) and soundness.is_plannable(@meal, @tasks, @now)
   claim soundness.is_sound_for(@meal, @tasks, @now, @base)
   claim @base.places == soundness.marked_places(@tasks, @now)
@@ -39,12 +50,15 @@ pub data Strategy {
 }
 
 pub fn Problem.new(meal: Meal, now: Time) -> Problem {
-  proved require marks.are_consistent(meal) and marks.were_made_by(meal, now)
+  proved require is_in_courses(meal)
+    and marks.are_consistent(meal)
+    and marks.were_made_by(meal, now)
   claim result.meal == meal and result.now == now
 
   tasks = meal.tasks()
+  asked_times = meal.asked_times()
   var base = Layout {
-    serve_at: meal.serve_at,
+    serve_times: asked_times,
     places: List.filled(tasks.size, Place { start: now, end: now }),
     cooks: Timeline.new(meal.kitchen.cooks.size),
     ovens: meal.kitchen.ovens.map(racks => Timeline.new(racks)),
@@ -58,22 +72,50 @@ pub fn Problem.new(meal: Meal, now: Time) -> Problem {
       base.places[other] == if other < at { marked[other] } else { Place { start: now, end: now } }
     }
 
-    invariant base.serve_at >= meal.serve_at and every other in 0..at {
-      if tasks[other].step.has_started() { marked[other].end <= base.serve_at }
+    invariant rules.keeps_the_gaps(meal, base.serve_times) and every other in 0..at {
+      if tasks[other].step.has_started() {
+        marked[other].end <= rules.time_for(meal, base.serve_times, tasks[other])
+      }
     }
 
-    invariant base.serve_at == meal.serve_at or any other in 0..at {
-      tasks[other].step.has_started() and marked[other].end == base.serve_at
+    invariant every course, time in base.serve_times {
+      time == rules.turn_of(meal, base.serve_times, course) or any other in 0..at {
+        tasks[other].step.has_started()
+          and rules.course_of(meal, tasks[other]) == course
+          and marked[other].end == time
+      }
     }
 
     slot = marks.recorded_slot(task.step, now) else continue
     spec before = base
     proof usage.fits_as_planned(meal.kitchen, tasks, base.places, base, marked, at, 0)
     base.book(at, task.step, Place { start: slot.start, end: slot.end, oven: slot.oven })
+    wait_for(edit base.serve_times, meal, meal.course_of(task), slot.end)
     proof usage.booking_adds_up(meal.kitchen, tasks, before.places, before, base, at, marked[at])
   }
 
-  Problem { meal: copy meal, tasks, now, base }
+  Problem { meal: copy meal, tasks, now, asked_times, base }
+}
+
+// Keeps a course waiting for a step that ends at this time, and pushes back the ones after it.
+fn wait_for(edit times: List<Time>, meal: Meal, course: Size, end: Time) {
+  proved require rules.keeps_the_gaps(meal, times)
+  claim soundness.waits_for(meal, old times, times, course, end)
+
+  if end <= times[course] { return }
+  times[course] = end
+  for later in course + 1..times.size {
+    times[later] = max(times[later], times[later - 1] + meal.courses[later].gap_minutes * 60)
+  }
+}
+
+pub fn Problem.course_of(self, at: Size) -> Size { @meal.course_of(@tasks[at]) }
+
+pub fn Problem.is_late(self, layout: Layout) -> Bool {
+  proved require is_sound(self, layout)
+  claim result == rules.is_late(@meal, layout.serve_times)
+
+  layout.serve_times != @asked_times
 }
 
 pub fn Problem.finishes_dish(self, at: Size) -> Bool {
@@ -109,12 +151,13 @@ pub fn sketch(problem: Problem, strategy: Strategy) -> Layout {
     invariant is_finished(problem, layout) and has_chosen_ovens(problem, strategy, layout)
 
     task = problem.tasks[at]
+    serve_at = layout.serve_times[problem.course_of(at)]
     deadline = if not problem.finishes_dish(at) {
       layout.places[at + 1].start
     } else if strategy.cushions[task.dish] {
-      layout.serve_at - cushion_seconds(problem.meal.dishes[task.dish])
+      serve_at - cushion_seconds(problem.meal.dishes[task.dish])
     } else {
-      layout.serve_at
+      serve_at
     }
 
     if deadline > layout.places[at].end {
@@ -151,18 +194,18 @@ fn lay_out_forward(problem: Problem, strategy: Strategy) -> Layout {
   layout
 }
 
-// The layout is finished, and if it's late, starting its steps a second sooner wouldn't help.
+// The layout is finished, and starting its steps a second sooner wouldn't help any late course.
 pub spec fn is_tight(problem: Problem, layout: Layout) -> Bool {
   is_finished(problem, layout)
-    and if layout.serve_at > problem.meal.serve_at {
-      if start_sooner(problem, layout, 1) returns sooner { sooner.serve_at >= layout.serve_at }
+    and if rules.is_late(problem.meal, layout.serve_times) {
+      if serve_sooner(problem, layout, 1) returns outcome { outcome is :stuck(_) }
     }
 }
 
-// Brings dinner forward until it's on time, or can't gain another second.
+// Brings each course forward until it's on time, or can't gain another second.
 pub fn hasten(problem: Problem, take planned: Layout) -> Layout {
   proved require is_finished(problem, planned)
-  claim is_tight(problem, result) and soundness.is_no_worse(result, old planned)
+  claim is_tight(problem, result) and soundness.is_no_worse(problem, result, old planned)
 
   var layout = planned
   while try_to_gain(problem, edit layout, 1) {
@@ -173,33 +216,69 @@ pub fn hasten(problem: Problem, take planned: Layout) -> Layout {
   layout
 }
 
-// Serves this many seconds sooner, if dinner is that late and they can all be won. No step moves
-// further than dinner does, so no dish waits longer than it did.
 fn try_to_gain(problem: Problem, edit layout: Layout, seconds: Int) -> Bool {
   proved require is_finished(problem, layout) and seconds > 0
-  claim is_finished(problem, layout) and soundness.is_no_worse(layout, old layout)
+  claim is_finished(problem, layout) and soundness.is_no_worse(problem, layout, old layout)
   claim if seconds == 1 and not result { is_tight(problem, layout) }
 
-  if layout.serve_at - problem.meal.serve_at < seconds { return false }
-  sooner = start_sooner(problem, layout, seconds)
-  if sooner.serve_at > layout.serve_at - seconds { return false }
+  :gained(sooner) = serve_sooner(problem, layout, seconds) else return false
   layout = sooner
   true
 }
 
+// If no course can gain, `stuck` has the attempts that showed it.
+pub type Outcome = gained(Layout) | stuck(List<Layout>)
+
+// Serves this many seconds sooner each course that's that late and can win them all. Its dishes
+// move no further than it does, and so wait no longer. Once a course is found to be stuck, its
+// dishes can only move within their limits, which may leave another course stuck in turn.
+pub fn serve_sooner(problem: Problem, planned: Layout, seconds: Int) -> Outcome {
+  proved require is_finished(problem, planned) and seconds > 0
+  claim if result is :gained(layout) {
+    is_finished(problem, layout) and soundness.is_no_worse(problem, layout, planned)
+  }
+
+  claim if result is :stuck(attempts) and seconds == 1 {
+    (every attempt in attempts { soundness.is_attempt(problem, planned, attempt) })
+      and every course, time in planned.serve_times {
+        time <= problem.asked_times[course]
+          or any attempt in attempts { attempt.serve_times[course] >= time }
+      }
+  }
+
+  times = planned.serve_times
+  var gains =
+    List.filled_by(times.size, course => times[course] - problem.asked_times[course] >= seconds)
+  var attempts = List<Layout>()
+  while gains.has(true) {
+    sooner = start_sooner(problem, planned, seconds, gains)
+    gained = List.filled_by(times.size, course => {
+      gains[course] and sooner.serve_times[course] <= times[course] - seconds
+    })
+
+    if gained == gains { return :gained(sooner) }
+    gains = gained
+    attempts.push(sooner)
+  }
+
+  :stuck(attempts)
+}
+
 // Moves each unstarted step earlier by this many seconds, or by as many of them as it can. The
 // steps keep their ovens and go in the order that they start, so none is ever pushed later.
+// `gains` says which courses are to move too, and a dish of any other stays within its limit.
 // The steps of `early_dish` move as far as they can.
 pub fn start_sooner(
   problem: Problem,
   planned: Layout,
   seconds: Int,
+  gains: [Bool],
   early_dish: Size? = none,
 ) -> Layout {
   proved require is_finished(problem, planned) and seconds > 0
   claim is_finished(problem, result)
     and soundness.keeps_up(problem.tasks, result.places, planned.places, 0)
-  claim if early_dish is none { moves_at_most(problem, planned, result, seconds) }
+  claim if early_dish is none { moves_at_most(problem, planned, result, seconds, gains) }
   claim if early_dish is none and seconds == 1 {
     soundness.gains_a_second_where_it_can(problem, planned, result)
   }
@@ -215,8 +294,13 @@ pub fn start_sooner(
     place = planned.places[at]
     from = if early_dish == task.dish {
       problem.now
-    } else {
+    } else if gains[problem.course_of(at)] or not problem.finishes_dish(at) {
       max(problem.now, place.start - seconds)
+    } else {
+      max(
+        max(problem.now, place.start - seconds),
+        min(place.start, fresh_start(problem, planned, at)),
+      )
     }
 
     proof soundness.next_can_keep_up(problem, layout, planned.places, 0, order, turn)
@@ -230,12 +314,29 @@ pub fn start_sooner(
   layout
 }
 
-spec fn moves_at_most(problem: Problem, planned: Layout, sooner: Layout, seconds: Int) -> Bool {
+// The earliest that a dish's last step can start, if the dish isn't to wait longer than it can.
+fn fresh_start(problem: Problem, layout: Layout, at: Size) -> Time {
+  task = problem.tasks[at]
+  dish = problem.meal.dishes[task.dish]
+  layout.serve_times[dish.course] - dish.wait_minutes * 60 - task.step.seconds()
+}
+
+spec fn moves_at_most(
+  problem: Problem,
+  planned: Layout,
+  sooner: Layout,
+  seconds: Int,
+  gains: [Bool],
+) -> Bool {
   planned.places.size == problem.tasks.size
     and sooner.places.size == problem.tasks.size
     and every at, task in problem.tasks {
       if soundness.is_placed(task, sooner.places[at]) {
+        serve_at = rules.time_for(problem.meal, planned.serve_times, task)
         sooner.places[at].end >= planned.places[at].end - seconds
+          and (gains.get(rules.course_of(problem.meal, task)) == true
+            or rules.minutes_too_long(problem.meal, task, sooner.places[at].end, serve_at)
+              <= soundness.too_long_at(problem, planned, at))
       }
     }
 }
@@ -258,14 +359,19 @@ fn by_start(problem: Problem, planned: Layout) -> List<Size> {
   order
 }
 
-// Keeps each step where it was planned, or `slip` seconds after that, if that's still possible, and
-// otherwise pushes it later. The order has to be the one in which they were planned to start. Then
-// no step moves further than the slip or the longest delay, since it would fit there as it did.
-pub fn nudge(problem: Problem, strategy: Strategy, planned: [Booking], slip: Int = 0) -> Layout {
+// Keeps each step where it was planned, or its dish's slip after that, if that's still possible,
+// and otherwise pushes it later. The order has to be the one in which they were planned to start.
+// Then no step moves further than the longest slip or delay, since it would fit there as it did.
+pub fn nudge(
+  problem: Problem,
+  strategy: Strategy,
+  planned: [Booking],
+  slips: [Int] = [],
+) -> Layout {
   proved require is_valid_order(problem.tasks, strategy.order)
-  claim is_finished(problem, result) and delays.has_slipped(problem, result, planned, slip)
+  claim is_finished(problem, result) and delays.has_slipped(problem, result, planned, slips)
   claim every delay: Int {
-    if slip <= delay and can_slip(problem, strategy, planned, delay) {
+    if delays.are_within(slips, delay) and can_slip(problem, strategy, planned, delay) {
       soundness.keeps_up(problem.tasks, result.places, soundness.places_of(planned), delay)
     }
   }
@@ -274,17 +380,17 @@ pub fn nudge(problem: Problem, strategy: Strategy, planned: [Booking], slip: Int
   var layout = problem.base
   for turn, at in strategy.order {
     invariant every delay: Int {
-      if slip <= delay and can_slip(problem, strategy, planned, delay) {
+      if delays.are_within(slips, delay) and can_slip(problem, strategy, planned, delay) {
         soundness.keeps_up(problem.tasks, layout.places, places, delay)
       }
     }
 
-    from = max(problem.now, planned[at].slot.start + slip)
+    from = max(problem.now, planned[at].slot.start + (slips.get(problem.tasks[at].dish) else 0))
     proof soundness.next_in_order(problem, layout, strategy.order, turn)
     spec before = layout
     layout.book_earliest(problem, at, from, strategy.ovens[at])
     prove every delay: Int {
-      if slip <= delay and can_slip(problem, strategy, planned, delay) {
+      if delays.are_within(slips, delay) and can_slip(problem, strategy, planned, delay) {
         soundness.keeps_up(problem.tasks, layout.places, places, delay)
       }
     } by {
@@ -295,13 +401,13 @@ pub fn nudge(problem: Problem, strategy: Strategy, planned: [Booking], slip: Int
   layout
 }
 
-// Like `nudge`, but every unstarted step slips at least as far as dinner does from `planned_for`,
-// so that a dish that wasn't delayed doesn't wait for one that was.
+// Like `nudge`, but every unstarted step slips at least as far as its course does from
+// `planned_for`, so that a dish that wasn't delayed doesn't wait for one that was.
 pub fn postpone(
   problem: Problem,
   strategy: Strategy,
   planned: [Booking],
-  planned_for: Time,
+  planned_for: [Time],
 ) -> Layout {
   proved require is_valid_order(problem.tasks, strategy.order)
   claim is_finished(problem, result)
@@ -313,25 +419,32 @@ pub fn postpone(
   }
 
   spec is_ready = delays.is_ready_by(problem, planned, planned_for)
-  var slip = 0
+  dishes = problem.meal.dishes
+  var slips = List.filled(dishes.size, 0)
   loop {
-    invariant every delay: Int {
-      if is_ready and can_slip(problem, strategy, planned, delay) { slip <= delay }
+    invariant slips.size == dishes.size and every delay: Int {
+      if is_ready and can_slip(problem, strategy, planned, delay) {
+        delays.are_within(slips, delay)
+      }
     }
 
-    layout = nudge(problem, strategy, planned, slip)
+    layout = nudge(problem, strategy, planned, slips)
 
-    // No step ends later than the delay would make it, so the next slip is within the delay too.
+    // No step ends later than the delay would make it, so the next slips are within the delay too.
     prove every delay: Int {
       if is_ready and can_slip(problem, strategy, planned, delay) {
-        layout.serve_at <= planned_for + delay
+        delays.is_in_time(problem, layout.serve_times, planned_for, delay)
       }
     } by {
       delays.keeping_up_serves_in_time(problem, layout, planned, planned_for, delay)
     }
 
-    if layout.serve_at <= planned_for + slip { return layout }
-    slip = layout.serve_at - planned_for
+    needed = List.filled_by(dishes.size, at => {
+      max(slips[at], layout.serve_times[dishes[at].course] - planned_for[dishes[at].course])
+    })
+
+    if needed == slips { return layout }
+    slips = needed
   }
 }
 
@@ -356,6 +469,7 @@ fn Layout.book_earliest(edit self, problem: Problem, at: Size, from: Time, oven:
   place = @earliest_place(task.step, ready, oven)
   spec before = self
   @book(at, task.step, place)
+  wait_for(edit @serve_times, problem.meal, problem.course_of(at), place.end)
   proof usage.booking_adds_up(
     problem.meal.kitchen, problem.tasks, before.places, before, self, at, place,
   )
@@ -371,11 +485,12 @@ fn Layout.move_later(edit self, problem: Problem, at: Size, deadline: Time, oven
     <= if at + 1 < tasks.size and tasks[at + 1].position > 0 {
       @places[at + 1].start
     } else {
-      @serve_at
+      rules.time_for(problem.meal, @serve_times, tasks[at])
     }
 
   claim is_finished(problem, self) and @places == (old @places).with_item_at(at, @places[at])
   claim suits(@places[at], tasks[at].step, @ovens.size, oven)
+  claim @serve_times == old @serve_times and @places[at].end >= (old @places)[at].end
 
   step = problem.tasks[at].step
   spec before = self
@@ -393,11 +508,10 @@ fn Layout.move_later(edit self, problem: Problem, at: Size, deadline: Time, oven
 
 fn Layout.book(edit self, at: Size, step: Step, place: Place) {
   claim at < @places.size and @places == (old @places).with_item_at(at, place)
-  claim @serve_at == max(old @serve_at, place.end)
+  claim @serve_times == old @serve_times
   claim usage.books(old self, self, step, place)
 
   @places[at] = place
-  @serve_at = max(@serve_at, place.end)
   if step.hands > 0 { @cooks.book(place.start, place.end, cook_need(step)) }
   if place.oven is some(oven) and step.heat is some(heat) {
     @ovens[oven].book(place.start, place.end, oven_need(heat))
@@ -405,7 +519,7 @@ fn Layout.book(edit self, at: Size, step: Step, place: Place) {
 }
 
 fn Layout.release(edit self, at: Size, step: Step) {
-  claim @places == old @places and @serve_at == old @serve_at
+  claim @places == old @places and @serve_times == old @serve_times
   claim at < @places.size and usage.releases(old self, self, step, @places[at])
 
   place = @places[at]

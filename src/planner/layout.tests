@@ -14,7 +14,7 @@ fn minutes_before(meal: Meal, now: Time, has_cushions: Bool = false) -> (List<In
   }
 
   layout = lay_out(problem, strategy)
-  (layout.places.map(place => (seven - place.start) / 60), (seven - layout.serve_at) / 60)
+  (layout.places.map(place => (seven - place.start) / 60), (seven - layout.serve_times[0]) / 60)
 }
 
 test "steps are placed backward from the serving time" {
@@ -59,6 +59,6 @@ test "a step that wasn't delayed stays if the plan is nudged, and slips if it's 
   problem = Problem.new(meal, before_seven(27))
   strategy = Strategy { order: [0, 1], ovens: [none, none], cushions: [false, false] }
   expect nudge(problem, strategy, planned).places.map(place => place.end) == [seven + 180, seven]
-  expect postpone(problem, strategy, planned, seven).places.map(place => place.end)
+  expect postpone(problem, strategy, planned, [seven]).places.map(place => place.end)
     == [seven + 180, seven + 180]
 }

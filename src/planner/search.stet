@@ -3,7 +3,6 @@
 // seed and the number of trials are fixed, so the same problem always gets the same answer.
 import random
 import ../meal { Dish, Time }
-import ../rules
 import ./layout { Layout, Problem, Strategy, cushion_seconds, sketch }
 import ./soundness { is_valid_order, keeps_dishes_in_order }
 
@@ -12,16 +11,29 @@ const trials_per_step = 200
 // Large menus get fewer trials, so that the screen never stalls for long.
 const max_placements = 300_000
 
-// Lower is better, and each field counts only if those before it are equal.
-pub data Cost { overwait_minutes: Int, late_seconds: Int, awkwardness: Int }
+// Lower is better. Each field counts only if those before it are equal, and so does each course's
+// lateness.
+pub data Cost { overwait_minutes: Int, late_seconds: List<Int>, awkwardness: Int }
 pub Cost is Ordered
 
-pub const no_cost = Cost { overwait_minutes: 0, late_seconds: 0, awkwardness: 0 }
+pub fn Cost.has_shortfall(self) -> Bool {
+  @overwait_minutes > 0 or @late_seconds.any(seconds => seconds > 0)
+}
 
 // Whether this is better by enough for the caterer to see it.
 pub fn Cost.is_plainly_below(self, other: Cost) -> Bool {
-  (@overwait_minutes, @late_seconds.ceil_div(60))
-    < (other.overwait_minutes, other.late_seconds.ceil_div(60))
+  (@overwait_minutes, @late_seconds.map(seconds => seconds.ceil_div(60)))
+    < (other.overwait_minutes, other.late_seconds.map(seconds => seconds.ceil_div(60)))
+}
+
+// Whether food waits too long by less, or by the same with no course later. One course's time is
+// never traded for another's once there's a plan to follow.
+pub fn Cost.can_replace(self, other: Cost) -> Bool {
+  if @overwait_minutes != other.overwait_minutes {
+    return @overwait_minutes < other.overwait_minutes
+  }
+
+  every course in 0..@late_seconds.size { @late_seconds[course] <= other.late_seconds[course] }
 }
 
 // The whole minutes by which a dish that's ready at this time will wait longer than it can.
@@ -33,33 +45,35 @@ pub fn overwait_minutes(dish: Dish, ready_at: Time, serve_at: Time) -> Int {
 pub spec fn total_overwait(problem: Problem, layout: Layout, count: Int) -> Int {
   require count <= problem.tasks.size, count <= layout.places.size
 
-  range_list(0, count).sum(at => {
-    rules.minutes_too_long(problem.meal, problem.tasks[at], layout.places[at].end, layout.serve_at)
-  })
+  range_list(0, count).sum(at => soundness.too_long_at(problem, layout, at))
 }
 
 pub fn cost_of(problem: Problem, layout: Layout) -> Cost {
   claim layout.places.size >= problem.tasks.size
     and result.overwait_minutes == total_overwait(problem, layout, problem.tasks.size)
-  claim result.late_seconds == layout.serve_at - problem.meal.serve_at
+  claim result.late_seconds.size == layout.serve_times.size
+    and every course, seconds in result.late_seconds {
+      seconds == layout.serve_times[course] - problem.meal.asked_at(course)
+    }
 
-  late_seconds = layout.serve_at - problem.meal.serve_at
+  times = layout.serve_times
+  late_seconds = List.filled_by(times.size, course => times[course] - problem.asked_times[course])
   var cost = Cost { overwait_minutes: 0, late_seconds, awkwardness: 0 }
-  var first_start = layout.serve_at
+  var first_start = times[0]
   for at, task in problem.tasks {
     invariant at <= layout.places.size
       and cost.overwait_minutes == total_overwait(problem, layout, at)
 
     dish = problem.meal.dishes[task.dish]
-    place = layout.places[at]
+    (place, serve_at) = (layout.places[at], times[dish.course])
     first_start = min(first_start, place.start)
     is_finished = problem.finishes_dish(at)
-    wait = (if is_finished { layout.serve_at } else { layout.places[at + 1].start }) - place.end
+    wait = (if is_finished { serve_at } else { layout.places[at + 1].start }) - place.end
 
     // Half-made food shouldn't stand about, least of all if it wouldn't keep when it's finished.
     cost.awkwardness += 4 * max(wait - dish.wait_minutes * 60, 0)
     if is_finished {
-      cost.overwait_minutes += overwait_minutes(dish, place.end, layout.serve_at)
+      cost.overwait_minutes += overwait_minutes(dish, place.end, serve_at)
       cost.awkwardness += 4 * max(cushion_seconds(dish) - wait, 0) + wait / 8
     } else {
       cost.awkwardness += wait
@@ -67,25 +81,28 @@ pub fn cost_of(problem: Problem, layout: Layout) -> Cost {
   }
 
   // A shorter day is a better one.
-  cost.awkwardness += layout.serve_at - first_start
+  cost.awkwardness += times[times.size - 1] - first_start
   cost
 }
 
-// Food waits too long by less, or by the same with dinner no later.
+// Food waits too long by less, or by the same with no course later.
 pub spec fn is_as_good(problem: Problem, layout: Layout, other: Layout) -> Bool {
   count = problem.tasks.size
-  count <= layout.places.size
-    and count <= other.places.size
-    and (total_overwait(problem, layout, count), layout.serve_at)
-      <= (total_overwait(problem, other, count), other.serve_at)
+  if count > layout.places.size or count > other.places.size { return false }
+  (own, others) = (total_overwait(problem, layout, count), total_overwait(problem, other, count))
+  own < others or (own == others and soundness.are_no_later(layout.serve_times, other.serve_times))
 }
 
+// If each is better for a different course, it keeps the first.
 pub fn better_of(problem: Problem, take layout: Layout, take other: Layout) -> Layout {
+  proved require soundness.is_finished(problem, layout) and soundness.is_finished(problem, other)
   claim identical(result, old layout) or identical(result, old other)
-  claim cost_of(problem, result) <= cost_of(problem, layout)
-  claim is_as_good(problem, result, old layout) and is_as_good(problem, result, old other)
+  claim is_as_good(problem, result, old layout)
+  claim total_overwait(problem, result, problem.tasks.size)
+    <= total_overwait(problem, old other, problem.tasks.size)
 
-  if cost_of(problem, other) < cost_of(problem, layout) { other } else { layout }
+  (cost, other_cost) = (cost_of(problem, layout), cost_of(problem, other))
+  if other_cost < cost and other_cost.can_replace(cost) { other } else { layout }
 }
 
 // Orders the steps by when each would start if its dish had the kitchen to itself, and were ready
@@ -114,8 +131,14 @@ pub fn first_guess(problem: Problem) -> Strategy {
       every i in 0..j { order[i] != order[j] }
     }
 
-    wait_seconds = problem.meal.dishes[task.dish].wait_minutes * 60
-    after = if problem.finishes_dish(at) { wait_seconds } else { lead_seconds[at + 1] }
+    dish = problem.meal.dishes[task.dish]
+    gaps = problem.asked_times[dish.course] - problem.meal.serve_at
+    after = if problem.finishes_dish(at) {
+      dish.wait_minutes * 60 - gaps
+    } else {
+      lead_seconds[at + 1]
+    }
+
     lead_seconds[at] = task.step.seconds() + after
     if not task.step.has_started() { order.push(at) }
   }
@@ -150,7 +173,7 @@ pub fn improve(problem: Problem, take start: Strategy) -> Strategy {
 
     edit earlier_cost = history[trial % history.size]
     if cost <= current_cost or cost <= earlier_cost { (current, current_cost) = (candidate, cost) }
-    earlier_cost = current_cost
+    earlier_cost = copy current_cost
   }
 
   best

@@ -7,7 +7,7 @@ import ./layout { lay_out }
 fn outcome(meal: Meal, now: Time) -> (Int, Int) {
   problem = Problem.new(meal, now)
   cost = cost_of(problem, lay_out(problem, improve(problem, first_guess(problem))))
-  (cost.overwait_minutes, cost.late_seconds / 60)
+  (cost.overwait_minutes, cost.late_seconds[0] / 60)
 }
 
 test "the sample is on time, and nothing waits too long" {

@@ -2,6 +2,7 @@
 import ../loads { all_cooks }
 import ../marks
 import ../meal { Booking, Meal, Step, Task, Time, lists_the_steps, steps_are_adjacent }
+import ../rules { course_of, keeps_the_gaps, minutes_too_long, time_for, turn_of }
 import ./layout { Layout, Place, Problem, suits }
 import ./usage { adds_up, books, has_room, is_workable, nowhere }
 
@@ -53,17 +54,44 @@ pub spec fn is_served_when_ready(
   meal: Meal,
   tasks: [Task],
   places: [Place],
-  serve_at: Time,
+  times: [Time],
 ) -> Bool {
   require places.size == tasks.size
 
-  serve_at >= meal.serve_at
+  keeps_the_gaps(meal, times)
     and (every at in 0..tasks.size {
-      if is_placed(tasks[at], places[at]) { places[at].end <= serve_at }
+      if is_placed(tasks[at], places[at]) { places[at].end <= time_for(meal, times, tasks[at]) }
     })
-    and (serve_at == meal.serve_at or any at in 0..tasks.size {
-      is_placed(tasks[at], places[at]) and places[at].end == serve_at
-    })
+    and every course in 0..times.size {
+      times[course] == turn_of(meal, times, course) or any at in 0..tasks.size {
+        is_placed(tasks[at], places[at])
+          and course_of(meal, tasks[at]) == course
+          and places[at].end == times[course]
+      }
+    }
+}
+
+// The course is served no sooner than `end`, and those after it are pushed back to keep their gaps.
+pub spec fn waits_for(meal: Meal, before: [Time], after: [Time], course: Int, end: Time) -> Bool {
+  after.size == before.size and every each in 0..after.size {
+    after[each] == max(before[each], if each == course { end } else { turn_of(meal, after, each) })
+  }
+}
+
+pub spec fn are_no_later(times: [Time], others: [Time]) -> Bool {
+  times.size == others.size and every course in 0..times.size { times[course] <= others[course] }
+}
+
+// A course that adds no delay of its own is in time if the one before it is.
+pub proof fn only_own_delays_matter(meal: Meal, times: [Time], limits: [Time], count: Int) {
+  require keeps_the_gaps(meal, limits), times.size == limits.size, 0 <= count <= times.size
+  require every course in 0..times.size {
+    times[course] <= turn_of(meal, times, course) or times[course] <= limits[course]
+  }
+
+  claim every course in 0..count { times[course] <= limits[course] }
+
+  if count > 0 { only_own_delays_matter(meal, times, limits, count - 1) }
 }
 
 // The tasks that have been placed so far keep the rules.
@@ -72,7 +100,7 @@ pub spec fn is_sound_for(meal: Meal, tasks: [Task], now: Time, layout: Layout) -
     and layout.ovens.size == meal.kitchen.ovens.size
     and adds_up(meal.kitchen, tasks, layout.places, layout)
     and (every at in 0..tasks.size { is_timed(meal, tasks, now, layout.places, at) })
-    and is_served_when_ready(meal, tasks, layout.places, layout.serve_at)
+    and is_served_when_ready(meal, tasks, layout.places, layout.serve_times)
 }
 
 pub spec fn is_sound(problem: Problem, layout: Layout) -> Bool {
@@ -331,7 +359,19 @@ pub spec fn is_blocked(problem: Problem, layout: Layout, at: Int) -> Bool {
     or not usage.has_room_at(layout, problem.tasks[at].step, place.oven, place.start - 1)
 }
 
-// Each unstarted task that has a place begins a second sooner than was planned, or else can't.
+// The task finishes a dish that will have waited as long as it can.
+pub spec fn is_at_its_limit(problem: Problem, layout: Layout, at: Int) -> Bool {
+  require layout.places.size == problem.tasks.size, 0 <= at < problem.tasks.size
+
+  task = problem.tasks[at]
+  problem.meal.dishes.get(task.dish) is some(dish)
+    and task.position + 1 == dish.steps.size
+    and time_for(problem.meal, layout.serve_times, task) - layout.places[at].end
+      >= dish.wait_minutes * 60
+}
+
+// Each unstarted task that has a place begins a second sooner than was planned, or else can't, or
+// would leave its dish waiting too long.
 pub spec fn gains_a_second_where_it_can(problem: Problem, planned: Layout, sooner: Layout) -> Bool {
   planned.places.size == problem.tasks.size
     and sooner.places.size == problem.tasks.size
@@ -339,9 +379,18 @@ pub spec fn gains_a_second_where_it_can(problem: Problem, planned: Layout, soone
       (was, place) = (planned.places[at], sooner.places[at])
       if not problem.tasks[at].step.has_started() and place.start != place.end {
         place.start == was.start - 1
-          or (place.start == was.start and is_blocked(problem, sooner, at))
+          or (place.start == was.start
+            and (is_blocked(problem, sooner, at) or is_at_its_limit(problem, planned, at)))
       }
     }
+}
+
+// `sooner` is what came of trying to start every step of `planned` a second sooner.
+pub spec fn is_attempt(problem: Problem, planned: Layout, sooner: Layout) -> Bool {
+  is_finished(problem, planned)
+    and is_finished(problem, sooner)
+    and keeps_up(problem.tasks, sooner.places, planned.places, 0)
+    and gains_a_second_where_it_can(problem, planned, sooner)
 }
 
 pub proof fn booking_unblocks_nothing(
@@ -389,12 +438,20 @@ pub proof fn booking_unblocks_nothing(
   usage.nothing_is_owed(problem.meal.kitchen, tasks, before.places, before, time)
 }
 
-// Dinner is no later than it was, and no step ends any longer before it.
-pub spec fn is_no_worse(layout: Layout, was: Layout) -> Bool {
-  layout.serve_at <= was.serve_at
-    and layout.places.size == was.places.size
-    and every at, place in layout.places {
-      layout.serve_at - place.end <= was.serve_at - was.places[at].end
+pub spec fn too_long_at(problem: Problem, layout: Layout, at: Int) -> Int {
+  require 0 <= at < problem.tasks.size, at < layout.places.size
+
+  (meal, task) = (problem.meal, problem.tasks[at])
+  minutes_too_long(meal, task, layout.places[at].end, time_for(meal, layout.serve_times, task))
+}
+
+// No course is later than it was, and no dish waits too long by more.
+pub spec fn is_no_worse(problem: Problem, layout: Layout, was: Layout) -> Bool {
+  are_no_later(layout.serve_times, was.serve_times)
+    and layout.places.size == problem.tasks.size
+    and was.places.size == problem.tasks.size
+    and every at in 0..problem.tasks.size {
+      too_long_at(problem, layout, at) <= too_long_at(problem, was, at)
     }
 }
 
@@ -430,7 +487,8 @@ pub proof fn booking_gains_a_second(
   )
   require planned.places[at].start - 1 <= after.places[at].start <= planned.places[at].start
   require if after.places[at].start == planned.places[at].start {
-    not is_ready(tasks, problem.now, before.places, at, after.places[at].start - 1)
+    is_at_its_limit(problem, planned, at)
+      or not is_ready(tasks, problem.now, before.places, at, after.places[at].start - 1)
       or not has_room(
         before,
         tasks[at].step,
@@ -447,7 +505,7 @@ pub proof fn booking_gains_a_second(
     if not tasks[other].step.has_started()
         and place.start != place.end
         and place.start == planned.places[other].start {
-      is_blocked(problem, after, other)
+      is_blocked(problem, after, other) or is_at_its_limit(problem, planned, other)
     }
   } by {
     booking_unblocks_nothing(problem, before, after, at, other)

@@ -8,7 +8,7 @@ spec fn Plan.can_absorb(self, problem: Problem, delay: Int) -> Bool {
     if task.step.has_started() {
       marked = soundness.marked_place(task.step, problem.now)
       marked.oven == was.slot.oven
-        and marked.end <= was.slot.end + delay
+        and marked.end <= was.slot.end + (if task.step.progress is :done(_) { 0 } else { delay })
         and (was.task.step.has_started() or every other in @bookings {
           other.task.step.has_started() or was.slot.start <= other.slot.start
         })
@@ -22,6 +22,7 @@ spec fn Plan.can_absorb(self, problem: Problem, delay: Int) -> Bool {
 proof fn absorbed_delay_can_be_followed(plan: Plan, problem: Problem, delay: Int) {
   require plan.has_same_steps(problem), plan.can_absorb(problem, delay)
   claim soundness.can_follow(problem, soundness.places_of(plan.bookings), delay)
+  claim delays.is_ready_by(problem, plan.bookings, plan.serve_times)
 
   (tasks, bookings) = (problem.tasks, plan.bookings)
   delays.safe_bookings_are_workable(problem.meal.kitchen, tasks, bookings)
@@ -49,10 +50,10 @@ proof fn beating_a_slip_costs_no_more(
   after: Plan,
   delay: Int,
 ) {
-  require delays.beats_slipping(problem, layout, before.bookings, before.serve_at, delay)
+  require delays.beats_slipping(problem, layout, before.bookings, before.serve_times, delay)
   require after.meal == problem.meal,
     after.made_at == problem.now,
-    after.serve_at == layout.serve_at
+    after.serve_times == layout.serve_times
   require after.bookings.map(booking => booking.task) == problem.tasks,
     before.bookings.size == problem.tasks.size
   require after.cost.overwait_minutes == search.total_overwait(problem, layout, problem.tasks.size)
@@ -66,7 +67,7 @@ proof fn beating_a_slip_costs_no_more(
   }
 
   prove after.overwait_if_slipped(delay, before)
-    == delays.slipped_overwait(problem, before.bookings, before.serve_at, delay)
+    == delays.slipped_overwait(problem, before.bookings, before.serve_times, delay)
 }
 
 proof fn time_can_be_absorbed(plan: Plan, problem: Problem, delay: Int) {
@@ -104,10 +105,12 @@ proof fn mark_can_be_absorbed(plan: Plan, problem: Problem, at: Int, mark: Mark)
 spec fn Plan.has_same_steps(self, problem: Problem) -> Bool {
   problem.meal.serve_at == @meal.serve_at
     and problem.meal.kitchen == @meal.kitchen
+    and problem.meal.courses == @meal.courses
     and problem.tasks.size == @bookings.size
     and every at, task in problem.tasks {
       was = @bookings[at].task
       (task.dish, task.position) == (was.dish, was.position)
+        and rules.course_of(problem.meal, task) == rules.course_of(@meal, was)
         and task.step == Step { ..was.step, progress: task.step.progress }
         and (task.step.has_started() or not was.step.has_started())
     }
@@ -129,7 +132,7 @@ proof fn overwait_is_counted(problem: Problem, layout: Layout, bookings: [Bookin
   }
 
   claim search.total_overwait(problem, layout, count)
-    == rules.total_too_long(problem.meal, bookings[..count], layout.serve_at)
+    == rules.total_too_long(problem.meal, bookings[..count], layout.serve_times)
 
   if count > 0 { overwait_is_counted(problem, layout, bookings, count - 1) }
 }
@@ -187,7 +190,7 @@ proof fn layout_is_safe(problem: Problem, layout: Layout, bookings: [Booking]) {
 
 proof fn layout_follows_the_meal(problem: Problem, layout: Layout, bookings: [Booking]) {
   require soundness.is_finished(problem, layout), crew.follows_layout(problem, layout, bookings)
-  claim rules.follows_the_meal(problem.meal, bookings, problem.now, layout.serve_at)
+  claim rules.follows_the_meal(problem.meal, bookings, problem.now, layout.serve_times)
 }
 
 proof fn chain_explains_lateness(
@@ -204,7 +207,7 @@ proof fn chain_explains_lateness(
     if each.cause is :needs_cook(_) { crew.takes_over(bookings, each.task) }
   }
 
-  claim rules.explains_lateness(problem.meal, bookings, holdups, problem.now, layout.serve_at)
+  claim rules.explains_lateness(problem.meal, bookings, holdups, problem.now, layout.serve_times)
 
   prove every at, booking in bookings {
     booking.task == problem.tasks[at]
@@ -214,6 +217,6 @@ proof fn chain_explains_lateness(
   }
 
   prove every each in holdups {
-    rules.can_be_seen(problem.meal, bookings, each, problem.now, layout.serve_at)
+    rules.can_be_seen(problem.meal, bookings, each, problem.now, layout.serve_times)
   }
 }

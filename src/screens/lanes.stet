@@ -112,11 +112,11 @@ fn selected_track(lanes: [Lane], view: Viewpoint) -> Int {
 
 fn window_of(plan: Plan, view: Viewpoint, left: Int, columns: Int) -> Window {
   starts = plan.bookings.map(booking => booking.slot.start)
-  first = min(starts.min() else plan.serve_at, plan.serve_at - 1800)
-  seconds = (plan.serve_at - first) >> view.zoom
+  first = min(starts.min() else plan.serve_times[0], plan.serve_times[0] - 1800)
+  seconds = (plan.serve_times[0] - first) >> view.zoom
   middle = plan.bookings.get(view.selected)?.slot.start else first
   Window {
-    from: (middle - seconds / 3).clamp(first, plan.serve_at - seconds),
+    from: (middle - seconds / 3).clamp(first, plan.serve_times[0] - seconds),
     seconds,
     left,
     columns,
@@ -192,7 +192,11 @@ fn draw_block(
 }
 
 fn markers(plan: Plan, view: Viewpoint) -> [(Time, Style); 3] {
-  [(plan.serve_at, palette.alarm), (plan.meal.serve_at, palette.good), (view.now, palette.caution)]
+  [
+    (plan.serve_times[0], palette.alarm),
+    (plan.meal.serve_at, palette.good),
+    (view.now, palette.caution),
+  ]
 }
 
 fn draw_axis(edit frame: Frame, plan: Plan, local: Zone, view: Viewpoint, window: Window) {
@@ -211,9 +215,14 @@ fn draw_axis(edit frame: Frame, plan: Plan, local: Zone, view: Viewpoint, window
     time += step
   }
 
-  if window.shows(plan.serve_at) {
-    style = if plan.late_seconds() > 0 { palette.alarm } else { palette.good }
-    frame.put(window.column(plan.serve_at) - 6, 0, " {wording.serving_clock(plan, local)}╷", style)
+  if window.shows(plan.serve_times[0]) {
+    style = if plan.late_seconds(0) > 0 { palette.alarm } else { palette.good }
+    frame.put(
+      window.column(plan.serve_times[0]) - 6,
+      0,
+      " {wording.serving_clock(plan, local)}╷",
+      style,
+    )
   }
 
   if window.shows(view.now) { frame.put(window.column(view.now), 0, "▼", palette.caution) }

@@ -1,14 +1,6 @@
 // Why a step that can't start a second sooner always has a reason that can be seen.
 part of holdup
 
-// `sooner` is what came of trying to start every step of `planned` a second sooner.
-spec fn is_attempt(problem: Problem, planned: Layout, sooner: Layout) -> Bool {
-  is_finished(problem, planned)
-    and is_finished(problem, sooner)
-    and soundness.keeps_up(problem.tasks, sooner.places, planned.places, 0)
-    and soundness.gains_a_second_where_it_can(problem, planned, sooner)
-}
-
 spec fn is_stuck(planned: Layout, sooner: Layout, at: Int) -> Bool {
   0 <= at < planned.places.size
     and at < sooner.places.size
@@ -116,7 +108,8 @@ proof fn cooks_only_run_out(
   each_moves_a_second_or_is_stuck(problem, planned, sooner)
 }
 
-// A stuck step that's still to come is put off, or waits for its dish, a cook or its oven.
+// A stuck step that's still to come is put off or held back, or waits for its dish, a cook or its
+// oven.
 proof fn stuck_step_waits(problem: Problem, planned: Layout, sooner: Layout, at: Int) {
   spec tasks = problem.tasks
 
@@ -125,6 +118,7 @@ proof fn stuck_step_waits(problem: Problem, planned: Layout, sooner: Layout, at:
 
   spec (step, place) = (tasks[at].step, planned.places[at])
   claim step.progress == :put_off(place.start)
+    or soundness.is_at_its_limit(problem, planned, at)
     or (tasks[at].position > 0 and holds_until(problem, planned, sooner, at - 1, place.start))
     or (not sooner.cooks.can_take(place.start - 1, step.hands, 0) and any other in 0..tasks.size {
       holds_until(problem, planned, sooner, other, place.start) and tasks[other].step.hands > 0
@@ -145,7 +139,7 @@ proof fn stuck_step_waits(problem: Problem, planned: Layout, sooner: Layout, at:
   }
 }
 
-// The chain so far, from the serving time back to a step that waits for `target`.
+// The chain so far, from the course's time back to a step that waits for `target`.
 spec fn leads_back(
   problem: Problem,
   planned: Layout,
