@@ -365,3 +365,22 @@ test "courses that are cooked just as planned don't change" {
   cook_all(edit plan, 0)
   expect plan.serve_times == times and plan.bookings.map(booking => booking.slot) == slots
 }
+
+test "a later course gives way to a dish that can't wait, but only as far as it has to" {
+  (souffle_wait, times, starts) = each(
+    (0, "19:00 19:45 20:25", "18:40 19:00 19:50"),
+    (10, "19:00 19:35 20:15", "18:30 18:50 19:40"),
+    (15, "19:00 19:30 20:10", "18:25 18:45 19:35"),
+  )
+
+  plan = Plan.new(three_bakes(pie_minutes: 45, souffle_wait: souffle_wait), before_seven(180))
+  expect (course_times(plan), start_times(plan)) == (times, starts) and plan.overwaits().is_empty()
+}
+
+test "one course after another gives way" {
+  var meal = three_bakes(pie_minutes: 45)
+  meal.dishes[2].steps[0].minutes = 60
+  plan = Plan.new(meal, before_seven(180))
+  expect course_times(plan) == "19:00 19:45 20:45" and plan.overwaits().is_empty()
+  expect plan.holdups.map(each => each.cause) == [:held_back, :needs_oven(0), :needs_oven(1)]
+}

@@ -10,6 +10,7 @@ import ../meal {
 }
 import ../rules
 import ./delays { can_slip }
+import ./search { overwait_minutes }
 import ./soundness { has_placed, is_finished, is_sound, is_valid_order }
 import ./timeline { Need, Timeline }
 import ./usage
@@ -44,9 +45,10 @@ pub type Problem {
 
 // The choices that decide a layout.
 pub data Strategy {
-  order: List<Size>,     // The tasks that haven't started, with each dish's in their own order.
-  ovens: List<Size?>,    // For each task, the oven that it has to use, if it can't choose.
-  cushions: List<Bool>,  // For each dish, whether it should be ready a little early.
+  order: List<Size>,       // The tasks that haven't started, with each dish's in their own order.
+  ovens: List<Size?>,      // For each task, the oven that it has to use, if it can't choose.
+  cushions: List<Bool>,    // For each dish, whether it should be ready a little early.
+  gives_way: Bool = true,  // Whether a course may be delayed for an earlier one's dish.
 }
 
 pub fn Problem.new(meal: Meal, now: Time) -> Problem {
@@ -140,13 +142,75 @@ pub fn lay_out(problem: Problem, strategy: Strategy) -> Layout {
   hasten(problem, sketch(problem, strategy))
 }
 
-// The two passes alone, which are quick enough to compare thousands of strategies by. The backward
-// one may pack the steps more tightly than the forward one did, and so be late for no reason.
+// The passes alone, which are quick enough to compare thousands of strategies by. The backward one
+// may pack the steps more tightly than the forward one did, and so be late for no reason.
+//
+// It may also give a later course the cook or oven that a dish needed at the last minute. Waiting
+// outranks lateness, so the later course gives way for as long as that helps.
 pub fn sketch(problem: Problem, strategy: Strategy) -> Layout {
   proved require is_valid_order(problem.tasks, strategy.order)
   claim is_finished(problem, result)
 
-  var layout = lay_out_forward(problem, strategy)
+  var layout = lay_out_backward(problem, strategy, lay_out_forward(problem, strategy))
+  for _ in 1..layout.serve_times.size {
+    invariant is_finished(problem, layout) and has_chosen_ovens(problem, strategy, layout)
+
+    if not (strategy.gives_way and strategy.order.any(at => is_crowded_out(problem, layout, at))) {
+      break
+    }
+
+    fresher = give_way(problem, strategy, layout)
+    if overwait_of(problem, fresher) >= overwait_of(problem, layout) { break }
+    layout = fresher
+  }
+
+  layout
+}
+
+// Whether the task finishes a dish that waits too long, in a course that has another after it.
+fn is_crowded_out(problem: Problem, layout: Layout, at: Size) -> Bool {
+  problem.course_of(at) + 1 < layout.serve_times.size and overwait_at(problem, layout, at) > 0
+}
+
+fn overwait_at(problem: Problem, layout: Layout, at: Size) -> Int {
+  if not problem.finishes_dish(at) { return 0 }
+  dish = problem.meal.dishes[problem.tasks[at].dish]
+  overwait_minutes(dish, layout.places[at].end, layout.serve_times[dish.course])
+}
+
+fn overwait_of(problem: Problem, layout: Layout) -> Int {
+  var minutes = 0
+  for at in 0..problem.tasks.size { minutes += overwait_at(problem, layout, at) }
+  minutes
+}
+
+// Moves each dish that's crowded out to where it's fresh, and pushes back what's in its way.
+fn give_way(problem: Problem, strategy: Strategy, planned: Layout) -> Layout {
+  proved require is_finished(problem, planned) and has_chosen_ovens(problem, strategy, planned)
+  claim is_finished(problem, result) and has_chosen_ovens(problem, strategy, result)
+
+  order = by_start(problem, planned)
+  var layout = problem.base
+  for turn, at in order {
+    var from = planned.places[at].start
+    if is_crowded_out(problem, planned, at) {
+      from = max(fresh_start(problem, planned, at), fresh_start(problem, layout, at))
+    }
+
+    proof soundness.next_in_order(problem, layout, order, turn)
+    layout.book_earliest(problem, at, from, planned.places[at].oven)
+  }
+
+  lay_out_backward(problem, Strategy { ..strategy, order }, layout)
+}
+
+fn lay_out_backward(problem: Problem, strategy: Strategy, take forward: Layout) -> Layout {
+  proved require is_valid_order(problem.tasks, strategy.order)
+    and is_finished(problem, forward)
+    and has_chosen_ovens(problem, strategy, forward)
+  claim is_finished(problem, result) and has_chosen_ovens(problem, strategy, result)
+
+  var layout = forward
   for _, at in reverse strategy.order {
     invariant is_finished(problem, layout) and has_chosen_ovens(problem, strategy, layout)
 

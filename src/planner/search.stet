@@ -150,12 +150,26 @@ pub fn first_guess(problem: Problem) -> Strategy {
   }
 }
 
-// Returns the best strategy that it finds, which is never worse than the one that it's given.
+// Returns the best strategy that it finds. Once a later course has given way, nothing waits too
+// long and there's little to lead the search to a plan that needn't be late. So it looks for that
+// first.
 pub fn improve(problem: Problem, take start: Strategy) -> Strategy {
   proved require is_valid_order(problem.tasks, start.order)
   claim is_valid_order(problem.tasks, result.order)
 
   if start.order.is_empty() { return start }
+  if problem.meal.courses.size == 1 { return wander(problem, start) }
+
+  var found = wander(problem, Strategy { ..start, gives_way: false })
+  if not cost_of(problem, sketch(problem, found)).has_shortfall() { return found }
+  found.gives_way = true
+  wander(problem, found)
+}
+
+// The result is never worse than the strategy that it's given.
+fn wander(problem: Problem, take start: Strategy) -> Strategy {
+  proved require is_valid_order(problem.tasks, start.order)
+  claim is_valid_order(problem.tasks, result.order)
 
   trials = min(trials_per_step * start.order.size, max_placements / problem.tasks.size)
   var current = start, current_cost = cost_of(problem, sketch(problem, start))

@@ -1,5 +1,6 @@
-import ../helpers { bake, before_seven, chop, dinner, dish, seven }
-import ../meal { Count, Heat, Meal, Positive, Step, Task }
+import ../helpers { bake, before_seven, chop, dinner, dish, in_courses, seven }
+import ../meal { Count, Course, Heat, Meal, Positive, Step, Task }
+import ../plan { Plan }
 import ../sample
 import ./layout { lay_out }
 
@@ -51,25 +52,24 @@ fn is_allowed(meal: Meal, tasks: [Task], chosen: [Choice], step: Step, choice: C
   true
 }
 
-// Whether the steps that aren't yet chosen can be done by `serving`, with no dish waiting too long.
-fn can_serve(meal: Meal, tasks: [Task], edit chosen: List<Choice>, serving: Int) -> Bool {
+// Whether the steps that aren't yet chosen can be done by their courses' minutes, with no dish
+// waiting too long.
+fn can_serve(meal: Meal, tasks: [Task], edit chosen: List<Choice>, servings: [Int]) -> Bool {
   task = tasks.get(chosen.size) else return true
-  course = meal.dishes[task.dish]
-  latest = serving - task.step.minutes
+  food = meal.dishes[task.dish]
+  latest = servings[food.course] - task.step.minutes
   var earliest = 0
   if task.position > 0 {
     earliest = chosen[chosen.size - 1].start + tasks[chosen.size - 1].step.minutes
   }
 
-  if task.position + 1 == course.steps.size {
-    earliest = max(earliest, latest - course.wait_minutes)
-  }
+  if task.position + 1 == food.steps.size { earliest = max(earliest, latest - food.wait_minutes) }
 
   for start in earliest..=latest {
     for oven in 0..(if task.step.heat is none { 1 } else { meal.kitchen.ovens.size }) {
       if not is_allowed(meal, tasks, chosen, task.step, Choice { start, oven }) { continue }
       chosen.push(Choice { start, oven })
-      is_found = can_serve(meal, tasks, edit chosen, serving)
+      is_found = can_serve(meal, tasks, edit chosen, servings)
       _ = chosen.pop()
       if is_found { return true }
     }
@@ -106,7 +106,7 @@ test "on small menus, it serves as early as any plan that keeps every wait could
     tasks = meal.tasks()
     var chosen = List<Choice>(), least_late: Int? = none
     for late in 0..=tasks.sum(task => Int(task.step.minutes)) {
-      if can_serve(meal, tasks, edit chosen, 3 + late) {
+      if can_serve(meal, tasks, edit chosen, [3 + late]) {
         least_late = late
         break
       }
@@ -117,10 +117,54 @@ test "on small menus, it serves as early as any plan that keeps every wait could
   }
 }
 
+// Finds minutes for the remaining courses at which no dish waits too long, with the next course as
+// early as it can be, and then the one after it. Time begins `lead` minutes before the serving
+// time.
+fn can_serve_courses(meal: Meal, lead: Int, edit servings: List<Int>) -> Bool {
+  tasks = meal.tasks()
+  var chosen = List<Choice>()
+  if not can_serve(
+    meal,
+    tasks.filter(task => meal.course_of(task) < servings.size),
+    edit chosen,
+    servings,
+  ) {
+    return false
+  }
+
+  course = meal.courses.get(servings.size) else return true
+  turn = if servings.last() is some(last) { last + course.gap_minutes } else { lead }
+  for delay in 0..=tasks.sum(task => Int(task.step.minutes)) {
+    servings.push(turn + delay)
+    if can_serve_courses(meal, lead, edit servings) { return true }
+    _ = servings.pop()
+  }
+
+  false
+}
+
+test "on small menus, each course in turn is as early as any plan that keeps every wait allows" {
+  set_time_limit(120s)
+  seed = each(0..50)
+  var meal = small_meal(seed), rng = random.new(-seed), servings = List<Int>()
+  meal.courses =
+    List.filled_by(rng.between(2, 3), _ => Course { name: "Main", gap_minutes: rng.between(1, 3) })
+
+  for edit each in meal.dishes {
+    (each.course, each.wait_minutes) = (rng.below(meal.courses.size), each.wait_minutes / 2)
+  }
+
+  lead = [2, 4, 8][rng.below(3)]
+  best: List<Int>? = if can_serve_courses(meal, lead, edit servings) { servings } else { none }
+  plan = Plan.new(meal, before_seven(lead))
+  found = plan.serve_times.map(time => (time - plan.made_at) / 60)
+  expect (if plan.overwaits().is_empty() { some(found) } else { none }) == best
+}
+
 // Makes a meal of nine dishes that's known to be possible. Its steps are laid out in a random
 // order, and each dish may then wait ten minutes longer than it did there. Also returns when that
 // began.
-fn possible_meal(seed: Int) -> (Meal, Time) {
+fn possible_meal(seed: Int, course_count: Size = 1) -> (Meal, Time) {
   var rng = random.new(seed)
   dishes = List.filled_by(9, _ => dish("Pie", 0, List.filled_by(rng.between(2, 4), _ => {
     if rng.chance(0.35) {
@@ -130,14 +174,21 @@ fn possible_meal(seed: Int) -> (Meal, Time) {
     }
   })))
 
-  var meal = dinner(3, [3, 2], dishes)
+  var meal = in_courses(dinner(3, [3, 2], dishes), course_count, edit rng)
   problem = Problem.new(meal, before_seven(5000))
   var strategy = first_guess(problem)
   for _ in 0..100 { change(problem, edit strategy, edit rng) }
 
-  places = lay_out(problem, strategy).places
+  Layout { places, serve_times, .. } = lay_out(problem, strategy)
   for at, task in problem.tasks {
-    meal.dishes[task.dish].wait_minutes = (seven - places[at].end) / 60 + 10
+    meal.dishes[task.dish].wait_minutes =
+      (serve_times[meal.course_of(task)] - places[at].end) / 60 + 10
+  }
+
+  // If a course had to give way there, it's asked for that much later.
+  meal.serve_at = serve_times[0]
+  for at in 1..course_count {
+    meal.courses[at].gap_minutes = (serve_times[at] - serve_times[at - 1]) / 60
   }
 
   (meal, places.map(place => place.start).min() else seven)
@@ -147,4 +198,11 @@ test "a full-sized dinner that's known to be possible is planned on time" {
   set_time_limit(120s)
   (meal, began) = possible_meal(each(0..10))
   expect outcome(meal, began) == (0, 0)
+}
+
+test "a full-sized meal in courses that's known to be possible is planned on time" {
+  set_time_limit(120s)
+  (meal, began) = possible_meal(each(0..6), course_count: 3)
+  plan = Plan.new(meal, began)
+  expect plan.overwaits().is_empty() and plan.serve_times == meal.asked_times()
 }
