@@ -384,3 +384,22 @@ test "one course after another gives way" {
   expect course_times(plan) == "19:00 19:45 20:45" and plan.overwaits().is_empty()
   expect plan.holdups.map(each => each.cause) == [:held_back, :needs_oven(0), :needs_oven(1)]
 }
+
+test "time that one course wins back doesn't move another's steps" {
+  meal = three_courses([
+    dish("Soup", 60, [chop(10, hands: 0), chop(10, hands: 0)]),
+    dish("Beef", 0, [bake(100, 180), chop(20, hands: 0)]),
+  ])
+
+  var plan = Plan.new(meal, before_seven(60))
+  plan.mark(2, :started, before_seven(60))
+  expect course_times(plan) == "19:00 20:00 20:40"
+    and start_times(plan) == "18:30 18:40 18:00 19:40"
+
+  problem = Problem.new(plan.meal, before_seven(60))
+  strategy = plan.as_strategy(problem)
+  idling = nudge(problem, strategy, plan.bookings, [0, 600])
+  expect idling.serve_times[1] == plan.serve_times[1] + 600
+  expect hasten(problem, idling).places.map(place => place.start)
+    == plan.bookings.map(booking => booking.slot.start)
+}

@@ -320,12 +320,38 @@ pub fn serve_sooner(problem: Problem, planned: Layout, seconds: Int) -> Outcome 
       gains[course] and sooner.serve_times[course] <= times[course] - seconds
     })
 
-    if gained == gains { return :gained(sooner) }
+    if gained == gains { return :gained(put_back(problem, planned, gains, sooner)) }
     gains = gained
     attempts.push(sooner)
   }
 
   :stuck(attempts)
+}
+
+// The steps of a course that hasn't gained go back toward where they were, unless they had to move.
+fn put_back(problem: Problem, planned: Layout, gains: [Bool], take sooner: Layout) -> Layout {
+  proved require is_finished(problem, sooner)
+  claim is_finished(problem, result) and soundness.is_no_worse(problem, result, old sooner)
+
+  var layout = sooner
+  if not gains.has(false) { return layout }
+  for _, at in reverse by_start(problem, layout) {
+    invariant is_finished(problem, layout) and soundness.is_no_worse(problem, layout, old sooner)
+
+    course = problem.course_of(at)
+    needed_by = if problem.finishes_dish(at) {
+      layout.serve_times[course]
+    } else {
+      layout.places[at + 1].start
+    }
+
+    deadline = min(planned.places[at].end, needed_by)
+    if not gains[course] and deadline > layout.places[at].end {
+      layout.move_later(problem, at, deadline, layout.places[at].oven)
+    }
+  }
+
+  layout
 }
 
 // Moves each unstarted step earlier by this many seconds, or by as many of them as it can. The
