@@ -117,24 +117,27 @@ test "on small menus, it serves as early as any plan that keeps every wait could
   }
 }
 
+fn can_serve_so_far(meal: Meal, servings: [Int]) -> Bool {
+  var chosen = List<Choice>()
+  tasks = meal.tasks().filter(task => meal.course_of(task) < servings.size)
+  can_serve(meal, tasks, edit chosen, servings)
+}
+
 // Finds minutes for the remaining courses at which no dish waits too long, with the next course as
 // early as it can be, and then the one after it. Time begins `lead` minutes before the serving
 // time.
 fn can_serve_courses(meal: Meal, lead: Int, edit servings: List<Int>) -> Bool {
-  tasks = meal.tasks()
-  var chosen = List<Choice>()
-  if not can_serve(
-    meal,
-    tasks.filter(task => meal.course_of(task) < servings.size),
-    edit chosen,
-    servings,
-  ) {
-    return false
+  // Most times are ruled out by the last steps alone, which is far quicker.
+  endings = Meal {
+    ..meal,
+    dishes: meal.dishes.map(each => Dish { ..each, steps: each.steps.last_items(1) }),
   }
+
+  if not (can_serve_so_far(endings, servings) and can_serve_so_far(meal, servings)) { return false }
 
   course = meal.courses.get(servings.size) else return true
   turn = if servings.last() is some(last) { last + course.gap_minutes } else { lead }
-  for delay in 0..=tasks.sum(task => Int(task.step.minutes)) {
+  for delay in 0..=meal.tasks().sum(task => Int(task.step.minutes)) {
     servings.push(turn + delay)
     if can_serve_courses(meal, lead, edit servings) { return true }
     _ = servings.pop()
@@ -145,7 +148,7 @@ fn can_serve_courses(meal: Meal, lead: Int, edit servings: List<Int>) -> Bool {
 
 test "on small menus, each course in turn is as early as any plan that keeps every wait allows" {
   set_time_limit(120s)
-  seed = each(0..50)
+  seed = each(0..200)
   var meal = small_meal(seed), rng = random.new(-seed), servings = List<Int>()
   meal.courses =
     List.filled_by(rng.between(2, 3), _ => Course { name: "Main", gap_minutes: rng.between(1, 3) })
