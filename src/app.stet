@@ -186,7 +186,7 @@ pub fn App.remove(edit self, item: Item) {
 
   @edit_meal((edit edited, edit times) => {
     name = edits.remove(edit edited, item)
-    if item is :dish(dish) { _ = times.dishes.remove(dish) }
+    if item is :dish(dish) { times.remove_dish(dish) }
     if item is :step(dish, position) { _ = times.dishes[dish].remove(position) }
     "{name} is removed."
   })

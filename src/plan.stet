@@ -80,7 +80,8 @@ pub fn Plan.new(meal: Meal, clock: Time) -> Plan {
 }
 
 // Plans a meal that has had a plan before. The search may not find as good a one again, so if
-// carrying on with the earlier schedule does better than starting from scratch, it does that.
+// carrying on with the earlier schedule does better than starting from scratch, even for one
+// course, it does that.
 pub fn Plan.resume(meal: Meal, earlier: Schedule, clock: Time) -> Plan {
   claim if succeeds {
     result.meal == meal and result.made_at == marks.present(meal, clock)
@@ -92,13 +93,15 @@ pub fn Plan.resume(meal: Meal, earlier: Schedule, clock: Time) -> Plan {
   // The earlier plan is made again as it stood, and then brought up to the present.
   problem = Problem.new(meal, marks.present(meal, min(earlier.as_of, clock)))
   (bookings, strategy) = earlier.suggest(problem)
-  nudged = nudge(
-    problem,
-    strategy,
-    bookings,
-    List.filled(meal.dishes.size, max(meal.serve_at - earlier.serve_at, 0)),
-  )
-  carried = build(problem, strategy, hasten(problem, nudged), bookings)
+  slips = earlier.slips(problem)
+  var layout = hasten(problem, nudge(problem, strategy, bookings, slips))
+
+  // A dish that slips with its own course may get in the way of another.
+  if meal.courses.size > 1 and slips.any(slip => slip > 0) {
+    layout = better_of(problem, hasten(problem, nudge(problem, strategy, bookings)), layout)
+  }
+
+  carried = build(problem, strategy, layout, bookings)
     .replanned(Problem.new(meal, fresh.made_at), only_searches_if_worse: false)
   if fresh.cost.can_replace(carried.cost) { fresh } else { carried }
 }
@@ -106,7 +109,8 @@ pub fn Plan.resume(meal: Meal, earlier: Schedule, clock: Time) -> Plan {
 pub fn Plan.schedule(self, as_of: Time) -> Schedule {
   var dishes = List.filled(@meal.dishes.size, List<Slot>())
   for booking in @bookings { dishes[booking.task.dish].push(booking.slot) }
-  Schedule { as_of, serve_at: @serve_times[0], dishes }
+  served_at = @meal.dishes.map(dish => @serve_times[dish.course])
+  Schedule { as_of, serve_at: @serve_times[0], dishes, served_at }
 }
 
 fn build(problem: Problem, strategy: Strategy, layout: Layout, previous: [Booking]) -> Plan {
@@ -332,7 +336,7 @@ fn Plan.replanned(self, problem: Problem, only_searches_if_worse: Bool) -> Plan 
   }
 
   if is_wanting {
-    found = search.improve(problem, strategy)
+    found = search.improve(problem, strategy, to_replace: cost)
     better = lay_out(problem, found)
     better_cost = search.cost_of(problem, better)
     if better_cost.is_plainly_below(cost) and better_cost.can_replace(cost) {

@@ -403,3 +403,41 @@ test "time that one course wins back doesn't move another's steps" {
   expect hasten(problem, idling).places.map(place => place.start)
     == plan.bookings.map(booking => booking.slot.start)
 }
+
+// The flan is due in the oven at 18:30, just as the beef's short turn there ends.
+fn flan_after_beef() -> Plan {
+  meal = three_courses([
+    dish("Flan", 0, [bake(30, 180)]),
+    dish("Beef", 10, [bake(10, 250), chop(50, hands: 0)]),
+  ])
+
+  Plan.new(meal, before_seven(40))
+}
+
+test "neither a replan nor a restart puts a delay on the main course to save the starter" {
+  var plan = flan_after_beef()
+  saved = plan.schedule(plan.made_at)
+  expect course_times(Plan.new(plan.meal, before_seven(35))) == "19:00 20:00 20:40"
+  expect course_times(Plan.resume(plan.meal, saved, before_seven(35))) == "19:05 19:35 20:15"
+  plan.catch_up(before_seven(35))
+  expect course_times(plan) == "19:05 19:35 20:15"
+}
+
+test "each dish slips by as much as its own course is asked for later" {
+  var meal = three_bakes()
+  saved = Plan.new(meal, before_seven(180)).schedule(before_seven(180))
+  meal.courses[2].gap_minutes = 45
+  problem = Problem.new(meal, before_seven(180))
+  expect saved.slips(problem) == [0, 0, 300]
+  expect Schedule { ..saved, served_at: [] }.slips(problem) == [0, 1800, 4500]
+}
+
+test "a meal in courses can be resumed from any schedule" (seed: Int) {
+  var rng = random.new(seed)
+  meal = in_courses(random_dinner(edit rng, 3), 3, edit rng)
+  var schedule = Plan.new(random_dinner(edit rng, 2), before_seven(60)).schedule(odd_time(edit rng))
+  schedule.served_at = List.filled_by(rng.below(5), _ => odd_time(edit rng))
+  clock = before_seven(rng.below(60))
+  (fresh, resumed) = (Plan.new(meal, clock), Plan.resume(meal, schedule, clock))
+  expect resumed.made_at == clock and (resumed == fresh or not fresh.cost.can_replace(resumed.cost))
+}

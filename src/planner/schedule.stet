@@ -5,14 +5,36 @@ import ../meal { Booking, Slot, Task, Time, is_on_calendar }
 import ./layout { Problem, Strategy }
 import ./soundness { is_valid_order }
 
-// `dishes` has a slot for each step of each dish, as things stood at `as_of`.
-pub data Schedule { as_of: Time, serve_at: Time, dishes: List<List<Slot>> }
+// `dishes` has a slot for each step of each dish, as things stood at `as_of`. `served_at` has when
+// each dish was to be served, which still means the same after the courses are edited. If it lacks
+// a dish, as in a file from before there were courses, that was to be served at `serve_at`.
+pub data Schedule {
+  as_of: Time,
+  serve_at: Time,
+  dishes: List<List<Slot>>,
+  served_at: List<Time> = [],
+}
+
 pub Schedule is Json { is_saved = true }
 
 pub fn Schedule.has_possible_times(self) -> Bool {
   is_on_calendar(@as_of)
     and is_on_calendar(@serve_at)
+    and @served_at.all(is_on_calendar)
     and @dishes.all(slots => slots.all(slot => is_on_calendar(slot.start)))
+}
+
+pub fn Schedule.remove_dish(edit self, dish: Size) {
+  _ = @dishes.remove(dish)
+  _ = @served_at.remove(dish)
+}
+
+// For each dish, how much later it's now asked for than it was to be served.
+pub fn Schedule.slips(self, problem: Problem) -> List<Int> {
+  dishes = problem.meal.dishes
+  List.filled_by(dishes.size, at => {
+    max(problem.asked_times[dishes[at].course] - (@served_at.get(at) else @serve_at), 0)
+  })
 }
 
 // Where each task would like to be, and the strategy that takes them in that order.

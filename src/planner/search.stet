@@ -153,26 +153,35 @@ pub fn first_guess(problem: Problem) -> Strategy {
 // Returns the best strategy that it finds. Once a later course has given way, nothing waits too
 // long and there's little to lead the search to a plan that needn't be late. So it looks for that
 // first.
-pub fn improve(problem: Problem, take start: Strategy) -> Strategy {
+// `to_replace` is the cost of the plan that's being followed, if there is one.
+pub fn improve(problem: Problem, take start: Strategy, to_replace: Cost? = none) -> Strategy {
   proved require is_valid_order(problem.tasks, start.order)
   claim is_valid_order(problem.tasks, result.order)
 
   if start.order.is_empty() { return start }
-  if problem.meal.courses.size == 1 { return wander(problem, start) }
+  if problem.meal.courses.size == 1 { return wander(problem, start, none) }
 
-  var found = wander(problem, Strategy { ..start, gives_way: false })
+  var found = wander(problem, Strategy { ..start, gives_way: false }, to_replace)
   if not cost_of(problem, sketch(problem, found)).has_shortfall() { return found }
   found.gives_way = true
-  wander(problem, found)
+  wander(problem, found, to_replace)
 }
 
-// The result is never worse than the strategy that it's given.
-fn wander(problem: Problem, take start: Strategy) -> Strategy {
+// A strategy's cost, after whether it's barred from replacing the plan that's being followed.
+fn rank(problem: Problem, strategy: Strategy, to_replace: Cost?) -> (Bool, Cost) {
+  proved require is_valid_order(problem.tasks, strategy.order)
+
+  cost = cost_of(problem, sketch(problem, strategy))
+  (to_replace is some(other) and not cost.can_replace(other), cost)
+}
+
+// The result never ranks below the strategy that it's given.
+fn wander(problem: Problem, take start: Strategy, to_replace: Cost?) -> Strategy {
   proved require is_valid_order(problem.tasks, start.order)
   claim is_valid_order(problem.tasks, result.order)
 
   trials = min(trials_per_step * start.order.size, max_placements / problem.tasks.size)
-  var current = start, current_cost = cost_of(problem, sketch(problem, start))
+  var current = start, current_cost = rank(problem, start, to_replace)
   var best = start, best_cost = current_cost
   var history = List.filled(1 + trials / 400, current_cost), rng = random.new(1)
   for trial in 0..trials {
@@ -182,7 +191,7 @@ fn wander(problem: Problem, take start: Strategy) -> Strategy {
     // Some improvements take two changes, of which either alone is a step backward.
     while rng.below(3) == 0 { change(problem, edit candidate, edit rng) }
 
-    cost = cost_of(problem, sketch(problem, candidate))
+    cost = rank(problem, candidate, to_replace)
     if cost < best_cost { (best, best_cost) = (candidate, cost) }
 
     edit earlier_cost = history[trial % history.size]

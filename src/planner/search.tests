@@ -1,4 +1,4 @@
-import ../helpers { bake, before_seven, chop, dinner, dish, in_courses, seven }
+import ../helpers { bake, before_seven, chop, dinner, dish, in_courses, seven, three_courses }
 import ../meal { Count, Course, Heat, Meal, Positive, Step, Task }
 import ../plan { Plan }
 import ../sample
@@ -24,6 +24,19 @@ test "dinner is held back for a dish that can't wait" {
 test "if two dishes both have to be last, the one that waits does so as briefly as it can" {
   dishes = [dish("Souffle", 0, [bake(20, 190)]), dish("Toast", 0, [bake(5, 250)])]
   expect outcome(dinner(0, [2], dishes), before_seven(300)) == (5, 0)
+}
+
+test "the first course comes first, unless that would make another later than it is" {
+  meal = three_courses([
+    dish("Flan", 0, [bake(30, 180)]),
+    dish("Beef", 10, [bake(10, 250), chop(50, hands: 0)]),
+  ])
+
+  problem = Problem.new(meal, before_seven(30))
+  followed = Cost { overwait_minutes: 0, late_seconds: [600, 1200, 1200], awkwardness: 0 }
+  (to_replace, late_seconds) = each((none, [0, 1800, 1800]), (some(followed), [600, 600, 600]))
+  found = improve(problem, first_guess(problem), to_replace)
+  expect cost_of(problem, lay_out(problem, found)).late_seconds == late_seconds
 }
 
 // The rest of this file is a slow model, which tries every minute and oven for every step.
