@@ -15,7 +15,7 @@ const notice_seconds = 300
 pub table Screen | title: Str  | key: Char | hint: Str {
   plan           | "Plan"      | '1'       | "↑ ↓ choose a step. ▸ is underway, ✓ is done and ▼ is now."
   countdown      | "Countdown" | '2'       | "↑ ↓ ← → choose the step to mark."
-  menu           | "Menu"      | '3'       | "[ and ] move a step. C clears every mark, for another service."
+  menu           | "Menu"      | '3'       | "[ and ] move a step or a dish. C clears every mark, for another service."
 }
 
 // A start that waits for a second press. `at` is a position in the plan's bookings.
@@ -48,9 +48,10 @@ pub type App {
     rules.leaves_started_steps_alone(old @plan.meal, @plan.meal)
   }
 
-  // No step stays put off for a later dinner than this one. An undo gives back both together.
-  claim every pub method except [undo] {
-    if rules.is_served_earlier(old @plan.meal, @plan.meal) { rules.has_no_put_off(@plan.meal) }
+  // No step stays put off for a later time than its dish is asked for. An undo gives back both
+  // together, and `remove`, which may renumber the dishes, has its own claim.
+  claim every pub method except [undo, remove] {
+    rules.leaves_no_stale_put_off(old @plan.meal, @plan.meal)
   }
 
 pub fn App.new(take plan: Plan, take local: Zone) -> App {
@@ -181,20 +182,34 @@ fn App.show_item(edit self, item: Item) {
 }
 
 pub fn App.remove(edit self, item: Item) {
-  claim rules.leaves_started_steps_alone(old @plan.meal, @plan.meal)
+  claim (rules.leaves_started_steps_alone(old @plan.meal, @plan.meal)
+      and rules.leaves_no_stale_put_off(old @plan.meal, @plan.meal))
     or (item is :dish(dish) and rules.drops_dish(old @plan.meal, @plan.meal, dish))
 
   @edit_meal((edit edited, edit times) => {
+    before = copy edited
     name = edits.remove(edit edited, item)
+    if item is :course(_) {
+      return wording.edited("{wording.short_name(name)} is removed.", before, edited)
+    }
+
     if item is :dish(dish) { times.remove_dish(dish) }
     if item is :step(dish, position) { _ = times.dishes[dish].remove(position) }
     "{name} is removed."
   })
 }
 
-pub fn App.move_step(edit self, item: Item, offset: Int) {
+// Moves a step within its dish, or a dish to another course.
+pub fn App.move_item(edit self, item: Item, offset: Int) {
   var moved = item
   @edit_meal((edit edited, edit _times) => {
+    if item is :dish(dish) {
+      before = copy edited
+      edits.move_dish(edit edited, dish, offset)
+      course = wording.short_name(edited.courses[edited.dishes[dish].course].name)
+      return wording.edited("The dish is moved to {course}.", before, edited)
+    }
+
     moved = edits.move_step(edit edited, item, offset)
     "The step is moved."
   })
@@ -217,13 +232,22 @@ pub fn App.open_form(edit self, item: Item) {
   }
 }
 
-pub fn App.add_dish(edit self) { @form = forms.for_new_dish(@plan.meal) }
+// The new course goes after this item's, or first if the item is above them all.
+pub fn App.add_course(edit self, item: Item) {
+  at = edits.course_of(@plan.meal, item).map(course => course + 1) else 0
+  @form = forms.for_new_course(@plan.meal, at)
+}
+
+// The new dish joins this item's course, or else the first.
+pub fn App.add_dish(edit self, item: Item) {
+  @form = forms.for_new_dish(@plan.meal, edits.course_of(@plan.meal, item) else 0)
+}
 
 // The new step goes after this step, or at the end of this dish.
 pub fn App.add_step(edit self, item: Item) {
   meal = @plan.meal
   match item {
-    :serving | :kitchen => @refuse("Choose a dish first, or press n for a new one.")
+    :serving | :kitchen | :course(_) => @refuse("Choose a dish first, or press n for a new one.")
     :dish(dish) => @form = forms.for_new_step(meal, dish, meal.dishes[dish].steps.size)
     :step(dish, position) => @form = forms.for_new_step(meal, dish, position + 1)
   }
@@ -239,8 +263,7 @@ pub fn App.accept_form(edit self) -> Text? {
 
   {
     form.apply(edit edited, @local)
-    cancelled = @plan.meal.count_put_offs() - edited.count_put_offs()
-    @adopt(edited, times, wording.saved(form.title, cancelled))
+    @adopt(edited, times, wording.edited("{form.title} is saved.", @plan.meal, edited))
   } catch e {
     @form = Form {
       ..form,

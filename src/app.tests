@@ -259,3 +259,62 @@ test "whatever is marked, moving dinner changes only the put-offs, and only if i
   app.undo()
   expect app.plan.meal == before
 }
+
+// When a dish is asked for, in minutes after the serving time.
+fn minutes_to(meal: Meal, dish: Size) -> Int {
+  meal.courses[1..meal.dishes[dish].course + 1].sum(course => Int(course.gap_minutes))
+}
+
+test "whatever is marked, editing the courses changes only the put-offs of dishes that come earlier" (
+  presses: List<(u8, Mark)>,
+  changes: List<(u8, u8, u8)>,
+) {
+  var meal = helpers.three_bakes()
+  meal.kitchen.ovens = [1, 1]
+  var app = App.new(Plan.new(meal, before_seven(30)), Zone.new_utc())
+  for (at, mark) in presses.first_items(6) { app.press(at % 3, mark) }
+
+  for (kind, at, minutes) in changes.first_items(6) {
+    (before, course) = (app.plan.meal, at % app.plan.meal.courses.size)
+    match kind % 4 {
+      0 => app.move_item(:dish(at % 3), if minutes % 2 == 0 { -1 } else { 1 })
+      1 => app.remove(:course(course))
+      2 => if course > 0 { app.answer(:course(course), 1, "{1 + minutes % 60}") }
+      else => {
+        app.add_course(if minutes % 2 == 0 { :serving } else { :course(course) })
+        if edit app.form is some(form) { form.fields[0].value = "Cheese" }
+        expect app.accept_form() is none
+      }
+    }
+
+    after = app.plan.meal
+    for task in before.tasks() {
+      is_earlier = minutes_to(after, task.dish) < minutes_to(before, task.dish)
+      expect after.dishes[task.dish].steps[0].progress
+        == if is_earlier and task.step.progress is :put_off(_) {
+          :waiting
+        } else {
+          task.step.progress
+        }
+    }
+
+    if after == before { continue }
+    expect app.notice?.text.contains("cancelled")
+      == (after.count_put_offs() < before.count_put_offs())
+  }
+}
+
+test "during a tight service, renaming a course or adding one at the end makes none later" {
+  set_time_limit(120s)
+  var rng = random.new(each(0..3))
+  meal = in_courses(long_sample(9, [3]), 3, edit rng)
+  var app = App.new(Plan.new(meal, before_seven(100)), Zone.new_utc())
+  for _ in 0..4 { app.follow_plan() }
+
+  before = app.plan
+  app.answer(:course(1), 0, "Fish")
+  expect costs_no_more_than(0, before, app.plan)
+  app.add_course(:course(2))
+  if edit app.form is some(form) { form.fields[0].value = "Speeches" }
+  expect app.accept_form() is none and costs_no_more_than(0, before, app.plan)
+}

@@ -5,14 +5,22 @@ import zone { Zone }
 import ./calendar
 import ./edits { Item }
 import ./marks
-import ./meal { Count, Dish, Heat, Kitchen, Meal, Positive, Step, Time, max_number }
+import ./meal { Count, Course, Dish, Heat, Kitchen, Meal, Positive, Step, Time, max_number }
 import ./rules
 import ./wording
 
 pub data Field { label: Text, value: Text = "", hint: Text = "" }
 
-// A new step is inserted at its position when the form is accepted, and a new dish goes last.
-pub data Form { item: Item, is_new: Bool, title: Text, fields: List<Field>, problem: Text = "" }
+// A new step or course is inserted at its position when the form is accepted. A new dish goes last,
+// and joins `course`.
+pub data Form {
+  item: Item,
+  is_new: Bool,
+  title: Text,
+  fields: List<Field>,
+  course: Size = 0,
+  problem: Text = "",
+}
 
 pub data InvalidField { at: Size, message: Text }
 
@@ -20,6 +28,7 @@ pub fn for_item(meal: Meal, item: Item, local: Zone, now: Time) -> Form {
   (title, fields) = match item {
     :serving => ("Serving time", serving_fields(meal, local, now))
     :kitchen => ("Kitchen", kitchen_fields(meal.kitchen))
+    :course(at) => ("Course", course_fields(meal.courses[at], at))
     :dish(dish) => ("Dish", dish_fields(meal.dishes[dish]))
     :step(dish, position) => {
       step = meal.dishes[dish].steps[position]
@@ -31,9 +40,25 @@ pub fn for_item(meal: Meal, item: Item, local: Zone, now: Time) -> Form {
   Form { item, is_new: false, title, fields }
 }
 
-pub fn for_new_dish(meal: Meal) -> Form {
+pub fn for_new_course(meal: Meal, at: Size) -> Form {
+  title: Text = if at == 0 {
+    "New first course"
+  } else {
+    "New course after {meal.courses[at - 1].name}"
+  }
+
+  Form { item: :course(at), is_new: true, title, fields: course_fields(Course { name: "" }, at) }
+}
+
+pub fn for_new_dish(meal: Meal, course: Size) -> Form {
   fields = dish_fields(Dish { name: "", wait_minutes: 10 })
-  Form { item: :dish(meal.dishes.size), is_new: true, title: "New dish", fields }
+  title: Text = if meal.courses.size == 1 {
+    "New dish"
+  } else {
+    "New dish for {meal.courses[course].name}"
+  }
+
+  Form { item: :dish(meal.dishes.size), is_new: true, title, fields, course }
 }
 
 pub fn for_new_step(meal: Meal, dish: Size, position: Size) -> Form {
@@ -60,6 +85,13 @@ fn kitchen_fields(kitchen: Kitchen) -> List<Field> {
   ]
 }
 
+// The first course takes the serving time, so it isn't asked for a gap.
+fn course_fields(course: Course, at: Size) -> List<Field> {
+  name = Field { label: "Name", value: course.name }
+  gap = Field { label: "Gap", value: "{course.gap_minutes}", hint: "minutes" }
+  if at == 0 { [name] } else { [name, gap] }
+}
+
 fn dish_fields(dish: Dish) -> List<Field> {
   [
     Field { label: "Name", value: dish.name },
@@ -81,11 +113,12 @@ fn step_fields(step: Step) -> List<Field> {
 pub fn Form.apply(self, edit meal: Meal, local: Zone) {
   // A new step that's put ahead of a started one is out of turn, so it can't be planned.
   claim if succeeds and marks.are_in_turn(meal) { rules.leaves_started_steps_alone(old meal, meal) }
+  claim if succeeds { rules.leaves_no_stale_put_off(old meal, meal) }
   claim if succeeds {
-    if @item is :serving {
-      rules.moves_dinner(old meal, meal)
+    if @item is :serving | :course(_) {
+      rules.only_cancels_put_offs(old meal, meal)
     } else {
-      meal.serve_at == old meal.serve_at
+      (meal.serve_at, meal.courses) == (old meal.serve_at, old meal.courses)
     }
   }
 
@@ -96,9 +129,19 @@ pub fn Form.apply(self, edit meal: Meal, local: Zone) {
       edits.move_dinner(edit meal, calendar.at(local, date, time))
     }
     :kitchen => meal.kitchen = @kitchen(meal)
+    :course(at) => {
+      var course = if @is_new { Course { name: "" } } else { meal.courses[at] }
+      course.name = @name()
+      if at > 0 { course.gap_minutes = @number(1, @text(1), 1) }
+      if @is_new { return edits.add_course(edit meal, at, course) }
+      edits.change_course(edit meal, at, course)
+    }
     :dish(at) => {
       (name, wait_minutes) = (@name(), @number(1, @text(1), 0))
-      if @is_new { return meal.dishes.push(Dish { name, wait_minutes }) }
+      if @is_new {
+        return meal.dishes.push(Dish { name, wait_minutes, course: @course })
+      }
+
       edit dish = meal.dishes[at]
       (dish.name, dish.wait_minutes) = (name, wait_minutes)
     }

@@ -130,7 +130,7 @@ test "a dish whose removal was undone isn't lost to a save that failed partway" 
   on_machine(() => {
     process = open("", "On time")
     set_disk_fault(:error_after(1))  // The file is replaced, and then its folder can't be synced.
-    press(process, "3\x1b[B\x1b[Bx", "Not saved")
+    press(process, "3\x1b[B\x1b[B\x1b[Bx", "Not saved")
     press(process, "u", "Undone: Roast beef is removed.")
 
     set_disk_fault(:ok)

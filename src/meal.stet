@@ -38,8 +38,10 @@ pub data Step {
 // position in the meal's courses.
 pub data Dish { name: Text, wait_minutes: Count, steps: List<Step> = [], course: Size = 0 }
 
+pub const usual_gap_minutes = 30
+
 // The gap is after the course before it, so the first course's isn't used.
-pub data Course { name: Text, gap_minutes: Positive = 30 }
+pub data Course { name: Text, gap_minutes: Positive = usual_gap_minutes }
 
 // The first course is asked for at `serve_at`.
 pub data Meal {

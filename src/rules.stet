@@ -407,7 +407,8 @@ spec fn has_started_steps_of(meal: Meal, other: Meal) -> Bool {
 pub spec fn drops_dish(before: Meal, after: Meal, dish: Int) -> Bool {
   0 <= dish < before.dishes.size
     and after.dishes == before.dishes.without(dish)
-    and (after.serve_at, after.kitchen) == (before.serve_at, before.kitchen)
+    and (after.serve_at, after.kitchen, after.courses)
+      == (before.serve_at, before.kitchen, before.courses)
 }
 
 pub spec fn clears_marks(before: Meal, after: Meal) -> Bool {
@@ -416,24 +417,27 @@ pub spec fn clears_marks(before: Meal, after: Meal) -> Bool {
   }
 }
 
-// The serving time is shown and entered in whole minutes, though a file may give it seconds.
-pub spec fn is_served_earlier(before: Meal, after: Meal) -> Bool {
-  after.serve_at.floor_div(60) < before.serve_at.floor_div(60)
+// Times are shown and entered in whole minutes, though a file may give them seconds.
+pub spec fn is_asked_earlier(before: Meal, after: Meal, dish: Int) -> Bool {
+  (some(was), some(is_now)) = (before.dishes.get(dish), after.dishes.get(dish)) else return false
+  after.asked_at(is_now.course).floor_div(60) < before.asked_at(was.course).floor_div(60)
 }
 
-pub spec fn has_no_put_off(meal: Meal) -> Bool {
-  every dish in meal.dishes {
-    every step in dish.steps { step.progress is not :put_off(_) }
+pub spec fn leaves_no_stale_put_off(before: Meal, after: Meal) -> Bool {
+  every at, dish in after.dishes {
+    if is_asked_earlier(before, after, at) {
+      every step in dish.steps { step.progress is not :put_off(_) }
+    }
   }
 }
 
-// An earlier dinner cancels every put-off. No other step changes.
-pub spec fn moves_dinner(before: Meal, after: Meal) -> Bool {
+// A dish that's asked for earlier loses its put-offs. No other step changes.
+pub spec fn only_cancels_put_offs(before: Meal, after: Meal) -> Bool {
   after.kitchen == before.kitchen
     and after.dishes.size == before.dishes.size
     and every at, dish in before.dishes {
       after.dishes[at].steps.size == dish.steps.size and every position, step in dish.steps {
-        is_cancelled = is_served_earlier(before, after) and step.progress is :put_off(_)
+        is_cancelled = is_asked_earlier(before, after, at) and step.progress is :put_off(_)
         after.dishes[at].steps[position]
           == if is_cancelled { Step { ..step, progress: :waiting } } else { step }
       }

@@ -48,13 +48,18 @@ pub fn other_oven(planned: Size, other: Size, late_seconds: Int) -> Text {
     + "Press s again to use it."
 }
 
-pub fn saved(title: Str, put_offs_cancelled: Int) -> Text {
-  match put_offs_cancelled {
-    0 => "{title} is saved."
-    1 => "{title} is saved. The put-off is cancelled."
-    else => "{title} is saved. {put_offs_cancelled} put-offs are cancelled."
+// What an edit did, and then how many put-offs that cancelled.
+pub fn edited(summary: Str, before: Meal, after: Meal) -> Text {
+  cancelled = before.count_put_offs() - after.count_put_offs()
+  match cancelled {
+    0 => summary
+    1 => "{summary} The put-off is cancelled."
+    else => "{summary} {cancelled} put-offs are cancelled."
   }
 }
+
+// Cuts a course's name, so that there's room on its row for what's said of it.
+pub fn short_name(name: Str) -> Text { tui.truncate(name, 24) }
 
 // The screen's time, `now`, stands still for as long as the computer's clock is behind it.
 pub fn stopped_timers(local: Zone, now: Time, clock_time: Time) -> Text? {
@@ -67,15 +72,32 @@ pub fn stopped_timers(local: Zone, now: Time, clock_time: Time) -> Text? {
   "The clock was set back. The timers are stopped until {until}."
 }
 
-// This rounds as `span` does, so that the time and the delay agree.
-pub fn serving_clock(plan: Plan, local: Zone) -> Text {
-  late = plan.late_seconds(0)
-  clock(local, plan.meal.serve_at + if late < 60 { late } else { late.round_up(60) })
+// When a course is planned for. This rounds as `span` does, so that the time and the delay agree.
+pub fn serving_time(plan: Plan, course: Size) -> Time {
+  late = plan.late_seconds(course)
+  plan.serve_times[course] + if late < 60 { 0 } else { late.round_up(60) - late }
+}
+
+pub fn serving_clock(plan: Plan, local: Zone, course: Size) -> Text {
+  clock(local, serving_time(plan, course))
+}
+
+// A time has its date too, if that isn't the serving time's.
+pub fn asked_and_planned(plan: Plan, local: Zone, course: Size) -> Text {
+  day = calendar.date_of(local, plan.meal.serve_at)
+  times = [plan.serve_times[course] - plan.late_seconds(course), serving_time(plan, course)].map(
+    time => {
+      pattern = if calendar.date_of(local, time) == day { "%H:%M" } else { "%-d %b %H:%M" }
+      local.format(pattern, Moment.from_seconds(time))
+    }
+  )
+
+  "asked {times[0]}, planned {times[1]}"
 }
 
 pub fn verdict(plan: Plan, local: Zone) -> Text {
   is_ready = plan.bookings.all(booking => booking.task.step.progress is :done(_))
-  serving = serving_clock(plan, local)
+  serving = serving_clock(plan, local, 0)
   if plan.bookings.is_empty() { return "There's nothing to cook yet. Press 3 for the menu." }
   if plan.late_seconds(0) == 0 {
     return if is_ready { "Everything is ready for {serving}." } else { "On time for {serving}." }

@@ -220,7 +220,7 @@ fn draw_axis(edit frame: Frame, plan: Plan, local: Zone, view: Viewpoint, window
     frame.put(
       window.column(plan.serve_times[0]) - 6,
       0,
-      " {wording.serving_clock(plan, local)}╷",
+      " {wording.serving_clock(plan, local, 0)}╷",
       style,
     )
   }

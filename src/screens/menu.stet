@@ -14,11 +14,12 @@ pub fn show(edit app: App) {
 
   item = items[app.menu_row]
   if ui.is_pressed(:enter, help: "edit") { app.open_form(item) }
-  if ui.is_pressed(:char('n'), help: "new dish") { app.add_dish() }
+  if ui.is_pressed(:char('n'), help: "new dish") { app.add_dish(item) }
+  if ui.is_pressed(:char('c'), help: "course") { app.add_course(item) }
   if ui.is_pressed(:char('a'), help: "add step") { app.add_step(item) }
   if ui.is_pressed(:char('x'), help: "remove") { app.remove(item) }
-  if ui.is_pressed(:char('[')) { app.move_step(item, -1) }
-  if ui.is_pressed(:char(']')) { app.move_step(item, 1) }
+  if ui.is_pressed(:char('[')) { app.move_item(item, -1) }
+  if ui.is_pressed(:char(']')) { app.move_item(item, 1) }
   if ui.is_pressed(:char('C')) { app.clear_marks() }
 }
 
@@ -35,6 +36,13 @@ fn line(app: App, item: Item) {
       who: Text = if cooks.is_empty() { "no cooks" } else { cooks.join(", ") }
       ovens: Text = if racks.is_empty() { "no ovens" } else { "oven racks: {racks}" }
       columns("Kitchen", "{who} · {ovens}", palette.strong)
+    }
+    :course(at) => {
+      course = meal.courses[at]
+      var times = wording.asked_and_planned(app.plan, app.local, at)
+      if at > 0 { times += ", gap {course.gap_minutes} min" }
+      style = if app.plan.late_seconds(at) > 0 { palette.alarm } else { palette.good }
+      columns("── {course.name}", times, style)
     }
     :dish(at) => {
       dish = meal.dishes[at]
