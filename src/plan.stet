@@ -470,6 +470,26 @@ pub fn Plan.can_spare(self, oven: Size, at: Size) -> Bool {
 
 pub fn Plan.late_seconds(self, course: Size) -> Int { @cost.late_seconds[course] }
 
+// The first course that's still to come, or the last if none is. Those after it are to come too.
+pub fn Plan.next_course(self, now: Time) -> Size {
+  for course in 0..@serve_times.size {
+    if @is_to_come(course, now) { return course }
+  }
+
+  @serve_times.size - 1
+}
+
+pub fn Plan.is_to_come(self, course: Size, now: Time) -> Bool {
+  @serve_times[course] > now or @bookings.any(booking => {
+    @meal.course_of(booking.task) == course and booking.task.step.progress is not :done(_)
+  })
+}
+
+// The course that the holdups explain, unless every one is on time.
+pub fn Plan.held_up_course(self) -> Size? {
+  @holdups.last().map(last => @meal.course_of(@bookings[last.task].task))
+}
+
 // The position of each dish that will wait longer than it can, and by how many minutes.
 pub fn Plan.overwaits(self) -> List<(Size, Int)> {
   // No dish goes a minute past its limit without a warning.

@@ -65,7 +65,7 @@ fn notice(edit app: App) {
 }
 
 fn header(edit app: App) {
-  dinner = app.local.format("%a %-d %b %H:%M", Moment.from_seconds(app.plan.meal.serve_at))
+  course = app.plan.meal.courses[app.plan.next_course(app.now)]
   now = app.local.format("%a %H:%M:%S", Moment.from_seconds(app.now))
   ui.row(padding: (1, 0), () => {
     for screen in Screen.all {
@@ -74,20 +74,44 @@ fn header(edit app: App) {
       if ui.is_pressed(:char(screen.key)) { app.go_to(screen) }
     }
 
-    ui.spacer()
-    ui.label("Dinner {dinner}  ", style: palette.muted)
+    ui.label(course.name, style: palette.muted, align: :right, width: :fill)
+    ui.label(" {wording.heading_time(app.plan, app.local, app.now)}  ", style: palette.muted)
     ui.label("Now {now}", style: palette.strong)
   })
 }
 
-fn status(app: App) {
-  style = if app.plan.late_seconds(0) > 0 { palette.alarm } else { palette.good }
-  ui.column(height: :at_most(4), padding: (1, 0), () => {
-    ui.styled_text([
-      Run { text: wording.verdict(app.plan, app.local), style },
-      Run { text: " {wording.holdups(app.plan, app.local)}", style: Style {} },
-    ])
+fn forecasts(app: App, next: Size) {
+  ui.with_size(height: :fit, (columns, _) => {
+    for row in wording.forecasts(app.plan, app.local, next, columns) {
+      ui.row(gap: 1, () => {
+        for each in row { ui.label(each.text, style: palette.lateness(each.is_late)) }
+      })
+    }
   })
+}
+
+fn status(app: App) {
+  plan = app.plan
+  next = plan.next_course(app.now)
+  explanation = wording.explanation(plan, app.local, next)
+  if plan.meal.courses.size > 1
+      and plan.is_to_come(next, app.now)
+      and not plan.bookings.is_empty() {
+    ui.column(padding: (1, 0), () => forecasts(app, next))
+    if not explanation.is_empty() {
+      ui.column(height: :at_most(4), padding: (1, 0), () => ui.text(explanation))
+    }
+  } else {
+    ui.column(height: :at_most(4), padding: (1, 0), () => {
+      ui.styled_text([
+        Run {
+          text: wording.verdict(plan, app.local),
+          style: palette.lateness(plan.late_seconds(next) > 0),
+        },
+        Run { text: " {explanation}", style: Style {} },
+      ])
+    })
+  }
 
   if wording.overwaits(app.plan) is some(warning) {
     ui.column(height: :at_most(2), padding: (1, 0), () => ui.text(warning, style: palette.caution))

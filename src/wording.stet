@@ -95,23 +95,93 @@ pub fn asked_and_planned(plan: Plan, local: Zone, course: Size) -> Text {
   "asked {times[0]}, planned {times[1]}"
 }
 
+fn course_name(plan: Plan, course: Size) -> Text { short_name(plan.meal.courses[course].name) }
+
+// A lone course is headed with the time that was asked for, and one of several with its planned
+// time.
+pub fn heading_time(plan: Plan, local: Zone, now: Time) -> Text {
+  is_lone = plan.meal.courses.size == 1
+  time = if is_lone { plan.meal.serve_at } else { serving_time(plan, plan.next_course(now)) }
+  has_date = is_lone or calendar.date_of(local, time) != calendar.date_of(local, now)
+  local.format(if has_date { "%a %-d %b %H:%M" } else { "%H:%M" }, Moment.from_seconds(time))
+}
+
+// How the last course stands, for when there's no other to speak of.
 pub fn verdict(plan: Plan, local: Zone) -> Text {
+  last = plan.serve_times.size - 1
   is_ready = plan.bookings.all(booking => booking.task.step.progress is :done(_))
-  serving = serving_clock(plan, local, 0)
+  serving = serving_clock(plan, local, last)
   if plan.bookings.is_empty() { return "There's nothing to cook yet. Press 3 for the menu." }
-  if plan.late_seconds(0) == 0 {
+  if plan.late_seconds(last) == 0 {
     return if is_ready { "Everything is ready for {serving}." } else { "On time for {serving}." }
   }
 
-  "Dinner {if is_ready { "was" } else { "will be" }} {span(plan.late_seconds(0))} late, at {serving}."
+  tense = if is_ready { "was" } else { "will be" }
+  "{course_name(plan, last)} {tense} {span(plan.late_seconds(last))} late, at {serving}."
 }
 
-// The root of the delay, and then one sentence for each kind of wait that passes it on.
-pub fn holdups(plan: Plan, local: Zone) -> Text {
+pub data Forecast { text: Text, is_late: Bool }
+
+// How late each course will be from `next` on, in two rows at most. If they don't all fit, it gives
+// the first that's late, or else the next, and the last.
+pub fn forecasts(plan: Plan, local: Zone, next: Size, columns: Size) -> List<List<Forecast>> {
+  last = plan.serve_times.size - 1
+  var rows = List<List<Forecast>>(), room = 0
+  for course in next..=last {
+    each = forecast(plan, local, course)
+    width = tui.display_width(each.text)
+    if width > room {
+      if rows.size == 2 { break }
+      rows.push([])
+      room = columns
+    }
+
+    rows[rows.size - 1].push(each)
+    room -= width + 1
+    if course == last { return rows }
+  }
+
+  first = List
+      .filled_by(last - next, offset => Size(next + offset))
+      .first_where(course => plan.late_seconds(course) > 0)
+    else next
+  more = Forecast { text: "…", is_late: plan.late_seconds(first) > 0 }
+  [[forecast(plan, local, first), more], [forecast(plan, local, last)]]
+}
+
+fn forecast(plan: Plan, local: Zone, course: Size) -> Forecast {
+  late = plan.late_seconds(course)
+  state: Text = if late == 0 { "on time for" } else { "{span(late)} late, at" }
+  text = "{course_name(plan, course)} {state} {serving_clock(plan, local, course)}."
+  Forecast { text, is_late: late > 0 }
+}
+
+// What holds up the courses from `next` on: the holdups of one of them, or else the late course
+// that they follow.
+pub fn explanation(plan: Plan, local: Zone, next: Size) -> Text {
+  held_up = plan.held_up_course() else return ""
+  if held_up < next {
+    late = span(plan.late_seconds(next - 1))
+    origin: Text = if held_up < next - 1 { " because of {course_name(plan, held_up)}" } else { "" }
+    return "{course_name(plan, next)} follows {course_name(plan, next - 1)}, which was {late} late{origin}."
+  }
+
+  // A course that's held back is named as its holdup is explained.
+  if plan.meal.courses.size == 1 or plan.holdups[0].cause is :held_back {
+    return holdups(plan, local, held_up)
+  }
+
+  "{course_name(plan, held_up)} is held up. {holdups(plan, local, held_up)}"
+}
+
+// The root of the delay, and then one sentence for each kind of wait that passes it on. That's
+// about a step of the course itself, if one waits in that way.
+fn holdups(plan: Plan, local: Zone, course: Size) -> Text {
   var sentences = List<Text>()
   for kind in plan.holdups.group_by(holdup => kind_of(holdup)).values() {
+    own = kind.first_where(holdup => plan.meal.course_of(plan.bookings[holdup.task].task) == course)
     more = if kind.size > 1 { " (and {kind.size - 1} more)" } else { "" }
-    sentences.push("{explain(plan, local, kind[0])}{more}.")
+    sentences.push("{explain(plan, local, course, own else kind[0])}{more}.")
   }
 
   sentences.join(" ")
@@ -125,7 +195,7 @@ fn kind_of(holdup: Holdup) -> Int {
   }
 }
 
-fn explain(plan: Plan, local: Zone, holdup: Holdup) -> Text {
+fn explain(plan: Plan, local: Zone, course: Size, holdup: Holdup) -> Text {
   Booking { task, slot } = plan.bookings[holdup.task]
   dish = plan.meal.dishes[task.dish]
   overrun = slot.end - slot.start - task.step.seconds()
@@ -138,7 +208,8 @@ fn explain(plan: Plan, local: Zone, holdup: Holdup) -> Text {
       left = dish.steps[task.position..].sum(step => step.seconds())
       "has yet to start, with {span(left)} to go on that dish"
     }
-    :held_back => return "Dinner is held back to keep {dish.name} from waiting too long"
+    :held_back =>
+      return "{course_name(plan, course)} is held back to keep {dish.name} from waiting too long"
     :needs_cook(_) => "waits for a cook"
     :needs_oven(other) => "waits for the oven that {dish_name(plan, other)} is in"
   }

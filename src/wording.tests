@@ -2,7 +2,7 @@ import ./helpers { bake, before_seven, chop, dinner, dish }
 import ./meal { Count, Step }
 
 fn report(plan: Plan) -> Text {
-  "{verdict(plan, Zone.new_utc())} {holdups(plan, Zone.new_utc())}"
+  "{verdict(plan, Zone.new_utc())} {explanation(plan, Zone.new_utc(), 0)}"
 }
 
 fn pie(minutes_left: Int) -> Plan {

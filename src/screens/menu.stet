@@ -41,8 +41,7 @@ fn line(app: App, item: Item) {
       course = meal.courses[at]
       var times = wording.asked_and_planned(app.plan, app.local, at)
       if at > 0 { times += ", gap {course.gap_minutes} min" }
-      style = if app.plan.late_seconds(at) > 0 { palette.alarm } else { palette.good }
-      columns("── {course.name}", times, style)
+      columns("── {course.name}", times, palette.lateness(app.plan.late_seconds(at) > 0))
     }
     :dish(at) => {
       dish = meal.dishes[at]

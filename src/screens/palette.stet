@@ -9,6 +9,10 @@ pub const good = Style { color: :green, bold: true }
 pub const caution = Style { color: :yellow, bold: true }
 pub const alarm = Style { color: :red, bold: true }
 
+pub fn lateness(is_late: Bool) -> Style {
+  if is_late { alarm } else { good }
+}
+
 const dish_colors: [u8; 10] = [174, 179, 111, 209, 108, 80, 176, 187, 141, 149]
 
 pub fn color(dish: Size) -> Color { :numbered(dish_colors[dish % dish_colors.size]) }
