@@ -951,3 +951,22 @@ test "with any courses, the top has the next, the first late one and the last, w
     expect top[1..].any(row => row.contains("{name} {late} late, at {time}."))
   }
 }
+
+test "the lanes mark each course, and run to the last" {
+  var meal = three_bakes(pie_minutes: 45)
+  meal.courses.push(Course { name: "Speeches", gap_minutes: 5 })
+  meal.kitchen.cooks = ["Ana"]
+  var tester = Tester.new(meal, 180)
+  screen = tester.press("")
+  expect line_with(screen, "19:45╷")
+    == "            Starter 19:00╷                Main 19:45╷          Dessert 20:25╷  ╷"
+  expect line_with(screen, "Ana")
+    == " Ana    ·················│··························│·······················│··│"
+}
+
+test "courses can be drawn at any size and zoom" (columns: u8, rows: u8, zooms: u8, downs: u8) {
+  var tester = Tester.new(three_bakes(pie_minutes: 45), 180, (columns, rows))
+  _ = tester.press("+".repeat(zooms % 6) + down.repeat(downs % 3))
+  _ = tester.press("2")
+  _ = tester.press("3")
+}

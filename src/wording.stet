@@ -39,7 +39,7 @@ pub fn refusal(reason: Refusal, columns: Size) -> Text {
     else reason.message.replace("No oven has room at", "No room at")
 }
 
-fn first_that_fits(wordings: [Text], columns: Size) -> Text? {
+pub fn first_that_fits(wordings: [Text], columns: Size) -> Text? {
   wordings.first_where(text => tui.display_width(text) <= columns)
 }
 

@@ -34,10 +34,13 @@ pub fn draw(edit frame: Frame, plan: Plan, local: Zone, view: Viewpoint) {
   widest = lanes.map(lane => max(tui.display_width(lane.title), lane.note.size)).max() else return
   left = min(widest, max_title_columns) + 2
   window = window_of(plan, view, left, frame.columns - left - 1)
-  if window.columns < 1 or frame.rows < 2 { return }
+
+  // Several courses are named in a row of their own, under the axis.
+  heading_rows = if plan.serve_times.size > 1 { 2 } else { 1 }
+  if window.columns < 1 or frame.rows <= heading_rows { return }
 
   // Spare rows go first between the lanes, and then into taller blocks.
-  room = frame.rows - 1
+  room = frame.rows - heading_rows
   tracks = lanes.sum(lane => lane.tracks)
   gap = if tracks + lanes.size - 1 <= room { 1 } else { 0 }
   height = ((room - gap * (lanes.size - 1)) / tracks).clamp(1, 3)
@@ -51,8 +54,9 @@ pub fn draw(edit frame: Frame, plan: Plan, local: Zone, view: Viewpoint) {
 
   if scrolled > 0 { body.put(left - 1, 0, "↑", palette.caution) }
   if scrolled < tracks - room { body.put(left - 1, room - 1, "↓", palette.caution) }
-  frame.put_frame(0, 1, body)
-  draw_axis(edit frame, plan, local, view, window)
+  frame.put_frame(0, heading_rows, body)
+  draw_courses(edit frame, plan, local, window, heading_rows - 1)
+  draw_axis(edit frame, local, view, window)
 }
 
 fn lanes_of(plan: Plan) -> List<Lane> {
@@ -113,14 +117,10 @@ fn selected_track(lanes: [Lane], view: Viewpoint) -> Int {
 fn window_of(plan: Plan, view: Viewpoint, left: Int, columns: Int) -> Window {
   starts = plan.bookings.map(booking => booking.slot.start)
   first = min(starts.min() else plan.serve_times[0], plan.serve_times[0] - 1800)
-  seconds = (plan.serve_times[0] - first) >> view.zoom
+  last = plan.serve_times[plan.serve_times.size - 1]
+  seconds = (last - first) >> view.zoom
   middle = plan.bookings.get(view.selected)?.slot.start else first
-  Window {
-    from: (middle - seconds / 3).clamp(first, plan.serve_times[0] - seconds),
-    seconds,
-    left,
-    columns,
-  }
+  Window { from: (middle - seconds / 3).clamp(first, last - seconds), seconds, left, columns }
 }
 
 fn draw_lane(
@@ -137,9 +137,10 @@ fn draw_lane(
 
   frame.put(1, top, tui.truncate(lane.title, window.left - 2), palette.strong)
   if rows > 1 { frame.put(1, top + 1, lane.note, palette.muted) }
+  marked = markers(plan, view)
   for row in top..top + rows {
     frame.put(window.left, row, "·".repeat(window.columns), palette.muted)
-    for (time, style) in markers(plan, view) {
+    for (time, style) in marked {
       if window.shows(time) { frame.put(window.column(time), row, "│", style) }
     }
   }
@@ -191,15 +192,36 @@ fn draw_block(
   if top >= 0 { frame.put_frame(left, top, block) }
 }
 
-fn markers(plan: Plan, view: Viewpoint) -> [(Time, Style); 3] {
-  [
-    (plan.serve_times[0], palette.alarm),
-    (plan.meal.serve_at, palette.good),
-    (view.now, palette.caution),
-  ]
+// A lone course is also marked where it was asked for. Among several, that would look like another.
+fn markers(plan: Plan, view: Viewpoint) -> List<(Time, Style)> {
+  var marked = List.filled_by(plan.serve_times.size, course => {
+    (plan.serve_times[course], palette.lateness(plan.late_seconds(course) > 0))
+  })
+
+  if marked.size == 1 { marked.push((plan.meal.serve_at, palette.good)) }
+  marked.push((view.now, palette.caution))
+  marked
 }
 
-fn draw_axis(edit frame: Frame, plan: Plan, local: Zone, view: Viewpoint, window: Window) {
+// Each course's mark has its name and time before it, or as much as fits after the mark before.
+fn draw_courses(edit frame: Frame, plan: Plan, local: Zone, window: Window, row: Int) {
+  var free_from = 0
+  for course, time in plan.serve_times {
+    if not window.shows(time) { continue }
+    (column, clock) = (window.column(time), wording.serving_clock(plan, local, course))
+    var labels: List<Text> = [" {clock}", clock]
+    if plan.serve_times.size > 1 {
+      labels.insert(0, " {wording.short_name(plan.meal.courses[course].name)} {clock}")
+    }
+
+    label = wording.first_that_fits(labels, max(column - free_from, 0)) else ""
+    style = palette.lateness(plan.late_seconds(course) > 0)
+    frame.put(column - tui.display_width(label), row, "{label}╷", style)
+    free_from = column + 1
+  }
+}
+
+fn draw_axis(edit frame: Frame, local: Zone, view: Viewpoint, window: Window) {
   needed = (8 * window.seconds).ceil_div(window.columns * 60)
   step = 60 * (tick_minutes.first_where(minutes => minutes >= needed) else needed.round_up(1440))
   pattern = if step >= 86_400 { "╷%-d %b" } else { "╷%H:%M" }
@@ -213,16 +235,6 @@ fn draw_axis(edit frame: Frame, plan: Plan, local: Zone, view: Viewpoint, window
       palette.muted,
     )
     time += step
-  }
-
-  if window.shows(plan.serve_times[0]) {
-    style = if plan.late_seconds(0) > 0 { palette.alarm } else { palette.good }
-    frame.put(
-      window.column(plan.serve_times[0]) - 6,
-      0,
-      " {wording.serving_clock(plan, local, 0)}╷",
-      style,
-    )
   }
 
   if window.shows(view.now) { frame.put(window.column(view.now), 0, "▼", palette.caution) }
