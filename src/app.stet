@@ -90,8 +90,8 @@ fn App.is_in_service(self) -> Bool {
 pub fn App.mark(edit self, mark: Mark) {
   claim rules.keeps_what_has_started(old @plan.meal, @plan.meal)
 
-  // A start only makes dinner later in its planned oven, or in one that the screen has named.
-  claim if mark is :started and @plan.serve_times[0] > old @plan.serve_times[0] {
+  // A start only makes a course later in its planned oven, or in one that the screen has named.
+  claim if mark is :started and not rules.are_no_later(@plan.serve_times, old @plan.serve_times) {
     oven = @plan.bookings[old @selected].slot.oven
     planned = (old self).plan.bookings[old @selected].slot.oven
     if (planned, oven) is (some(one), some(other)) { one == other or (old self).names_oven(other) }
@@ -108,9 +108,9 @@ pub fn App.mark(edit self, mark: Mark) {
   if mark is :started
       and (booking.slot.oven, marked.bookings[@selected].slot.oven) is (some(planned), some(oven))
       and oven != planned
-      and marked.serve_times[0] > @plan.serve_times[0]
+      and marked.first_later_than(@plan) is some(course)
       and not @names_oven(oven) {
-    text = wording.other_oven(planned, oven, marked.late_seconds(0))
+    text = wording.other_oven(planned, oven, marked, course)
     @notice = Notice { text, is_refusal: true, offer: Offer { at: @selected, oven } }
     return
   }

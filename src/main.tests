@@ -6,7 +6,8 @@ import server/scenarios {
   HostProcess, becomes_true, move_clock, power_loss, read_file, run_command, set_disk_fault,
   start_command, write_file,
 }
-import ./helpers { chop, costs_no_more_than, dinner, dish }
+import ./helpers { chop, costs_no_more_than, dinner, dish, soup_and_beef }
+import ./meal { Slot }
 import ./plan { due_at }
 
 fn on_machine(scene: fn()) { scenarios.run(main, autostart: false, scene) }
@@ -90,6 +91,27 @@ test "a clock that's set back is warned of with no key pressed, and after a rest
     move_clock(1h)
     expect becomes_true(2s, () => not screen(second).contains("set back"))
     expect quit(second) == 0 and saved_meal() == marked
+  })
+}
+
+test "courses and their marks are the same after a kill" with scenarios {
+  on_machine(() => {
+    move_clock(1s * (helpers.before_seven(-10) - Clock.now().seconds()))
+    var meal = soup_and_beef()
+    meal.dishes[0].steps[0].progress =
+      :done(Slot { start: helpers.before_seven(20), end: helpers.seven })
+    write_file("dinner/meal.json", json.encode(meal))
+    first = open("", "Main 19:30  Now")
+    press(first, "l", "Main 5 min late, at 19:35. Dessert 5 min late, at 20:15.")
+    first.signal(:kill)
+    _ = first.wait_for_exit(10s)
+
+    second = open("", "Main 5 min late, at 19:35. Dessert 5 min late, at 20:15.")
+    press(second, "3", "asked 19:00, planned 19:00")
+    press(second, "{"\x1b[B".repeat(5)}\r\t\x1545\r", "Main on time for 19:45.")
+    second.signal(:kill)
+    _ = second.wait_for_exit(10s)
+    expect saved_meal().courses[1].gap_minutes == 45
   })
 }
 
@@ -202,9 +224,11 @@ test "a service resumes even if its schedule is damaged or missing"
 }
 
 test "a file that can't be used is left alone" with scenarios {
-  contents: Text = match each(0..3) {
+  contents: Text = match each(0..5) {
     0 => "shopping list"
     1 => json.encode(dinner(0, [], [dish("Slaw", 0, [chop(5)])]))
+    2 => json.encode(Meal { ..soup_and_beef(), courses: [] })
+    3 => json.encode(Meal { ..dinner(0, [1], []), dishes: soup_and_beef().dishes })
     else => json.encode(Meal { ..dinner(1, [], []), serve_at: Int.max_value() })
   }
 

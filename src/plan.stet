@@ -372,7 +372,7 @@ spec fn Plan.is_no_worse_than_carrying_on(self, problem: Problem, next: Plan) ->
     overwait = search.total_overwait(problem, carried, problem.tasks.size)
     next.cost.overwait_minutes < overwait
       or (next.cost.overwait_minutes == overwait
-        and soundness.are_no_later(next.serve_times, carried.serve_times))
+        and rules.are_no_later(next.serve_times, carried.serve_times))
   }
 }
 
@@ -469,6 +469,19 @@ pub fn Plan.can_spare(self, oven: Size, at: Size) -> Bool {
 }
 
 pub fn Plan.late_seconds(self, course: Size) -> Int { @cost.late_seconds[course] }
+
+// The first course that's later in this plan than in another for the same courses.
+pub fn Plan.first_later_than(self, other: Plan) -> Size? {
+  claim (result is none) == every course in 0..@serve_times.size {
+    course < other.serve_times.size and @serve_times[course] <= other.serve_times[course]
+  }
+
+  for course, time in @serve_times {
+    if time > other.serve_times[course] { return course }
+  }
+
+  none
+}
 
 // The first course that's still to come, or the last if none is. Those after it are to come too.
 pub fn Plan.next_course(self, now: Time) -> Size {

@@ -283,6 +283,10 @@ pub spec fn is_late(meal: Meal, times: [Time]) -> Bool {
   any course in 0..times.size { own_delay(meal, times, course) > 0 }
 }
 
+pub spec fn are_no_later(times: [Time], others: [Time]) -> Bool {
+  times.size == others.size and every course in 0..times.size { times[course] <= others[course] }
+}
+
 // Each course is served at its turn, or else just as its last step ends.
 pub spec fn is_served_when_ready(meal: Meal, bookings: [Booking], times: [Time]) -> Bool {
   keeps_the_gaps(meal, times)

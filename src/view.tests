@@ -3,8 +3,8 @@ import random
 import zone { Zone }
 import ./edits { Item }
 import ./helpers {
-  bake, before_seven, chop, costs_no_more_than, course_times, dinner, dish, seven, soup_and_beef,
-  start_times, three_bakes,
+  bake, before_seven, chop, costs_no_more_than, course_times, dinner, dish, in_courses, seven,
+  soup_and_beef, start_times, three_bakes,
 }
 import ./meal { Count, Course, Dish, Kitchen, Meal, Positive, Slot, Step }
 import ./plan { Plan, due_at }
@@ -339,7 +339,10 @@ fn Tester.start_chosen(edit self, pause_seconds: Int) -> Bool {
   was_told = planned == taken or (shows_figures(card, "NOW") and card.contains("Oven {taken + 1}"))
 
   screen = @press("s")
-  if was_told or started.serve_times[0] <= before.serve_times[0] {
+  later = List
+    .filled_by(before.serve_times.size, course => Size(course))
+    .filter(course => started.serve_times[course] > before.serve_times[course])
+  if was_told or later.is_empty() {
     expect @app.plan == started
     return false
   }
@@ -347,7 +350,8 @@ fn Tester.start_chosen(edit self, pause_seconds: Int) -> Bool {
   expect @app.plan == before
   message = line_with(screen, "Press s again")
   expect message.contains("Oven {planned + 1}") and message.contains("Oven {taken + 1}")
-  expect message.contains("{wording.span(started.late_seconds(0))} late")
+  name = before.meal.courses[later[0]].name.replace("Dinner", "dinner")
+  expect message.contains("{name} {wording.span(started.late_seconds(later[0]))} late")
 
   // However the plan has changed by then, the step goes where the message says.
   @clock += pause_seconds
@@ -384,6 +388,7 @@ test "a step that isn't due is asked about, even if the oven could be spared at 
 
 test "a start takes two presses just when it would cost time in an oven that I wasn't told of" {
   set_time_limit(120s)
+  course_count = each(1, 3)
   var times_asked = 0
   for seed in 0..100 {
     var rng = random.new(seed)
@@ -392,7 +397,7 @@ test "a start takes two presses just when it would cost time in an oven that I w
       dish("Pie", [0, 60][rng.below(2)], [heat])
     })
 
-    var tester = Tester.new(dinner(0, [1, 2, 2], dishes), 30)
+    var tester = Tester.new(in_courses(dinner(0, [1, 2, 2], dishes), course_count, edit rng), 30)
     for _ in 0..12 {
       _ = tester.wait([0, 2, 300, 900][rng.below(4)])
       _ = tester.press(["1", "2"][rng.below(2)])
@@ -969,4 +974,16 @@ test "courses can be drawn at any size and zoom" (columns: u8, rows: u8, zooms: 
   _ = tester.press("+".repeat(zooms % 6) + down.repeat(downs % 3))
   _ = tester.press("2")
   _ = tester.press("3")
+}
+
+test "a start in another oven asks first, and names the first course that it would make later" {
+  var meal = tart_behind_rolls().app.plan.meal
+  meal.serve_at = before_seven(30)
+  meal.courses = ["Bread", "Main", "Cheese"].map(name => Course { name })
+  for at in 1..3 { meal.dishes[at].course = 1 }
+  var tester = Tester.new(meal, 60)
+  _ = tester.wait(2)
+  expect tester.press("{right}s").lines().has(tart_offer.replace("dinner", "Main"))
+  expect tester.app.plan.meal == meal
+  expect tester.press("s").contains("Bread on time for 18:30. Main 50 min late")
 }

@@ -80,7 +80,7 @@ pub proof fn staying_beats_slipping(
 ) {
   require is_finished(problem, layout), can_slip(problem, strategy, planned, delay)
   require has_slipped(problem, layout, planned, []),
-    soundness.are_no_later(layout.serve_times, planned_for)
+    rules.are_no_later(layout.serve_times, planned_for)
   claim beats_slipping(problem, layout, planned, planned_for, delay)
 
   carrying_on_waits_no_longer(problem, layout, planned, planned_for, delay)

@@ -3,6 +3,7 @@
 // seed and the number of trials are fixed, so the same problem always gets the same answer.
 import random
 import ../meal { Dish, Time }
+import ../rules
 import ./layout { Layout, Problem, Strategy, cushion_seconds, sketch }
 import ./soundness { is_valid_order, keeps_dishes_in_order }
 
@@ -90,7 +91,7 @@ pub spec fn is_as_good(problem: Problem, layout: Layout, other: Layout) -> Bool 
   count = problem.tasks.size
   if count > layout.places.size or count > other.places.size { return false }
   (own, others) = (total_overwait(problem, layout, count), total_overwait(problem, other, count))
-  own < others or (own == others and soundness.are_no_later(layout.serve_times, other.serve_times))
+  own < others or (own == others and rules.are_no_later(layout.serve_times, other.serve_times))
 }
 
 // If each is better for a different course, it keeps the first.

@@ -2,7 +2,7 @@
 import ../loads { all_cooks }
 import ../marks
 import ../meal { Booking, Meal, Step, Task, Time, lists_the_steps, steps_are_adjacent }
-import ../rules { course_of, keeps_the_gaps, minutes_too_long, time_for, turn_of }
+import ../rules { are_no_later, course_of, keeps_the_gaps, minutes_too_long, time_for, turn_of }
 import ./layout { Layout, Place, Problem, suits }
 import ./usage { adds_up, books, has_room, is_workable, nowhere }
 
@@ -76,10 +76,6 @@ pub spec fn waits_for(meal: Meal, before: [Time], after: [Time], course: Int, en
   after.size == before.size and every each in 0..after.size {
     after[each] == max(before[each], if each == course { end } else { turn_of(meal, after, each) })
   }
-}
-
-pub spec fn are_no_later(times: [Time], others: [Time]) -> Bool {
-  times.size == others.size and every course in 0..times.size { times[course] <= others[course] }
 }
 
 // A course that adds no delay of its own is in time if the one before it is.
