@@ -60,6 +60,7 @@ pub fn remove(edit meal: Meal, item: Item) -> Text {
 
 fn remove_course(edit meal: Meal, course: Size) -> Text {
   claim if fails { meal == old meal } else { rules.only_cancels_put_offs(old meal, meal) }
+  claim if succeeds { rules.keeps_dishes_in_their_courses(old meal, meal) }
 
   if meal.courses.size == 1 {
     fail Refusal { message: "The only course can't be removed." }
@@ -81,6 +82,7 @@ fn remove_course(edit meal: Meal, course: Size) -> Text {
 
 pub fn add_course(edit meal: Meal, at: Size, take course: Course) {
   claim rules.only_cancels_put_offs(old meal, meal)
+  claim rules.keeps_dishes_in_their_courses(old meal, meal)
 
   before = copy meal
   if at == 0 { meal.courses[0].gap_minutes = usual_gap_minutes }
@@ -137,7 +139,9 @@ pub fn move_dinner(edit meal: Meal, serve_at: Time) {
 fn cancel_put_offs(edit meal: Meal, before: Meal) {
   proved require meal.kitchen == before.kitchen and meal.dishes.size == before.dishes.size
   proved require every at, dish in meal.dishes { dish.steps == before.dishes[at].steps }
-  claim rules.only_cancels_put_offs(before, meal) and meal.serve_at == old meal.serve_at
+  claim rules.only_cancels_put_offs(before, meal)
+  claim (meal.serve_at, meal.courses) == (old meal.serve_at, old meal.courses)
+    and every at, dish in (old meal).dishes { meal.dishes[at].course == dish.course }
 
   (was_asked, asked) = (before.asked_times(), meal.asked_times())
   for at, was in before.dishes {

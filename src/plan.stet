@@ -47,6 +47,7 @@ pub type Plan {
       or booking.slot.end == booking.slot.start + booking.task.step.minutes * 60
   }
   claim rules.is_served_when_ready(@meal, @bookings, @serve_times)
+  claim every course, time in @serve_times { time >= @meal.asked_at(course) }
   claim rules.is_late(@meal, @serve_times) == (@holdups.size > 0)
   claim rules.explains_lateness(@meal, @bookings, @holdups, @made_at, @serve_times)
   claim if @holdups.last() is some(last) {
@@ -134,6 +135,7 @@ fn build(problem: Problem, strategy: Strategy, layout: Layout, previous: [Bookin
     broke_a_rule()
   }
 
+  proof soundness.lateness_has_a_source(problem, layout.serve_times)
   proof overwait_is_counted(problem, layout, bookings, bookings.size)
   Plan {
     meal: copy meal,
@@ -340,6 +342,12 @@ fn Plan.replanned(self, problem: Problem, only_searches_if_worse: Bool) -> Plan 
     better = lay_out(problem, found)
     better_cost = search.cost_of(problem, better)
     if better_cost.is_plainly_below(cost) and better_cost.can_replace(cost) {
+      prove every course in 0..layout.serve_times.size {
+        better.serve_times[course] - layout.serve_times[course]
+          == better_cost.late_seconds[course] - cost.late_seconds[course]
+      }
+
+      prove search.is_as_good(problem, better, layout)
       (strategy, layout) = (found, better)
     }
   }
@@ -415,7 +423,20 @@ fn Plan.carried_on(self, problem: Problem, strategy: Strategy, take nudged: Layo
   }
 
   postponed = postpone(problem, strategy, @bookings, @serve_times)
-  better_of(problem, hastened, hasten(problem, postponed))
+  spec unhastened = postponed
+  slipped = hasten(problem, postponed)
+  prove every delay: Int {
+    if @can_carry_on(problem, strategy, delay) {
+      delays.beats_slipping(problem, slipped, @bookings, @serve_times, delay)
+        and delays.is_in_time(problem, slipped.serve_times, @serve_times, delay)
+        and delays.is_in_time(problem, hastened.serve_times, @serve_times, delay)
+    }
+  } by {
+    delays.carrying_on_waits_no_longer(problem, unhastened, @bookings, @serve_times, delay)
+    delays.keeping_up_serves_in_time(problem, old nudged, @bookings, @serve_times, delay)
+  }
+
+  better_of(problem, hastened, slipped)
 }
 
 spec fn Plan.can_carry_on(self, problem: Problem, strategy: Strategy, delay: Int) -> Bool {
@@ -468,7 +489,11 @@ pub fn Plan.can_spare(self, oven: Size, at: Size) -> Bool {
   rules.is_safe(@meal.kitchen, moved)
 }
 
-pub fn Plan.late_seconds(self, course: Size) -> Int { @cost.late_seconds[course] }
+pub fn Plan.late_seconds(self, course: Size) -> Int {
+  claim result == @serve_times[course] - @meal.asked_at(course)
+
+  @cost.late_seconds[course]
+}
 
 // The first course that's later in this plan than in another for the same courses.
 pub fn Plan.first_later_than(self, other: Plan) -> Size? {
@@ -485,6 +510,13 @@ pub fn Plan.first_later_than(self, other: Plan) -> Size? {
 
 // The first course that's still to come, or the last if none is. Those after it are to come too.
 pub fn Plan.next_course(self, now: Time) -> Size {
+  // No course drops off the top of the screen while it has work left, or before its time.
+  claim result < @serve_times.size and every course in 0..result {
+    @serve_times[course] <= now and every booking in @bookings {
+      rules.course_of(@meal, booking.task) != course or booking.task.step.progress is :done(_)
+    }
+  }
+
   for course in 0..@serve_times.size {
     if @is_to_come(course, now) { return course }
   }

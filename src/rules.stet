@@ -421,6 +421,15 @@ pub spec fn clears_marks(before: Meal, after: Meal) -> Bool {
   }
 }
 
+// The courses may be numbered differently, but each dish is in one of the same name.
+pub spec fn keeps_dishes_in_their_courses(before: Meal, after: Meal) -> Bool {
+  after.dishes.size == before.dishes.size and every at, dish in before.dishes {
+    if before.courses.get(dish.course) is some(was) {
+      after.courses.get(after.dishes[at].course) is some(course) and course.name == was.name
+    }
+  }
+}
+
 // Times are shown and entered in whole minutes, though a file may give them seconds.
 pub spec fn is_asked_earlier(before: Meal, after: Meal, dish: Int) -> Bool {
   (some(was), some(is_now)) = (before.dishes.get(dish), after.dishes.get(dish)) else return false

@@ -101,6 +101,15 @@ fn most_delayed(problem: Problem, planned: Layout) -> Size {
   (meal, times) = (problem.meal, planned.serve_times)
   var worst: Size? = none, worst_delay = 0
   for course, time in times {
+    invariant if worst is some(found) {
+      delay = rules.own_delay(meal, times, found)
+      found < course
+        and rules.is_most_delayed(meal, problem.tasks, times[..course], found)
+        and worst_delay == if rules.has_work_left(meal, problem.tasks, found) { delay } else { 0 }
+    } else {
+      worst_delay == 0 and every each in 0..course { rules.own_delay(meal, times, each) <= 0 }
+    }
+
     turn = if course == 0 {
       meal.serve_at
     } else {
@@ -142,6 +151,10 @@ pub fn find(problem: Problem, planned: Layout) -> List<Holdup> {
   spec last = at
   spec var target = at
   proof each_moves_a_second_or_is_stuck(problem, planned, sooner)
+  proof soundness.keeping_up_is_no_later(problem, sooner, planned)
+  prove sooner.serve_times[course] > rules.turn_of(problem.meal, sooner.serve_times, course)
+  prove rules.course_of(problem.meal, problem.tasks[at]) == course
+    and sooner.places[at].end == planned.serve_times[course]
   loop {
     invariant is_stuck(planned, sooner, at) and runs_on(problem, planned, at, target)
     invariant leads_back(problem, planned, chain, last, target)

@@ -93,6 +93,13 @@ pub fn Problem.new(meal: Meal, now: Time) -> Problem {
     proof usage.fits_as_planned(meal.kitchen, tasks, base.places, base, marked, at, 0)
     base.book(at, task.step, Place { start: slot.start, end: slot.end, oven: slot.oven })
     wait_for(edit base.serve_times, meal, meal.course_of(task), slot.end)
+    proof soundness.waiting_adds_no_other_delay(
+      meal,
+      before.serve_times,
+      base.serve_times,
+      meal.course_of(task),
+      slot.end,
+    )
     proof usage.booking_adds_up(meal.kitchen, tasks, before.places, before, base, at, marked[at])
   }
 
@@ -102,7 +109,7 @@ pub fn Problem.new(meal: Meal, now: Time) -> Problem {
 // Keeps a course waiting for a step that ends at this time, and pushes back the ones after it.
 fn wait_for(edit times: List<Time>, meal: Meal, course: Size, end: Time) {
   proved require rules.keeps_the_gaps(meal, times)
-  claim soundness.waits_for(meal, old times, times, course, end)
+  claim course < times.size and soundness.waits_for(meal, old times, times, course, end)
 
   if end <= times[course] { return }
   times[course] = end
@@ -117,6 +124,7 @@ pub fn Problem.is_late(self, layout: Layout) -> Bool {
   proved require is_sound(self, layout)
   claim result == rules.is_late(@meal, layout.serve_times)
 
+  proof soundness.lateness_has_a_source(self, layout.serve_times)
   layout.serve_times != @asked_times
 }
 
@@ -315,12 +323,26 @@ pub fn serve_sooner(problem: Problem, planned: Layout, seconds: Int) -> Outcome 
     List.filled_by(times.size, course => times[course] - problem.asked_times[course] >= seconds)
   var attempts = List<Layout>()
   while gains.has(true) {
+    invariant gains.size == times.size
+      and if seconds == 1 {
+        (every attempt in attempts { soundness.is_attempt(problem, planned, attempt) })
+          and every course, time in times {
+            gains[course]
+              or time <= problem.asked_times[course]
+              or any attempt in attempts { attempt.serve_times[course] >= time }
+          }
+      }
+
     sooner = start_sooner(problem, planned, seconds, gains)
     gained = List.filled_by(times.size, course => {
       gains[course] and sooner.serve_times[course] <= times[course] - seconds
     })
 
-    if gained == gains { return :gained(put_back(problem, planned, gains, sooner)) }
+    if gained == gains {
+      prove soundness.is_no_worse(problem, sooner, planned)
+      return :gained(put_back(problem, planned, gains, sooner))
+    }
+
     gains = gained
     attempts.push(sooner)
   }
@@ -368,6 +390,7 @@ pub fn start_sooner(
   proved require is_finished(problem, planned) and seconds > 0
   claim is_finished(problem, result)
     and soundness.keeps_up(problem.tasks, result.places, planned.places, 0)
+  claim rules.are_no_later(result.serve_times, planned.serve_times)
   claim if early_dish is none { moves_at_most(problem, planned, result, seconds, gains) }
   claim if early_dish is none and seconds == 1 {
     soundness.gains_a_second_where_it_can(problem, planned, result)
@@ -401,6 +424,7 @@ pub fn start_sooner(
     }
   }
 
+  proof soundness.keeping_up_is_no_later(problem, layout, planned)
   layout
 }
 
@@ -560,6 +584,13 @@ fn Layout.book_earliest(edit self, problem: Problem, at: Size, from: Time, oven:
   spec before = self
   @book(at, task.step, place)
   wait_for(edit @serve_times, problem.meal, problem.course_of(at), place.end)
+  proof soundness.waiting_adds_no_other_delay(
+    problem.meal,
+    before.serve_times,
+    @serve_times,
+    problem.course_of(at),
+    place.end,
+  )
   proof usage.booking_adds_up(
     problem.meal.kitchen, problem.tasks, before.places, before, self, at, place,
   )
@@ -582,6 +613,7 @@ fn Layout.move_later(edit self, problem: Problem, at: Size, deadline: Time, oven
   claim suits(@places[at], tasks[at].step, @ovens.size, oven)
   claim @serve_times == old @serve_times and @places[at].end >= (old @places)[at].end
 
+  proof if at + 1 < tasks.size { steps_are_adjacent(problem.meal, tasks, at + 1) }
   step = problem.tasks[at].step
   spec before = self
   @release(at, step)

@@ -30,6 +30,12 @@ pub fn Cost.is_plainly_below(self, other: Cost) -> Bool {
 // Whether food waits too long by less, or by the same with no course later. One course's time is
 // never traded for another's once there's a plan to follow.
 pub fn Cost.can_replace(self, other: Cost) -> Bool {
+  require @late_seconds.size == other.late_seconds.size
+  claim result
+    == (@overwait_minutes < other.overwait_minutes
+      or (@overwait_minutes == other.overwait_minutes
+        and rules.are_no_later(@late_seconds, other.late_seconds)))
+
   if @overwait_minutes != other.overwait_minutes {
     return @overwait_minutes < other.overwait_minutes
   }

@@ -73,8 +73,29 @@ pub spec fn is_served_when_ready(
 
 // The course is served no sooner than `end`, and those after it are pushed back to keep their gaps.
 pub spec fn waits_for(meal: Meal, before: [Time], after: [Time], course: Int, end: Time) -> Bool {
-  after.size == before.size and every each in 0..after.size {
-    after[each] == max(before[each], if each == course { end } else { turn_of(meal, after, each) })
+  after.size == before.size and keeps_the_gaps(meal, after) and every each in 0..after.size {
+    after[each]
+      == if each < course {
+        before[each]
+      } else {
+        max(before[each], if each == course { end } else { turn_of(meal, after, each) })
+      }
+  }
+}
+
+// So a course that adds delay of its own either did so already, or is waiting for that step.
+pub proof fn waiting_adds_no_other_delay(
+  meal: Meal,
+  before: [Time],
+  after: [Time],
+  course: Int,
+  end: Time,
+) {
+  require keeps_the_gaps(meal, before), waits_for(meal, before, after, course, end)
+  claim are_no_later(before, after) and every each in 0..after.size {
+    after[each] == turn_of(meal, after, each)
+      or (each == course and after[each] == end)
+      or (after[each] == before[each] and before[each] != turn_of(meal, before, each))
   }
 }
 
@@ -88,6 +109,31 @@ pub proof fn only_own_delays_matter(meal: Meal, times: [Time], limits: [Time], c
   claim every course in 0..count { times[course] <= limits[course] }
 
   if count > 0 { only_own_delays_matter(meal, times, limits, count - 1) }
+}
+
+// No course is served before it's asked for, and one is only late if one adds delay of its own.
+pub proof fn lateness_has_a_source(problem: Problem, times: [Time]) {
+  require keeps_the_gaps(problem.meal, times)
+  claim are_no_later(problem.asked_times, times)
+  claim rules.is_late(problem.meal, times) == (times != problem.asked_times)
+  claim every course in 0..times.size {
+    times[course] - problem.asked_times[course] >= rules.own_delay(problem.meal, times, course)
+  }
+
+  (meal, asked) = (problem.meal, problem.asked_times)
+  prove every course in 0..asked.size { asked[course] == turn_of(meal, asked, course) }
+  only_own_delays_matter(meal, asked, times, times.size)
+  if not rules.is_late(meal, times) { only_own_delays_matter(meal, times, asked, times.size) }
+}
+
+// If no step is later, no course is.
+pub proof fn keeping_up_is_no_later(problem: Problem, layout: Layout, planned: Layout) {
+  require is_finished(problem, layout), is_finished(problem, planned)
+  require keeps_up(problem.tasks, layout.places, planned.places, 0)
+  claim are_no_later(layout.serve_times, planned.serve_times)
+
+  (times, limits) = (layout.serve_times, planned.serve_times)
+  only_own_delays_matter(problem.meal, times, limits, times.size)
 }
 
 // The tasks that have been placed so far keep the rules.
