@@ -1,12 +1,14 @@
 #!/usr/bin/env python3
 """Runs a banquet through the built program, $PROGRAM, on a pseudo-terminal. There's too little time
-to cook it, so every mark starts a search. The program is killed partway, and has to resume."""
+to cook it, so every mark starts a search. The program is killed partway, and has to resume. That's
+done with one course, in a file from before there were any, and then with several."""
 import fcntl
 import json
 import os
 import pty
 import random
 import select
+import shutil
 import struct
 import subprocess
 import sys
@@ -14,6 +16,7 @@ import termios
 import time
 
 DISHES = int(sys.argv[1]) if len(sys.argv) > 1 else 100
+COURSES = int(sys.argv[2]) if len(sys.argv) > 2 else 7
 
 
 def make_step(rng, number):
@@ -23,7 +26,7 @@ def make_step(rng, number):
     return step
 
 
-def write_meal():
+def write_meal(courses):
     rng = random.Random(1)
     dishes = [
         {
@@ -34,9 +37,15 @@ def write_meal():
         for number in range(DISHES)
     ]
     kitchen = {"cooks": [f"Cook {n}" for n in range(1 + DISHES // 4)], "ovens": [4] * (1 + DISHES // 10)}
-    os.makedirs("banquet", exist_ok=True)
+    meal = {"serve_at": int(time.time()) + 600, "kitchen": kitchen, "dishes": dishes}
+    if courses > 1:
+        meal["courses"] = [{"name": f"Course {n}", "gap_minutes": 20} for n in range(courses)]
+        for dish in dishes:
+            dish["course"] = rng.randrange(courses)
+    shutil.rmtree("banquet", ignore_errors=True)
+    os.makedirs("banquet")
     with open("banquet/meal.json", "w") as file:
-        json.dump({"serve_at": int(time.time()) + 600, "kitchen": kitchen, "dishes": dishes}, file)
+        json.dump(meal, file)
 
 
 def states():
@@ -65,25 +74,31 @@ class Program:
         print(f"{expected.decode()}: {time.monotonic() - began:.2f} s")
 
 
-write_meal()
-first = Program()
-try:
-    first.press(b"", b"late,")
-    first.press(b"s", b"started.")
-finally:
-    first.process.kill()
-    first.process.wait()
-assert states() == ["underway"], states()
+def serve(courses):
+    write_meal(courses)
+    first = Program()
+    try:
+        first.press(b"", b"late,")
+        first.press(b"s", b"started.")
+    finally:
+        first.process.kill()
+        first.process.wait()
+    assert states() == ["underway"], states()
 
-second = Program()
-try:
-    second.press(b"", b"UNDERWAY")
-    second.press(b"\x1b[Dl", b"late.")
-    second.press(b"d", b"done.")
-    second.press(b"1", b"zoom")
-    second.press(b"3", b"Kitchen")
-    second.press(b"q", b"\x1b[?1049l")  # This gives the shell its screen back.
-    assert second.process.wait(60) == 0
-finally:
-    second.process.kill()
-assert states() == ["done"], states()
+    second = Program()
+    try:
+        second.press(b"", b"UNDERWAY")
+        second.press(b"\x1b[Dl", b"late.")
+        second.press(b"d", b"done.")
+        second.press(b"1", b"zoom")
+        second.press(b"3", b"Kitchen")
+        second.press(b"cCanapes\r", b"saved.")
+        second.press(b"q", b"\x1b[?1049l")  # This gives the shell its screen back.
+        assert second.process.wait(60) == 0
+    finally:
+        second.process.kill()
+    assert states() == ["done"], states()
+
+
+serve(1)
+serve(COURSES)
