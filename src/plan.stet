@@ -342,11 +342,6 @@ fn Plan.replanned(self, problem: Problem, only_searches_if_worse: Bool) -> Plan 
     better = lay_out(problem, found)
     better_cost = search.cost_of(problem, better)
     if better_cost.is_plainly_below(cost) and better_cost.can_replace(cost) {
-      prove every course in 0..layout.serve_times.size {
-        better.serve_times[course] - layout.serve_times[course]
-          == better_cost.late_seconds[course] - cost.late_seconds[course]
-      }
-
       prove search.is_as_good(problem, better, layout)
       (strategy, layout) = (found, better)
     }

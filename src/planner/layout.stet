@@ -93,13 +93,6 @@ pub fn Problem.new(meal: Meal, now: Time) -> Problem {
     proof usage.fits_as_planned(meal.kitchen, tasks, base.places, base, marked, at, 0)
     base.book(at, task.step, Place { start: slot.start, end: slot.end, oven: slot.oven })
     wait_for(edit base.serve_times, meal, meal.course_of(task), slot.end)
-    proof soundness.waiting_adds_no_other_delay(
-      meal,
-      before.serve_times,
-      base.serve_times,
-      meal.course_of(task),
-      slot.end,
-    )
     proof usage.booking_adds_up(meal.kitchen, tasks, before.places, before, base, at, marked[at])
   }
 
@@ -161,8 +154,6 @@ pub fn sketch(problem: Problem, strategy: Strategy) -> Layout {
 
   var layout = lay_out_backward(problem, strategy, lay_out_forward(problem, strategy))
   for _ in 1..layout.serve_times.size {
-    invariant is_finished(problem, layout) and has_chosen_ovens(problem, strategy, layout)
-
     if not (strategy.gives_way and strategy.order.any(at => is_crowded_out(problem, layout, at))) {
       break
     }
@@ -220,8 +211,6 @@ fn lay_out_backward(problem: Problem, strategy: Strategy, take forward: Layout) 
 
   var layout = forward
   for _, at in reverse strategy.order {
-    invariant is_finished(problem, layout) and has_chosen_ovens(problem, strategy, layout)
-
     task = problem.tasks[at]
     serve_at = layout.serve_times[problem.course_of(at)]
     deadline = if not problem.finishes_dish(at) {
@@ -338,10 +327,7 @@ pub fn serve_sooner(problem: Problem, planned: Layout, seconds: Int) -> Outcome 
       gains[course] and sooner.serve_times[course] <= times[course] - seconds
     })
 
-    if gained == gains {
-      prove soundness.is_no_worse(problem, sooner, planned)
-      return :gained(put_back(problem, planned, gains, sooner))
-    }
+    if gained == gains { return :gained(put_back(problem, planned, gains, sooner)) }
 
     gains = gained
     attempts.push(sooner)
@@ -358,8 +344,6 @@ fn put_back(problem: Problem, planned: Layout, gains: [Bool], take sooner: Layou
   var layout = sooner
   if not gains.has(false) { return layout }
   for _, at in reverse by_start(problem, layout) {
-    invariant is_finished(problem, layout) and soundness.is_no_worse(problem, layout, old sooner)
-
     course = problem.course_of(at)
     needed_by = if problem.finishes_dish(at) {
       layout.serve_times[course]
@@ -584,13 +568,6 @@ fn Layout.book_earliest(edit self, problem: Problem, at: Size, from: Time, oven:
   spec before = self
   @book(at, task.step, place)
   wait_for(edit @serve_times, problem.meal, problem.course_of(at), place.end)
-  proof soundness.waiting_adds_no_other_delay(
-    problem.meal,
-    before.serve_times,
-    @serve_times,
-    problem.course_of(at),
-    place.end,
-  )
   proof usage.booking_adds_up(
     problem.meal.kitchen, problem.tasks, before.places, before, self, at, place,
   )

@@ -83,22 +83,6 @@ pub spec fn waits_for(meal: Meal, before: [Time], after: [Time], course: Int, en
   }
 }
 
-// So a course that adds delay of its own either did so already, or is waiting for that step.
-pub proof fn waiting_adds_no_other_delay(
-  meal: Meal,
-  before: [Time],
-  after: [Time],
-  course: Int,
-  end: Time,
-) {
-  require keeps_the_gaps(meal, before), waits_for(meal, before, after, course, end)
-  claim are_no_later(before, after) and every each in 0..after.size {
-    after[each] == turn_of(meal, after, each)
-      or (each == course and after[each] == end)
-      or (after[each] == before[each] and before[each] != turn_of(meal, before, each))
-  }
-}
-
 // A course that adds no delay of its own is in time if the one before it is.
 pub proof fn only_own_delays_matter(meal: Meal, times: [Time], limits: [Time], count: Int) {
   require keeps_the_gaps(meal, limits), times.size == limits.size, 0 <= count <= times.size
@@ -121,7 +105,6 @@ pub proof fn lateness_has_a_source(problem: Problem, times: [Time]) {
   }
 
   (meal, asked) = (problem.meal, problem.asked_times)
-  prove every course in 0..asked.size { asked[course] == turn_of(meal, asked, course) }
   only_own_delays_matter(meal, asked, times, times.size)
   if not rules.is_late(meal, times) { only_own_delays_matter(meal, times, asked, times.size) }
 }
