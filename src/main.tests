@@ -223,6 +223,25 @@ test "a service resumes even if its schedule is damaged or missing"
   expect resume("dinner", false).app.plan.meal == meal
 }
 
+test "a service that was saved before there were courses carries on as one Dinner"
+    with Fs, Disk, FileInfo, FileControl = FakeDisk.new() {
+  before = saved_service(3, 135, 3).plan
+  for (name, field) in [("meal", `,"courses":`), ("meal.schedule", `,"served_at":`)] {
+    saved = if name == "meal" {
+      json.encode(before.meal)
+    } else {
+      io.read_text("dinner/{name}.json")
+    }
+
+    (older, some(_)) = saved.cut_text(field) else panic("{field} isn't in {saved}")
+    io.save("dinner/{name}.json", older.replace(`,"course":0`, "") + "}")
+  }
+
+  expect storage.load_schedule("dinner") is some(schedule) and schedule.served_at.is_empty()
+  after = resume("dinner", false).app.plan
+  expect after.meal == before.meal and after.serve_times == before.serve_times
+}
+
 test "a file that can't be used is left alone" with scenarios {
   contents: Text = match each(0..5) {
     0 => "shopping list"
