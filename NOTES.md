@@ -30,6 +30,8 @@ Whatever these say of how late dinner is, or of what holds it up, holds for each
 - It explains the course to come that has the most delay of its own, the earliest on a tie. If none has any, it names the late course just before them, and the one that made that late.
 - A new course goes after the one that the Menu's chosen line is in, or first if that line is above them all. A new dish joins that line's course, or else the first. A dish keeps its letter when it's moved. Two courses may have the same name.
 - A course can't be removed if it has dishes or is the only one. Whichever is first takes the serving time, and one that stops being first gets a gap of 30 min.
+- A dish that waited too long stays in the warning after its course is served.
+- With several courses, the lanes mark only their planned times. A lone course is also marked where it was asked for.
 - A meal that was saved with no courses has one, named Dinner.
 - A dish's waiting limit outranks the serving time, so dinner is planned late if that keeps food from waiting too long. If no plan that's found keeps every limit, the plan names the dishes that will wait too long, and by how much. The warning at the top has two rows for them, and the Menu screen has them all.
 - A dish may pause between its steps. The planner keeps such pauses short where it can.
