@@ -104,6 +104,7 @@ pub spec fn is_as_good(problem: Problem, layout: Layout, other: Layout) -> Bool 
 pub fn better_of(problem: Problem, take layout: Layout, take other: Layout) -> Layout {
   proved require soundness.is_finished(problem, layout) and soundness.is_finished(problem, other)
   claim identical(result, old layout) or identical(result, old other)
+  claim cost_of(problem, result) <= cost_of(problem, layout)
   claim is_as_good(problem, result, old layout)
   claim total_overwait(problem, result, problem.tasks.size)
     <= total_overwait(problem, old other, problem.tasks.size)
