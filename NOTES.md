@@ -10,7 +10,7 @@
 3. Dishes never share an oven at different temperatures.
 4. Replanning never moves a step that I've started or finished, and nor does a change of the serving time, the courses or the clock.
 5. The planner never trims a step's time, drops a step or takes a dish's steps out of order.
-6. If a course will be late, I'm told how late and what's holding it up, as far as the top of the screen has room.
+6. If any course will be late, I'm told how late, and what's holding up the one that adds the most delay.
 7. An interruption doesn't lose what I've entered or marked.
 8. No course is late if beginning the same remaining work sooner would help.
 9. Whatever is said to hold a course up can be seen doing so in the plan.
