@@ -1,8 +1,8 @@
 # Notes
 
 ## Open questions
-- With one course, the top of the screen is to stay as it was, and it's also to give the course. So it keeps its words, but says the course's name in place of "Dinner" once I've renamed it.
-- The first course's lateness matters most, but replanning may leave no course later than carrying on would. Where they clash, the second wins, even after an edit or a restart. So a starter may stay late where a plan made from scratch would put the delay on the dessert.
+- A start or finish that I record afterwards may clash with marks that are already there. It has to have exactly my time and change no other mark, and rules 1 to 3 and 5 still hold, so it's refused. If it's the other mark that's wrong, I have to undo that first.
+- `S` takes another oven "as with `s`", and rule 12 still holds. So where that would make a course later, the box says so first, and it takes a second Enter.
 
 ## Rules that must always hold
 1. No cook is given two jobs at once.
@@ -19,6 +19,9 @@
 12. One press never makes a course later by putting a step in an oven that I wasn't told of.
 13. The timers never stand still without my being told.
 14. No course is planned before its dishes are ready, or sooner after the one before than the gap that I set.
+15. A step that I record afterwards has exactly the start or end that I gave.
+16. Its timer runs out just when it would have if I'd pressed `s` at that time.
+17. Recording one step changes no other step's marks.
 
 ## Other rules
 Whatever these say of how late dinner is, or of what holds it up, holds for each course.
@@ -26,6 +29,8 @@ Whatever these say of how late dinner is, or of what holds it up, holds for each
 - The first course is planned for the serving time, and each other for its gap after the planned time of the one before. If its last step ends later, it's planned for then, and the difference is its own delay. Its lateness counts from the serving time plus the gaps up to it.
 - A dish's wait counts to its own course's planned time. A gap is never shortened for it. After waiting, the first course's lateness matters most, then the second's, and so on.
 - A course is still to come until its steps are done and the clock has reached its planned time.
+- Waiting aside, no course is made later than carrying on would leave it, even to help an earlier one. That holds after an edit or a restart too.
+- A lone course shows its own name at the top.
 - With several courses, the top of the screen gives the next one and its planned time, or the last if none is to come. It has two rows for how late those to come will be. If they don't fit, it gives the first late one, or else the next, and the last. Names are cut before times are.
 - It explains the course to come that has the most delay of its own, the earliest on a tie. If none has any, it names the late course just before them, and the one that made that late.
 - A new course goes after the one that the Menu's chosen line is in, or first if that line is above them all. A new dish joins that line's course, or else the first. A dish keeps its letter when it's moved. Two courses may have the same name.
@@ -48,6 +53,11 @@ Whatever these say of how late dinner is, or of what holds it up, holds for each
 - A step can be started early, and marked done early. A start is refused until the step before it is done, and while too few cooks or no suitable oven is free. If the planned ones are busy, it takes others.
 - If `s` would take an oven other than the planned one, and any course would then be later, nothing is marked yet. I'm told both ovens, the first such course and how late it would be. A second `s` during the six seconds that this shows starts the step in that oven, even if the plan has changed meanwhile. Any other key, or choosing another step with the mouse, withdraws the offer and does its usual job.
 - A card that says NOW has named its oven, so it always takes one press. The Plan screen names only the planned oven, so the same start may take two there.
+- `S` and `D` ask how many minutes ago a step was started or done. That's a whole number from 1 to 999, counted back from the time on the screen at the Enter that marks it. The mark goes on the step that the box names, even if the countdowns have come up meanwhile. Esc marks nothing.
+- Where `s` or `d` would be refused, `S` or `D` is refused at once, with no box. An answer that's refused leaves the box open, and it says why.
+- A recorded finish can't be before the step's start, nor a recorded start before the end of the step ahead of it in its dish. The same second will do.
+- A recorded start needs cooks and an oven that have been free from then until now, counting steps that are done by now. That's so even if its time has run out, since it's running over until I mark it done. It's no longer put off.
+- If `S` would take an oven other than the planned one, and any course would then be later, I'm told as with `s`, and a second Enter during those six seconds takes it. That's so even on a card that says NOW, which the box may hide, and whose oven may have been busy then.
 - A step that's due says NOW only if starting it costs dinner nothing, unless a later dinner keeps food from waiting too long. If its oven is still busy, it's called into another only if no other step has to move for it. Otherwise it says that its oven isn't free, and I may still start it.
 - Marking a step late before it starts puts it off by five minutes.
 - An edit that asks for a dish earlier cancels that dish's put-offs, and says so if there were any. That may be an earlier serving time, a shorter gap, a course that's removed or a move to an earlier course. One undo brings back both the edit and the put-offs. Asking for it later, or saving the time that's shown, leaves them. Extra time for a step that's underway always stays.
@@ -57,7 +67,7 @@ Whatever these say of how late dinner is, or of what holds it up, holds for each
 - A timer turns yellow for its last minute, and red once its time has run out. That's the only alarm.
 - Each column of countdowns shows the steps that are due first, and says how many more there are. If the selected step isn't among them, it takes the last place.
 - Replanning never leaves dinner later than carrying on with the plan on the screen would, unless its dishes then wait too long by fewer minutes in total. To carry on, the delayed steps push back what they have to, and the other unstarted steps either stay or slip with their course, whichever does better.
-- With that same exception, dinner gets later by no more than the time that passes, by five minutes at most for a late mark, and not at all when a step is marked done, or started when it's due and in its planned oven. A step that's started early or in another oven can cost more.
+- With that same exception, dinner gets later by no more than the time that passes, by five minutes at most for a late mark, and not at all when a step is marked done, or started when it's due and in its planned oven. That goes for one that's recorded afterwards too. A step that's started early or in another oven can cost more.
 - An undo gives back the earlier serving time, later by no more than the time that has passed since, again with that exception.
 - While dinner is on time, a mark only pushes back the steps that it has to. Their order changes only if that saves a minute of lateness or of waiting too long.
 - An edit plans the remaining steps afresh, unless carrying on with the plan on the screen does better, even for one course. So renaming something, adding a cook or an oven, or removing a dish costs dinner nothing, with the same exception for food that would wait too long.
@@ -65,7 +75,7 @@ Whatever these say of how late dinner is, or of what holds it up, holds for each
 - The Plan screen gives way to the countdowns five minutes before the first step, or when the first step is started. A meal that has started reopens on them. One that's opened or edited with less than five minutes to go stays on its Plan screen until a step is started.
 - A step that has started can't be edited, moved or removed, though its whole dish can be removed. From then on, cooks and ovens can only be added.
 - Undo goes back through every mark and edit since the program was started.
-- If the clock is set back to before the last start or finish, the marks stay where they are, and time stands still until it has caught up. Meanwhile all three screens warn of it, and say until when. They give the seconds unless they're zero, and the date if it isn't the clock's.
+- If the clock is set back to before the last start or finish, the marks stay where they are, and time stands still until it has caught up. One that's recorded afterwards counts at the time that I gave. Meanwhile all three screens warn of it, and say until when. They give the seconds unless they're zero, and the date if it isn't the clock's.
 - A new meal is served at the first 19:00 that's at least three hours away. `--empty` does nothing to a folder that already has a meal.
 - One copy of the program can use a folder at a time. A meal.json that can't be read or planned is left alone, and the program exits with 1.
 - If a save fails, the program says so and tries again each second. If it still fails on quitting, the meal is printed and the exit code is 1.
