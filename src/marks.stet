@@ -18,8 +18,12 @@ pub table Mark | verb: Str {
   late         | "running late"
 }
 
+// How long before it's marked a step really started or ended. A late mark makes no use of it.
+pub const max_minutes_ago = 999
+pub type MinutesAgo = Int where 0 <= it <= max_minutes_ago
+
 // Records a mark on the step of a planned booking.
-pub fn apply(edit meal: Meal, planned: Booking, mark: Mark, now: Time) {
+pub fn apply(edit meal: Meal, planned: Booking, mark: Mark, now: Time, ago: MinutesAgo = 0) {
   require planned.task.dish < meal.dishes.size
   require planned.task.position < meal.dishes[planned.task.dish].steps.size
 
@@ -35,6 +39,7 @@ pub fn apply(edit meal: Meal, planned: Booking, mark: Mark, now: Time) {
       planned.slot.start,
       mark,
       now,
+      ago,
     )
   }
 
@@ -49,43 +54,55 @@ pub fn apply(edit meal: Meal, planned: Booking, mark: Mark, now: Time) {
   task = planned.task
   step = meal.dishes[task.dish].steps[task.position]
   progress = match mark {
-    :started => Progress.underway(slot_to_start(meal, planned, now))
-    :done => finished(step, now)
+    :started => Progress.underway(slot_to_start(meal, planned, now, ago))
+    :done => finished(step, now, ago)
     :late => delayed(step, planned.slot.start, now)
   }
 
   meal.dishes[task.dish].steps[task.position].progress = progress
 }
 
-// A start is for the step's full time from now, a finish is now, and a delay is five minutes.
+// A start or a finish is just that many minutes ago, and a start is for the step's full time from
+// then. A delay is five minutes.
 pub spec fn is_recorded(
   before: Step,
   after: Step,
   planned_start: Time,
   mark: Mark,
   now: Time,
+  ago: MinutesAgo,
 ) -> Bool {
   match (mark, before.progress) {
     (:started, :waiting | :put_off(_)) => after.progress is :underway(slot)
-      and slot.start == now
-      and slot.end == now + before.minutes * 60
+      and slot.start == now - ago * 60
+      and slot.end == slot.start + before.minutes * 60
     (:late, :waiting | :put_off(_)) =>
       after.progress is :put_off(until) and until == max(planned_start, now) + 300
     (:late, :underway(was)) => after.progress is :underway(slot)
       and slot.end == max(was.end, now) + 300
       and slot.oven == was.oven
     (:done, :underway(was)) =>
-      after.progress is :done(slot) and slot.end == now and slot.oven == was.oven
+      after.progress is :done(slot) and slot.end == now - ago * 60 and slot.oven == was.oven
     else => false
   }
 }
 
-fn finished(step: Step, now: Time) -> Progress {
+fn finished(step: Step, now: Time, ago: MinutesAgo) -> Progress {
+  end = now - ago * 60
   match step.progress {
-    :underway(slot) => :done(Slot { ..slot, end: now })
+    :underway(slot) if end < slot.start => fail Refusal {
+      message: "{step.name} was started {how_recently(slot.start, now)}.",
+    }
+    :underway(slot) => :done(Slot { ..slot, end })
     :done(_) => fail Refusal { message: "{step.name} is already done." }
     :waiting | :put_off(_) => fail Refusal { message: "{step.name} hasn't been started." }
   }
+}
+
+// This rounds down, so that it gives the most minutes that don't go back past that time.
+fn how_recently(time: Time, now: Time) -> Text {
+  minutes = (now - time) / 60
+  if minutes == 0 { "under a minute ago" } else { "only {minutes} min ago" }
 }
 
 fn delayed(step: Step, planned_start: Time, now: Time) -> Progress {
@@ -96,11 +113,11 @@ fn delayed(step: Step, planned_start: Time, now: Time) -> Progress {
   }
 }
 
-// Where a step would go if it started now. It gets the planned cooks and oven if they're free, and
-// otherwise any that are. A step that's underway keeps what it has until it's marked done, even if
-// its time has run out.
-pub fn slot_to_start(meal: Meal, planned: Booking, now: Time) -> Slot {
-  task = planned.task
+// Where a step would go if it started now, or this long ago. It gets the planned cooks and oven if
+// they're free from then on, and otherwise any that are. A step that's underway keeps what it has
+// until it's marked done, even if its time has run out.
+pub fn slot_to_start(meal: Meal, planned: Booking, now: Time, ago: MinutesAgo = 0) -> Slot {
+  (task, start) = (planned.task, now - ago * 60)
   step = meal.dishes[task.dish].steps[task.position]
   if step.has_started() {
     fail Refusal { message: "{step.name} has already been started." }
@@ -111,24 +128,41 @@ pub fn slot_to_start(meal: Meal, planned: Booking, now: Time) -> Slot {
     fail Refusal { message: "{unfinished.name} has to be done first." }
   }
 
-  underway =
-    recorded(meal.tasks(), now).filter(booking => booking.task.step.progress is :underway(_))
+  if earlier.last() is some(ahead) and ahead.progress is :done(done) and start < done.end {
+    fail Refusal { message: "{ahead.name} was done {how_recently(done.end, now)}." }
+  }
+
+  // Whatever is underway will still be going in a second.
+  others =
+    recorded(meal.tasks(), now + 1).filter(other => max(other.slot.start, start) < other.slot.end)
   var cooks = preferring(planned.slot.cooks, meal.kitchen.cooks.size)
-  cooks.retain(cook => not underway.any(booking => booking.slot.cooks.has(cook)))
-  if cooks.size < step.hands { fail Refusal { message: "Too few cooks are free." } }
+  cooks.retain(cook => not others.any(other => other.slot.cooks.has(cook)))
+  if cooks.size < step.hands {
+    if ago > 0 {
+      fail Refusal { message: "Too few cooks have been free for all of that time." }
+    }
+
+    fail Refusal { message: "Too few cooks are free." }
+  }
+
   cooks.truncate(step.hands)
 
-  var slot = Slot { start: now, end: now + step.seconds(), cooks }
+  var slot = Slot { start, end: start + step.seconds(), cooks }
   heat = step.heat else return slot
   planned_ovens: List<Size> = if planned.slot.oven is some(oven) { [oven] } else { [] }
   for oven in preferring(planned_ovens, meal.kitchen.ovens.size) {
-    inside = underway
-      .filter(booking => booking.slot.oven == oven)
-      .filter_map(booking => booking.task.step.heat)
-    has_room = inside.sum(other => Int(other.racks)) + heat.racks <= meal.kitchen.ovens[oven]
-    if has_room and inside.all(other => other.degrees == heat.degrees) {
+    inside = others.filter(other => other.slot.oven == oven)
+
+    // An oven is at its fullest just as something goes in.
+    taken = inside.map(other => rules.racks_in_use(inside, oven, max(other.slot.start, start)))
+    has_room = (taken.max() else 0) + heat.racks <= meal.kitchen.ovens[oven]
+    if has_room and inside.all(other => other.task.step.heat?.degrees == heat.degrees) {
       return Slot { ..slot, oven }
     }
+  }
+
+  if ago > 0 {
+    fail Refusal { message: "No oven has had room at {heat.degrees}° for all of that time." }
   }
 
   fail Refusal { message: "No oven has room at {heat.degrees}°." }

@@ -1,12 +1,13 @@
-import ./helpers { bake, chop, dinner, dish }
+import random
+import ./helpers { bake, chop, dinner, dish, random_dinner, seven }
 
 // Marks the step at this place in the menu, as if the plan gave it the first cook or oven.
-fn mark_at(edit meal: Meal, at: Size, mark: Mark, now: Time) {
+fn mark_at(edit meal: Meal, at: Size, mark: Mark, now: Time, ago: MinutesAgo = 0) {
   task = meal.tasks()[at]
   cooks = List.filled_by(task.step.hands, cook => Size(cook))
   oven: Size? = if task.step.heat is none { none } else { 0 }
   slot = Slot { start: 1000, end: 1000 + task.step.seconds(), cooks, oven }
-  apply(edit meal, Booking { task, slot }, mark, now)
+  apply(edit meal, Booking { task, slot }, mark, now, ago)
   check_consistent(meal)
 }
 
@@ -85,4 +86,94 @@ test "marks that couldn't have been made are found" {
 
   meal = dinner(1, [], dishes.map(steps => dish("Salad", 0, steps)))
   expect check_consistent(meal) fails Refusal { .. }
+}
+
+test "a step can't have ended before it started, or started before the one ahead of it ended" {
+  var meal = dinner(1, [1], [dish("Pie", 0, [chop(10), bake(20, 180)])])
+  mark_at(edit meal, 0, :started, 1000, ago: 2)
+  expect progress_at(meal, 0) == :underway(Slot { start: 880, end: 1480, cooks: [0] })
+  expect mark_at(edit meal, 0, :done, 1059, ago: 3) fails Refusal {
+    message: "Chop was started only 2 min ago.",
+  }
+
+  mark_at(edit meal, 0, :done, 1060, ago: 3)
+  expect progress_at(meal, 0) == :done(Slot { start: 880, end: 880, cooks: [0] })
+  mark_at(edit meal, 1, :started, 1060, ago: 3)
+  expect progress_at(meal, 1) == :underway(Slot { start: 880, end: 2080, oven: 0 })
+}
+
+test "a step that was only just done leaves no minutes for the next" {
+  var meal = dinner(1, [1], [dish("Pie", 0, [chop(10), bake(20, 180)])])
+  mark_at(edit meal, 0, :started, 100)
+  mark_at(edit meal, 0, :done, 700)
+  expect mark_at(edit meal, 1, :started, 759, ago: 1) fails Refusal {
+    message: "Chop was done under a minute ago.",
+  }
+}
+
+test "an earlier start needs a cook who has been free since, even if its time has run out" {
+  var meal = dinner(2, [], List.filled(3, dish("Salad", 0, [chop(1)])))
+  mark_at(edit meal, 0, :started, 600)
+  mark_at(edit meal, 0, :done, 660)
+  mark_at(edit meal, 1, :started, 900, ago: 10)
+  expect progress_at(meal, 1) == :underway(Slot { start: 300, end: 360, cooks: [1] })
+  expect mark_at(edit meal, 2, :started, 900, ago: 5) fails Refusal {
+    message: "Too few cooks have been free for all of that time.",
+  }
+
+  mark_at(edit meal, 2, :started, 900, ago: 4)
+  expect progress_at(meal, 2) == :underway(Slot { start: 660, end: 720, cooks: [0] })
+}
+
+test "an earlier start shares an oven with steps that took turns on its other rack" {
+  steps = [bake(1, 180), bake(1, 180), bake(9, 200), bake(9, 180), bake(9, 180)]
+  var meal = dinner(0, [2], steps.map(step => dish("Pie", 0, [step])))
+  for at in 0..2 {
+    mark_at(edit meal, at, :started, 600 + at * 60)
+    mark_at(edit meal, at, :done, 660 + at * 60)
+  }
+
+  expect mark_at(edit meal, 2, :started, 900, ago: 4) fails Refusal {
+    message: "No oven has had room at 200° for all of that time.",
+  }
+
+  mark_at(edit meal, 3, :started, 900, ago: 10)
+  expect mark_at(edit meal, 4, :started, 900, ago: 4) fails Refusal { .. }
+  expect mark_at(edit meal, 4, :started, 900, ago: 3) succeeds
+}
+
+// Whether a step could have been going since this time, with any cooks and any oven.
+fn could_have_started(meal: Meal, task: Task, start: Time) -> Bool {
+  crews: List<List<Size>> = [[], [0], [1], [2], [0, 1], [0, 2], [1, 2]]
+  ovens: List<Size?> = [none, 0, 1]
+  crews.any(cooks => ovens.any(oven => {
+    var tried = copy meal
+    tried.dishes[task.dish].steps[task.position].progress =
+      :underway(Slot { start, end: start + task.step.seconds(), cooks, oven })
+    check_consistent(tried) catch _ { return false }
+    true
+  }))
+}
+
+test "an earlier mark is accepted just when it could have happened" (seed: Int) {
+  var rng = random.new(seed), meal = random_dinner(edit rng, 5), now = seven
+  meal.kitchen.ovens = each([2], [3], [1, 2])
+  for _ in 0..60 {
+    now += [0, 1, 60, 120][rng.below(4)]
+    (task, ago) = (meal.tasks()[rng.below(meal.tasks().size)], MinutesAgo(rng.below(12)))
+    (mark, is_fair) = match task.step.progress {
+      :underway(slot) => (Mark.done, slot.start <= now - ago * 60)
+      :done(_) => continue
+      else => (Mark.started, could_have_started(meal, task, now - ago * 60))
+    }
+
+    planned = Booking { task, slot: Slot { start: now, end: now } }
+    if is_fair {
+      expect apply(edit meal, planned, mark, now, ago) succeeds
+    } else {
+      expect apply(edit meal, planned, mark, now, ago) fails Refusal { .. }
+    }
+
+    check_consistent(meal)
+  }
 }

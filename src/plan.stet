@@ -3,7 +3,7 @@
 part proofs/plan
 
 import ./loads
-import ./marks { Mark }
+import ./marks { Mark, MinutesAgo }
 import ./meal {
   Booking, Meal, Refusal, Slot, Step, Time, differs_only_in_marks, is_in_courses, lists_agree,
   lists_the_steps, steps_are_adjacent,
@@ -234,8 +234,15 @@ pub fn Plan.catch_up(edit self, clock: Time) {
 }
 
 // Marks the step at this position in `bookings`, and replans the rest. If a start is given an oven,
-// it prefers that to its planned one.
-pub fn Plan.mark(edit self, at: Size, mark: Mark, clock: Time, oven: Size? = none) {
+// it prefers that to its planned one. A start or a finish may have been some minutes ago.
+pub fn Plan.mark(
+  edit self,
+  at: Size,
+  mark: Mark,
+  clock: Time,
+  oven: Size? = none,
+  ago: MinutesAgo = 0,
+) {
   require at < @bookings.size
 
   spec present = marks.present(old @meal, clock)
@@ -252,7 +259,7 @@ pub fn Plan.mark(edit self, at: Size, mark: Mark, clock: Time, oven: Size? = non
       every position, step in dish.steps {
         after = @meal.dishes[dish_at].steps[position]
         if dish_at == task.dish and position == task.position {
-          marks.is_recorded(step, after, slot.start, mark, present)
+          marks.is_recorded(step, after, slot.start, mark, present, ago)
         } else {
           after == step
         }
@@ -260,8 +267,14 @@ pub fn Plan.mark(edit self, at: Size, mark: Mark, clock: Time, oven: Size? = non
     }
   }
 
-  // A late mark costs five minutes at most. Finishing a step costs nothing, and nor does starting
-  // it when and where it was planned.
+  // The timer runs out the step's full time after it really started, even if that has gone by.
+  claim if succeeds and mark is :started {
+    minutes = (old self).bookings[at].task.step.minutes
+    @bookings.get(at) is some(booking) and due_at(booking) == present - ago * 60 + minutes * 60
+  }
+
+  // A late mark costs five minutes at most. Finishing a step costs nothing, and nor does marking a
+  // start when it's due and in its planned oven, however long ago either was.
   claim if succeeds and (old self).is_up_to_date(present) {
     match mark {
       :late => @costs_no_more_than(5 * 60, old self)
@@ -280,7 +293,7 @@ pub fn Plan.mark(edit self, at: Size, mark: Mark, clock: Time, oven: Size? = non
   now = marks.present(@meal, clock)
   var marked = copy @meal, wanted = copy @bookings[at]
   wanted.slot.oven = oven else wanted.slot.oven
-  marks.apply(edit marked, wanted, mark, now)
+  marks.apply(edit marked, wanted, mark, now, ago)
   marks.check_consistent(marked)  // Otherwise it could be saved and never read back.
   problem = Problem.new(marked, now)
   proof marks_keep_the_steps(self, problem)
@@ -288,7 +301,10 @@ pub fn Plan.mark(edit self, at: Size, mark: Mark, clock: Time, oven: Size? = non
   spec place = soundness.marked_place(problem.tasks[at].step, now)
   spec is_as_planned = mark is not :started
     or (now == @bookings[at].slot.start and place.oven == @bookings[at].slot.oven)
-  proof if @is_up_to_date(now) and is_as_planned { mark_can_be_absorbed(self, problem, at, mark) }
+  proof if @is_up_to_date(now) and is_as_planned {
+    mark_can_be_absorbed(self, problem, at, mark, ago)
+  }
+
   self = @replanned(problem, only_searches_if_worse: false)
 }
 

@@ -272,6 +272,54 @@ test "any menu can be planned, whatever is pressed" (
   }
 }
 
+test "recording a step afterwards gives it the marks that it would have had, and no other" (
+  seed: Int,
+) {
+  set_time_limit(120s)
+  var rng = random.new(seed), clock = before_seven(rng.below(90))
+  var plan = Plan.new(in_courses(random_dinner(edit rng, 3), rng.between(1, 3), edit rng), clock)
+  for _ in 0..8 {
+    clock += rng.below(1200)
+    plan.catch_up(clock)
+    at = plan.agenda().get(rng.below(2)) else continue
+    (before, was, ago) = (plan, plan.bookings[at], MinutesAgo(rng.between(1, 15)))
+    mark: Mark = if was.task.step.has_started() { :done } else { :started }
+    plan.mark(at, mark, clock, ago: ago) catch _ {
+      expect plan == before
+      continue
+    }
+
+    booking = plan.bookings[at]
+    if mark is :done {
+      expect booking.slot == Slot { ..was.slot, end: clock - ago * 60 }
+      expect helpers.costs_no_more_than(0, before, plan)
+    } else {
+      expect booking.slot.start == clock - ago * 60
+      expect due_at(booking) == booking.slot.start + was.task.step.seconds()
+    }
+
+    for other, each in before.bookings {
+      expect other == at or plan.bookings[other].task == each.task
+    }
+
+    expect not could_serve_sooner(plan)
+  }
+}
+
+test "a start that's recorded afterwards wins back the time for the other dishes too" {
+  dishes = [dish("Beef", 0, [bake(60, 180)]), dish("Eggs", 0, [chop(10)])]
+  var plan = Plan.new(dinner(1, [1], dishes), before_seven(60))
+  plan.catch_up(before_seven(48))
+  expect course_times(plan) == "19:12" and start_times(plan) == "18:12 19:02"
+  plan.mark(0, :started, before_seven(48), ago: 12)
+  expect course_times(plan) == "19:00" and start_times(plan) == "18:00 18:50"
+}
+
+test "a start can't be recorded before the calendar begins" {
+  var plan = Plan.new(dinner(1, [], [dish("Eggs", 0, [chop(10)])]), 59)
+  expect plan.mark(0, :started, 59, ago: 1) fails Refusal { .. }
+}
+
 // The check is proved to pass, but not that planning ends, or that no index or sum goes out of
 // range.
 test "a service with odd lengths, bursts of presses and a jumping clock never panics" (seed: Int) {

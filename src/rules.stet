@@ -167,7 +167,7 @@ fn ovens_have_room(kitchen: Kitchen, bookings: [Booking]) -> Bool {
   true
 }
 
-fn racks_in_use(bookings: [Booking], oven: Size, time: Time) -> Int {
+pub fn racks_in_use(bookings: [Booking], oven: Size, time: Time) -> Int {
   claim result == load(bookings, oven, time)
 
   var racks = 0

@@ -78,7 +78,7 @@ proof fn time_can_be_absorbed(plan: Plan, problem: Problem, delay: Int) {
   claim plan.can_absorb(problem, delay)
 }
 
-proof fn mark_can_be_absorbed(plan: Plan, problem: Problem, at: Int, mark: Mark) {
+proof fn mark_can_be_absorbed(plan: Plan, problem: Problem, at: Int, mark: Mark, ago: MinutesAgo) {
   require plan.has_same_steps(problem),
     plan.is_up_to_date(problem.now),
     0 <= at < plan.bookings.size
@@ -92,10 +92,11 @@ proof fn mark_can_be_absorbed(plan: Plan, problem: Problem, at: Int, mark: Mark)
     plan.bookings[at].slot.start,
     mark,
     problem.now,
+    ago,
   )
   require if mark is :started {
     marked = soundness.marked_place(problem.tasks[at].step, problem.now)
-    marked.start == plan.bookings[at].slot.start and marked.oven == plan.bookings[at].slot.oven
+    problem.now == plan.bookings[at].slot.start and marked.oven == plan.bookings[at].slot.oven
   }
 
   claim plan.can_absorb(problem, if mark is :late { 5 * 60 } else { 0 })
