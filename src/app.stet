@@ -1,8 +1,8 @@
 // The state of the interface, and what the user can do to it.
 import zone { Zone }
 import ./edits { Item }
-import ./forms { Form }
-import ./marks { Mark }
+import ./forms { Form, Question }
+import ./marks { Mark, MinutesAgo }
 import ./meal { Meal, Refusal, Slot, Time }
 import ./plan { Plan }
 import ./planner/schedule { Schedule }
@@ -36,6 +36,7 @@ pub type App {
   pub zoom: Size = 0,
   pub menu_row: Size = 0,
   pub form: Form? = none,
+  pub question: Question? = none,
   pub notice: Notice? = none,
   pub save_problem: Text? = none,
   pub readonly changes: List<Frozen<Change>> = [],
@@ -43,8 +44,8 @@ pub type App {
   // The plan on the screen has caught up with the time on the screen, so a mark starts from that.
   claim @plan.is_up_to_date(@now)
 
-  // Only these four can touch a step that has started, and each claims what it does to one.
-  claim every pub method except [mark, undo, remove, clear_marks] {
+  // Only these five can touch a step that has started, and each claims what it does to one.
+  claim every pub method except [mark, record, undo, remove, clear_marks] {
     rules.leaves_started_steps_alone(old @plan.meal, @plan.meal)
   }
 
@@ -87,7 +88,7 @@ fn App.is_in_service(self) -> Bool {
 }
 
 // Marks the selected step. A late one stays selected, so that it can be given more time.
-pub fn App.mark(edit self, mark: Mark) {
+pub fn App.mark(edit self, mark: Mark, ago: MinutesAgo = 0) {
   claim rules.keeps_what_has_started(old @plan.meal, @plan.meal)
 
   // A start only makes a course later in its planned oven, or in one that the screen has named.
@@ -98,10 +99,10 @@ pub fn App.mark(edit self, mark: Mark) {
   }
 
   booking = @plan.bookings.get(@selected) else return
-  summary = "{@plan.meal.label(booking.task)} is {mark.verb}."
+  summary = wording.marked(@plan.meal.label(booking.task), mark, @local, @now, ago)
   had_started = @plan.meal.has_started()
   var marked = @plan
-  marked.mark(@selected, mark, @now, @offered_oven()) catch refusal {
+  marked.mark(@selected, mark, @now, @offered_oven(), ago) catch refusal {
     return @refuse(refusal.message)
   }
 
@@ -116,8 +117,28 @@ pub fn App.mark(edit self, mark: Mark) {
   }
 
   @change_to(marked, summary)
+  @question = none
   if mark is not :late { @select_most_urgent() }
   if mark is :started and not had_started { @screen = :countdown }
+}
+
+// Asks how long ago the selected step was started or done, unless it couldn't be marked so now.
+pub fn App.ask(edit self, mark: Mark) {
+  booking = @plan.bookings.get(@selected) else return
+  var tried = copy @plan.meal
+  marks.apply(edit tried, booking, mark, @now) catch refusal { return @refuse(refusal.message) }
+  @question = Question { at: @selected, mark }
+}
+
+// Marks the step that the question is about. An answer that's refused leaves it open.
+pub fn App.record(edit self) {
+  claim rules.keeps_what_has_started(old @plan.meal, @plan.meal)
+
+  question = @question else return
+  ago = question.minutes_ago()
+    else return @refuse("Minutes ago has to be a whole number from 1 to {marks.max_minutes_ago}.")
+  @selected = question.at  // The countdowns choose their own step if they come up meanwhile.
+  @mark(question.mark, ago)
 }
 
 fn App.offered_oven(self) -> Size? {
@@ -135,7 +156,13 @@ pub fn App.withdraw_offer(edit self) {
   if @notice?.offer is not none { @notice = none }
 }
 
-fn App.refuse(edit self, text: Str) { @notice = Notice { text, is_refusal: true } }
+fn App.refuse(edit self, text: Str) {
+  if edit @question is some(question) {
+    question.problem = text
+  } else {
+    @notice = Notice { text, is_refusal: true }
+  }
+}
 
 fn App.change_to(edit self, take changed: Plan, summary: Str) {
   proved require changed.is_up_to_date(@now)

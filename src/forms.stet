@@ -4,7 +4,7 @@ import unicode
 import zone { Zone }
 import ./calendar
 import ./edits { Item }
-import ./marks
+import ./marks { Mark, MinutesAgo }
 import ./meal { Count, Course, Dish, Heat, Kitchen, Meal, Positive, Step, Time, max_number }
 import ./rules
 import ./wording
@@ -23,6 +23,22 @@ pub data Form {
 }
 
 pub data InvalidField { at: Size, message: Text }
+
+// Asks how long ago a step was started or done. `at` is a position in the plan's bookings.
+pub data Question {
+  at: Size,
+  mark: Mark,
+  field: Field = Field { label: "Minutes ago", hint: "1 to {marks.max_minutes_ago}" },
+  problem: Text = "",
+}
+
+pub fn Question.minutes_ago(self) -> MinutesAgo? {
+  spec typed = unicode.trim(@field.value).to_int()
+  claim if typed is some(number) and 1 <= number <= 999 { result == number } else { result is none }
+
+  number = try unicode.trim(@field.value).to_int()
+  if number > 0 { MinutesAgo.of(number) } else { none }
+}
 
 pub fn for_item(meal: Meal, item: Item, local: Zone, now: Time) -> Form {
   (title, fields) = match item {

@@ -38,6 +38,7 @@ pub fn show(edit app: App, clock: Time) {
   if app.screen is not :menu {
     if ui.is_pressed(:char('s'), help: "start") { app.mark(:started) }
     if ui.is_pressed(:char('d'), help: "done") { app.mark(:done) }
+    if ui.is_pressed(:char('D'), help: "ago") { app.ask(:done) }
     if ui.is_pressed(:char('l'), help: "{marks.delay_minutes} min late") { app.mark(:late) }
   }
 

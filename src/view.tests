@@ -6,7 +6,7 @@ import ./helpers {
   bake, before_seven, chop, costs_no_more_than, course_times, dinner, dish, in_courses, seven,
   soup_and_beef, start_times, three_bakes,
 }
-import ./meal { Count, Course, Dish, Kitchen, Meal, Positive, Slot, Step }
+import ./meal { Count, Course, Dish, Kitchen, Meal, Positive, Progress, Slot, Step }
 import ./plan { Plan, due_at }
 import ./sample
 import ./screens/digits
@@ -986,4 +986,78 @@ test "a start in another oven asks first, and names the first course that it wou
   expect tester.press("{right}s").lines().has(tart_offer.replace("dinner", "Main"))
   expect tester.app.plan.meal == meal
   expect tester.press("s").contains("Bread on time for 18:30. Main 50 min late")
+}
+
+// The kitchen has Ana, and one oven with one rack.
+fn with_ana(take dishes: List<Dish>) -> Meal {
+  Meal { serve_at: seven, kitchen: Kitchen { cooks: ["Ana"], ovens: [1] }, dishes }
+}
+
+fn roast() -> Step { Step { ..bake(60, 180), name: "Roast" } }
+
+fn Tester.progress(self, at: Size) -> Progress { @app.plan.meal.tasks()[at].step.progress }
+
+// The sear was started at 17:45, and it's 18:10.
+fn overrun_sear() -> Tester {
+  var tester =
+    Tester.new(with_ana([dish("Beef", 0, [Step { ..chop(15), name: "Sear" }, roast()])]), 75)
+  _ = tester.press("s")
+  expect tester.wait(25 * 60).contains("Beef: Sear is running 10 min over.")
+  tester
+}
+
+test "a finish is recorded afterwards on either screen, and one undo takes it back" {
+  var tester = overrun_sear()
+  before = tester.app.plan
+  box = tester.press("{each("1", "2")}D")
+  expect box.contains("Minutes ago") and box.contains("│ Beef: Sear")
+
+  screen = tester.press("10\r")
+  expect tester.progress(0)
+    == :done(Slot { start: before_seven(75), end: before_seven(60), cooks: [0] })
+  expect screen.contains("Beef: Sear was done at 18:00.") and not screen.contains("Minutes ago")
+  expect tester.app.selected == 1 and screen.contains("Dinner will be 10 min late")
+  _ = tester.press("u")
+  expect tester.app.plan == before and tester.app.selected == 0
+}
+
+test "a finish from before the step started is refused, and the answer can be mended" {
+  var tester = overrun_sear()
+  before = tester.app.plan
+  expect tester.press("D26\r").contains("│ Sear was started only 25 min ago.")
+  expect tester.app.plan == before
+  expect tester.press("{clear}25\r").contains("Beef: Sear was done at 17:45.")
+}
+
+test "a finish that's recorded afterwards puts the next course back on time" {
+  soup = dish("Soup", 0, [Step { name: "Simmer", minutes: 20 }])
+  var meal = with_ana([soup, Dish { ..dish("Pie", 0, [bake(25, 180)]), course: 1 }])
+  meal.courses = [Course { name: "Starter" }, Course { name: "Main", gap_minutes: 30 }]
+  var tester = Tester.new(meal, 20)
+  _ = tester.press("s")
+  expect tester.wait(24 * 60).contains("Starter 4 min late, at 19:04. Main 4 min late, at 19:34.")
+
+  _ = tester.press("D4\r")
+  expect tester.top(2) == ["Main 19:30  Now Wed 19:04:00", "Main on time for 19:30."]
+  expect start_times(tester.app.plan) == "18:40 19:05"
+  expect line_with(tester.press("3"), "── Starter").contains("planned 19:00")
+}
+
+test "a dish's wait counts from the finish that's recorded" {
+  var tester = Tester.new(with_ana([dish("Soufflé", 2, [bake(20, 200)])]), 25)
+  _ = tester.press("s")
+  expect not tester.wait(23 * 60).contains("too long")
+  expect tester.press("D3\r").contains("Waiting too long: Soufflé by 3 min.")
+  expect tester.progress(0)
+    == :done(Slot { start: before_seven(25), end: before_seven(5), oven: 0 })
+}
+
+test "while the timers are stopped, the minutes count back from the time on the screen" {
+  var tester = Tester.new(dinner(2, [], List.filled(2, dish("Slaw", 60, [chop(30)]))), 60)
+  _ = tester.press("s")
+  _ = tester.wait(600)
+  _ = tester.press("{right}s")
+  tester.clock -= 3600
+  tester.app.selected = 0
+  expect tester.press("D4\r").contains("Slaw: Chop was done at 18:06.")
 }

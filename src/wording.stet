@@ -2,12 +2,18 @@
 import zone { Zone }
 import extra/tui
 import ./calendar
+import ./marks { Mark }
 import ./meal { Booking, Meal, Refusal, Time }
 import ./plan { Plan }
 import ./planner/holdup { Holdup }
 import ./rules
 
 pub fn clock(local: Zone, time: Time) -> Text { local.format("%H:%M", Moment.from_seconds(time)) }
+
+// The format of a time with its seconds, unless they're zero.
+fn exact_pattern(time: Time) -> Str {
+  if time % 60 == 0 { "%H:%M" } else { "%H:%M:%S" }
+}
 
 // This rounds up to a minute, so that a delay is never made to look shorter than it is.
 pub fn span(seconds: Int) -> Text {
@@ -50,6 +56,13 @@ pub fn other_oven(planned: Size, other: Size, plan: Plan, course: Size) -> Text 
     + "Press s again to use it."
 }
 
+// What a mark did. One that's made afterwards gives the time that it recorded.
+pub fn marked(label: Str, mark: Mark, local: Zone, now: Time, minutes_ago: Int) -> Text {
+  if minutes_ago == 0 { return "{label} is {mark.verb}." }
+  time = now - minutes_ago * 60
+  "{label} was {mark.verb} at {local.format(exact_pattern(time), Moment.from_seconds(time))}."
+}
+
 // What an edit did, and then how many put-offs that cancelled.
 pub fn edited(summary: Str, before: Meal, after: Meal) -> Text {
   cancelled = before.count_put_offs() - after.count_put_offs()
@@ -67,7 +80,7 @@ pub fn short_name(name: Str) -> Text { tui.truncate(name, 24) }
 pub fn stopped_timers(local: Zone, now: Time, clock_time: Time) -> Text? {
   if clock_time >= now { return none }
 
-  time = if now % 60 == 0 { "%H:%M" } else { "%H:%M:%S" }
+  time = exact_pattern(now)
   is_today = calendar.date_of(local, now) == calendar.date_of(local, clock_time)
   until =
     local.format(if is_today { time } else { "{time} on %-d %b %Y" }, Moment.from_seconds(now))
