@@ -13,8 +13,8 @@ import ./wording
 const notice_seconds = 300
 
 pub table Screen | title: Str  | key: Char | hint: Str {
-  plan           | "Plan"      | '1'       | "↑ ↓ choose a step. ▸ is underway, ✓ is done and ▼ is now."
-  countdown      | "Countdown" | '2'       | "↑ ↓ ← → choose the step to mark."
+  plan           | "Plan"      | '1'       | "↑ ↓ choose a step. ▸ is underway, ✓ is done and ▼ is now. S/D backdate a mark."
+  countdown      | "Countdown" | '2'       | "↑ ↓ ← → choose the step to mark. S and D backdate a start or a finish."
   menu           | "Menu"      | '3'       | "[ and ] move a step or a dish. C clears every mark, for another service."
 }
 
@@ -111,7 +111,8 @@ pub fn App.mark(edit self, mark: Mark, ago: MinutesAgo = 0) {
       and oven != planned
       and marked.first_later_than(@plan) is some(course)
       and not @names_oven(oven) {
-    text = wording.other_oven(planned, oven, marked, course)
+    key = if @question is none { "s" } else { "Enter" }
+    text = wording.other_oven(planned, oven, marked, course, key)
     @notice = Notice { text, is_refusal: true, offer: Offer { at: @selected, oven } }
     return
   }
@@ -135,6 +136,7 @@ pub fn App.record(edit self) {
   claim rules.keeps_what_has_started(old @plan.meal, @plan.meal)
 
   question = @question else return
+  @question = Question { ..question, problem: "" }
   ago = question.minutes_ago()
     else return @refuse("Minutes ago has to be a whole number from 1 to {marks.max_minutes_ago}.")
   @selected = question.at  // The countdowns choose their own step if they come up meanwhile.
@@ -146,10 +148,12 @@ fn App.offered_oven(self) -> Size? {
   if offer.at == @selected { offer.oven } else { none }
 }
 
-// Whether the screen names this free oven for the selected step, in an offer or on a NOW card.
+// Whether the screen names this free oven for the selected step, in an offer or on a NOW card. A
+// card doesn't count behind a question, since its oven may have been busy at the time that's given.
 fn App.names_oven(self, oven: Size) -> Bool {
   is_due = @plan.bookings[@selected].slot.start <= @now
-  @offered_oven() == oven or (@screen is :countdown and is_due and @plan.can_spare(oven, @selected))
+  shows_cards = @screen is :countdown and @question is none
+  @offered_oven() == oven or (shows_cards and is_due and @plan.can_spare(oven, @selected))
 }
 
 pub fn App.withdraw_offer(edit self) {

@@ -19,7 +19,8 @@ pub fn show(edit app: App, clock: Time) {
   app.tick(clock)
 
   ui.intercept_keys(event => {
-    if event != :key(:char('s'), :plain) { app.withdraw_offer() }
+    accepts_offer: tui.Key = if app.question is none { :char('s') } else { :enter }
+    if event != :key(accepts_offer, :plain) { app.withdraw_offer() }
     false  // The key still does its usual job.
   })
 
@@ -38,8 +39,9 @@ pub fn show(edit app: App, clock: Time) {
   if app.screen is not :menu {
     if ui.is_pressed(:char('s'), help: "start") { app.mark(:started) }
     if ui.is_pressed(:char('d'), help: "done") { app.mark(:done) }
-    if ui.is_pressed(:char('D'), help: "ago") { app.ask(:done) }
     if ui.is_pressed(:char('l'), help: "{marks.delay_minutes} min late") { app.mark(:late) }
+    if ui.is_pressed(:char('S')) { app.ask(:started) }
+    if ui.is_pressed(:char('D')) { app.ask(:done) }
   }
 
   if ui.is_pressed(:char('t'), help: "time") { app.open_form(:serving) }
@@ -48,7 +50,7 @@ pub fn show(edit app: App, clock: Time) {
   ui.column(padding: (1, 0), () => {
     if app.save_problem is some(problem) { ui.label(problem, style: palette.alarm) }
     notice(edit app)
-    ui.key_help()
+    keys(app)
   })
 
   dialog.show(edit app)
@@ -63,6 +65,21 @@ fn notice(edit app: App) {
 
   // The timer is named after the notice, so that a new one gets its full time.
   if ui.after("{app.changes.size} {shown.text}", notice_time) { app.notice = none }
+}
+
+// The help would list S and D as "shift+s" and "shift+d", which 80 columns have no room for.
+fn keys(app: App) {
+  if app.screen is :menu or app.form is not none or app.question is not none {
+    return ui.key_help()
+  }
+
+  ui.row(gap: 2, () => {
+    ui.key_help()
+    ui.styled_text([
+      Run { text: "S/D", style: Style {} },
+      Run { text: " ago", style: palette.muted },
+    ])
+  })
 }
 
 fn header(edit app: App) {

@@ -297,7 +297,7 @@ test "after any other key, or once the message has gone, I'm asked again" {
   }
 
   expect not screen.contains("s again")
-  if tester.app.form is not none { _ = tester.press(escape) }
+  if tester.app.form is not none or tester.app.question is not none { _ = tester.press(escape) }
   tester.app.selected = 1
   expect tester.press("s").contains("s again") and tester.app.plan.meal == unmarked
 }
@@ -1060,4 +1060,174 @@ test "while the timers are stopped, the minutes count back from the time on the 
   tester.clock -= 3600
   tester.app.selected = 0
   expect tester.press("D4\r").contains("Slaw: Chop was done at 18:06.")
+}
+
+// It's 18:12, and the beef hasn't been marked.
+fn forgotten_beef() -> Tester {
+  var tester = Tester.new(with_ana([dish("Beef", 0, [roast()])]), 48)
+  expect tester.press("").contains("Dinner will be 12 min late")
+  tester
+}
+
+test "a start is recorded afterwards, and one undo takes it back" {
+  var tester = forgotten_beef()
+  screen = tester.press("S12\r")
+  expect tester.progress(0) == :underway(Slot { start: before_seven(60), end: seven, oven: 0 })
+  expect screen.contains("UNDERWAY") and shows_figures(screen, "48:00")
+  expect screen.contains("On time for 19:00.") and screen.contains("Roast was started at 18:00.")
+  expect tester.press("u").contains("Dinner will be 12 min late") and tester.progress(0) == :waiting
+}
+
+test "a finish and the next step's start are recorded one after the other" {
+  var tester = overrun_sear()
+  _ = tester.press("D10\r")
+  expect tester.press("S11\r").contains("│ Sear was done only 10 min ago.")
+  screen = tester.press("{clear}10\r")
+  expect shows_figures(screen, "50:00") and screen.contains("On time for 19:00.")
+}
+
+test "a step whose time had run out when its start was recorded is running over" {
+  var tester = Tester.new(with_ana([dish("Rice", 30, [Step { name: "Simmer", minutes: 20 }])]), 10)
+  expect shows_figures(tester.press("S25\r"), "+5:00") and tester.timer_colors() == [:red]
+  expect tester.progress(0) == :underway(Slot { start: before_seven(35), end: before_seven(15) })
+  expect tester.press("D5\r").contains("Everything is ready for 19:00.")
+  expect tester.progress(0) == :done(Slot { start: before_seven(35), end: before_seven(15) })
+}
+
+test "only a whole number of minutes from 1 to 999 is taken, and Esc marks nothing" {
+  var tester = forgotten_beef()
+  before = tester.app.plan
+  screen = tester.press("S{each("0", "1000", "2.5", "", "-3", "1 2", "q", "9".repeat(30))}\r")
+  expect screen.contains("│ Minutes ago has to be a whole number from 1 to 999.")
+  expect not tester.press(escape).contains("Minutes ago")
+  expect not tester.press("S12").contains("whole number")
+  _ = tester.press(escape)
+  expect tester.app.plan == before and tester.app.changes.is_empty()
+
+  minutes = each(1, 999)
+  _ = tester.press("S{minutes}\r")
+  expect tester.app.plan.bookings[0].slot.start == tester.clock - minutes * 60
+}
+
+test "S and D are refused just as s and d are, and ask nothing" {
+  var tester = Tester.new(
+    with_ana([
+      dish("Pie", 0, [chop(5), bake(9, 180)]),
+      dish("Slaw", 0, [chop(5)]),
+      dish("Beef", 0, [roast()]),
+      dish("Bun", 0, [bake(5, 200)]),
+      dish("Dip", 0, [chop(5)]),
+    ]),
+    48,
+  )
+  for (at, key) in [(5, "s"), (5, "d"), (0, "s"), (3, "s")] {
+    tester.app.selected = at
+    _ = tester.press(key)
+  }
+
+  before = tester.app.plan
+  (at, key, reason) = each(
+    (4, "D", "Bake hasn't been started."),
+    (5, "D", "Chop is already done."),
+    (3, "S", "Roast has already been started."),
+    (1, "S", "Chop has to be done first."),
+    (2, "S", "Too few cooks are free."),
+    (4, "S", "No oven has room at 200°."),
+  )
+
+  tester.app.selected = at
+  screen = tester.press(key)
+  expect screen.lines().has(" {reason}") and tester.app.plan == before
+  expect tester.press(key.lower_ascii()) == screen
+}
+
+test "S and D do nothing on the menu, or with no steps" {
+  var tester = if each(true, false) { forgotten_beef() } else { Tester.new(with_ana([]), 48) }
+  screen = tester.press(if tester.app.plan.bookings.is_empty() { "2" } else { "3" })
+  expect tester.press("SD") == screen
+}
+
+test "the minutes count back from Enter, and the step is no longer put off" {
+  var tester = forgotten_beef()
+  expect tester.press("l").contains("put off until 18:17")
+  _ = tester.press("S")
+  _ = tester.wait(30)
+  screen = tester.press("12\r")
+  expect tester.progress(0)
+    == :underway(Slot { start: before_seven(60) + 30, end: seven + 30, oven: 0 })
+  expect screen.contains("Dinner will be 30 s late") and screen.contains("started at 18:00:30.")
+}
+
+test "the mark goes on the step that the box names, though the countdowns have come up meanwhile" {
+  soup = dish("Soup", 0, [Step { name: "Simmer", minutes: 50 }])
+  rice = dish("Rice", 60, [Step { name: "Steam", minutes: 20 }])
+  var tester = Tester.new(dinner(0, [], [soup, rice]), 56)
+  _ = tester.press("{down}S1")
+  screen = tester.wait(60)
+  expect screen.contains("UNDERWAY") and screen.contains("│ Rice: Steam")
+  expect tester.press("0\r").contains("Rice: Steam was started at 17:55.")
+  expect tester.progress(0) == :waiting
+  _ = tester.press("u")
+  expect tester.app.selected == 1
+}
+
+test "at 80 by 24 both screens list S and D with the other keys" {
+  var tester = Tester.new(sample.dinner(seven), 300)
+  keys = "s start  d done  l 5 min late  t time  u undo  q quit  S/D ago"
+  expect tester.press("1").lines().last_items(2) == [
+    " ↑ ↓ choose a step. ▸ is underway, ✓ is done and ▼ is now. S/D backdate a mark.",
+    " + zoom  - out  {keys}",
+  ]
+  expect tester.press("2").lines().last_items(2)
+    == [" ↑ ↓ ← → choose the step to mark. S and D backdate a start or a finish.", " {keys}"]
+}
+
+test "it takes a second Enter to record the tart in the roast's oven" {
+  var tester = tart_behind_rolls()
+  unmarked = tester.app.plan.meal
+  screen = tester.press("Sx\r{clear}1\r")
+  expect screen.contains("│ Oven 1 is busy. Oven 2 makes dinner 49 min late. Press Enter")
+  expect tester.app.plan.meal == unmarked
+
+  _ = tester.wait(5)
+  expect tester.press("\r").contains("Dinner will be 49 min late") and tester.started_in(1) == 2
+  expect tester.app.plan.bookings[1].slot.start == tester.clock - 60
+  _ = tester.press("u")
+  expect tester.app.plan.meal == unmarked
+}
+
+test "an offer in the box is made again after another key or six seconds, and isn't shared with s" {
+  var tester = tart_behind_rolls()
+  unmarked = tester.app.plan.meal
+  expect tester.press("sS1\r").contains("Enter again")
+  screen = if each(true, false) { tester.press(each("{clear}2", left)) } else { tester.wait(6) }
+  expect not screen.contains("is busy")
+  expect tester.press("\r").contains("Enter again")
+  _ = tester.press(escape)
+  expect tester.press("s").contains("s again") and tester.app.plan.meal == unmarked
+}
+
+test "a recorded start takes one Enter in another oven that costs nothing" {
+  var tester = overrun_toast([])
+  _ = tester.press("{right}S1\r")
+  expect tester.started_in(1) == 2 and tester.app.question is none
+}
+
+test "a card that says NOW doesn't stand for an oven that was busy at the time that I give" {
+  baked = Slot { start: before_seven(70), end: before_seven(60), oven: 0 }
+  meal = dinner(
+    0,
+    [1, 2],
+    [
+      dish("Rolls", 120, [Step { ..bake(10, 200), progress: :done(baked) }]),
+      dish("Tart", 0, [bake(50, 160), Step { name: "Cool", minutes: 10 }]),
+      dish("Roast", 0, [bake(59, 220, racks: 2)]),
+    ],
+  )
+
+  var tester = Tester.new(meal, 60)
+  card = selected_card(tester.press("2"))
+  expect shows_figures(card, "NOW") and card.contains("Oven 1")
+  expect tester.press("S1\r").contains("Oven 2 makes dinner 48 min late.")
+  expect tester.app.plan.meal == meal
 }

@@ -49,11 +49,11 @@ pub fn first_that_fits(wordings: [Text], columns: Size) -> Text? {
   wordings.first_where(text => tui.display_width(text) <= columns)
 }
 
-pub fn other_oven(planned: Size, other: Size, plan: Plan, course: Size) -> Text {
+pub fn other_oven(planned: Size, other: Size, plan: Plan, course: Size, key: Str) -> Text {
   var name = course_name(plan, course)
   if name == "Dinner" { name = "dinner" }
   "Oven {planned + 1} is busy. Oven {other + 1} makes {name} {span(plan.late_seconds(course))} late. "
-    + "Press s again to use it."
+    + "Press {key} again to use it."
 }
 
 // What a mark did. One that's made afterwards gives the time that it recorded.

@@ -34,7 +34,13 @@ fn show_question(edit app: App) {
   ui.dialog("question", "When was it {question.mark.verb}?", width: box_width, () => {
     ui.text(app.plan.meal.label(app.plan.bookings[question.at].task), style: palette.strong)
     if input(edit question.field, label_columns: 14) { is_accepted = true }
-    problem(question.problem)
+    problem(
+      if app.notice is some(notice) and notice.offer is not none {
+        notice.text
+      } else {
+        question.problem
+      }
+    )
     ui.label("enter marks it  ctrl-u clears  esc cancels", style: palette.muted)
     if ui.is_pressed(:escape) { is_canceled = true }
   })
