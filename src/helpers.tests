@@ -1,10 +1,12 @@
 // Short ways to write a meal in a test, and to judge its plan.
 import random
 import zone { Zone }
+import extra/tui { Style }
 import ./meal { Booking, Count, Course, Dish, Heat, Kitchen, Meal, Positive, Slot, Step, Time }
 import ./plan { Plan }
 import ./rules
 import ./sample
+import ./screens/digits
 
 // 19:00 UTC on 6 January 2027.
 pub const seven: Time = 1_799_262_000
@@ -175,4 +177,10 @@ pub fn costs_no_more_than(delay: Int, before: Plan, after: Plan) -> Bool {
   total < overwait
     or (total == overwait
       and every course in 0..times.size { after.serve_times[course] <= times[course] })
+}
+
+pub fn shows_figures(screen: Str, text: Str) -> Bool {
+  var frame = tui.Frame.new((17, 3))
+  digits.draw(edit frame, 0, 0, text, :small, Style {})
+  frame.text().lines().all(line => screen.contains(line.trim()))
 }

@@ -6,7 +6,7 @@ import server/scenarios {
   HostProcess, becomes_true, move_clock, power_loss, read_file, run_command, set_disk_fault,
   start_command, write_file,
 }
-import ./helpers { chop, costs_no_more_than, dinner, dish, soup_and_beef }
+import ./helpers { bake, chop, costs_no_more_than, dinner, dish, shows_figures, soup_and_beef }
 import ./meal { Slot }
 import ./plan { due_at }
 
@@ -112,6 +112,23 @@ test "courses and their marks are the same after a kill" with scenarios {
     second.signal(:kill)
     _ = second.wait_for_exit(10s)
     expect saved_meal().courses[1].gap_minutes == 45
+  })
+}
+
+test "a start that's recorded afterwards is saved at once, and keeps its timer" with scenarios {
+  on_machine(() => {
+    move_clock(Moment.from_seconds(helpers.before_seven(48)) - Clock.now())
+    write_file("dinner/meal.json", json.encode(dinner(1, [1], [dish("Beef", 0, [bake(60, 180)])])))
+    first = open("", "Dinner will be 12 min late")
+    press(first, "S5\r", "Dinner will be 7 min late")
+    first.signal(:kill)
+    _ = first.wait_for_exit(10s)
+    expect saved_meal().dishes[0].steps[0].progress
+      == :underway(Slot { start: helpers.before_seven(53), end: helpers.before_seven(-7), oven: 0 })
+
+    move_clock(Moment.from_seconds(helpers.before_seven(40)) - Clock.now())
+    second = open("", "Dinner will be 7 min late")
+    expect shows_figures(screen(second), "47:00") and quit(second) == 0
   })
 }
 

@@ -4,12 +4,11 @@ import zone { Zone }
 import ./edits { Item }
 import ./helpers {
   bake, before_seven, chop, costs_no_more_than, course_times, dinner, dish, in_courses, seven,
-  soup_and_beef, start_times, three_bakes,
+  shows_figures, soup_and_beef, start_times, three_bakes,
 }
 import ./meal { Count, Course, Dish, Kitchen, Meal, Positive, Progress, Slot, Step }
 import ./plan { Plan, due_at }
 import ./sample
-import ./screens/digits
 
 const down = "\x1b[B"
 const left = "\x1b[D"
@@ -81,12 +80,6 @@ fn Tester.wait(edit self, seconds: Int) -> Text {
   @clock += seconds
   @session.advance(1s * seconds)
   @press("")
-}
-
-fn shows_figures(screen: Str, text: Str) -> Bool {
-  var frame = tui.Frame.new((17, 3))
-  digits.draw(edit frame, 0, 0, text, :small, Style {})
-  frame.text().lines().all(line => screen.contains(line.trim()))
 }
 
 fn pie() -> Meal { dinner(1, [1], [dish("Pie", 0, [chop(10), bake(30, 180)])]) }

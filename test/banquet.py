@@ -1,7 +1,8 @@
 #!/usr/bin/env python3
 """Runs a banquet through the built program, $PROGRAM, on a pseudo-terminal. There's too little time
 to cook it, so every mark starts a search. The program is killed partway, and has to resume. That's
-done with one course, in a file from before there were any, and then with several."""
+done with one course, in a file from before there were any, and then with several. Last, a
+step is recorded as long ago as it can be."""
 import fcntl
 import json
 import os
@@ -48,11 +49,15 @@ def write_meal(courses):
         json.dump(meal, file)
 
 
-def states():
+def marks():
     with open("banquet/meal.json") as file:
         dishes = json.load(file)["dishes"]
     marked = [step["progress"] for dish in dishes for step in dish["steps"]]
-    return [name for progress in marked if progress != "waiting" for name in progress]
+    return [progress for progress in marked if progress != "waiting"]
+
+
+def states():
+    return [name for progress in marks() for name in progress]
 
 
 class Program:
@@ -100,5 +105,21 @@ def serve(courses):
     assert states() == ["done"], states()
 
 
+def record_afterwards(courses):
+    write_meal(courses)
+    program = Program()
+    try:
+        program.press(b"", b"late,")
+        began = int(time.time())
+        program.press(b"S999\r", b"UNDERWAY")
+        program.press(b"D998\rq", b"\x1b[?1049l")
+        assert program.process.wait(60) == 0
+    finally:
+        program.process.kill()
+    [slot] = [progress["done"] for progress in marks()]
+    assert began <= slot["start"] + 999 * 60 <= slot["end"] + 998 * 60 <= time.time(), slot
+
+
 serve(1)
 serve(COURSES)
+record_afterwards(COURSES)
