@@ -91,6 +91,10 @@ fn App.is_in_service(self) -> Bool {
 pub fn App.mark(edit self, mark: Mark, ago: MinutesAgo = 0) {
   claim rules.keeps_what_has_started(old @plan.meal, @plan.meal)
 
+  spec present = marks.present(old @plan.meal, old @now)
+  claim @plan.meal == old @plan.meal
+    or @plan.has_marked(old @plan, old @selected, mark, present, ago)
+
   // A start only makes a course later in its planned oven, or in one that the screen has named.
   claim if mark is :started and not rules.are_no_later(@plan.serve_times, old @plan.serve_times) {
     oven = @plan.bookings[old @selected].slot.oven
@@ -134,6 +138,25 @@ pub fn App.ask(edit self, mark: Mark) {
 // Marks the step that the question is about. An answer that's refused leaves it open.
 pub fn App.record(edit self) {
   claim rules.keeps_what_has_started(old @plan.meal, @plan.meal)
+
+  spec present = marks.present(old @plan.meal, old @now)
+
+  // If anything is marked, it's the step that was asked about, as long ago as the answer says.
+  claim @plan.meal == old @plan.meal
+    or (old @question is some(asked)
+      and asked.minutes_ago() is some(ago)
+      and @plan.has_marked(old @plan, asked.at, asked.mark, present, ago))
+
+  // A start only makes a course later in its planned oven, or in the one that was on offer.
+  claim if old @question is some(asked)
+      and asked.mark is :started
+      and not rules.are_no_later(@plan.serve_times, old @plan.serve_times) {
+    (planned, oven) =
+      ((old self).plan.bookings[asked.at].slot.oven, @plan.bookings[asked.at].slot.oven)
+    if (planned, oven) is (some(one), some(other)) {
+      one == other or (old self).notice?.offer == Offer { at: asked.at, oven: other }
+    }
+  }
 
   question = @question else return
   @question = Question { ..question, problem: "" }

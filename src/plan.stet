@@ -233,6 +233,28 @@ pub fn Plan.catch_up(edit self, clock: Time) {
   }
 }
 
+// The mark is recorded on the step at this position in `before`, and on no other.
+pub spec fn Plan.has_marked(
+  self,
+  before: Plan,
+  at: Int,
+  mark: Mark,
+  now: Time,
+  ago: MinutesAgo,
+) -> Bool {
+  Booking { task, slot } = before.bookings.get(at) else return false
+  differs_only_in_marks(before.meal, @meal) and every dish_at, dish in before.meal.dishes {
+    every position, step in dish.steps {
+      after = @meal.dishes[dish_at].steps[position]
+      if dish_at == task.dish and position == task.position {
+        marks.is_recorded(step, after, slot.start, mark, now, ago)
+      } else {
+        after == step
+      }
+    }
+  }
+}
+
 // Marks the step at this position in `bookings`, and replans the rest. If a start is given an oven,
 // it prefers that to its planned one. A start or a finish may have been some minutes ago.
 pub fn Plan.mark(
@@ -252,20 +274,7 @@ pub fn Plan.mark(
     @is_up_to_date(present) and @bookings.size == old @bookings.size
   }
 
-  // The mark is recorded on that step, and on no other.
-  claim if succeeds {
-    Booking { task, slot } = (old self).bookings[at]
-    differs_only_in_marks(old @meal, @meal) and every dish_at, dish in (old @meal).dishes {
-      every position, step in dish.steps {
-        after = @meal.dishes[dish_at].steps[position]
-        if dish_at == task.dish and position == task.position {
-          marks.is_recorded(step, after, slot.start, mark, present, ago)
-        } else {
-          after == step
-        }
-      }
-    }
-  }
+  claim if succeeds { @has_marked(old self, at, mark, present, ago) }
 
   // The timer runs out the step's full time after it really started, even if that has gone by.
   claim if succeeds and mark is :started {
