@@ -15,13 +15,15 @@ To try a service without waiting for seven o'clock, press `t` and set dinner for
 
 On the first two screens, `s` marks the chosen step started, `d` done and `l` five minutes late. Anywhere, `t` changes the serving time, `u` undoes and `q` quits.
 
+If you forgot to mark a step, `S` and `D` ask how many minutes ago it was started or done, from 1 to 999, and record that time. A time that doesn't fit what's already marked is refused, such as a start from before the step ahead of it was done, or from when its cooks or oven were all busy.
+
 A meal begins with one course, Dinner. `c` adds another after the chosen line's, or a first one if you press it on the serving time. The first course is asked for at the serving time, and each other at its gap after the one before, so a late course pushes back those that follow. The top of every screen gives the next course, how late each will be, and what holds up the one that adds the most delay.
 
-If a step's oven is busy and taking another would make any course later, `s` says so first, and a second `s` starts it there. An edit that asks for a dish earlier cancels the late marks on those of its steps that haven't started.
+If a step's oven is busy and taking another would make any course later, `s` says so first, and a second `s` starts it there. After `S`, it takes a second Enter. An edit that asks for a dish earlier cancels the late marks on those of its steps that haven't started.
 
 Each change is saved at once. After an interruption, run the program again on the same folder. The timers will have kept running, and the remaining work is planned from that moment. The plan that you were following is saved too, and is carried on with if a new one would do worse.
 
-The timers follow the computer's clock, so setting that forward or back moves them too. If it's set back to before the last step that you started or finished, they stop until it has caught up, and every screen warns you of that. Time the food some other way until then. A smaller setback gets no warning.
+The timers follow the computer's clock, so setting that forward or back moves them too. If it's set back to before the latest start or finish that you've marked, they stop until it has caught up, and every screen warns you of that. Time the food some other way until then. A smaller setback gets no warning.
 
 ## How it plans
 For one order of the steps, a forward pass finds a time that each course can meet, and a backward pass moves each step as late as it can go. If a later course then has the cook or oven that a dish needed at the last minute, it gives way. A search tries thousands of orders. It aims first to keep food from waiting too long, then to serve the first course on time, then the second and so on, and last for a short day with a little slack. It isn't exhaustive, so it may be late where a better plan exists.
@@ -44,11 +46,12 @@ Each plan is also checked against them before it's shown, but for which course i
 
 **Also proved:**
 - **Marks.** A mark that the plan accepts is recorded on that step, and on no other. Marking a step or replanning never changes a finished step, the start, cooks or oven of one that's underway, or the minutes that you entered. That a key marks the chosen step, and that a fair mark is accepted, are only tested.
-- **Other ovens.** A start in an oven other than the planned one only makes a course later if that oven was on offer for that step, or if the step is due on the countdowns and the plan can spare the oven. That the screen then names the oven, in the message or on a card that says NOW, is only tested. So are that any other key withdraws the offer, and that other starts take one press.
+- **Recording afterwards.** If an answer to "Minutes ago" marks anything, it's a whole number from 1 to 999, and the step that the box is about starts or ends exactly that many minutes before the time on the screen. No other step's marks change. A recorded start is due to end its full time after that, even if that has gone by. That the box opens on the chosen step and names it, that the timer's figures count to that end, and that a time is accepted just when it could have happened, are only tested.
+- **Other ovens.** A start in an oven other than the planned one only makes a course later if that oven was on offer for that step, or if the step is due on the countdowns and the plan can spare the oven. One that's recorded afterwards always needs the offer. That the screen then names the oven, in the message or on a card that says NOW, is only tested. So are that any other key withdraws the offer, and that other starts take one press.
 - **The chosen step** stays chosen as time passes, unless the Plan screen gives way to the countdowns as service begins.
 - **The next course.** No course is passed over as served while it has work left, or before its planned time. What the top of the screen then says is only tested.
 - **Edits.** An edit, to the courses or anything else, leaves every started or finished step as it was, and starts no other, unless it removes a whole dish or clears every mark. Those two change nothing else. A change of the clock leaves those steps as they were too. After an edit that asks for a dish earlier, none of its steps is put off. Adding or removing a course leaves each dish in a course of the same name. That an edit does what you asked, and that other dishes keep their put-offs, are only tested.
-- **Delays.** Time that passes makes each course later by no more than its length, and a late mark by five minutes at most. Finishing a step costs nothing, and nor does starting it when it's due and in its planned oven. A course can only be later than that if food then waits too long by fewer minutes than if every unstarted step had simply slipped, along with each course from the first that has work left. The food never waits too long by more. For a mark, this takes a plan that has caught up with the time on the screen, as the plan there always has. That this time follows the clock, and what an undo, an edit or a restart costs, are only tested.
+- **Delays.** Time that passes makes each course later by no more than its length, and a late mark by five minutes at most. Finishing a step costs nothing, and nor does starting it when it's due and in its planned oven, even if you say that either was some minutes ago. A course can only be later than that if food then waits too long by fewer minutes than if every unstarted step had simply slipped, along with each course from the first that has work left. The food never waits too long by more. For a mark, this takes a plan that has caught up with the time on the screen, as the plan there always has. That this time follows the clock, and what an undo, an edit or a restart costs, are only tested.
 - **Waiting too long.** There's a warning just when some dish goes a whole minute past its limit, counted to its own course. The list behind it has each such dish once, with the right minutes, and they add up to the count that can excuse a later course. Putting that list into words is only tested.
 
 **Only tested:** that no course is late if beginning the remaining work sooner would help, that one is said to be held back only when no other reason is true, how good the plans are (against an exhaustive search on small menus, and on full-sized ones that are known to be possible), that a meal which can be made isn't refused, that a step says NOW only when starting it costs dinner nothing, that a meal saved before there were courses opens as one, the screens and their wording (including the warning about the clock, the red timer and that an oven's heat is never cut off a card or the running order), and saving and resuming after a kill, a power cut or a full disk.
