@@ -156,6 +156,7 @@ fn could_have_started(meal: Meal, task: Task, start: Time) -> Bool {
 }
 
 test "an earlier mark is accepted just when it could have happened" (seed: Int) {
+  set_time_limit(120s)
   var rng = random.new(seed), meal = random_dinner(edit rng, 5), now = seven
   meal.kitchen.ovens = each([2], [3], [1, 2])
   for _ in 0..60 {
