@@ -33,28 +33,35 @@ If a course is late, the unstarted steps are moved earlier until it's on time or
 During service, the plan on the screen is carried on with, and a delay only moves its steps later. Another plan replaces it only if food then waits too long by less, or by the same with no course later.
 
 ## What's proved, checked and tested
-The proofs are about planning that finishes. That it always does, with no other panic such as an index or a sum out of range, is only tested.
+The proofs are about the plan and the marks, and not the real kitchen. They stop short of the screen, so it's only tested that each key does its job on the chosen step, that the time follows the clock, and that the timers, cards and messages show what the plan holds. It's also only tested that planning always finishes, without a crash.
 
 **Every plan is proved to keep these rules,** at every instant:
 - No cook is double-booked, no oven is overfilled, and no oven has two temperatures.
 - Every step is booked once, and nothing else is. Each is in its dish's order, with the cooks and oven that it needs. Unless it's marked done, it has its full time.
 - Started and finished steps are where they were marked.
-- The first course is planned for the serving time, and each other for its gap after the one before, or else for when its own last step ends. So none is planned before its dishes are ready, or sooner than its gap.
-- A plan with a late course has holdups, which lead to one course's time with no time to spare. Of the courses with work left, that's the one that adds the most delay of its own, and the earliest on a tie. If none adds any, it's the last that did. A step that's blamed for having yet to start is due when the plan is made. One that waits for an oven goes in as the named dish leaves it, and one that waits for a cook starts as one of its cooks comes free. A dish for which a course is held back will have waited as long as it can.
+- The first course is planned for the serving time, and each other for its gap after the one before. If a course's last step ends later than that, it's planned for then.
+- If any course is late, the plan has a chain of holdups that leads to one course's time with no time to spare. Of the courses with work left, it's the one that adds the most delay of its own, the earliest on a tie. If none of them adds any, it's the last course that did.
+- Each holdup can be seen in the plan. A step that has yet to start is due when the plan is made. One that waits for an oven goes in as the named dish leaves it, and one that waits for a cook starts as one of its cooks comes free. If a course is held back for a dish, that dish will have waited as long as it can.
 
-Each plan is also checked against them before it's shown, but for which course is explained, and it's proved that the planner never fails that check.
+**Checked every time:** that the marks themselves fit the kitchen and each dish's order. A mark, an edit or a saved meal that doesn't is refused. Each plan is also checked against the rules above, apart from which course it explains, and it's proved never to fail that check.
 
 **Also proved:**
-- **Marks.** A mark that the plan accepts is recorded on that step, and on no other. Marking a step or replanning never changes a finished step, the start, cooks or oven of one that's underway, or the minutes that you entered. That a key marks the chosen step, and that a fair mark is accepted, are only tested.
-- **Recording afterwards.** If an answer to "Minutes ago" marks anything, it's a whole number from 1 to 999, and the step that the box is about starts or ends exactly that many minutes before the time on the screen. No other step's marks change. A recorded start is due to end its full time after that, even if that has gone by. That the box opens on the chosen step and names it, that the timer's figures count to that end, and that a time is accepted just when it could have happened, are only tested.
-- **Other ovens.** A start in an oven other than the planned one only makes a course later if that oven was on offer for that step, or if the step is due on the countdowns and the plan can spare the oven. One that's recorded afterwards always needs the offer. That the screen then names the oven, in the message or on a card that says NOW, is only tested. So are that any other key withdraws the offer, and that other starts take one press.
+- **Marks.** A mark that's accepted is recorded on that step, and on no other. No mark or replanning changes a finished step, the start, cooks or oven of one that's underway, or the minutes that you entered. That a start gets its planned cooks and oven when they're free is only tested.
+- **Recording afterwards.** If an answer to "Minutes ago" is accepted, it's a whole number from 1 to 999, and the step starts or ends exactly that many minutes ago. No other step's marks change. A recorded start is due to end its full time after that, even if that has gone by. Nothing ensures that it's recorded in the oven that you really used, so look at its card. REVIEWS.md has cases where it isn't.
+- **Other ovens.** If a start in an oven other than its planned one would make a course later than the plan now has it, it's only marked once you've been offered that oven. The exception is `s` on a step that's due on the countdowns, in an oven that the program judges to be spare. That judgment is only tested, as is that any other key withdraws an offer. If no course would be later, `s` and `S` take another oven without asking.
 - **The chosen step** stays chosen as time passes, unless the Plan screen gives way to the countdowns as service begins.
-- **The next course.** No course is passed over as served while it has work left, or before its planned time. What the top of the screen then says is only tested.
-- **Edits.** An edit, to the courses or anything else, leaves every started or finished step as it was, and starts no other, unless it removes a whole dish or clears every mark. Those two change nothing else. A change of the clock leaves those steps as they were too. After an edit that asks for a dish earlier, none of its steps is put off. Adding or removing a course leaves each dish in a course of the same name. That an edit does what you asked, and that other dishes keep their put-offs, are only tested.
-- **Delays.** Time that passes makes each course later by no more than its length, and a late mark by five minutes at most. Finishing a step costs nothing, and nor does starting it when it's due and in its planned oven, even if you say that either was some minutes ago. A course can only be later than that if food then waits too long by fewer minutes than if every unstarted step had simply slipped, along with each course from the first that has work left. The food never waits too long by more. For a mark, this takes a plan that has caught up with the time on the screen, as the plan there always has. That this time follows the clock, and what an undo, an edit or a restart costs, are only tested.
-- **Waiting too long.** There's a warning just when some dish goes a whole minute past its limit, counted to its own course. The list behind it has each such dish once, with the right minutes, and they add up to the count that can excuse a later course. Putting that list into words is only tested.
+- **The next course.** No course is passed over as served while it has work left, or before its planned time.
+- **Edits.** No edit or change of the clock alters a started or finished step, or starts another. The exceptions are removing a whole dish and clearing every mark, which change nothing else. After an edit that asks for a dish earlier, none of its steps is put off. Adding or removing a course leaves each dish in a course of the same name. That an edit does what you asked, and that other dishes keep their put-offs, are only tested.
+- **Delays.** Time that passes makes each course later by no more than its length, and a late mark by five minutes at most. Finishing a step makes no course later, and nor does starting it when it's due and in its planned oven, even with `D` or `S`. Food never goes further past its waiting limits than if the remaining work had simply slipped by that delay. The one exception to those times is a plan that keeps food fresher than that. To save even a minute of waiting too long, it may make a course later by any amount. That `S` wins back the time that seemed lost, and what an undo, an edit or a restart costs, are only tested.
+- **Waiting too long.** The plan has a warning just when a finished dish will go a whole minute past its limit, counted to its own course. It has each such dish once, with the right minutes. A pause between a dish's steps doesn't count as waiting, however long it is.
 
-**Only tested:** that no course is late if beginning the remaining work sooner would help, that one is said to be held back only when no other reason is true, how good the plans are (against an exhaustive search on small menus, and on full-sized ones that are known to be possible), that a meal which can be made isn't refused, that a step says NOW only when starting it costs dinner nothing, that a meal saved before there were courses opens as one, the screens and their wording (including the warning about the clock, the red timer and that an oven's heat is never cut off a card or the running order), and saving and resuming after a kill, a power cut or a full disk.
+**Only tested:**
+- How good the plans are, against an exhaustive search on small menus, and on full-sized ones that are known to be possible.
+- That no course is late if beginning the remaining work sooner would help, and that one is said to be held back only when no other reason is true.
+- That a meal which can be made, or a mark that fits, isn't refused. A recorded start only fits if the same cooks and oven have been free from then until now, even if the step was over sooner.
+- That a step says NOW only when starting it costs dinner nothing.
+- The warning about the clock, the red timer, and that an oven's heat is never cut off a card or the running order.
+- Saving and resuming after a kill, a power cut or a full disk, and opening a meal that was saved before there were courses.
 
 ## Where things are
 | In src/ | What it has |
