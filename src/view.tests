@@ -1224,3 +1224,105 @@ test "a card that says NOW doesn't stand for an oven that was busy at the time t
   expect tester.press("S1\r").contains("Oven 2 makes dinner 48 min late.")
   expect tester.app.plan.meal == meal
 }
+
+// What a step's card says under its name, and whether its figures are NOW.
+data Card { is_now: Bool, detail: Text }
+
+// Reads a card from a copy of the program, so the screen and the chosen step stay as they are.
+fn Tester.card(self, at: Size, columns: Size = 80) -> Card {
+  var reader = Tester { app: @app, session: ui.Session.new((columns, 24)), clock: @clock }
+  (reader.app.screen, reader.app.selected, reader.app.question) = (:countdown, at, none)
+  rows = reader.press("").lines().filter_map(line => line.cut_text("▌").1.map(row => "{row}"))
+  var detail = ""
+  for column, letter in rows[2].char_list() {
+    if column >= 19 { detail.push_char(letter) }
+  }
+
+  Card { is_now: shows_figures(rows.join("\n"), "NOW"), detail: detail.trim() }
+}
+
+fn Tester.step(self, label: Str) -> Size {
+  meal = @app.plan.meal
+  meal.tasks().find_where(task => meal.label(task) == label) else panic("there's no {label}")
+}
+
+fn Tester.press_on(edit self, at: Size, keys: Str) -> Text {
+  @app.selected = at
+  @press(keys)
+}
+
+fn at_time(hour: Int, minute: Int, second: Int = 0) -> Time {
+  seven + (hour - 19) * 3600 + minute * 60 + second
+}
+
+fn Tester.wait_until(edit self, time: Time) -> Text { @wait(time - @clock) }
+
+// Opens a meal at 14:00, and makes each mark that falls due before this time, finishes first.
+fn followed(meal: Meal, until: Time) -> Tester {
+  var tester = Tester.new(meal, 300)
+  while tester.app.plan.agenda().first() is some(at) {
+    (booking, marks_made) = (tester.app.plan.bookings[at], tester.app.changes.size)
+    due = due_at(booking) else panic("it's on the agenda")
+    if due >= until { break }
+    _ = tester.wait_until(due)
+    _ = tester.press_on(at, if booking.task.step.has_started() { "d" } else { "s" })
+    expect tester.app.changes.size == marks_made + 1
+  }
+
+  _ = tester.wait_until(until)
+  tester
+}
+
+test "while the kneading runs over, Chloe is given one job" {
+  var tester = followed(sample.dinner(seven), at_time(17, 35))
+  (sauce, peel) = (tester.step("Leek gratin: Make sauce"), tester.step("Roast potatoes: Peel"))
+  _ = tester.press_on(tester.step("Leek gratin: Slice leeks"), "d")
+  for seconds in [0, 1, 19] {
+    _ = tester.wait(seconds)
+    expect tester.card(sauce) == Card { is_now: true, detail: "Chloe" }
+    expect tester.card(peel) == Card { is_now: false, detail: "Waiting for cooks." }
+  }
+
+  if each(true, false) {
+    _ = tester.press_on(tester.step("Dinner rolls: Knead"), "d")
+    expect tester.card(sauce) == Card { is_now: true, detail: "Chloe" }
+    expect tester.card(peel) == Card { is_now: true, detail: "Ana, Ben" }
+  } else {
+    expect tester.press_on(peel, "s").contains("Peel is started.") and not tester.card(sauce).is_now
+  }
+}
+
+// A dish that went into this oven, counting from one, for ten minutes.
+fn baking(name: Str, degrees: Positive, start: Time, oven: Int) -> Dish {
+  slot = Slot { start, end: start + 600, oven: Size(oven - 1) }
+  dish(name, 60, [Step { ..bake(10, degrees), progress: :underway(slot) }])
+}
+
+test "two cards don't call for one oven at different heats" {
+  dishes = [
+    baking("Rolls", 200, at_time(18, 40), 1),
+    baking("Buns", 190, at_time(18, 40), 2),
+    dish("Meringue", 0, [bake(5, 120)]),
+    dish("Potatoes", 0, [bake(5, 220)]),
+  ]
+  var tester = Tester.new(dinner(0, [1, 1, 1], dishes), 20)
+  if each(true, false) { _ = tester.wait_until(at_time(18, 55)) }
+  _ = tester.wait_until(at_time(18, 55, 20))
+  expect tester.card(2) == Card { is_now: true, detail: "Oven 3 at 120°" }
+  expect tester.card(3) == Card { is_now: false, detail: "Oven 2 isn't free." }
+}
+
+test "two cards don't call for the last rack" {
+  dishes = [
+    baking("Rolls", 180, at_time(18, 20), 1),
+    dish("Pie", 0, [bake(30, 180)]),
+    dish("Gratin", 0, [bake(30, 180)]),
+  ]
+  var tester = Tester.new(dinner(0, [2], dishes), 40)
+  if each(true, false) { _ = tester.wait_until(at_time(18, 30)) }
+  _ = tester.wait_until(at_time(18, 30, 20))
+  expect tester.card(1) == Card { is_now: true, detail: "Oven 1 at 180°" }
+  expect tester.card(2) == Card { is_now: false, detail: "Oven 1 isn't free." }
+  _ = tester.press_on(0, "d")
+  expect tester.card(1).is_now and tester.card(2).is_now
+}
