@@ -1326,3 +1326,72 @@ test "two cards don't call for the last rack" {
   _ = tester.press_on(0, "d")
   expect tester.card(1).is_now and tester.card(2).is_now
 }
+
+// The cards of the steps that are due, in the running order, at a width that cuts no names.
+fn Tester.due_cards(self) -> Map<Size, Card> {
+  plan = @app.plan
+  due = plan.running_order.filter(at => {
+    not plan.bookings[at].task.step.has_started() and plan.bookings[at].slot.start <= @clock
+  })
+
+  Map.of(due, at => (at, @card(at, columns: 118)))
+}
+
+fn Card.cooks(self) -> List<Size> {
+  List.filled_by(9, cook => Size(cook)).filter(cook => @detail.contains("Cook {cook + 1}"))
+}
+
+fn Card.oven(self) -> Size? {
+  List.filled_by(9, oven => Size(oven)).first_where(oven => @detail.contains("Oven {oven + 1}"))
+}
+
+fn busy_kitchen(edit rng: random.Rng) -> Tester {
+  var meal = in_courses(helpers.random_dinner(edit rng, 6), [1, 1, 2][rng.below(3)], edit rng)
+  meal.kitchen.ovens = [2, 2, 1]
+  Tester.new(meal, rng.between(30, 120))
+}
+
+type Turn = waited | pressed(at: Size, key: Char)
+
+// Cooks are slow to obey, let steps run over, and now and then do something out of turn.
+fn Tester.take_turn(edit self, edit rng: random.Rng) -> Turn {
+  agenda = @app.plan.agenda()
+  dues = agenda.filter_map(at => due_at(@app.plan.bookings[at]))
+  kind = rng.below(10)
+  if kind < 4 or agenda.is_empty() {
+    next = dues.first_where(due => due > @clock) else @clock
+    _ = @wait(if kind < 2 { next - @clock } else { rng.between(1, 30) })
+    return :waited
+  }
+
+  choices = if kind < 8 { dues.count(due => due <= @clock) } else { agenda.size }
+  if choices == 0 { return :waited }
+  at = agenda[rng.below(choices)]
+  is_underway = @app.plan.bookings[at].task.step.has_started()
+  key: Char = if kind == 9 { 'l' } else if is_underway { 'd' } else { 's' }
+  if @press_on(at, "{key}").contains("s again") { _ = @press("s") }
+  :pressed(at, key)
+}
+
+test "everything that says NOW can be started together, with the cooks and oven on its card" {
+  set_time_limit(120s)
+  var rng = random.new(each(0..20)), tester = busy_kitchen(edit rng)
+  for _ in 0..60 {
+    _ = tester.take_turn(edit rng)
+    cards = tester.due_cards()
+    var called = cards.keys().filter(at => cards[at].is_now)
+    rng.shuffle(edit called)
+    var obeyed = Tester { app: tester.app, session: ui.Session.new((80, 24)), clock: tester.clock }
+    obeyed.app.screen = :countdown
+    for at in called {
+      _ = obeyed.press_on(at, "s")
+      expect obeyed.progress(at) is :underway(slot)
+        and (slot.cooks.sorted(), slot.oven) == (cards[at].cooks(), cards[at].oven())
+    }
+
+    // A step only waits for something that another has.
+    if called.is_empty() and not cards.is_empty() {
+      expect tester.app.plan.bookings.any(booking => booking.task.step.progress is :underway(_))
+    }
+  }
+}
