@@ -22,6 +22,7 @@
 15. A step that I record afterwards has exactly the start or end that I gave.
 16. Its timer runs out just when it would have if I'd pressed `s` at that time.
 17. Recording one step changes no other step's marks.
+18. Everything that says NOW can be done together.
 
 ## Other rules
 Whatever these say of how late dinner is, or of what holds it up, holds for each course.
@@ -59,6 +60,8 @@ Whatever these say of how late dinner is, or of what holds it up, holds for each
 - A recorded start needs cooks and an oven that have been free from then until now, counting steps that are done by now. That's so even if its time has run out, since it's running over until I mark it done. It's no longer put off.
 - If `S` would take an oven other than the planned one, and any course would then be later, I'm told as with `s`, and a second Enter during those six seconds takes it. That's so even on a card that says NOW, which the box may hide, and whose oven may have been busy then.
 - A step that's due says NOW only if starting it costs dinner nothing, unless a later dinner keeps food from waiting too long. If its oven is still busy, it's called into another only if no other step has to move for it. Otherwise it says that its oven isn't free, and I may still start it.
+- `s` records the cooks and oven on a card that says NOW, on either screen. The card keeps its cooks unless I start another step with them.
+- Where steps that are due compete for a cook, a rack or an oven, one that already says NOW wins, then one whose planned cooks and oven are free, then the earlier in the running order. The other's card says what it's waiting for, and I may still start it. If that's cooks, it names its oven too.
 - Marking a step late before it starts puts it off by five minutes.
 - An edit that asks for a dish earlier cancels that dish's put-offs, and says so if there were any. That may be an earlier serving time, a shorter gap, a course that's removed or a move to an earlier course. One undo brings back both the edit and the put-offs. Asking for it later, or saving the time that's shown, leaves them. Extra time for a step that's underway always stays.
 - After a step is started or done, the selection moves to whichever step is due first. One that's marked late stays selected.

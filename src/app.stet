@@ -44,6 +44,9 @@ pub type App {
   // The plan on the screen has caught up with the time on the screen, so a mark starts from that.
   claim @plan.is_up_to_date(@now)
 
+  // Everything that says NOW can be done together.
+  claim @plan.can_be_obeyed(@now)
+
   // Only these five can touch a step that has started, and each claims what it does to one.
   claim every pub method except [mark, record, undo, remove, clear_marks] {
     rules.leaves_started_steps_alone(old @plan.meal, @plan.meal)
@@ -56,6 +59,7 @@ pub type App {
   }
 
 pub fn App.new(take plan: Plan, take local: Zone) -> App {
+  plan.call_steps(plan.made_at)
   var app = App { now: plan.made_at, plan, local }
   app.go_to(if app.plan.meal.has_started() { :countdown } else { :plan })
   app
@@ -79,6 +83,7 @@ pub fn App.tick(edit self, clock: Time) {
   was_in_service = @is_in_service()
   @now = now
   @plan.catch_up(now)
+  @plan.call_steps(now)
   if @screen is :plan and @is_in_service() and not was_in_service { @go_to(:countdown) }
 }
 
@@ -174,9 +179,8 @@ fn App.offered_oven(self) -> Size? {
 // Whether the screen names this free oven for the selected step, in an offer or on a NOW card. A
 // card doesn't count behind a question, since its oven may have been busy at the time that's given.
 fn App.names_oven(self, oven: Size) -> Bool {
-  is_due = @plan.bookings[@selected].slot.start <= @now
   shows_cards = @screen is :countdown and @question is none
-  @offered_oven() == oven or (shows_cards and is_due and @plan.can_spare(oven, @selected))
+  @offered_oven() == oven or (shows_cards and @plan.call_for(@selected)?.slot.oven == oven)
 }
 
 pub fn App.withdraw_offer(edit self) {
@@ -195,9 +199,11 @@ fn App.change_to(edit self, take changed: Plan, summary: Str) {
   proved require changed.is_up_to_date(@now)
 
   // An undo leads back to the plan that this replaces.
-  claim @plan == old changed
+  claim @plan.meal == old changed.meal and @plan.bookings == old changed.bookings
+  claim @plan.serve_times == old changed.serve_times
   claim @changes.size == old @changes.size + 1 and @changes.last()?.plan == old @plan
 
+  changed.call_steps(@now)
   before = replace(edit @plan, changed)
   @changes.push(Frozen.of(Change { summary, plan: before, selected: @selected }))
   @notice = Notice { text: summary }
@@ -209,6 +215,7 @@ pub fn App.undo(edit self) {
   change = @changes.pop() else return @refuse("There's nothing to undo.")
   (@plan, @selected) = (change.plan, change.selected)
   @plan.catch_up(@now)
+  @plan.call_steps(@now)
   @notice = Notice { text: "Undone: {change.summary}" }
 }
 

@@ -4,8 +4,8 @@ part proofs/marks
 
 import ./loads { all_cooks }
 import ./meal {
-  Booking, Dish, Kitchen, Meal, Progress, Refusal, Slot, Step, Task, Time, differs_only_in_marks,
-  is_on_calendar, is_task, lists_the_steps,
+  Booking, Dish, Heat, Kitchen, Meal, Progress, Refusal, Slot, Step, Task, Time,
+  differs_only_in_marks, is_on_calendar, is_task, lists_the_steps,
 }
 import ./rules
 
@@ -135,9 +135,7 @@ pub fn slot_to_start(meal: Meal, planned: Booking, now: Time, ago: MinutesAgo = 
   // Whatever is underway will still be going in a second.
   others =
     recorded(meal.tasks(), now + 1).filter(other => max(other.slot.start, start) < other.slot.end)
-  var cooks = preferring(planned.slot.cooks, meal.kitchen.cooks.size)
-  cooks.retain(cook => not others.any(other => other.slot.cooks.has(cook)))
-  if cooks.size < step.hands {
+  cooks = find_cooks(meal.kitchen, others, step.hands, planned.slot.cooks) else {
     if ago > 0 {
       fail Refusal { message: "Too few cooks have been free for all of that time." }
     }
@@ -145,20 +143,10 @@ pub fn slot_to_start(meal: Meal, planned: Booking, now: Time, ago: MinutesAgo = 
     fail Refusal { message: "Too few cooks are free." }
   }
 
-  cooks.truncate(step.hands)
-
-  var slot = Slot { start, end: start + step.seconds(), cooks }
+  slot = Slot { start, end: start + step.seconds(), cooks }
   heat = step.heat else return slot
-  planned_ovens: List<Size> = if planned.slot.oven is some(oven) { [oven] } else { [] }
-  for oven in preferring(planned_ovens, meal.kitchen.ovens.size) {
-    inside = others.filter(other => other.slot.oven == oven)
-
-    // An oven is at its fullest just as something goes in.
-    taken = inside.map(other => rules.racks_in_use(inside, oven, max(other.slot.start, start)))
-    has_room = (taken.max() else 0) + heat.racks <= meal.kitchen.ovens[oven]
-    if has_room and inside.all(other => other.task.step.heat?.degrees == heat.degrees) {
-      return Slot { ..slot, oven }
-    }
+  for oven in ovens_by_preference(meal.kitchen, planned.slot.oven) {
+    if has_had_room(meal.kitchen, others, heat, oven, start) { return Slot { ..slot, oven } }
   }
 
   if ago > 0 {
@@ -168,9 +156,70 @@ pub fn slot_to_start(meal: Meal, planned: Booking, now: Time, ago: MinutesAgo = 
   fail Refusal { message: "No oven has room at {heat.degrees}°." }
 }
 
+// Enough cooks who have none of the jobs that are `busy`, with the preferred ones first.
+pub fn find_cooks(
+  kitchen: Kitchen,
+  busy: [Booking],
+  hands: Size,
+  preferred: [Size],
+) -> List<Size>? {
+  claim if result is some(cooks) {
+    cooks.size == hands
+      and loads.are_different_cooks(cooks, kitchen.cooks.size)
+      and every cook in cooks {
+        every other in busy { not other.slot.cooks.has(cook) }
+      }
+  }
+
+  var cooks = preferring(preferred, kitchen.cooks.size)
+  cooks.retain(cook => not busy.any(other => other.slot.cooks.has(cook)))
+  if cooks.size < hands { return none }
+  cooks.truncate(hands)
+  cooks
+}
+
+// Whether the oven can take this beside all that's `busy` in it at once.
+pub fn has_room(kitchen: Kitchen, busy: [Booking], heat: Heat, oven: Size) -> Bool {
+  claim if result {
+    oven < kitchen.ovens.size
+      and rules.racks_in(busy, oven) + heat.racks <= kitchen.ovens[oven]
+      and every other in busy {
+        if other.slot.oven == oven { other.task.step.heat?.degrees == heat.degrees }
+      }
+  }
+
+  var racks: Int = heat.racks
+  for other in busy {
+    if other.slot.oven != oven { continue }
+    if other.task.step.heat?.degrees != heat.degrees { return false }
+    racks += other.task.step.heat?.racks else 0
+  }
+
+  racks <= kitchen.ovens[oven]
+}
+
+// An oven is at its fullest just as something goes in, so those are the only times to test.
+fn has_had_room(kitchen: Kitchen, others: [Booking], heat: Heat, oven: Size, from: Time) -> Bool {
+  inside = others.filter(other => other.slot.oven == oven)
+  (inside.map(other => max(other.slot.start, from)) + [from]).all(time => {
+    has_room(kitchen, inside.filter(other => other.slot.start <= time < other.slot.end), heat, oven)
+  })
+}
+
+pub fn ovens_by_preference(kitchen: Kitchen, preferred: Size?) -> List<Size> {
+  first: List<Size> = if preferred is some(oven) { [oven] } else { [] }
+  preferring(first, kitchen.ovens.size)
+}
+
 // The numbers below `count`, with the preferred ones first.
 fn preferring(preferred: [Size], count: Size) -> List<Size> {
-  var all = copy preferred
+  claim loads.are_different_cooks(result, count)
+
+  var all = List<Size>()
+  for each in preferred {
+    if each < count { all.push_unique(each) }
+  }
+
   for each in 0..count { all.push_unique(each) }
   all
 }

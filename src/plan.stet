@@ -2,6 +2,7 @@
 // before anything else sees it.
 part proofs/plan
 
+import ./calls { Call }
 import ./loads
 import ./marks { Mark, MinutesAgo }
 import ./meal {
@@ -27,6 +28,7 @@ pub type Plan {
   pub readonly bookings: List<Booking>,    // These are in the menu's order.
   pub readonly running_order: List<Size>,  // The positions of the bookings, by when they start.
   pub readonly holdups: List<Holdup>,      // These explain one course.
+  pub readonly calls: List<Call> = [],     // The cards that say NOW, as of `call_steps`.
   cushions: List<Bool>,
   cost: Cost,
 }
@@ -256,7 +258,8 @@ pub spec fn Plan.has_marked(
 }
 
 // Marks the step at this position in `bookings`, and replans the rest. If a start is given an oven,
-// it prefers that to its planned one. A start or a finish may have been some minutes ago.
+// it prefers that to the one that it's called or planned for. A start or a finish may have been
+// some minutes ago.
 pub fn Plan.mark(
   edit self,
   at: Size,
@@ -300,7 +303,7 @@ pub fn Plan.mark(
   }
 
   now = marks.present(@meal, clock)
-  var marked = copy @meal, wanted = copy @bookings[at]
+  var marked = copy @meal, wanted = @wanted_by(at)
   wanted.slot.oven = oven else wanted.slot.oven
   marks.apply(edit marked, wanted, mark, now, ago)
   marks.check_consistent(marked)  // Otherwise it could be saved and never read back.
@@ -315,6 +318,44 @@ pub fn Plan.mark(
   }
 
   self = @replanned(problem, only_searches_if_worse: false)
+}
+
+// A step's booking, with the cooks and oven that it would rather start with. If its card doesn't
+// say NOW, it stands in for a busy cook with one who's on no card that does.
+fn Plan.wanted_by(self, at: Size) -> Booking {
+  claim result.task == @bookings[at].task and result.slot.start == @bookings[at].slot.start
+
+  var wanted = copy @bookings[at]
+  if @call_for(at) is some(job) {
+    (wanted.slot.cooks, wanted.slot.oven) = (job.slot.cooks, job.slot.oven)
+  } else {
+    called = @calls.flat_map(call => call.job.slot.cooks)
+    for cook in 0..@meal.kitchen.cooks.size {
+      if not called.has(Size(cook)) { wanted.slot.cooks.push_unique(cook) }
+    }
+  }
+
+  wanted
+}
+
+pub spec fn Plan.can_be_obeyed(self, now: Time) -> Bool {
+  calls.can_be_obeyed(@meal.kitchen, @bookings, @calls, now)
+}
+
+// Decides which cards say NOW. That has to follow each change to the plan or the time.
+pub fn Plan.call_steps(edit self, now: Time) {
+  claim @can_be_obeyed(now) and identical(self, Plan { ..old self, calls: @calls })
+
+  @calls = calls.choose(@meal.kitchen, @bookings, @running_order, @calls, now)
+}
+
+// The cooks and oven on a step's card, if that says NOW.
+pub fn Plan.call_for(self, at: Size) -> Booking? { @calls.first_where(call => call.at == at)?.job }
+
+// Whether too few cooks are left for a step, beside those that are underway or called.
+pub fn Plan.lacks_cooks_for(self, at: Size) -> Bool {
+  jobs = calls.underway(@bookings) + @calls.map(call => call.job)
+  jobs.sum(job => job.slot.cooks.size) + @bookings[at].task.step.hands > @meal.kitchen.cooks.size
 }
 
 // Cooks can't follow a plan that keeps being shuffled. So steps are only nudged while that keeps
@@ -378,7 +419,8 @@ fn Plan.replanned(self, problem: Problem, only_searches_if_worse: Bool) -> Plan 
     }
   }
 
-  next = build(problem, strategy, layout, @bookings)
+  var next = build(problem, strategy, layout, @bookings)
+  next.calls = copy @calls
   prove every delay: Int {
     if @can_absorb(problem, delay) { next.costs_no_more_than(delay, self) }
   } by {
@@ -498,15 +540,6 @@ pub fn Plan.agenda(self) -> List<Size> {
   }
 
   entries.sorted().map(entry => entry.2)
-}
-
-// Whether a step could take this oven for its planned time, and leave every other where it is.
-pub fn Plan.can_spare(self, oven: Size, at: Size) -> Bool {
-  if @bookings[at].slot.oven == oven { return true }
-
-  var moved = copy @bookings
-  moved[at].slot.oven = oven
-  rules.is_safe(@meal.kitchen, moved)
 }
 
 pub fn Plan.late_seconds(self, course: Size) -> Int {

@@ -215,6 +215,35 @@ proof fn fullest_at_a_start(kitchen: Kitchen, bookings: [Booking], oven: Int, ti
   }
 }
 
+// The jobs could all begin at once, while the steps that are `busy` carry on.
+pub spec fn can_all_begin(kitchen: Kitchen, busy: [Booking], jobs: [Booking]) -> Bool {
+  every at, job in jobs {
+    has_what_it_needs(kitchen, job)
+      and (every other in busy { get_along(job, other) })
+      and (every before in 0..at { get_along(job, jobs[before]) })
+      and if job.slot.oven is some(oven) {
+        racks_in(busy, oven) + racks_in(jobs, oven) <= kitchen.ovens[oven]
+      }
+  }
+}
+
+// They have no cook in common, and are at one temperature if they're in one oven.
+spec fn get_along(a: Booking, b: Booking) -> Bool {
+  (every cook in a.slot.cooks { not b.slot.cooks.has(cook) })
+    and if a.slot.oven is not none and a.slot.oven == b.slot.oven {
+      a.task.step.heat?.degrees == b.task.step.heat?.degrees
+    }
+}
+
+pub spec fn racks_in(bookings: [Booking], oven: Size) -> Int {
+  bookings.sum(each => if each.slot.oven == oven { each.task.step.heat?.racks else 0 } else { 0 })
+}
+
+pub proof fn one_more_can_begin(kitchen: Kitchen, busy: [Booking], jobs: [Booking], job: Booking) {
+  require can_all_begin(kitchen, busy, jobs), can_all_begin(kitchen, busy + jobs, [job])
+  claim can_all_begin(kitchen, busy, jobs + [job])
+}
+
 pub spec fn has_every_step(meal: Meal, bookings: [Booking]) -> Bool {
   every dish_at, dish in meal.dishes {
     every position, step in dish.steps {

@@ -8,6 +8,7 @@ import ./helpers {
 }
 import ./meal { Count, Course, Dish, Kitchen, Meal, Positive, Progress, Slot, Step }
 import ./plan { Plan, due_at }
+import ./rules
 import ./sample
 
 const down = "\x1b[B"
@@ -336,7 +337,7 @@ fn Tester.start_chosen(edit self, pause_seconds: Int) -> Bool {
     .filled_by(before.serve_times.size, course => Size(course))
     .filter(course => started.serve_times[course] > before.serve_times[course])
   if was_told or later.is_empty() {
-    expect @app.plan == started
+    expect @app.plan.bookings == started.bookings
     return false
   }
 
@@ -376,7 +377,9 @@ test "a step that isn't due is asked about, even if the oven could be spared at 
   var tester = Tester.new(meal, 60)
   _ = tester.wait(2)
   tester.app.selected = 3
-  expect tester.app.plan.can_spare(1, 3) and tester.start_chosen(0)
+  var moved = copy tester.app.plan.bookings
+  moved[3].slot.oven = 1
+  expect rules.is_safe(meal.kitchen, moved) and tester.start_chosen(0)
 }
 
 test "a start takes two presses just when it would cost time in an oven that I wasn't told of" {
@@ -1325,6 +1328,35 @@ test "two cards don't call for the last rack" {
   expect tester.card(2) == Card { is_now: false, detail: "Oven 1 isn't free." }
   _ = tester.press_on(0, "d")
   expect tester.card(1).is_now and tester.card(2).is_now
+}
+
+test "a card that says NOW keeps its rack from a step that's ahead of it in the running order" {
+  dishes = [
+    baking("Rolls", 180, at_time(18, 20), 1),
+    dish("Pie", 0, [Step { name: "Chill", minutes: 5 }, bake(30, 180)]),
+    dish("Gratin", 0, [bake(30, 180)]),
+  ]
+  var tester = Tester.new(dinner(0, [2], dishes), 35)
+  _ = tester.press_on(1, "s")
+  _ = tester.wait_until(at_time(18, 30))
+  _ = tester.press_on(1, "d")
+  _ = tester.wait(20)
+  expect tester.card(3).is_now and not tester.card(2).is_now
+}
+
+test "a card that's waiting for cooks names the oven that it would be started in" {
+  kneading = Slot { start: at_time(18, 20), end: at_time(18, 30), cooks: [0] }
+  dishes = [
+    dish("Rolls", 60, [Step { ..chop(10), progress: :underway(kneading) }]),
+    dish("Pie", 0, [Step { ..bake(30, 180), hands: 1 }]),
+    dish("Gratin", 0, [Step { ..bake(30, 180), hands: 1 }]),
+  ]
+  var tester = Tester.new(dinner(2, [2], dishes), 30)
+  expect tester.card(2) == Card { is_now: true, detail: "Cook 2, Oven 1 180°" }
+  expect tester.card(1) == Card { is_now: false, detail: "Oven 1, needs cooks" }
+  expect tester.card(1, columns: 100).detail == "Oven 1, waiting for cooks."
+  _ = tester.press_on(1, "s")
+  expect tester.started_in(1) == 1
 }
 
 // The cards of the steps that are due, in the running order, at a width that cuts no names.

@@ -39,8 +39,19 @@ pub fn resources(meal: Meal, booking: Booking, columns: Size) -> Text {
     else "{tui.truncate(names, room_for_names)} {short}"
 }
 
+// What a step is waiting for, if it's due but its card doesn't say NOW. If it may be started all
+// the same, this names its planned oven.
+pub fn wait(plan: Plan, at: Size, now: Time, columns: Size) -> Text {
+  booking = plan.bookings[at]
+  _ = marks.slot_to_start(plan.meal, booking, now) catch reason { return refusal(reason, columns) }
+  oven = booking.slot.oven else return "Waiting for cooks."
+  if not plan.lacks_cooks_for(at) { return "Oven {oven + 1} isn't free." }
+  first_that_fits(["Oven {oven + 1}, waiting for cooks."], columns)
+    else "Oven {oven + 1}, needs cooks"
+}
+
 // Why a step can't start. The one reason that gives a heat is shortened, so that it isn't cut.
-pub fn refusal(reason: Refusal, columns: Size) -> Text {
+fn refusal(reason: Refusal, columns: Size) -> Text {
   first_that_fits([reason.message], columns)
     else reason.message.replace("No oven has room at", "No room at")
 }

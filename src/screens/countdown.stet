@@ -2,8 +2,6 @@
 import extra/term_ui as ui
 import extra/tui { Frame, Run, Style }
 import ../app { App }
-import ../marks
-import ../meal { Booking }
 import ../plan { due_at }
 import ../wording
 import ./digits { Scale }
@@ -71,20 +69,10 @@ fn draw_card(edit frame: Frame, app: App, at: Size, top: Int, scale: Scale) {
     if seconds_left <= 0 { style = palette.alarm }
   } else if seconds_left > warning_seconds {
     style = Style { color: :cyan }
+  } else if app.plan.call_for(at) is some(job) {
+    (figures, detail, style) = ("NOW", wording.resources(app.plan.meal, job, width), palette.good)
   } else if seconds_left <= 0 {
-    // If the planned cook or oven is still busy, the card names the one that would take the step.
-    {
-      slot = marks.slot_to_start(app.plan.meal, booking, app.now)
-      if (slot.oven, booking.slot.oven) is (some(oven), some(planned))
-          and not app.plan.can_spare(oven, at) {
-        (detail, style) = ("Oven {planned + 1} isn't free.", palette.muted)
-      } else {
-        detail = wording.resources(app.plan.meal, Booking { task, slot }, width)
-        (figures, style) = ("NOW", palette.good)
-      }
-    } catch refusal {
-      (detail, style) = (wording.refusal(refusal, width), palette.muted)
-    }
+    (detail, style) = (wording.wait(app.plan, at, app.now, width), palette.muted)
   }
 
   digits.draw(edit frame, 2, top, figures, scale, style)
