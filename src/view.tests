@@ -1427,3 +1427,28 @@ test "everything that says NOW can be started together, with the cooks and oven 
     }
   }
 }
+
+// It's 18:20:00, and the potatoes' card has just said NOW. Oven 2 would serve dinner sooner if they
+// were a second late, since they could share it with the chicken.
+fn potatoes_called() -> Tester {
+  dishes = [
+    dish("Potatoes", 30, [bake(30, 220)]),
+    dish("Meringue", 0, [bake(10, 180)]),
+    dish("Chicken", 15, [bake(60, 220)]),
+  ]
+  tester = followed(dinner(0, [2, 2], dishes), at_time(18, 20))
+  expect tester.card(0) == Card { is_now: true, detail: "Oven 1 at 220°" }
+  tester
+}
+
+test "the potatoes keep the oven that they were called into, whichever screen is showing" {
+  var tester = potatoes_called()
+  _ = tester.press(each("1", "2", "3"))
+  for _ in 0..10 {
+    _ = tester.wait(1)
+    expect tester.card(0) == Card { is_now: true, detail: "Oven 1 at 220°" }
+  }
+
+  screen = tester.press("{each("1", "2")}s")
+  expect tester.started_in(0) == 1 and screen.contains("Dinner will be 10 s late")
+}
