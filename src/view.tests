@@ -1452,3 +1452,37 @@ test "the potatoes keep the oven that they were called into, whichever screen is
   screen = tester.press("{each("1", "2")}s")
   expect tester.started_in(0) == 1 and screen.contains("Dinner will be 10 s late")
 }
+
+// Whether an oven could hold these steps at once, with whatever is underway in it.
+fn Tester.could_hold(self, oven: Size, steps: [Size]) -> Bool {
+  bookings = @app.plan.bookings
+  inside = List.filled_by(bookings.size, at => Size(at)).filter(at => @started_in(at) == oven + 1)
+  heats = (inside + steps).filter_map(at => bookings[at].task.step.heat)
+  heats.sum(heat => Int(heat.racks)) <= @app.plan.meal.kitchen.ovens[oven]
+    and heats.all(heat => heat.degrees == heats[0].degrees)
+}
+
+test "a step keeps the oven that it was called into, until it's put off or a start leaves no room" {
+  set_time_limit(120s)
+  var rng = random.new(each(0..20)), tester = busy_kitchen(edit rng), called = Map<Size, Size>()
+  for _ in 0..60 {
+    for at, card in tester.due_cards() {
+      if card.is_now and card.oven() is some(oven) { called[at] = oven }
+    }
+
+    turn = tester.take_turn(edit rng)
+    if turn is :pressed(at, 'l') { _ = called.swap_remove(at) }
+    if turn is :pressed(at, 's') and tester.started_in(at) is some(number) {
+      if called.swap_remove(at) is some(oven) { expect number == oven + 1 }
+      rivals = called.keys().filter(other => called[other] + 1 == number)
+      if not tester.could_hold(Size(number - 1), rivals) {
+        called.retain((other, _) => not rivals.has(other))
+      }
+    }
+
+    for at, oven in called {
+      expect tester.app.plan.bookings[at].slot.oven == oven
+      expect (tester.card(at, columns: 118).oven() else oven) == oven
+    }
+  }
+}
