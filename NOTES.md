@@ -53,7 +53,7 @@ Whatever these say of how late dinner is, or of what holds it up, holds for each
 - Nothing starts or ends by itself. A step that isn't started slides later, and one whose time runs out keeps its cooks and oven until it's marked done.
 - A step can be started early, and marked done early. A start is refused until the step before it is done, and while too few cooks or no suitable oven is free. If the planned ones are busy, it takes others.
 - If `s` would take an oven other than the planned one, and any course would then be later, nothing is marked yet. I'm told both ovens, the first such course and how late it would be. A second `s` during the six seconds that this shows starts the step in that oven, even if the plan has changed meanwhile. Any other key, or choosing another step with the mouse, withdraws the offer and does its usual job.
-- A card that says NOW has named its oven, so it always takes one press. The Plan screen names only the planned oven, so the same start may take two there.
+- Once a card says NOW, whichever screen is showing, that's its step's planned oven, and it keeps it even if another would get dinner out sooner. Only a late mark on that step, another start that leaves it no room, an edit, an undo or a restart frees it. If a start leaves room for only some of the cards that say NOW, the first in the running order keep the oven.
 - `S` and `D` ask how many minutes ago a step was started or done. That's a whole number from 1 to 999, counted back from the time on the screen at the Enter that marks it. The mark goes on the step that the box names, even if the countdowns have come up meanwhile. Esc marks nothing.
 - Where `s` or `d` would be refused, `S` or `D` is refused at once, with no box. An answer that's refused leaves the box open, and it says why.
 - A recorded finish can't be before the step's start, nor a recorded start before the end of the step ahead of it in its dish. The same second will do.

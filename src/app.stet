@@ -100,11 +100,13 @@ pub fn App.mark(edit self, mark: Mark, ago: MinutesAgo = 0) {
   claim @plan.meal == old @plan.meal
     or @plan.has_marked(old @plan, old @selected, mark, present, ago)
 
-  // A start only makes a course later in its planned oven, or in one that the screen has named.
+  // A start only makes a course later in its planned oven, or in the one that was on offer.
   claim if mark is :started and not rules.are_no_later(@plan.serve_times, old @plan.serve_times) {
     oven = @plan.bookings[old @selected].slot.oven
     planned = (old self).plan.bookings[old @selected].slot.oven
-    if (planned, oven) is (some(one), some(other)) { one == other or (old self).names_oven(other) }
+    if (planned, oven) is (some(one), some(other)) {
+      one == other or (old self).offered_oven() == other
+    }
   }
 
   booking = @plan.bookings.get(@selected) else return
@@ -119,7 +121,7 @@ pub fn App.mark(edit self, mark: Mark, ago: MinutesAgo = 0) {
       and (booking.slot.oven, marked.bookings[@selected].slot.oven) is (some(planned), some(oven))
       and oven != planned
       and marked.first_later_than(@plan) is some(course)
-      and not @names_oven(oven) {
+      and @offered_oven() != oven {
     key = if @question is none { "s" } else { "Enter" }
     text = wording.other_oven(planned, oven, marked, course, key)
     @notice = Notice { text, is_refusal: true, offer: Offer { at: @selected, oven } }
@@ -176,13 +178,6 @@ fn App.offered_oven(self) -> Size? {
   if offer.at == @selected { offer.oven } else { none }
 }
 
-// Whether the screen names this free oven for the selected step, in an offer or on a NOW card. A
-// card doesn't count behind a question, since its oven may have been busy at the time that's given.
-fn App.names_oven(self, oven: Size) -> Bool {
-  shows_cards = @screen is :countdown and @question is none
-  @offered_oven() == oven or (shows_cards and @plan.call_for(@selected)?.slot.oven == oven)
-}
-
 pub fn App.withdraw_offer(edit self) {
   if @notice?.offer is not none { @notice = none }
 }
@@ -214,6 +209,7 @@ pub fn App.undo(edit self) {
 
   change = @changes.pop() else return @refuse("There's nothing to undo.")
   (@plan, @selected) = (change.plan, change.selected)
+  @plan.forget_calls()
   @plan.catch_up(@now)
   @plan.call_steps(@now)
   @notice = Notice { text: "Undone: {change.summary}" }

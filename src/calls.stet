@@ -33,15 +33,18 @@ pub spec fn is_ready(bookings: [Booking], at: Int, now: Time) -> Bool {
     and (task.position == 0 or bookings.get(at - 1)?.task.step.progress is some(:done(_)))
 }
 
-// `order` is the running order, and `earlier` has the calls that the cards were making.
+// `order` is the running order, `earlier` has the calls that the cards were making, and the steps
+// in `kept` can't change ovens. Another may be called into an oven that's spare, so this also
+// returns the bookings with that done.
 pub fn choose(
   kitchen: Kitchen,
   bookings: [Booking],
   order: [Size],
   earlier: [Call],
+  kept: [Size],
   now: Time,
-) -> List<Call> {
-  claim can_be_obeyed(kitchen, bookings, result, now)
+) -> (List<Call>, List<Booking>) {
+  claim can_be_obeyed(kitchen, bookings, result.0, now)
 
   ready = order.filter(at => {
     Booking { task, slot } = bookings[at]
@@ -51,7 +54,7 @@ pub fn choose(
 
   // Those that already say NOW go first. Among them, and then among the rest, a step that can have
   // its own cooks and oven goes before any that needs others.
-  var calls = List<Call>(), busy = underway(bookings)
+  var calls = List<Call>(), busy = underway(bookings), moved = copy bookings
   for (is_for_any, may_take_others) in [
     (false, false),
     (false, true),
@@ -73,9 +76,8 @@ pub fn choose(
       job = find_room(kitchen, busy, wanted) else continue
       if job.slot != wanted.slot and not may_take_others { continue }
 
-      if job.slot.oven is some(oven)
-          and oven != wanted.slot.oven
-          and not can_spare(kitchen, bookings, calls, at, oven) {
+      if job.slot.oven != wanted.slot.oven
+          and (kept.has(at) or not try_to_move(kitchen, edit moved, at, job.slot.oven)) {
         continue
       }
 
@@ -85,7 +87,7 @@ pub fn choose(
     }
   }
 
-  calls
+  (calls, moved)
 }
 
 // The step with the cooks and oven that it wants, or with others if those are busy.
@@ -102,11 +104,35 @@ fn find_room(kitchen: Kitchen, busy: [Booking], wanted: Booking) -> Booking? {
   Booking { task, slot: Slot { ..slot, cooks, oven } }
 }
 
-// Whether a step could take this oven, once the calls have theirs, and leave every other where it
-// is.
-fn can_spare(kitchen: Kitchen, bookings: [Booking], calls: [Call], at: Size, oven: Size) -> Bool {
-  var moved = copy bookings
-  for call in calls { moved[call.at].slot.oven = call.job.slot.oven }
-  moved[at].slot.oven = oven
-  rules.is_safe(kitchen, moved)
+// Gives a step this oven for its planned time, if that leaves every other where it is.
+fn try_to_move(kitchen: Kitchen, edit bookings: List<Booking>, at: Size, oven: Size?) -> Bool {
+  planned = replace(edit bookings[at].slot.oven, oven)
+  if rules.is_safe(kitchen, bookings) { return true }
+  bookings[at].slot.oven = planned
+  false
+}
+
+// Those of the `kept` steps that a start leaves no room for. If there's room for only some of the
+// cards that say NOW, the first in the running order have it.
+pub fn crowded_out(
+  kitchen: Kitchen,
+  bookings: [Booking],
+  calls: [Call],
+  kept: [Size],
+  started: Booking,
+) -> List<Size> {
+  oven = started.slot.oven else return []
+  busy = underway(bookings) + [started]
+  var crowded = List<Size>(), taken = copy busy
+  for at in kept.filter(each => bookings[each].slot.oven == oven).sorted() {
+    heat = bookings[at].task.step.heat else panic("it has an oven")
+    is_called = calls.any(call => call.at == at)
+    if not marks.has_room(kitchen, if is_called { taken[..] } else { busy[..] }, heat, oven) {
+      crowded.push(at)
+    } else if is_called {
+      taken.push(bookings[at])
+    }
+  }
+
+  crowded
 }

@@ -29,6 +29,7 @@ pub type Plan {
   pub readonly running_order: List<Size>,  // The positions of the bookings, by when they start.
   pub readonly holdups: List<Holdup>,      // These explain one course.
   pub readonly calls: List<Call> = [],     // The cards that say NOW, as of `call_steps`.
+  pub readonly kept: List<Size> = [],      // The steps that have been called, and keep their ovens.
   cushions: List<Bool>,
   cost: Cost,
 }
@@ -258,8 +259,7 @@ pub spec fn Plan.has_marked(
 }
 
 // Marks the step at this position in `bookings`, and replans the rest. If a start is given an oven,
-// it prefers that to the one that it's called or planned for. A start or a finish may have been
-// some minutes ago.
+// it prefers that to its planned one. A start or a finish may have been some minutes ago.
 pub fn Plan.mark(
   edit self,
   at: Size,
@@ -308,6 +308,13 @@ pub fn Plan.mark(
   marks.apply(edit marked, wanted, mark, now, ago)
   marks.check_consistent(marked)  // Otherwise it could be saved and never read back.
   problem = Problem.new(marked, now)
+  @kept.retain(other => other != at)
+  task = problem.tasks[at]
+  if mark is :started and task.step.progress is :underway(slot) {
+    crowded = calls.crowded_out(@meal.kitchen, @bookings, @calls, @kept, Booking { task, slot })
+    @kept.retain(other => not crowded.has(other))
+  }
+
   proof marks_keep_the_steps(self, problem)
 
   spec place = soundness.marked_place(problem.tasks[at].step, now)
@@ -320,14 +327,14 @@ pub fn Plan.mark(
   self = @replanned(problem, only_searches_if_worse: false)
 }
 
-// A step's booking, with the cooks and oven that it would rather start with. If its card doesn't
+// A step's booking, with the cooks that it would rather start with. If its card doesn't
 // say NOW, it stands in for a busy cook with one who's on no card that does.
 fn Plan.wanted_by(self, at: Size) -> Booking {
   claim result.task == @bookings[at].task and result.slot.start == @bookings[at].slot.start
 
   var wanted = copy @bookings[at]
   if @call_for(at) is some(job) {
-    (wanted.slot.cooks, wanted.slot.oven) = (job.slot.cooks, job.slot.oven)
+    wanted.slot.cooks = job.slot.cooks
   } else {
     called = @calls.flat_map(call => call.job.slot.cooks)
     for cook in 0..@meal.kitchen.cooks.size {
@@ -344,10 +351,29 @@ pub spec fn Plan.can_be_obeyed(self, now: Time) -> Bool {
 
 // Decides which cards say NOW. That has to follow each change to the plan or the time.
 pub fn Plan.call_steps(edit self, now: Time) {
-  claim @can_be_obeyed(now) and identical(self, Plan { ..old self, calls: @calls })
+  claim @can_be_obeyed(now) and @meal == old @meal
 
-  @calls = calls.choose(@meal.kitchen, @bookings, @running_order, @calls, now)
+  // A step that's moved to a spare oven may let another fall due. None is moved twice.
+  loop {
+    (chosen, moved) = calls.choose(@meal.kitchen, @bookings, @running_order, @calls, @kept, now)
+    for call in chosen { @kept.push_unique(call.at) }
+    @calls = chosen
+    if moved == @bookings { return }
+    self = @in_ovens_of(moved, now)
+  }
 }
+
+// This plan with some steps in other ovens, which may let a late course gain time.
+fn Plan.in_ovens_of(self, moved: [Booking], now: Time) -> Plan {
+  problem = Problem.new(@meal, now)
+  strategy = Strategy { ..@as_strategy(problem), ovens: moved.map(booking => booking.slot.oven) }
+  var next = build(problem, strategy, hasten(problem, nudge(problem, strategy, moved)), moved)
+  (next.calls, next.kept) = (copy @calls, copy @kept)
+  next
+}
+
+// Lets the steps that have been called take any oven again.
+pub fn Plan.forget_calls(edit self) { (@calls, @kept) = ([], []) }
 
 // The cooks and oven on a step's card, if that says NOW.
 pub fn Plan.call_for(self, at: Size) -> Booking? { @calls.first_where(call => call.at == at)?.job }
@@ -420,7 +446,7 @@ fn Plan.replanned(self, problem: Problem, only_searches_if_worse: Bool) -> Plan 
   }
 
   var next = build(problem, strategy, layout, @bookings)
-  next.calls = copy @calls
+  (next.calls, next.kept) = (copy @calls, copy @kept)
   prove every delay: Int {
     if @can_absorb(problem, delay) { next.costs_no_more_than(delay, self) }
   } by {
@@ -519,7 +545,12 @@ fn Plan.as_strategy(self, problem: Problem) -> Strategy {
   claim result.ovens == @bookings.map(booking => booking.slot.oven)
 
   order = @running_order.filter(at => not problem.tasks[at].step.has_started())
-  Strategy { order, ovens: @bookings.map(booking => booking.slot.oven), cushions: copy @cushions }
+  Strategy {
+    order,
+    ovens: @bookings.map(booking => booking.slot.oven),
+    cushions: copy @cushions,
+    kept: copy @kept,
+  }
 }
 
 // When a step next needs the caterer, to start it or to finish it.

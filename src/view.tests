@@ -190,7 +190,7 @@ fn overrun_toast(other_dishes: List<Dish>) -> Tester {
   toast = dish("Toast", 60, [Step { ..bake(5, 250), progress: :underway(slot) }])
   meal = dinner(0, [1, 2], [toast, dish("Buns", 0, [bake(55, 200)])] + other_dishes)
   var tester = Tester.new(meal, 55)
-  expect tester.wait(1).contains("1 s late") and tester.app.plan.bookings[1].slot.oven == 0
+  expect tester.wait(1).contains("1 s late")
   tester
 }
 
@@ -207,6 +207,11 @@ test "a step whose oven is busy is called into one that can be spared" {
   var tester = overrun_toast([])
   screen = tester.press("")
   expect shows_figures(screen, "NOW") and screen.contains("Oven 2 at 200°")
+
+  // It stays there, on both screens, once its first oven is free.
+  _ = tester.press("d")
+  expect tester.card(1) == Card { is_now: true, detail: "Oven 2 at 200°" }
+  expect line_with(tester.press("1"), "18:05 B Buns").contains("Oven 2 at 200°")
 }
 
 fn selected_card(screen: Str) -> Text {
@@ -337,7 +342,8 @@ fn Tester.start_chosen(edit self, pause_seconds: Int) -> Bool {
     .filled_by(before.serve_times.size, course => Size(course))
     .filter(course => started.serve_times[course] > before.serve_times[course])
   if was_told or later.is_empty() {
-    expect @app.plan.bookings == started.bookings
+    started.call_steps(@clock)
+    expect @app.plan == started
     return false
   }
 
@@ -358,17 +364,17 @@ fn Tester.start_chosen(edit self, pause_seconds: Int) -> Bool {
 test "the second press takes the oven that was offered, though the plan has since found another" {
   dishes = [
     rolls(60, 250),
-    dish("Ham", 60, [bake(50, 190, racks: 2)]),
-    dish("Souffle", 0, [Step { ..bake(20, 190), hands: 1 }]),
+    dish("Ham", 10, [bake(20, 190, racks: 2)]),
+    dish("Flan", 60, [bake(50, 160)]),
     dish("Toast", 10, [Step { ..bake(10, 190), hands: 1 }]),
-    dish("Flan", 10, [bake(30, 160)]),
     dish("Pie", 10, [bake(30, 190)]),
+    dish("Souffle", 0, [bake(10, 190)]),
   ]
   var tester = Tester.new(dinner(1, [1, 2, 1], dishes), 60)
-  tester.app.selected = 5
-  expect tester.start_chosen(5) and tester.started_in(5) == 2
+  tester.app.selected = 2
+  expect tester.start_chosen(5) and tester.started_in(2) == 2
   _ = tester.press("u")
-  expect tester.app.plan.bookings[5].slot.oven == 2
+  expect tester.app.plan.bookings[2].slot.oven == 2
 }
 
 test "a step that isn't due is asked about, even if the oven could be spared at its planned time" {
@@ -1451,6 +1457,32 @@ test "the potatoes keep the oven that they were called into, whichever screen is
 
   screen = tester.press("{each("1", "2")}s")
   expect tester.started_in(0) == 1 and screen.contains("Dinner will be 10 s late")
+}
+
+test "a late mark, an edit, an undo or a restart frees the potatoes to take the other oven" {
+  var tester = potatoes_called()
+  _ = tester.press_on(2, "l")
+  _ = tester.wait(10)
+  expect tester.app.plan.bookings[0].slot.oven == 0
+  match each(0..4) {
+    0 => _ = tester.press_on(0, "l")
+    1 => _ = tester.on_menu(:dish(0), "\r!\r")
+    2 => _ = tester.press("u")
+    else => {
+      plan = tester.app.plan
+      resumed = Plan.resume(plan.meal, plan.schedule(tester.clock), tester.clock)
+      tester.app = App.new(resumed, tester.app.local)
+    }
+  }
+
+  expect tester.app.plan.bookings[0].slot.oven == 1
+}
+
+test "a start that leaves the potatoes no room frees them to take the other oven" {
+  var tester = potatoes_called()
+  _ = tester.wait(10)
+  _ = tester.press_on(1, "s")
+  expect tester.started_in(1) == 1 and tester.card(0).detail == "Oven 2 at 220°"
 }
 
 // Whether an oven could hold these steps at once, with whatever is underway in it.

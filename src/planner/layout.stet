@@ -49,6 +49,7 @@ pub data Strategy {
   ovens: List<Size?>,      // For each task, the oven that it has to use, if it can't choose.
   cushions: List<Bool>,    // For each dish, whether it should be ready a little early.
   gives_way: Bool = true,  // Whether a course may be delayed for an earlier one's dish.
+  kept: List<Size> = [],   // The tasks whose ovens the search may not change.
 }
 
 pub fn Problem.new(meal: Meal, now: Time) -> Problem {

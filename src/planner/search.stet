@@ -221,6 +221,7 @@ fn change(problem: Problem, edit strategy: Strategy, edit rng: random.Rng) {
   if kind == 0 {
     strategy.cushions[task.dish] = not strategy.cushions[task.dish]
   } else if kind <= 3 and task.step.heat is some(heat) {
+    if strategy.kept.has(at) { return }
     oven = rng.below(problem.base.ovens.size)
     fits = problem.base.ovens[oven].capacity >= heat.racks
     strategy.ovens[at] = if fits and strategy.ovens[at] != oven { oven } else { none }
