@@ -1518,3 +1518,32 @@ test "a step keeps the oven that it was called into, until it's put off or a sta
     }
   }
 }
+
+test "a card that says NOW doesn't give way to another that wants its oven at another heat" {
+  dishes = [
+    dish("Ham", 30, [bake(20, 190)]),
+    dish("Flan", 30, [bake(20, 160)]),
+    dish("Tart", 0, [bake(10, 160), Step { name: "Cool", minutes: 20 }]),
+    dish("Buns", 60, [bake(20, 160)]),
+  ]
+  var tester = followed(dinner(0, [2, 1], dishes), at_time(18, 10))
+  called = tester.card(4)
+  _ = tester.wait(1)
+  expect called.is_now and tester.card(4) == called
+  expect not (tester.card(0).is_now and tester.card(0).oven() == called.oven())
+}
+
+test "a card that says NOW doesn't change as time passes, or as the cards are obeyed" {
+  set_time_limit(120s)
+  var rng = random.new(each(0..20)), tester = busy_kitchen(edit rng)
+  for _ in 0..60 {
+    var cards = tester.due_cards()
+    cards.retain((_, card) => card.is_now)
+    if tester.take_turn(edit rng) is :pressed(at, key) {
+      is_obeyed = key == 'd' or (key == 's' and cards.swap_remove(at) is not none)
+      if not is_obeyed { continue }
+    }
+
+    for at, card in cards { expect tester.card(at, columns: 118) == card }
+  }
+}
