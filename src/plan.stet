@@ -418,8 +418,17 @@ fn Plan.replanned(self, problem: Problem, only_searches_if_worse: Bool) -> Plan 
     delays.staying_beats_slipping(problem, strategy, layout, @bookings, @serve_times, delay)
   }
 
-  if problem.is_late(layout) {
-    layout = better_of(problem, @carried_on(problem, strategy, layout), lay_out(problem, strategy))
+  is_late = problem.is_late(layout)
+  if is_late { layout = @carried_on(problem, strategy, layout) }
+
+  // A step whose card says NOW may have been begun, so no other is put ahead of it.
+  still_due = @calls.map(call => call.at).filter(at => {
+    not problem.tasks[at].step.has_started() and layout.places[at].start == problem.now
+  })
+
+  strategy = search.led_by(problem, strategy, still_due)
+  if is_late {
+    layout = better_of(problem, layout, lay_out(problem, strategy))
   }
 
   cost = search.cost_of(problem, layout)
@@ -532,7 +541,8 @@ spec fn Plan.can_carry_on(self, problem: Problem, strategy: Strategy, delay: Int
     and delays.is_ready_by(problem, @bookings, @serve_times)
 }
 
-// The order and the ovens that this plan has for the steps that are left.
+// The order and the ovens that this plan has for the steps that are left. At a tie, one whose card
+// says NOW goes first.
 fn Plan.as_strategy(self, problem: Problem) -> Strategy {
   proved require @has_same_steps(problem)
   claim soundness.is_valid_order(problem.tasks, result.order)
@@ -544,7 +554,10 @@ fn Plan.as_strategy(self, problem: Problem) -> Strategy {
 
   claim result.ovens == @bookings.map(booking => booking.slot.oven)
 
-  order = @running_order.filter(at => not problem.tasks[at].step.has_started())
+  called = Set.of(@calls.map(call => call.at))
+  order = @running_order
+    .filter(at => not problem.tasks[at].step.has_started())
+    .sorted_by(at => (@bookings[at].slot.start, not called.has(at)))
   Strategy {
     order,
     ovens: @bookings.map(booking => booking.slot.oven),

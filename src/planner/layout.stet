@@ -45,11 +45,12 @@ pub type Problem {
 
 // The choices that decide a layout.
 pub data Strategy {
-  order: List<Size>,       // The tasks that haven't started, with each dish's in their own order.
-  ovens: List<Size?>,      // For each task, the oven that it has to use, if it can't choose.
-  cushions: List<Bool>,    // For each dish, whether it should be ready a little early.
-  gives_way: Bool = true,  // Whether a course may be delayed for an earlier one's dish.
-  kept: List<Size> = [],   // The tasks whose ovens the search may not change.
+  order: List<Size>,         // The tasks that haven't started, with each dish's in their own order.
+  ovens: List<Size?>,        // For each task, the oven that it has to use, if it can't choose.
+  cushions: List<Bool>,      // For each dish, whether it should be ready a little early.
+  gives_way: Bool = true,    // Whether a course may be delayed for an earlier one's dish.
+  kept: List<Size> = [],     // The tasks whose ovens the search may not change.
+  leading: List<Size> = [],  // The tasks that stay first in the order, and aren't moved later.
 }
 
 pub fn Problem.new(meal: Meal, now: Time) -> Problem {
@@ -193,7 +194,7 @@ fn give_way(problem: Problem, strategy: Strategy, planned: Layout) -> Layout {
   var layout = problem.base
   for turn, at in order {
     var from = planned.places[at].start
-    if is_crowded_out(problem, planned, at) {
+    if is_crowded_out(problem, planned, at) and not strategy.leading.has(at) {
       from = max(fresh_start(problem, planned, at), fresh_start(problem, layout, at))
     }
 
@@ -222,7 +223,7 @@ fn lay_out_backward(problem: Problem, strategy: Strategy, take forward: Layout) 
       serve_at
     }
 
-    if deadline > layout.places[at].end {
+    if deadline > layout.places[at].end and not strategy.leading.has(at) {
       layout.move_later(problem, at, deadline, strategy.ovens[at])
     }
   }

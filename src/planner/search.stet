@@ -166,7 +166,7 @@ pub fn improve(problem: Problem, take start: Strategy, to_replace: Cost? = none)
   proved require is_valid_order(problem.tasks, start.order)
   claim is_valid_order(problem.tasks, result.order)
 
-  if start.order.is_empty() { return start }
+  if start.order.size == start.leading.size { return start }
   if problem.meal.courses.size == 1 { return wander(problem, start, none) }
 
   var found = wander(problem, Strategy { ..start, gives_way: false }, to_replace)
@@ -214,7 +214,7 @@ fn change(problem: Problem, edit strategy: Strategy, edit rng: random.Rng) {
   proved require is_valid_order(problem.tasks, strategy.order)
   claim is_valid_order(problem.tasks, strategy.order)
 
-  from = rng.below(strategy.order.size)
+  from = any_turn(strategy, edit rng)
   at = strategy.order[from]
   task = problem.tasks[at]
   kind = rng.below(10)
@@ -226,8 +226,27 @@ fn change(problem: Problem, edit strategy: Strategy, edit rng: random.Rng) {
     fits = problem.base.ovens[oven].capacity >= heat.racks
     strategy.ovens[at] = if fits and strategy.ovens[at] != oven { oven } else { none }
   } else {
-    move_step(problem, edit strategy.order, from, rng.below(strategy.order.size))
+    move_step(problem, edit strategy.order, from, any_turn(strategy, edit rng))
   }
+}
+
+// A position in the order, after the steps that lead it.
+fn any_turn(strategy: Strategy, edit rng: random.Rng) -> Size {
+  strategy.leading.size + rng.below(strategy.order.size - strategy.leading.size)
+}
+
+// Puts these unstarted tasks first in the order, for good. None may follow another that's
+// unstarted.
+pub fn led_by(problem: Problem, take strategy: Strategy, take leading: List<Size>) -> Strategy {
+  proved require is_valid_order(problem.tasks, strategy.order)
+  claim is_valid_order(problem.tasks, result.order)
+
+  for turn, at in leading {
+    from = strategy.order.find(at) else panic("the order has every unstarted task")
+    move_step(problem, edit strategy.order, from, turn)
+  }
+
+  Strategy { ..strategy, leading }
 }
 
 // Moves a step in the order. It takes along the steps of its own dish that it would have passed.
