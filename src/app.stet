@@ -47,6 +47,11 @@ pub type App {
   // Everything that says NOW can be done together.
   claim @plan.can_be_obeyed(@now)
 
+  // A step keeps the oven that it was called into, except through a mark, an edit or an undo.
+  claim every pub method except [mark, record, undo, remove, move_item, clear_marks, accept_form] {
+    @plan.keeps_ovens_of(old @plan)
+  }
+
   // Only these five can touch a step that has started, and each claims what it does to one.
   claim every pub method except [mark, record, undo, remove, clear_marks] {
     rules.leaves_started_steps_alone(old @plan.meal, @plan.meal)
@@ -59,8 +64,9 @@ pub type App {
   }
 
 pub fn App.new(take plan: Plan, take local: Zone) -> App {
-  plan.call_steps(plan.made_at)
-  var app = App { now: plan.made_at, plan, local }
+  now = plan.made_at
+  plan.call_steps(now)
+  var app = App { now, plan, local }
   app.go_to(if app.plan.meal.has_started() { :countdown } else { :plan })
   app
 }
@@ -194,8 +200,7 @@ fn App.change_to(edit self, take changed: Plan, summary: Str) {
   proved require changed.is_up_to_date(@now)
 
   // An undo leads back to the plan that this replaces.
-  claim @plan.meal == old changed.meal and @plan.bookings == old changed.bookings
-  claim @plan.serve_times == old changed.serve_times
+  claim @plan.is_as_good_as(old changed) and @plan.keeps_ovens_of(old changed)
   claim @changes.size == old @changes.size + 1 and @changes.last()?.plan == old @plan
 
   changed.call_steps(@now)

@@ -33,6 +33,24 @@ pub spec fn is_ready(bookings: [Booking], at: Int, now: Time) -> Bool {
     and (task.position == 0 or bookings.get(at - 1)?.task.step.progress is some(:done(_)))
 }
 
+// Each step that's called has the oven on its card. Nothing else has changed, nor any kept step.
+pub spec fn are_moved_for(
+  bookings: [Booking],
+  moved: [Booking],
+  calls: [Call],
+  kept: [Size],
+) -> Bool {
+  moved.size == bookings.size
+    and (every call in calls {
+      call.at < moved.size and moved[call.at].slot.oven == call.job.slot.oven
+    })
+    and every at, booking in bookings {
+      moved[at] == Booking { ..booking, slot: Slot { ..booking.slot, oven: moved[at].slot.oven } }
+        and (moved[at].slot.oven == booking.slot.oven
+          or (not kept.has(Size(at)) and any call in calls { call.at == at }))
+    }
+}
+
 // `order` is the running order, `earlier` has the calls that the cards were making, and the steps
 // in `kept` can't change ovens. Another may be called into an oven that's spare, so this also
 // returns the bookings with that done.
@@ -45,6 +63,10 @@ pub fn choose(
   now: Time,
 ) -> (List<Call>, List<Booking>) {
   claim can_be_obeyed(kitchen, bookings, result.0, now)
+  claim are_moved_for(bookings, result.1, result.0, kept)
+  claim if rules.keeps_the_kitchen_safe(kitchen, bookings) {
+    rules.keeps_the_kitchen_safe(kitchen, result.1)
+  }
 
   ready = order.filter(at => {
     Booking { task, slot } = bookings[at]
@@ -63,10 +85,18 @@ pub fn choose(
   ] {
     invariant can_be_obeyed(kitchen, bookings, calls, now)
     invariant busy == underway(bookings) + calls.map(call => call.job)
+    invariant are_moved_for(bookings, moved, calls, kept)
+    invariant if rules.keeps_the_kitchen_safe(kitchen, bookings) {
+      rules.keeps_the_kitchen_safe(kitchen, moved)
+    }
 
     for at in ready {
       invariant can_be_obeyed(kitchen, bookings, calls, now)
       invariant busy == underway(bookings) + calls.map(call => call.job)
+      invariant are_moved_for(bookings, moved, calls, kept)
+      invariant if rules.keeps_the_kitchen_safe(kitchen, bookings) {
+        rules.keeps_the_kitchen_safe(kitchen, moved)
+      }
 
       was = earlier.first_where(call => call.at == at)
       if (was is none and not is_for_any) or calls.any(call => call.at == at) { continue }
@@ -106,6 +136,16 @@ fn find_room(kitchen: Kitchen, busy: [Booking], wanted: Booking) -> Booking? {
 
 // Gives a step this oven for its planned time, if that leaves every other where it is.
 fn try_to_move(kitchen: Kitchen, edit bookings: List<Booking>, at: Size, oven: Size?) -> Bool {
+  claim at < bookings.size
+    and if result {
+      was = (old bookings)[at]
+      bookings
+          == (old bookings).with_item_at(at, Booking { ..was, slot: Slot { ..was.slot, oven } })
+        and rules.keeps_the_kitchen_safe(kitchen, bookings)
+    } else {
+      bookings == old bookings
+    }
+
   planned = replace(edit bookings[at].slot.oven, oven)
   if rules.is_safe(kitchen, bookings) { return true }
   bookings[at].slot.oven = planned
@@ -121,6 +161,12 @@ pub fn crowded_out(
   kept: [Size],
   started: Booking,
 ) -> List<Size> {
+  claim every at in result {
+    at < bookings.size
+      and started.slot.oven is not none
+      and bookings[at].slot.oven == started.slot.oven
+  }
+
   oven = started.slot.oven else return []
   busy = underway(bookings) + [started]
   var crowded = List<Size>(), taken = copy busy

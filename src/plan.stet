@@ -13,7 +13,7 @@ import ./planner/crew
 import ./planner/delays
 import ./planner/holdup { Holdup }
 import ./planner/layout {
-  Layout, Problem, Strategy, hasten, is_tight, lay_out, nudge, postpone, suits,
+  Layout, Problem, Strategy, has_chosen_ovens, hasten, is_tight, lay_out, nudge, postpone, suits,
 }
 import ./planner/schedule { Schedule }
 import ./planner/search { Cost, better_of }
@@ -68,6 +68,10 @@ pub type Plan {
     @cost.late_seconds[course] == time - @meal.asked_at(course)
   }
   claim every method { rules.keeps_what_has_started(old @meal, @meal) }
+  claim every at in @kept {
+    at < @bookings.size and not @bookings[at].task.step.has_started()
+  }
+  claim every pub method except [mark, forget_calls] { @keeps_ovens_of(old self) }
 
 // Plans a meal from scratch. It fails if the meal can't be made in its kitchen.
 pub fn Plan.new(meal: Meal, clock: Time) -> Plan {
@@ -124,6 +128,7 @@ fn build(problem: Problem, strategy: Strategy, layout: Layout, previous: [Bookin
   claim broke_a_rule never called
   claim result.meal == problem.meal and result.made_at == problem.now
   claim result.bookings.map(booking => booking.task) == problem.tasks
+  claim crew.follows_layout(problem, layout, result.bookings)
   claim result.serve_times == layout.serve_times and result.cost == search.cost_of(problem, layout)
 
   meal = problem.meal
@@ -278,6 +283,7 @@ pub fn Plan.mark(
   }
 
   claim if succeeds { @has_marked(old self, at, mark, present, ago) }
+  claim @keeps_other_ovens_of(old self, at, mark)
 
   // The timer runs out the step's full time after it really started, even if that has gone by.
   claim if succeeds and mark is :started {
@@ -345,16 +351,42 @@ fn Plan.wanted_by(self, at: Size) -> Booking {
   wanted
 }
 
+// The cards that say NOW can all be obeyed together, and each gives the oven that its step keeps.
 pub spec fn Plan.can_be_obeyed(self, now: Time) -> Bool {
-  calls.can_be_obeyed(@meal.kitchen, @bookings, @calls, now)
+  opaque
+
+  calls.can_be_obeyed(@meal.kitchen, @bookings, @calls, now) and every call in @calls {
+    @kept.has(call.at) and @bookings[call.at].slot.oven == call.job.slot.oven
+  }
+}
+
+pub spec fn Plan.keeps_oven_of(self, before: Plan, at: Size) -> Bool {
+  @kept.has(at) and @bookings.get(at)?.slot.oven == before.bookings.get(at)?.slot.oven
+}
+
+// Each step that had been called still keeps the same oven.
+pub spec fn Plan.keeps_ovens_of(self, before: Plan) -> Bool {
+  every at in before.kept { @keeps_oven_of(before, at) }
+}
+
+// The same after a mark, but for the step that's marked and those in the oven that it's started in.
+pub spec fn Plan.keeps_other_ovens_of(self, before: Plan, marked: Size, mark: Mark) -> Bool {
+  every at in before.kept {
+    at == marked
+      or @keeps_oven_of(before, at)
+      or (mark is :started and @bookings.get(marked)?.slot.oven == before.bookings[at].slot.oven)
+  }
 }
 
 // Decides which cards say NOW. That has to follow each change to the plan or the time.
 pub fn Plan.call_steps(edit self, now: Time) {
-  claim @can_be_obeyed(now) and @meal == old @meal
+  proved require @is_up_to_date(now)
+  claim @can_be_obeyed(now) and @is_up_to_date(now) and @is_as_good_as(old self)
 
   // A step that's moved to a spare oven may let another fall due. None is moved twice.
   loop {
+    invariant @is_up_to_date(now) and @is_as_good_as(old self) and @keeps_ovens_of(old self)
+
     (chosen, moved) = calls.choose(@meal.kitchen, @bookings, @running_order, @calls, @kept, now)
     for call in chosen { @kept.push_unique(call.at) }
     @calls = chosen
@@ -363,11 +395,37 @@ pub fn Plan.call_steps(edit self, now: Time) {
   }
 }
 
+// It's for the same meal, no course is later, and food waits too long by no more.
+pub spec fn Plan.is_as_good_as(self, before: Plan) -> Bool {
+  @meal == before.meal
+    and @bookings.size == before.bookings.size
+    and (every at, was in before.bookings {
+      @bookings[at].task == was.task
+        and if was.task.step.has_started() { @bookings[at].slot.oven == was.slot.oven }
+    })
+    and rules.are_no_later(@serve_times, before.serve_times)
+    and @cost.overwait_minutes <= before.cost.overwait_minutes
+}
+
 // This plan with some steps in other ovens, which may let a late course gain time.
 fn Plan.in_ovens_of(self, moved: [Booking], now: Time) -> Plan {
+  proved require @is_up_to_date(now) and @made_at <= now and @differs_only_in_ovens(moved)
+  proved require rules.keeps_the_kitchen_safe(@meal.kitchen, moved)
+  claim result.is_up_to_date(now) and result.is_as_good_as(self) and result.kept == @kept
+  claim every at, booking in moved { result.bookings[at].slot.oven == booking.slot.oven }
+
   problem = Problem.new(@meal, now)
+  proof marks_keep_the_steps(self, problem)
   strategy = Strategy { ..@as_strategy(problem), ovens: moved.map(booking => booking.slot.oven) }
-  var next = build(problem, strategy, hasten(problem, nudge(problem, strategy, moved)), moved)
+  proof moved_steps_can_be_followed(self, problem, moved)
+  prove delays.can_slip(problem, strategy, moved, 0)
+  nudged = nudge(problem, strategy, moved)
+  proof staying_costs_nothing(self, problem, moved, nudged)
+  spec unhastened = nudged
+  layout = hasten(problem, nudged)
+  prove search.total_overwait(problem, layout, problem.tasks.size)
+    <= search.total_overwait(problem, unhastened, problem.tasks.size)
+  var next = build(problem, strategy, layout, moved)
   (next.calls, next.kept) = (copy @calls, copy @kept)
   next
 }
@@ -390,12 +448,17 @@ pub fn Plan.lacks_cooks_for(self, at: Size) -> Bool {
 fn Plan.replanned(self, problem: Problem, only_searches_if_worse: Bool) -> Plan {
   proved require differs_only_in_marks(@meal, problem.meal)
   proved require rules.keeps_what_has_started(@meal, problem.meal)
+  proved require every at in @kept {
+    at < problem.tasks.size and not problem.tasks[at].step.has_started()
+  }
+
   claim result.meal == problem.meal and result.made_at == problem.now
   claim result.bookings.map(booking => booking.task) == problem.tasks
   claim every delay: Int {
     if @can_absorb(problem, delay) { result.costs_no_more_than(delay, self) }
   }
 
+  claim result.keeps_ovens_of(self)
   claim @has_same_steps(problem) and @is_no_worse_than_carrying_on(problem, result)
 
   proof marks_keep_the_steps(self, problem)
@@ -496,6 +559,10 @@ fn Plan.carried_on(self, problem: Problem, strategy: Strategy, take nudged: Layo
   }
 
   claim is_tight(problem, result)
+  claim if has_chosen_ovens(problem, strategy, old nudged) {
+    has_chosen_ovens(problem, strategy, result)
+  }
+
   claim every delay: Int {
     if @can_carry_on(problem, strategy, delay) {
       delays.beats_slipping(problem, result, @bookings, @serve_times, delay)
@@ -552,7 +619,7 @@ fn Plan.as_strategy(self, problem: Problem) -> Strategy {
     }
   }
 
-  claim result.ovens == @bookings.map(booking => booking.slot.oven)
+  claim result.ovens == @bookings.map(booking => booking.slot.oven) and result.kept == @kept
 
   called = Set.of(@calls.map(call => call.at))
   order = @running_order

@@ -140,7 +140,7 @@ pub fn oven_need(heat: Heat) -> Need { Need { amount: heat.racks, degrees: heat.
 
 pub fn lay_out(problem: Problem, strategy: Strategy) -> Layout {
   proved require is_valid_order(problem.tasks, strategy.order)
-  claim is_tight(problem, result)
+  claim is_tight(problem, result) and has_chosen_ovens(problem, strategy, result)
 
   hasten(problem, sketch(problem, strategy))
 }
@@ -152,7 +152,7 @@ pub fn lay_out(problem: Problem, strategy: Strategy) -> Layout {
 // outranks lateness, so the later course gives way for as long as that helps.
 pub fn sketch(problem: Problem, strategy: Strategy) -> Layout {
   proved require is_valid_order(problem.tasks, strategy.order)
-  claim is_finished(problem, result)
+  claim is_finished(problem, result) and has_chosen_ovens(problem, strategy, result)
 
   var layout = lay_out_backward(problem, strategy, lay_out_forward(problem, strategy))
   for _ in 1..layout.serve_times.size {
@@ -231,7 +231,7 @@ fn lay_out_backward(problem: Problem, strategy: Strategy, take forward: Layout) 
   layout
 }
 
-spec fn has_chosen_ovens(problem: Problem, strategy: Strategy, layout: Layout) -> Bool {
+pub spec fn has_chosen_ovens(problem: Problem, strategy: Strategy, layout: Layout) -> Bool {
   layout.places.size == problem.tasks.size
     and every at in 0..min(problem.tasks.size, strategy.ovens.size) {
       (step, place) = (problem.tasks[at].step, layout.places[at])
@@ -470,6 +470,7 @@ pub fn nudge(
 ) -> Layout {
   proved require is_valid_order(problem.tasks, strategy.order)
   claim is_finished(problem, result) and delays.has_slipped(problem, result, planned, slips)
+  claim has_chosen_ovens(problem, strategy, result)
   claim every delay: Int {
     if delays.are_within(slips, delay) and can_slip(problem, strategy, planned, delay) {
       soundness.keeps_up(problem.tasks, result.places, soundness.places_of(planned), delay)
@@ -510,7 +511,7 @@ pub fn postpone(
   planned_for: [Time],
 ) -> Layout {
   proved require is_valid_order(problem.tasks, strategy.order)
-  claim is_finished(problem, result)
+  claim is_finished(problem, result) and has_chosen_ovens(problem, strategy, result)
   claim every delay: Int {
     if can_slip(problem, strategy, planned, delay)
         and delays.is_ready_by(problem, planned, planned_for) {

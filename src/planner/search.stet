@@ -164,7 +164,7 @@ pub fn first_guess(problem: Problem) -> Strategy {
 // `to_replace` is the cost of the plan that's being followed, if there is one.
 pub fn improve(problem: Problem, take start: Strategy, to_replace: Cost? = none) -> Strategy {
   proved require is_valid_order(problem.tasks, start.order)
-  claim is_valid_order(problem.tasks, result.order)
+  claim is_valid_order(problem.tasks, result.order) and has_kept_ovens(result, old start)
 
   if start.order.size == start.leading.size { return start }
   if problem.meal.courses.size == 1 { return wander(problem, start, none) }
@@ -173,6 +173,10 @@ pub fn improve(problem: Problem, take start: Strategy, to_replace: Cost? = none)
   if not cost_of(problem, sketch(problem, found)).has_shortfall() { return found }
   found.gives_way = true
   wander(problem, found, to_replace)
+}
+
+spec fn has_kept_ovens(strategy: Strategy, was: Strategy) -> Bool {
+  strategy.kept == was.kept and every at in was.kept { strategy.ovens.get(at) == was.ovens.get(at) }
 }
 
 // A strategy's cost, after whether it's barred from replacing the plan that's being followed.
@@ -186,7 +190,7 @@ fn rank(problem: Problem, strategy: Strategy, to_replace: Cost?) -> (Bool, Cost)
 // The result never ranks below the strategy that it's given.
 fn wander(problem: Problem, take start: Strategy, to_replace: Cost?) -> Strategy {
   proved require is_valid_order(problem.tasks, start.order)
-  claim is_valid_order(problem.tasks, result.order)
+  claim is_valid_order(problem.tasks, result.order) and has_kept_ovens(result, old start)
 
   trials = min(trials_per_step * start.order.size, max_placements / problem.tasks.size)
   var current = start, current_cost = rank(problem, start, to_replace)
@@ -212,7 +216,7 @@ fn wander(problem: Problem, take start: Strategy, to_replace: Cost?) -> Strategy
 
 fn change(problem: Problem, edit strategy: Strategy, edit rng: random.Rng) {
   proved require is_valid_order(problem.tasks, strategy.order)
-  claim is_valid_order(problem.tasks, strategy.order)
+  claim is_valid_order(problem.tasks, strategy.order) and has_kept_ovens(strategy, old strategy)
 
   from = any_turn(strategy, edit rng)
   at = strategy.order[from]
@@ -240,6 +244,7 @@ fn any_turn(strategy: Strategy, edit rng: random.Rng) -> Size {
 pub fn led_by(problem: Problem, take strategy: Strategy, take leading: List<Size>) -> Strategy {
   proved require is_valid_order(problem.tasks, strategy.order)
   claim is_valid_order(problem.tasks, result.order)
+  claim (result.ovens, result.kept) == (old strategy.ovens, old strategy.kept)
 
   for turn, at in leading {
     from = strategy.order.find(at) else panic("the order has every unstarted task")

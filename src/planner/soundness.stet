@@ -470,13 +470,14 @@ pub spec fn too_long_at(problem: Problem, layout: Layout, at: Int) -> Int {
   minutes_too_long(meal, task, layout.places[at].end, time_for(meal, layout.serve_times, task))
 }
 
-// No course is later than it was, and no dish waits too long by more.
+// No course is later than it was, no dish waits too long by more, and no step has changed ovens.
 pub spec fn is_no_worse(problem: Problem, layout: Layout, was: Layout) -> Bool {
   are_no_later(layout.serve_times, was.serve_times)
     and layout.places.size == problem.tasks.size
     and was.places.size == problem.tasks.size
     and every at in 0..problem.tasks.size {
       too_long_at(problem, layout, at) <= too_long_at(problem, was, at)
+        and layout.places[at].oven == was.places[at].oven
     }
 }
 

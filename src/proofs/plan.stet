@@ -43,6 +43,47 @@ proof fn absorbed_delay_can_be_followed(plan: Plan, problem: Problem, delay: Int
   }
 }
 
+// The bookings are this plan's, but for the ovens of steps that haven't started.
+spec fn Plan.differs_only_in_ovens(self, moved: [Booking]) -> Bool {
+  moved.size == @bookings.size and every at, booking in @bookings {
+    oven = if booking.task.step.has_started() { booking.slot.oven } else { moved[at].slot.oven }
+    moved[at] == Booking { ..booking, slot: Slot { ..booking.slot, oven } }
+  }
+}
+
+proof fn moved_steps_can_be_followed(plan: Plan, problem: Problem, moved: [Booking]) {
+  require problem.meal == plan.meal, plan.has_same_steps(problem), plan.is_up_to_date(problem.now)
+  require plan.differs_only_in_ovens(moved), rules.keeps_the_kitchen_safe(plan.meal.kitchen, moved)
+  claim soundness.can_follow(problem, soundness.places_of(moved), 0)
+  claim delays.is_ready_by(problem, moved, plan.serve_times)
+
+  time_can_be_absorbed(plan, problem, 0)
+  absorbed_delay_can_be_followed(plan, problem, 0)
+  delays.safe_bookings_are_workable(problem.meal.kitchen, problem.tasks, moved)
+}
+
+proof fn staying_costs_nothing(plan: Plan, problem: Problem, moved: [Booking], layout: Layout) {
+  require problem.meal == plan.meal, plan.has_same_steps(problem), plan.differs_only_in_ovens(moved)
+  require plan.made_at <= problem.now
+  require soundness.is_finished(problem, layout),
+    delays.is_ready_by(problem, moved, plan.serve_times)
+  require soundness.keeps_up(problem.tasks, layout.places, soundness.places_of(moved), 0)
+  require delays.has_slipped(problem, layout, moved, [])
+  claim rules.are_no_later(layout.serve_times, plan.serve_times)
+  claim search.total_overwait(problem, layout, problem.tasks.size) <= plan.cost.overwait_minutes
+
+  delays.keeping_up_serves_in_time(problem, layout, moved, plan.serve_times, 0)
+  planned = Layout { ..layout, serve_times: plan.serve_times }
+  prove every at, booking in plan.bookings {
+    booking.task == problem.tasks[at] and booking.slot.end == layout.places[at].end
+  }
+
+  overwait_is_counted(problem, planned, plan.bookings, plan.bookings.size)
+  prove every at in 0..problem.tasks.size {
+    soundness.too_long_at(problem, layout, at) <= soundness.too_long_at(problem, planned, at)
+  }
+}
+
 proof fn beating_a_slip_costs_no_more(
   before: Plan,
   problem: Problem,
