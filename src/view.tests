@@ -1457,6 +1457,7 @@ test "the potatoes keep the oven that they were called into, whichever screen is
 
   screen = tester.press("{each("1", "2")}s")
   expect tester.started_in(0) == 1 and screen.contains("Dinner will be 10 s late")
+  expect screen.lines().has(" Potatoes: Bake is started in Oven 1.")
 }
 
 test "a late mark, an edit, an undo or a restart frees the potatoes to take the other oven" {
@@ -1546,4 +1547,72 @@ test "a card that says NOW doesn't change as time passes, or as the cards are ob
 
     for at, card in cards { expect tester.card(at, columns: 118) == card }
   }
+}
+
+// It's 18:00:10 in the sample. The gratin is chosen, and is due in Oven 2, where the tart still is.
+fn gratin_behind_tart() -> Tester {
+  var tester = followed(sample.dinner(seven), at_time(18, 0))
+  _ = tester.wait(10)
+  tester.app.selected = tester.step("Leek gratin: Bake")
+  expect tester.started_in(tester.step("Apple tart: Bake")) == 2
+  tester
+}
+
+test "s asks before it takes another oven, even one that costs no time" {
+  var tester = gratin_behind_tart()
+  (gratin, unmarked) = (tester.app.selected, tester.app.plan.meal)
+  expect tester.press("s").lines().has(" Oven 2 is busy. Oven 1 has room. Press s again to use it.")
+  expect tester.app.plan.meal == unmarked
+
+  is_accepted = each(true, false)
+  if not is_accepted { _ = tester.press_on(tester.step("Apple tart: Bake"), "d") }
+  _ = tester.press_on(gratin, "s")
+  expect tester.started_in(gratin) == if is_accepted { 1 } else { 2 }
+}
+
+test "S never takes another oven, and says until when its own was taken" {
+  var tester = gratin_behind_tart()
+  gratin = tester.app.selected
+  _ = tester.wait(10)
+  _ = tester.press_on(tester.step("Apple tart: Bake"), "d")
+  _ = tester.wait_until(at_time(18, 4, 10))
+  expect line_with(tester.press_on(gratin, "S"), "│   Oven").words().has("2")
+  expect tester.press("4\r").contains("│ Oven 2 was taken until 18:00:20.")
+  expect tester.progress(gratin) == :waiting
+
+  screen = tester.press("{clear}3\r")
+  expect tester.progress(gratin) is :underway(slot) and slot.start == at_time(18, 1, 10)
+  expect tester.started_in(gratin) == 2
+  expect screen.lines().has(" Leek gratin: Bake was started at 18:01:10 in Oven 2.")
+}
+
+// Moves from the first field of the box to the oven, which is the last.
+const to_oven = "\x1b[Z"
+
+test "S records the oven that I say a dish went into" {
+  dishes = [
+    dish("Gratin", 30, [bake(30, 180)]),
+    dish("Potatoes", 60, [bake(40, 220)]),
+    dish("Meringue", 30, [bake(30, 160, racks: 2)]),
+  ]
+  var tester = Tester.new(dinner(0, [2, 1], dishes), 68)
+  expect tester.app.plan.bookings[1].slot.oven == 1
+  screen = tester.press_on(1, "S12{to_oven}{clear}{each("3", "0", "", "x")}\r")
+  expect screen.contains("│ Oven has to be a number from 1 to 2.")
+    and tester.progress(1) == :waiting
+
+  _ = tester.press("{clear}1\r")
+  expect tester.progress(1)
+    == :underway(Slot { start: at_time(17, 40), end: at_time(18, 20), oven: 0 })
+  for at in [0, 2] {
+    slot = tester.app.plan.bookings[at].slot
+    expect slot.oven != 0 or slot.start >= at_time(18, 20)
+  }
+}
+
+test "the message for a start names its oven whole, however long the names are" {
+  name = each("Pie", "花").repeat(each(1, 14, 20, 100))
+  var tester = Tester.new(dinner(0, [1], [dish(name, 0, [bake(30, 180)])]), 30)
+  _ = tester.wait(1)
+  expect line_with(tester.press(each("s", "S1\r")), " started ").ends_with(" in Oven 1.")
 }
