@@ -6,7 +6,7 @@ import ./helpers {
   bake, before_seven, chop, costs_no_more_than, course_times, dinner, dish, in_courses, seven,
   shows_figures, soup_and_beef, start_times, three_bakes,
 }
-import ./meal { Count, Course, Dish, Kitchen, Meal, Positive, Progress, Slot, Step }
+import ./meal { Booking, Task, Count, Course, Dish, Kitchen, Meal, Positive, Progress, Slot, Step }
 import ./plan { Plan, due_at }
 import ./rules
 import ./sample
@@ -328,30 +328,43 @@ test "an offer with long numbers is whole at 80 columns" {
   )
 }
 
+// The oven that the screen gives for the chosen step.
+fn Tester.shown_oven(edit self) -> Size? {
+  if @app.screen is :countdown { return @card(@app.selected).oven() }
+  Card { is_now: false, detail: ui.highlighted_text(@frame()).lines().last() else "" }.oven()
+}
+
 // Presses s on the chosen step, and again after a pause if it asks. Returns whether it asked.
 fn Tester.start_chosen(edit self, pause_seconds: Int) -> Bool {
-  card = selected_card(@press(""))
+  shown = @shown_oven()
   (before, at) = (@app.plan, @app.selected)
   var started = copy before
   started.mark(at, :started, @clock) catch _ { return false }
-  (planned, taken) = (before.bookings[at].slot.oven else 0, started.bookings[at].slot.oven else 0)
-  was_told = planned == taken or (shows_figures(card, "NOW") and card.contains("Oven {taken + 1}"))
+  named = shown else panic("a step can be started, but the screen gives no oven for it")
 
+  had_room = @could_hold(named, [at])
   screen = @press("s")
-  later = List
-    .filled_by(before.serve_times.size, course => Size(course))
-    .filter(course => started.serve_times[course] > before.serve_times[course])
-  if was_told or later.is_empty() {
+  if had_room {
     started.call_steps(@clock)
-    expect @app.plan == started
+    expect @started_in(at) == named + 1 and @app.plan == started
     return false
   }
 
   expect @app.plan == before
   message = line_with(screen, "Press s again")
-  expect message.contains("Oven {planned + 1}") and message.contains("Oven {taken + 1}")
-  name = before.meal.courses[later[0]].name.replace("Dinner", "dinner")
-  expect message.contains("{name} {wording.span(started.late_seconds(later[0]))} late")
+  taken = @app.notice?.offer?.oven else panic("it asked")
+  expect message.contains("Oven {named + 1} is busy. Oven {taken + 1} ")
+
+  started = copy before
+  started.mark(at, :started, @clock, taken)
+  later = List
+    .filled_by(before.serve_times.size, course => Size(course))
+    .first_where(course => started.serve_times[course] > before.serve_times[course])
+  expect message.contains(" late") == (later is not none)
+  if later is some(course) {
+    name = before.meal.courses[course].name.replace("Dinner", "dinner")
+    expect message.contains("{name} {wording.span(started.late_seconds(course))} late")
+  }
 
   // However the plan has changed by then, the step goes where the message says.
   @clock += pause_seconds
@@ -361,7 +374,8 @@ fn Tester.start_chosen(edit self, pause_seconds: Int) -> Bool {
   true
 }
 
-test "the second press takes the oven that was offered, though the plan has since found another" {
+// The flan is chosen. It's planned for the rolls' oven, until the plan finds Oven 3 for it.
+fn flan_behind_rolls() -> Tester {
   dishes = [
     rolls(60, 250),
     dish("Ham", 10, [bake(20, 190, racks: 2)]),
@@ -372,9 +386,22 @@ test "the second press takes the oven that was offered, though the plan has sinc
   ]
   var tester = Tester.new(dinner(1, [1, 2, 1], dishes), 60)
   tester.app.selected = 2
+  tester
+}
+
+test "the second press takes the oven that was offered, though the plan has since found another" {
+  var tester = flan_behind_rolls()
   expect tester.start_chosen(5) and tester.started_in(2) == 2
   _ = tester.press("u")
   expect tester.app.plan.bookings[2].slot.oven == 2
+}
+
+test "s asks before it takes an oven that the plan has found since the screen was drawn" {
+  var tester = flan_behind_rolls()
+  expect selected_card(tester.press("")).contains("Oven 1")
+  tester.clock += 5
+  expect tester.press("s").contains("Oven 1 is busy. Oven 3 has room.")
+  expect tester.progress(2) == :waiting
 }
 
 test "a step that isn't due is asked about, even if the oven could be spared at its planned time" {
@@ -388,7 +415,7 @@ test "a step that isn't due is asked about, even if the oven could be spared at 
   expect rules.is_safe(meal.kitchen, moved) and tester.start_chosen(0)
 }
 
-test "a start takes two presses just when it would cost time in an oven that I wasn't told of" {
+test "a start takes two presses just when the oven that the screen gives has no room" {
   set_time_limit(120s)
   course_count = each(1, 3)
   var times_asked = 0
@@ -1615,4 +1642,38 @@ test "the message for a start names its oven whole, however long the names are" 
   var tester = Tester.new(dinner(0, [1], [dish(name, 0, [bake(30, 180)])]), 30)
   _ = tester.wait(1)
   expect line_with(tester.press(each("s", "S1\r")), " started ").ends_with(" in Oven 1.")
+}
+
+test "one Enter in the S box records the oven in the box, or is refused" {
+  set_time_limit(120s)
+  var rng = random.new(each(0..20)), tester = busy_kitchen(edit rng)
+  for _ in 0..40 {
+    _ = tester.take_turn(edit rng)
+    at = rng.below(tester.app.plan.bookings.size)
+    Booking { task, slot } = copy tester.app.plan.bookings[at]
+    planned = slot.oven else continue
+    before = tester.app.plan.meal
+    _ = tester.press_on(at, "S")
+    if tester.app.question is none { continue }
+
+    (minutes, oven) = (rng.between(1, 20), if rng.chance(0.5) { planned } else { rng.below(3) })
+    typed: Text = if oven == planned { "" } else { "{to_oven}{clear}{oven + 1}" }
+    _ = tester.press("{minutes}{typed}\r")
+    expect tester.started_in(at) == oven + 1 or tester.app.plan.meal == before
+    expect (tester.app.plan.meal != before)
+      == could_have_been_in(before, task, oven, tester.clock - minutes * 60)
+    _ = tester.press(escape)
+  }
+}
+
+// Whether a step could have been in this oven since then, with one cook at most.
+fn could_have_been_in(meal: Meal, task: Task, oven: Size, start: Time) -> Bool {
+  crews: List<List<Size>> = [[], [0], [1], [2], [3]]
+  crews.any(cooks => {
+    var tried = copy meal
+    tried.dishes[task.dish].steps[task.position].progress =
+      :underway(Slot { start, end: start + task.step.seconds(), cooks, oven })
+    marks.check_consistent(tried) catch _ { return false }
+    true
+  })
 }
