@@ -2,7 +2,6 @@
 
 ## Open questions
 - A start or finish that I record afterwards may clash with marks that are already there. It has to have exactly my time and change no other mark, and rules 1 to 3 and 5 still hold, so it's refused. If it's the other mark that's wrong, I have to undo that first.
-- `S` takes another oven "as with `s`", and rule 12 still holds. So where that would make a course later, the box says so first, and it takes a second Enter.
 
 ## Rules that must always hold
 1. No cook is given two jobs at once.
@@ -16,7 +15,7 @@
 9. Whatever is said to hold a course up can be seen doing so in the plan.
 10. A delay never costs any course more than its own length, unless that keeps food from waiting too long.
 11. Doing just what the plan says never makes a course later, with that same exception.
-12. One press never makes a course later by putting a step in an oven that I wasn't told of.
+12. A step is only recorded in an oven that the screen named for it, or that I chose.
 13. The timers never stand still without my being told.
 14. No course is planned before its dishes are ready, or sooner after the one before than the gap that I set.
 15. A step that I record afterwards has exactly the start or end that I gave.
@@ -51,14 +50,14 @@ Whatever these say of how late dinner is, or of what holds it up, holds for each
 - If dinner is held back to keep a dish from waiting too long, and no other reason is true, I'm told that, and which dish. It may be a dish of another course.
 - A delay of under a minute is shown in seconds, and a longer one is rounded up.
 - Nothing starts or ends by itself. A step that isn't started slides later, and one whose time runs out keeps its cooks and oven until it's marked done.
-- A step can be started early, and marked done early. A start is refused until the step before it is done, and while too few cooks or no suitable oven is free. If the planned ones are busy, it takes others.
-- If `s` would take an oven other than the planned one, and any course would then be later, nothing is marked yet. I'm told both ovens, the first such course and how late it would be. A second `s` during the six seconds that this shows starts the step in that oven, even if the plan has changed meanwhile. Any other key, or choosing another step with the mouse, withdraws the offer and does its usual job.
+- A step can be started early, and marked done early. A start is refused until the step before it is done, and while too few cooks or no suitable oven is free. If the planned cooks are busy, it takes others. Its message names its oven, and the names of the dish and step are cut to leave room for that.
+- If `s` would take any oven but the one that the screen gives for that step, nothing is marked yet. I'm told both ovens, and if any course would then be later, the first such course and how late it would be. It offers an oven that no NOW card needs, if there is one. A second `s` during the six seconds that this shows starts the step in that oven, even if the plan or its card has changed meanwhile. Any other key, or choosing another step with the mouse, withdraws the offer and does its usual job.
 - Once a card says NOW, whichever screen is showing, that's its step's planned oven, and it keeps it even if another would get dinner out sooner. Only a late mark on that step, another start that leaves it no room, an edit, an undo or a restart frees it. If a start leaves room for only some of the cards that say NOW, the first in the running order keep the oven.
 - `S` and `D` ask how many minutes ago a step was started or done. That's a whole number from 1 to 999, counted back from the time on the screen at the Enter that marks it. The mark goes on the step that the box names, even if the countdowns have come up meanwhile. Esc marks nothing.
 - Where `s` or `d` would be refused, `S` or `D` is refused at once, with no box. An answer that's refused leaves the box open, and it says why.
 - A recorded finish can't be before the step's start, nor a recorded start before the end of the step ahead of it in its dish. The same second will do.
 - A recorded start needs cooks and an oven that have been free from then until now, counting steps that are done by now. That's so even if its time has run out, since it's running over until I mark it done. It's no longer put off.
-- If `S` would take an oven other than the planned one, and any course would then be later, I'm told as with `s`, and a second Enter during those six seconds takes it. That's so even on a card that says NOW, which the box may hide, and whose oven may have been busy then.
+- For an oven step, the `S` box also has the oven's number. It begins as the one on the step's card, or else the planned one. One Enter records that oven, or is refused. If the oven was taken, the box says until when, or until which step is done if that's running over.
 - A step that's due says NOW only if starting it costs dinner nothing, unless a later dinner keeps food from waiting too long. If its oven is still busy, it's called into another only if no other step has to move for it. Otherwise it says that its oven isn't free, and I may still start it.
 - `s` records the cooks and oven on a card that says NOW, on either screen. The card keeps its cooks unless I start another step with them.
 - Where steps that are due compete for a cook, a rack or an oven, one that already says NOW wins, then one whose planned cooks and oven are free, then the earlier in the running order. The other's card says what it's waiting for, and I may still start it. If that's cooks, it names its oven too.

@@ -2,8 +2,8 @@
 import zone { Zone }
 import ./edits { Item }
 import ./forms { Form, Question }
-import ./marks { Mark, MinutesAgo }
-import ./meal { Meal, Refusal, Slot, Time }
+import ./marks { Details, Mark }
+import ./meal { Booking, Meal, Refusal, Slot, Time }
 import ./plan { Plan }
 import ./planner/schedule { Schedule }
 import ./rules
@@ -98,44 +98,48 @@ fn App.is_in_service(self) -> Bool {
     or @plan.bookings.any(booking => booking.slot.start <= @now + notice_seconds)
 }
 
-// Marks the selected step. A late one stays selected, so that it can be given more time.
-pub fn App.mark(edit self, mark: Mark, ago: MinutesAgo = 0) {
+// The oven that's on offer for the selected step, or else the one on its card and in its row.
+fn App.named_oven(self) -> Size? {
+  @offered_oven() else @plan.bookings.get(@selected)?.slot.oven
+}
+
+// Marks the selected step.
+pub fn App.mark(edit self, mark: Mark) {
   claim rules.keeps_what_has_started(old @plan.meal, @plan.meal)
 
+  // A start is only recorded in the oven that's on offer, or else the one that the screen gives.
   spec present = marks.present(old @plan.meal, old @now)
+  spec told = Details { oven: (old self).named_oven() }
   claim @plan.meal == old @plan.meal
-    or @plan.has_marked(old @plan, old @selected, mark, present, ago)
+    or @plan.has_marked(old @plan, old @selected, mark, present, told)
 
-  // A start only makes a course later in its planned oven, or in the one that was on offer.
-  claim if mark is :started and not rules.are_no_later(@plan.serve_times, old @plan.serve_times) {
-    oven = @plan.bookings[old @selected].slot.oven
-    planned = (old self).plan.bookings[old @selected].slot.oven
-    if (planned, oven) is (some(one), some(other)) {
-      one == other or (old self).offered_oven() == other
-    }
-  }
-
-  booking = @plan.bookings.get(@selected) else return
-  summary = wording.marked(@plan.meal.label(booking.task), mark, @local, @now, ago)
-  had_started = @plan.meal.has_started()
+  if @selected >= @plan.bookings.size { return }
+  named = @named_oven()
+  details = Details { oven: @plan.oven_with_room(@selected, named) }
   var marked = @plan
-  marked.mark(@selected, mark, @now, @offered_oven(), ago) catch refusal {
-    return @refuse(refusal.message)
-  }
+  marked.mark(@selected, mark, @now, details) catch refusal { return @refuse(refusal.message) }
 
   if mark is :started
-      and (booking.slot.oven, marked.bookings[@selected].slot.oven) is (some(planned), some(oven))
-      and oven != planned
-      and marked.first_later_than(@plan) is some(course)
-      and @offered_oven() != oven {
-    key = if @question is none { "s" } else { "Enter" }
-    text = wording.other_oven(planned, oven, marked, course, key)
+      and (named, marked.bookings[@selected].slot.oven) is (some(busy), some(oven))
+      and oven != busy {
+    text = wording.other_oven(busy, oven, @plan, marked)
     @notice = Notice { text, is_refusal: true, offer: Offer { at: @selected, oven } }
     return
   }
 
+  @accept_mark(marked, mark, details)
+}
+
+// Goes on to a plan in which the selected step is marked. A late one stays selected, so that it can
+// be given more time.
+fn App.accept_mark(edit self, take marked: Plan, mark: Mark, details: Details) {
+  proved require marked.is_up_to_date(@now)
+  claim @plan.is_as_good_as(old marked) and @plan.keeps_ovens_of(old marked)
+
+  Booking { task, slot } = marked.bookings[@selected]
+  summary = wording.marked(marked.meal.label(task), mark, slot, details, @local)
+  had_started = @plan.meal.has_started()
   @change_to(marked, summary)
-  @question = none
   if mark is not :late { @select_most_urgent() }
   if mark is :started and not had_started { @screen = :countdown }
 }
@@ -145,38 +149,31 @@ pub fn App.ask(edit self, mark: Mark) {
   booking = @plan.bookings.get(@selected) else return
   var tried = copy @plan.meal
   marks.apply(edit tried, booking, mark, @now) catch refusal { return @refuse(refusal.message) }
-  @question = Question { at: @selected, mark }
+  @question = Question.new(@plan.meal.kitchen, @selected, booking, mark)
 }
 
 // Marks the step that the question is about. An answer that's refused leaves it open.
 pub fn App.record(edit self) {
   claim rules.keeps_what_has_started(old @plan.meal, @plan.meal)
 
+  // If anything is marked, it's the step that was asked about, just as the answer says.
   spec present = marks.present(old @plan.meal, old @now)
-
-  // If anything is marked, it's the step that was asked about, as long ago as the answer says.
   claim @plan.meal == old @plan.meal
     or (old @question is some(asked)
-      and asked.minutes_ago() is some(ago)
-      and @plan.has_marked(old @plan, asked.at, asked.mark, present, ago))
-
-  // A start only makes a course later in its planned oven, or in the one that was on offer.
-  claim if old @question is some(asked)
-      and asked.mark is :started
-      and not rules.are_no_later(@plan.serve_times, old @plan.serve_times) {
-    (planned, oven) =
-      ((old self).plan.bookings[asked.at].slot.oven, @plan.bookings[asked.at].slot.oven)
-    if (planned, oven) is (some(one), some(other)) {
-      one == other or (old self).notice?.offer == Offer { at: asked.at, oven: other }
-    }
-  }
+      and asked.answer(old @plan.meal.kitchen) returns details
+      and @plan.has_marked(old @plan, asked.at, asked.mark, present, details))
 
   question = @question else return
-  @question = Question { ..question, problem: "" }
-  ago = question.minutes_ago()
-    else return @refuse("Minutes ago has to be a whole number from 1 to {marks.max_minutes_ago}.")
   @selected = question.at  // The countdowns choose their own step if they come up meanwhile.
-  @mark(question.mark, ago)
+  {
+    details = question.answer(@plan.meal.kitchen)
+    var marked = @plan
+    marked.mark(question.at, question.mark, @now, details)
+    @accept_mark(marked, question.mark, details)
+    @question = none
+  } catch refusal {
+    @refuse(wording.refused(refusal, @local))
+  }
 }
 
 fn App.offered_oven(self) -> Size? {

@@ -4,8 +4,10 @@ import unicode
 import zone { Zone }
 import ./calendar
 import ./edits { Item }
-import ./marks { Mark, MinutesAgo }
-import ./meal { Count, Course, Dish, Heat, Kitchen, Meal, Positive, Step, Time, max_number }
+import ./marks { Details, Mark, MinutesAgo }
+import ./meal {
+  Booking, Count, Course, Dish, Heat, Kitchen, Meal, Positive, Refusal, Step, Time, max_number,
+}
 import ./rules
 import ./wording
 
@@ -24,19 +26,55 @@ pub data Form {
 
 pub data InvalidField { at: Size, message: Text }
 
-// Asks how long ago a step was started or done. `at` is a position in the plan's bookings.
+// Asks how long ago a step was started or done, and for a start, in which oven if it needs one.
+// `at` is a position in the plan's bookings.
 pub data Question {
   at: Size,
   mark: Mark,
-  field: Field = Field { label: "Minutes ago", hint: "1 to {marks.max_minutes_ago}" },
+  minutes: Field = Field { label: "Minutes ago", hint: "1 to {marks.max_minutes_ago}" },
+  oven: Field? = none,
   problem: Text = "",
 }
 
-pub fn Question.minutes_ago(self) -> MinutesAgo? {
-  spec typed = unicode.trim(@field.value).to_int()
+pub fn Question.new(kitchen: Kitchen, at: Size, planned: Booking, mark: Mark) -> Question {
+  var question = Question { at, mark }
+  if mark is :started and planned.slot.oven is some(oven) {
+    question.oven = Field { label: "Oven", value: "{oven + 1}", hint: "of {kitchen.ovens.size}" }
+  }
+
+  question
+}
+
+fn Field.number(self) -> Int? { unicode.trim(@value).to_int() }
+
+// The details are just what was typed, and the ovens are numbered from one.
+pub spec fn Question.is_answered_by(self, details: Details) -> Bool {
+  @minutes.number() == details.ago and 1 <= details.ago <= 999 and match @oven {
+    some(field) => details.oven is some(oven) and field.number() == oven + 1
+    none => details.oven is none
+  }
+}
+
+pub fn Question.answer(self, kitchen: Kitchen) -> Details {
+  claim if succeeds { @is_answered_by(result) }
+
+  ago = minutes_ago(@minutes) else fail Refusal {
+    message: "Minutes ago has to be a whole number from 1 to {marks.max_minutes_ago}.",
+  }
+
+  field = @oven else return Details { ago }
+  if field.number() is some(number) and 1 <= number <= kitchen.ovens.size {
+    return Details { ago, oven: Size(number - 1) }
+  }
+
+  fail Refusal { message: "Oven has to be a number from 1 to {kitchen.ovens.size}." }
+}
+
+fn minutes_ago(field: Field) -> MinutesAgo? {
+  spec typed = unicode.trim(field.value).to_int()
   claim if typed is some(number) and 1 <= number <= 999 { result == number } else { result is none }
 
-  number = try unicode.trim(@field.value).to_int()
+  number = try field.number()
   if number > 0 { MinutesAgo.of(number) } else { none }
 }
 

@@ -18,12 +18,23 @@ pub table Mark | verb: Str {
   late         | "running late"
 }
 
-// How long before it's marked a step really started or ended. A late mark makes no use of it.
 pub const max_minutes_ago = 999
 pub type MinutesAgo = Int where 0 <= it <= max_minutes_ago
 
+// What else is known of a start or a finish. A late mark makes no use of it.
+pub data Details {
+  ago: MinutesAgo = 0,  // How long before it's marked the step really started or ended.
+  oven: Size? = none,   // The only oven that a start may take.
+}
+
 // Records a mark on the step of a planned booking.
-pub fn apply(edit meal: Meal, planned: Booking, mark: Mark, now: Time, ago: MinutesAgo = 0) {
+pub fn apply(
+  edit meal: Meal,
+  planned: Booking,
+  mark: Mark,
+  now: Time,
+  details: Details = Details {},
+) {
   require planned.task.dish < meal.dishes.size
   require planned.task.position < meal.dishes[planned.task.dish].steps.size
 
@@ -39,7 +50,7 @@ pub fn apply(edit meal: Meal, planned: Booking, mark: Mark, now: Time, ago: Minu
       planned.slot.start,
       mark,
       now,
-      ago,
+      details,
     )
   }
 
@@ -54,8 +65,8 @@ pub fn apply(edit meal: Meal, planned: Booking, mark: Mark, now: Time, ago: Minu
   task = planned.task
   step = meal.dishes[task.dish].steps[task.position]
   progress = match mark {
-    :started => Progress.underway(slot_to_start(meal, planned, now, ago))
-    :done => finished(step, now, ago)
+    :started => Progress.underway(slot_to_start(meal, planned, now, details))
+    :done => finished(step, now, details.ago)
     :late => delayed(step, planned.slot.start, now)
   }
 
@@ -63,19 +74,21 @@ pub fn apply(edit meal: Meal, planned: Booking, mark: Mark, now: Time, ago: Minu
 }
 
 // A start or a finish is just that many minutes ago, and a start is for the step's full time from
-// then. A delay is five minutes.
+// then, in the oven that was given. A delay is five minutes.
 pub spec fn is_recorded(
   before: Step,
   after: Step,
   planned_start: Time,
   mark: Mark,
   now: Time,
-  ago: MinutesAgo,
+  details: Details,
 ) -> Bool {
+  ago = details.ago
   match (mark, before.progress) {
     (:started, :waiting | :put_off(_)) => after.progress is :underway(slot)
       and slot.start == now - ago * 60
       and slot.end == slot.start + before.minutes * 60
+      and (before.heat is none or details.oven is none or slot.oven == details.oven)
     (:late, :waiting | :put_off(_)) =>
       after.progress is :put_off(until) and until == max(planned_start, now) + 300
     (:late, :underway(was)) => after.progress is :underway(slot)
@@ -114,10 +127,16 @@ fn delayed(step: Step, planned_start: Time, now: Time) -> Progress {
 }
 
 // Where a step would go if it started now, or this long ago. It gets the planned cooks and oven if
-// they're free from then on, and otherwise any that are. A step that's underway keeps what it has
-// until it's marked done, even if its time has run out.
-pub fn slot_to_start(meal: Meal, planned: Booking, now: Time, ago: MinutesAgo = 0) -> Slot {
-  (task, start) = (planned.task, now - ago * 60)
+// they're free from then on, and otherwise any that are, unless it's given an oven. A step that's
+// underway keeps what it has until it's marked done, even if its time has run out.
+pub fn slot_to_start(
+  meal: Meal,
+  planned: Booking,
+  now: Time,
+  details: Details = Details {},
+) -> Slot {
+  (task, ago) = (planned.task, details.ago)
+  start = now - ago * 60
   step = meal.dishes[task.dish].steps[task.position]
   if step.has_started() {
     fail Refusal { message: "{step.name} has already been started." }
@@ -145,6 +164,11 @@ pub fn slot_to_start(meal: Meal, planned: Booking, now: Time, ago: MinutesAgo = 
 
   slot = Slot { start, end: start + step.seconds(), cooks }
   heat = step.heat else return slot
+  if details.oven is some(oven) {
+    if has_had_room(meal.kitchen, others, heat, oven, start) { return Slot { ..slot, oven } }
+    fail lack_of_room(meal, others, heat, oven, now)
+  }
+
   for oven in ovens_by_preference(meal.kitchen, planned.slot.oven) {
     if has_had_room(meal.kitchen, others, heat, oven, start) { return Slot { ..slot, oven } }
   }
@@ -204,6 +228,25 @@ fn has_had_room(kitchen: Kitchen, others: [Booking], heat: Heat, oven: Size, fro
   (inside.map(other => max(other.slot.start, from)) + [from]).all(time => {
     has_room(kitchen, inside.filter(other => other.slot.start <= time < other.slot.end), heat, oven)
   })
+}
+
+// Why an oven couldn't take a step, given the `others` that were going at the time.
+fn lack_of_room(meal: Meal, others: [Booking], heat: Heat, oven: Size, now: Time) -> Refusal {
+  (name, racks) = ("Oven {oven + 1}", meal.kitchen.ovens[oven])
+  if racks < heat.racks {
+    return Refusal { message: "{name} has only {racks.with_noun("rack", "racks")}." }
+  }
+
+  inside = others.filter(other => other.slot.oven == oven).sorted_by(other => other.slot.end)
+  last = inside.first_where(other => has_had_room(meal.kitchen, inside, heat, oven, other.slot.end))
+    else panic("it has room once it's empty")
+  :underway(due) = last.task.step.progress
+    else return Refusal { message: "{name} was taken", until: last.slot.end }
+  if due.end > now {
+    return Refusal { message: "{name} is taken", until: due.end }
+  }
+
+  Refusal { message: "{name} is taken until {meal.label(last.task)} is done." }
 }
 
 pub fn ovens_by_preference(kitchen: Kitchen, preferred: Size?) -> List<Size> {

@@ -7,7 +7,7 @@ fn mark_at(edit meal: Meal, at: Size, mark: Mark, now: Time, ago: MinutesAgo = 0
   cooks = List.filled_by(task.step.hands, cook => Size(cook))
   oven: Size? = if task.step.heat is none { none } else { 0 }
   slot = Slot { start: 1000, end: 1000 + task.step.seconds(), cooks, oven }
-  apply(edit meal, Booking { task, slot }, mark, now, ago)
+  apply(edit meal, Booking { task, slot }, mark, now, Details { ago })
   check_consistent(meal)
 }
 
@@ -15,7 +15,10 @@ fn progress_at(meal: Meal, at: Size) -> Progress { meal.tasks()[at].step.progres
 
 test "a step is started, runs late and is done" {
   var meal = dinner(1, [], [dish("Salad", 0, [chop(10)])])
-  expect mark_at(edit meal, 0, :done, 50) fails Refusal { message: "Chop hasn't been started." }
+  expect mark_at(edit meal, 0, :done, 50) fails Refusal {
+    message: "Chop hasn't been started.",
+    until: none,
+  }
 
   mark_at(edit meal, 0, :started, 100)
   expect progress_at(meal, 0) == :underway(Slot { start: 100, end: 700, cooks: [0] })
@@ -44,6 +47,7 @@ test "a step can't start until the one before it is done" {
   mark_at(edit meal, 0, :started, 0)
   expect mark_at(edit meal, 1, :started, 900) fails Refusal {
     message: "Chop has to be done first.",
+    until: none,
   }
 }
 
@@ -52,7 +56,10 @@ test "a step takes another cook if its own is busy, and is refused if all are" {
   mark_at(edit meal, 0, :started, 0)
   mark_at(edit meal, 1, :started, 0)
   expect progress_at(meal, 1) is :underway(Slot { cooks: [1], .. })
-  expect mark_at(edit meal, 2, :started, 900) fails Refusal { message: "Too few cooks are free." }
+  expect mark_at(edit meal, 2, :started, 900) fails Refusal {
+    message: "Too few cooks are free.",
+    until: none,
+  }
 }
 
 test "a step only goes into an oven that has room at its temperature" {
@@ -61,9 +68,16 @@ test "a step only goes into an oven that has room at its temperature" {
   mark_at(edit meal, 0, :started, 0)
   mark_at(edit meal, 1, :started, 0)
   expect progress_at(meal, 1) is :underway(Slot { oven: some(1), .. })
-  expect mark_at(edit meal, 2, :started, 0) fails Refusal { message: "No oven has room at 220°." }
+  expect mark_at(edit meal, 2, :started, 0) fails Refusal {
+    message: "No oven has room at 220°.",
+    until: none,
+  }
+
   mark_at(edit meal, 3, :started, 0)
-  expect mark_at(edit meal, 4, :started, 0) fails Refusal { message: "No oven has room at 180°." }
+  expect mark_at(edit meal, 4, :started, 0) fails Refusal {
+    message: "No oven has room at 180°.",
+    until: none,
+  }
 }
 
 test "time doesn't go back past a mark" {
@@ -94,6 +108,7 @@ test "a step can't have ended before it started, or started before the one ahead
   expect progress_at(meal, 0) == :underway(Slot { start: 880, end: 1480, cooks: [0] })
   expect mark_at(edit meal, 0, :done, 1059, ago: 3) fails Refusal {
     message: "Chop was started only 2 min ago.",
+    until: none,
   }
 
   mark_at(edit meal, 0, :done, 1060, ago: 3)
@@ -108,6 +123,7 @@ test "a step that was only just done leaves no minutes for the next" {
   mark_at(edit meal, 0, :done, 700)
   expect mark_at(edit meal, 1, :started, 759, ago: 1) fails Refusal {
     message: "Chop was done under a minute ago.",
+    until: none,
   }
 }
 
@@ -119,6 +135,7 @@ test "an earlier start needs a cook who has been free since, even if its time ha
   expect progress_at(meal, 1) == :underway(Slot { start: 300, end: 360, cooks: [1] })
   expect mark_at(edit meal, 2, :started, 900, ago: 5) fails Refusal {
     message: "Too few cooks have been free for all of that time.",
+    until: none,
   }
 
   mark_at(edit meal, 2, :started, 900, ago: 4)
@@ -135,6 +152,7 @@ test "an earlier start shares an oven with steps that took turns on its other ra
 
   expect mark_at(edit meal, 2, :started, 900, ago: 4) fails Refusal {
     message: "No oven has had room at 200° for all of that time.",
+    until: none,
   }
 
   mark_at(edit meal, 3, :started, 900, ago: 10)
@@ -170,9 +188,9 @@ test "an earlier mark is accepted just when it could have happened" (seed: Int) 
 
     planned = Booking { task, slot: Slot { start: now, end: now } }
     if is_fair {
-      expect apply(edit meal, planned, mark, now, ago) succeeds
+      expect apply(edit meal, planned, mark, now, Details { ago }) succeeds
     } else {
-      expect apply(edit meal, planned, mark, now, ago) fails Refusal { .. }
+      expect apply(edit meal, planned, mark, now, Details { ago }) fails Refusal { .. }
     }
 
     check_consistent(meal)

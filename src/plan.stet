@@ -4,7 +4,7 @@ part proofs/plan
 
 import ./calls { Call }
 import ./loads
-import ./marks { Mark, MinutesAgo }
+import ./marks { Details, Mark }
 import ./meal {
   Booking, Meal, Refusal, Slot, Step, Time, differs_only_in_marks, is_in_courses, lists_agree,
   lists_the_steps, steps_are_adjacent,
@@ -248,14 +248,14 @@ pub spec fn Plan.has_marked(
   at: Int,
   mark: Mark,
   now: Time,
-  ago: MinutesAgo,
+  details: Details,
 ) -> Bool {
   Booking { task, slot } = before.bookings.get(at) else return false
   differs_only_in_marks(before.meal, @meal) and every dish_at, dish in before.meal.dishes {
     every position, step in dish.steps {
       after = @meal.dishes[dish_at].steps[position]
       if dish_at == task.dish and position == task.position {
-        marks.is_recorded(step, after, slot.start, mark, now, ago)
+        marks.is_recorded(step, after, slot.start, mark, now, details)
       } else {
         after == step
       }
@@ -263,16 +263,8 @@ pub spec fn Plan.has_marked(
   }
 }
 
-// Marks the step at this position in `bookings`, and replans the rest. If a start is given an oven,
-// it prefers that to its planned one. A start or a finish may have been some minutes ago.
-pub fn Plan.mark(
-  edit self,
-  at: Size,
-  mark: Mark,
-  clock: Time,
-  oven: Size? = none,
-  ago: MinutesAgo = 0,
-) {
+// Marks the step at this position in `bookings`, and replans the rest.
+pub fn Plan.mark(edit self, at: Size, mark: Mark, clock: Time, details: Details = Details {}) {
   require at < @bookings.size
 
   spec present = marks.present(old @meal, clock)
@@ -282,13 +274,14 @@ pub fn Plan.mark(
     @is_up_to_date(present) and @bookings.size == old @bookings.size
   }
 
-  claim if succeeds { @has_marked(old self, at, mark, present, ago) }
+  claim if succeeds { @has_marked(old self, at, mark, present, details) }
   claim @keeps_other_ovens_of(old self, at, mark)
 
   // The timer runs out the step's full time after it really started, even if that has gone by.
   claim if succeeds and mark is :started {
     minutes = (old self).bookings[at].task.step.minutes
-    @bookings.get(at) is some(booking) and due_at(booking) == present - ago * 60 + minutes * 60
+    @bookings.get(at) is some(booking)
+      and due_at(booking) == present - details.ago * 60 + minutes * 60
   }
 
   // A late mark costs five minutes at most. Finishing a step costs nothing, and nor does marking a
@@ -309,9 +302,8 @@ pub fn Plan.mark(
   }
 
   now = marks.present(@meal, clock)
-  var marked = copy @meal, wanted = @wanted_by(at)
-  wanted.slot.oven = oven else wanted.slot.oven
-  marks.apply(edit marked, wanted, mark, now, ago)
+  var marked = copy @meal
+  marks.apply(edit marked, @wanted_by(at), mark, now, details)
   marks.check_consistent(marked)  // Otherwise it could be saved and never read back.
   problem = Problem.new(marked, now)
   @kept.retain(other => other != at)
@@ -327,7 +319,7 @@ pub fn Plan.mark(
   spec is_as_planned = mark is not :started
     or (now == @bookings[at].slot.start and place.oven == @bookings[at].slot.oven)
   proof if @is_up_to_date(now) and is_as_planned {
-    mark_can_be_absorbed(self, problem, at, mark, ago)
+    mark_can_be_absorbed(self, problem, at, mark, details)
   }
 
   self = @replanned(problem, only_searches_if_worse: false)
@@ -349,6 +341,17 @@ fn Plan.wanted_by(self, at: Size) -> Booking {
   }
 
   wanted
+}
+
+// An oven that has room for a step now. That's this one if it can be, or else one where the step
+// wouldn't crowd out a card that says NOW.
+pub fn Plan.oven_with_room(self, at: Size, preferred: Size?) -> Size? {
+  heat = try @bookings[at].task.step.heat
+  busy = calls.underway(@bookings)
+  ovens = marks.ovens_by_preference(@meal.kitchen, @bookings[at].slot.oven)
+    .filter(oven => marks.has_room(@meal.kitchen, busy, heat, oven))
+  taken = busy + @calls.filter(call => call.at != at).map(call => call.job)
+  ovens.min_by(oven => (oven != preferred, not marks.has_room(@meal.kitchen, taken, heat, oven)))
 }
 
 // The cards that say NOW can all be obeyed together, and each gives the oven that its step keeps.

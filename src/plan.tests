@@ -3,6 +3,7 @@ import ./helpers {
   bake, before_seven, chop, could_serve_sooner, course_times, dinner, dish, in_courses, long_sample,
   random_dinner, seven, soup_and_beef, start_times, three_bakes, three_courses,
 }
+import ./marks { MinutesAgo }
 import ./meal { Heat, Positive, Slot, Step }
 import ./planner/layout { sketch }
 import ./sample
@@ -284,7 +285,7 @@ test "recording a step afterwards gives it the marks that it would have had, and
     at = plan.agenda().get(rng.below(2)) else continue
     (before, was, ago) = (plan, plan.bookings[at], MinutesAgo(rng.between(1, 15)))
     mark: Mark = if was.task.step.has_started() { :done } else { :started }
-    plan.mark(at, mark, clock, ago: ago) catch _ {
+    plan.mark(at, mark, clock, Details { ago }) catch _ {
       expect plan == before
       continue
     }
@@ -311,13 +312,13 @@ test "a start that's recorded afterwards wins back the time for the other dishes
   var plan = Plan.new(dinner(1, [1], dishes), before_seven(60))
   plan.catch_up(before_seven(48))
   expect course_times(plan) == "19:12" and start_times(plan) == "18:12 19:02"
-  plan.mark(0, :started, before_seven(48), ago: 12)
+  plan.mark(0, :started, before_seven(48), Details { ago: 12 })
   expect course_times(plan) == "19:00" and start_times(plan) == "18:00 18:50"
 }
 
 test "a start can't be recorded before the calendar begins" {
   var plan = Plan.new(dinner(1, [], [dish("Eggs", 0, [chop(10)])]), 59)
-  expect plan.mark(0, :started, 59, ago: 1) fails Refusal { .. }
+  expect plan.mark(0, :started, 59, Details { ago: 1 }) fails Refusal { .. }
 }
 
 // The check is proved to pass, but not that planning ends, or that no index or sum goes out of

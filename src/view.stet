@@ -19,8 +19,7 @@ pub fn show(edit app: App, clock: Time) {
   app.tick(clock)
 
   ui.intercept_keys(event => {
-    accepts_offer: tui.Key = if app.question is none { :char('s') } else { :enter }
-    if event != :key(accepts_offer, :plain) { app.withdraw_offer() }
+    if event != :key(:char('s'), :plain) { app.withdraw_offer() }
     false  // The key still does its usual job.
   })
 

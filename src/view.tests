@@ -356,7 +356,7 @@ fn Tester.start_chosen(edit self, pause_seconds: Int) -> Bool {
   expect message.contains("Oven {named + 1} is busy. Oven {taken + 1} ")
 
   started = copy before
-  started.mark(at, :started, @clock, taken)
+  started.mark(at, :started, @clock, marks.Details { oven: taken })
   later = List
     .filled_by(before.serve_times.size, course => Size(course))
     .first_where(course => started.serve_times[course] > before.serve_times[course])
@@ -374,8 +374,7 @@ fn Tester.start_chosen(edit self, pause_seconds: Int) -> Bool {
   true
 }
 
-// The flan is chosen. It's planned for the rolls' oven, until the plan finds Oven 3 for it.
-fn flan_behind_rolls() -> Tester {
+test "the second press takes the oven that was offered, though the plan has since found another" {
   dishes = [
     rolls(60, 250),
     dish("Ham", 10, [bake(20, 190, racks: 2)]),
@@ -386,22 +385,9 @@ fn flan_behind_rolls() -> Tester {
   ]
   var tester = Tester.new(dinner(1, [1, 2, 1], dishes), 60)
   tester.app.selected = 2
-  tester
-}
-
-test "the second press takes the oven that was offered, though the plan has since found another" {
-  var tester = flan_behind_rolls()
   expect tester.start_chosen(5) and tester.started_in(2) == 2
   _ = tester.press("u")
   expect tester.app.plan.bookings[2].slot.oven == 2
-}
-
-test "s asks before it takes an oven that the plan has found since the screen was drawn" {
-  var tester = flan_behind_rolls()
-  expect selected_card(tester.press("")).contains("Oven 1")
-  tester.clock += 5
-  expect tester.press("s").contains("Oven 1 is busy. Oven 3 has room.")
-  expect tester.progress(2) == :waiting
 }
 
 test "a step that isn't due is asked about, even if the oven could be spared at its planned time" {
@@ -1103,7 +1089,8 @@ test "a start is recorded afterwards, and one undo takes it back" {
   screen = tester.press("S12\r")
   expect tester.progress(0) == :underway(Slot { start: before_seven(60), end: seven, oven: 0 })
   expect screen.contains("UNDERWAY") and shows_figures(screen, "48:00")
-  expect screen.contains("On time for 19:00.") and screen.contains("Roast was started at 18:00.")
+  expect screen.contains("On time for 19:00.")
+    and screen.contains("Roast was started at 18:00 in Oven 1.")
   expect tester.press("u").contains("Dinner will be 12 min late") and tester.progress(0) == :waiting
 }
 
@@ -1184,7 +1171,8 @@ test "the minutes count back from Enter, and the step is no longer put off" {
   screen = tester.press("12\r")
   expect tester.progress(0)
     == :underway(Slot { start: before_seven(60) + 30, end: seven + 30, oven: 0 })
-  expect screen.contains("Dinner will be 30 s late") and screen.contains("started at 18:00:30.")
+  expect screen.contains("Dinner will be 30 s late")
+    and screen.contains("started at 18:00:30 in Oven 1.")
 }
 
 test "the mark goes on the step that the box names, though the countdowns have come up meanwhile" {
@@ -1211,32 +1199,28 @@ test "at 80 by 24 both screens list S and D with the other keys" {
     == [" ↑ ↓ ← → choose the step to mark. S and D backdate a start or a finish.", " {keys}"]
 }
 
-test "it takes a second Enter to record the tart in the roast's oven" {
+test "one Enter records the tart in the roast's oven, but only if I choose it" {
   var tester = tart_behind_rolls()
   unmarked = tester.app.plan.meal
-  screen = tester.press("Sx\r{clear}1\r")
-  expect screen.contains("│ Oven 1 is busy. Oven 2 makes dinner 49 min late. Press Enter")
+  expect tester.press("{each("", "s")}S1\r")
+    .contains("│ Oven 1 is taken until Rolls: Bake is done.")
+  _ = tester.press("\r")
   expect tester.app.plan.meal == unmarked
 
-  _ = tester.wait(5)
-  expect tester.press("\r").contains("Dinner will be 49 min late") and tester.started_in(1) == 2
-  expect tester.app.plan.bookings[1].slot.start == tester.clock - 60
+  expect tester.press("{to_oven}{clear}2\r").contains("Dinner will be 49 min late")
+  expect tester.started_in(1) == 2 and tester.app.plan.bookings[1].slot.start == tester.clock - 60
   _ = tester.press("u")
   expect tester.app.plan.meal == unmarked
 }
 
-test "an offer in the box is made again after another key or six seconds, and isn't shared with s" {
-  var tester = tart_behind_rolls()
-  unmarked = tester.app.plan.meal
-  expect tester.press("sS1\r").contains("Enter again")
-  screen = if each(true, false) { tester.press(each("{clear}2", left)) } else { tester.wait(6) }
-  expect not screen.contains("is busy")
-  expect tester.press("\r").contains("Enter again")
-  _ = tester.press(escape)
-  expect tester.press("s").contains("s again") and tester.app.plan.meal == unmarked
+test "the box says when a dish is due out of the oven, or that the oven is too small" {
+  dishes = [baking("Rolls", 200, at_time(17, 55), 2), dish("Ham", 0, [bake(30, 180, racks: 2)])]
+  var tester = Tester.new(dinner(0, [1, 2, 2], dishes), 60)
+  expect tester.press_on(1, "S1{to_oven}{clear}1\r").contains("│ Oven 1 has only 1 rack.")
+  expect tester.press("{clear}2\r").contains("│ Oven 2 is taken until 18:05.")
 }
 
-test "a recorded start takes one Enter in another oven that costs nothing" {
+test "the box begins with the oven on the card, where that stands in for a busy one" {
   var tester = overrun_toast([])
   _ = tester.press("{right}S1\r")
   expect tester.started_in(1) == 2 and tester.app.question is none
@@ -1257,7 +1241,7 @@ test "a card that says NOW doesn't stand for an oven that was busy at the time t
   var tester = Tester.new(meal, 60)
   card = selected_card(tester.press("2"))
   expect shows_figures(card, "NOW") and card.contains("Oven 1")
-  expect tester.press("S1\r").contains("Oven 2 makes dinner 48 min late.")
+  expect tester.press("S1\r").contains("│ Oven 1 was taken until 18:00.")
   expect tester.app.plan.meal == meal
 }
 

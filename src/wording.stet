@@ -2,17 +2,24 @@
 import zone { Zone }
 import extra/tui
 import ./calendar
-import ./marks { Mark }
-import ./meal { Booking, Meal, Refusal, Time }
+import ./marks { Details, Mark }
+import ./meal { Booking, Meal, Refusal, Slot, Time }
 import ./plan { Plan }
 import ./planner/holdup { Holdup }
 import ./rules
+
+// The room for a message on the narrowest screen.
+const notice_columns = 78
 
 pub fn clock(local: Zone, time: Time) -> Text { local.format("%H:%M", Moment.from_seconds(time)) }
 
 // The format of a time with its seconds, unless they're zero.
 fn exact_pattern(time: Time) -> Str {
   if time % 60 == 0 { "%H:%M" } else { "%H:%M:%S" }
+}
+
+fn exact_clock(local: Zone, time: Time) -> Text {
+  local.format(exact_pattern(time), Moment.from_seconds(time))
 }
 
 // This rounds up to a minute, so that a delay is never made to look shorter than it is.
@@ -60,18 +67,31 @@ pub fn first_that_fits(wordings: [Text], columns: Size) -> Text? {
   wordings.first_where(text => tui.display_width(text) <= columns)
 }
 
-pub fn other_oven(planned: Size, other: Size, plan: Plan, course: Size, key: Str) -> Text {
-  var name = course_name(plan, course)
-  if name == "Dinner" { name = "dinner" }
-  "Oven {planned + 1} is busy. Oven {other + 1} makes {name} {span(plan.late_seconds(course))} late. "
-    + "Press {key} again to use it."
+// Offers another oven than the one that was named. `started` is the plan that taking it would give.
+pub fn other_oven(named: Size, other: Size, plan: Plan, started: Plan) -> Text {
+  var effect = "has room"
+  if started.first_later_than(plan) is some(course) {
+    var name = course_name(plan, course)
+    if name == "Dinner" { name = "dinner" }
+    effect = "makes {name} {span(started.late_seconds(course))} late"
+  }
+
+  "Oven {named + 1} is busy. Oven {other + 1} {effect}. Press s again to use it."
 }
 
-// What a mark did. One that's made afterwards gives the time that it recorded.
-pub fn marked(label: Str, mark: Mark, local: Zone, now: Time, minutes_ago: Int) -> Text {
-  if minutes_ago == 0 { return "{label} is {mark.verb}." }
-  time = now - minutes_ago * 60
-  "{label} was {mark.verb} at {local.format(exact_pattern(time), Moment.from_seconds(time))}."
+pub fn refused(refusal: Refusal, local: Zone) -> Text {
+  until = refusal.until else return refusal.message
+  "{refusal.message} until {exact_clock(local, until)}."
+}
+
+// What a mark did, given the slot that its step then has. One that's made afterwards gives the time
+// that it recorded. A start gives its oven, and the step's name is cut to leave room for that.
+pub fn marked(label: Str, mark: Mark, slot: Slot, details: Details, local: Zone) -> Text {
+  time = exact_clock(local, if mark is :started { slot.start } else { slot.end })
+  event: Text = if details.ago == 0 { "is {mark.verb}" } else { "was {mark.verb} at {time}" }
+  (:started, some(oven)) = (mark, slot.oven) else return "{label} {event}."
+  ending = " {event} in Oven {oven + 1}."
+  "{tui.truncate(label, notice_columns - ending.size)}{ending}"
 }
 
 // What an edit did, and then how many put-offs that cancelled.

@@ -119,7 +119,7 @@ proof fn time_can_be_absorbed(plan: Plan, problem: Problem, delay: Int) {
   claim plan.can_absorb(problem, delay)
 }
 
-proof fn mark_can_be_absorbed(plan: Plan, problem: Problem, at: Int, mark: Mark, ago: MinutesAgo) {
+proof fn mark_can_be_absorbed(plan: Plan, problem: Problem, at: Int, mark: Mark, details: Details) {
   require plan.has_same_steps(problem),
     plan.is_up_to_date(problem.now),
     0 <= at < plan.bookings.size
@@ -133,7 +133,7 @@ proof fn mark_can_be_absorbed(plan: Plan, problem: Problem, at: Int, mark: Mark,
     plan.bookings[at].slot.start,
     mark,
     problem.now,
-    ago,
+    details,
   )
   require if mark is :started {
     marked = soundness.marked_place(problem.tasks[at].step, problem.now)
