@@ -1661,3 +1661,41 @@ fn could_have_been_in(meal: Meal, task: Task, oven: Size, start: Time) -> Bool {
     true
   })
 }
+
+// It's 18:12. Ana seared the beef with no marks, and began the salad at 18:10.
+fn forgotten_sear() -> Tester {
+  beef = dish("Beef", 0, [Step { ..chop(15), name: "Sear" }, roast()])
+  var tester = Tester.new(with_ana([beef, dish("Salad", 60, [chop(10)])]), 300)
+  _ = tester.wait_until(at_time(17, 45))
+  _ = tester.wait_until(at_time(18, 10))
+  _ = tester.press_on(2, "s")
+  _ = tester.wait(120)
+  tester.app.selected = 0
+  tester
+}
+
+test "a step is recorded with its start and end, though its cook has moved on" {
+  var tester = forgotten_sear()
+  before = tester.app.plan.meal
+  expect tester.press("S27\t12\r").contains("Beef: Sear was started at 17:45 and done at 18:00.")
+  expect tester.progress(0)
+    == :done(Slot { start: at_time(17, 45), end: at_time(18, 0), cooks: [0] })
+
+  screen = tester.press_on(1, "S12\r")
+  expect shows_figures(screen, "48:00") and screen.contains("On time for 19:00.")
+  _ = tester.press("uu")
+  expect tester.app.plan.meal == before
+}
+
+test "a start and an end that don't fit are refused, and the box stays open" {
+  var tester = forgotten_sear()
+  before = tester.app.plan.meal
+  (end, reason) = each(
+    ("", "Too few cooks have been free for all of that time."),
+    ("1", "Too few cooks have been free for all of that time."),
+    ("28", "Sear can't have been done before it was started."),
+    (each("0", "1000", "x"), "Done has to be blank, or a whole number from 1 to 999."),
+  )
+
+  expect tester.press("S27\t{end}\r").contains("│ {reason}") and tester.app.plan.meal == before
+}
