@@ -1699,3 +1699,23 @@ test "a start and an end that don't fit are refused, and the box stays open" {
 
   expect tester.press("S27\t{end}\r").contains("│ {reason}") and tester.app.plan.meal == before
 }
+
+test "any step of a meal that was cooked can be recorded afterwards, just as it happened" {
+  set_time_limit(120s)
+  seed = each(0..6)
+  var rng = random.new(seed)
+  meal = if seed == 0 { sample.dinner(seven) } else { helpers.random_dinner(edit rng, 6) }
+  cooked = followed(meal, at_time(21, 0)).app.plan
+  for at, booking in cooked.bookings {
+    Booking { task, slot } = booking
+    var unmarked = copy cooked.meal
+    for edit step in unmarked.dishes[task.dish].steps[task.position..] { step.progress = :waiting }
+
+    var tester = Tester.new(unmarked, -120)
+    (start, end) = ((tester.clock - slot.start) / 60, (tester.clock - slot.end) / 60)
+    oven: Text = if slot.oven is some(used) { "\t{clear}{used + 1}" } else { "" }
+    _ = tester.press_on(at, "S{start}\t{end}{oven}\r")
+    expect tester.progress(at) is :done(recorded)
+      and (recorded.start, recorded.end, recorded.oven) == (slot.start, slot.end, slot.oven)
+  }
+}
