@@ -18,7 +18,7 @@
 12. A step is only recorded in an oven that the screen named for it, or that I chose.
 13. The timers never stand still without my being told.
 14. No course is planned before its dishes are ready, or sooner after the one before than the gap that I set.
-15. A step that I record afterwards has exactly the start or end that I gave.
+15. A step that I record afterwards has exactly the start and end that I gave.
 16. Its timer runs out just when it would have if I'd pressed `s` at that time.
 17. Recording one step changes no other step's marks.
 18. Everything that says NOW can be done together.
@@ -54,9 +54,10 @@ Whatever these say of how late dinner is, or of what holds it up, holds for each
 - If `s` would take any oven but the one that the screen gives for that step, nothing is marked yet. I'm told both ovens, and if any course would then be later, the first such course and how late it would be. It offers an oven that no NOW card needs, if there is one. A second `s` during the six seconds that this shows starts the step in that oven, even if the plan or its card has changed meanwhile. Any other key, or choosing another step with the mouse, withdraws the offer and does its usual job.
 - Once a card says NOW, whichever screen is showing, that's its step's planned oven, and it keeps it even if another would get dinner out sooner. Only a late mark on that step, another start that leaves it no room, an edit, an undo or a restart frees it. If a start leaves room for only some of the cards that say NOW, the first in the running order keep the oven.
 - `S` and `D` ask how many minutes ago a step was started or done. That's a whole number from 1 to 999, counted back from the time on the screen at the Enter that marks it. The mark goes on the step that the box names, even if the countdowns have come up meanwhile. Esc marks nothing.
-- Where `s` or `d` would be refused, `S` or `D` is refused at once, with no box. An answer that's refused leaves the box open, and it says why.
+- The `S` box also asks how many minutes ago the step was done, from 1 to 999. Left blank, it's still underway. Otherwise it has exactly that start and end, and one undo takes back both.
+- `S` is refused at once, with no box, if the step has started or the one ahead of it isn't done, and `D` wherever `d` would be. An answer that's refused leaves the box open, and it says why.
 - A recorded finish can't be before the step's start, nor a recorded start before the end of the step ahead of it in its dish. The same second will do.
-- A recorded start needs cooks and an oven that have been free from then until now, counting steps that are done by now. That's so even if its time has run out, since it's running over until I mark it done. It's no longer put off.
+- A recorded start needs cooks and an oven that have been free from then until now, counting steps that are done by now. That's so even if its time has run out, since it's running over until I mark it done. If I give its end too, it only needs them between the two. It's no longer put off.
 - For an oven step, the `S` box also has the oven's number. It begins as the one on the step's card, or else the planned one. One Enter records that oven, or is refused. If the oven was taken, the box says until when, or until which step is done if that's running over.
 - A step that's due says NOW only if starting it costs dinner nothing, unless a later dinner keeps food from waiting too long. If its oven is still busy, it's called into another only if no other step has to move for it. Otherwise it says that its oven isn't free, and I may still start it.
 - `s` records the cooks and oven on a card that says NOW, on either screen. The card keeps its cooks unless I start another step with them.

@@ -144,11 +144,20 @@ fn App.accept_mark(edit self, take marked: Plan, mark: Mark, details: Details) {
   if mark is :started and not had_started { @screen = :countdown }
 }
 
-// Asks how long ago the selected step was started or done, unless it couldn't be marked so now.
+// Asks how long ago the selected step was started or done, unless no answer would do.
 pub fn App.ask(edit self, mark: Mark) {
   booking = @plan.bookings.get(@selected) else return
   var tried = copy @plan.meal
-  marks.apply(edit tried, booking, mark, @now) catch refusal { return @refuse(refusal.message) }
+  {
+    if mark is :started {
+      marks.check_turn(tried, booking.task)
+    } else {
+      marks.apply(edit tried, booking, mark, @now)
+    }
+  } catch refusal {
+    return @refuse(refusal.message)
+  }
+
   @question = Question.new(@plan.meal.kitchen, @selected, booking, mark)
 }
 

@@ -26,45 +26,61 @@ pub data Form {
 
 pub data InvalidField { at: Size, message: Text }
 
-// Asks how long ago a step was started or done, and for a start, in which oven if it needs one.
-// `at` is a position in the plan's bookings.
+// Asks how long ago a step was started or done. For a start, it also asks whether the step has been
+// done since, and in which oven if it needs one. `at` is a position in the plan's bookings.
 pub data Question {
   at: Size,
   mark: Mark,
   minutes: Field = Field { label: "Minutes ago", hint: "1 to {marks.max_minutes_ago}" },
+  done: Field? = none,
   oven: Field? = none,
   problem: Text = "",
 }
 
 pub fn Question.new(kitchen: Kitchen, at: Size, planned: Booking, mark: Mark) -> Question {
-  var question = Question { at, mark }
-  if mark is :started and planned.slot.oven is some(oven) {
-    question.oven = Field { label: "Oven", value: "{oven + 1}", hint: "of {kitchen.ovens.size}" }
-  }
+  if mark is not :started { return Question { at, mark } }
+  oven = planned.slot.oven.map(oven => {
+    Field { label: "Oven", value: "{oven + 1}", hint: "of {kitchen.ovens.size}" }
+  })
 
-  question
+  Question { at, mark, done: Field { label: "Done", hint: "min ago, or blank" }, oven }
 }
+
+fn Field.is_blank(self) -> Bool { unicode.trim(@value).is_empty() }
 
 fn Field.number(self) -> Int? { unicode.trim(@value).to_int() }
 
 // The details are just what was typed, and the ovens are numbered from one.
 pub spec fn Question.is_answered_by(self, details: Details) -> Bool {
-  @minutes.number() == details.ago and 1 <= details.ago <= 999 and match @oven {
+  has_end = if @done is some(field) and not field.is_blank() {
+    details.done_ago is some(minutes) and field.number() == minutes and 1 <= minutes <= 999
+  } else {
+    details.done_ago is none
+  }
+
+  has_oven = match @oven {
     some(field) => details.oven is some(oven) and field.number() == oven + 1
     none => details.oven is none
   }
+
+  @minutes.number() == details.ago and 1 <= details.ago <= 999 and has_end and has_oven
 }
 
 pub fn Question.answer(self, kitchen: Kitchen) -> Details {
   claim if succeeds { @is_answered_by(result) }
 
-  ago = minutes_ago(@minutes) else fail Refusal {
-    message: "Minutes ago has to be a whole number from 1 to {marks.max_minutes_ago}.",
+  allowed = "a whole number from 1 to {marks.max_minutes_ago}"
+  ago = minutes_ago(@minutes) else fail Refusal { message: "Minutes ago has to be {allowed}." }
+  var details = Details { ago }
+  if @done is some(field) and not field.is_blank() {
+    minutes = minutes_ago(field)
+      else fail Refusal { message: "Done has to be blank, or {allowed}." }
+    details.done_ago = minutes
   }
 
-  field = @oven else return Details { ago }
+  field = @oven else return details
   if field.number() is some(number) and 1 <= number <= kitchen.ovens.size {
-    return Details { ago, oven: Size(number - 1) }
+    return Details { ..details, oven: Size(number - 1) }
   }
 
   fail Refusal { message: "Oven has to be a number from 1 to {kitchen.ovens.size}." }

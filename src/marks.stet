@@ -23,8 +23,9 @@ pub type MinutesAgo = Int where 0 <= it <= max_minutes_ago
 
 // What else is known of a start or a finish. A late mark makes no use of it.
 pub data Details {
-  ago: MinutesAgo = 0,  // How long before it's marked the step really started or ended.
-  oven: Size? = none,   // The only oven that a start may take.
+  ago: MinutesAgo = 0,           // How long before it's marked the step really started or ended.
+  done_ago: MinutesAgo? = none,  // How long ago a step that's being started was done, if it was.
+  oven: Size? = none,            // The only oven that a start may take.
 }
 
 // Records a mark on the step of a planned booking.
@@ -65,7 +66,10 @@ pub fn apply(
   task = planned.task
   step = meal.dishes[task.dish].steps[task.position]
   progress = match mark {
-    :started => Progress.underway(slot_to_start(meal, planned, now, details))
+    :started => {
+      slot = slot_to_start(meal, planned, now, details)
+      if details.done_ago is none { Progress.underway(slot) } else { Progress.done(slot) }
+    }
     :done => finished(step, now, details.ago)
     :late => delayed(step, planned.slot.start, now)
   }
@@ -73,8 +77,8 @@ pub fn apply(
   meal.dishes[task.dish].steps[task.position].progress = progress
 }
 
-// A start or a finish is just that many minutes ago, and a start is for the step's full time from
-// then, in the oven that was given. A delay is five minutes.
+// A start or a finish is just that many minutes ago. A start is in the oven that was given, and is
+// for the step's full time unless it was given an end. A delay is five minutes.
 pub spec fn is_recorded(
   before: Step,
   after: Step,
@@ -85,10 +89,13 @@ pub spec fn is_recorded(
 ) -> Bool {
   ago = details.ago
   match (mark, before.progress) {
-    (:started, :waiting | :put_off(_)) => after.progress is :underway(slot)
+    (:started, :waiting | :put_off(_)) => after.progress is :underway(slot) | :done(slot)
       and slot.start == now - ago * 60
-      and slot.end == slot.start + before.minutes * 60
       and (before.heat is none or details.oven is none or slot.oven == details.oven)
+      and match details.done_ago {
+        some(minutes) => after.progress is :done(_) and slot.end == now - minutes * 60
+        none => after.progress is :underway(_) and slot.end == slot.start + before.minutes * 60
+      }
     (:late, :waiting | :put_off(_)) =>
       after.progress is :put_off(until) and until == max(planned_start, now) + 300
     (:late, :underway(was)) => after.progress is :underway(slot)
@@ -126,9 +133,22 @@ fn delayed(step: Step, planned_start: Time, now: Time) -> Progress {
   }
 }
 
+// Fails if the step has started, or one ahead of it in its dish isn't done.
+pub fn check_turn(meal: Meal, task: Task) {
+  steps = meal.dishes[task.dish].steps
+  if steps[task.position].has_started() {
+    fail Refusal { message: "{steps[task.position].name} has already been started." }
+  }
+
+  if steps[..task.position].first_where(each => each.progress is not :done(_)) is some(unfinished) {
+    fail Refusal { message: "{unfinished.name} has to be done first." }
+  }
+}
+
 // Where a step would go if it started now, or this long ago. It gets the planned cooks and oven if
-// they're free from then on, and otherwise any that are, unless it's given an oven. A step that's
-// underway keeps what it has until it's marked done, even if its time has run out.
+// they're free from then on, or until it was done, and otherwise any that are, unless it's given an
+// oven. A step that's underway keeps what it has until it's marked done, even if its time has run
+// out.
 pub fn slot_to_start(
   meal: Meal,
   planned: Booking,
@@ -138,22 +158,22 @@ pub fn slot_to_start(
   (task, ago) = (planned.task, details.ago)
   start = now - ago * 60
   step = meal.dishes[task.dish].steps[task.position]
-  if step.has_started() {
-    fail Refusal { message: "{step.name} has already been started." }
-  }
+  check_turn(meal, task)
 
   earlier = meal.dishes[task.dish].steps[..task.position]
-  if earlier.first_where(each => each.progress is not :done(_)) is some(unfinished) {
-    fail Refusal { message: "{unfinished.name} has to be done first." }
-  }
-
   if earlier.last() is some(ahead) and ahead.progress is :done(done) and start < done.end {
     fail Refusal { message: "{ahead.name} was done {how_recently(done.end, now)}." }
   }
 
+  end = details.done_ago.map(minutes => now - minutes * 60)
+  if end is some(time) and time < start {
+    fail Refusal { message: "{step.name} can't have been done before it was started." }
+  }
+
   // Whatever is underway will still be going in a second.
-  others =
-    recorded(meal.tasks(), now + 1).filter(other => max(other.slot.start, start) < other.slot.end)
+  until = end else (now + 1)
+  others = recorded(meal.tasks(), now + 1)
+    .filter(other => max(other.slot.start, start) < min(other.slot.end, until))
   cooks = find_cooks(meal.kitchen, others, step.hands, planned.slot.cooks) else {
     if ago > 0 {
       fail Refusal { message: "Too few cooks have been free for all of that time." }
@@ -162,7 +182,7 @@ pub fn slot_to_start(
     fail Refusal { message: "Too few cooks are free." }
   }
 
-  slot = Slot { start, end: start + step.seconds(), cooks }
+  slot = Slot { start, end: end else (start + step.seconds()), cooks }
   heat = step.heat else return slot
   if details.oven is some(oven) {
     if has_had_room(meal.kitchen, others, heat, oven, start) { return Slot { ..slot, oven } }

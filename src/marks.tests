@@ -160,14 +160,23 @@ test "an earlier start shares an oven with steps that took turns on its other ra
   expect mark_at(edit meal, 4, :started, 900, ago: 3) succeeds
 }
 
-// Whether a step could have been going since this time, with any cooks and any oven.
-fn could_have_started(meal: Meal, task: Task, start: Time) -> Bool {
+// Whether a step could have been going since this time, or until that one, with any cooks and one
+// of these ovens.
+fn could_have_started(meal: Meal, task: Task, start: Time, end: Time?, ovens: [Size?]) -> Bool {
   crews: List<List<Size>> = [[], [0], [1], [2], [0, 1], [0, 2], [1, 2]]
-  ovens: List<Size?> = [none, 0, 1]
   crews.any(cooks => ovens.any(oven => {
+    if oven is some(at) and (task.step.heat?.racks else 0) > (meal.kitchen.ovens.get(at) else 0) {
+      return false
+    }
+
     var tried = copy meal
-    tried.dishes[task.dish].steps[task.position].progress =
-      :underway(Slot { start, end: start + task.step.seconds(), cooks, oven })
+    slot = Slot { start, end: end else (start + task.step.seconds()), cooks, oven }
+    tried.dishes[task.dish].steps[task.position].progress = if end is none {
+      :underway(slot)
+    } else {
+      :done(slot)
+    }
+
     check_consistent(tried) catch _ { return false }
     true
   }))
@@ -180,17 +189,25 @@ test "an earlier mark is accepted just when it could have happened" (seed: Int) 
   for _ in 0..60 {
     now += [0, 1, 60, 120][rng.below(4)]
     (task, ago) = (meal.tasks()[rng.below(meal.tasks().size)], MinutesAgo(rng.below(12)))
+    var details = Details { ago }, ovens: List<Size?> = [none, 0, 1]
+    if rng.chance(0.3) { details.done_ago = MinutesAgo(rng.between(1, 11)) }
+    if rng.chance(0.5) {
+      details.oven = rng.below(meal.kitchen.ovens.size)
+      ovens = [none, details.oven]
+    }
+
+    end = details.done_ago.map(minutes => now - minutes * 60)
     (mark, is_fair) = match task.step.progress {
       :underway(slot) => (Mark.done, slot.start <= now - ago * 60)
       :done(_) => continue
-      else => (Mark.started, could_have_started(meal, task, now - ago * 60))
+      else => (Mark.started, could_have_started(meal, task, now - ago * 60, end, ovens))
     }
 
     planned = Booking { task, slot: Slot { start: now, end: now } }
     if is_fair {
-      expect apply(edit meal, planned, mark, now, Details { ago }) succeeds
+      expect apply(edit meal, planned, mark, now, details) succeeds
     } else {
-      expect apply(edit meal, planned, mark, now, Details { ago }) fails Refusal { .. }
+      expect apply(edit meal, planned, mark, now, details) fails Refusal { .. }
     }
 
     check_consistent(meal)

@@ -278,7 +278,7 @@ pub fn Plan.mark(edit self, at: Size, mark: Mark, clock: Time, details: Details 
   claim @keeps_other_ovens_of(old self, at, mark)
 
   // The timer runs out the step's full time after it really started, even if that has gone by.
-  claim if succeeds and mark is :started {
+  claim if succeeds and mark is :started and details.done_ago is none {
     minutes = (old self).bookings[at].task.step.minutes
     @bookings.get(at) is some(booking)
       and due_at(booking) == present - details.ago * 60 + minutes * 60

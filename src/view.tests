@@ -1125,7 +1125,7 @@ test "only a whole number of minutes from 1 to 999 is taken, and Esc marks nothi
   expect tester.app.plan.bookings[0].slot.start == tester.clock - minutes * 60
 }
 
-test "S and D are refused just as s and d are, and ask nothing" {
+test "S and D are refused at once, as s and d are, if it isn't the step's turn" {
   var tester = Tester.new(
     with_ana([
       dish("Pie", 0, [chop(5), bake(9, 180)]),
@@ -1147,9 +1147,13 @@ test "S and D are refused just as s and d are, and ask nothing" {
     (5, "D", "Chop is already done."),
     (3, "S", "Roast has already been started."),
     (1, "S", "Chop has to be done first."),
-    (2, "S", "Too few cooks are free."),
-    (4, "S", "No oven has room at 200°."),
   )
+
+  // The box does open for a step whose cook or oven is busy now.
+  for busy in [2, 4] {
+    expect tester.press_on(busy, "S").contains("Minutes ago")
+    _ = tester.press(escape)
+  }
 
   tester.app.selected = at
   screen = tester.press(key)
@@ -1625,7 +1629,13 @@ test "the message for a start names its oven whole, however long the names are" 
   name = each("Pie", "花").repeat(each(1, 14, 20, 100))
   var tester = Tester.new(dinner(0, [1], [dish(name, 0, [bake(30, 180)])]), 30)
   _ = tester.wait(1)
-  expect line_with(tester.press(each("s", "S1\r")), " started ").ends_with(" in Oven 1.")
+  (keys, ending) = each(
+    ("s", " is started in Oven 1."),
+    ("S1\r", " was started at 18:29:01 in Oven 1."),
+    ("S2\t1\r", " was in Oven 1 from 18:28:01 to 18:29:01."),
+  )
+
+  expect tester.press(keys).lines().any(line => line.ends_with(ending))
 }
 
 test "one Enter in the S box records the oven in the box, or is refused" {

@@ -84,13 +84,25 @@ pub fn refused(refusal: Refusal, local: Zone) -> Text {
   "{refusal.message} until {exact_clock(local, until)}."
 }
 
-// What a mark did, given the slot that its step then has. One that's made afterwards gives the time
-// that it recorded. A start gives its oven, and the step's name is cut to leave room for that.
+// What a mark did, given the slot that its step then has. One that's made afterwards gives the
+// times that it recorded. A start gives its oven, and the step's name is cut to leave room for
+// that.
 pub fn marked(label: Str, mark: Mark, slot: Slot, details: Details, local: Zone) -> Text {
-  time = exact_clock(local, if mark is :started { slot.start } else { slot.end })
-  event: Text = if details.ago == 0 { "is {mark.verb}" } else { "was {mark.verb} at {time}" }
-  (:started, some(oven)) = (mark, slot.oven) else return "{label} {event}."
-  ending = " {event} in Oven {oven + 1}."
+  (start, end) = (exact_clock(local, slot.start), exact_clock(local, slot.end))
+  if mark is not :started {
+    return if details.ago == 0 { "{label} is {mark.verb}." } else { "{label} was done at {end}." }
+  }
+
+  has_end = details.done_ago is not none
+  event: Text = if details.ago == 0 { "is started" } else { "was started at {start}" }
+  oven = slot.oven
+    else return if has_end { "{label} {event} and done at {end}." } else { "{label} {event}." }
+  ending = if has_end {
+    " was in Oven {oven + 1} from {start} to {end}."
+  } else {
+    " {event} in Oven {oven + 1}."
+  }
+
   "{tui.truncate(label, notice_columns - ending.size)}{ending}"
 }
 

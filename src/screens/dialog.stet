@@ -34,12 +34,16 @@ fn show_question(edit app: App) {
   ui.dialog("question", "When was it {question.mark.verb}?", width: box_width, () => {
     ui.text(app.plan.meal.label(app.plan.bookings[question.at].task), style: palette.strong)
     if input(edit question.minutes, label_columns: 14) { is_accepted = true }
+    if edit question.done is some(field) and input(edit field, label_columns: 14) {
+      is_accepted = true
+    }
+
     if edit question.oven is some(field) and input(edit field, label_columns: 14) {
       is_accepted = true
     }
 
     problem(question.problem)
-    moving = if question.oven is none { "" } else { "tab moves on  " }
+    moving = if question.done is none { "" } else { "tab moves on  " }
     ui.label("enter marks it  {moving}ctrl-u clears  esc cancels", style: palette.muted)
     if ui.is_pressed(:escape) { is_canceled = true }
   })
