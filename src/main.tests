@@ -3,8 +3,8 @@ import system { FakeDisk }
 import tasks
 import extra/tui
 import server/scenarios {
-  HostProcess, becomes_true, move_clock, power_loss, read_file, run_command, set_disk_fault,
-  start_command, write_file,
+  HostProcess, becomes_true, main_host, move_clock, power_loss, read_file, run_command,
+  set_disk_fault, start_command, write_file,
 }
 import ./helpers { bake, chop, costs_no_more_than, dinner, dish, shows_figures, soup_and_beef }
 import ./meal { Slot }
@@ -36,8 +36,8 @@ fn quit(process: HostProcess) -> Int? {
   process.wait_for_exit(2s)
 }
 
-fn saved_meal() -> Meal {
-  json.decode_saved<Meal>(read_file("dinner/meal.json") else panic("nothing was saved"))
+fn saved_meal(folder: Str = "dinner") -> Meal {
+  json.decode_saved<Meal>(read_file("{folder}/meal.json") else panic("nothing was saved"))
 }
 
 test "a new folder starts with the sample, or with nothing" with scenarios {
@@ -139,6 +139,28 @@ test "a second copy can't open the same meal" with scenarios {
     expect second.exit_code == 1 and (second.stdout + second.stderr).contains("another window")
     press(first, "s", "is started")
     expect quit(first) == 0 and saved_meal().has_started()
+  })
+}
+
+test "a copy whose folder is renamed leaves alone the meal that another opens in its place"
+    with scenarios {
+  on_machine(() => {
+    first = open("a", "On time")
+    main_host().run_function(() => io.rename("a", "a2"))
+    press(first, "l", "is running late.")
+
+    second = open("a", "On time")
+    press(second, "3nTrifle\r", "is saved.")
+    theirs = ["a/meal.json", "a/meal.schedule.json"].map(name => read_file(name))
+    press(first, "\x1b[Bl", "is running late.")
+    _ = quit(first)
+    second.signal(:kill)
+    _ = second.wait_for_exit(10s)
+    expect ["a/meal.json", "a/meal.schedule.json"].map(name => read_file(name)) == theirs
+
+    expect quit(open("a", "On time")) == 0
+    expect saved_meal("a").dishes.last()?.name == "Trifle" and saved_meal("a").count_put_offs() == 0
+    expect saved_meal("a2").count_put_offs() == 2
   })
 }
 
