@@ -22,6 +22,7 @@
 16. Its timer runs out just when it would have if I'd pressed `s` at that time.
 17. Recording one step changes no other step's marks.
 18. Everything that says NOW can be done together.
+19. No copy of the program overwrites the meal that another has open.
 
 ## Other rules
 Whatever these say of how late dinner is, or of what holds it up, holds for each course.
@@ -81,5 +82,5 @@ Whatever these say of how late dinner is, or of what holds it up, holds for each
 - Undo goes back through every mark and edit since the program was started.
 - If the clock is set back to before the last start or finish, the marks stay where they are, and time stands still until it has caught up. One that's recorded afterwards counts at the time that I gave. Meanwhile all three screens warn of it, and say until when. They give the seconds unless they're zero, and the date if it isn't the clock's.
 - A new meal is served at the first 19:00 that's at least three hours away. `--empty` does nothing to a folder that already has a meal.
-- One copy of the program can use a folder at a time. A meal.json that can't be read or planned is left alone, and the program exits with 1.
+- One copy of the program can use a folder at a time, and goes on saving there if it's renamed. A meal.json that can't be read or planned is left alone, and the program exits with 1.
 - If a save fails, the program says so and tries again each second. If it still fails on quitting, the meal is printed and the exit code is 1.

@@ -15,7 +15,7 @@ import ./calendar
 import ./meal { Meal, Refusal, Time }
 import ./plan { Plan }
 import ./sample
-import ./storage
+import ./storage { Store }
 import ./view
 
 // Plans a meal backward from its serving time, and counts down its steps. The meal is kept in
@@ -46,11 +46,11 @@ fn new_meal(local: Zone, now: Time, is_empty: Bool) -> Meal {
   if is_empty { Meal { ..meal, dishes: [] } } else { meal }
 }
 
-fn resume(folder: Path, is_empty: Bool) -> State {
+fn resume(store: Store, is_empty: Bool) -> State {
   local = zone.local(system.time_zone())
   now = Clock.now().seconds()
-  saved = storage.load(folder)
-  plan = if saved is some(meal) and storage.load_schedule(folder) is some(schedule) {
+  saved = store.load()
+  plan = if saved is some(meal) and store.load_schedule() is some(schedule) {
     Plan.resume(meal, schedule, now)
   } else {
     Plan.new(saved else new_meal(local, now, is_empty), now)
@@ -59,30 +59,30 @@ fn resume(folder: Path, is_empty: Bool) -> State {
   State { app: App.new(plan, local), saved }
 }
 
-fn save_changes(folder: Path, edit state: State) {
+fn save_changes(store: Store, edit state: State) {
   if state.saved != state.app.plan.meal {
     state.saved = none  // A save that fails may still have replaced the file.
-    storage.save(folder, state.app.plan.meal)
-    storage.save_schedule(folder, state.app.plan.schedule(state.app.now))
+    store.save(state.app.plan.meal)
+    store.save_schedule(state.app.plan.schedule(state.app.now))
     state.saved = state.app.plan.meal
   }
 }
 
 // A change is saved before it's drawn. Dinner won't wait for a full disk, so after a failure the
 // program carries on, says so and keeps trying.
-fn autosave(folder: Path, edit state: State) {
+fn autosave(store: Store, edit state: State) {
   if state.app.save_problem is none or ui.every("save again", save_retry_interval) {
     state.app.save_problem = none
-    save_changes(folder, edit state) catch e { state.app.save_problem = "Not saved: {e}" }
+    save_changes(store, edit state) catch e { state.app.save_problem = "Not saved: {e}" }
   }
 }
 
 // Takes over the terminal, runs the view until it ends, and then puts the terminal back.
-fn run_on_screen(folder: Path, edit state: State) -> ui.Ending {
+fn run_on_screen(store: Store, edit state: State) -> ui.Ending {
   (ending, received) = terminal.full_screen(time_to_stop, screen => with ScreenIo = screen.io() {
     ui.run(edit state, (edit draft, edit provider) => with ui.View = edit provider {
       view.show(edit draft.app, Clock.now().seconds())
-      autosave(folder, edit draft)
+      autosave(store, edit draft)
     })
   })
 
@@ -92,7 +92,7 @@ fn run_on_screen(folder: Path, edit state: State) -> ui.Ending {
 }
 
 fn run(folder: Path, is_empty: Bool) -> ui.Ending {
-  _lock = storage.open(folder) catch e {
+  store = storage.open(folder) catch e {
     if e.reason is :busy {
       fail Failure { message: "that meal is open in another window" }
     }
@@ -100,7 +100,7 @@ fn run(folder: Path, is_empty: Bool) -> ui.Ending {
     fail Failure { message: "can't open the meal's folder: {e}" }
   }
 
-  var state = resume(folder, is_empty) catch e {
+  var state = resume(store, is_empty) catch e {
     fail Failure {
       message: match e {
         io.Error(problem) => "can't read the meal: {problem}"
@@ -111,11 +111,11 @@ fn run(folder: Path, is_empty: Bool) -> ui.Ending {
     }
   }
 
-  ending = run_on_screen(folder, edit state) catch e {
+  ending = run_on_screen(store, edit state) catch e {
     fail Failure { message: "can't use the terminal: {e}" }
   }
 
-  save_changes(folder, edit state) catch e {
+  save_changes(store, edit state) catch e {
     Console.print(json.encode(state.app.plan.meal))
     fail Failure { message: "can't save the meal, so it's printed above: {e}" }
   }

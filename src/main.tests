@@ -1,4 +1,5 @@
 // These tests run the real main on a simulated machine.
+import file_details
 import system { FakeDisk }
 import tasks
 import extra/tui
@@ -203,14 +204,14 @@ test "a dish whose removal was undone isn't lost to a save that failed partway" 
 test "wherever the disk fails, a meal that's said to be saved is the one that's read back" (
   turns: List<(Bool, u8)>,
 ) with Fs, Disk, FileInfo, FileControl = FakeDisk.new() {
-  io.make_folders("dinner")
+  store = storage.open("dinner")
   meal = dinner(1, [], List.filled(2, dish("Slaw", 0, [chop(5)])))
   var state = State { app: App.new(Plan.new(meal, 0), Zone.new_utc()), saved: none }
   for (is_undo, changes_before_fault) in turns.first_items(20) {
     if is_undo { state.app.undo() } else { state.app.mark(:late) }
     Fs.failing_changes = [changes_before_fault % 16]
-    save_changes("dinner", edit state) catch _ { continue }
-    expect storage.load("dinner") == state.app.plan.meal
+    save_changes(store, edit state) catch _ { continue }
+    expect store.load() == state.app.plan.meal
   }
 }
 
@@ -227,14 +228,15 @@ fn saved_service(cooks: Size, minutes_left: Int, presses: Int) -> App {
   }
 
   _ = tasks.sleep(1s * (state.app.now - now))
-  io.make_folders("dinner")
-  save_changes("dinner", edit state)
+  save_changes(storage.open("dinner"), edit state)
   state.app
 }
 
+fn reopen() -> State { resume(storage.open("dinner"), false) }
+
 test "a restart doesn't make dinner late" with Fs, Disk, FileInfo, FileControl = FakeDisk.new() {
   expect saved_service(3, 135, 3).plan.late_seconds(0) == 0
-  expect resume("dinner", false).app.plan.late_seconds(0) == 0
+  expect reopen().app.plan.late_seconds(0) == 0
 }
 
 test "an interruption costs dinner no more than its length"
@@ -245,7 +247,7 @@ test "an interruption costs dinner no more than its length"
   before = saved_service(cooks, minutes_left, presses)
   for pause in [0s, 1s, 45s, 7m, 24h] {
     _ = tasks.sleep(pause)
-    after = resume("dinner", false).app
+    after = reopen().app
     expect costs_no_more_than(after.now - before.now, before.plan, after.plan)
   }
 }
@@ -259,7 +261,18 @@ test "a service resumes even if its schedule is damaged or missing"
     io.remove("dinner/meal.schedule.json")
   }
 
-  expect resume("dinner", false).app.plan.meal == meal
+  expect reopen().app.plan.meal == meal
+}
+
+test "a meal.json that's a link to another file in its folder is read and saved through it"
+    with Fs, Disk, FileInfo, FileControl = FakeDisk.new() {
+  meal = saved_service(3, 300, 0).plan.meal
+  io.rename("dinner/meal.json", "dinner/saturday.json")
+  file_details.make_symlink("saturday.json", "dinner/meal.json")
+  store = storage.open("dinner")
+  expect store.load() == meal
+  store.save(Meal { ..meal, dishes: [] })
+  expect json.decode_saved<Meal>(io.read("dinner/saturday.json")).dishes.is_empty()
 }
 
 test "a service that was saved before there were courses carries on as one Dinner"
@@ -276,8 +289,8 @@ test "a service that was saved before there were courses carries on as one Dinne
     io.save("dinner/{name}.json", older.replace(`,"course":0`, "") + "}")
   }
 
-  expect storage.load_schedule("dinner") is some(schedule) and schedule.served_at.is_empty()
-  after = resume("dinner", false).app.plan
+  expect storage.open("dinner").load_schedule() is some(schedule) and schedule.served_at.is_empty()
+  after = reopen().app.plan
   expect after.meal == before.meal and after.serve_times == before.serve_times
 }
 
