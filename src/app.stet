@@ -112,6 +112,7 @@ pub fn App.mark(edit self, mark: Mark) {
   spec told = Details { oven: (old self).named_oven() }
   claim @plan.meal == old @plan.meal
     or @plan.has_marked(old @plan, old @selected, mark, present, told)
+  claim @plan.keeps_other_ovens_of(old @plan, old @selected, mark)
 
   if @selected >= @plan.bookings.size { return }
   named = @named_oven()
@@ -147,11 +148,11 @@ fn App.accept_mark(edit self, take marked: Plan, mark: Mark, details: Details) {
 // Asks how long ago the selected step was started or done, unless no answer would do.
 pub fn App.ask(edit self, mark: Mark) {
   booking = @plan.bookings.get(@selected) else return
-  var tried = copy @plan.meal
   {
     if mark is :started {
-      marks.check_turn(tried, booking.task)
+      marks.check_turn(@plan.meal, booking.task)
     } else {
+      var tried = copy @plan.meal
       marks.apply(edit tried, booking, mark, @now)
     }
   } catch refusal {
@@ -171,6 +172,10 @@ pub fn App.record(edit self) {
     or (old @question is some(asked)
       and asked.answer(old @plan.meal.kitchen) returns details
       and @plan.has_marked(old @plan, asked.at, asked.mark, present, details))
+
+  claim if old @question is some(asked) {
+    @plan.keeps_other_ovens_of(old @plan, asked.at, asked.mark)
+  }
 
   question = @question else return
   @selected = question.at  // The countdowns choose their own step if they come up meanwhile.

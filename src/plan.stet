@@ -377,7 +377,10 @@ pub spec fn Plan.keeps_other_ovens_of(self, before: Plan, marked: Size, mark: Ma
   every at in before.kept {
     at == marked
       or @keeps_oven_of(before, at)
-      or (mark is :started and @bookings.get(marked)?.slot.oven == before.bookings[at].slot.oven)
+      or (mark is :started
+        and @bookings.get(marked) is some(started)
+        and started.task.step.has_started()
+        and started.slot.oven == before.bookings[at].slot.oven)
   }
 }
 
