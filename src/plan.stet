@@ -325,8 +325,8 @@ pub fn Plan.mark(edit self, at: Size, mark: Mark, clock: Time, details: Details 
   self = @replanned(problem, only_searches_if_worse: false)
 }
 
-// A step's booking, with the cooks that it would rather start with. If its card doesn't
-// say NOW, it stands in for a busy cook with one who's on no card that does.
+// A step's booking, with its cooks in order of preference: those on its card, and then those who
+// are on no card that says NOW.
 fn Plan.wanted_by(self, at: Size) -> Booking {
   claim result.task == @bookings[at].task and result.slot.start == @bookings[at].slot.start
 

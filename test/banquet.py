@@ -2,7 +2,7 @@
 """Runs a banquet through the built program, $PROGRAM, on a pseudo-terminal. There's too little time
 to cook it, so every mark starts a search. The program is killed partway, and has to resume. That's
 done with one course, in a file from before there were any, and then with several. Last, a
-step is recorded as long ago as it can be."""
+step is recorded as long ago as it can be, and then another with its end."""
 import fcntl
 import json
 import os
@@ -84,7 +84,7 @@ def serve(courses):
     first = Program()
     try:
         first.press(b"", b"late,")
-        first.press(b"s", b"started.")
+        first.press(b"s", b"is started")
     finally:
         first.process.kill()
         first.process.wait()
@@ -112,12 +112,14 @@ def record_afterwards(courses):
         program.press(b"", b"late,")
         began = int(time.time())
         program.press(b"S999\r", b"UNDERWAY")
-        program.press(b"D998\rq", b"\x1b[?1049l")
+        program.press(b"D998\r", b"was done")
+        program.press(b"S997\t1\rq", b"\x1b[?1049l")
         assert program.process.wait(60) == 0
     finally:
         program.process.kill()
-    [slot] = [progress["done"] for progress in marks()]
+    [slot, whole] = sorted((progress["done"] for progress in marks()), key=lambda each: each["start"])
     assert began <= slot["start"] + 999 * 60 <= slot["end"] + 998 * 60 <= time.time(), slot
+    assert began <= whole["start"] + 997 * 60 == whole["end"] + 60 <= time.time(), whole
 
 
 serve(1)
