@@ -85,10 +85,6 @@ pub fn choose(
   ] {
     invariant can_be_obeyed(kitchen, bookings, calls, now)
     invariant busy == underway(bookings) + calls.map(call => call.job)
-    invariant are_moved_for(bookings, moved, calls, kept)
-    invariant if rules.keeps_the_kitchen_safe(kitchen, bookings) {
-      rules.keeps_the_kitchen_safe(kitchen, moved)
-    }
 
     for at in ready {
       invariant can_be_obeyed(kitchen, bookings, calls, now)

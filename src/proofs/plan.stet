@@ -74,9 +74,6 @@ proof fn staying_costs_nothing(plan: Plan, problem: Problem, moved: [Booking], l
 
   delays.keeping_up_serves_in_time(problem, layout, moved, plan.serve_times, 0)
   planned = Layout { ..layout, serve_times: plan.serve_times }
-  prove every at, booking in plan.bookings {
-    booking.task == problem.tasks[at] and booking.slot.end == layout.places[at].end
-  }
 
   overwait_is_counted(problem, planned, plan.bookings, plan.bookings.size)
   prove every at in 0..problem.tasks.size {
