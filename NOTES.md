@@ -1,7 +1,7 @@
 # Notes
 
 ## Open questions
-- A start or finish that I record afterwards may clash with marks that are already there. It has to have exactly my time and change no other mark, and rules 1 to 3 and 5 still hold, so it's refused. If it's the other mark that's wrong, I have to undo that first.
+- Does "one that already says NOW wins" also bind the planner? I took it to, since another step could otherwise be called for the same cook or oven a second later. It costs time if a NOW card is ignored and not marked late: the sample, left alone for 10 min from its first step, is then 3 min late, where another order would be on time.
 
 ## Rules that must always hold
 1. No cook is given two jobs at once.
@@ -57,6 +57,7 @@ Whatever these say of how late dinner is, or of what holds it up, holds for each
 - `S` and `D` ask how many minutes ago a step was started or done. That's a whole number from 1 to 999, counted back from the time on the screen at the Enter that marks it. The mark goes on the step that the box names, even if the countdowns have come up meanwhile. Esc marks nothing.
 - The `S` box also asks how many minutes ago the step was done, from 1 to 999. Left blank, it's still underway. Otherwise it has exactly that start and end, and one undo takes back both.
 - `S` is refused at once, with no box, if the step has started or the one ahead of it isn't done, and `D` wherever `d` would be. An answer that's refused leaves the box open, and it says why.
+- A start or finish that I record afterwards is refused if it clashes with marks that are already there. If it's the other mark that's wrong, I have to undo that first.
 - A recorded finish can't be before the step's start, nor a recorded start before the end of the step ahead of it in its dish. The same second will do.
 - A recorded start needs cooks and an oven that have been free from then until now, counting steps that are done by now. That's so even if its time has run out, since it's running over until I mark it done. If I give its end too, it only needs them between the two. It's no longer put off.
 - For an oven step, the `S` box also has the oven's number. It begins as the one on the step's card, or else the planned one. One Enter records that oven, or is refused. If the oven was taken, the box says until when, or until which step is done if that's running over.
