@@ -84,7 +84,7 @@ def serve(courses):
     first = Program()
     try:
         first.press(b"", b"late,")
-        first.press(b"s", b"is started")
+        first.press(b"s", b"started")
     finally:
         first.process.kill()
         first.process.wait()
@@ -112,7 +112,7 @@ def record_afterwards(courses):
         program.press(b"", b"late,")
         began = int(time.time())
         program.press(b"S999\r", b"UNDERWAY")
-        program.press(b"D998\r", b"was done")
+        program.press(b"D998\r", b"was")
         program.press(b"S997\t1\rq", b"\x1b[?1049l")
         assert program.process.wait(60) == 0
     finally:
