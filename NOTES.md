@@ -1,8 +1,5 @@
 # Notes
 
-## Open questions
-- Does "one that already says NOW wins" also bind the planner? I took it to, since another step could otherwise be called for the same cook or oven a second later. It costs time if a NOW card is ignored and not marked late: the sample, left alone for 10 min from its first step, is then 3 min late, where another order would be on time.
-
 ## Rules that must always hold
 1. No cook is given two jobs at once.
 2. No oven holds more than it has racks for.
@@ -64,7 +61,7 @@ Whatever these say of how late dinner is, or of what holds it up, holds for each
 - A step that's due says NOW only if starting it costs dinner nothing, unless a later dinner keeps food from waiting too long. If its oven is still busy, it's called into another only if no other step has to move for it. Otherwise it says that its oven isn't free, and I may still start it.
 - `s` records the cooks and oven on a card that says NOW, on either screen. The card keeps its cooks unless I start another step with them.
 - Where steps that are due compete for a cook, a rack or an oven, one that already says NOW wins, then one whose planned cooks and oven are free, then the earlier in the running order. The other's card says what it's waiting for, and I may still start it. If that's cooks, it names its oven too.
-- A card that says NOW goes on saying it as time passes and the other cards are obeyed, even if another order would get dinner out sooner. A late mark or a start out of turn may still push it back, and it then keeps its oven.
+- A card that says NOW goes on saying it as time passes and the other cards are obeyed, even if another order would get dinner out sooner. That binds the planner too, since a cook may already have begun. A late mark or a start out of turn may still push it back, and it then keeps its oven.
 - Marking a step late before it starts puts it off by five minutes.
 - An edit that asks for a dish earlier cancels that dish's put-offs, and says so if there were any. That may be an earlier serving time, a shorter gap, a course that's removed or a move to an earlier course. One undo brings back both the edit and the put-offs. Asking for it later, or saving the time that's shown, leaves them. Extra time for a step that's underway always stays.
 - After a step is started or done, the selection moves to whichever step is due first. One that's marked late stays selected.
