@@ -1,7 +1,6 @@
 import random
 import ./helpers {
-  before_seven, costs_no_more_than, could_serve_sooner, in_courses, long_sample, random_dinner,
-  seven,
+  at_time, costs_no_more_than, could_serve_sooner, in_courses, long_sample, random_dinner, seven,
 }
 import ./plan { due_at }
 import ./rules
@@ -11,7 +10,7 @@ type Action = mark(Mark) | wait | remove_dish | undo | restart
 
 test "whatever is done to a large dinner, it's late only for a reason that can be seen" {
   set_time_limit(120s)
-  var rng = random.new(each(0..4)), clock = before_seven(120)
+  var rng = random.new(each(0..4)), clock = at_time(17, 0)
   var app = App.new(Plan.new(random_dinner(edit rng, 20), clock), Zone.new_utc())
   expect not could_serve_sooner(app.plan)
 
@@ -78,7 +77,7 @@ test "whatever happens during service, a delay costs no course more than its len
 }
 
 fn serve_at_random(meal: Meal, turns: Size, edit rng: random.Rng) {
-  var app = App.new(Plan.new(meal, before_seven(rng.below(150))), Zone.new_utc())
+  var app = App.new(Plan.new(meal, seven - rng.below(150) * 60), Zone.new_utc())
   var changed_at = List<Time>()
   for _ in 0..turns {
     agenda = app.plan.agenda()
@@ -118,7 +117,7 @@ fn App.answer(edit self, item: Item, field: Size, value: Str) {
 }
 
 test "renaming a dish during service doesn't make dinner late" {
-  var app = App.new(Plan.new(long_sample(9, [3, 2]), before_seven(135)), Zone.new_utc())
+  var app = App.new(Plan.new(long_sample(9, [3, 2]), at_time(16, 45)), Zone.new_utc())
   for _ in 0..3 { app.follow_plan() }
   expect app.plan.late_seconds(0) == 0
   app.answer(:dish(0), 0, "Sirloin")
@@ -130,7 +129,7 @@ test "renaming a dish during service doesn't make dinner late" {
 fn tight_service(presses: Int) -> App {
   var meal = sample.dinner(seven)
   meal.kitchen.cooks = ["Ana", "Ben"]
-  var app = App.new(Plan.new(meal, before_seven(140)), Zone.new_utc())
+  var app = App.new(Plan.new(meal, at_time(16, 40)), Zone.new_utc())
   for _ in 0..presses { app.follow_plan() }
   expect shortfall(app.plan) == (0, 0)
   app
@@ -181,7 +180,7 @@ test "an edit that asks no more of the kitchen never costs dinner anything" {
     each((2, 130, 2), (2, 145, 12), (2, 300, 20), (3, 100, 5), (3, 138, 18))
   var meal = long_sample(9, [3, 2]), rng = random.new(presses)
   meal.kitchen.cooks.truncate(cooks)
-  var before = App.new(Plan.new(meal, before_seven(minutes_left)), Zone.new_utc())
+  var before = App.new(Plan.new(meal, seven - minutes_left * 60), Zone.new_utc())
   for _ in 0..presses { before.follow_plan() }
 
   // Removing a dish's last step could leave it ready too soon.
@@ -215,7 +214,7 @@ fn shortfall(plan: Plan) -> (Int, Int) {
 }
 
 test "a step that's added where there's time for it doesn't make dinner late" {
-  var app = App.new(Plan.new(long_sample(9, [3, 2]), before_seven(135)), Zone.new_utc())
+  var app = App.new(Plan.new(long_sample(9, [3, 2]), at_time(16, 45)), Zone.new_utc())
   for _ in 0..3 { app.follow_plan() }
   app.add_rinse(:step(5, 0))
   expect app.plan.meal.dishes[5].steps.size == 3
@@ -223,7 +222,7 @@ test "a step that's added where there's time for it doesn't make dinner late" {
 }
 
 test "a late dinner can lose an oven that its plan was using" {
-  var app = App.new(Plan.new(long_sample(9, [3, 2]), before_seven(100)), Zone.new_utc())
+  var app = App.new(Plan.new(long_sample(9, [3, 2]), at_time(17, 20)), Zone.new_utc())
   app.answer(:kitchen, 1, each("3", "1, 2", "3, 1"))
   expect app.plan.meal.kitchen.ovens != [3, 2] and not could_serve_sooner(app.plan)
 }
@@ -241,7 +240,7 @@ test "whatever is marked, moving dinner changes only the put-offs, and only if i
   )
 
   meal = Meal { ..long_sample(2, [3]), serve_at: seven + seconds_past_seven % 60 }
-  var app = App.new(Plan.new(meal, before_seven(300)), Zone.new_utc())
+  var app = App.new(Plan.new(meal, at_time(14, 0)), Zone.new_utc())
   for (at, mark) in presses.first_items(8) { app.press(at % app.plan.bookings.size, mark) }
 
   before = app.plan.meal
@@ -271,7 +270,7 @@ test "whatever is marked, editing the courses changes only the put-offs of dishe
 ) {
   var meal = helpers.three_bakes()
   meal.kitchen.ovens = [1, 1]
-  var app = App.new(Plan.new(meal, before_seven(30)), Zone.new_utc())
+  var app = App.new(Plan.new(meal, at_time(18, 30)), Zone.new_utc())
   for (at, mark) in presses.first_items(6) { app.press(at % 3, mark) }
 
   for (kind, at, minutes) in changes.first_items(6) {
@@ -308,7 +307,7 @@ test "during a tight service, renaming a course or adding one at the end makes n
   set_time_limit(120s)
   var rng = random.new(each(0..3))
   meal = in_courses(long_sample(9, [3]), 3, edit rng)
-  var app = App.new(Plan.new(meal, before_seven(100)), Zone.new_utc())
+  var app = App.new(Plan.new(meal, at_time(17, 20)), Zone.new_utc())
   for _ in 0..4 { app.follow_plan() }
 
   before = app.plan

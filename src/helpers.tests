@@ -11,7 +11,10 @@ import ./screens/digits
 // 19:00 UTC on 6 January 2027.
 pub const seven: Time = 1_799_262_000
 
-pub fn before_seven(minutes: Int) -> Time { seven - minutes * 60 }
+// A time on that day.
+pub fn at_time(hour: Int, minute: Int, second: Int = 0) -> Time {
+  seven + (hour - 19) * 3600 + minute * 60 + second
+}
 
 pub fn chop(minutes: Positive, hands: Count = 1) -> Step { Step { name: "Chop", minutes, hands } }
 
@@ -72,8 +75,8 @@ pub fn three_bakes(pie_minutes: Positive = 30, souffle_wait: Count = 0) -> Meal 
 
 // The soup was started at 18:40 and the beef at 18:30. The dessert has no dishes.
 pub fn soup_and_beef() -> Meal {
-  simmering = Slot { start: before_seven(20), end: seven }
-  roasting = Slot { start: before_seven(30), end: before_seven(-30), oven: 0 }
+  simmering = Slot { start: at_time(18, 40), end: seven }
+  roasting = Slot { start: at_time(18, 30), end: at_time(19, 30), oven: 0 }
   three_courses([
     dish("Soup", 0, [Step { name: "Simmer", minutes: 20, progress: :underway(simmering) }]),
     dish("Beef", 5, [Step { ..bake(60, 180), name: "Roast", progress: :underway(roasting) }]),

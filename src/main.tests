@@ -7,7 +7,9 @@ import server/scenarios {
   HostProcess, becomes_true, main_host, move_clock, power_loss, read_file, run_command,
   set_disk_fault, start_command, write_file,
 }
-import ./helpers { bake, chop, costs_no_more_than, dinner, dish, shows_figures, soup_and_beef }
+import ./helpers {
+  at_time, bake, chop, costs_no_more_than, dinner, dish, seven, shows_figures, soup_and_beef,
+}
 import ./meal { Slot }
 import ./plan { due_at }
 
@@ -97,10 +99,9 @@ test "a clock that's set back is warned of with no key pressed, and after a rest
 
 test "courses and their marks are the same after a kill" with scenarios {
   on_machine(() => {
-    move_clock(1s * (helpers.before_seven(-10) - Clock.now().seconds()))
+    move_clock(1s * (at_time(19, 10) - Clock.now().seconds()))
     var meal = soup_and_beef()
-    meal.dishes[0].steps[0].progress =
-      :done(Slot { start: helpers.before_seven(20), end: helpers.seven })
+    meal.dishes[0].steps[0].progress = :done(Slot { start: at_time(18, 40), end: seven })
     write_file("dinner/meal.json", json.encode(meal))
     first = open("", "Main 19:30  Now")
     press(first, "l", "Main 5 min late, at 19:35. Dessert 5 min late, at 20:15.")
@@ -118,16 +119,16 @@ test "courses and their marks are the same after a kill" with scenarios {
 
 test "a start that's recorded afterwards is saved at once, and keeps its timer" with scenarios {
   on_machine(() => {
-    move_clock(Moment.from_seconds(helpers.before_seven(48)) - Clock.now())
+    move_clock(Moment.from_seconds(at_time(18, 12)) - Clock.now())
     write_file("dinner/meal.json", json.encode(dinner(1, [1], [dish("Beef", 0, [bake(60, 180)])])))
     first = open("", "Dinner will be 12 min late")
     press(first, "S5\r", "Dinner will be 7 min late")
     first.signal(:kill)
     _ = first.wait_for_exit(10s)
     expect saved_meal().dishes[0].steps[0].progress
-      == :underway(Slot { start: helpers.before_seven(53), end: helpers.before_seven(-7), oven: 0 })
+      == :underway(Slot { start: at_time(18, 7), end: at_time(19, 7), oven: 0 })
 
-    move_clock(Moment.from_seconds(helpers.before_seven(40)) - Clock.now())
+    move_clock(Moment.from_seconds(at_time(18, 20)) - Clock.now())
     second = open("", "Dinner will be 7 min late")
     expect shows_figures(screen(second), "47:00") and quit(second) == 0
   })

@@ -1,6 +1,6 @@
 import random
 import ./helpers {
-  bake, before_seven, chop, could_serve_sooner, course_times, dinner, dish, in_courses, long_sample,
+  at_time, bake, chop, could_serve_sooner, course_times, dinner, dish, in_courses, long_sample,
   random_dinner, seven, soup_and_beef, start_times, three_bakes, three_courses,
 }
 import ./marks { MinutesAgo }
@@ -20,59 +20,59 @@ fn cook_all(edit plan: Plan, delay: Int) {
 }
 
 test "a plan that's followed exactly doesn't change" {
-  var plan = Plan.new(sample.dinner(seven), before_seven(300))
+  var plan = Plan.new(sample.dinner(seven), at_time(14, 0))
   planned = plan.bookings.map(booking => booking.slot)
   cook_all(edit plan, 0)
   expect plan.bookings.map(booking => booking.slot) == planned
 }
 
 test "a few seconds at each key doesn't make dinner late" {
-  var plan = Plan.new(sample.dinner(seven), before_seven(300))
+  var plan = Plan.new(sample.dinner(seven), at_time(14, 0))
   cook_all(edit plan, 10)
   expect plan.late_seconds(0) == 0 and plan.overwaits().is_empty()
 }
 
 test "a late step pushes back what follows it, and the other dishes wait for it" {
   dishes = [dish("Pie", 0, [bake(30, 180), chop(5)]), dish("Eggs", 0, [chop(10)])]
-  var plan = Plan.new(dinner(2, [1], dishes), before_seven(60))
-  plan.mark(0, :started, before_seven(35))
-  plan.mark(0, :late, before_seven(20))
+  var plan = Plan.new(dinner(2, [1], dishes), at_time(18, 0))
+  plan.mark(0, :started, at_time(18, 25))
+  plan.mark(0, :late, at_time(18, 40))
   expect plan.bookings.map(booking => booking.slot.start)
-    == [before_seven(35), seven, before_seven(5)]
+    == [at_time(18, 25), seven, at_time(18, 55)]
   expect plan.late_seconds(0) == 300
 }
 
 test "a step that overruns keeps its oven, and time is won back if the clock was wrong" {
   dishes = [dish("Pie", 60, [bake(30, 180)]), dish("Toast", 0, [bake(10, 250)])]
-  var plan = Plan.new(dinner(0, [2], dishes), before_seven(60))
-  plan.mark(0, :started, before_seven(40))
-  plan.catch_up(before_seven(3))
-  expect plan.bookings[1].slot.start == before_seven(3) and plan.late_seconds(0) == 7 * 60
+  var plan = Plan.new(dinner(0, [2], dishes), at_time(18, 0))
+  plan.mark(0, :started, at_time(18, 20))
+  plan.catch_up(at_time(18, 57))
+  expect plan.bookings[1].slot.start == at_time(18, 57) and plan.late_seconds(0) == 7 * 60
 
-  plan.catch_up(before_seven(30))
+  plan.catch_up(at_time(18, 30))
   expect plan.late_seconds(0) == 0
 }
 
 test "a delay that dinner can absorb moves only what it has to" {
   dishes = [dish("Pie", 60, [bake(30, 180), chop(5)]), dish("Eggs", 60, [chop(4)])]
-  var plan = Plan.new(dinner(2, [1], dishes), before_seven(60))
+  var plan = Plan.new(dinner(2, [1], dishes), at_time(18, 0))
   eggs = plan.bookings[2].slot
-  plan.mark(0, :started, before_seven(45))
-  plan.mark(0, :late, before_seven(20))
-  expect plan.bookings[1].slot.start == before_seven(10) and plan.late_seconds(0) == 0
+  plan.mark(0, :started, at_time(18, 15))
+  plan.mark(0, :late, at_time(18, 40))
+  expect plan.bookings[1].slot.start == at_time(18, 50) and plan.late_seconds(0) == 0
   expect plan.bookings[2].slot == eggs
 }
 
 test "other work goes ahead of a step that's put off" {
   dishes = [dish("Slaw", 60, [chop(5)]), dish("Salsa", 60, [chop(5)])]
-  var plan = Plan.new(dinner(1, [], dishes), before_seven(10))
-  plan.mark(plan.agenda()[0], :late, before_seven(10))
+  var plan = Plan.new(dinner(1, [], dishes), at_time(18, 50))
+  plan.mark(plan.agenda()[0], :late, at_time(18, 50))
   expect plan.late_seconds(0) == 0
 }
 
 test "a dish that waits too long is reported" {
-  var plan = Plan.new(dinner(1, [], [dish("Eggs", 5, [chop(10)])]), before_seven(60))
-  plan.mark(0, :started, before_seven(30))
+  var plan = Plan.new(dinner(1, [], [dish("Eggs", 5, [chop(10)])]), at_time(18, 0))
+  plan.mark(0, :started, at_time(18, 30))
   expect plan.overwaits() == [(0, 15)]
 }
 
@@ -93,28 +93,28 @@ fn triple_sample() -> Meal {
 }
 
 test "two cooks can serve the sample in 2 h 18 min" {
-  plan = Plan.new(sample_for_two_cooks(), before_seven(138))
+  plan = Plan.new(sample_for_two_cooks(), at_time(16, 42))
   expect plan.late_seconds(0) == 0 and plan.overwaits().is_empty()
 }
 
 test "two cooks who have only two hours begin at once" {
-  plan = Plan.new(sample_for_two_cooks(), before_seven(120))
+  plan = Plan.new(sample_for_two_cooks(), at_time(17, 0))
   expect plan.late_seconds(0) <= 15 * 60 and plan.overwaits().is_empty()
-  expect due_at(plan.bookings[plan.agenda()[0]]) == before_seven(120)
+  expect due_at(plan.bookings[plan.agenda()[0]]) == at_time(17, 0)
   expect plan.holdups[0].cause is :starts_now
-  expect due_at(plan.bookings[plan.holdups[0].task]) == before_seven(120)
+  expect due_at(plan.bookings[plan.holdups[0].task]) == at_time(17, 0)
 }
 
 test "three kitchens can serve three samples in two and a half hours" {
-  plan = Plan.new(triple_sample(), before_seven(150))
+  plan = Plan.new(triple_sample(), at_time(16, 30))
   expect plan.late_seconds(0) == 0 and plan.overwaits().is_empty()
 }
 
 test "a step that was done long ago doesn't keep the rest from beginning sooner" {
-  pastry = Slot { start: before_seven(220), end: before_seven(205), cooks: [0] }
+  pastry = Slot { start: at_time(15, 20), end: at_time(15, 35), cooks: [0] }
   var meal = triple_sample()
   meal.dishes[8].steps[0].progress = :done(pastry)
-  plan = Plan.new(meal, before_seven(160))
+  plan = Plan.new(meal, at_time(16, 20))
   expect plan.late_seconds(0) == 0 and plan.overwaits().is_empty()
   expect plan.bookings.first_where(booking => booking.task.dish == 8)?.slot == pastry
 }
@@ -129,7 +129,7 @@ const tight_dinners: List<(Size, List<Positive>, Int, Int)> = [
 
 test "a second with no key pressed costs a tight dinner a second at most" {
   (dish_count, ovens, minutes_left, minutes_late) = tight_dinners[each(0..tight_dinners.size)]
-  opened = before_seven(minutes_left)
+  opened = seven - minutes_left * 60
   var plan = Plan.new(long_sample(dish_count, ovens), opened)
   expect plan.late_seconds(0) == minutes_late * 60
   for seconds in 1..=10 {
@@ -140,7 +140,7 @@ test "a second with no key pressed costs a tight dinner a second at most" {
 
 test "starting the first step on the dot costs a tight dinner nothing" {
   (dish_count, ovens, minutes_left, minutes_late) = tight_dinners[each(0..tight_dinners.size)]
-  opened = before_seven(minutes_left)
+  opened = seven - minutes_left * 60
   var plan = Plan.new(long_sample(dish_count, ovens), opened)
   first = plan.agenda()[0]
   expect due_at(plan.bookings[first]) == opened
@@ -151,14 +151,14 @@ test "starting the first step on the dot costs a tight dinner nothing" {
 test "a real delay is passed on" {
   fish_pie = dish("Fish pie", 5, [Step { name: "Cool", minutes: 25 }, bake(25, 160)])
   lamb = dish("Lamb", 5, [bake(40, 160, racks: 2), Step { name: "Rest", minutes: 15 }])
-  var plan = Plan.new(dinner(3, [2], [fish_pie, lamb]), before_seven(60))
+  var plan = Plan.new(dinner(3, [2], [fish_pie, lamb]), at_time(18, 0))
   expect plan.late_seconds(0) == 5 * 60
 
   var put_off = copy plan
-  put_off.mark(2, :late, before_seven(60))
+  put_off.mark(2, :late, at_time(18, 0))
   expect put_off.late_seconds(0) == 10 * 60 and put_off.overwaits().is_empty()
 
-  for seconds in 1..=30 { plan.catch_up(before_seven(60) + seconds) }
+  for seconds in 1..=30 { plan.catch_up(at_time(18, 0) + seconds) }
   expect plan.late_seconds(0) == 5 * 60 + 30 and plan.overwaits().is_empty()
 }
 
@@ -189,7 +189,7 @@ test "in any order of the steps, dinner is late only for a reason that can be se
   var rng = random.new(seed)
   for dish_count in 1..=12 {
     var meal = random_dinner(edit rng, dish_count)
-    began = before_seven(rng.below(180))
+    began = seven - rng.below(180) * 60
     if rng.chance(0.5) { mark_at_random(edit meal, edit rng, began) }
     problem = Problem.new(meal, began + rng.below(3) * rng.below(600))
     strategy = random_strategy(problem, edit rng)
@@ -217,7 +217,7 @@ test "in any order of the steps, a course is late only for a reason that can be 
   var rng = random.new(seed)
   for dish_count in 1..=8 {
     var meal = in_courses(random_dinner(edit rng, dish_count), rng.between(2, 4), edit rng)
-    began = before_seven(rng.below(180))
+    began = seven - rng.below(180) * 60
     if rng.chance(0.5) { mark_at_random(edit meal, edit rng, began) }
     problem = Problem.new(meal, began + rng.below(3) * rng.below(600))
     strategy = random_strategy(problem, edit rng)
@@ -251,7 +251,7 @@ test "any menu can be planned, whatever is pressed" (
 ) {
   menu = dishes.first_items(4)
     .map(((wait, steps)) => dish("Pie", wait - 1, steps.first_items(3).map(small_step)))
-  var clock = before_seven(minutes_left), plan = Plan.new(dinner(2, [2, 1], menu), clock)
+  var clock = seven - Int(minutes_left) * 60, plan = Plan.new(dinner(2, [2, 1], menu), clock)
   if plan.bookings.is_empty() { return }
 
   for press in presses.first_items(30) {
@@ -277,7 +277,7 @@ test "recording a step afterwards gives it the marks that it would have had, and
   seed: Int,
 ) {
   set_time_limit(120s)
-  var rng = random.new(seed), clock = before_seven(rng.below(90))
+  var rng = random.new(seed), clock = seven - rng.below(90) * 60
   var plan = Plan.new(in_courses(random_dinner(edit rng, 3), rng.between(1, 3), edit rng), clock)
   for _ in 0..8 {
     clock += rng.below(1200)
@@ -309,10 +309,10 @@ test "recording a step afterwards gives it the marks that it would have had, and
 
 test "a start that's recorded afterwards wins back the time for the other dishes too" {
   dishes = [dish("Beef", 0, [bake(60, 180)]), dish("Eggs", 0, [chop(10)])]
-  var plan = Plan.new(dinner(1, [1], dishes), before_seven(60))
-  plan.catch_up(before_seven(48))
+  var plan = Plan.new(dinner(1, [1], dishes), at_time(18, 0))
+  plan.catch_up(at_time(18, 12))
   expect course_times(plan) == "19:12" and start_times(plan) == "18:12 19:02"
-  plan.mark(0, :started, before_seven(48), Details { ago: 12 })
+  plan.mark(0, :started, at_time(18, 12), Details { ago: 12 })
   expect course_times(plan) == "19:00" and start_times(plan) == "18:00 18:50"
 }
 
@@ -332,7 +332,7 @@ test "a service with odd lengths, bursts of presses and a jumping clock never pa
   }
 
   meal.dishes.insert(rng.below(5), dish("Air", 0, []))
-  var clock = before_seven(rng.below(10)), plan = Plan.new(meal, clock)
+  var clock = seven - rng.below(10) * 60, plan = Plan.new(meal, clock)
   for _ in 0..15 {
     clock += [0, 0, 1, 59, 60, -90, 400 * 86_400][rng.below(7)]
     plan.catch_up(clock)
@@ -367,35 +367,35 @@ test "resuming from any schedule does no worse than planning afresh" (seed: Int)
   }))
 
   schedule = Schedule { as_of: odd_time(edit rng), serve_at: odd_time(edit rng), dishes }
-  clock = before_seven(rng.below(60))
+  clock = seven - rng.below(60) * 60
   resumed = Plan.resume(meal, schedule, clock)
   expect resumed.made_at == clock and resumed.cost.can_replace(Plan.new(meal, clock).cost)
 }
 
 test "each course's dishes are planned backward from its own time" {
-  plan = Plan.new(three_bakes(), before_seven(180))
+  plan = Plan.new(three_bakes(), at_time(16, 0))
   expect course_times(plan) == "19:00 19:30 20:10" and start_times(plan) == "18:40 19:00 19:35"
   expect plan.holdups.is_empty() and plan.overwaits().is_empty()
 }
 
 test "a late course pushes back those after it" {
-  plan = Plan.new(three_bakes(), before_seven(10))
+  plan = Plan.new(three_bakes(), at_time(18, 50))
   expect course_times(plan) == "19:10 19:40 20:20" and start_times(plan) == "18:50 19:10 19:45"
   expect [0, 1, 2].map(course => plan.late_seconds(course)) == [600, 600, 600]
   expect plan.holdups == [Holdup { task: 0, cause: :starts_now }]
 }
 
 test "a gap isn't shortened to keep a dish from waiting too long" {
-  var plan = Plan.new(soup_and_beef(), before_seven(10))
-  plan.mark(0, :late, before_seven(10))
+  var plan = Plan.new(soup_and_beef(), at_time(18, 50))
+  plan.mark(0, :late, at_time(18, 50))
   expect course_times(plan) == "19:05 19:35 20:15" and plan.overwaits().is_empty()
-  plan.mark(0, :late, before_seven(10))
+  plan.mark(0, :late, at_time(18, 50))
   expect course_times(plan) == "19:10 19:40 20:20" and plan.overwaits() == [(1, 5)]
 }
 
 test "an earlier course isn't held to keep in step with a late one" {
-  var plan = Plan.new(three_bakes(), before_seven(180))
-  plan.mark(2, :late, before_seven(180))
+  var plan = Plan.new(three_bakes(), at_time(16, 0))
+  plan.mark(2, :late, at_time(16, 0))
   expect course_times(plan) == "19:00 19:30 20:15" and start_times(plan) == "18:40 19:00 19:40"
 }
 
@@ -409,7 +409,7 @@ test "the course that's explained adds the most delay of its own, or is the firs
 
 test "courses that are cooked just as planned don't change" {
   var rng = random.new(each(0..3))
-  var plan = Plan.new(in_courses(sample.dinner(seven), 3, edit rng), before_seven(300))
+  var plan = Plan.new(in_courses(sample.dinner(seven), 3, edit rng), at_time(14, 0))
   (times, slots) = (plan.serve_times, plan.bookings.map(booking => booking.slot))
   cook_all(edit plan, 0)
   expect plan.serve_times == times and plan.bookings.map(booking => booking.slot) == slots
@@ -422,14 +422,14 @@ test "a later course gives way to a dish that can't wait, but only as far as it 
     (15, "19:00 19:30 20:10", "18:25 18:45 19:35"),
   )
 
-  plan = Plan.new(three_bakes(pie_minutes: 45, souffle_wait: souffle_wait), before_seven(180))
+  plan = Plan.new(three_bakes(pie_minutes: 45, souffle_wait: souffle_wait), at_time(16, 0))
   expect (course_times(plan), start_times(plan)) == (times, starts) and plan.overwaits().is_empty()
 }
 
 test "one course after another gives way" {
   var meal = three_bakes(pie_minutes: 45)
   meal.dishes[2].steps[0].minutes = 60
-  plan = Plan.new(meal, before_seven(180))
+  plan = Plan.new(meal, at_time(16, 0))
   expect course_times(plan) == "19:00 19:45 20:45" and plan.overwaits().is_empty()
   expect plan.holdups.map(each => each.cause) == [:held_back, :needs_oven(0), :needs_oven(1)]
 }
@@ -440,12 +440,12 @@ test "time that one course wins back doesn't move another's steps" {
     dish("Beef", 0, [bake(100, 180), chop(20, hands: 0)]),
   ])
 
-  var plan = Plan.new(meal, before_seven(60))
-  plan.mark(2, :started, before_seven(60))
+  var plan = Plan.new(meal, at_time(18, 0))
+  plan.mark(2, :started, at_time(18, 0))
   expect course_times(plan) == "19:00 20:00 20:40"
     and start_times(plan) == "18:30 18:40 18:00 19:40"
 
-  problem = Problem.new(plan.meal, before_seven(60))
+  problem = Problem.new(plan.meal, at_time(18, 0))
   strategy = plan.as_strategy(problem)
   idling = nudge(problem, strategy, plan.bookings, [0, 600])
   expect idling.serve_times[1] == plan.serve_times[1] + 600
@@ -460,23 +460,23 @@ fn flan_after_beef() -> Plan {
     dish("Beef", 10, [bake(10, 250), chop(50, hands: 0)]),
   ])
 
-  Plan.new(meal, before_seven(40))
+  Plan.new(meal, at_time(18, 20))
 }
 
 test "neither a replan nor a restart puts a delay on the main course to save the starter" {
   var plan = flan_after_beef()
   saved = plan.schedule(plan.made_at)
-  expect course_times(Plan.new(plan.meal, before_seven(35))) == "19:00 20:00 20:40"
-  expect course_times(Plan.resume(plan.meal, saved, before_seven(35))) == "19:05 19:35 20:15"
-  plan.catch_up(before_seven(35))
+  expect course_times(Plan.new(plan.meal, at_time(18, 25))) == "19:00 20:00 20:40"
+  expect course_times(Plan.resume(plan.meal, saved, at_time(18, 25))) == "19:05 19:35 20:15"
+  plan.catch_up(at_time(18, 25))
   expect course_times(plan) == "19:05 19:35 20:15"
 }
 
 test "each dish slips by as much as its own course is asked for later" {
   var meal = three_bakes()
-  saved = Plan.new(meal, before_seven(180)).schedule(before_seven(180))
+  saved = Plan.new(meal, at_time(16, 0)).schedule(at_time(16, 0))
   meal.courses[2].gap_minutes = 45
-  problem = Problem.new(meal, before_seven(180))
+  problem = Problem.new(meal, at_time(16, 0))
   expect saved.slips(problem) == [0, 0, 300]
   expect Schedule { ..saved, served_at: [] }.slips(problem) == [0, 1800, 4500]
 }
@@ -484,9 +484,9 @@ test "each dish slips by as much as its own course is asked for later" {
 test "a meal in courses can be resumed from any schedule" (seed: Int) {
   var rng = random.new(seed)
   meal = in_courses(random_dinner(edit rng, 3), 3, edit rng)
-  var schedule = Plan.new(random_dinner(edit rng, 2), before_seven(60)).schedule(odd_time(edit rng))
+  var schedule = Plan.new(random_dinner(edit rng, 2), at_time(18, 0)).schedule(odd_time(edit rng))
   schedule.served_at = List.filled_by(rng.below(5), _ => odd_time(edit rng))
-  clock = before_seven(rng.below(60))
+  clock = seven - rng.below(60) * 60
   (fresh, resumed) = (Plan.new(meal, clock), Plan.resume(meal, schedule, clock))
   expect resumed.made_at == clock and (resumed == fresh or not fresh.cost.can_replace(resumed.cost))
 }

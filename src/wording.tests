@@ -1,55 +1,56 @@
-import ./helpers { bake, before_seven, chop, dinner, dish }
+import ./helpers { at_time, bake, chop, dinner, dish }
 import ./meal { Count, Step }
 
 fn report(plan: Plan) -> Text {
   "{verdict(plan, Zone.new_utc())} {explanation(plan, Zone.new_utc(), 0)}"
 }
 
-fn pie(minutes_left: Int) -> Plan {
-  Plan.new(dinner(1, [1], [dish("Pie", 0, [bake(60, 180), chop(10)])]), before_seven(minutes_left))
+fn pie(clock_time: Time) -> Plan {
+  Plan.new(dinner(1, [1], [dish("Pie", 0, [bake(60, 180), chop(10)])]), clock_time)
 }
 
 expect [span(59), span(60), span(61), span(3600), span(3660)]
   == ["59 s", "1 min", "2 min", "1 h", "1 h 1 min"]
 
 test "a plan that's on time has nothing holding it up" {
-  expect report(pie(70)) == "On time for 19:00. " and overwaits(pie(70)) is none
+  expect report(pie(at_time(17, 50))) == "On time for 19:00. "
+    and overwaits(pie(at_time(17, 50))) is none
 }
 
 test "a dish that takes longer than there is" {
-  expect report(pie(45))
+  expect report(pie(at_time(18, 15)))
     == "Dinner will be 25 min late, at 19:25. "
       + "Pie: Bake has yet to start, with 1 h 10 min to go on that dish."
 }
 
 test "a step that's put off, starts late, runs over and is done" {
-  var plan = pie(70)
-  plan.mark(0, :late, before_seven(70))
+  var plan = pie(at_time(17, 50))
+  plan.mark(0, :late, at_time(17, 50))
   expect report(plan) == "Dinner will be 5 min late, at 19:05. Pie: Bake is put off until 17:55."
 
-  plan.mark(0, :started, before_seven(68))
+  plan.mark(0, :started, at_time(17, 52))
   expect report(plan) == "Dinner will be 2 min late, at 19:02. Pie: Bake is underway until 18:52."
 
-  plan.catch_up(before_seven(5))
+  plan.catch_up(at_time(18, 55))
   expect report(plan) == "Dinner will be 5 min late, at 19:05. Pie: Bake is running 3 min over."
 
-  plan.mark(0, :done, before_seven(5))
-  plan.mark(1, :started, before_seven(5))
-  plan.mark(1, :done, before_seven(-4))
+  plan.mark(0, :done, at_time(18, 55))
+  plan.mark(1, :started, at_time(18, 55))
+  plan.mark(1, :done, at_time(19, 4))
   expect report(plan) == "Dinner was 4 min late, at 19:04. Pie: Chop was done at 19:04."
 }
 
 test "the delay and the serving time are rounded alike" {
-  var plan = pie(70)
-  plan.catch_up(before_seven(70) + 20)
+  var plan = pie(at_time(17, 50))
+  plan.catch_up(at_time(17, 50, 20))
   expect report(plan).starts_with("Dinner will be 20 s late, at 19:00.")
-  plan.catch_up(before_seven(70) + 80)
+  plan.catch_up(at_time(17, 51, 20))
   expect report(plan).starts_with("Dinner will be 2 min late, at 19:02.")
 }
 
 test "too few ovens" {
   dishes = [dish("Pie", 60, [bake(30, 180)]), dish("Toast", 0, [bake(10, 250)])]
-  expect report(Plan.new(dinner(0, [4], dishes), before_seven(30)))
+  expect report(Plan.new(dinner(0, [4], dishes), at_time(18, 30)))
     == "Dinner will be 10 min late, at 19:10. "
       + "Pie: Bake has yet to start, with 30 min to go on that dish. "
       + "Toast: Bake waits for the oven that Pie is in."
@@ -57,7 +58,7 @@ test "too few ovens" {
 
 test "too few cooks" {
   dishes = List.filled(3, dish("Slaw", 60, [chop(10)]))
-  expect report(Plan.new(dinner(1, [], dishes), before_seven(10)))
+  expect report(Plan.new(dinner(1, [], dishes), at_time(18, 50)))
     .ends_with("Slaw: Chop waits for a cook (and 1 more).")
 }
 
@@ -70,7 +71,7 @@ test "the oven is blamed, with or without other dishes that have time to spare" 
   lamb = dish("Lamb", 5, [roast, Step { name: "Rest", minutes: 15 }])
   meal =
     dinner(3, [2], if each(false, true) { [salad, fish_pie, soup, lamb] } else { [fish_pie, lamb] })
-  plan = Plan.new(meal, before_seven(60))
+  plan = Plan.new(meal, at_time(18, 0))
   expect overwaits(plan) is none
   expect report(plan)
     == "Dinner will be 5 min late, at 19:05. "
@@ -86,7 +87,7 @@ fn last_minute_dishes(wait_minutes: Count) -> Plan {
     dish("Eggs", 0, [chop(5, hands: 2)]),
     dish("Toast", wait_minutes, [Step { name: "Cool", minutes: 15 }, chop(5)]),
   ]
-  Plan.new(dinner(3, [1], dishes), before_seven(45))
+  Plan.new(dinner(3, [1], dishes), at_time(18, 15))
 }
 
 test "dinner is held back for a dish that can't wait, while cooks stand idle" {
@@ -99,7 +100,7 @@ test "dinner is held back for a dish that can't wait, while cooks stand idle" {
 
 test "a dish that can't wait isn't named while another reason is true" {
   dishes = [dish("Pie", 60, [bake(60, 180), chop(10)]), dish("Eggs", 0, [chop(10)])]
-  expect report(Plan.new(dinner(1, [1], dishes), before_seven(70)))
+  expect report(Plan.new(dinner(1, [1], dishes), at_time(17, 50)))
     == "Dinner will be 10 min late, at 19:10. "
       + "Pie: Bake has yet to start, with 1 h 10 min to go on that dish. "
       + "Eggs: Chop waits for a cook."
@@ -107,7 +108,7 @@ test "a dish that can't wait isn't named while another reason is true" {
 
 test "a dish that can't wait isn't named if making it early wouldn't help" {
   dishes = [dish("Slaw", 60, [chop(5)]), dish("Eggs", 0, [chop(10)]), dish("Toast", 0, [chop(10)])]
-  expect report(Plan.new(dinner(2, [], dishes), before_seven(10)))
+  expect report(Plan.new(dinner(2, [], dishes), at_time(18, 50)))
     == "Dinner will be 5 min late, at 19:05. "
       + "Slaw: Chop has yet to start, with 5 min to go on that dish. "
       + "Toast: Chop waits for a cook."
@@ -115,7 +116,7 @@ test "a dish that can't wait isn't named if making it early wouldn't help" {
 
 test "food that has to wait too long" {
   dishes = [dish("Souffle", 0, [bake(20, 190)]), dish("Toast", 0, [bake(5, 250)])]
-  expect overwaits(Plan.new(dinner(0, [2], dishes), before_seven(300)))
+  expect overwaits(Plan.new(dinner(0, [2], dishes), at_time(14, 0)))
     == "Waiting too long: Souffle by 5 min."
 }
 
@@ -123,7 +124,7 @@ test "each dish is warned of from its first whole minute too long, in the menu's
   dishes = [dish("Slaw", 60, [chop(1)]), dish("Eggs", 5, [chop(1)]), dish("Toast", 0, [chop(1)])]
   (seconds_early, warning) =
     each((6 * 60 - 1, "Toast by 5 min"), (6 * 60, "Eggs by 1 min, Toast by 6 min"))
-  began = before_seven(1) - seconds_early
+  began = at_time(18, 59) - seconds_early
   var plan = Plan.new(dinner(3, [], dishes), began)
   for at in 0..3 { plan.mark(at, :started, began) }
   expect overwaits(plan) == "Waiting too long: {warning}."

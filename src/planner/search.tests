@@ -1,4 +1,4 @@
-import ../helpers { bake, before_seven, chop, dinner, dish, in_courses, seven, three_courses }
+import ../helpers { at_time, bake, chop, dinner, dish, in_courses, seven, three_courses }
 import ../meal { Count, Course, Heat, Meal, Positive, Step, Task }
 import ../plan { Plan }
 import ../sample
@@ -12,18 +12,18 @@ fn outcome(meal: Meal, now: Time) -> (Int, Int) {
 }
 
 test "the sample is on time, and nothing waits too long" {
-  expect outcome(sample.dinner(seven), before_seven(each(170, 600))) == (0, 0)
+  expect outcome(sample.dinner(seven), each(at_time(16, 10), at_time(9, 0))) == (0, 0)
 }
 
 test "dinner is held back for a dish that can't wait" {
   // Dinner could be on time if the eggs were made an hour early.
   dishes = [dish("Roast", 60, [bake(60, 180), chop(10)]), dish("Eggs", 0, [chop(10)])]
-  expect outcome(dinner(1, [1], dishes), before_seven(70)) == (0, 10)
+  expect outcome(dinner(1, [1], dishes), at_time(17, 50)) == (0, 10)
 }
 
 test "if two dishes both have to be last, the one that waits does so as briefly as it can" {
   dishes = [dish("Souffle", 0, [bake(20, 190)]), dish("Toast", 0, [bake(5, 250)])]
-  expect outcome(dinner(0, [2], dishes), before_seven(300)) == (5, 0)
+  expect outcome(dinner(0, [2], dishes), at_time(14, 0)) == (5, 0)
 }
 
 test "the first course comes first, unless that would make another later than it is" {
@@ -32,7 +32,7 @@ test "the first course comes first, unless that would make another later than it
     dish("Beef", 10, [bake(10, 250), chop(50, hands: 0)]),
   ])
 
-  problem = Problem.new(meal, before_seven(30))
+  problem = Problem.new(meal, at_time(18, 30))
   followed = Cost { overwait_minutes: 0, late_seconds: [600, 1200, 1200], awkwardness: 0 }
   (to_replace, late_seconds) = each((none, [0, 1800, 1800]), (some(followed), [600, 600, 600]))
   found = improve(problem, first_guess(problem), to_replace)
@@ -125,7 +125,7 @@ test "on small menus, it serves as early as any plan that keeps every wait could
       }
     }
 
-    (overwait, late) = outcome(meal, before_seven(3))
+    (overwait, late) = outcome(meal, at_time(18, 57))
     expect (seed, if overwait == 0 { some(late) } else { none }) == (seed, least_late)
   }
 }
@@ -172,7 +172,7 @@ test "on small menus, each course in turn is as early as any plan that keeps eve
 
   lead = [2, 4, 8][rng.below(3)]
   best: List<Int>? = if can_serve_courses(meal, lead, edit servings) { servings } else { none }
-  plan = Plan.new(meal, before_seven(lead))
+  plan = Plan.new(meal, seven - lead * 60)
   found = plan.serve_times.map(time => (time - plan.made_at) / 60)
   expect (if plan.overwaits().is_empty() { some(found) } else { none }) == best
 }
@@ -191,7 +191,7 @@ fn possible_meal(seed: Int, course_count: Size = 1) -> (Meal, Time) {
   })))
 
   var meal = in_courses(dinner(3, [3, 2], dishes), course_count, edit rng)
-  problem = Problem.new(meal, before_seven(5000))
+  problem = Problem.new(meal, seven - 5000 * 60)
   var strategy = first_guess(problem)
   for _ in 0..100 { change(problem, edit strategy, edit rng) }
 

@@ -1,11 +1,9 @@
 // The oven that the `S` box records.
 import random
-import ../helpers { bake, before_seven, dinner, dish, shows_figures }
+import ../helpers { at_time, bake, dinner, dish, shows_figures }
 import ../marks
 import ../meal { Booking, Meal, Slot, Step, Task, Time }
-import ./scenes {
-  at_time, baking, busy_kitchen, gratin_behind_tart, overrun_toast, tart_behind_rolls,
-}
+import ./scenes { baking, busy_kitchen, gratin_behind_tart, overrun_toast, tart_behind_rolls }
 import ./tester { Tester, clear, escape, line_with, right, selected_card, to_oven }
 
 test "one Enter records the tart in the roast's oven, but only if I choose it" {
@@ -24,7 +22,7 @@ test "one Enter records the tart in the roast's oven, but only if I choose it" {
 
 test "the box says when a dish is due out of the oven, or that the oven is too small" {
   dishes = [baking("Rolls", 200, at_time(17, 55), 2), dish("Ham", 0, [bake(30, 180, racks: 2)])]
-  var tester = Tester.new(dinner(0, [1, 2, 2], dishes), 60)
+  var tester = Tester.new(dinner(0, [1, 2, 2], dishes), at_time(18, 0))
   expect tester.press_on(1, "S1{to_oven}{clear}1\r").contains("│ Oven 1 has only 1 rack.")
   expect tester.press("{clear}2\r").contains("│ Oven 2 is taken until 18:05.")
 }
@@ -36,7 +34,7 @@ test "the box begins with the oven on the card, where that stands in for a busy 
 }
 
 test "a card that says NOW doesn't stand for an oven that was busy at the time that I give" {
-  baked = Slot { start: before_seven(70), end: before_seven(60), oven: 0 }
+  baked = Slot { start: at_time(17, 50), end: at_time(18, 0), oven: 0 }
   meal = dinner(
     0,
     [1, 2],
@@ -47,7 +45,7 @@ test "a card that says NOW doesn't stand for an oven that was busy at the time t
     ],
   )
 
-  var tester = Tester.new(meal, 60)
+  var tester = Tester.new(meal, at_time(18, 0))
   card = selected_card(tester.press("2"))
   expect shows_figures(card, "NOW") and card.contains("Oven 1")
   expect tester.press("S1\r").contains("│ Oven 1 was taken until 18:00.")
@@ -76,7 +74,7 @@ test "S records the oven that I say a dish went into" {
     dish("Potatoes", 60, [bake(40, 220)]),
     dish("Meringue", 30, [bake(30, 160, racks: 2)]),
   ]
-  var tester = Tester.new(dinner(0, [2, 1], dishes), 68)
+  var tester = Tester.new(dinner(0, [2, 1], dishes), at_time(17, 52))
   expect tester.app.plan.bookings[1].slot.oven == 1
   screen = tester.press_on(1, "S12{to_oven}{clear}{each("3", "0", "", "x")}\r")
   expect screen.contains("│ Oven has to be a number from 1 to 2.")

@@ -1,9 +1,9 @@
 // Recording a start or a finish afterwards, with `S` and `D`.
 import random
-import ../helpers { bake, before_seven, chop, dinner, dish, seven, shows_figures, start_times }
+import ../helpers { at_time, bake, chop, dinner, dish, seven, shows_figures, start_times }
 import ../meal { Booking, Course, Dish, Kitchen, Meal, Slot, Step }
 import ../sample
-import ./scenes { at_time, followed }
+import ./scenes { followed }
 import ./tester { Tester, clear, down, escape, line_with, right }
 
 // The kitchen has Ana, and one oven with one rack.
@@ -15,8 +15,10 @@ fn roast() -> Step { Step { ..bake(60, 180), name: "Roast" } }
 
 // The sear was started at 17:45, and it's 18:10.
 fn overrun_sear() -> Tester {
-  var tester =
-    Tester.new(with_ana([dish("Beef", 0, [Step { ..chop(15), name: "Sear" }, roast()])]), 75)
+  var tester = Tester.new(
+    with_ana([dish("Beef", 0, [Step { ..chop(15), name: "Sear" }, roast()])]),
+    at_time(17, 45),
+  )
   _ = tester.press("s")
   expect tester.wait(25 * 60).contains("Beef: Sear is running 10 min over.")
   tester
@@ -30,7 +32,7 @@ test "a finish is recorded afterwards on either screen, and one undo takes it ba
 
   screen = tester.press("10\r")
   expect tester.progress(0)
-    == :done(Slot { start: before_seven(75), end: before_seven(60), cooks: [0] })
+    == :done(Slot { start: at_time(17, 45), end: at_time(18, 0), cooks: [0] })
   expect screen.contains("Beef: Sear was done at 18:00.") and not screen.contains("Minutes ago")
   expect tester.app.selected == 1 and screen.contains("Dinner will be 10 min late")
   _ = tester.press("u")
@@ -49,7 +51,7 @@ test "a finish that's recorded afterwards puts the next course back on time" {
   soup = dish("Soup", 0, [Step { name: "Simmer", minutes: 20 }])
   var meal = with_ana([soup, Dish { ..dish("Pie", 0, [bake(25, 180)]), course: 1 }])
   meal.courses = [Course { name: "Starter" }, Course { name: "Main", gap_minutes: 30 }]
-  var tester = Tester.new(meal, 20)
+  var tester = Tester.new(meal, at_time(18, 40))
   _ = tester.press("s")
   expect tester.wait(24 * 60).contains("Starter 4 min late, at 19:04. Main 4 min late, at 19:34.")
 
@@ -60,16 +62,16 @@ test "a finish that's recorded afterwards puts the next course back on time" {
 }
 
 test "a dish's wait counts from the finish that's recorded" {
-  var tester = Tester.new(with_ana([dish("Soufflé", 2, [bake(20, 200)])]), 25)
+  var tester = Tester.new(with_ana([dish("Soufflé", 2, [bake(20, 200)])]), at_time(18, 35))
   _ = tester.press("s")
   expect not tester.wait(23 * 60).contains("too long")
   expect tester.press("D3\r").contains("Waiting too long: Soufflé by 3 min.")
-  expect tester.progress(0)
-    == :done(Slot { start: before_seven(25), end: before_seven(5), oven: 0 })
+  expect tester.progress(0) == :done(Slot { start: at_time(18, 35), end: at_time(18, 55), oven: 0 })
 }
 
 test "while the timers are stopped, the minutes count back from the time on the screen" {
-  var tester = Tester.new(dinner(2, [], List.filled(2, dish("Slaw", 60, [chop(30)]))), 60)
+  var tester =
+    Tester.new(dinner(2, [], List.filled(2, dish("Slaw", 60, [chop(30)]))), at_time(18, 0))
   _ = tester.press("s")
   _ = tester.wait(600)
   _ = tester.press("{right}s")
@@ -80,7 +82,7 @@ test "while the timers are stopped, the minutes count back from the time on the 
 
 // It's 18:12, and the beef hasn't been marked.
 fn forgotten_beef() -> Tester {
-  var tester = Tester.new(with_ana([dish("Beef", 0, [roast()])]), 48)
+  var tester = Tester.new(with_ana([dish("Beef", 0, [roast()])]), at_time(18, 12))
   expect tester.press("").contains("Dinner will be 12 min late")
   tester
 }
@@ -88,7 +90,7 @@ fn forgotten_beef() -> Tester {
 test "a start is recorded afterwards, and one undo takes it back" {
   var tester = forgotten_beef()
   screen = tester.press("S12\r")
-  expect tester.progress(0) == :underway(Slot { start: before_seven(60), end: seven, oven: 0 })
+  expect tester.progress(0) == :underway(Slot { start: at_time(18, 0), end: seven, oven: 0 })
   expect screen.contains("UNDERWAY") and shows_figures(screen, "48:00")
   expect screen.contains("On time for 19:00.")
     and screen.contains("Roast was started at 18:00 in Oven 1.")
@@ -104,11 +106,14 @@ test "a finish and the next step's start are recorded one after the other" {
 }
 
 test "a step whose time had run out when its start was recorded is running over" {
-  var tester = Tester.new(with_ana([dish("Rice", 30, [Step { name: "Simmer", minutes: 20 }])]), 10)
+  var tester = Tester.new(
+    with_ana([dish("Rice", 30, [Step { name: "Simmer", minutes: 20 }])]),
+    at_time(18, 50),
+  )
   expect shows_figures(tester.press("S25\r"), "+5:00") and tester.timer_colors() == [:red]
-  expect tester.progress(0) == :underway(Slot { start: before_seven(35), end: before_seven(15) })
+  expect tester.progress(0) == :underway(Slot { start: at_time(18, 25), end: at_time(18, 45) })
   expect tester.press("D5\r").contains("Everything is ready for 19:00.")
-  expect tester.progress(0) == :done(Slot { start: before_seven(35), end: before_seven(15) })
+  expect tester.progress(0) == :done(Slot { start: at_time(18, 25), end: at_time(18, 45) })
 }
 
 test "only a whole number of minutes from 1 to 999 is taken, and Esc marks nothing" {
@@ -135,7 +140,7 @@ test "S and D are refused at once, as s and d are, if it isn't the step's turn" 
       dish("Bun", 0, [bake(5, 200)]),
       dish("Dip", 0, [chop(5)]),
     ]),
-    48,
+    at_time(18, 12),
   )
   for (at, key) in [(5, "s"), (5, "d"), (0, "s"), (3, "s")] {
     tester.app.selected = at
@@ -163,7 +168,12 @@ test "S and D are refused at once, as s and d are, if it isn't the step's turn" 
 }
 
 test "S and D do nothing on the menu, or with no steps" {
-  var tester = if each(true, false) { forgotten_beef() } else { Tester.new(with_ana([]), 48) }
+  var tester = if each(true, false) {
+    forgotten_beef()
+  } else {
+    Tester.new(with_ana([]), at_time(18, 12))
+  }
+
   screen = tester.press(if tester.app.plan.bookings.is_empty() { "2" } else { "3" })
   expect tester.press("SD") == screen
 }
@@ -175,7 +185,7 @@ test "the minutes count back from Enter, and the step is no longer put off" {
   _ = tester.wait(30)
   screen = tester.press("12\r")
   expect tester.progress(0)
-    == :underway(Slot { start: before_seven(60) + 30, end: seven + 30, oven: 0 })
+    == :underway(Slot { start: at_time(18, 0, 30), end: seven + 30, oven: 0 })
   expect screen.contains("Dinner will be 30 s late")
     and screen.contains("started at 18:00:30 in Oven 1.")
 }
@@ -183,7 +193,7 @@ test "the minutes count back from Enter, and the step is no longer put off" {
 test "the mark goes on the step that the box names, though the countdowns have come up meanwhile" {
   soup = dish("Soup", 0, [Step { name: "Simmer", minutes: 50 }])
   rice = dish("Rice", 60, [Step { name: "Steam", minutes: 20 }])
-  var tester = Tester.new(dinner(0, [], [soup, rice]), 56)
+  var tester = Tester.new(dinner(0, [], [soup, rice]), at_time(18, 4))
   _ = tester.press("{down}S1")
   screen = tester.wait(60)
   expect screen.contains("UNDERWAY") and screen.contains("│ Rice: Steam")
@@ -194,7 +204,7 @@ test "the mark goes on the step that the box names, though the countdowns have c
 }
 
 test "at 80 by 24 both screens list S and D with the other keys" {
-  var tester = Tester.new(sample.dinner(seven), 300)
+  var tester = Tester.new(sample.dinner(seven), at_time(14, 0))
   keys = "s start  d done  l 5 min late  t time  u undo  q quit  S/D ago"
   expect tester.press("1").lines().last_items(2) == [
     " ↑ ↓ choose a step. ▸ is underway, ✓ is done and ▼ is now. S/D backdate a mark.",
@@ -207,7 +217,7 @@ test "at 80 by 24 both screens list S and D with the other keys" {
 // It's 18:12. Ana seared the beef with no marks, and began the salad at 18:10.
 fn forgotten_sear() -> Tester {
   beef = dish("Beef", 0, [Step { ..chop(15), name: "Sear" }, roast()])
-  var tester = Tester.new(with_ana([beef, dish("Salad", 60, [chop(10)])]), 300)
+  var tester = Tester.new(with_ana([beef, dish("Salad", 60, [chop(10)])]), at_time(14, 0))
   _ = tester.wait_until(at_time(17, 45))
   _ = tester.wait_until(at_time(18, 10))
   _ = tester.press_on(2, "s")
@@ -253,7 +263,7 @@ test "any step of a meal that was cooked can be recorded afterwards, just as it 
     var unmarked = copy cooked.meal
     for edit step in unmarked.dishes[task.dish].steps[task.position..] { step.progress = :waiting }
 
-    var tester = Tester.new(unmarked, -120)
+    var tester = Tester.new(unmarked, at_time(21, 0))
     (start, end) = ((tester.clock - slot.start) / 60, (tester.clock - slot.end) / 60)
     oven: Text = if slot.oven is some(used) { "\t{clear}{used + 1}" } else { "" }
     _ = tester.press_on(at, "S{start}\t{end}{oven}\r")

@@ -1,12 +1,12 @@
 // The Countdown screen: when it comes up, its timers, and which cards it shows.
-import ../helpers { chop, dinner, dish, shows_figures }
+import ../helpers { at_time, chop, dinner, dish, shows_figures }
 import ../meal { Positive, Step }
 import ../screens/palette
 import ./scenes { pie }
 import ./tester { Tester, down, left, right, selected_card }
 
 test "the countdowns come up by themselves before the first step, but only once" {
-  var tester = Tester.new(pie(), 46)
+  var tester = Tester.new(pie(), at_time(18, 14))
   expect not tester.wait(59).contains("UNDERWAY")
   expect shows_figures(tester.wait(1), "5:00")
   _ = tester.press("1")
@@ -14,7 +14,7 @@ test "the countdowns come up by themselves before the first step, but only once"
 }
 
 test "a meal that's opened with under five minutes to go stays on its Plan screen" {
-  var tester = Tester.new(pie(), 44)
+  var tester = Tester.new(pie(), at_time(18, 16))
   for _ in 0..10 { expect not tester.wait(60).contains("UNDERWAY") }
   expect tester.press("s").contains("UNDERWAY")
 }
@@ -22,7 +22,7 @@ test "a meal that's opened with under five minutes to go stays on its Plan scree
 test "the step that I choose is the one that's started, however long I take" {
   soup = dish("Soup", 0, [Step { name: "Simmer", minutes: 50 }])
   rice = dish("Rice", 0, [Step { name: "Steam", minutes: 20 }])
-  var tester = Tester.new(dinner(0, [], [soup, rice]), 60)
+  var tester = Tester.new(dinner(0, [], [soup, rice]), at_time(18, 0))
   (screen_key, seconds) = each(("2", 2), ("2", 3600), ("1", 2))
   _ = tester.press("{screen_key}{down}")
   _ = tester.wait(seconds)
@@ -31,7 +31,7 @@ test "the step that I choose is the one that's started, however long I take" {
 }
 
 test "one key starts a step, makes it late and finishes it" {
-  var tester = Tester.new(pie(), 40)
+  var tester = Tester.new(pie(), at_time(18, 20))
   expect shows_figures(tester.press("2"), "NOW")
   expect tester.press("s").contains("Pie: Chop is started.")
   expect shows_figures(tester.wait(75), "8:45")
@@ -47,7 +47,7 @@ test "one key starts a step, makes it late and finishes it" {
 }
 
 test "a step that overruns counts up, and the next says what it's waiting for" {
-  var tester = Tester.new(pie(), 40)
+  var tester = Tester.new(pie(), at_time(18, 20))
   _ = tester.press("s")
   screen = tester.wait(630)
   expect shows_figures(screen, "+0:30") and screen.contains("Chop has to be done")
@@ -57,7 +57,7 @@ test "a step that overruns counts up, and the next says what it's waiting for" {
 
 test "a timer turns red as its time runs out, and stays red until it's given more" {
   meal = dinner(1, [], [dish("Slaw", 60, [chop(10)])])
-  var tester = Tester.new(meal, 60, each((80, 24), (120, 30)))
+  var tester = Tester.new(meal, at_time(18, 0), each((80, 24), (120, 30)))
   _ = tester.press("s")
   expect tester.timer_colors() == [:usual]
   expect tester.wait(599).contains("18:09:59") and tester.timer_colors() == [:yellow]
@@ -68,7 +68,7 @@ test "a timer turns red as its time runs out, and stays red until it's given mor
 }
 
 test "undo takes marks back, one at a time" {
-  var tester = Tester.new(pie(), 40)
+  var tester = Tester.new(pie(), at_time(18, 20))
   _ = tester.press("s")
   started = tester.app.plan.meal
   expect tester.press("du").contains("Undone: Pie: Chop is done.")
@@ -79,7 +79,7 @@ test "undo takes marks back, one at a time" {
 test "putting one step off doesn't hide another that's due" {
   dishes = [dish("Slaw", 60, [chop(30)]), dish("Soup", 60, [chop(30)])]
   salads = List.filled(4, dish("Salad", 60, [chop(28)]))
-  var tester = Tester.new(dinner(6, [], dishes + salads), 40)
+  var tester = Tester.new(dinner(6, [], dishes + salads), at_time(18, 20))
   screen = tester.press("2l")
   expect selected_card(screen).contains("Slaw")
   expect screen.contains("Soup") and shows_figures(screen, "NOW")
@@ -90,7 +90,8 @@ test "whatever is pressed, the countdowns show the chosen step and each column's
   is_large: Bool,
 ) {
   dishes = List.filled_by(10, at => dish("Slaw", 60, [chop(Positive(20 + at))]))
-  var tester = Tester.new(dinner(10, [], dishes), 40, if is_large { (120, 30) } else { (80, 24) })
+  var tester =
+    Tester.new(dinner(10, [], dishes), at_time(18, 20), if is_large { (120, 30) } else { (80, 24) })
   _ = tester.press("2")
   keys: List<Text> = ["s", "s{right}", "d", "l", down, down.repeat(5), left, right]
   for (key, seconds) in presses.first_items(15) {
@@ -106,7 +107,10 @@ test "whatever is pressed, the countdowns show the chosen step and each column's
 }
 
 test "the countdowns can be drawn at any size" (columns: u8, rows: u8, downs: u8) {
-  var tester =
-    Tester.new(dinner(9, [], List.filled(4, dish("Slaw", 0, [chop(5)]))), 5, (columns, rows))
+  var tester = Tester.new(
+    dinner(9, [], List.filled(4, dish("Slaw", 0, [chop(5)]))),
+    at_time(18, 55),
+    (columns, rows),
+  )
   _ = tester.press("ss" + down.repeat(downs % 3))
 }

@@ -1,5 +1,5 @@
 // Listing, adding, moving and removing courses.
-import ../helpers { before_seven, course_times, seven, soup_and_beef, start_times, three_bakes }
+import ../helpers { at_time, course_times, seven, soup_and_beef, start_times, three_bakes }
 import ../meal { Meal }
 import ../sample
 import ./tester { Tester, clear, down, end_key, escape }
@@ -14,7 +14,7 @@ test "the menu lists dishes under their courses, with when each is asked and pla
   var meal = three_bakes(pie_minutes: 45)
   meal.dishes.reverse()
   meal.courses[2].gap_minutes = 260
-  var tester = Tester.new(meal, 180)
+  var tester = Tester.new(meal, at_time(16, 0))
   lines =
     tester.press("3").lines().filter(line => line.contains(" ── ") or line.contains("can't wait"))
   expect lines.map(line => line.words().list().join(" ")) == [
@@ -28,14 +28,14 @@ test "the menu lists dishes under their courses, with when each is asked and pla
 }
 
 test "the serving time moves every course" {
-  var tester = Tester.new(three_bakes(), 180)
+  var tester = Tester.new(three_bakes(), at_time(16, 0))
   _ = tester.press("t{clear}19:15\r")
   expect course_times(tester.app.plan) == "19:15 19:45 20:25"
   expect start_times(tester.app.plan) == "18:55 19:15 19:50"
 }
 
 test "courses are removed once they're empty and added anywhere, and it can all be undone" {
-  var tester = Tester.new(three_bakes(), 180)
+  var tester = Tester.new(three_bakes(), at_time(16, 0))
   expect tester.on_menu(:course(1), "x").contains("can't be removed while it has dishes.")
   expect tester.set_gap(1, each("0", "1.5", "")).contains("Gap has to be a whole number from 1 to")
   _ = tester.press(escape)
@@ -59,7 +59,7 @@ test "courses are removed once they're empty and added anywhere, and it can all 
 }
 
 test "whichever course is first takes the serving time, and forgets its gap" {
-  var tester = Tester.new(Meal { ..three_bakes(), dishes: [] }, 180)
+  var tester = Tester.new(Meal { ..three_bakes(), dishes: [] }, at_time(16, 0))
   _ = tester.on_menu(:course(0), "xx")
   expect tester.course_names() == "Dessert" and course_times(tester.app.plan) == "19:00"
   expect tester.press("x").contains("The only course can't be removed.")
@@ -69,7 +69,7 @@ test "whichever course is first takes the serving time, and forgets its gap" {
 }
 
 test "a shorter gap cancels the put-offs of the dishes that it brings forward, and no others" {
-  var tester = Tester.new(three_bakes(), 180)
+  var tester = Tester.new(three_bakes(), at_time(16, 0))
   _ = tester.press("{end_key}l")
   put_off = tester.app.plan
   expect course_times(put_off) == "19:00 19:30 20:15"
@@ -82,11 +82,11 @@ test "a shorter gap cancels the put-offs of the dishes that it brings forward, a
 
   _ = tester.press("u1l")
   expect not tester.set_gap(2, "35").contains("cancelled")
-  expect tester.app.plan.meal.dishes[0].steps[0].progress == :put_off(before_seven(15))
+  expect tester.app.plan.meal.dishes[0].steps[0].progress == :put_off(at_time(18, 45))
 }
 
 test "a dish that's moved to an earlier course loses its put-off, and one that's moved later doesn't" {
-  var tester = Tester.new(three_bakes(), 180)
+  var tester = Tester.new(three_bakes(), at_time(16, 0))
   _ = tester.press("{down}l")
   expect tester.on_menu(:dish(1), "]").lines().has(" The dish is moved to Dessert.")
   expect tester.press("]").contains("can't move any further")
@@ -95,7 +95,7 @@ test "a dish that's moved to an earlier course loses its put-off, and one that's
 }
 
 test "a longer gap leaves a roast where it was started, and warns that it will wait" {
-  var tester = Tester.new(soup_and_beef(), 0)
+  var tester = Tester.new(soup_and_beef(), at_time(19, 0))
   _ = tester.press("d")
   _ = tester.wait(600)
   _ = tester.press("l")
@@ -107,7 +107,7 @@ test "a longer gap leaves a roast where it was started, and warns that it will w
 
 // The sample, with a soufflé before it and its tart after.
 fn sample_in_courses() -> Tester {
-  var tester = Tester.new(sample.dinner(seven), 300)
+  var tester = Tester.new(sample.dinner(seven), at_time(14, 0))
   _ = tester.on_menu(:course(0), "\r{clear}Main\r" + "cDessert\t{clear}40\r")
   _ = tester.on_menu(:serving, "cStarter\r")
   _ = tester.set_gap(1, "45")

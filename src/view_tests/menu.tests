@@ -1,5 +1,5 @@
 // The Menu screen, and editing dishes, steps and the serving time.
-import ../helpers { bake, before_seven, dinner, dish, seven }
+import ../helpers { at_time, bake, dinner, dish, seven }
 import ../meal { Meal, Step }
 import ../sample
 import ../screens/palette
@@ -7,7 +7,7 @@ import ./scenes { pie }
 import ./tester { Tester, clear, down, end_key, escape, line_with, right }
 
 test "the menu lists what each step needs" {
-  var tester = Tester.new(sample.dinner(seven), 300)
+  var tester = Tester.new(sample.dinner(seven), at_time(14, 0))
   screen = tester.press("3")
   expect line_with(screen, "Kitchen").contains("Ana, Ben, Chloe · oven racks: 3, 2")
   expect line_with(screen, "Roast beef").contains("can wait 15 min")
@@ -17,7 +17,7 @@ test "the menu lists what each step needs" {
 test "a dish that the warning has no room for is still said to wait too long" {
   var meal = sample.dinner(seven)
   for edit course in meal.dishes { course.steps = [Step { name: "Cool", minutes: 1 }] }
-  var tester = Tester.new(meal, 41)
+  var tester = Tester.new(meal, at_time(18, 19))
   screen = tester.press("2" + "s{right}".repeat(9))
   expect screen.contains("Waiting too long: Roast beef by 25 min")
     and not screen.contains("gravy by")
@@ -29,7 +29,7 @@ test "however many dishes wait too long, the menu says which and by how much" (l
     .map(limit => dish("Jelly", limit % 60, [Step { name: "Cool", minutes: 1 }]))
 
   // They're all ready 40 minutes before dinner.
-  var tester = Tester.new(dinner(0, [], dishes), 41)
+  var tester = Tester.new(dinner(0, [], dishes), at_time(18, 19))
   _ = tester.press("2" + "s{right}".repeat(dishes.size) + "3{down}")
   for at, course in dishes {
     screen = tester.press(down.repeat(2))
@@ -47,7 +47,7 @@ fn step_names(tester: Tester) -> List<Text> {
 }
 
 test "steps are moved and removed, and that can be undone" {
-  var tester = Tester.new(pie(), 300)
+  var tester = Tester.new(pie(), at_time(14, 0))
   _ = tester.press("3{end_key}[")
   expect step_names(tester) == ["Bake", "Chop"]
   expect tester.press("[").contains("can't move any further")
@@ -57,7 +57,7 @@ test "steps are moved and removed, and that can be undone" {
 }
 
 test "a step that has started can't be moved, passed or removed until the marks are cleared" {
-  var tester = Tester.new(pie(), 40)
+  var tester = Tester.new(pie(), at_time(18, 20))
   _ = tester.press("s3")
   keys = each("{end_key}[", "{down.repeat(4)}]", "{down.repeat(4)}x")
   expect tester.press(keys).contains("Chop has started, so it can't be changed.")
@@ -67,14 +67,14 @@ test "a step that has started can't be moved, passed or removed until the marks 
 }
 
 test "a dish is entered from nothing, and planned" {
-  var tester = Tester.new(dinner(1, [1], []), 300)
+  var tester = Tester.new(dinner(1, [1], []), at_time(14, 0))
   _ = tester.press("3nPie\t{clear}0\r" + "aChop\t10\r" + "aBake\t30\t{clear}0\t180\r")
   expect tester.app.plan.meal == pie()
   expect line_with(tester.press("1"), "18:20 A Pie").contains("Chop")
 }
 
 test "a form that's refused stays open, at the field that's wrong" {
-  var tester = Tester.new(pie(), 300)
+  var tester = Tester.new(pie(), at_time(14, 0))
   expect tester.press("3{end_key}aSlice\r").contains("Minutes has to be a whole number")
   expect tester.session.focused_name() == "Minutes"
   expect tester.press("5\t{clear}2\r").contains("Pie: Slice needs more cooks")
@@ -82,13 +82,13 @@ test "a form that's refused stays open, at the field that's wrong" {
 }
 
 test "a step can't be put in ahead of one that has started" {
-  var tester = Tester.new(pie(), 40)
+  var tester = Tester.new(pie(), at_time(18, 20))
   _ = tester.press("sds3{down.repeat(4)}")
   expect tester.press("aSalt\t1\r").contains("Pie: Bake has started, so nothing can go before it.")
 }
 
 test "dinner can be moved during service, and what has started stays" {
-  var tester = Tester.new(pie(), 40)
+  var tester = Tester.new(pie(), at_time(18, 20))
   _ = tester.press("s")
   started = tester.app.plan.bookings[0]
   expect tester.press("t{clear}7:30pm\r").contains("On time for 19:30.")
@@ -98,13 +98,13 @@ test "dinner can be moved during service, and what has started stays" {
 test "moving dinner from tomorrow to today cancels a put-off, and one undo brings both back" {
   tomorrow = seven + 86_400
   meal = Meal { ..dinner(0, [1], [dish("Pie", 10, [bake(30, 180)])]), serve_at: tomorrow }
-  var tester = Tester.new(meal, 120)
+  var tester = Tester.new(meal, at_time(17, 0))
   expect tester.press("").contains("18:25 A Pie") and tester.press("l").contains("18:30 A Pie")
   put_off = tester.app.plan.meal
 
   screen = tester.press("t\t{clear}2027-01-06\r")
   expect screen.contains("On time for 19:00.")
-    and tester.app.plan.bookings[0].slot.start == before_seven(35)
+    and tester.app.plan.bookings[0].slot.start == at_time(18, 25)
   expect screen.contains("Serving time is saved. The put-off is cancelled.")
 
   expect tester.press("u").contains("18:30 A Pie") and tester.app.plan.meal == put_off

@@ -1,7 +1,7 @@
 // An oven's number and heat stay whole, however little room there is.
 import extra/term_ui as ui
 import extra/tui
-import ../helpers { bake, dinner, dish, seven }
+import ../helpers { at_time, bake, dinner, dish, seven }
 import ../meal { Kitchen, Meal, Positive, Step }
 import ./scenes { rolls }
 import ./tester { Tester, line_with, right, selected_card }
@@ -14,7 +14,7 @@ fn pie_for(cooks: [Text], oven_count: Size, degrees: Positive) -> Meal {
 }
 
 test "the running order and the card give the cook, the oven and its heat, all whole" {
-  var tester = Tester.new(pie_for(["Chloe"], 1, 180), 60)
+  var tester = Tester.new(pie_for(["Chloe"], 1, 180), at_time(18, 0))
   expect line_with(tester.press("1"), "18:30 A Pie").ends_with("Chloe, Oven 1 180°")
   expect ui.highlighted_text(tester.frame()).contains("Chloe, Oven 1 180°")
   expect selected_card(tester.press("2")).ends_with("Chloe, Oven 1 180°")
@@ -27,7 +27,7 @@ test "three cooks' names are cut before the heat is" {
     ((120, 30), "Ana, Ben, Chloe, Oven 1 at 180°", "Ana, Ben,… Oven 1 180°"),
   )
 
-  var tester = Tester.new(pie_for(["Ana", "Ben", "Chloe"], 1, 180), 60, size)
+  var tester = Tester.new(pie_for(["Ana", "Ben", "Chloe"], 1, 180), at_time(18, 0), size)
   expect line_with(tester.press("1"), "18:30 A Pie").ends_with(in_row)
   expect selected_card(tester.press("2")).contains(on_card)
 }
@@ -40,7 +40,7 @@ test "a card that's waiting for an oven gives the heat whole" {
   )
 
   meal = dinner(0, [1], [rolls(120, 200), dish("Pie", 0, [bake(60, 180)])])
-  var tester = Tester.new(meal, 60, size)
+  var tester = Tester.new(meal, at_time(18, 0), size)
   expect selected_card(tester.press(right)).contains(reason)
   expect tester.press("s").lines().has(" No oven has room at 180°.")
 }
@@ -69,7 +69,7 @@ test "at any size and with any cooks, the oven's number and heat are whole" (
   (columns, rows) = (80 + extra.0 % 100, 24 + extra.1 % 20)
   oven_count = each(1, 12, 100)
   (oven, heat) = ("Oven {oven_count}", "{degrees}°")
-  var tester = Tester.new(pie_for(cooks, oven_count, degrees), 31, (columns, rows))
+  var tester = Tester.new(pie_for(cooks, oven_count, degrees), at_time(18, 29), (columns, rows))
   expect_whole_oven(line_with(tester.press("1"), "18:30 A Pie"), cooks, oven, heat, columns - 1)
 
   // The step is next, then due, and then underway.
@@ -80,7 +80,7 @@ test "at any size and with any cooks, the oven's number and heat are whole" (
 
 test "the message for a start names its oven whole, however long the names are" {
   name = each("Pie", "花").repeat(each(1, 14, 20, 100))
-  var tester = Tester.new(dinner(0, [1], [dish(name, 0, [bake(30, 180)])]), 30)
+  var tester = Tester.new(dinner(0, [1], [dish(name, 0, [bake(30, 180)])]), at_time(18, 30))
   _ = tester.wait(1)
   (keys, ending) = each(
     ("s", " is started in Oven 1."),

@@ -2,16 +2,16 @@
 import random
 import extra/term_ui as ui
 import ../app { App }
-import ../helpers { bake, chop, costs_no_more_than, dinner, dish, seven, shows_figures }
+import ../helpers { at_time, bake, chop, costs_no_more_than, dinner, dish, seven, shows_figures }
 import ../meal { Positive, Slot, Step }
 import ../plan { Plan, due_at }
 import ../sample
-import ./scenes { at_time, baking, busy_kitchen, followed, overrun_toast }
+import ./scenes { baking, busy_kitchen, followed, overrun_toast }
 import ./tester { Card, Tester, line_with, right, selected_card }
 
 test "a step that's due names a cook who is really free" {
   dishes = [dish("Slaw", 0, [chop(10), chop(10)]), dish("Eggs", 0, [chop(10)])]
-  var tester = Tester.new(dinner(2, [], dishes), 20)
+  var tester = Tester.new(dinner(2, [], dishes), at_time(18, 40))
   _ = tester.press("s")
   screen = tester.wait(610)
   expect shows_figures(screen, "NOW")
@@ -47,7 +47,7 @@ test "starting whatever the screen says to start now never makes dinner later" {
     dish("Pie", 60, if rng.chance(0.5) { [heat] } else { [chop(5), heat] })
   })
 
-  var tester = Tester.new(dinner(2, [1, 2, 1], dishes), 50)
+  var tester = Tester.new(dinner(2, [1, 2, 1], dishes), at_time(18, 10))
   _ = tester.press("2")
   while tester.app.plan.agenda().first() is some(next) {
     booking = tester.app.plan.bookings[next]
@@ -93,7 +93,7 @@ test "two cards don't call for one oven at different heats" {
     dish("Meringue", 0, [bake(5, 120)]),
     dish("Potatoes", 0, [bake(5, 220)]),
   ]
-  var tester = Tester.new(dinner(0, [1, 1, 1], dishes), 20)
+  var tester = Tester.new(dinner(0, [1, 1, 1], dishes), at_time(18, 40))
   if each(true, false) { _ = tester.wait_until(at_time(18, 55)) }
   _ = tester.wait_until(at_time(18, 55, 20))
   expect tester.card(2) == Card { is_now: true, detail: "Oven 3 at 120°" }
@@ -106,7 +106,7 @@ test "two cards don't call for the last rack" {
     dish("Pie", 0, [bake(30, 180)]),
     dish("Gratin", 0, [bake(30, 180)]),
   ]
-  var tester = Tester.new(dinner(0, [2], dishes), 40)
+  var tester = Tester.new(dinner(0, [2], dishes), at_time(18, 20))
   if each(true, false) { _ = tester.wait_until(at_time(18, 30)) }
   _ = tester.wait_until(at_time(18, 30, 20))
   expect tester.card(1) == Card { is_now: true, detail: "Oven 1 at 180°" }
@@ -121,7 +121,7 @@ test "a card that says NOW keeps its rack from a step that's ahead of it in the 
     dish("Pie", 0, [Step { name: "Chill", minutes: 5 }, bake(30, 180)]),
     dish("Gratin", 0, [bake(30, 180)]),
   ]
-  var tester = Tester.new(dinner(0, [2], dishes), 35)
+  var tester = Tester.new(dinner(0, [2], dishes), at_time(18, 25))
   _ = tester.press_on(1, "s")
   _ = tester.wait_until(at_time(18, 30))
   _ = tester.press_on(1, "d")
@@ -136,7 +136,7 @@ test "a card that's waiting for cooks names the oven that it would be started in
     dish("Pie", 0, [Step { ..bake(30, 180), hands: 1 }]),
     dish("Gratin", 0, [Step { ..bake(30, 180), hands: 1 }]),
   ]
-  var tester = Tester.new(dinner(2, [2], dishes), 30)
+  var tester = Tester.new(dinner(2, [2], dishes), at_time(18, 30))
   expect tester.card(2) == Card { is_now: true, detail: "Cook 2, Oven 1 180°" }
   expect tester.card(1) == Card { is_now: false, detail: "Oven 1, needs cooks" }
   expect tester.card(1, columns: 100).detail == "Oven 1, waiting for cooks."

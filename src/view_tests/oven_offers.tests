@@ -1,7 +1,7 @@
 // What `s` does when a step's oven is busy.
 import random
 import extra/term_ui as ui
-import ../helpers { bake, before_seven, chop, dinner, dish, in_courses }
+import ../helpers { at_time, bake, chop, dinner, dish, in_courses }
 import ../marks
 import ../meal { Course, Positive, Step }
 import ../rules
@@ -60,7 +60,7 @@ test "choosing another step with the mouse withdraws the offer" {
 test "an offer with long numbers is whole at 80 columns" {
   ham = dish("Ham", 99_999, [bake(99_999, 160)])
   ox = dish("Ox", 99_999, [bake(99_999, 220, racks: 2)])
-  var tester = Tester.new(dinner(0, [1, 2], [rolls(99_999, 200), ham, ox]), 60)
+  var tester = Tester.new(dinner(0, [1, 2], [rolls(99_999, 200), ham, ox]), at_time(18, 0))
   words = tester.press("{right}s").words().list().join(" ")
   expect words.contains(
     "Oven 1 is busy. Oven 2 makes dinner 3332 h 18 min late. Press s again to use it."
@@ -69,10 +69,10 @@ test "an offer with long numbers is whole at 80 columns" {
 
 test "a start in another oven asks first, and names the first course that it would make later" {
   var meal = tart_behind_rolls().app.plan.meal
-  meal.serve_at = before_seven(30)
+  meal.serve_at = at_time(18, 30)
   meal.courses = ["Bread", "Main", "Cheese"].map(name => Course { name })
   for at in 1..3 { meal.dishes[at].course = 1 }
-  var tester = Tester.new(meal, 60)
+  var tester = Tester.new(meal, at_time(18, 0))
   _ = tester.wait(2)
   expect tester.press("{right}s").lines().has(tart_offer.replace("dinner", "Main"))
   expect tester.app.plan.meal == meal
@@ -146,7 +146,7 @@ test "the second press takes the oven that was offered, though the plan has sinc
     dish("Pie", 10, [bake(30, 190)]),
     dish("Souffle", 0, [bake(10, 190)]),
   ]
-  var tester = Tester.new(dinner(1, [1, 2, 1], dishes), 60)
+  var tester = Tester.new(dinner(1, [1, 2, 1], dishes), at_time(18, 0))
   tester.app.selected = 2
   expect tester.start_chosen(5) and tester.started_in(2) == 2
   _ = tester.press("u")
@@ -156,7 +156,7 @@ test "the second press takes the oven that was offered, though the plan has sinc
 test "a step that isn't due is asked about, even if the oven could be spared at its planned time" {
   ham = dish("Ham", 60, [Step { ..bake(50, 220, racks: 2), hands: 1 }, chop(10)])
   meal = dinner(1, [1, 2], [rolls(0, 250), ham, dish("Flan", 60, [bake(10, 160), chop(10)])])
-  var tester = Tester.new(meal, 60)
+  var tester = Tester.new(meal, at_time(18, 0))
   _ = tester.wait(2)
   tester.app.selected = 3
   var moved = copy tester.app.plan.bookings
@@ -175,7 +175,8 @@ test "a start takes two presses just when the oven that the screen gives has no 
       dish("Pie", [0, 60][rng.below(2)], [heat])
     })
 
-    var tester = Tester.new(in_courses(dinner(0, [1, 2, 2], dishes), course_count, edit rng), 30)
+    var tester =
+      Tester.new(in_courses(dinner(0, [1, 2, 2], dishes), course_count, edit rng), at_time(18, 30))
     for _ in 0..12 {
       _ = tester.wait([0, 2, 300, 900][rng.below(4)])
       _ = tester.press(["1", "2"][rng.below(2)])

@@ -1,6 +1,6 @@
 // Meals and moments of service that several subjects' tests start from.
 import random
-import ../helpers { bake, before_seven, chop, dinner, dish, in_courses, seven }
+import ../helpers { at_time, bake, chop, dinner, dish, in_courses, seven }
 import ../meal { Count, Dish, Meal, Positive, Slot, Step, Time }
 import ../plan { due_at }
 import ../sample
@@ -10,7 +10,7 @@ pub fn pie() -> Meal { dinner(1, [1], [dish("Pie", 0, [chop(10), bake(30, 180)])
 
 // They went into the first oven at 17:50 for ten minutes, and haven't been marked done.
 pub fn rolls(wait_minutes: Count, degrees: Positive) -> Dish {
-  slot = Slot { start: before_seven(70), end: before_seven(60), oven: 0 }
+  slot = Slot { start: at_time(17, 50), end: at_time(18, 0), oven: 0 }
   dish("Rolls", wait_minutes, [Step { ..bake(10, degrees), progress: :underway(slot) }])
 }
 
@@ -20,13 +20,9 @@ pub fn baking(name: Str, degrees: Positive, start: Time, oven: Int) -> Dish {
   dish(name, 60, [Step { ..bake(10, degrees), progress: :underway(slot) }])
 }
 
-pub fn at_time(hour: Int, minute: Int, second: Int = 0) -> Time {
-  seven + (hour - 19) * 3600 + minute * 60 + second
-}
-
 // Opens a meal at 14:00, and makes each mark that falls due before this time, finishes first.
 pub fn followed(meal: Meal, until: Time) -> Tester {
-  var tester = Tester.new(meal, 300)
+  var tester = Tester.new(meal, at_time(14, 0))
   while tester.app.plan.agenda().first() is some(at) {
     (booking, marks_made) = (tester.app.plan.bookings[at], tester.app.changes.size)
     due = due_at(booking) else panic("it's on the agenda")
@@ -42,10 +38,10 @@ pub fn followed(meal: Meal, until: Time) -> Tester {
 
 // The buns are due in the first oven at 18:05, but the toast is still in it.
 pub fn overrun_toast(other_dishes: List<Dish>) -> Tester {
-  slot = Slot { start: before_seven(60), end: before_seven(55), oven: 0 }
+  slot = Slot { start: at_time(18, 0), end: at_time(18, 5), oven: 0 }
   toast = dish("Toast", 60, [Step { ..bake(5, 250), progress: :underway(slot) }])
   meal = dinner(0, [1, 2], [toast, dish("Buns", 0, [bake(55, 200)])] + other_dishes)
-  var tester = Tester.new(meal, 55)
+  var tester = Tester.new(meal, at_time(18, 5))
   expect tester.wait(1).contains("1 s late")
   tester
 }
@@ -55,7 +51,7 @@ pub fn overrun_toast(other_dishes: List<Dish>) -> Tester {
 pub fn tart_behind_rolls() -> Tester {
   tart = dish("Tart", 0, [bake(50, 160), Step { name: "Cool", minutes: 10 }])
   roast = dish("Roast", 0, [bake(59, 220, racks: 2)])
-  var tester = Tester.new(dinner(0, [1, 2], [rolls(120, 200), tart, roast]), 60)
+  var tester = Tester.new(dinner(0, [1, 2], [rolls(120, 200), tart, roast]), at_time(18, 0))
   _ = tester.wait(2)
   card = selected_card(tester.press(right))
   expect card.contains("B Tart") and card.contains("Oven 1 isn't free.")
@@ -74,5 +70,5 @@ pub fn gratin_behind_tart() -> Tester {
 pub fn busy_kitchen(edit rng: random.Rng) -> Tester {
   var meal = in_courses(helpers.random_dinner(edit rng, 6), [1, 1, 2][rng.below(3)], edit rng)
   meal.kitchen.ovens = [2, 2, 1]
-  Tester.new(meal, rng.between(30, 120))
+  Tester.new(meal, seven - rng.between(30, 120) * 60)
 }

@@ -6,7 +6,7 @@ import extra/term_ui as ui
 import extra/tui
 import ../app { App }
 import ../edits { Item }
-import ../helpers { before_seven, shows_figures }
+import ../helpers { shows_figures }
 import ../meal { Meal, Progress, Time }
 import ../plan { Plan, due_at }
 import ../view
@@ -23,8 +23,7 @@ pub const to_oven = "\x1b[Z"
 
 pub data Tester { app: App, session: ui.Session, clock: Time }
 
-pub fn Tester.new(meal: Meal, minutes_left: Int, size: (Int, Int) = (80, 24)) -> Tester {
-  clock = before_seven(minutes_left)
+pub fn Tester.new(meal: Meal, clock: Time, size: (Int, Int) = (80, 24)) -> Tester {
   Tester {
     app: App.new(Plan.new(meal, clock), Zone.new_utc()),
     session: ui.Session.new(size),
