@@ -5,6 +5,7 @@ import ./helpers {
 import ./plan { due_at }
 import ./rules
 import ./sample
+import ./view_tests/scenes { in_service }
 
 type Action = mark(Mark) | wait | remove_dish | undo | restart
 
@@ -103,13 +104,6 @@ fn serve_at_random(meal: Meal, turns: Size, edit rng: random.Rng) {
   }
 }
 
-// Starts or finishes the next step just as it falls due.
-fn App.follow_plan(edit self) {
-  booking = @plan.bookings[@selected]
-  @tick(due_at(booking) else panic("there's a step left"))
-  @mark(if booking.task.step.has_started() { :done } else { :started })
-}
-
 fn App.answer(edit self, item: Item, field: Size, value: Str) {
   @open_form(item)
   if edit @form is some(form) { form.fields[field].value = value }
@@ -117,8 +111,7 @@ fn App.answer(edit self, item: Item, field: Size, value: Str) {
 }
 
 test "renaming a dish during service doesn't make dinner late" {
-  var app = App.new(Plan.new(long_sample(9, [3, 2]), at_time(16, 45)), Zone.new_utc())
-  for _ in 0..3 { app.follow_plan() }
+  var app = in_service(long_sample(9, [3, 2]), at_time(16, 45), 3)
   expect app.plan.late_seconds(0) == 0
   app.answer(:dish(0), 0, "Sirloin")
   expect app.plan.late_seconds(0) == 0 and app.plan.overwaits().is_empty()
@@ -129,8 +122,7 @@ test "renaming a dish during service doesn't make dinner late" {
 fn tight_service(presses: Int) -> App {
   var meal = sample.dinner(seven)
   meal.kitchen.cooks = ["Ana", "Ben"]
-  var app = App.new(Plan.new(meal, at_time(16, 40)), Zone.new_utc())
-  for _ in 0..presses { app.follow_plan() }
+  app = in_service(meal, at_time(16, 40), presses)
   expect shortfall(app.plan) == (0, 0)
   app
 }
@@ -138,10 +130,10 @@ fn tight_service(presses: Int) -> App {
 test "removing any dish leaves a tight dinner on time" {
   set_time_limit(120s)
   before = tight_service(each(3, 6))
-  for at, course in before.plan.meal.dishes {
+  for at, food in before.plan.meal.dishes {
     var app = copy before
     app.remove(:dish(at))
-    expect not app.plan.meal.dishes.has(course) and shortfall(app.plan) == (0, 0)
+    expect not app.plan.meal.dishes.has(food) and shortfall(app.plan) == (0, 0)
   }
 }
 
@@ -180,8 +172,7 @@ test "an edit that asks no more of the kitchen never costs dinner anything" {
     each((2, 130, 2), (2, 145, 12), (2, 300, 20), (3, 100, 5), (3, 138, 18))
   var meal = long_sample(9, [3, 2]), rng = random.new(presses)
   meal.kitchen.cooks.truncate(cooks)
-  var before = App.new(Plan.new(meal, seven - minutes_left * 60), Zone.new_utc())
-  for _ in 0..presses { before.follow_plan() }
+  before = in_service(meal, seven - minutes_left * 60, presses)
 
   // Removing a dish's last step could leave it ready too soon.
   removable = before.plan.meal.tasks().filter(task => {
@@ -214,8 +205,7 @@ fn shortfall(plan: Plan) -> (Int, Int) {
 }
 
 test "a step that's added where there's time for it doesn't make dinner late" {
-  var app = App.new(Plan.new(long_sample(9, [3, 2]), at_time(16, 45)), Zone.new_utc())
-  for _ in 0..3 { app.follow_plan() }
+  var app = in_service(long_sample(9, [3, 2]), at_time(16, 45), 3)
   app.add_rinse(:step(5, 0))
   expect app.plan.meal.dishes[5].steps.size == 3
   expect shortfall(app.plan) == (0, 0)
@@ -307,8 +297,7 @@ test "during a tight service, renaming a course or adding one at the end makes n
   set_time_limit(120s)
   var rng = random.new(each(0..3))
   meal = in_courses(long_sample(9, [3]), 3, edit rng)
-  var app = App.new(Plan.new(meal, at_time(17, 20)), Zone.new_utc())
-  for _ in 0..4 { app.follow_plan() }
+  var app = in_service(meal, at_time(17, 20), 4)
 
   before = app.plan
   app.answer(:course(1), 0, "Fish")

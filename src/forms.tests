@@ -1,8 +1,6 @@
-import ./helpers { bake, chop, dinner, dish, seven }
+import ./helpers { bake, chop, dish, pie, seven }
 import ./meal { Refusal, Slot }
 import ./sample
-
-fn pie() -> Meal { dinner(1, [1], [dish("Pie", 0, [chop(10), bake(30, 180)])]) }
 
 fn answered(meal: Meal, item: Item, values: [Str]) -> Meal {
   var form = for_item(meal, item, Zone.new_utc(), seven), edited = copy meal

@@ -2,7 +2,10 @@
 import random
 import zone { Zone }
 import extra/tui { Style }
-import ./meal { Booking, Count, Course, Dish, Heat, Kitchen, Meal, Positive, Slot, Step, Time }
+import ./marks
+import ./meal {
+  Booking, Count, Course, Dish, Heat, Kitchen, Meal, Positive, Slot, Step, Task, Time,
+}
 import ./plan { Plan }
 import ./rules
 import ./sample
@@ -30,6 +33,8 @@ pub fn dinner(cooks: Size, take ovens: List<Positive>, take dishes: List<Dish>) 
   names = List.filled_by(cooks, at => "Cook {at + 1}")
   Meal { serve_at: seven, kitchen: Kitchen { cooks: names, ovens }, dishes }
 }
+
+pub fn pie() -> Meal { dinner(1, [1], [dish("Pie", 0, [chop(10), bake(30, 180)])]) }
 
 // The sample's dishes in order, and then round again, for its three cooks.
 pub fn long_sample(dish_count: Size, take ovens: List<Positive>) -> Meal {
@@ -180,6 +185,28 @@ pub fn costs_no_more_than(delay: Int, before: Plan, after: Plan) -> Bool {
   total < overwait
     or (total == overwait
       and every course in 0..times.size { after.serve_times[course] <= times[course] })
+}
+
+// Whether a step could have been going since this time, or until that one, with up to two of four
+// cooks and one of these ovens.
+pub fn could_have_started(meal: Meal, task: Task, start: Time, end: Time?, ovens: [Size?]) -> Bool {
+  crews: List<List<Size>> = [[], [0], [1], [2], [3], [0, 1], [0, 2], [0, 3], [1, 2], [1, 3], [2, 3]]
+  crews.any(cooks => ovens.any(oven => {
+    if oven is some(at) and (task.step.heat?.racks else 0) > (meal.kitchen.ovens.get(at) else 0) {
+      return false
+    }
+
+    var tried = copy meal
+    slot = Slot { start, end: end else (start + task.step.seconds()), cooks, oven }
+    tried.dishes[task.dish].steps[task.position].progress = if end is none {
+      :underway(slot)
+    } else {
+      :done(slot)
+    }
+
+    marks.check_consistent(tried) catch _ { return false }
+    true
+  }))
 }
 
 pub fn shows_figures(screen: Str, text: Str) -> Bool {

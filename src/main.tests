@@ -11,7 +11,7 @@ import ./helpers {
   at_time, bake, chop, costs_no_more_than, dinner, dish, seven, shows_figures, soup_and_beef,
 }
 import ./meal { Slot }
-import ./plan { due_at }
+import ./view_tests/scenes { in_service }
 
 fn on_machine(scene: fn()) { scenarios.run(main, autostart: false, scene) }
 
@@ -221,13 +221,7 @@ fn saved_service(cooks: Size, minutes_left: Int, presses: Int) -> App {
   now = Clock.now().seconds()
   var meal = sample.dinner(now + minutes_left * 60)
   meal.kitchen.cooks.truncate(cooks)
-  var state = State { app: App.new(Plan.new(meal, now), Zone.new_utc()), saved: none }
-  for _ in 0..presses {
-    booking = state.app.plan.bookings[state.app.selected]
-    state.app.tick(due_at(booking) else panic("there's a step left"))
-    state.app.mark(if booking.task.step.has_started() { :done } else { :started })
-  }
-
+  var state = State { app: in_service(meal, now, presses), saved: none }
   _ = tasks.sleep(1s * (state.app.now - now))
   save_changes(storage.open("dinner"), edit state)
   state.app

@@ -1,5 +1,5 @@
 import random
-import ./helpers { bake, chop, dinner, dish, random_dinner, seven }
+import ./helpers { bake, chop, could_have_started, dinner, dish, random_dinner, seven }
 
 // Marks the step at this place in the menu, as if the plan gave it the first cook or oven.
 fn mark_at(edit meal: Meal, at: Size, mark: Mark, now: Time, ago: MinutesAgo = 0) {
@@ -158,28 +158,6 @@ test "an earlier start shares an oven with steps that took turns on its other ra
   mark_at(edit meal, 3, :started, 900, ago: 10)
   expect mark_at(edit meal, 4, :started, 900, ago: 4) fails Refusal { .. }
   expect mark_at(edit meal, 4, :started, 900, ago: 3) succeeds
-}
-
-// Whether a step could have been going since this time, or until that one, with any cooks and one
-// of these ovens.
-fn could_have_started(meal: Meal, task: Task, start: Time, end: Time?, ovens: [Size?]) -> Bool {
-  crews: List<List<Size>> = [[], [0], [1], [2], [0, 1], [0, 2], [1, 2]]
-  crews.any(cooks => ovens.any(oven => {
-    if oven is some(at) and (task.step.heat?.racks else 0) > (meal.kitchen.ovens.get(at) else 0) {
-      return false
-    }
-
-    var tried = copy meal
-    slot = Slot { start, end: end else (start + task.step.seconds()), cooks, oven }
-    tried.dishes[task.dish].steps[task.position].progress = if end is none {
-      :underway(slot)
-    } else {
-      :done(slot)
-    }
-
-    check_consistent(tried) catch _ { return false }
-    true
-  }))
 }
 
 test "an earlier mark is accepted just when it could have happened" (seed: Int) {

@@ -8,30 +8,6 @@ import ./meal { Heat, Positive, Slot, Step }
 import ./planner/layout { sketch }
 import ./sample
 
-// Cooks the whole meal, pressing each key this many seconds after it's due.
-fn cook_all(edit plan: Plan, delay: Int) {
-  var clock = plan.made_at
-  while plan.agenda().first() is some(at) {
-    booking = plan.bookings[at]
-    clock = max(clock, (due_at(booking) else clock) + delay)
-    plan.catch_up(clock)
-    plan.mark(at, if booking.task.step.has_started() { :done } else { :started }, clock)
-  }
-}
-
-test "a plan that's followed exactly doesn't change" {
-  var plan = Plan.new(sample.dinner(seven), at_time(14, 0))
-  planned = plan.bookings.map(booking => booking.slot)
-  cook_all(edit plan, 0)
-  expect plan.bookings.map(booking => booking.slot) == planned
-}
-
-test "a few seconds at each key doesn't make dinner late" {
-  var plan = Plan.new(sample.dinner(seven), at_time(14, 0))
-  cook_all(edit plan, 10)
-  expect plan.late_seconds(0) == 0 and plan.overwaits().is_empty()
-}
-
 test "a late step pushes back what follows it, and the other dishes wait for it" {
   dishes = [dish("Pie", 0, [bake(30, 180), chop(5)]), dish("Eggs", 0, [chop(10)])]
   var plan = Plan.new(dinner(2, [1], dishes), at_time(18, 0))
@@ -326,9 +302,9 @@ test "a start can't be recorded before the calendar begins" {
 test "a service with odd lengths, bursts of presses and a jumping clock never panics" (seed: Int) {
   set_time_limit(120s)
   var rng = random.new(seed), meal = random_dinner(edit rng, 5)
-  for edit course in meal.dishes {
-    course.wait_minutes = [0, 1, 99_999][rng.below(3)]
-    for edit step in course.steps { step.minutes = [1, 1, 2, 7, 99_999][rng.below(5)] }
+  for edit food in meal.dishes {
+    food.wait_minutes = [0, 1, 99_999][rng.below(3)]
+    for edit step in food.steps { step.minutes = [1, 1, 2, 7, 99_999][rng.below(5)] }
   }
 
   meal.dishes.insert(rng.below(5), dish("Air", 0, []))
@@ -405,14 +381,6 @@ test "the course that's explained adds the most delay of its own, or is the firs
     Step { name: "Set", minutes },
   ]))
   expect Plan.new(three_courses(dishes), seven).holdups.map(root => root.task) == [explained]
-}
-
-test "courses that are cooked just as planned don't change" {
-  var rng = random.new(each(0..3))
-  var plan = Plan.new(in_courses(sample.dinner(seven), 3, edit rng), at_time(14, 0))
-  (times, slots) = (plan.serve_times, plan.bookings.map(booking => booking.slot))
-  cook_all(edit plan, 0)
-  expect plan.serve_times == times and plan.bookings.map(booking => booking.slot) == slots
 }
 
 test "a later course gives way to a dish that can't wait, but only as far as it has to" {

@@ -5,26 +5,26 @@ fn report(plan: Plan) -> Text {
   "{verdict(plan, Zone.new_utc())} {explanation(plan, Zone.new_utc(), 0)}"
 }
 
-fn pie(clock_time: Time) -> Plan {
-  Plan.new(dinner(1, [1], [dish("Pie", 0, [bake(60, 180), chop(10)])]), clock_time)
+fn slow_bake(opened: Time) -> Plan {
+  Plan.new(dinner(1, [1], [dish("Pie", 0, [bake(60, 180), chop(10)])]), opened)
 }
 
 expect [span(59), span(60), span(61), span(3600), span(3660)]
   == ["59 s", "1 min", "2 min", "1 h", "1 h 1 min"]
 
 test "a plan that's on time has nothing holding it up" {
-  expect report(pie(at_time(17, 50))) == "On time for 19:00. "
-    and overwaits(pie(at_time(17, 50))) is none
+  expect report(slow_bake(at_time(17, 50))) == "On time for 19:00. "
+    and overwaits(slow_bake(at_time(17, 50))) is none
 }
 
 test "a dish that takes longer than there is" {
-  expect report(pie(at_time(18, 15)))
+  expect report(slow_bake(at_time(18, 15)))
     == "Dinner will be 25 min late, at 19:25. "
       + "Pie: Bake has yet to start, with 1 h 10 min to go on that dish."
 }
 
 test "a step that's put off, starts late, runs over and is done" {
-  var plan = pie(at_time(17, 50))
+  var plan = slow_bake(at_time(17, 50))
   plan.mark(0, :late, at_time(17, 50))
   expect report(plan) == "Dinner will be 5 min late, at 19:05. Pie: Bake is put off until 17:55."
 
@@ -41,7 +41,7 @@ test "a step that's put off, starts late, runs over and is done" {
 }
 
 test "the delay and the serving time are rounded alike" {
-  var plan = pie(at_time(17, 50))
+  var plan = slow_bake(at_time(17, 50))
   plan.catch_up(at_time(17, 50, 20))
   expect report(plan).starts_with("Dinner will be 20 s late, at 19:00.")
   plan.catch_up(at_time(17, 51, 20))

@@ -1,8 +1,7 @@
 // The oven that the `S` box records.
 import random
-import ../helpers { at_time, bake, dinner, dish, shows_figures }
-import ../marks
-import ../meal { Booking, Meal, Slot, Step, Task, Time }
+import ../helpers { at_time, bake, could_have_started, dinner, dish, shows_figures }
+import ../meal { Booking, Slot, Step }
 import ./scenes { baking, busy_kitchen, gratin_behind_tart, overrun_toast, tart_behind_rolls }
 import ./tester { Tester, clear, escape, line_with, right, selected_card, to_oven }
 
@@ -21,7 +20,10 @@ test "one Enter records the tart in the roast's oven, but only if I choose it" {
 }
 
 test "the box says when a dish is due out of the oven, or that the oven is too small" {
-  dishes = [baking("Rolls", 200, at_time(17, 55), 2), dish("Ham", 0, [bake(30, 180, racks: 2)])]
+  dishes = [
+    baking("Rolls", 60, 200, at_time(17, 55), oven: 2),
+    dish("Ham", 0, [bake(30, 180, racks: 2)]),
+  ]
   var tester = Tester.new(dinner(0, [1, 2, 2], dishes), at_time(18, 0))
   expect tester.press_on(1, "S1{to_oven}{clear}1\r").contains("│ Oven 1 has only 1 rack.")
   expect tester.press("{clear}2\r").contains("│ Oven 2 is taken until 18:05.")
@@ -89,18 +91,6 @@ test "S records the oven that I say a dish went into" {
   }
 }
 
-// Whether a step could have been in this oven since then, with one cook at most.
-fn could_have_been_in(meal: Meal, task: Task, oven: Size, start: Time) -> Bool {
-  crews: List<List<Size>> = [[], [0], [1], [2], [3]]
-  crews.any(cooks => {
-    var tried = copy meal
-    tried.dishes[task.dish].steps[task.position].progress =
-      :underway(Slot { start, end: start + task.step.seconds(), cooks, oven })
-    marks.check_consistent(tried) catch _ { return false }
-    true
-  })
-}
-
 test "one Enter in the S box records the oven in the box, or is refused" {
   set_time_limit(120s)
   var rng = random.new(each(0..20)), tester = busy_kitchen(edit rng)
@@ -118,7 +108,7 @@ test "one Enter in the S box records the oven in the box, or is refused" {
     _ = tester.press("{minutes}{typed}\r")
     expect tester.started_in(at) == oven + 1 or tester.app.plan.meal == before
     expect (tester.app.plan.meal != before)
-      == could_have_been_in(before, task, oven, tester.clock - minutes * 60)
+      == could_have_started(before, task, tester.clock - minutes * 60, none, [Size(oven)])
     _ = tester.press(escape)
   }
 }

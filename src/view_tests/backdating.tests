@@ -3,7 +3,6 @@ import random
 import ../helpers { at_time, bake, chop, dinner, dish, seven, shows_figures, start_times }
 import ../meal { Booking, Course, Dish, Kitchen, Meal, Slot, Step }
 import ../sample
-import ./scenes { followed }
 import ./tester { Tester, clear, down, escape, line_with, right }
 
 // The kitchen has Ana, and one oven with one rack.
@@ -257,7 +256,9 @@ test "any step of a meal that was cooked can be recorded afterwards, just as it 
   seed = each(0..6)
   var rng = random.new(seed)
   meal = if seed == 0 { sample.dinner(seven) } else { helpers.random_dinner(edit rng, 6) }
-  cooked = followed(meal, at_time(21, 0)).app.plan
+  var service = Tester.new(meal, at_time(14, 0))
+  service.follow_plan(until: at_time(21, 0))
+  cooked = service.app.plan
   for at, booking in cooked.bookings {
     Booking { task, slot } = booking
     var unmarked = copy cooked.meal

@@ -1,9 +1,8 @@
 // A clock that's set back, and the ends of the calendar.
-import ../helpers { at_time, bake, chop, dinner, dish, shows_figures }
+import ../helpers { at_time, bake, chop, dinner, dish, pie, shows_figures }
 import ../meal { Step }
 import ../plan { Plan }
 import ../wording
-import ./scenes { pie }
 import ./tester { Tester, clear }
 
 test "while the clock is behind the last mark, each screen says that the timers are stopped" {

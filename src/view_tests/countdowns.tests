@@ -1,8 +1,7 @@
 // The Countdown screen: when it comes up, its timers, and which cards it shows.
-import ../helpers { at_time, chop, dinner, dish, shows_figures }
+import ../helpers { at_time, chop, dinner, dish, pie, shows_figures }
 import ../meal { Positive, Step }
 import ../screens/palette
-import ./scenes { pie }
 import ./tester { Tester, down, left, right, selected_card }
 
 test "the countdowns come up by themselves before the first step, but only once" {

@@ -1,10 +1,9 @@
 // The top of every screen: the next course, how late each will be, and why.
 import zone { Zone }
-import ../helpers { at_time, dinner, dish, seven, soup_and_beef, three_bakes }
+import ../helpers { at_time, dinner, dish, pie, seven, soup_and_beef, three_bakes }
 import ../meal { Course, Step }
 import ../sample
 import ../wording
-import ./scenes { pie }
 import ./tester { Tester, line_with }
 
 test "a late plan says how late and why" {

@@ -1,9 +1,8 @@
 // The Menu screen, and editing dishes, steps and the serving time.
-import ../helpers { at_time, bake, dinner, dish, seven }
+import ../helpers { at_time, bake, dinner, dish, pie, seven }
 import ../meal { Meal, Step }
 import ../sample
 import ../screens/palette
-import ./scenes { pie }
 import ./tester { Tester, clear, down, end_key, escape, line_with, right }
 
 test "the menu lists what each step needs" {
@@ -16,7 +15,7 @@ test "the menu lists what each step needs" {
 
 test "a dish that the warning has no room for is still said to wait too long" {
   var meal = sample.dinner(seven)
-  for edit course in meal.dishes { course.steps = [Step { name: "Cool", minutes: 1 }] }
+  for edit food in meal.dishes { food.steps = [Step { name: "Cool", minutes: 1 }] }
   var tester = Tester.new(meal, at_time(18, 19))
   screen = tester.press("2" + "s{right}".repeat(9))
   expect screen.contains("Waiting too long: Roast beef by 25 min")
@@ -31,11 +30,11 @@ test "however many dishes wait too long, the menu says which and by how much" (l
   // They're all ready 40 minutes before dinner.
   var tester = Tester.new(dinner(0, [], dishes), at_time(18, 19))
   _ = tester.press("2" + "s{right}".repeat(dishes.size) + "3{down}")
-  for at, course in dishes {
+  for at, food in dishes {
     screen = tester.press(down.repeat(2))
     (_, warning) = line_with(screen, "{palette.letter(at)} Jelly").cut_text("waits ")
-    if course.wait_minutes < 40 {
-      expect warning is some(text) and text.starts_with("{40 - course.wait_minutes} min too long")
+    if food.wait_minutes < 40 {
+      expect warning is some(text) and text.starts_with("{40 - food.wait_minutes} min too long")
     } else {
       expect warning is none
     }

@@ -3,7 +3,7 @@ import extra/term_ui as ui
 import extra/tui
 import ../helpers { at_time, bake, dinner, dish, seven }
 import ../meal { Kitchen, Meal, Positive, Step }
-import ./scenes { rolls }
+import ./scenes { baking }
 import ./tester { Tester, line_with, right, selected_card }
 
 // All the cooks bake a pie for half an hour, which only the last of the ovens can hold.
@@ -39,7 +39,8 @@ test "a card that's waiting for an oven gives the heat whole" {
     ((120, 30), "No room at 180°."),
   )
 
-  meal = dinner(0, [1], [rolls(120, 200), dish("Pie", 0, [bake(60, 180)])])
+  meal =
+    dinner(0, [1], [baking("Rolls", 120, 200, at_time(17, 50)), dish("Pie", 0, [bake(60, 180)])])
   var tester = Tester.new(meal, at_time(18, 0), size)
   expect selected_card(tester.press(right)).contains(reason)
   expect tester.press("s").lines().has(" No oven has room at 180°.")

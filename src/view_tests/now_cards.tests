@@ -6,7 +6,7 @@ import ../helpers { at_time, bake, chop, costs_no_more_than, dinner, dish, seven
 import ../meal { Positive, Slot, Step }
 import ../plan { Plan, due_at }
 import ../sample
-import ./scenes { baking, busy_kitchen, followed, overrun_toast }
+import ./scenes { baking, busy_kitchen, overrun_toast }
 import ./tester { Card, Tester, line_with, right, selected_card }
 
 test "a step that's due names a cook who is really free" {
@@ -68,7 +68,8 @@ test "starting whatever the screen says to start now never makes dinner later" {
 }
 
 test "while the kneading runs over, Chloe is given one job" {
-  var tester = followed(sample.dinner(seven), at_time(17, 35))
+  var tester = Tester.new(sample.dinner(seven), at_time(14, 0))
+  tester.follow_plan(until: at_time(17, 35))
   (sauce, peel) = (tester.step("Leek gratin: Make sauce"), tester.step("Roast potatoes: Peel"))
   _ = tester.press_on(tester.step("Leek gratin: Slice leeks"), "d")
   for seconds in [0, 1, 19] {
@@ -88,8 +89,8 @@ test "while the kneading runs over, Chloe is given one job" {
 
 test "two cards don't call for one oven at different heats" {
   dishes = [
-    baking("Rolls", 200, at_time(18, 40), 1),
-    baking("Buns", 190, at_time(18, 40), 2),
+    baking("Rolls", 60, 200, at_time(18, 40)),
+    baking("Buns", 60, 190, at_time(18, 40), oven: 2),
     dish("Meringue", 0, [bake(5, 120)]),
     dish("Potatoes", 0, [bake(5, 220)]),
   ]
@@ -102,7 +103,7 @@ test "two cards don't call for one oven at different heats" {
 
 test "two cards don't call for the last rack" {
   dishes = [
-    baking("Rolls", 180, at_time(18, 20), 1),
+    baking("Rolls", 60, 180, at_time(18, 20)),
     dish("Pie", 0, [bake(30, 180)]),
     dish("Gratin", 0, [bake(30, 180)]),
   ]
@@ -117,7 +118,7 @@ test "two cards don't call for the last rack" {
 
 test "a card that says NOW keeps its rack from a step that's ahead of it in the running order" {
   dishes = [
-    baking("Rolls", 180, at_time(18, 20), 1),
+    baking("Rolls", 60, 180, at_time(18, 20)),
     dish("Pie", 0, [Step { name: "Chill", minutes: 5 }, bake(30, 180)]),
     dish("Gratin", 0, [bake(30, 180)]),
   ]
@@ -185,7 +186,8 @@ fn potatoes_called() -> Tester {
     dish("Meringue", 0, [bake(10, 180)]),
     dish("Chicken", 15, [bake(60, 220)]),
   ]
-  tester = followed(dinner(0, [2, 2], dishes), at_time(18, 20))
+  var tester = Tester.new(dinner(0, [2, 2], dishes), at_time(14, 0))
+  tester.follow_plan(until: at_time(18, 20))
   expect tester.card(0) == Card { is_now: true, detail: "Oven 1 at 220°" }
   tester
 }
@@ -261,7 +263,8 @@ test "a card that says NOW doesn't give way to another that wants its oven at an
     dish("Tart", 0, [bake(10, 160), Step { name: "Cool", minutes: 20 }]),
     dish("Buns", 60, [bake(20, 160)]),
   ]
-  var tester = followed(dinner(0, [2, 1], dishes), at_time(18, 10))
+  var tester = Tester.new(dinner(0, [2, 1], dishes), at_time(14, 0))
+  tester.follow_plan(until: at_time(18, 10))
   called = tester.card(4)
   _ = tester.wait(1)
   expect called.is_now and tester.card(4) == called

@@ -6,7 +6,7 @@ import ../marks
 import ../meal { Course, Positive, Step }
 import ../rules
 import ../wording
-import ./scenes { gratin_behind_tart, rolls, tart_behind_rolls }
+import ./scenes { baking, gratin_behind_tart, tart_behind_rolls }
 import ./tester { Card, Tester, down, escape, left, line_with, right }
 
 const tart_offer = " Oven 1 is busy. Oven 2 makes dinner 50 min late. Press s again to use it."
@@ -60,7 +60,10 @@ test "choosing another step with the mouse withdraws the offer" {
 test "an offer with long numbers is whole at 80 columns" {
   ham = dish("Ham", 99_999, [bake(99_999, 160)])
   ox = dish("Ox", 99_999, [bake(99_999, 220, racks: 2)])
-  var tester = Tester.new(dinner(0, [1, 2], [rolls(99_999, 200), ham, ox]), at_time(18, 0))
+  var tester = Tester.new(
+    dinner(0, [1, 2], [baking("Rolls", 99_999, 200, at_time(17, 50)), ham, ox]),
+    at_time(18, 0),
+  )
   words = tester.press("{right}s").words().list().join(" ")
   expect words.contains(
     "Oven 1 is busy. Oven 2 makes dinner 3332 h 18 min late. Press s again to use it."
@@ -139,7 +142,7 @@ fn Tester.start_chosen(edit self, pause_seconds: Int) -> Bool {
 
 test "the second press takes the oven that was offered, though the plan has since found another" {
   dishes = [
-    rolls(60, 250),
+    baking("Rolls", 60, 250, at_time(17, 50)),
     dish("Ham", 10, [bake(20, 190, racks: 2)]),
     dish("Flan", 60, [bake(50, 160)]),
     dish("Toast", 10, [Step { ..bake(10, 190), hands: 1 }]),
@@ -155,7 +158,11 @@ test "the second press takes the oven that was offered, though the plan has sinc
 
 test "a step that isn't due is asked about, even if the oven could be spared at its planned time" {
   ham = dish("Ham", 60, [Step { ..bake(50, 220, racks: 2), hands: 1 }, chop(10)])
-  meal = dinner(1, [1, 2], [rolls(0, 250), ham, dish("Flan", 60, [bake(10, 160), chop(10)])])
+  meal = dinner(
+    1,
+    [1, 2],
+    [baking("Rolls", 0, 250, at_time(17, 50)), ham, dish("Flan", 60, [bake(10, 160), chop(10)])],
+  )
   var tester = Tester.new(meal, at_time(18, 0))
   _ = tester.wait(2)
   tester.app.selected = 3

@@ -1,39 +1,28 @@
 // Meals and moments of service that several subjects' tests start from.
 import random
-import ../helpers { at_time, bake, chop, dinner, dish, in_courses, seven }
+import ../app { App }
+import ../helpers { at_time, bake, dinner, dish, in_courses, seven }
 import ../meal { Count, Dish, Meal, Positive, Slot, Step, Time }
-import ../plan { due_at }
 import ../sample
 import ./tester { Tester, right, selected_card }
 
-pub fn pie() -> Meal { dinner(1, [1], [dish("Pie", 0, [chop(10), bake(30, 180)])]) }
-
-// They went into the first oven at 17:50 for ten minutes, and haven't been marked done.
-pub fn rolls(wait_minutes: Count, degrees: Positive) -> Dish {
-  slot = Slot { start: at_time(17, 50), end: at_time(18, 0), oven: 0 }
-  dish("Rolls", wait_minutes, [Step { ..bake(10, degrees), progress: :underway(slot) }])
-}
-
-// A dish that went into this oven, counting from one, for ten minutes.
-pub fn baking(name: Str, degrees: Positive, start: Time, oven: Int) -> Dish {
+// A ten-minute dish that went into this oven, counting from one, and hasn't been marked done.
+pub fn baking(
+  name: Str,
+  wait_minutes: Count,
+  degrees: Positive,
+  start: Time,
+  oven: Int = 1,
+) -> Dish {
   slot = Slot { start, end: start + 600, oven: Size(oven - 1) }
-  dish(name, 60, [Step { ..bake(10, degrees), progress: :underway(slot) }])
+  dish(name, wait_minutes, [Step { ..bake(10, degrees), progress: :underway(slot) }])
 }
 
-// Opens a meal at 14:00, and makes each mark that falls due before this time, finishes first.
-pub fn followed(meal: Meal, until: Time) -> Tester {
-  var tester = Tester.new(meal, at_time(14, 0))
-  while tester.app.plan.agenda().first() is some(at) {
-    (booking, marks_made) = (tester.app.plan.bookings[at], tester.app.changes.size)
-    due = due_at(booking) else panic("it's on the agenda")
-    if due >= until { break }
-    _ = tester.wait_until(due)
-    _ = tester.press_on(at, if booking.task.step.has_started() { "d" } else { "s" })
-    expect tester.app.changes.size == marks_made + 1
-  }
-
-  _ = tester.wait_until(until)
-  tester
+// A meal that's opened at this time, after this many marks that were just on time.
+pub fn in_service(meal: Meal, opened: Time, presses: Int) -> App {
+  var tester = Tester.new(meal, opened)
+  tester.follow_plan(presses)
+  tester.app
 }
 
 // The buns are due in the first oven at 18:05, but the toast is still in it.
@@ -51,7 +40,10 @@ pub fn overrun_toast(other_dishes: List<Dish>) -> Tester {
 pub fn tart_behind_rolls() -> Tester {
   tart = dish("Tart", 0, [bake(50, 160), Step { name: "Cool", minutes: 10 }])
   roast = dish("Roast", 0, [bake(59, 220, racks: 2)])
-  var tester = Tester.new(dinner(0, [1, 2], [rolls(120, 200), tart, roast]), at_time(18, 0))
+  var tester = Tester.new(
+    dinner(0, [1, 2], [baking("Rolls", 120, 200, at_time(17, 50)), tart, roast]),
+    at_time(18, 0),
+  )
   _ = tester.wait(2)
   card = selected_card(tester.press(right))
   expect card.contains("B Tart") and card.contains("Oven 1 isn't free.")
@@ -60,7 +52,8 @@ pub fn tart_behind_rolls() -> Tester {
 
 // It's 18:00:10 in the sample. The gratin is chosen, and is due in Oven 2, where the tart still is.
 pub fn gratin_behind_tart() -> Tester {
-  var tester = followed(sample.dinner(seven), at_time(18, 0))
+  var tester = Tester.new(sample.dinner(seven), at_time(14, 0))
+  tester.follow_plan(until: at_time(18, 0))
   _ = tester.wait(10)
   tester.app.selected = tester.step("Leek gratin: Bake")
   expect tester.started_in(tester.step("Apple tart: Bake")) == 2

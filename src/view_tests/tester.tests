@@ -135,6 +135,29 @@ pub fn Tester.could_hold(self, oven: Size, steps: [Size]) -> Bool {
     and heats.all(heat => heat.degrees == heats[0].degrees)
 }
 
+// Makes the marks that the plan asks for, each `delay` seconds after it's due. It stops after this
+// many, at the time `until` or when everything is done.
+pub fn Tester.follow_plan(
+  edit self,
+  presses: Int = Int.max_value(),
+  until: Time? = none,
+  delay: Int = 0,
+) {
+  for _ in 0..presses {
+    at = @app.plan.agenda().first() else break
+    expect @app.selected == at
+
+    (booking, marks_made) = (@app.plan.bookings[at], @app.changes.size)
+    due = due_at(booking) else panic("it's on the agenda")
+    if until is some(time) and due >= time { break }
+    _ = @wait_until(max(due + delay, @clock))
+    _ = @press_on(at, if booking.task.step.has_started() { "d" } else { "s" })
+    expect @app.changes.size == marks_made + 1
+  }
+
+  if until is some(time) { _ = @wait_until(time) }
+}
+
 pub type Turn = waited | pressed(at: Size, key: Char)
 
 // Cooks are slow to obey, let steps run over, and now and then do something out of turn.
