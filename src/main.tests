@@ -53,6 +53,15 @@ test "a new folder starts with the sample, or with nothing" with scenarios {
   })
 }
 
+test "a new meal is served at the first seven o'clock that's at least three hours away"
+    with scenarios {
+  (opened, serve_at) = each((at_time(15, 59, 58), seven), (at_time(16, 0, 2), seven + 86_400))
+  on_machine(() => {
+    move_clock(Moment.from_seconds(opened) - Clock.now())
+    expect quit(open("", "On time for 19:00.")) == 0 and saved_meal().serve_at == serve_at
+  })
+}
+
 test "a service resumes after any interruption, and its timers have kept running" with scenarios {
   interruption = each(0..5)
   on_machine(() => {

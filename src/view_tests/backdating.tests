@@ -1,16 +1,10 @@
 // Recording a start or a finish afterwards, with `S` and `D`.
 import random
 import ../helpers { at_time, bake, chop, dinner, dish, seven, shows_figures, start_times }
-import ../meal { Booking, Course, Dish, Kitchen, Meal, Slot, Step }
+import ../meal { Booking, Course, Dish, Slot, Step }
 import ../sample
+import ./scenes { roast, with_ana }
 import ./tester { Tester, clear, down, escape, line_with, right }
-
-// The kitchen has Ana, and one oven with one rack.
-fn with_ana(take dishes: List<Dish>) -> Meal {
-  Meal { serve_at: seven, kitchen: Kitchen { cooks: ["Ana"], ovens: [1] }, dishes }
-}
-
-fn roast() -> Step { Step { ..bake(60, 180), name: "Roast" } }
 
 // The sear was started at 17:45, and it's 18:10.
 fn overrun_sear() -> Tester {
@@ -113,6 +107,19 @@ test "a step whose time had run out when its start was recorded is running over"
   expect tester.progress(0) == :underway(Slot { start: at_time(18, 25), end: at_time(18, 45) })
   expect tester.press("D5\r").contains("Everything is ready for 19:00.")
   expect tester.progress(0) == :done(Slot { start: at_time(18, 25), end: at_time(18, 45) })
+}
+
+test "a box only has the fields that its step and its mark need" {
+  rice = dish("Rice", 30, [Step { name: "Simmer", minutes: 20 }])
+  var tester = Tester.new(with_ana([rice]), at_time(18, 50))
+  start_box = tester.press("S")
+  expect start_box.contains("│ › Minutes ago") and start_box.contains("│   Done")
+  expect not start_box.contains("│   Oven") and start_box.contains("tab moves on")
+  expect tester.press("25\t5\r").contains("Everything is ready for 19:00.")
+
+  finish_box = tester.press("u" + "S25\r" + "D")
+  expect finish_box.contains("│ › Minutes ago") and not finish_box.contains("│   Done")
+  expect not finish_box.contains("│   Oven") and not finish_box.contains("tab")
 }
 
 test "only a whole number of minutes from 1 to 999 is taken, and Esc marks nothing" {

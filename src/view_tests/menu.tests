@@ -1,5 +1,5 @@
 // The Menu screen, and editing dishes, steps and the serving time.
-import ../helpers { at_time, bake, dinner, dish, pie, seven }
+import ../helpers { at_time, bake, dinner, dish, pie, seven, start_times }
 import ../meal { Meal, Step }
 import ../sample
 import ../screens/palette
@@ -65,6 +65,18 @@ test "a step that has started can't be moved, passed or removed until the marks 
   expect tester.app.plan.meal == pie()
 }
 
+test "a key that doesn't suit the chosen line says so, and leaves nothing to undo" {
+  var tester = Tester.new(pie(), at_time(14, 0))
+  expect tester.on_menu(:serving, "]").lines().has(" Only a dish or a step can be moved.")
+  expect tester.on_menu(:kitchen, "x")
+    .lines()
+    .has(" Only a course, a dish or a step can be removed.")
+  expect tester.on_menu(:course(0), "a")
+    .lines()
+    .has(" Choose a dish first, or press n for a new one.")
+  expect tester.press("u").lines().has(" There's nothing to undo.")
+}
+
 test "a dish is entered from nothing, and planned" {
   var tester = Tester.new(dinner(1, [1], []), at_time(14, 0))
   _ = tester.press("3nPie\t{clear}0\r" + "aChop\t10\r" + "aBake\t30\t{clear}0\t180\r")
@@ -110,4 +122,18 @@ test "moving dinner from tomorrow to today cancels a put-off, and one undo bring
   expect not tester.press("t{clear}19:01\r").contains("cancelled")
   expect tester.app.plan.meal == Meal { ..put_off, serve_at: tomorrow + 60 }
   expect tester.app.plan.bookings[0].slot.start == tomorrow - 30 * 60
+}
+
+test "an earlier serving time says how many put-offs it cancels, and one undo brings them all back" {
+  dishes = [dish("Pie", 0, [bake(30, 180)]), dish("Gratin", 0, [bake(30, 180)])]
+  var tester = Tester.new(dinner(0, [2], dishes), at_time(14, 0))
+  for at in 0..2 { _ = tester.press_on(at, "l") }
+  put_off = tester.app.plan.meal
+  expect put_off.count_put_offs() == 2 and put_off.serve_at == seven
+
+  screen = tester.press("t{clear}18:45\r")
+  expect screen.lines().has(" Serving time is saved. 2 put-offs are cancelled.")
+  expect start_times(tester.app.plan) == "18:15 18:15"
+  expect tester.press("u").contains("Dinner will be 10 min late")
+    and tester.app.plan.meal == put_off
 }

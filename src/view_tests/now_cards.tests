@@ -7,7 +7,7 @@ import ../meal { Positive, Slot, Step }
 import ../plan { Plan, due_at }
 import ../sample
 import ./scenes { baking, busy_kitchen, overrun_toast }
-import ./tester { Card, Tester, line_with, right, selected_card }
+import ./tester { Card, Tester, clear, line_with, right, selected_card, to_oven }
 
 test "a step that's due names a cook who is really free" {
   dishes = [dish("Slaw", 0, [chop(10), chop(10)]), dish("Eggs", 0, [chop(10)])]
@@ -231,6 +231,23 @@ test "a start that leaves the potatoes no room frees them to take the other oven
   expect tester.started_in(1) == 1 and tester.card(0).detail == "Oven 2 at 220°"
 }
 
+test "if a start leaves room for one of two NOW cards, the first in the running order keeps it" {
+  dishes = [
+    dish("Pie", 0, [bake(30, 180)]),
+    dish("Gratin", 0, [bake(30, 180)]),
+    dish("Buns", 0, [bake(10, 180)]),
+  ]
+  var tester = Tester.new(dinner(0, [2, 1], dishes), at_time(18, 29))
+  _ = tester.wait_until(at_time(18, 30))
+  in_first_oven = Card { is_now: true, detail: "Oven 1 at 180°" }
+  expect tester.card(0) == in_first_oven and tester.card(1) == in_first_oven
+
+  screen = tester.press_on(2, "S1{to_oven}{clear}1\r")
+  expect tester.started_in(2) == 1 and screen.contains("On time for 19:00.")
+  expect tester.card(0) == in_first_oven
+  expect tester.card(1) == Card { is_now: true, detail: "Oven 2 at 180°" }
+}
+
 test "a step keeps the oven that it was called into, until it's put off or a start leaves no room" {
   set_time_limit(120s)
   var rng = random.new(each(0..20)), tester = busy_kitchen(edit rng), called = Map<Size, Size>()
@@ -269,6 +286,15 @@ test "a card that says NOW doesn't give way to another that wants its oven at an
   _ = tester.wait(1)
   expect called.is_now and tester.card(4) == called
   expect not (tester.card(0).is_now and tester.card(0).oven() == called.oven())
+}
+
+test "a card that's ignored goes on saying NOW, though that makes dinner late" {
+  var tester = Tester.new(sample.dinner(seven), at_time(14, 0))
+  sear = tester.step("Roast beef: Season and sear")
+  _ = tester.wait_until(at_time(16, 33))
+  expect tester.card(sear) == Card { is_now: true, detail: "Ana" }
+  expect tester.wait_until(at_time(16, 43)).contains("Dinner will be 3 min late")
+  expect tester.card(sear) == Card { is_now: true, detail: "Ana" }
 }
 
 test "a card that says NOW doesn't change as time passes, or as the cards are obeyed" {

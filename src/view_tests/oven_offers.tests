@@ -94,6 +94,25 @@ test "s asks before it takes another oven, even one that costs no time" {
   expect tester.started_in(gratin) == if is_accepted { 1 } else { 2 }
 }
 
+test "the oven that's offered isn't one that a NOW card needs" {
+  dishes = [
+    baking("Rolls", 60, 200, at_time(18, 20)),
+    dish("Tart", 0, [bake(30, 160)]),
+    dish("Pie", 0, [bake(30, 180, racks: 2)]),
+    dish("Flan", 0, [bake(25, 220, racks: 3)]),
+  ]
+  var tester = Tester.new(dinner(0, [1, 2, 3], dishes), at_time(18, 29))
+  unmarked = tester.app.plan.meal
+  _ = tester.wait_until(at_time(18, 30, 10))
+  expect tester.card(2) == Card { is_now: true, detail: "Oven 2 at 180°" }
+  expect tester.card(1) == Card { is_now: false, detail: "Oven 1 isn't free." }
+
+  offer = " Oven 1 is busy. Oven 3 makes dinner 26 min late. Press s again to use it."
+  expect tester.press_on(1, "s").lines().has(offer) and tester.app.plan.meal == unmarked
+  _ = tester.press("s")
+  expect tester.started_in(1) == 3
+}
+
 // The oven that the screen gives for the chosen step.
 fn Tester.shown_oven(edit self) -> Size? {
   if @app.screen is :countdown { return @card(@app.selected).oven() }

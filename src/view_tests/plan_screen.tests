@@ -1,7 +1,8 @@
 // The Plan screen's lanes.
 import ../helpers { at_time, chop, dinner, dish, seven, three_bakes }
-import ../meal { Course }
+import ../meal { Course, Step }
 import ../sample
+import ./scenes { roast, with_ana }
 import ./tester { Tester, down, end_key, line_with }
 
 test "the plan has a lane for every oven and cook" {
@@ -12,6 +13,23 @@ test "the plan has a lane for every oven and cook" {
   }
 
   expect screen.contains("On time for 19:00.") and screen.contains("A 180° Roast")
+}
+
+// The titles of the lanes in Ana's kitchen, from the top.
+fn lane_titles(screen: Str) -> List<Text> {
+  titles: List<Text> = ["Ana", "Oven 1", "Standing"]
+  screen.lines().filter_map(line => titles.first_where(title => line.starts_with(" {title} ")))
+}
+
+test "a step that needs no cook or oven is in a last lane, which goes when it does" {
+  beef = dish("Beef", 0, [roast(), Step { name: "Rest", minutes: 15 }])
+  var tester = Tester.new(with_ana([beef]), at_time(14, 0))
+  screen = tester.press("")
+  expect lane_titles(screen) == ["Oven 1", "Ana", "Standing"]
+  expect line_with(screen, "A Rest").starts_with(" Standing ")
+
+  _ = tester.on_menu(:step(0, 1), "x")
+  expect lane_titles(tester.press("1")) == ["Oven 1", "Ana"]
 }
 
 test "a block's length is its step's share of the time in view" {

@@ -2,9 +2,16 @@
 import random
 import ../app { App }
 import ../helpers { at_time, bake, dinner, dish, in_courses, seven }
-import ../meal { Count, Dish, Meal, Positive, Slot, Step, Time }
+import ../meal { Count, Dish, Kitchen, Meal, Positive, Slot, Step, Time }
 import ../sample
 import ./tester { Tester, right, selected_card }
+
+// The kitchen has Ana, and one oven with one rack.
+pub fn with_ana(take dishes: List<Dish>) -> Meal {
+  Meal { serve_at: seven, kitchen: Kitchen { cooks: ["Ana"], ovens: [1] }, dishes }
+}
+
+pub fn roast() -> Step { Step { ..bake(60, 180), name: "Roast" } }
 
 // A ten-minute dish that went into this oven, counting from one, and hasn't been marked done.
 pub fn baking(
