@@ -2,15 +2,71 @@
 // moment, but that still has its cooks and oven, so the steps that are due may compete for the
 // rest.
 import ./marks
-import ./meal { Booking, Kitchen, Slot, Time }
+import ./meal { Booking, Kitchen, Slot, Task, Time }
 import ./rules
 
 // A step whose card says NOW. `at` is a position in the plan's bookings, and `job` has the cooks
 // and the oven on the card.
 pub data Call { at: Size, job: Booking }
 
-pub fn underway(bookings: [Booking]) -> List<Booking> {
+// The cards that say NOW, and the steps that keep their ovens because their cards have said it. A
+// step may be pushed back, and so lose its card, and still keep its oven.
+pub data Calls { cards: List<Call> = [], kept: List<Size> = [] }
+
+// The cooks and oven on a step's card, if that says NOW.
+pub fn Calls.job_for(self, at: Size) -> Booking? { @cards.first_where(call => call.at == at)?.job }
+
+fn underway(bookings: [Booking]) -> List<Booking> {
   bookings.filter(booking => booking.task.step.progress is :underway(_))
+}
+
+// The jobs on the other steps' cards.
+fn Calls.rivals_of(self, at: Size) -> List<Booking> {
+  @cards.filter(call => call.at != at).map(call => call.job)
+}
+
+// All that a step would have to begin beside, if the other cards were obeyed.
+fn Calls.taken_from(self, bookings: [Booking], at: Size) -> List<Booking> {
+  underway(bookings) + @rivals_of(at)
+}
+
+pub fn Calls.leave_too_few_cooks(self, kitchen: Kitchen, bookings: [Booking], at: Size) -> Bool {
+  taken = @taken_from(bookings, at).sum(job => job.slot.cooks.size)
+  taken + bookings[at].task.step.hands > kitchen.cooks.size
+}
+
+// A step's booking, with its cooks in order of preference: those on its card, or else the planned
+// ones and then those who are on no card.
+pub fn Calls.wanted_by(self, kitchen: Kitchen, bookings: [Booking], at: Size) -> Booking {
+  claim result.task == bookings[at].task and result.slot.start == bookings[at].slot.start
+
+  var wanted = copy bookings[at]
+  if @job_for(at) is some(job) {
+    wanted.slot.cooks = job.slot.cooks
+  } else {
+    called = @rivals_of(at).flat_map(job => job.slot.cooks)
+    for cook in 0..kitchen.cooks.size {
+      if not called.has(Size(cook)) { wanted.slot.cooks.push_unique(cook) }
+    }
+  }
+
+  wanted
+}
+
+// An oven that has room for a step now. That's this one if it can be, or else one where the step
+// wouldn't crowd out a card that says NOW.
+pub fn Calls.oven_with_room(
+  self,
+  kitchen: Kitchen,
+  bookings: [Booking],
+  at: Size,
+  preferred: Size?,
+) -> Size? {
+  heat = try bookings[at].task.step.heat
+  (busy, taken) = (underway(bookings), @taken_from(bookings, at))
+  ovens = marks.ovens_by_preference(kitchen, bookings[at].slot.oven)
+    .filter(oven => marks.has_room(kitchen, busy, heat, oven))
+  ovens.min_by(oven => (oven != preferred, not marks.has_room(kitchen, taken, heat, oven)))
 }
 
 // Each call is for a different step that's due, and they could all begin beside what's underway.
@@ -51,19 +107,24 @@ pub spec fn are_moved_for(
     }
 }
 
-// `order` is the running order, `earlier` has the calls that the cards were making, and the steps
-// in `kept` can't change ovens. Another may be called into an oven that's spare, so this also
-// returns the bookings with that done.
-pub fn choose(
+// The cards that say NOW next, given that these were saying it. `order` is the running order. A
+// step that isn't kept may be called into an oven that's spare, so this also returns the bookings
+// with that done.
+pub fn Calls.choose(
+  self,
   kitchen: Kitchen,
   bookings: [Booking],
   order: [Size],
-  earlier: [Call],
-  kept: [Size],
   now: Time,
-) -> (List<Call>, List<Booking>) {
-  claim can_be_obeyed(kitchen, bookings, result.0, now)
-  claim are_moved_for(bookings, result.1, result.0, kept)
+) -> (Calls, List<Booking>) {
+  claim can_be_obeyed(kitchen, bookings, result.0.cards, now)
+  claim are_moved_for(bookings, result.1, result.0.cards, @kept)
+  claim (every at in @kept { result.0.kept.has(at) })
+    and every call in result.0.cards { result.0.kept.has(call.at) }
+  claim every at in result.0.kept {
+    @kept.has(at) or any call in result.0.cards { call.at == at }
+  }
+
   claim if rules.keeps_the_kitchen_safe(kitchen, bookings) {
     rules.keeps_the_kitchen_safe(kitchen, result.1)
   }
@@ -89,12 +150,12 @@ pub fn choose(
     for at in ready {
       invariant can_be_obeyed(kitchen, bookings, calls, now)
       invariant busy == underway(bookings) + calls.map(call => call.job)
-      invariant are_moved_for(bookings, moved, calls, kept)
+      invariant are_moved_for(bookings, moved, calls, @kept)
       invariant if rules.keeps_the_kitchen_safe(kitchen, bookings) {
         rules.keeps_the_kitchen_safe(kitchen, moved)
       }
 
-      was = earlier.first_where(call => call.at == at)
+      was = @cards.first_where(call => call.at == at)
       if (was is none and not is_for_any) or calls.any(call => call.at == at) { continue }
 
       var wanted = copy bookings[at]
@@ -103,7 +164,7 @@ pub fn choose(
       if job.slot != wanted.slot and not may_take_others { continue }
 
       if job.slot.oven != wanted.slot.oven
-          and (kept.has(at) or not try_to_move(kitchen, edit moved, at, job.slot.oven)) {
+          and (@kept.has(at) or not try_to_move(kitchen, edit moved, at, job.slot.oven)) {
         continue
       }
 
@@ -113,7 +174,9 @@ pub fn choose(
     }
   }
 
-  (calls, moved)
+  var kept = copy @kept
+  for call in calls { kept.push_unique(call.at) }
+  (Calls { cards: calls, kept }, moved)
 }
 
 // The step with the cooks and oven that it wants, or with others if those are busy.
@@ -148,15 +211,28 @@ fn try_to_move(kitchen: Kitchen, edit bookings: List<Booking>, at: Size, oven: S
   false
 }
 
-// Those of the `kept` steps that a start leaves no room for. If there's room for only some of the
+// Lets a step that has been marked take any oven again, and so too those that its start leaves no
+// room for. `marked` is the step as it now stands, and `bookings` are from before the mark.
+pub fn Calls.release(edit self, kitchen: Kitchen, bookings: [Booking], at: Size, marked: Task) {
+  claim every other in @kept { other != at and (old @kept).has(other) }
+  claim every other in old @kept {
+    other == at
+      or @kept.has(other)
+      or (not bookings[at].task.step.has_started()
+        and marked.step.progress is :underway(slot)
+        and bookings.get(other)?.slot.oven == slot.oven)
+  }
+
+  @kept.retain(other => other != at)
+  if not bookings[at].task.step.has_started() and marked.step.progress is :underway(slot) {
+    crowded = @crowded_out(kitchen, bookings, Booking { task: marked, slot })
+    @kept.retain(other => not crowded.has(other))
+  }
+}
+
+// Those of the kept steps that a start leaves no room for. If there's room for only some of the
 // cards that say NOW, the first in the running order have it.
-pub fn crowded_out(
-  kitchen: Kitchen,
-  bookings: [Booking],
-  calls: [Call],
-  kept: [Size],
-  started: Booking,
-) -> List<Size> {
+fn Calls.crowded_out(self, kitchen: Kitchen, bookings: [Booking], started: Booking) -> List<Size> {
   claim every at in result {
     at < bookings.size
       and started.slot.oven is not none
@@ -166,9 +242,9 @@ pub fn crowded_out(
   oven = started.slot.oven else return []
   busy = underway(bookings) + [started]
   var crowded = List<Size>(), taken = copy busy
-  for at in kept.filter(each => bookings[each].slot.oven == oven).sorted() {
+  for at in @kept.filter(each => bookings[each].slot.oven == oven).sorted() {
     heat = bookings[at].task.step.heat else panic("it has an oven")
-    is_called = calls.any(call => call.at == at)
+    is_called = @cards.any(call => call.at == at)
     if not marks.has_room(kitchen, if is_called { taken[..] } else { busy[..] }, heat, oven) {
       crowded.push(at)
     } else if is_called {

@@ -2,7 +2,7 @@
 // before anything else sees it.
 part proofs/plan
 
-import ./calls { Call }
+import ./calls { Calls }
 import ./loads
 import ./marks { Details, Mark }
 import ./meal {
@@ -28,8 +28,7 @@ pub type Plan {
   pub readonly bookings: List<Booking>,    // These are in the menu's order.
   pub readonly running_order: List<Size>,  // The positions of the bookings, by when they start.
   pub readonly holdups: List<Holdup>,      // These explain one course.
-  pub readonly calls: List<Call> = [],     // The cards that say NOW, as of `call_steps`.
-  pub readonly kept: List<Size> = [],      // The steps that have been called, and keep their ovens.
+  pub readonly calls: Calls,               // The cards that say NOW, as of `call_steps`.
   cushions: List<Bool>,
   cost: Cost,
 }
@@ -68,7 +67,7 @@ pub type Plan {
     @cost.late_seconds[course] == time - @meal.asked_at(course)
   }
   claim every method { rules.keeps_what_has_started(old @meal, @meal) }
-  claim every at in @kept {
+  claim every at in @calls.kept {
     at < @bookings.size and not @bookings[at].task.step.has_started()
   }
   claim every pub method except [mark, forget_calls] { @keeps_ovens_of(old self) }
@@ -121,12 +120,18 @@ pub fn Plan.schedule(self, as_of: Time) -> Schedule {
   Schedule { as_of, serve_at: @serve_times[0], dishes, served_at }
 }
 
-fn build(problem: Problem, strategy: Strategy, layout: Layout, previous: [Booking]) -> Plan {
-  proved require is_tight(problem, layout)
+fn build(
+  problem: Problem,
+  strategy: Strategy,
+  layout: Layout,
+  previous: [Booking],
+  called: Calls = Calls {},
+) -> Plan {
+  proved require is_tight(problem, layout) and are_unstarted(problem, called.kept)
 
   // The planner always passes the check, which stays as a second line of defense.
   claim broke_a_rule never called
-  claim result.meal == problem.meal and result.made_at == problem.now
+  claim result.meal == problem.meal and result.made_at == problem.now and result.calls == called
   claim result.bookings.map(booking => booking.task) == problem.tasks
   claim crew.follows_layout(problem, layout, result.bookings)
   claim result.serve_times == layout.serve_times and result.cost == search.cost_of(problem, layout)
@@ -152,8 +157,15 @@ fn build(problem: Problem, strategy: Strategy, layout: Layout, previous: [Bookin
     running_order: by_start(bookings),
     bookings,
     holdups,
+    calls: copy called,
     cushions: copy strategy.cushions,
     cost: search.cost_of(problem, layout),
+  }
+}
+
+spec fn are_unstarted(problem: Problem, steps: [Size]) -> Bool {
+  every at in steps {
+    at < problem.tasks.size and not problem.tasks[at].step.has_started()
   }
 }
 
@@ -303,16 +315,10 @@ pub fn Plan.mark(edit self, at: Size, mark: Mark, clock: Time, details: Details 
 
   now = marks.present(@meal, clock)
   var marked = copy @meal
-  marks.apply(edit marked, @wanted_by(at), mark, now, details)
+  marks.apply(edit marked, @calls.wanted_by(@meal.kitchen, @bookings, at), mark, now, details)
   marks.check_consistent(marked)  // Otherwise it could be saved and never read back.
   problem = Problem.new(marked, now)
-  @kept.retain(other => other != at)
-  task = problem.tasks[at]
-  if mark is :started and task.step.progress is :underway(slot) {
-    crowded = calls.crowded_out(@meal.kitchen, @bookings, @calls, @kept, Booking { task, slot })
-    @kept.retain(other => not crowded.has(other))
-  }
-
+  @calls.release(@meal.kitchen, @bookings, at, problem.tasks[at])
   proof marks_keep_the_steps(self, problem)
 
   spec place = soundness.marked_place(problem.tasks[at].step, now)
@@ -325,56 +331,27 @@ pub fn Plan.mark(edit self, at: Size, mark: Mark, clock: Time, details: Details 
   self = @replanned(problem, only_searches_if_worse: false)
 }
 
-// A step's booking, with its cooks in order of preference: those on its card, and then those who
-// are on no card that says NOW.
-fn Plan.wanted_by(self, at: Size) -> Booking {
-  claim result.task == @bookings[at].task and result.slot.start == @bookings[at].slot.start
-
-  var wanted = copy @bookings[at]
-  if @call_for(at) is some(job) {
-    wanted.slot.cooks = job.slot.cooks
-  } else {
-    called = @calls.flat_map(call => call.job.slot.cooks)
-    for cook in 0..@meal.kitchen.cooks.size {
-      if not called.has(Size(cook)) { wanted.slot.cooks.push_unique(cook) }
-    }
-  }
-
-  wanted
-}
-
-// An oven that has room for a step now. That's this one if it can be, or else one where the step
-// wouldn't crowd out a card that says NOW.
-pub fn Plan.oven_with_room(self, at: Size, preferred: Size?) -> Size? {
-  heat = try @bookings[at].task.step.heat
-  busy = calls.underway(@bookings)
-  ovens = marks.ovens_by_preference(@meal.kitchen, @bookings[at].slot.oven)
-    .filter(oven => marks.has_room(@meal.kitchen, busy, heat, oven))
-  taken = busy + @calls.filter(call => call.at != at).map(call => call.job)
-  ovens.min_by(oven => (oven != preferred, not marks.has_room(@meal.kitchen, taken, heat, oven)))
-}
-
 // The cards that say NOW can all be obeyed together, and each gives the oven that its step keeps.
 pub spec fn Plan.can_be_obeyed(self, now: Time) -> Bool {
   opaque
 
-  calls.can_be_obeyed(@meal.kitchen, @bookings, @calls, now) and every call in @calls {
-    @kept.has(call.at) and @bookings[call.at].slot.oven == call.job.slot.oven
+  calls.can_be_obeyed(@meal.kitchen, @bookings, @calls.cards, now) and every call in @calls.cards {
+    @calls.kept.has(call.at) and @bookings[call.at].slot.oven == call.job.slot.oven
   }
 }
 
 pub spec fn Plan.keeps_oven_of(self, before: Plan, at: Size) -> Bool {
-  @kept.has(at) and @bookings.get(at)?.slot.oven == before.bookings.get(at)?.slot.oven
+  @calls.kept.has(at) and @bookings.get(at)?.slot.oven == before.bookings.get(at)?.slot.oven
 }
 
 // Each step that had been called still keeps the same oven.
 pub spec fn Plan.keeps_ovens_of(self, before: Plan) -> Bool {
-  every at in before.kept { @keeps_oven_of(before, at) }
+  every at in before.calls.kept { @keeps_oven_of(before, at) }
 }
 
 // The same after a mark, but for the step that's marked and those in the oven that it's started in.
 pub spec fn Plan.keeps_other_ovens_of(self, before: Plan, marked: Size, mark: Mark) -> Bool {
-  every at in before.kept {
+  every at in before.calls.kept {
     at == marked
       or @keeps_oven_of(before, at)
       or (mark is :started
@@ -393,8 +370,7 @@ pub fn Plan.call_steps(edit self, now: Time) {
   loop {
     invariant @is_up_to_date(now) and @is_as_good_as(old self) and @keeps_ovens_of(old self)
 
-    (chosen, moved) = calls.choose(@meal.kitchen, @bookings, @running_order, @calls, @kept, now)
-    for call in chosen { @kept.push_unique(call.at) }
+    (chosen, moved) = @calls.choose(@meal.kitchen, @bookings, @running_order, now)
     @calls = chosen
     if moved == @bookings { return }
     self = @in_ovens_of(moved, now)
@@ -417,7 +393,7 @@ pub spec fn Plan.is_as_good_as(self, before: Plan) -> Bool {
 fn Plan.in_ovens_of(self, moved: [Booking], now: Time) -> Plan {
   proved require @is_up_to_date(now) and @made_at <= now and @differs_only_in_ovens(moved)
   proved require rules.keeps_the_kitchen_safe(@meal.kitchen, moved)
-  claim result.is_up_to_date(now) and result.is_as_good_as(self) and result.kept == @kept
+  claim result.is_up_to_date(now) and result.is_as_good_as(self) and result.calls == @calls
   claim every at, booking in moved { result.bookings[at].slot.oven == booking.slot.oven }
 
   problem = Problem.new(@meal, now)
@@ -431,22 +407,11 @@ fn Plan.in_ovens_of(self, moved: [Booking], now: Time) -> Plan {
   layout = hasten(problem, nudged)
   prove search.total_overwait(problem, layout, problem.tasks.size)
     <= search.total_overwait(problem, unhastened, problem.tasks.size)
-  var next = build(problem, strategy, layout, moved)
-  (next.calls, next.kept) = (copy @calls, copy @kept)
-  next
+  build(problem, strategy, layout, moved, @calls)
 }
 
 // Lets the steps that have been called take any oven again.
-pub fn Plan.forget_calls(edit self) { (@calls, @kept) = ([], []) }
-
-// The cooks and oven on a step's card, if that says NOW.
-pub fn Plan.call_for(self, at: Size) -> Booking? { @calls.first_where(call => call.at == at)?.job }
-
-// Whether too few cooks are left for a step, beside those that are underway or called.
-pub fn Plan.lacks_cooks_for(self, at: Size) -> Bool {
-  jobs = calls.underway(@bookings) + @calls.map(call => call.job)
-  jobs.sum(job => job.slot.cooks.size) + @bookings[at].task.step.hands > @meal.kitchen.cooks.size
-}
+pub fn Plan.forget_calls(edit self) { @calls = Calls {} }
 
 // Cooks can't follow a plan that keeps being shuffled. So steps are only nudged while that keeps
 // dinner on time, and they keep their order unless another plainly does better. Laying the same
@@ -454,9 +419,7 @@ pub fn Plan.lacks_cooks_for(self, at: Size) -> Bool {
 fn Plan.replanned(self, problem: Problem, only_searches_if_worse: Bool) -> Plan {
   proved require differs_only_in_marks(@meal, problem.meal)
   proved require rules.keeps_what_has_started(@meal, problem.meal)
-  proved require every at in @kept {
-    at < problem.tasks.size and not problem.tasks[at].step.has_started()
-  }
+  proved require are_unstarted(problem, @calls.kept)
 
   claim result.meal == problem.meal and result.made_at == problem.now
   claim result.bookings.map(booking => booking.task) == problem.tasks
@@ -491,7 +454,7 @@ fn Plan.replanned(self, problem: Problem, only_searches_if_worse: Bool) -> Plan 
   if is_late { layout = @carried_on(problem, strategy, layout) }
 
   // A step whose card says NOW may have been begun, so no other is put ahead of it.
-  still_due = @calls.map(call => call.at).filter(at => {
+  still_due = @calls.cards.map(call => call.at).filter(at => {
     not problem.tasks[at].step.has_started() and layout.places[at].start == problem.now
   })
 
@@ -523,8 +486,7 @@ fn Plan.replanned(self, problem: Problem, only_searches_if_worse: Bool) -> Plan 
     }
   }
 
-  var next = build(problem, strategy, layout, @bookings)
-  (next.calls, next.kept) = (copy @calls, copy @kept)
+  next = build(problem, strategy, layout, @bookings, @calls)
   prove every delay: Int {
     if @can_absorb(problem, delay) { next.costs_no_more_than(delay, self) }
   } by {
@@ -625,9 +587,9 @@ fn Plan.as_strategy(self, problem: Problem) -> Strategy {
     }
   }
 
-  claim result.ovens == @bookings.map(booking => booking.slot.oven) and result.kept == @kept
+  claim result.ovens == @bookings.map(booking => booking.slot.oven) and result.kept == @calls.kept
 
-  called = Set.of(@calls.map(call => call.at))
+  called = Set.of(@calls.cards.map(call => call.at))
   order = @running_order
     .filter(at => not problem.tasks[at].step.has_started())
     .sorted_by(at => (@bookings[at].slot.start, not called.has(at)))
@@ -635,7 +597,7 @@ fn Plan.as_strategy(self, problem: Problem) -> Strategy {
     order,
     ovens: @bookings.map(booking => booking.slot.oven),
     cushions: copy @cushions,
-    kept: copy @kept,
+    kept: copy @calls.kept,
   }
 }
 

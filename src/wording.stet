@@ -52,7 +52,10 @@ pub fn wait(plan: Plan, at: Size, now: Time, columns: Size) -> Text {
   booking = plan.bookings[at]
   _ = marks.slot_to_start(plan.meal, booking, now) catch reason { return refusal(reason, columns) }
   oven = booking.slot.oven else return "Waiting for cooks."
-  if not plan.lacks_cooks_for(at) { return "Oven {oven + 1} isn't free." }
+  if not plan.calls.leave_too_few_cooks(plan.meal.kitchen, plan.bookings, at) {
+    return "Oven {oven + 1} isn't free."
+  }
+
   first_that_fits(["Oven {oven + 1}, waiting for cooks."], columns)
     else "Oven {oven + 1}, needs cooks"
 }

@@ -69,7 +69,7 @@ fn draw_card(edit frame: Frame, app: App, at: Size, top: Int, scale: Scale) {
     if seconds_left <= 0 { style = palette.alarm }
   } else if seconds_left > warning_seconds {
     style = Style { color: :cyan }
-  } else if app.plan.call_for(at) is some(job) {
+  } else if app.plan.calls.job_for(at) is some(job) {
     (figures, detail, style) = ("NOW", wording.resources(app.plan.meal, job, width), palette.good)
   } else if seconds_left <= 0 {
     (detail, style) = (wording.wait(app.plan, at, app.now, width), palette.muted)
