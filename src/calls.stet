@@ -89,44 +89,42 @@ pub spec fn is_ready(bookings: [Booking], at: Int, now: Time) -> Bool {
     and (task.position == 0 or bookings.get(at - 1)?.task.step.progress is some(:done(_)))
 }
 
-// Each step that's called has the oven on its card. Nothing else has changed, nor any kept step.
-pub spec fn are_moved_for(
-  bookings: [Booking],
-  moved: [Booking],
-  calls: [Call],
-  kept: [Size],
-) -> Bool {
-  moved.size == bookings.size
-    and (every call in calls {
-      call.at < moved.size and moved[call.at].slot.oven == call.job.slot.oven
-    })
-    and every at, booking in bookings {
-      moved[at] == Booking { ..booking, slot: Slot { ..booking.slot, oven: moved[at].slot.oven } }
-        and (moved[at].slot.oven == booking.slot.oven
-          or (not kept.has(Size(at)) and any call in calls { call.at == at }))
-    }
+// No step that's kept is called into another oven.
+pub spec fn Calls.are_in_kept_ovens(self, bookings: [Booking], cards: [Call]) -> Bool {
+  every call in cards {
+    if @kept.has(call.at) { call.job.slot.oven == bookings.get(call.at)?.slot.oven }
+  }
+}
+
+// The order of precedence. Steps that already say NOW go first. Among them, and then among the
+// rest, one that can have its own cooks and oven goes before any that needs others. Each round
+// takes the steps in the running order.
+table Round           | is_open_to_all: Bool | may_take_others: Bool {
+  called_with_its_own | false                | false
+  called_with_others  | false                | true
+  any_with_its_own    | true                 | false
+  any_with_others     | true                 | true
 }
 
 // The cards that say NOW next, given that these were saying it. `order` is the running order. A
-// step that isn't kept may be called into an oven that's spare, so this also returns the bookings
-// with that done.
+// step that isn't kept may be called into another oven, if that leaves every other step where it
+// is.
 pub fn Calls.choose(
   self,
   kitchen: Kitchen,
   bookings: [Booking],
   order: [Size],
   now: Time,
-) -> (Calls, List<Booking>) {
-  claim can_be_obeyed(kitchen, bookings, result.0.cards, now)
-  claim are_moved_for(bookings, result.1, result.0.cards, @kept)
-  claim (every at in @kept { result.0.kept.has(at) })
-    and every call in result.0.cards { result.0.kept.has(call.at) }
-  claim every at in result.0.kept {
-    @kept.has(at) or any call in result.0.cards { call.at == at }
-  }
+) -> Calls {
+  claim can_be_obeyed(kitchen, bookings, result.cards, now)
+  claim leave_the_plan_safe(kitchen, bookings, result.cards)
+  claim @are_in_kept_ovens(bookings, result.cards)
 
-  claim if rules.keeps_the_kitchen_safe(kitchen, bookings) {
-    rules.keeps_the_kitchen_safe(kitchen, result.1)
+  // Those that are called are kept from now on.
+  claim every at in @kept { result.kept.has(at) }
+  claim every call in result.cards { result.kept.has(call.at) }
+  claim every at in result.kept {
+    @kept.has(at) or any call in result.cards { call.at == at }
   }
 
   ready = order.filter(at => {
@@ -135,48 +133,56 @@ pub fn Calls.choose(
     not task.step.has_started() and slot.start <= now and is_in_turn
   })
 
-  // Those that already say NOW go first. Among them, and then among the rest, a step that can have
-  // its own cooks and oven goes before any that needs others.
-  var calls = List<Call>(), busy = underway(bookings), moved = copy bookings
-  for (is_for_any, may_take_others) in [
-    (false, false),
-    (false, true),
-    (true, false),
-    (true, true),
-  ] {
-    invariant can_be_obeyed(kitchen, bookings, calls, now)
-    invariant busy == underway(bookings) + calls.map(call => call.job)
+  var cards = List<Call>(), busy = underway(bookings)
+  for round in Round.all {
+    invariant can_be_obeyed(kitchen, bookings, cards, now)
+    invariant busy == underway(bookings) + cards.map(call => call.job)
 
     for at in ready {
-      invariant can_be_obeyed(kitchen, bookings, calls, now)
-      invariant busy == underway(bookings) + calls.map(call => call.job)
-      invariant are_moved_for(bookings, moved, calls, @kept)
-      invariant if rules.keeps_the_kitchen_safe(kitchen, bookings) {
-        rules.keeps_the_kitchen_safe(kitchen, moved)
-      }
+      invariant can_be_obeyed(kitchen, bookings, cards, now)
+      invariant busy == underway(bookings) + cards.map(call => call.job)
+      invariant leave_the_plan_safe(kitchen, bookings, cards)
+        and @are_in_kept_ovens(bookings, cards)
 
-      was = @cards.first_where(call => call.at == at)
-      if (was is none and not is_for_any) or calls.any(call => call.at == at) { continue }
-
-      var wanted = copy bookings[at]
-      if was is some(call) { wanted.slot.cooks = call.job.slot.cooks }
-      job = find_room(kitchen, busy, wanted) else continue
-      if job.slot != wanted.slot and not may_take_others { continue }
-
-      if job.slot.oven != wanted.slot.oven
-          and (@kept.has(at) or not try_to_move(kitchen, edit moved, at, job.slot.oven)) {
+      if cards.any(call => call.at == at) { continue }
+      job = @job_in(round, kitchen, busy, bookings[at], at) else continue
+      call = Call { at, job }
+      is_moved = job.slot.oven != bookings[at].slot.oven
+      if is_moved and (@kept.has(at) or not is_oven_spare(kitchen, bookings, cards, call)) {
         continue
       }
 
-      proof rules.one_more_can_begin(kitchen, underway(bookings), calls.map(call => call.job), job)
+      proof rules.one_more_can_begin(kitchen, underway(bookings), cards.map(each => each.job), job)
       busy.push(job)
-      calls.push(Call { at, job })
+      cards.push(call)
     }
   }
 
   var kept = copy @kept
-  for call in calls { kept.push_unique(call.at) }
-  (Calls { cards: calls, kept }, moved)
+  for call in cards { kept.push_unique(call.at) }
+  Calls { cards, kept }
+}
+
+// The cooks and oven that a step can have in this round, beside all that's `busy`.
+fn Calls.job_in(
+  self,
+  round: Round,
+  kitchen: Kitchen,
+  busy: [Booking],
+  planned: Booking,
+  at: Size,
+) -> Booking? {
+  claim if result is some(job) {
+    job.task == planned.task and rules.can_all_begin(kitchen, busy, [job])
+  }
+
+  card = @job_for(at)
+  if card is none and not round.is_open_to_all { return none }
+
+  var wanted = copy planned
+  if card is some(job) { wanted.slot.cooks = job.slot.cooks }
+  job = try find_room(kitchen, busy, wanted)
+  if job.slot == wanted.slot or round.may_take_others { job } else { none }
 }
 
 // The step with the cooks and oven that it wants, or with others if those are busy.
@@ -193,22 +199,50 @@ fn find_room(kitchen: Kitchen, busy: [Booking], wanted: Booking) -> Booking? {
   Booking { task, slot: Slot { ..slot, cooks, oven } }
 }
 
-// Gives a step this oven for its planned time, if that leaves every other where it is.
-fn try_to_move(kitchen: Kitchen, edit bookings: List<Booking>, at: Size, oven: Size?) -> Bool {
-  claim at < bookings.size
-    and if result {
-      was = (old bookings)[at]
-      bookings
-          == (old bookings).with_item_at(at, Booking { ..was, slot: Slot { ..was.slot, oven } })
-        and rules.keeps_the_kitchen_safe(kitchen, bookings)
-    } else {
-      bookings == old bookings
-    }
+// Whether a step can have the oven on its card for its planned time, with no other step moving.
+fn is_oven_spare(kitchen: Kitchen, bookings: [Booking], cards: [Call], call: Call) -> Bool {
+  rules.is_safe(kitchen, in_called_ovens(bookings, cards + [call]))
+}
 
-  planned = replace(edit bookings[at].slot.oven, oven)
-  if rules.is_safe(kitchen, bookings) { return true }
-  bookings[at].slot.oven = planned
-  false
+// The bookings, with each step that's called in the oven on its card.
+pub fn in_called_ovens(bookings: [Booking], cards: [Call]) -> List<Booking> {
+  claim result == moved_for(bookings, cards)
+
+  var moved = copy bookings
+  for count, call in cards {
+    invariant moved == moved_for(bookings, cards[..count])
+
+    moved[call.at].slot.oven = call.job.slot.oven
+  }
+
+  moved
+}
+
+pub spec fn moved_for(bookings: [Booking], cards: [Call]) -> [Booking] {
+  claim result.size == bookings.size and every at, booking in bookings {
+    oven = result[at].slot.oven
+    result[at] == Booking { ..booking, slot: Slot { ..booking.slot, oven } }
+      and if any call in cards { call.at == at } {
+        any call in cards { call.at == at and call.job.slot.oven == oven }
+      } else {
+        oven == booking.slot.oven
+      }
+  }
+
+  last = cards.last() else return bookings
+  moved = moved_for(bookings, cards[..cards.size - 1])
+  was = moved.get(last.at) else return moved
+  moved.with_item_at(last.at, Booking {
+    ..was,
+    slot: Slot { ..was.slot, oven: last.job.slot.oven },
+  })
+}
+
+// Each step could keep its planned time, if those that are called took the ovens on their cards.
+pub spec fn leave_the_plan_safe(kitchen: Kitchen, bookings: [Booking], cards: [Call]) -> Bool {
+  if rules.keeps_the_kitchen_safe(kitchen, bookings) {
+    rules.keeps_the_kitchen_safe(kitchen, moved_for(bookings, cards))
+  }
 }
 
 // Lets a step that has been marked take any oven again, and so too those that its start leaves no

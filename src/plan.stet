@@ -370,8 +370,8 @@ pub fn Plan.call_steps(edit self, now: Time) {
   loop {
     invariant @is_up_to_date(now) and @is_as_good_as(old self) and @keeps_ovens_of(old self)
 
-    (chosen, moved) = @calls.choose(@meal.kitchen, @bookings, @running_order, now)
-    @calls = chosen
+    @calls = @calls.choose(@meal.kitchen, @bookings, @running_order, now)
+    moved = calls.in_called_ovens(@bookings, @calls.cards)
     if moved == @bookings { return }
     self = @in_ovens_of(moved, now)
   }
