@@ -3,6 +3,9 @@
 // rest.
 import ./marks
 import ./meal { Booking, Kitchen, Slot, Task, Time }
+import ./planner/layout { Layout, Problem, Strategy }
+import ./planner/search
+import ./planner/soundness { is_valid_order }
 import ./rules
 
 // A step whose card says NOW. `at` is a position in the plan's bookings, and `job` has the cooks
@@ -12,6 +15,8 @@ pub data Call { at: Size, job: Booking }
 // The cards that say NOW, and the steps that keep their ovens because their cards have said it. A
 // step may be pushed back, and so lose its card, and still keep its oven.
 pub data Calls { cards: List<Call> = [], kept: List<Size> = [] }
+
+pub fn Calls.steps(self) -> List<Size> { @cards.map(call => call.at) }
 
 // The cooks and oven on a step's card, if that says NOW.
 pub fn Calls.job_for(self, at: Size) -> Booking? { @cards.first_where(call => call.at == at)?.job }
@@ -243,6 +248,20 @@ pub spec fn leave_the_plan_safe(kitchen: Kitchen, bookings: [Booking], cards: [C
   if rules.keeps_the_kitchen_safe(kitchen, bookings) {
     rules.keeps_the_kitchen_safe(kitchen, moved_for(bookings, cards))
   }
+}
+
+// A step whose card says NOW may have been begun, so the planner puts no other ahead of it for as
+// long as it's still due in this layout.
+pub fn Calls.lead(self, problem: Problem, take strategy: Strategy, layout: Layout) -> Strategy {
+  proved require is_valid_order(problem.tasks, strategy.order)
+  claim is_valid_order(problem.tasks, result.order)
+  claim (result.ovens, result.kept) == (old strategy.ovens, old strategy.kept)
+
+  still_due = @steps().filter(at => {
+    not problem.tasks[at].step.has_started() and layout.places[at].start == problem.now
+  })
+
+  search.led_by(problem, strategy, still_due)
 }
 
 // Lets a step that has been marked take any oven again, and so too those that its start leaves no

@@ -431,55 +431,15 @@ fn Plan.replanned(self, problem: Problem, only_searches_if_worse: Bool) -> Plan 
   claim @has_same_steps(problem) and @is_no_worse_than_carrying_on(problem, result)
 
   proof marks_keep_the_steps(self, problem)
-  var strategy = @as_strategy(problem)
-  var layout = nudge(problem, strategy, @bookings)
-  prove every delay: Int {
-    if @can_absorb(problem, delay) { @can_carry_on(problem, strategy, delay) }
-  } by {
-    absorbed_delay_can_be_followed(self, problem, delay)
-  }
+  as_planned = @as_strategy(problem)
+  nudged = nudge(problem, as_planned, @bookings)
+  proof nudging_absorbs_delays(self, problem, as_planned, nudged)
+  is_late = problem.is_late(nudged)
+  carried = if is_late { @carried_on(problem, as_planned, nudged) } else { nudged }
 
-  prove every delay: Int {
-    if @can_absorb(problem, delay) and not rules.is_late(problem.meal, layout.serve_times) {
-      delays.beats_slipping(problem, layout, @bookings, @serve_times, delay)
-    }
-  } by {
-    soundness.only_own_delays_matter(
-      problem.meal, layout.serve_times, @serve_times, @serve_times.size,
-    )
-    delays.staying_beats_slipping(problem, strategy, layout, @bookings, @serve_times, delay)
-  }
-
-  is_late = problem.is_late(layout)
-  if is_late { layout = @carried_on(problem, strategy, layout) }
-
-  // A step whose card says NOW may have been begun, so no other is put ahead of it.
-  still_due = @calls.cards.map(call => call.at).filter(at => {
-    not problem.tasks[at].step.has_started() and layout.places[at].start == problem.now
-  })
-
-  strategy = search.led_by(problem, strategy, still_due)
-  if is_late {
-    layout = better_of(problem, layout, lay_out(problem, strategy))
-  }
-
-  cost = search.cost_of(problem, layout)
-  is_wanting = if only_searches_if_worse {
-    @cost.is_plainly_below(cost)
-  } else {
-    cost.has_shortfall()
-  }
-
-  if is_wanting {
-    found = search.improve(problem, strategy, to_replace: cost)
-    better = lay_out(problem, found)
-    better_cost = search.cost_of(problem, better)
-    if better_cost.is_plainly_below(cost) and better_cost.can_replace(cost) {
-      prove search.is_as_good(problem, better, layout)
-      (strategy, layout) = (found, better)
-    }
-  }
-
+  led = @calls.lead(problem, as_planned, carried)
+  in_order = if is_late { better_of(problem, carried, lay_out(problem, led)) } else { carried }
+  (strategy, layout) = @improved(problem, led, in_order, only_searches_if_worse)
   prove every delay: Int {
     if @can_absorb(problem, delay) {
       delays.beats_slipping(problem, layout, @bookings, @serve_times, delay)
@@ -494,6 +454,40 @@ fn Plan.replanned(self, problem: Problem, only_searches_if_worse: Bool) -> Plan 
   }
 
   next
+}
+
+// Searches if the layout falls short, or only if it's plainly worse than this plan. The strategy
+// and the layout stand unless one that's found plainly does better.
+fn Plan.improved(
+  self,
+  problem: Problem,
+  take strategy: Strategy,
+  take layout: Layout,
+  only_searches_if_worse: Bool,
+) -> (Strategy, Layout) {
+  proved require soundness.is_valid_order(problem.tasks, strategy.order)
+  proved require is_tight(problem, layout) and has_chosen_ovens(problem, strategy, layout)
+  claim is_tight(problem, result.1) and search.is_as_good(problem, result.1, old layout)
+  claim has_chosen_ovens(problem, result.0, result.1)
+    and search.has_kept_ovens(result.0, old strategy)
+
+  cost = search.cost_of(problem, layout)
+  is_wanting = if only_searches_if_worse {
+    @cost.is_plainly_below(cost)
+  } else {
+    cost.has_shortfall()
+  }
+
+  if not is_wanting { return (strategy, layout) }
+
+  found = search.improve(problem, strategy, to_replace: cost)
+  better = lay_out(problem, found)
+  better_cost = search.cost_of(problem, better)
+  if better_cost.is_plainly_below(cost) and better_cost.can_replace(cost) {
+    (found, better)
+  } else {
+    (strategy, layout)
+  }
 }
 
 // Food waits too long by no more than it would by carrying on, and only if it does so by less is
@@ -576,20 +570,27 @@ spec fn Plan.can_carry_on(self, problem: Problem, strategy: Strategy, delay: Int
     and delays.is_ready_by(problem, @bookings, @serve_times)
 }
 
+// The strategy takes the steps that are left in the order that this plan starts them, and in its
+// ovens.
+spec fn Plan.is_followed_by(self, problem: Problem, strategy: Strategy) -> Bool {
+  soundness.is_valid_order(problem.tasks, strategy.order)
+    and problem.tasks.size == @bookings.size
+    and (every j in 0..strategy.order.size {
+      every i in 0..j {
+        @bookings[strategy.order[i]].slot.start <= @bookings[strategy.order[j]].slot.start
+      }
+    })
+    and strategy.ovens == @bookings.map(booking => booking.slot.oven)
+    and strategy.kept == @calls.kept
+}
+
 // The order and the ovens that this plan has for the steps that are left. At a tie, one whose card
 // says NOW goes first.
 fn Plan.as_strategy(self, problem: Problem) -> Strategy {
   proved require @has_same_steps(problem)
-  claim soundness.is_valid_order(problem.tasks, result.order)
-  claim every j in 0..result.order.size {
-    every i in 0..j {
-      @bookings[result.order[i]].slot.start <= @bookings[result.order[j]].slot.start
-    }
-  }
+  claim @is_followed_by(problem, result)
 
-  claim result.ovens == @bookings.map(booking => booking.slot.oven) and result.kept == @calls.kept
-
-  called = Set.of(@calls.cards.map(call => call.at))
+  called = Set.of(@calls.steps())
   order = @running_order
     .filter(at => not problem.tasks[at].step.has_started())
     .sorted_by(at => (@bookings[at].slot.start, not called.has(at)))

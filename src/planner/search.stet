@@ -175,7 +175,7 @@ pub fn improve(problem: Problem, take start: Strategy, to_replace: Cost? = none)
   wander(problem, found, to_replace)
 }
 
-spec fn has_kept_ovens(strategy: Strategy, was: Strategy) -> Bool {
+pub spec fn has_kept_ovens(strategy: Strategy, was: Strategy) -> Bool {
   strategy.kept == was.kept and every at in was.kept { strategy.ovens.get(at) == was.ovens.get(at) }
 }
 

@@ -43,6 +43,37 @@ proof fn absorbed_delay_can_be_followed(plan: Plan, problem: Problem, delay: Int
   }
 }
 
+// The plan can carry on through any delay that it can absorb, and if nudging leaves every course on
+// time, that's already as good as slipping.
+proof fn nudging_absorbs_delays(plan: Plan, problem: Problem, strategy: Strategy, nudged: Layout) {
+  require plan.has_same_steps(problem), plan.is_followed_by(problem, strategy)
+  require soundness.is_finished(problem, nudged),
+    delays.has_slipped(problem, nudged, plan.bookings, [])
+  require every delay: Int {
+    if delays.can_slip(problem, strategy, plan.bookings, delay) {
+      soundness.keeps_up(problem.tasks, nudged.places, soundness.places_of(plan.bookings), delay)
+    }
+  }
+
+  claim every delay: Int {
+    if plan.can_absorb(problem, delay) { plan.can_carry_on(problem, strategy, delay) }
+  } by {
+    absorbed_delay_can_be_followed(plan, problem, delay)
+  }
+
+  claim every delay: Int {
+    if plan.can_absorb(problem, delay) and not rules.is_late(problem.meal, nudged.serve_times) {
+      delays.beats_slipping(problem, nudged, plan.bookings, plan.serve_times, delay)
+    }
+  } by {
+    absorbed_delay_can_be_followed(plan, problem, delay)
+    soundness.only_own_delays_matter(
+      problem.meal, nudged.serve_times, plan.serve_times, plan.serve_times.size,
+    )
+    delays.staying_beats_slipping(problem, strategy, nudged, plan.bookings, plan.serve_times, delay)
+  }
+}
+
 // The bookings are this plan's, but for the ovens of steps that haven't started.
 spec fn Plan.differs_only_in_ovens(self, moved: [Booking]) -> Bool {
   moved.size == @bookings.size and every at, booking in @bookings {
