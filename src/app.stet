@@ -116,10 +116,7 @@ pub fn App.mark(edit self, mark: Mark) {
 
   if @selected >= @plan.bookings.size { return }
   named = @named_oven()
-  details = Details {
-    oven: @plan.calls.oven_with_room(@plan.meal.kitchen, @plan.bookings, @selected, named),
-  }
-
+  details = Details { oven: @plan.oven_to_start(@selected, @offered_oven()) }
   var marked = @plan
   marked.mark(@selected, mark, @now, details) catch refusal { return @refuse(refusal.message) }
 

@@ -1,11 +1,11 @@
 // Decides which steps' cards say NOW. The plan counts on a step that's running over to end at any
 // moment, but that still has its cooks and oven, so the steps that are due may compete for the
 // rest.
-import ./marks
 import ./meal { Booking, Kitchen, Slot, Task, Time }
 import ./planner/layout { Layout, Problem, Strategy }
 import ./planner/search
 import ./planner/soundness { is_valid_order }
+import ./room
 import ./rules
 
 // A step whose card says NOW. `at` is a position in the plan's bookings, and `job` has the cooks
@@ -58,20 +58,20 @@ pub fn Calls.wanted_by(self, kitchen: Kitchen, bookings: [Booking], at: Size) ->
   wanted
 }
 
-// An oven that has room for a step now. That's this one if it can be, or else one where the step
-// wouldn't crowd out a card that says NOW.
-pub fn Calls.oven_with_room(
+// The oven that `s` would take. That's the one that the screen has named, if it has room, or else
+// one that no other card needs, or else any with room.
+pub fn Calls.oven_to_start(
   self,
   kitchen: Kitchen,
   bookings: [Booking],
   at: Size,
-  preferred: Size?,
+  named: Size?,
 ) -> Size? {
-  heat = try bookings[at].task.step.heat
-  (busy, taken) = (underway(bookings), @taken_from(bookings, at))
-  ovens = marks.ovens_by_preference(kitchen, bookings[at].slot.oven)
-    .filter(oven => marks.has_room(kitchen, busy, heat, oven))
-  ovens.min_by(oven => (oven != preferred, not marks.has_room(kitchen, taken, heat, oven)))
+  (heat, planned) = (try bookings[at].task.step.heat, bookings[at].slot.oven)
+  busy = underway(bookings)
+  if named is some(oven) and room.has_room(kitchen, busy, heat, oven) { return oven }
+  room.find_oven(kitchen, @taken_from(bookings, at), heat, planned)
+    else room.find_oven(kitchen, busy, heat, planned)
 }
 
 // Each call is for a different step that's due, and they could all begin beside what's underway.
@@ -186,21 +186,20 @@ fn Calls.job_in(
 
   var wanted = copy planned
   if card is some(job) { wanted.slot.cooks = job.slot.cooks }
-  job = try find_room(kitchen, busy, wanted)
+  job = try job_beside(kitchen, busy, wanted)
   if job.slot == wanted.slot or round.may_take_others { job } else { none }
 }
 
 // The step with the cooks and oven that it wants, or with others if those are busy.
-fn find_room(kitchen: Kitchen, busy: [Booking], wanted: Booking) -> Booking? {
+fn job_beside(kitchen: Kitchen, busy: [Booking], wanted: Booking) -> Booking? {
   claim if result is some(job) {
     job.task == wanted.task and rules.can_all_begin(kitchen, busy, [job])
   }
 
   Booking { task, slot } = wanted
-  cooks = try marks.find_cooks(kitchen, busy, task.step.hands, slot.cooks)
+  cooks = try room.find_cooks(kitchen, busy, task.step.hands, slot.cooks)
   heat = task.step.heat else return Booking { task, slot: Slot { ..slot, cooks, oven: none } }
-  oven = try marks.ovens_by_preference(kitchen, slot.oven)
-    .first_where(each => marks.has_room(kitchen, busy, heat, each))
+  oven = try room.find_oven(kitchen, busy, heat, slot.oven)
   Booking { task, slot: Slot { ..slot, cooks, oven } }
 }
 
@@ -298,7 +297,7 @@ fn Calls.crowded_out(self, kitchen: Kitchen, bookings: [Booking], started: Booki
   for at in @kept.filter(each => bookings[each].slot.oven == oven).sorted() {
     heat = bookings[at].task.step.heat else panic("it has an oven")
     is_called = @cards.any(call => call.at == at)
-    if not marks.has_room(kitchen, if is_called { taken[..] } else { busy[..] }, heat, oven) {
+    if not room.has_room(kitchen, if is_called { taken[..] } else { busy[..] }, heat, oven) {
       crowded.push(at)
     } else if is_called {
       taken.push(bookings[at])

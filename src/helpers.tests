@@ -2,7 +2,7 @@
 import random
 import zone { Zone }
 import extra/tui { Style }
-import ./marks
+import ./marks { Details, Mark }
 import ./meal {
   Booking, Count, Course, Dish, Heat, Kitchen, Meal, Positive, Slot, Step, Task, Time,
 }
@@ -101,6 +101,11 @@ pub fn in_courses(take meal: Meal, count: Size, edit rng: random.Rng) -> Meal {
   dealt
 }
 
+// Marks a step at this time. A start takes another oven if it has to, as a second `s` would.
+pub fn press(edit plan: Plan, at: Size, mark: Mark, clock: Time) {
+  plan.mark(at, mark, clock, Details { oven: plan.oven_to_start(at) })
+}
+
 // These give times as the clock shows them, with the seconds unless they're zero.
 fn clocks(times: [Time]) -> Text {
   utc = Zone.new_utc()
@@ -187,15 +192,13 @@ pub fn costs_no_more_than(delay: Int, before: Plan, after: Plan) -> Bool {
       and every course in 0..times.size { after.serve_times[course] <= times[course] })
 }
 
-// Whether a step could have been going since this time, or until that one, with up to two of four
-// cooks and one of these ovens.
-pub fn could_have_started(meal: Meal, task: Task, start: Time, end: Time?, ovens: [Size?]) -> Bool {
-  crews: List<List<Size>> = [[], [0], [1], [2], [3], [0, 1], [0, 2], [0, 3], [1, 2], [1, 3], [2, 3]]
-  crews.any(cooks => ovens.any(oven => {
-    if oven is some(at) and (task.step.heat?.racks else 0) > (meal.kitchen.ovens.get(at) else 0) {
-      return false
-    }
+// Whether a step could have been going in this oven since this time, or until that one, with up to
+// two of four cooks.
+pub fn could_have_started(meal: Meal, task: Task, start: Time, end: Time?, oven: Size?) -> Bool {
+  if oven is some(at) and (task.step.heat?.racks else 0) > meal.kitchen.ovens[at] { return false }
 
+  crews: List<List<Size>> = [[], [0], [1], [2], [3], [0, 1], [0, 2], [0, 3], [1, 2], [1, 3], [2, 3]]
+  crews.any(cooks => {
     var tried = copy meal
     slot = Slot { start, end: end else (start + task.step.seconds()), cooks, oven }
     tried.dishes[task.dish].steps[task.position].progress = if end is none {
@@ -206,7 +209,7 @@ pub fn could_have_started(meal: Meal, task: Task, start: Time, end: Time?, ovens
 
     marks.check_consistent(tried) catch _ { return false }
     true
-  }))
+  })
 }
 
 pub fn shows_figures(screen: Str, text: Str) -> Bool {

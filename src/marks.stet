@@ -7,6 +7,7 @@ import ./meal {
   Booking, Dish, Heat, Kitchen, Meal, Progress, Refusal, Slot, Step, Task, Time,
   differs_only_in_marks, is_on_calendar, is_task, lists_the_steps,
 }
+import ./room
 import ./rules
 
 // How much later one press of the key makes a step.
@@ -23,9 +24,9 @@ pub type MinutesAgo = Int where 0 <= it <= max_minutes_ago
 
 // What else is known of a start or a finish. A late mark makes no use of it.
 pub data Details {
-  ago: MinutesAgo = 0,           // How long before it's marked the step really started or ended.
+  ago: MinutesAgo = 0,  // How long before it's marked the step really started or ended.
   done_ago: MinutesAgo? = none,  // How long ago a step that's being started was done, if it was.
-  oven: Size? = none,            // The only oven that a start may take.
+  oven: Size? = none,  // The oven that a start takes. An oven step is refused without one.
 }
 
 // Records a mark on the step of a planned booking.
@@ -91,7 +92,7 @@ pub spec fn is_recorded(
   match (mark, before.progress) {
     (:started, :waiting | :put_off(_)) => after.progress is :underway(slot) | :done(slot)
       and slot.start == now - ago * 60
-      and (before.heat is none or details.oven is none or slot.oven == details.oven)
+      and (before.heat is none or (slot.oven is not none and slot.oven == details.oven))
       and match details.done_ago {
         some(minutes) => after.progress is :done(_) and slot.end == now - minutes * 60
         none => after.progress is :underway(_) and slot.end == slot.start + before.minutes * 60
@@ -145,109 +146,55 @@ pub fn check_turn(meal: Meal, task: Task) {
   }
 }
 
-// Where a step would go if it started now, or this long ago. It gets the planned cooks and oven if
-// they're free from then on, or until it was done, and otherwise any that are, unless it's given an
-// oven. A step that's underway keeps what it has until it's marked done, even if its time has run
-// out.
-pub fn slot_to_start(
-  meal: Meal,
-  planned: Booking,
-  now: Time,
-  details: Details = Details {},
-) -> Slot {
-  (task, ago) = (planned.task, details.ago)
-  start = now - ago * 60
+// The slot that a start would record. It gets the cooks that it wants if they're free from then on,
+// or until it was done, and otherwise any that are. It only ever takes the oven that it's given.
+pub fn slot_to_start(meal: Meal, wanted: Booking, now: Time, details: Details) -> Slot {
+  task = wanted.task
   step = meal.dishes[task.dish].steps[task.position]
+  (start, end) = (now - details.ago * 60, details.done_ago.map(minutes => now - minutes * 60))
   check_turn(meal, task)
+  check_times(meal, task, start, end, now)
 
-  earlier = meal.dishes[task.dish].steps[..task.position]
-  if earlier.last() is some(ahead) and ahead.progress is :done(done) and start < done.end {
-    fail Refusal { message: "{ahead.name} was done {how_recently(done.end, now)}." }
-  }
-
-  end = details.done_ago.map(minutes => now - minutes * 60)
-  if end is some(time) and time < start {
-    fail Refusal { message: "{step.name} can't have been done before it was started." }
-  }
-
-  // Whatever is underway will still be going in a second.
-  until = end else (now + 1)
-  others = recorded(meal.tasks(), now + 1)
-    .filter(other => max(other.slot.start, start) < min(other.slot.end, until))
-  cooks = find_cooks(meal.kitchen, others, step.hands, planned.slot.cooks) else {
-    if ago > 0 {
-      fail Refusal { message: "Too few cooks have been free for all of that time." }
-    }
-
-    fail Refusal { message: "Too few cooks are free." }
-  }
-
+  others = going_between(meal, start, end, now)
+  cooks = room.find_cooks(meal.kitchen, others, step.hands, wanted.slot.cooks)
+    else fail lack_of_cooks(start, now)
   slot = Slot { start, end: end else (start + step.seconds()), cooks }
   heat = step.heat else return slot
-  if details.oven is some(oven) {
-    if has_had_room(meal.kitchen, others, heat, oven, start) { return Slot { ..slot, oven } }
+  oven = details.oven else fail Refusal { message: "No oven has room at {heat.degrees}°." }
+  if not room.has_had_room(meal.kitchen, others, heat, oven, start) {
     fail lack_of_room(meal, others, heat, oven, now)
   }
 
-  for oven in ovens_by_preference(meal.kitchen, planned.slot.oven) {
-    if has_had_room(meal.kitchen, others, heat, oven, start) { return Slot { ..slot, oven } }
-  }
-
-  if ago > 0 {
-    fail Refusal { message: "No oven has had room at {heat.degrees}° for all of that time." }
-  }
-
-  fail Refusal { message: "No oven has room at {heat.degrees}°." }
+  Slot { ..slot, oven }
 }
 
-// Enough cooks who have none of the jobs that are `busy`, with the preferred ones first.
-pub fn find_cooks(
-  kitchen: Kitchen,
-  busy: [Booking],
-  hands: Size,
-  preferred: [Size],
-) -> List<Size>? {
-  claim if result is some(cooks) {
-    cooks.size == hands
-      and loads.are_different_cooks(cooks, kitchen.cooks.size)
-      and every cook in cooks {
-        every other in busy { not other.slot.cooks.has(cook) }
-      }
+// Fails if a step would have started before the one ahead of it ended, or ended before it started.
+fn check_times(meal: Meal, task: Task, start: Time, end: Time?, now: Time) {
+  steps = meal.dishes[task.dish].steps
+  if steps[..task.position].last() is some(ahead)
+      and ahead.progress is :done(done)
+      and start < done.end {
+    fail Refusal { message: "{ahead.name} was done {how_recently(done.end, now)}." }
   }
 
-  var cooks = preferring(preferred, kitchen.cooks.size)
-  cooks.retain(cook => not busy.any(other => other.slot.cooks.has(cook)))
-  if cooks.size < hands { return none }
-  cooks.truncate(hands)
-  cooks
+  if end is some(time) and time < start {
+    fail Refusal {
+      message: "{steps[task.position].name} can't have been done before it was started.",
+    }
+  }
 }
 
-// Whether the oven can take this beside all that's `busy` in it at once.
-pub fn has_room(kitchen: Kitchen, busy: [Booking], heat: Heat, oven: Size) -> Bool {
-  claim if result {
-    oven < kitchen.ovens.size
-      and rules.racks_in(busy, oven) + heat.racks <= kitchen.ovens[oven]
-      and every other in busy {
-        if other.slot.oven == oven { other.task.step.heat?.degrees == heat.degrees }
-      }
-  }
-
-  var racks: Int = heat.racks
-  for other in busy {
-    if other.slot.oven != oven { continue }
-    if other.task.step.heat?.degrees != heat.degrees { return false }
-    racks += other.task.step.heat?.racks else 0
-  }
-
-  racks <= kitchen.ovens[oven]
+// The steps that were going at any time from this start to this end, or else up to now. One that's
+// underway keeps what it has until it's marked done, so it will still be going in a second.
+fn going_between(meal: Meal, start: Time, end: Time?, now: Time) -> List<Booking> {
+  until = end else (now + 1)
+  recorded(meal.tasks(), now + 1)
+    .filter(other => max(other.slot.start, start) < min(other.slot.end, until))
 }
 
-// An oven is at its fullest just as something goes in, so those are the only times to test.
-fn has_had_room(kitchen: Kitchen, others: [Booking], heat: Heat, oven: Size, from: Time) -> Bool {
-  inside = others.filter(other => other.slot.oven == oven)
-  (inside.map(other => max(other.slot.start, from)) + [from]).all(time => {
-    has_room(kitchen, inside.filter(other => other.slot.start <= time < other.slot.end), heat, oven)
-  })
+fn lack_of_cooks(start: Time, now: Time) -> Refusal {
+  if start == now { return Refusal { message: "Too few cooks are free." } }
+  Refusal { message: "Too few cooks have been free for all of that time." }
 }
 
 // Why an oven couldn't take a step, given the `others` that were going at the time.
@@ -258,8 +205,9 @@ fn lack_of_room(meal: Meal, others: [Booking], heat: Heat, oven: Size, now: Time
   }
 
   inside = others.filter(other => other.slot.oven == oven).sorted_by(other => other.slot.end)
-  last = inside.first_where(other => has_had_room(meal.kitchen, inside, heat, oven, other.slot.end))
-    else panic("it has room once it's empty")
+  last = inside.first_where(
+    other => room.has_had_room(meal.kitchen, inside, heat, oven, other.slot.end)
+  ) else panic("it has room once it's empty")
   :underway(due) = last.task.step.progress
     else return Refusal { message: "{name} was taken", until: last.slot.end }
   if due.end > now {
@@ -267,24 +215,6 @@ fn lack_of_room(meal: Meal, others: [Booking], heat: Heat, oven: Size, now: Time
   }
 
   Refusal { message: "{name} is taken until {meal.label(last.task)} is done." }
-}
-
-pub fn ovens_by_preference(kitchen: Kitchen, preferred: Size?) -> List<Size> {
-  first: List<Size> = if preferred is some(oven) { [oven] } else { [] }
-  preferring(first, kitchen.ovens.size)
-}
-
-// The numbers below `count`, with the preferred ones first.
-fn preferring(preferred: [Size], count: Size) -> List<Size> {
-  claim loads.are_different_cooks(result, count)
-
-  var all = List<Size>()
-  for each in preferred {
-    if each < count { all.push_unique(each) }
-  }
-
-  for each in 0..count { all.push_unique(each) }
-  all
 }
 
 // Where a step that has started stands at this time. One that overruns is still going.

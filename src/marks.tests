@@ -7,7 +7,7 @@ fn mark_at(edit meal: Meal, at: Size, mark: Mark, now: Time, ago: MinutesAgo = 0
   cooks = List.filled_by(task.step.hands, cook => Size(cook))
   oven: Size? = if task.step.heat is none { none } else { 0 }
   slot = Slot { start: 1000, end: 1000 + task.step.seconds(), cooks, oven }
-  apply(edit meal, Booking { task, slot }, mark, now, Details { ago })
+  apply(edit meal, Booking { task, slot }, mark, now, Details { ago, oven })
   check_consistent(meal)
 }
 
@@ -58,24 +58,6 @@ test "a step takes another cook if its own is busy, and is refused if all are" {
   expect progress_at(meal, 1) is :underway(Slot { cooks: [1], .. })
   expect mark_at(edit meal, 2, :started, 900) fails Refusal {
     message: "Too few cooks are free.",
-    until: none,
-  }
-}
-
-test "a step only goes into an oven that has room at its temperature" {
-  steps = [bake(9, 180), bake(9, 200), bake(9, 220), bake(9, 180), bake(9, 180)]
-  var meal = dinner(0, [2, 1], steps.map(step => dish("Pie", 0, [step])))
-  mark_at(edit meal, 0, :started, 0)
-  mark_at(edit meal, 1, :started, 0)
-  expect progress_at(meal, 1) is :underway(Slot { oven: some(1), .. })
-  expect mark_at(edit meal, 2, :started, 0) fails Refusal {
-    message: "No oven has room at 220°.",
-    until: none,
-  }
-
-  mark_at(edit meal, 3, :started, 0)
-  expect mark_at(edit meal, 4, :started, 0) fails Refusal {
-    message: "No oven has room at 180°.",
     until: none,
   }
 }
@@ -151,8 +133,8 @@ test "an earlier start shares an oven with steps that took turns on its other ra
   }
 
   expect mark_at(edit meal, 2, :started, 900, ago: 4) fails Refusal {
-    message: "No oven has had room at 200° for all of that time.",
-    until: none,
+    message: "Oven 1 was taken",
+    until: some(720),
   }
 
   mark_at(edit meal, 3, :started, 900, ago: 10)
@@ -167,18 +149,15 @@ test "an earlier mark is accepted just when it could have happened" (seed: Int) 
   for _ in 0..60 {
     now += [0, 1, 60, 120][rng.below(4)]
     (task, ago) = (meal.tasks()[rng.below(meal.tasks().size)], MinutesAgo(rng.below(12)))
-    var details = Details { ago }, ovens: List<Size?> = [none, 0, 1]
+    var details = Details { ago, oven: rng.below(meal.kitchen.ovens.size) }
     if rng.chance(0.3) { details.done_ago = MinutesAgo(rng.between(1, 11)) }
-    if rng.chance(0.5) {
-      details.oven = rng.below(meal.kitchen.ovens.size)
-      ovens = [none, details.oven]
-    }
 
+    oven = if task.step.heat is none { none } else { details.oven }
     end = details.done_ago.map(minutes => now - minutes * 60)
     (mark, is_fair) = match task.step.progress {
       :underway(slot) => (Mark.done, slot.start <= now - ago * 60)
       :done(_) => continue
-      else => (Mark.started, could_have_started(meal, task, now - ago * 60, end, ovens))
+      else => (Mark.started, could_have_started(meal, task, now - ago * 60, end, oven))
     }
 
     planned = Booking { task, slot: Slot { start: now, end: now } }

@@ -331,6 +331,12 @@ pub fn Plan.mark(edit self, at: Size, mark: Mark, clock: Time, details: Details 
   self = @replanned(problem, only_searches_if_worse: false)
 }
 
+// The oven that a step would take if it started now, unless it needs none or none has room. One
+// that has been offered for it comes before its planned one.
+pub fn Plan.oven_to_start(self, at: Size, offered: Size? = none) -> Size? {
+  @calls.oven_to_start(@meal.kitchen, @bookings, at, offered else @bookings[at].slot.oven)
+}
+
 // The cards that say NOW can all be obeyed together, and each gives the oven that its step keeps.
 pub spec fn Plan.can_be_obeyed(self, now: Time) -> Bool {
   opaque

@@ -1,7 +1,7 @@
 import random
 import ./helpers {
   at_time, bake, chop, could_serve_sooner, course_times, dinner, dish, in_courses, long_sample,
-  random_dinner, seven, soup_and_beef, start_times, three_bakes, three_courses,
+  press, random_dinner, seven, soup_and_beef, start_times, three_bakes, three_courses,
 }
 import ./marks { MinutesAgo }
 import ./meal { Heat, Positive, Slot, Step }
@@ -11,8 +11,8 @@ import ./sample
 test "a late step pushes back what follows it, and the other dishes wait for it" {
   dishes = [dish("Pie", 0, [bake(30, 180), chop(5)]), dish("Eggs", 0, [chop(10)])]
   var plan = Plan.new(dinner(2, [1], dishes), at_time(18, 0))
-  plan.mark(0, :started, at_time(18, 25))
-  plan.mark(0, :late, at_time(18, 40))
+  press(edit plan, 0, :started, at_time(18, 25))
+  press(edit plan, 0, :late, at_time(18, 40))
   expect plan.bookings.map(booking => booking.slot.start)
     == [at_time(18, 25), seven, at_time(18, 55)]
   expect plan.late_seconds(0) == 300
@@ -21,7 +21,7 @@ test "a late step pushes back what follows it, and the other dishes wait for it"
 test "a step that overruns keeps its oven, and time is won back if the clock was wrong" {
   dishes = [dish("Pie", 60, [bake(30, 180)]), dish("Toast", 0, [bake(10, 250)])]
   var plan = Plan.new(dinner(0, [2], dishes), at_time(18, 0))
-  plan.mark(0, :started, at_time(18, 20))
+  press(edit plan, 0, :started, at_time(18, 20))
   plan.catch_up(at_time(18, 57))
   expect plan.bookings[1].slot.start == at_time(18, 57) and plan.late_seconds(0) == 7 * 60
 
@@ -33,8 +33,8 @@ test "a delay that dinner can absorb moves only what it has to" {
   dishes = [dish("Pie", 60, [bake(30, 180), chop(5)]), dish("Eggs", 60, [chop(4)])]
   var plan = Plan.new(dinner(2, [1], dishes), at_time(18, 0))
   eggs = plan.bookings[2].slot
-  plan.mark(0, :started, at_time(18, 15))
-  plan.mark(0, :late, at_time(18, 40))
+  press(edit plan, 0, :started, at_time(18, 15))
+  press(edit plan, 0, :late, at_time(18, 40))
   expect plan.bookings[1].slot.start == at_time(18, 50) and plan.late_seconds(0) == 0
   expect plan.bookings[2].slot == eggs
 }
@@ -42,13 +42,33 @@ test "a delay that dinner can absorb moves only what it has to" {
 test "other work goes ahead of a step that's put off" {
   dishes = [dish("Slaw", 60, [chop(5)]), dish("Salsa", 60, [chop(5)])]
   var plan = Plan.new(dinner(1, [], dishes), at_time(18, 50))
-  plan.mark(plan.agenda()[0], :late, at_time(18, 50))
+  press(edit plan, plan.agenda()[0], :late, at_time(18, 50))
   expect plan.late_seconds(0) == 0
+}
+
+test "a step only goes into an oven that has room at its temperature" {
+  steps = [bake(9, 180), bake(9, 200), bake(9, 220), bake(9, 180), bake(9, 180)]
+  now = at_time(18, 0)
+  var plan = Plan.new(dinner(0, [2, 1], steps.map(step => dish("Pie", 0, [step]))), now)
+  plan.mark(0, :started, now, Details { oven: 0 })
+  expect plan.oven_to_start(1, offered: 0) == 1
+  press(edit plan, 1, :started, now)
+  expect plan.bookings[1].task.step.progress is :underway(Slot { oven: some(1), .. })
+  expect press(edit plan, 2, :started, now) fails Refusal {
+    message: "No oven has room at 220°.",
+    until: none,
+  }
+
+  press(edit plan, 3, :started, now)
+  expect press(edit plan, 4, :started, now) fails Refusal {
+    message: "No oven has room at 180°.",
+    until: none,
+  }
 }
 
 test "a dish that waits too long is reported" {
   var plan = Plan.new(dinner(1, [], [dish("Eggs", 5, [chop(10)])]), at_time(18, 0))
-  plan.mark(0, :started, at_time(18, 30))
+  press(edit plan, 0, :started, at_time(18, 30))
   expect plan.overwaits() == [(0, 15)]
 }
 
@@ -120,7 +140,7 @@ test "starting the first step on the dot costs a tight dinner nothing" {
   var plan = Plan.new(long_sample(dish_count, ovens), opened)
   first = plan.agenda()[0]
   expect due_at(plan.bookings[first]) == opened
-  plan.mark(first, :started, opened)
+  press(edit plan, first, :started, opened)
   expect plan.late_seconds(0) <= minutes_late * 60 and plan.overwaits().is_empty()
 }
 
@@ -131,7 +151,7 @@ test "a real delay is passed on" {
   expect plan.late_seconds(0) == 5 * 60
 
   var put_off = copy plan
-  put_off.mark(2, :late, at_time(18, 0))
+  press(edit put_off, 2, :late, at_time(18, 0))
   expect put_off.late_seconds(0) == 10 * 60 and put_off.overwaits().is_empty()
 
   for seconds in 1..=30 { plan.catch_up(at_time(18, 0) + seconds) }
@@ -230,12 +250,12 @@ test "any menu can be planned, whatever is pressed" (
   var clock = seven - Int(minutes_left) * 60, plan = Plan.new(dinner(2, [2, 1], menu), clock)
   if plan.bookings.is_empty() { return }
 
-  for press in presses.first_items(30) {
-    clock += Int(press.seconds_later) * if press.is_clock_set_back { -1 } else { 7 }
+  for each in presses.first_items(30) {
+    clock += Int(each.seconds_later) * if each.is_clock_set_back { -1 } else { 7 }
     before = plan.bookings
-    at = Int(press.step) % before.size
+    at = Int(each.step) % before.size
     plan.catch_up(clock)
-    plan.mark(at, press.mark, clock) catch _ {}  // Many presses are rightly refused.
+    press(edit plan, at, each.mark, clock) catch _ {}  // Many presses are rightly refused.
     marks.check_consistent(plan.meal)
     expect not could_serve_sooner(plan)
     for other, was in before {
@@ -261,7 +281,7 @@ test "recording a step afterwards gives it the marks that it would have had, and
     at = plan.agenda().get(rng.below(2)) else continue
     (before, was, ago) = (plan, plan.bookings[at], MinutesAgo(rng.between(1, 15)))
     mark: Mark = if was.task.step.has_started() { :done } else { :started }
-    plan.mark(at, mark, clock, Details { ago }) catch _ {
+    plan.mark(at, mark, clock, Details { ago, oven: was.slot.oven }) catch _ {
       expect plan == before
       continue
     }
@@ -288,7 +308,7 @@ test "a start that's recorded afterwards wins back the time for the other dishes
   var plan = Plan.new(dinner(1, [1], dishes), at_time(18, 0))
   plan.catch_up(at_time(18, 12))
   expect course_times(plan) == "19:12" and start_times(plan) == "18:12 19:02"
-  plan.mark(0, :started, at_time(18, 12), Details { ago: 12 })
+  plan.mark(0, :started, at_time(18, 12), Details { ago: 12, oven: 0 })
   expect course_times(plan) == "19:00" and start_times(plan) == "18:00 18:50"
 }
 
@@ -317,7 +337,7 @@ test "a service with odd lengths, bursts of presses and a jumping clock never pa
     next: Mark = if plan.bookings[at].task.step.has_started() { :done } else { :started }
 
     // It may be refused.
-    plan.mark(at, if rng.chance(0.2) { :late } else { next }, clock) catch _ {}
+    press(edit plan, at, if rng.chance(0.2) { :late } else { next }, clock) catch _ {}
   }
 
   // Whatever was marked can be read back and planned after a restart.
@@ -363,15 +383,15 @@ test "a late course pushes back those after it" {
 
 test "a gap isn't shortened to keep a dish from waiting too long" {
   var plan = Plan.new(soup_and_beef(), at_time(18, 50))
-  plan.mark(0, :late, at_time(18, 50))
+  press(edit plan, 0, :late, at_time(18, 50))
   expect course_times(plan) == "19:05 19:35 20:15" and plan.overwaits().is_empty()
-  plan.mark(0, :late, at_time(18, 50))
+  press(edit plan, 0, :late, at_time(18, 50))
   expect course_times(plan) == "19:10 19:40 20:20" and plan.overwaits() == [(1, 5)]
 }
 
 test "an earlier course isn't held to keep in step with a late one" {
   var plan = Plan.new(three_bakes(), at_time(16, 0))
-  plan.mark(2, :late, at_time(16, 0))
+  press(edit plan, 2, :late, at_time(16, 0))
   expect course_times(plan) == "19:00 19:30 20:15" and start_times(plan) == "18:40 19:00 19:40"
 }
 
@@ -409,7 +429,7 @@ test "time that one course wins back doesn't move another's steps" {
   ])
 
   var plan = Plan.new(meal, at_time(18, 0))
-  plan.mark(2, :started, at_time(18, 0))
+  press(edit plan, 2, :started, at_time(18, 0))
   expect course_times(plan) == "19:00 20:00 20:40"
     and start_times(plan) == "18:30 18:40 18:00 19:40"
 

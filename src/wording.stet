@@ -50,7 +50,11 @@ pub fn resources(meal: Meal, booking: Booking, columns: Size) -> Text {
 // the same, this names its planned oven.
 pub fn wait(plan: Plan, at: Size, now: Time, columns: Size) -> Text {
   booking = plan.bookings[at]
-  _ = marks.slot_to_start(plan.meal, booking, now) catch reason { return refusal(reason, columns) }
+  details = Details { oven: plan.oven_to_start(at) }
+  _ = marks.slot_to_start(plan.meal, booking, now, details) catch reason {
+    return refusal(reason, columns)
+  }
+
   oven = booking.slot.oven else return "Waiting for cooks."
   if not plan.calls.leave_too_few_cooks(plan.meal.kitchen, plan.bookings, at) {
     return "Oven {oven + 1} isn't free."

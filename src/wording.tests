@@ -1,4 +1,4 @@
-import ./helpers { at_time, bake, chop, dinner, dish }
+import ./helpers { at_time, bake, chop, dinner, dish, press }
 import ./meal { Count, Step }
 
 fn report(plan: Plan) -> Text {
@@ -25,18 +25,18 @@ test "a dish that takes longer than there is" {
 
 test "a step that's put off, starts late, runs over and is done" {
   var plan = slow_bake(at_time(17, 50))
-  plan.mark(0, :late, at_time(17, 50))
+  press(edit plan, 0, :late, at_time(17, 50))
   expect report(plan) == "Dinner will be 5 min late, at 19:05. Pie: Bake is put off until 17:55."
 
-  plan.mark(0, :started, at_time(17, 52))
+  press(edit plan, 0, :started, at_time(17, 52))
   expect report(plan) == "Dinner will be 2 min late, at 19:02. Pie: Bake is underway until 18:52."
 
   plan.catch_up(at_time(18, 55))
   expect report(plan) == "Dinner will be 5 min late, at 19:05. Pie: Bake is running 3 min over."
 
-  plan.mark(0, :done, at_time(18, 55))
-  plan.mark(1, :started, at_time(18, 55))
-  plan.mark(1, :done, at_time(19, 4))
+  press(edit plan, 0, :done, at_time(18, 55))
+  press(edit plan, 1, :started, at_time(18, 55))
+  press(edit plan, 1, :done, at_time(19, 4))
   expect report(plan) == "Dinner was 4 min late, at 19:04. Pie: Chop was done at 19:04."
 }
 
@@ -126,6 +126,6 @@ test "each dish is warned of from its first whole minute too long, in the menu's
     each((6 * 60 - 1, "Toast by 5 min"), (6 * 60, "Eggs by 1 min, Toast by 6 min"))
   began = at_time(18, 59) - seconds_early
   var plan = Plan.new(dinner(3, [], dishes), began)
-  for at in 0..3 { plan.mark(at, :started, began) }
+  for at in 0..3 { press(edit plan, at, :started, began) }
   expect overwaits(plan) == "Waiting too long: {warning}."
 }

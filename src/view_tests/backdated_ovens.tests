@@ -108,7 +108,7 @@ test "one Enter in the S box records the oven in the box, or is refused" {
     _ = tester.press("{minutes}{typed}\r")
     expect tester.started_in(at) == oven + 1 or tester.app.plan.meal == before
     expect (tester.app.plan.meal != before)
-      == could_have_started(before, task, tester.clock - minutes * 60, none, [Size(oven)])
+      == could_have_started(before, task, tester.clock - minutes * 60, none, Size(oven))
     _ = tester.press(escape)
   }
 }

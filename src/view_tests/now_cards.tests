@@ -2,7 +2,9 @@
 import random
 import extra/term_ui as ui
 import ../app { App }
-import ../helpers { at_time, bake, chop, costs_no_more_than, dinner, dish, seven, shows_figures }
+import ../helpers {
+  at_time, bake, chop, costs_no_more_than, dinner, dish, press, seven, shows_figures,
+}
 import ../meal { Positive, Slot, Step }
 import ../plan { Plan, due_at }
 import ../sample
@@ -57,7 +59,7 @@ test "starting whatever the screen says to start now never makes dinner later" {
       tester.app.selected = at
       if not shows_figures(selected_card(tester.press("")), "NOW") { continue }
       var started = copy tester.app.plan
-      started.mark(at, :started, tester.clock)
+      press(edit started, at, :started, tester.clock)
       expect costs_no_more_than(0, tester.app.plan, started)
     }
 

@@ -1,7 +1,7 @@
 // What `s` does when a step's oven is busy.
 import random
 import extra/term_ui as ui
-import ../helpers { at_time, bake, chop, dinner, dish, in_courses }
+import ../helpers { at_time, bake, chop, dinner, dish, in_courses, press }
 import ../marks
 import ../meal { Course, Positive, Step }
 import ../rules
@@ -124,7 +124,7 @@ fn Tester.start_chosen(edit self, pause_seconds: Int) -> Bool {
   shown = @shown_oven()
   (before, at) = (@app.plan, @app.selected)
   var started = copy before
-  started.mark(at, :started, @clock) catch _ { return false }
+  press(edit started, at, :started, @clock) catch _ { return false }
   named = shown else panic("a step can be started, but the screen gives no oven for it")
 
   had_room = @could_hold(named, [at])
