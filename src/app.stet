@@ -2,7 +2,7 @@
 import zone { Zone }
 import ./edits { Item }
 import ./forms { Form, Question }
-import ./marks { Details, Mark }
+import ./marks { Kind, Mark, Start }
 import ./meal { Booking, Meal, Refusal, Slot, Time }
 import ./plan { Plan }
 import ./planner/schedule { Schedule }
@@ -104,62 +104,65 @@ fn App.named_oven(self) -> Size? {
 }
 
 // Marks the selected step.
-pub fn App.mark(edit self, mark: Mark) {
+pub fn App.mark(edit self, kind: Kind) {
   claim rules.keeps_what_has_started(old @plan.meal, @plan.meal)
 
   // A start is only recorded in the oven that's on offer, or else the one that the screen gives.
   spec present = marks.present(old @plan.meal, old @now)
-  spec told = Details { oven: (old self).named_oven() }
-  claim @plan.meal == old @plan.meal
-    or @plan.has_marked(old @plan, old @selected, mark, present, told)
-  claim @plan.keeps_other_ovens_of(old @plan, old @selected, mark)
+  spec told = match kind {
+    :started => Mark.started(Start { oven: (old self).named_oven() })
+    :done => Mark.done(0)
+    :late => Mark.late
+  }
+
+  claim @plan.meal == old @plan.meal or @plan.has_marked(old @plan, old @selected, told, present)
+  claim @plan.keeps_other_ovens_of(old @plan, old @selected, kind is :started)
 
   if @selected >= @plan.bookings.size { return }
-  named = @named_oven()
-  details = Details { oven: @plan.oven_to_start(@selected, @offered_oven()) }
+  mark = @plan.mark_for(@selected, kind, @offered_oven())
   var marked = @plan
-  marked.mark(@selected, mark, @now, details) catch refusal { return @refuse(refusal.message) }
+  marked.mark(@selected, mark, @now) catch refusal { return @refuse(refusal.message) }
 
-  if mark is :started
-      and (named, marked.bookings[@selected].slot.oven) is (some(busy), some(oven))
+  if mark is :started(start)
+      and (@named_oven(), start.oven) is (some(busy), some(oven))
       and oven != busy {
     text = wording.other_oven(busy, oven, @plan, marked)
     @notice = Notice { text, is_refusal: true, offer: Offer { at: @selected, oven } }
     return
   }
 
-  @accept_mark(marked, mark, details)
+  @accept_mark(marked, mark)
 }
 
 // Goes on to a plan in which the selected step is marked. A late one stays selected, so that it can
 // be given more time.
-fn App.accept_mark(edit self, take marked: Plan, mark: Mark, details: Details) {
+fn App.accept_mark(edit self, take marked: Plan, mark: Mark) {
   proved require marked.is_up_to_date(@now)
   claim @plan.is_as_good_as(old marked) and @plan.keeps_ovens_of(old marked)
 
   Booking { task, slot } = marked.bookings[@selected]
-  summary = wording.marked(marked.meal.label(task), mark, slot, details, @local)
+  summary = wording.marked(marked.meal.label(task), mark, slot, @local)
   had_started = @plan.meal.has_started()
   @change_to(marked, summary)
   if mark is not :late { @select_most_urgent() }
-  if mark is :started and not had_started { @screen = :countdown }
+  if mark is :started(_) and not had_started { @screen = :countdown }
 }
 
 // Asks how long ago the selected step was started or done, unless no answer would do.
-pub fn App.ask(edit self, mark: Mark) {
+pub fn App.ask(edit self, kind: Kind) {
   booking = @plan.bookings.get(@selected) else return
   {
-    if mark is :started {
+    if kind is :started {
       marks.check_turn(@plan.meal, booking.task)
     } else {
       var tried = copy @plan.meal
-      marks.apply(edit tried, booking, mark, @now)
+      marks.apply(edit tried, booking, :done(0), @now)
     }
   } catch refusal {
     return @refuse(refusal.message)
   }
 
-  @question = Question.new(@plan.meal.kitchen, @selected, booking, mark)
+  @question = Question.new(@plan.meal.kitchen, @selected, booking, kind)
 }
 
 // Marks the step that the question is about. An answer that's refused leaves it open.
@@ -170,20 +173,20 @@ pub fn App.record(edit self) {
   spec present = marks.present(old @plan.meal, old @now)
   claim @plan.meal == old @plan.meal
     or (old @question is some(asked)
-      and asked.answer(old @plan.meal.kitchen) returns details
-      and @plan.has_marked(old @plan, asked.at, asked.mark, present, details))
+      and asked.answer(old @plan.meal.kitchen) returns mark
+      and @plan.has_marked(old @plan, asked.at, mark, present))
 
   claim if old @question is some(asked) {
-    @plan.keeps_other_ovens_of(old @plan, asked.at, asked.mark)
+    @plan.keeps_other_ovens_of(old @plan, asked.at, asked.kind is :started)
   }
 
   question = @question else return
   @selected = question.at  // The countdowns choose their own step if they come up meanwhile.
   {
-    details = question.answer(@plan.meal.kitchen)
+    mark = question.answer(@plan.meal.kitchen)
     var marked = @plan
-    marked.mark(question.at, question.mark, @now, details)
-    @accept_mark(marked, question.mark, details)
+    marked.mark(question.at, mark, @now)
+    @accept_mark(marked, mark)
     @question = none
   } catch refusal {
     @refuse(wording.refused(refusal, @local))

@@ -7,7 +7,7 @@ import ./rules
 import ./sample
 import ./view_tests/scenes { in_service }
 
-type Action = mark(Mark) | wait | remove_dish | undo | restart
+type Action = mark(Kind) | wait | remove_dish | undo | restart
 
 test "whatever is done to a large dinner, it's late only for a reason that can be seen" {
   set_time_limit(120s)
@@ -27,7 +27,7 @@ test "whatever is done to a large dinner, it's late only for a reason that can b
   ]
   for action in actions {
     match action {
-      :mark(mark) => app.mark(mark)
+      :mark(kind) => app.mark(kind)
       :wait => clock += rng.below(600)
       :remove_dish => app.remove(:dish(rng.below(20)))
       :undo => app.undo()
@@ -49,14 +49,14 @@ fn App.wait(edit self, seconds: Int) {
 }
 
 // Marks a step, unless that's refused. A start that strays from the plan may cost any time.
-fn App.press(edit self, at: Size, mark: Mark) {
+fn App.press(edit self, at: Size, kind: Kind) {
   before = @plan
   @selected = at
-  @mark(mark)
-  if @offered_oven() is not none { @mark(mark) }
+  @mark(kind)
+  if @offered_oven() is not none { @mark(kind) }
   (planned, slot) = (before.bookings[at].slot, @plan.bookings[at].slot)
-  if mark is :started and (slot.start, slot.oven) != (planned.start, planned.oven) { return }
-  expect costs_no_more_than(if mark is :late { 5 * 60 } else { 0 }, before, @plan)
+  if kind is :started and (slot.start, slot.oven) != (planned.start, planned.oven) { return }
+  expect costs_no_more_than(if kind is :late { 5 * 60 } else { 0 }, before, @plan)
 }
 
 // It takes a large menu to show a bad replan, since on a small one the search mends it.
@@ -91,7 +91,7 @@ fn serve_at_random(meal: Meal, turns: Size, edit rng: random.Rng) {
         app.wait(max((due_at(booking) else app.now) - app.now, 0))
         app.press(next, if booking.task.step.has_started() { :done } else { :started })
       }
-      5 | 6 => app.press(agenda[rng.below(agenda.size)], Mark.all[rng.below(Mark.all.size)])
+      5 | 6 => app.press(agenda[rng.below(agenda.size)], Kind.all[rng.below(Kind.all.size)])
       else => if changed_at.pop() is some(then) {
         before = app.changes[changed_at.size].plan
         app.undo()
@@ -218,7 +218,7 @@ test "a late dinner can lose an oven that its plan was using" {
 }
 
 test "whatever is marked, moving dinner changes only the put-offs, and only if it's earlier" (
-  presses: List<(u8, Mark)>,
+  presses: List<(u8, Kind)>,
   seconds_past_seven: u8,
 ) {
   (time, date, minutes_later) = each(
@@ -231,7 +231,7 @@ test "whatever is marked, moving dinner changes only the put-offs, and only if i
 
   meal = Meal { ..long_sample(2, [3]), serve_at: seven + seconds_past_seven % 60 }
   var app = App.new(Plan.new(meal, at_time(14, 0)), Zone.new_utc())
-  for (at, mark) in presses.first_items(8) { app.press(at % app.plan.bookings.size, mark) }
+  for (at, pressed) in presses.first_items(8) { app.press(at % app.plan.bookings.size, pressed) }
 
   before = app.plan.meal
   var expected = Meal { ..before, serve_at: seven + minutes_later * 60 }
@@ -255,13 +255,13 @@ fn minutes_to(meal: Meal, dish: Size) -> Int {
 }
 
 test "whatever is marked, editing the courses changes only the put-offs of dishes that come earlier" (
-  presses: List<(u8, Mark)>,
+  presses: List<(u8, Kind)>,
   changes: List<(u8, u8, u8)>,
 ) {
   var meal = helpers.three_bakes()
   meal.kitchen.ovens = [1, 1]
   var app = App.new(Plan.new(meal, at_time(18, 30)), Zone.new_utc())
-  for (at, mark) in presses.first_items(6) { app.press(at % 3, mark) }
+  for (at, pressed) in presses.first_items(6) { app.press(at % 3, pressed) }
 
   for (kind, at, minutes) in changes.first_items(6) {
     (before, course) = (app.plan.meal, at % app.plan.meal.courses.size)

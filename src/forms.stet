@@ -4,7 +4,7 @@ import unicode
 import zone { Zone }
 import ./calendar
 import ./edits { Item }
-import ./marks { Details, Mark, MinutesAgo }
+import ./marks { Kind, Mark, MinutesAgo, Start }
 import ./meal {
   Booking, Count, Course, Dish, Heat, Kitchen, Meal, Positive, Refusal, Step, Time, max_number,
 }
@@ -30,57 +30,67 @@ pub data InvalidField { at: Size, message: Text }
 // done since, and in which oven if it needs one. `at` is a position in the plan's bookings.
 pub data Question {
   at: Size,
-  mark: Mark,
+  kind: Kind,
   minutes: Field = Field { label: "Minutes ago", hint: "1 to {marks.max_minutes_ago}" },
   done: Field? = none,
   oven: Field? = none,
   problem: Text = "",
 }
 
-pub fn Question.new(kitchen: Kitchen, at: Size, planned: Booking, mark: Mark) -> Question {
-  if mark is not :started { return Question { at, mark } }
+pub fn Question.new(kitchen: Kitchen, at: Size, planned: Booking, kind: Kind) -> Question {
+  if kind is not :started { return Question { at, kind } }
   oven = planned.slot.oven.map(oven => {
     Field { label: "Oven", value: "{oven + 1}", hint: "of {kitchen.ovens.size}" }
   })
 
-  Question { at, mark, done: Field { label: "Done", hint: "min ago, or blank" }, oven }
+  Question { at, kind, done: Field { label: "Done", hint: "min ago, or blank" }, oven }
 }
 
 fn Field.is_blank(self) -> Bool { unicode.trim(@value).is_empty() }
 
 fn Field.number(self) -> Int? { unicode.trim(@value).to_int() }
 
-// The details are just what was typed, and the ovens are numbered from one.
-pub spec fn Question.is_answered_by(self, details: Details) -> Bool {
+// The mark is just what was typed, and the ovens are numbered from one.
+pub spec fn Question.is_answered_by(self, mark: Mark) -> Bool {
+  match mark {
+    :started(start) => @kind is :started and @gives_start(start)
+    :done(ago) => @kind is not :started and @minutes.number() == ago and 1 <= ago <= 999
+    :late => false
+  }
+}
+
+spec fn Question.gives_start(self, start: Start) -> Bool {
   has_end = if @done is some(field) and not field.is_blank() {
-    details.done_ago is some(minutes) and field.number() == minutes and 1 <= minutes <= 999
+    start.done_ago is some(minutes) and field.number() == minutes and 1 <= minutes <= 999
   } else {
-    details.done_ago is none
+    start.done_ago is none
   }
 
   has_oven = match @oven {
-    some(field) => details.oven is some(oven) and field.number() == oven + 1
-    none => details.oven is none
+    some(field) => start.oven is some(oven) and field.number() == oven + 1
+    none => start.oven is none
   }
 
-  @minutes.number() == details.ago and 1 <= details.ago <= 999 and has_end and has_oven
+  @minutes.number() == start.ago and 1 <= start.ago <= 999 and has_end and has_oven
 }
 
-pub fn Question.answer(self, kitchen: Kitchen) -> Details {
+pub fn Question.answer(self, kitchen: Kitchen) -> Mark {
   claim if succeeds { @is_answered_by(result) }
 
   allowed = "a whole number from 1 to {marks.max_minutes_ago}"
   ago = minutes_ago(@minutes) else fail Refusal { message: "Minutes ago has to be {allowed}." }
-  var details = Details { ago }
+  if @kind is not :started { return :done(ago) }
+
+  var start = Start { ago }
   if @done is some(field) and not field.is_blank() {
     minutes = minutes_ago(field)
       else fail Refusal { message: "Done has to be blank, or {allowed}." }
-    details.done_ago = minutes
+    start.done_ago = minutes
   }
 
-  field = @oven else return details
+  field = @oven else return :started(start)
   if field.number() is some(number) and 1 <= number <= kitchen.ovens.size {
-    return Details { ..details, oven: Size(number - 1) }
+    return :started(Start { ..start, oven: Size(number - 1) })
   }
 
   fail Refusal { message: "Oven has to be a number from 1 to {kitchen.ovens.size}." }

@@ -2,7 +2,7 @@
 import random
 import zone { Zone }
 import extra/tui { Style }
-import ./marks { Details, Mark }
+import ./marks { Kind }
 import ./meal {
   Booking, Count, Course, Dish, Heat, Kitchen, Meal, Positive, Slot, Step, Task, Time,
 }
@@ -102,8 +102,8 @@ pub fn in_courses(take meal: Meal, count: Size, edit rng: random.Rng) -> Meal {
 }
 
 // Marks a step at this time. A start takes another oven if it has to, as a second `s` would.
-pub fn press(edit plan: Plan, at: Size, mark: Mark, clock: Time) {
-  plan.mark(at, mark, clock, Details { oven: plan.oven_to_start(at) })
+pub fn press(edit plan: Plan, at: Size, kind: Kind, clock: Time) {
+  plan.mark(at, plan.mark_for(at, kind), clock)
 }
 
 // These give times as the clock shows them, with the seconds unless they're zero.

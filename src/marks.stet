@@ -13,30 +13,22 @@ import ./rules
 // How much later one press of the key makes a step.
 pub const delay_minutes = 5
 
-pub table Mark | verb: Str {
-  started      | "started"
-  done         | "done"
-  late         | "running late"
-}
-
 pub const max_minutes_ago = 999
 pub type MinutesAgo = Int where 0 <= it <= max_minutes_ago
 
-// What else is known of a start or a finish. A late mark makes no use of it.
-pub data Details {
-  ago: MinutesAgo = 0,  // How long before it's marked the step really started or ended.
-  done_ago: MinutesAgo? = none,  // How long ago a step that's being started was done, if it was.
-  oven: Size? = none,  // The oven that a start takes. An oven step is refused without one.
+pub data Start {
+  ago: MinutesAgo = 0,           // How long before it's marked the step really started.
+  done_ago: MinutesAgo? = none,  // How long ago it was done, if it has been.
+  oven: Size? = none,            // An oven step is refused without one.
 }
 
+pub type Mark = started(Start) | done(ago: MinutesAgo) | late
+
+// Which mark a key asks for.
+pub type Kind = started | done | late
+
 // Records a mark on the step of a planned booking.
-pub fn apply(
-  edit meal: Meal,
-  planned: Booking,
-  mark: Mark,
-  now: Time,
-  details: Details = Details {},
-) {
+pub fn apply(edit meal: Meal, planned: Booking, mark: Mark, now: Time) {
   require planned.task.dish < meal.dishes.size
   require planned.task.position < meal.dishes[planned.task.dish].steps.size
 
@@ -52,7 +44,6 @@ pub fn apply(
       planned.slot.start,
       mark,
       now,
-      details,
     )
   }
 
@@ -67,11 +58,11 @@ pub fn apply(
   task = planned.task
   step = meal.dishes[task.dish].steps[task.position]
   progress = match mark {
-    :started => {
-      slot = slot_to_start(meal, planned, now, details)
-      if details.done_ago is none { Progress.underway(slot) } else { Progress.done(slot) }
+    :started(start) => {
+      slot = slot_to_start(meal, planned, start, now)
+      if start.done_ago is none { Progress.underway(slot) } else { Progress.done(slot) }
     }
-    :done => finished(step, now, details.ago)
+    :done(ago) => finished(step, now, ago)
     :late => delayed(step, planned.slot.start, now)
   }
 
@@ -86,14 +77,12 @@ pub spec fn is_recorded(
   planned_start: Time,
   mark: Mark,
   now: Time,
-  details: Details,
 ) -> Bool {
-  ago = details.ago
   match (mark, before.progress) {
-    (:started, :waiting | :put_off(_)) => after.progress is :underway(slot) | :done(slot)
-      and slot.start == now - ago * 60
-      and (before.heat is none or (slot.oven is not none and slot.oven == details.oven))
-      and match details.done_ago {
+    (:started(start), :waiting | :put_off(_)) => after.progress is :underway(slot) | :done(slot)
+      and slot.start == now - start.ago * 60
+      and (before.heat is none or slot.oven == start.oven)
+      and match start.done_ago {
         some(minutes) => after.progress is :done(_) and slot.end == now - minutes * 60
         none => after.progress is :underway(_) and slot.end == slot.start + before.minutes * 60
       }
@@ -102,7 +91,7 @@ pub spec fn is_recorded(
     (:late, :underway(was)) => after.progress is :underway(slot)
       and slot.end == max(was.end, now) + 300
       and slot.oven == was.oven
-    (:done, :underway(was)) =>
+    (:done(ago), :underway(was)) =>
       after.progress is :done(slot) and slot.end == now - ago * 60 and slot.oven == was.oven
     else => false
   }
@@ -148,10 +137,10 @@ pub fn check_turn(meal: Meal, task: Task) {
 
 // The slot that a start would record. It gets the cooks that it wants if they're free from then on,
 // or until it was done, and otherwise any that are. It only ever takes the oven that it's given.
-pub fn slot_to_start(meal: Meal, wanted: Booking, now: Time, details: Details) -> Slot {
+pub fn slot_to_start(meal: Meal, wanted: Booking, given: Start, now: Time) -> Slot {
   task = wanted.task
   step = meal.dishes[task.dish].steps[task.position]
-  (start, end) = (now - details.ago * 60, details.done_ago.map(minutes => now - minutes * 60))
+  (start, end) = (now - given.ago * 60, given.done_ago.map(minutes => now - minutes * 60))
   check_turn(meal, task)
   check_times(meal, task, start, end, now)
 
@@ -160,7 +149,7 @@ pub fn slot_to_start(meal: Meal, wanted: Booking, now: Time, details: Details) -
     else fail lack_of_cooks(start, now)
   slot = Slot { start, end: end else (start + step.seconds()), cooks }
   heat = step.heat else return slot
-  oven = details.oven else fail Refusal { message: "No oven has room at {heat.degrees}°." }
+  oven = given.oven else fail Refusal { message: "No oven has room at {heat.degrees}°." }
   if not room.has_had_room(meal.kitchen, others, heat, oven, start) {
     fail lack_of_room(meal, others, heat, oven, now)
   }

@@ -2,12 +2,18 @@ import random
 import ./helpers { bake, chop, could_have_started, dinner, dish, random_dinner, seven }
 
 // Marks the step at this place in the menu, as if the plan gave it the first cook or oven.
-fn mark_at(edit meal: Meal, at: Size, mark: Mark, now: Time, ago: MinutesAgo = 0) {
+fn mark_at(edit meal: Meal, at: Size, kind: Kind, now: Time, ago: MinutesAgo = 0) {
   task = meal.tasks()[at]
   cooks = List.filled_by(task.step.hands, cook => Size(cook))
   oven: Size? = if task.step.heat is none { none } else { 0 }
   slot = Slot { start: 1000, end: 1000 + task.step.seconds(), cooks, oven }
-  apply(edit meal, Booking { task, slot }, mark, now, Details { ago, oven })
+  mark: Mark = match kind {
+    :started => :started(Start { ago, oven })
+    :done => :done(ago)
+    :late => :late
+  }
+
+  apply(edit meal, Booking { task, slot }, mark, now)
   check_consistent(meal)
 }
 
@@ -33,7 +39,7 @@ test "a step is started, runs late and is done" {
 
   mark_at(edit meal, 0, :done, 2100)
   expect progress_at(meal, 0) == :done(Slot { start: 100, end: 2100, cooks: [0] })
-  expect mark_at(edit meal, 0, each(Mark.all), 2200) fails Refusal { .. }
+  expect mark_at(edit meal, 0, each(Kind.all), 2200) fails Refusal { .. }
 }
 
 test "a step that's late before it starts is put off from its planned time" {
@@ -149,22 +155,22 @@ test "an earlier mark is accepted just when it could have happened" (seed: Int) 
   for _ in 0..60 {
     now += [0, 1, 60, 120][rng.below(4)]
     (task, ago) = (meal.tasks()[rng.below(meal.tasks().size)], MinutesAgo(rng.below(12)))
-    var details = Details { ago, oven: rng.below(meal.kitchen.ovens.size) }
-    if rng.chance(0.3) { details.done_ago = MinutesAgo(rng.between(1, 11)) }
+    var start = Start { ago, oven: rng.below(meal.kitchen.ovens.size) }
+    if rng.chance(0.3) { start.done_ago = MinutesAgo(rng.between(1, 11)) }
 
-    oven = if task.step.heat is none { none } else { details.oven }
-    end = details.done_ago.map(minutes => now - minutes * 60)
+    oven = if task.step.heat is none { none } else { start.oven }
+    end = start.done_ago.map(minutes => now - minutes * 60)
     (mark, is_fair) = match task.step.progress {
-      :underway(slot) => (Mark.done, slot.start <= now - ago * 60)
+      :underway(slot) => (Mark.done(ago), slot.start <= now - ago * 60)
       :done(_) => continue
-      else => (Mark.started, could_have_started(meal, task, now - ago * 60, end, oven))
+      else => (Mark.started(start), could_have_started(meal, task, now - ago * 60, end, oven))
     }
 
     planned = Booking { task, slot: Slot { start: now, end: now } }
     if is_fair {
-      expect apply(edit meal, planned, mark, now, details) succeeds
+      expect apply(edit meal, planned, mark, now) succeeds
     } else {
-      expect apply(edit meal, planned, mark, now, details) fails Refusal { .. }
+      expect apply(edit meal, planned, mark, now) fails Refusal { .. }
     }
 
     check_consistent(meal)

@@ -4,7 +4,7 @@ part proofs/plan
 
 import ./calls { Calls }
 import ./loads
-import ./marks { Details, Mark }
+import ./marks { Kind, Mark, Start }
 import ./meal {
   Booking, Meal, Refusal, Slot, Step, Time, differs_only_in_marks, is_in_courses, lists_agree,
   lists_the_steps, steps_are_adjacent,
@@ -254,20 +254,13 @@ pub fn Plan.catch_up(edit self, clock: Time) {
 }
 
 // The mark is recorded on the step at this position in `before`, and on no other.
-pub spec fn Plan.has_marked(
-  self,
-  before: Plan,
-  at: Int,
-  mark: Mark,
-  now: Time,
-  details: Details,
-) -> Bool {
+pub spec fn Plan.has_marked(self, before: Plan, at: Int, mark: Mark, now: Time) -> Bool {
   Booking { task, slot } = before.bookings.get(at) else return false
   differs_only_in_marks(before.meal, @meal) and every dish_at, dish in before.meal.dishes {
     every position, step in dish.steps {
       after = @meal.dishes[dish_at].steps[position]
       if dish_at == task.dish and position == task.position {
-        marks.is_recorded(step, after, slot.start, mark, now, details)
+        marks.is_recorded(step, after, slot.start, mark, now)
       } else {
         after == step
       }
@@ -276,7 +269,7 @@ pub spec fn Plan.has_marked(
 }
 
 // Marks the step at this position in `bookings`, and replans the rest.
-pub fn Plan.mark(edit self, at: Size, mark: Mark, clock: Time, details: Details = Details {}) {
+pub fn Plan.mark(edit self, at: Size, mark: Mark, clock: Time) {
   require at < @bookings.size
 
   spec present = marks.present(old @meal, clock)
@@ -286,14 +279,14 @@ pub fn Plan.mark(edit self, at: Size, mark: Mark, clock: Time, details: Details 
     @is_up_to_date(present) and @bookings.size == old @bookings.size
   }
 
-  claim if succeeds { @has_marked(old self, at, mark, present, details) }
-  claim @keeps_other_ovens_of(old self, at, mark)
+  claim if succeeds { @has_marked(old self, at, mark, present) }
+  claim @keeps_other_ovens_of(old self, at, mark is :started(_))
 
   // The timer runs out the step's full time after it really started, even if that has gone by.
-  claim if succeeds and mark is :started and details.done_ago is none {
+  claim if succeeds and mark is :started(start) and start.done_ago is none {
     minutes = (old self).bookings[at].task.step.minutes
     @bookings.get(at) is some(booking)
-      and due_at(booking) == present - details.ago * 60 + minutes * 60
+      and due_at(booking) == present - start.ago * 60 + minutes * 60
   }
 
   // A late mark costs five minutes at most. Finishing a step costs nothing, and nor does marking a
@@ -301,8 +294,8 @@ pub fn Plan.mark(edit self, at: Size, mark: Mark, clock: Time, details: Details 
   claim if succeeds and (old self).is_up_to_date(present) {
     match mark {
       :late => @costs_no_more_than(5 * 60, old self)
-      :done => @costs_no_more_than(0, old self)
-      :started => {
+      :done(_) => @costs_no_more_than(0, old self)
+      :started(_) => {
         planned = (old self).bookings[at].slot
         if present == planned.start
             and @bookings.get(at) is some(booking)
@@ -315,18 +308,16 @@ pub fn Plan.mark(edit self, at: Size, mark: Mark, clock: Time, details: Details 
 
   now = marks.present(@meal, clock)
   var marked = copy @meal
-  marks.apply(edit marked, @calls.wanted_by(@meal.kitchen, @bookings, at), mark, now, details)
+  marks.apply(edit marked, @calls.wanted_by(@meal.kitchen, @bookings, at), mark, now)
   marks.check_consistent(marked)  // Otherwise it could be saved and never read back.
   problem = Problem.new(marked, now)
   @calls.release(@meal.kitchen, @bookings, at, problem.tasks[at])
   proof marks_keep_the_steps(self, problem)
 
   spec place = soundness.marked_place(problem.tasks[at].step, now)
-  spec is_as_planned = mark is not :started
+  spec is_as_planned = mark is not :started(_)
     or (now == @bookings[at].slot.start and place.oven == @bookings[at].slot.oven)
-  proof if @is_up_to_date(now) and is_as_planned {
-    mark_can_be_absorbed(self, problem, at, mark, details)
-  }
+  proof if @is_up_to_date(now) and is_as_planned { mark_can_be_absorbed(self, problem, at, mark) }
 
   self = @replanned(problem, only_searches_if_worse: false)
 }
@@ -335,6 +326,15 @@ pub fn Plan.mark(edit self, at: Size, mark: Mark, clock: Time, details: Details 
 // that has been offered for it comes before its planned one.
 pub fn Plan.oven_to_start(self, at: Size, offered: Size? = none) -> Size? {
   @calls.oven_to_start(@meal.kitchen, @bookings, at, offered else @bookings[at].slot.oven)
+}
+
+// The mark that a key makes on a step at the time that it's pressed.
+pub fn Plan.mark_for(self, at: Size, kind: Kind, offered: Size? = none) -> Mark {
+  match kind {
+    :started => :started(Start { oven: @oven_to_start(at, offered) })
+    :done => :done(0)
+    :late => :late
+  }
 }
 
 // The cards that say NOW can all be obeyed together, and each gives the oven that its step keeps.
@@ -356,11 +356,11 @@ pub spec fn Plan.keeps_ovens_of(self, before: Plan) -> Bool {
 }
 
 // The same after a mark, but for the step that's marked and those in the oven that it's started in.
-pub spec fn Plan.keeps_other_ovens_of(self, before: Plan, marked: Size, mark: Mark) -> Bool {
+pub spec fn Plan.keeps_other_ovens_of(self, before: Plan, marked: Size, is_start: Bool) -> Bool {
   every at in before.calls.kept {
     at == marked
       or @keeps_oven_of(before, at)
-      or (mark is :started
+      or (is_start
         and @bookings.get(marked) is some(started)
         and started.task.step.has_started()
         and started.slot.oven == before.bookings[at].slot.oven)

@@ -50,7 +50,7 @@ test "a step only goes into an oven that has room at its temperature" {
   steps = [bake(9, 180), bake(9, 200), bake(9, 220), bake(9, 180), bake(9, 180)]
   now = at_time(18, 0)
   var plan = Plan.new(dinner(0, [2, 1], steps.map(step => dish("Pie", 0, [step]))), now)
-  plan.mark(0, :started, now, Details { oven: 0 })
+  plan.mark(0, :started(Start { oven: 0 }), now)
   expect plan.oven_to_start(1, offered: 0) == 1
   press(edit plan, 1, :started, now)
   expect plan.bookings[1].task.step.progress is :underway(Slot { oven: some(1), .. })
@@ -163,7 +163,15 @@ fn mark_at_random(edit meal: Meal, edit rng: random.Rng, now: Time) {
   for task in meal.tasks() {
     if task.position > 0 or rng.chance(0.7) { continue }
     planned = Booking { task, slot: Slot { start: now, end: now } }
-    marks.apply(edit meal, planned, if rng.chance(0.7) { :started } else { :late }, now) catch _ {}
+    if not rng.chance(0.7) {
+      marks.apply(edit meal, planned, :late, now)
+      continue
+    }
+
+    for oven in 0..meal.kitchen.ovens.size {
+      marks.apply(edit meal, planned, :started(Start { oven }), now) catch _ { continue }
+      break
+    }
   }
 }
 
@@ -231,7 +239,7 @@ type Few = Int where 0 <= it <= 2
 type Brief = Int where 1 <= it <= 20
 
 data SmallStep { minutes: Brief, hands: Few, racks: Few, is_hot: Bool }
-data Press { step: u8, mark: Mark, seconds_later: u8, is_clock_set_back: Bool }
+data Press { step: u8, kind: Kind, seconds_later: u8, is_clock_set_back: Bool }
 
 fn small_step(small: SmallStep) -> Step {
   step = chop(small.minutes, small.hands)
@@ -255,7 +263,7 @@ test "any menu can be planned, whatever is pressed" (
     before = plan.bookings
     at = Int(each.step) % before.size
     plan.catch_up(clock)
-    press(edit plan, at, each.mark, clock) catch _ {}  // Many presses are rightly refused.
+    press(edit plan, at, each.kind, clock) catch _ {}  // Many presses are rightly refused.
     marks.check_consistent(plan.meal)
     expect not could_serve_sooner(plan)
     for other, was in before {
@@ -280,14 +288,19 @@ test "recording a step afterwards gives it the marks that it would have had, and
     plan.catch_up(clock)
     at = plan.agenda().get(rng.below(2)) else continue
     (before, was, ago) = (plan, plan.bookings[at], MinutesAgo(rng.between(1, 15)))
-    mark: Mark = if was.task.step.has_started() { :done } else { :started }
-    plan.mark(at, mark, clock, Details { ago, oven: was.slot.oven }) catch _ {
+    mark: Mark = if was.task.step.has_started() {
+      :done(ago)
+    } else {
+      :started(Start { ago, oven: was.slot.oven })
+    }
+
+    plan.mark(at, mark, clock) catch _ {
       expect plan == before
       continue
     }
 
     booking = plan.bookings[at]
-    if mark is :done {
+    if mark is :done(_) {
       expect booking.slot == Slot { ..was.slot, end: clock - ago * 60 }
       expect helpers.costs_no_more_than(0, before, plan)
     } else {
@@ -308,13 +321,13 @@ test "a start that's recorded afterwards wins back the time for the other dishes
   var plan = Plan.new(dinner(1, [1], dishes), at_time(18, 0))
   plan.catch_up(at_time(18, 12))
   expect course_times(plan) == "19:12" and start_times(plan) == "18:12 19:02"
-  plan.mark(0, :started, at_time(18, 12), Details { ago: 12, oven: 0 })
+  plan.mark(0, :started(Start { ago: 12, oven: 0 }), at_time(18, 12))
   expect course_times(plan) == "19:00" and start_times(plan) == "18:00 18:50"
 }
 
 test "a start can't be recorded before the calendar begins" {
   var plan = Plan.new(dinner(1, [], [dish("Eggs", 0, [chop(10)])]), 59)
-  expect plan.mark(0, :started, 59, Details { ago: 1 }) fails Refusal { .. }
+  expect plan.mark(0, :started(Start { ago: 1 }), 59) fails Refusal { .. }
 }
 
 // The check is proved to pass, but not that planning ends, or that no index or sum goes out of
@@ -334,7 +347,7 @@ test "a service with odd lengths, bursts of presses and a jumping clock never pa
     plan.catch_up(clock)
     agenda = plan.agenda()
     at = agenda.get(rng.below(3)) else continue
-    next: Mark = if plan.bookings[at].task.step.has_started() { :done } else { :started }
+    next: Kind = if plan.bookings[at].task.step.has_started() { :done } else { :started }
 
     // It may be refused.
     press(edit plan, at, if rng.chance(0.2) { :late } else { next }, clock) catch _ {}

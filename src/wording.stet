@@ -2,7 +2,7 @@
 import zone { Zone }
 import extra/tui
 import ./calendar
-import ./marks { Details, Mark }
+import ./marks { Mark, Start }
 import ./meal { Booking, Meal, Refusal, Slot, Time }
 import ./plan { Plan }
 import ./planner/holdup { Holdup }
@@ -50,8 +50,8 @@ pub fn resources(meal: Meal, booking: Booking, columns: Size) -> Text {
 // the same, this names its planned oven.
 pub fn wait(plan: Plan, at: Size, now: Time, columns: Size) -> Text {
   booking = plan.bookings[at]
-  details = Details { oven: plan.oven_to_start(at) }
-  _ = marks.slot_to_start(plan.meal, booking, now, details) catch reason {
+  start = Start { oven: plan.oven_to_start(at) }
+  _ = marks.slot_to_start(plan.meal, booking, start, now) catch reason {
     return refusal(reason, columns)
   }
 
@@ -92,16 +92,21 @@ pub fn refused(refusal: Refusal, local: Zone) -> Text {
 }
 
 // What a mark did, given the slot that its step then has. One that's made afterwards gives the
-// times that it recorded. A start gives its oven, and the step's name is cut to leave room for
-// that.
-pub fn marked(label: Str, mark: Mark, slot: Slot, details: Details, local: Zone) -> Text {
-  (start, end) = (exact_clock(local, slot.start), exact_clock(local, slot.end))
-  if mark is not :started {
-    return if details.ago == 0 { "{label} is {mark.verb}." } else { "{label} was done at {end}." }
+// times that it recorded.
+pub fn marked(label: Str, mark: Mark, slot: Slot, local: Zone) -> Text {
+  match mark {
+    :started(start) => marked_started(label, start, slot, local)
+    :done(0) => "{label} is done."
+    :done(_) => "{label} was done at {exact_clock(local, slot.end)}."
+    :late => "{label} is running late."
   }
+}
 
-  has_end = details.done_ago is not none
-  event: Text = if details.ago == 0 { "is started" } else { "was started at {start}" }
+// A start gives its oven, and the step's name is cut to leave room for that.
+fn marked_started(label: Str, given: Start, slot: Slot, local: Zone) -> Text {
+  (start, end) = (exact_clock(local, slot.start), exact_clock(local, slot.end))
+  has_end = given.done_ago is not none
+  event: Text = if given.ago == 0 { "is started" } else { "was started at {start}" }
   oven = slot.oven
     else return if has_end { "{label} {event} and done at {end}." } else { "{label} {event}." }
   ending = if has_end {

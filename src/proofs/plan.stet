@@ -147,7 +147,7 @@ proof fn time_can_be_absorbed(plan: Plan, problem: Problem, delay: Int) {
   claim plan.can_absorb(problem, delay)
 }
 
-proof fn mark_can_be_absorbed(plan: Plan, problem: Problem, at: Int, mark: Mark, details: Details) {
+proof fn mark_can_be_absorbed(plan: Plan, problem: Problem, at: Int, mark: Mark) {
   require plan.has_same_steps(problem),
     plan.is_up_to_date(problem.now),
     0 <= at < plan.bookings.size
@@ -161,9 +161,8 @@ proof fn mark_can_be_absorbed(plan: Plan, problem: Problem, at: Int, mark: Mark,
     plan.bookings[at].slot.start,
     mark,
     problem.now,
-    details,
   )
-  require if mark is :started {
+  require if mark is :started(_) {
     marked = soundness.marked_place(problem.tasks[at].step, problem.now)
     problem.now == plan.bookings[at].slot.start and marked.oven == plan.bookings[at].slot.oven
   }

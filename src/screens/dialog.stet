@@ -31,7 +31,7 @@ fn show_form(edit app: App) {
 fn show_question(edit app: App) {
   var question = app.question else return
   var is_accepted = false, is_canceled = false
-  ui.dialog("question", "When was it {question.mark.verb}?", width: box_width, () => {
+  ui.dialog("question", "When was it {question.kind.name}?", width: box_width, () => {
     ui.text(app.plan.meal.label(app.plan.bookings[question.at].task), style: palette.strong)
     if input(edit question.minutes, label_columns: 14) { is_accepted = true }
     if edit question.done is some(field) and input(edit field, label_columns: 14) {

@@ -141,7 +141,7 @@ fn Tester.start_chosen(edit self, pause_seconds: Int) -> Bool {
   expect message.contains("Oven {named + 1} is busy. Oven {taken + 1} ")
 
   started = copy before
-  started.mark(at, :started, @clock, marks.Details { oven: taken })
+  started.mark(at, :started(marks.Start { oven: taken }), @clock)
   later = List
     .filled_by(before.serve_times.size, course => Size(course))
     .first_where(course => started.serve_times[course] > before.serve_times[course])
