@@ -6,6 +6,7 @@ import ./marks { Kind, Mark, Start }
 import ./meal { Booking, Meal, Refusal, Slot, Time }
 import ./plan { Plan }
 import ./planner/schedule { Schedule }
+import ./room { Shortage }
 import ./rules
 import ./wording
 
@@ -120,8 +121,7 @@ pub fn App.mark(edit self, kind: Kind) {
 
   if @selected >= @plan.bookings.size { return }
   mark = @plan.mark_for(@selected, kind, @offered_oven())
-  var marked = @plan
-  marked.mark(@selected, mark, @now) catch refusal { return @refuse(refusal.message) }
+  marked = @with_mark(@selected, mark) catch refusal { return @refuse(refusal.message) }
 
   if mark is :started(start)
       and (@named_oven(), start.oven) is (some(busy), some(oven))
@@ -132,6 +132,16 @@ pub fn App.mark(edit self, kind: Kind) {
   }
 
   @accept_mark(marked, mark)
+}
+
+// The plan that a mark would lead to. It fails with the words for why there's none.
+fn App.with_mark(self, at: Size, mark: Mark) -> Plan {
+  var marked = @plan
+  marked.mark(at, mark, @now) catch Shortage(lacking) {
+    fail Refusal { message: wording.shortage(lacking, @local) }
+  }
+
+  marked
 }
 
 // Goes on to a plan in which the selected step is marked. A late one stays selected, so that it can
@@ -155,8 +165,7 @@ pub fn App.ask(edit self, kind: Kind) {
     if kind is :started {
       marks.check_turn(@plan.meal, booking.task)
     } else {
-      var tried = copy @plan.meal
-      marks.apply(edit tried, booking, :done(0), @now)
+      _ = marks.slot_to_finish(booking.task.step)
     }
   } catch refusal {
     return @refuse(refusal.message)
@@ -184,12 +193,10 @@ pub fn App.record(edit self) {
   @selected = question.at  // The countdowns choose their own step if they come up meanwhile.
   {
     mark = question.answer(@plan.meal.kitchen)
-    var marked = @plan
-    marked.mark(question.at, mark, @now)
-    @accept_mark(marked, mark)
+    @accept_mark(@with_mark(question.at, mark), mark)
     @question = none
   } catch refusal {
-    @refuse(wording.refused(refusal, @local))
+    @refuse(refusal.message)
   }
 }
 

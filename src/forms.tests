@@ -54,7 +54,6 @@ test "a form can't change a step that has started since it was opened" {
   meal.dishes[0].steps[0].progress = :underway(Slot { start: 0, end: 600, cooks: [0] })
   expect form.apply(edit meal, Zone.new_utc()) fails Refusal {
     message: "Chop has started, so it can't be changed.",
-    until: none,
   }
 }
 

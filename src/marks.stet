@@ -4,10 +4,10 @@ part proofs/marks
 
 import ./loads { all_cooks }
 import ./meal {
-  Booking, Dish, Heat, Kitchen, Meal, Progress, Refusal, Slot, Step, Task, Time,
-  differs_only_in_marks, is_on_calendar, is_task, lists_the_steps,
+  Booking, Dish, Kitchen, Meal, Progress, Refusal, Slot, Step, Task, Time, differs_only_in_marks,
+  is_on_calendar, is_task, lists_the_steps,
 }
-import ./room
+import ./room { Shortage }
 import ./rules
 
 // How much later one press of the key makes a step.
@@ -97,16 +97,22 @@ pub spec fn is_recorded(
   }
 }
 
-fn finished(step: Step, now: Time, ago: MinutesAgo) -> Progress {
-  end = now - ago * 60
+// Fails unless the step is underway.
+pub fn slot_to_finish(step: Step) -> Slot {
   match step.progress {
-    :underway(slot) if end < slot.start => fail Refusal {
-      message: "{step.name} was started {how_recently(slot.start, now)}.",
-    }
-    :underway(slot) => :done(Slot { ..slot, end })
+    :underway(slot) => slot
     :done(_) => fail Refusal { message: "{step.name} is already done." }
     :waiting | :put_off(_) => fail Refusal { message: "{step.name} hasn't been started." }
   }
+}
+
+fn finished(step: Step, now: Time, ago: MinutesAgo) -> Progress {
+  (slot, end) = (slot_to_finish(step), now - ago * 60)
+  if end < slot.start {
+    fail Refusal { message: "{step.name} was started {how_recently(slot.start, now)}." }
+  }
+
+  :done(Slot { ..slot, end })
 }
 
 // This rounds down, so that it gives the most minutes that don't go back past that time.
@@ -145,13 +151,15 @@ pub fn slot_to_start(meal: Meal, wanted: Booking, given: Start, now: Time) -> Sl
   check_times(meal, task, start, end, now)
 
   others = going_between(meal, start, end, now)
-  cooks = room.find_cooks(meal.kitchen, others, step.hands, wanted.slot.cooks)
-    else fail lack_of_cooks(start, now)
+  cooks = room.find_cooks(meal.kitchen, others, step.hands, wanted.slot.cooks) else {
+    fail if given.ago == 0 { Shortage.cooks } else { Shortage.cooks_throughout }
+  }
+
   slot = Slot { start, end: end else (start + step.seconds()), cooks }
   heat = step.heat else return slot
-  oven = given.oven else fail Refusal { message: "No oven has room at {heat.degrees}°." }
+  oven = given.oven else fail Shortage.any_oven(heat.degrees)
   if not room.has_had_room(meal.kitchen, others, heat, oven, start) {
-    fail lack_of_room(meal, others, heat, oven, now)
+    fail room.why_not(meal, others, heat, oven, now)
   }
 
   Slot { ..slot, oven }
@@ -179,31 +187,6 @@ fn going_between(meal: Meal, start: Time, end: Time?, now: Time) -> List<Booking
   until = end else (now + 1)
   recorded(meal.tasks(), now + 1)
     .filter(other => max(other.slot.start, start) < min(other.slot.end, until))
-}
-
-fn lack_of_cooks(start: Time, now: Time) -> Refusal {
-  if start == now { return Refusal { message: "Too few cooks are free." } }
-  Refusal { message: "Too few cooks have been free for all of that time." }
-}
-
-// Why an oven couldn't take a step, given the `others` that were going at the time.
-fn lack_of_room(meal: Meal, others: [Booking], heat: Heat, oven: Size, now: Time) -> Refusal {
-  (name, racks) = ("Oven {oven + 1}", meal.kitchen.ovens[oven])
-  if racks < heat.racks {
-    return Refusal { message: "{name} has only {racks.with_noun("rack", "racks")}." }
-  }
-
-  inside = others.filter(other => other.slot.oven == oven).sorted_by(other => other.slot.end)
-  last = inside.first_where(
-    other => room.has_had_room(meal.kitchen, inside, heat, oven, other.slot.end)
-  ) else panic("it has room once it's empty")
-  :underway(due) = last.task.step.progress
-    else return Refusal { message: "{name} was taken", until: last.slot.end }
-  if due.end > now {
-    return Refusal { message: "{name} is taken", until: due.end }
-  }
-
-  Refusal { message: "{name} is taken until {meal.label(last.task)} is done." }
 }
 
 // Where a step that has started stands at this time. One that overruns is still going.

@@ -21,10 +21,7 @@ fn progress_at(meal: Meal, at: Size) -> Progress { meal.tasks()[at].step.progres
 
 test "a step is started, runs late and is done" {
   var meal = dinner(1, [], [dish("Salad", 0, [chop(10)])])
-  expect mark_at(edit meal, 0, :done, 50) fails Refusal {
-    message: "Chop hasn't been started.",
-    until: none,
-  }
+  expect mark_at(edit meal, 0, :done, 50) fails Refusal { message: "Chop hasn't been started." }
 
   mark_at(edit meal, 0, :started, 100)
   expect progress_at(meal, 0) == :underway(Slot { start: 100, end: 700, cooks: [0] })
@@ -53,7 +50,6 @@ test "a step can't start until the one before it is done" {
   mark_at(edit meal, 0, :started, 0)
   expect mark_at(edit meal, 1, :started, 900) fails Refusal {
     message: "Chop has to be done first.",
-    until: none,
   }
 }
 
@@ -62,10 +58,7 @@ test "a step takes another cook if its own is busy, and is refused if all are" {
   mark_at(edit meal, 0, :started, 0)
   mark_at(edit meal, 1, :started, 0)
   expect progress_at(meal, 1) is :underway(Slot { cooks: [1], .. })
-  expect mark_at(edit meal, 2, :started, 900) fails Refusal {
-    message: "Too few cooks are free.",
-    until: none,
-  }
+  expect mark_at(edit meal, 2, :started, 900) fails Shortage.cooks
 }
 
 test "time doesn't go back past a mark" {
@@ -96,7 +89,6 @@ test "a step can't have ended before it started, or started before the one ahead
   expect progress_at(meal, 0) == :underway(Slot { start: 880, end: 1480, cooks: [0] })
   expect mark_at(edit meal, 0, :done, 1059, ago: 3) fails Refusal {
     message: "Chop was started only 2 min ago.",
-    until: none,
   }
 
   mark_at(edit meal, 0, :done, 1060, ago: 3)
@@ -111,7 +103,6 @@ test "a step that was only just done leaves no minutes for the next" {
   mark_at(edit meal, 0, :done, 700)
   expect mark_at(edit meal, 1, :started, 759, ago: 1) fails Refusal {
     message: "Chop was done under a minute ago.",
-    until: none,
   }
 }
 
@@ -121,10 +112,7 @@ test "an earlier start needs a cook who has been free since, even if its time ha
   mark_at(edit meal, 0, :done, 660)
   mark_at(edit meal, 1, :started, 900, ago: 10)
   expect progress_at(meal, 1) == :underway(Slot { start: 300, end: 360, cooks: [1] })
-  expect mark_at(edit meal, 2, :started, 900, ago: 5) fails Refusal {
-    message: "Too few cooks have been free for all of that time.",
-    until: none,
-  }
+  expect mark_at(edit meal, 2, :started, 900, ago: 5) fails Shortage.cooks_throughout
 
   mark_at(edit meal, 2, :started, 900, ago: 4)
   expect progress_at(meal, 2) == :underway(Slot { start: 660, end: 720, cooks: [0] })
@@ -138,13 +126,10 @@ test "an earlier start shares an oven with steps that took turns on its other ra
     mark_at(edit meal, at, :done, 660 + at * 60)
   }
 
-  expect mark_at(edit meal, 2, :started, 900, ago: 4) fails Refusal {
-    message: "Oven 1 was taken",
-    until: some(720),
-  }
+  expect mark_at(edit meal, 2, :started, 900, ago: 4) fails Shortage.was_taken(0, 720)
 
   mark_at(edit meal, 3, :started, 900, ago: 10)
-  expect mark_at(edit meal, 4, :started, 900, ago: 4) fails Refusal { .. }
+  expect mark_at(edit meal, 4, :started, 900, ago: 4) fails Shortage.was_taken(0, 720)
   expect mark_at(edit meal, 4, :started, 900, ago: 3) succeeds
 }
 
@@ -170,7 +155,7 @@ test "an earlier mark is accepted just when it could have happened" (seed: Int) 
     if is_fair {
       expect apply(edit meal, planned, mark, now) succeeds
     } else {
-      expect apply(edit meal, planned, mark, now) fails Refusal { .. }
+      expect apply(edit meal, planned, mark, now) fails _
     }
 
     check_consistent(meal)

@@ -61,9 +61,8 @@ pub data Slot { start: Time, end: Time, cooks: List<Size> = [], oven: Size? = no
 
 pub data Booking { task: Task, slot: Slot }
 
-// A reason that a meal can't be planned or a change can't be made, in words for the caterer. If it
-// has a time, the message is a sentence that's to end with "until" and that time.
-pub data Refusal { message: Text, until: Time? = none }
+// A reason that a meal can't be planned or a change can't be made, in words for the caterer.
+pub data Refusal { message: Text }
 
 pub fn Step.seconds(self) -> Int { @minutes * 60 }
 

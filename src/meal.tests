@@ -15,7 +15,6 @@ test "a step can't need more cooks than there are" {
   expect meal_of(Step { name: "Roll", minutes: 5, hands: 3 })
     .check_kitchen_suffices() fails Refusal {
       message: "Pie: Roll needs more cooks than the kitchen's 2.",
-      until: none,
     }
 }
 
@@ -23,7 +22,6 @@ test "a step can't be spread over two ovens" {
   step = Step { name: "Bake", minutes: 5, heat: Heat { degrees: 180, racks: 3 } }
   expect meal_of(step).check_kitchen_suffices() fails Refusal {
     message: "Pie: Bake needs an oven with 3 racks.",
-    until: none,
   }
 }
 

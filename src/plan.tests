@@ -6,6 +6,7 @@ import ./helpers {
 import ./marks { MinutesAgo }
 import ./meal { Heat, Positive, Slot, Step }
 import ./planner/layout { sketch }
+import ./room { Shortage }
 import ./sample
 
 test "a late step pushes back what follows it, and the other dishes wait for it" {
@@ -54,16 +55,10 @@ test "a step only goes into an oven that has room at its temperature" {
   expect plan.oven_to_start(1, offered: 0) == 1
   press(edit plan, 1, :started, now)
   expect plan.bookings[1].task.step.progress is :underway(Slot { oven: some(1), .. })
-  expect press(edit plan, 2, :started, now) fails Refusal {
-    message: "No oven has room at 220°.",
-    until: none,
-  }
+  expect press(edit plan, 2, :started, now) fails Shortage.any_oven(220)
 
   press(edit plan, 3, :started, now)
-  expect press(edit plan, 4, :started, now) fails Refusal {
-    message: "No oven has room at 180°.",
-    until: none,
-  }
+  expect press(edit plan, 4, :started, now) fails Shortage.any_oven(180)
 }
 
 test "a dish that waits too long is reported" {

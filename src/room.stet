@@ -1,7 +1,18 @@
 // Finds cooks and an oven for a step that's starting, beside the steps that already have some.
 import ./loads
-import ./meal { Booking, Heat, Kitchen, Time }
+import ./meal { Booking, Heat, Kitchen, Meal, Positive, Time }
 import ./rules
+
+// What the kitchen lacks for a start. How that's put depends on the time zone and on the room that
+// the screen has, so it's left to `wording`.
+pub type Shortage =
+  | cooks
+  | cooks_throughout  // Too few were free for all of the time that was given.
+  | any_oven(degrees: Positive)
+  | racks(oven: Size, count: Positive)  // The oven has only this many.
+  | was_taken(oven: Size, until: Time)
+  | is_taken(oven: Size, until: Time)
+  | is_overrun(oven: Size, step_label: Text)  // It's taken by a step whose time has run out.
 
 // Enough cooks who have none of the jobs that are `busy`, with the preferred ones first.
 pub fn find_cooks(
@@ -65,6 +76,18 @@ pub fn has_had_room(
   (inside.map(other => max(other.slot.start, from)) + [from]).all(time => {
     has_room(kitchen, inside.filter(other => other.slot.start <= time < other.slot.end), heat, oven)
   })
+}
+
+// Why an oven hasn't had room for a step, given the `others` that were going at the time.
+pub fn why_not(meal: Meal, others: [Booking], heat: Heat, oven: Size, now: Time) -> Shortage {
+  racks = meal.kitchen.ovens[oven]
+  if racks < heat.racks { return :racks(oven, racks) }
+
+  inside = others.filter(other => other.slot.oven == oven).sorted_by(other => other.slot.end)
+  last = inside.first_where(other => has_had_room(meal.kitchen, inside, heat, oven, other.slot.end))
+    else panic("it has room once it's empty")
+  :underway(due) = last.task.step.progress else return :was_taken(oven, last.slot.end)
+  if due.end > now { :is_taken(oven, due.end) } else { :is_overrun(oven, meal.label(last.task)) }
 }
 
 // The numbers below `count`, with the preferred ones first.

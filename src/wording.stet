@@ -6,6 +6,7 @@ import ./marks { Mark, Start }
 import ./meal { Booking, Meal, Refusal, Slot, Time }
 import ./plan { Plan }
 import ./planner/holdup { Holdup }
+import ./room { Shortage }
 import ./rules
 
 // The room for a message on the narrowest screen.
@@ -48,11 +49,13 @@ pub fn resources(meal: Meal, booking: Booking, columns: Size) -> Text {
 
 // What a step is waiting for, if it's due but its card doesn't say NOW. If it may be started all
 // the same, this names its planned oven.
-pub fn wait(plan: Plan, at: Size, now: Time, columns: Size) -> Text {
+pub fn wait(plan: Plan, at: Size, local: Zone, now: Time, columns: Size) -> Text {
   booking = plan.bookings[at]
-  start = Start { oven: plan.oven_to_start(at) }
-  _ = marks.slot_to_start(plan.meal, booking, start, now) catch reason {
-    return refusal(reason, columns)
+  _ = marks.slot_to_start(plan.meal, booking, Start { oven: plan.oven_to_start(at) }, now) catch e {
+    return match e {
+      Refusal(refusal) => refusal.message
+      Shortage(lacking) => shortage(lacking, local, columns)
+    }
   }
 
   oven = booking.slot.oven else return "Waiting for cooks."
@@ -65,9 +68,17 @@ pub fn wait(plan: Plan, at: Size, now: Time, columns: Size) -> Text {
 }
 
 // Why a step can't start. The one reason that gives a heat is shortened, so that it isn't cut.
-fn refusal(reason: Refusal, columns: Size) -> Text {
-  first_that_fits([reason.message], columns)
-    else reason.message.replace("No oven has room at", "No room at")
+pub fn shortage(lacking: Shortage, local: Zone, columns: Size = notice_columns) -> Text {
+  match lacking {
+    :cooks => "Too few cooks are free."
+    :cooks_throughout => "Too few cooks have been free for all of that time."
+    :any_oven(degrees) =>
+      first_that_fits(["No oven has room at {degrees}°."], columns) else "No room at {degrees}°."
+    :racks(oven, count) => "Oven {oven + 1} has only {count.with_noun("rack", "racks")}."
+    :was_taken(oven, until) => "Oven {oven + 1} was taken until {exact_clock(local, until)}."
+    :is_taken(oven, until) => "Oven {oven + 1} is taken until {exact_clock(local, until)}."
+    :is_overrun(oven, label) => "Oven {oven + 1} is taken until {label} is done."
+  }
 }
 
 pub fn first_that_fits(wordings: [Text], columns: Size) -> Text? {
@@ -78,17 +89,10 @@ pub fn first_that_fits(wordings: [Text], columns: Size) -> Text? {
 pub fn other_oven(named: Size, other: Size, plan: Plan, started: Plan) -> Text {
   var effect = "has room"
   if started.first_later_than(plan) is some(course) {
-    var name = course_name(plan, course)
-    if name == "Dinner" { name = "dinner" }
-    effect = "makes {name} {span(started.late_seconds(course))} late"
+    effect = "makes {name_in_sentence(plan, course)} {span(started.late_seconds(course))} late"
   }
 
   "Oven {named + 1} is busy. Oven {other + 1} {effect}. Press s again to use it."
-}
-
-pub fn refused(refusal: Refusal, local: Zone) -> Text {
-  until = refusal.until else return refusal.message
-  "{refusal.message} until {exact_clock(local, until)}."
 }
 
 // What a mark did, given the slot that its step then has. One that's made afterwards gives the
@@ -166,6 +170,14 @@ pub fn asked_and_planned(plan: Plan, local: Zone, course: Size) -> Text {
 }
 
 fn course_name(plan: Plan, course: Size) -> Text { short_name(plan.meal.courses[course].name) }
+
+// Dinner is what the program calls a meal's first course, and is an ordinary word in the middle of
+// a sentence, as in "makes dinner late". Any other name is the caterer's, and stays as it was
+// typed.
+fn name_in_sentence(plan: Plan, course: Size) -> Text {
+  name = course_name(plan, course)
+  if name == "Dinner" { "dinner" } else { name }
+}
 
 // A lone course is headed with the time that was asked for, and one of several with its planned
 // time.

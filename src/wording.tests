@@ -12,6 +12,20 @@ fn slow_bake(opened: Time) -> Plan {
 expect [span(59), span(60), span(61), span(3600), span(3660)]
   == ["59 s", "1 min", "2 min", "1 h", "1 h 1 min"]
 
+test "each shortage is a whole sentence" {
+  (lacking, sentence) = each(
+    (Shortage.cooks, "Too few cooks are free."),
+    (Shortage.cooks_throughout, "Too few cooks have been free for all of that time."),
+    (Shortage.any_oven(220), "No oven has room at 220°."),
+    (Shortage.racks(0, 1), "Oven 1 has only 1 rack."),
+    (Shortage.was_taken(1, at_time(18, 0, 20)), "Oven 2 was taken until 18:00:20."),
+    (Shortage.is_taken(1, at_time(18, 5)), "Oven 2 is taken until 18:05."),
+    (Shortage.is_overrun(0, "Rolls: Bake"), "Oven 1 is taken until Rolls: Bake is done."),
+  )
+
+  expect shortage(lacking, Zone.new_utc()) == sentence
+}
+
 test "a plan that's on time has nothing holding it up" {
   expect report(slow_bake(at_time(17, 50))) == "On time for 19:00. "
     and overwaits(slow_bake(at_time(17, 50))) is none

@@ -72,7 +72,7 @@ fn draw_card(edit frame: Frame, app: App, at: Size, top: Int, scale: Scale) {
   } else if app.plan.calls.job_for(at) is some(job) {
     (figures, detail, style) = ("NOW", wording.resources(app.plan.meal, job, width), palette.good)
   } else if seconds_left <= 0 {
-    (detail, style) = (wording.wait(app.plan, at, app.now, width), palette.muted)
+    (detail, style) = (wording.wait(app.plan, at, app.local, app.now, width), palette.muted)
   }
 
   digits.draw(edit frame, 2, top, figures, scale, style)
