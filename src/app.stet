@@ -1,7 +1,8 @@
 // The state of the interface, and what the user can do to it.
 import zone { Zone }
 import ./edits { Item }
-import ./forms { Form, Question }
+import ./fields { InvalidField, Label }
+import ./forms { Event, Form, Question }
 import ./marks { Kind, Mark, Start }
 import ./meal { Booking, Meal, Refusal, Slot, Time }
 import ./plan { Plan }
@@ -37,7 +38,6 @@ pub type App {
   pub zoom: Size = 0,
   pub menu_row: Size = 0,
   pub form: Form? = none,
-  pub question: Question? = none,
   pub notice: Notice? = none,
   pub save_problem: Text? = none,
   pub readonly changes: List<Frozen<Change>> = [],
@@ -159,44 +159,47 @@ fn App.accept_mark(edit self, take marked: Plan, mark: Mark) {
 }
 
 // Asks how long ago the selected step was started or done, unless no answer would do.
-pub fn App.ask(edit self, kind: Kind) {
+pub fn App.ask(edit self, event: Event) {
   booking = @plan.bookings.get(@selected) else return
   {
-    if kind is :started {
-      marks.check_turn(@plan.meal, booking.task)
-    } else {
-      _ = marks.slot_to_finish(booking.task.step)
+    match event {
+      :started => marks.check_turn(@plan.meal, booking.task)
+      :done => _ = marks.slot_to_finish(booking.task.step)
     }
   } catch refusal {
     return @refuse(refusal.message)
   }
 
-  @question = Question.new(@plan.meal.kitchen, @selected, booking, kind)
+  @form = forms.for_question(Question { at: @selected, event }, @plan.meal.kitchen, booking)
 }
 
-// Marks the step that the question is about. An answer that's refused leaves it open.
+// Marks the step that the open form asks about. An answer that's refused leaves it open.
 pub fn App.record(edit self) {
   claim rules.keeps_what_has_started(old @plan.meal, @plan.meal)
 
   // If anything is marked, it's the step that was asked about, just as the answer says.
   spec present = marks.present(old @plan.meal, old @now)
   claim @plan.meal == old @plan.meal
-    or (old @question is some(asked)
-      and asked.answer(old @plan.meal.kitchen) returns mark
+    or (old @form is some(box)
+      and box.purpose is :question(asked)
+      and box.answer(asked.event, old @plan.meal.kitchen) returns mark
       and @plan.has_marked(old @plan, asked.at, mark, present))
 
-  claim if old @question is some(asked) {
-    @plan.keeps_other_ovens_of(old @plan, asked.at, asked.kind is :started)
+  claim if old @form is some(box) and box.purpose is :question(asked) {
+    @plan.keeps_other_ovens_of(old @plan, asked.at, asked.event is :started)
   }
 
-  question = @question else return
+  form = @form else return
+  :question(question) = form.purpose else return
   @selected = question.at  // The countdowns choose their own step if they come up meanwhile.
   {
-    mark = question.answer(@plan.meal.kitchen)
+    mark = form.answer(question.event, @plan.meal.kitchen)
     @accept_mark(@with_mark(question.at, mark), mark)
-    @question = none
-  } catch refusal {
-    @refuse(refusal.message)
+  } catch e {
+    @refuse(match e {
+      InvalidField(invalid) => invalid.message
+      Refusal(refusal) => refusal.message
+    })
   }
 }
 
@@ -209,14 +212,16 @@ pub fn App.withdraw_offer(edit self) {
   if @notice?.offer is not none { @notice = none }
 }
 
+// An open form shows the reason itself.
 fn App.refuse(edit self, text: Str) {
-  if edit @question is some(question) {
-    question.problem = text
+  if edit @form is some(form) {
+    form.problem = text
   } else {
     @notice = Notice { text, is_refusal: true }
   }
 }
 
+// Goes on to another plan, and closes any form that led to it.
 fn App.change_to(edit self, take changed: Plan, summary: Str) {
   proved require changed.is_up_to_date(@now)
 
@@ -227,7 +232,7 @@ fn App.change_to(edit self, take changed: Plan, summary: Str) {
   changed.call_steps(@now)
   before = replace(edit @plan, changed)
   @changes.push(Frozen.of(Change { summary, plan: before, selected: @selected }))
-  @notice = Notice { text: summary }
+  (@notice, @form) = (Notice { text: summary }, none)
 }
 
 pub fn App.undo(edit self) {
@@ -336,29 +341,27 @@ pub fn App.add_step(edit self, item: Item) {
   }
 }
 
-// A form that's refused stays open. Returns the label of the field that's at fault, if one is.
-pub fn App.accept_form(edit self) -> Text? {
-  form = @form.take() else return none
-  var edited = copy @plan.meal, times = @plan.schedule(@now)
-  if form.is_new and form.item is :step(dish, position) {
-    times.dishes[dish].insert(position, Slot { start: @now, end: @now })
-  }
-
-  {
-    form.apply(edit edited, @local)
-    @adopt(edited, times, wording.edited("{form.title} is saved.", @plan.meal, edited))
-  } catch e {
-    @form = Form {
-      ..form,
-      problem: match e {
-        forms.InvalidField(invalid) => invalid.message
-        Refusal(refusal) => refusal.message
-      },
+// Makes the edit that the open form describes. One that's refused stays open, and this returns the
+// field that's at fault, if one is.
+pub fn App.accept_form(edit self) -> Label? {
+  form = @form else return none
+  :entry(entry) = form.purpose else return none
+  (local, now) = (@local, @now)
+  var at_fault: Label? = none
+  @edit_meal((edit edited, edit times) => {
+    before = copy edited
+    form.apply(entry, edit edited, local) catch InvalidField(invalid) {
+      at_fault = invalid.label
+      fail Refusal { message: invalid.message }
     }
 
-    return if e is forms.InvalidField(invalid) { form.fields[invalid.at].label } else { none }
-  }
+    if entry.is_new and entry.item is :step(dish, position) {
+      times.dishes[dish].insert(position, Slot { start: now, end: now })
+    }
 
-  @show_item(form.item)
-  none
+    wording.edited("{form.title} is saved.", before, edited)
+  })
+
+  if @form is none { @show_item(entry.item) }
+  at_fault
 }

@@ -104,16 +104,22 @@ fn serve_at_random(meal: Meal, turns: Size, edit rng: random.Rng) {
   }
 }
 
-fn App.answer(edit self, item: Item, field: Size, value: Str) {
+fn App.fill_in(edit self, label: Label, value: Str) {
+  edit form = @form else panic("a form is open")
+  edit field = form.fields.first_where(each => each.label == label) else panic("it has that field")
+  field.value = value
+}
+
+fn App.answer(edit self, item: Item, label: Label, value: Str) {
   @open_form(item)
-  if edit @form is some(form) { form.fields[field].value = value }
+  @fill_in(label, value)
   expect @accept_form() is none and @form is none
 }
 
 test "renaming a dish during service doesn't make dinner late" {
   var app = in_service(long_sample(9, [3, 2]), at_time(16, 45), 3)
   expect app.plan.late_seconds(0) == 0
-  app.answer(:dish(0), 0, "Sirloin")
+  app.answer(:dish(0), :name, "Sirloin")
   expect app.plan.late_seconds(0) == 0 and app.plan.overwaits().is_empty()
 }
 
@@ -149,10 +155,9 @@ test "removing a step leaves a tight dinner on time" {
 
 fn App.add_rinse(edit self, after: Item) {
   @add_step(after)
-  if edit @form is some(form) {
-    for at, value in ["Rinse", "1", "0"] { form.fields[at].value = value }
-  }
-
+  @fill_in(:name, "Rinse")
+  @fill_in(:minutes, "1")
+  @fill_in(:cooks, "0")
   expect @accept_form() is none and @form is none
 }
 
@@ -183,10 +188,10 @@ test "an edit that asks no more of the kitchen never costs dinner anything" {
     var app = copy before
     task = removable[rng.below(removable.size)]
     match kind {
-      0 => app.answer(:step(task.dish, task.position), 0, "Stir")
-      1 => app.answer(:dish(task.dish), 1, "{meal.dishes[task.dish].wait_minutes + 1}")
-      2 => app.answer(:kitchen, 0, "{meal.kitchen.cooks.join(", ")}, Dev")
-      3 => app.answer(:kitchen, 1, "3, 2, 1")
+      0 => app.answer(:step(task.dish, task.position), :name, "Stir")
+      1 => app.answer(:dish(task.dish), :can_wait, "{meal.dishes[task.dish].wait_minutes + 1}")
+      2 => app.answer(:kitchen, :cooks, "{meal.kitchen.cooks.join(", ")}, Dev")
+      3 => app.answer(:kitchen, :racks, "3, 2, 1")
       4 => app.remove(:step(task.dish, task.position))
       else => app.remove(:dish(task.dish))
     }
@@ -195,7 +200,7 @@ test "an edit that asks no more of the kitchen never costs dinner anything" {
   }
 
   var postponed = copy before
-  postponed.answer(:serving, 0, "19:02")
+  postponed.answer(:serving, :time, "19:02")
   delay = max(postponed.plan.meal.serve_at - before.plan.serve_times[0], 0)
   expect costs_no_more_than(delay, before.plan, postponed.plan)
 }
@@ -213,7 +218,7 @@ test "a step that's added where there's time for it doesn't make dinner late" {
 
 test "a late dinner can lose an oven that its plan was using" {
   var app = App.new(Plan.new(long_sample(9, [3, 2]), at_time(17, 20)), Zone.new_utc())
-  app.answer(:kitchen, 1, each("3", "1, 2", "3, 1"))
+  app.answer(:kitchen, :racks, each("3", "1, 2", "3, 1"))
   expect app.plan.meal.kitchen.ovens != [3, 2] and not could_serve_sooner(app.plan)
 }
 
@@ -242,7 +247,8 @@ test "whatever is marked, moving dinner changes only the put-offs, and only if i
   }
 
   app.open_form(:serving)
-  if edit app.form is some(form) { (form.fields[0].value, form.fields[1].value) = (time, date) }
+  app.fill_in(:time, time)
+  app.fill_in(:date, date)
   expect app.accept_form() is none and app.plan.meal == expected
   expect app.notice?.text.contains("cancelled") == (expected.dishes != before.dishes)
   app.undo()
@@ -268,10 +274,10 @@ test "whatever is marked, editing the courses changes only the put-offs of dishe
     match kind % 4 {
       0 => app.move_item(:dish(at % 3), if minutes % 2 == 0 { -1 } else { 1 })
       1 => app.remove(:course(course))
-      2 => if course > 0 { app.answer(:course(course), 1, "{1 + minutes % 60}") }
+      2 => if course > 0 { app.answer(:course(course), :gap, "{1 + minutes % 60}") }
       else => {
         app.add_course(if minutes % 2 == 0 { :serving } else { :course(course) })
-        if edit app.form is some(form) { form.fields[0].value = "Cheese" }
+        app.fill_in(:name, "Cheese")
         expect app.accept_form() is none
       }
     }
@@ -300,9 +306,9 @@ test "during a tight service, renaming a course or adding one at the end makes n
   var app = in_service(meal, at_time(17, 20), 4)
 
   before = app.plan
-  app.answer(:course(1), 0, "Fish")
+  app.answer(:course(1), :name, "Fish")
   expect costs_no_more_than(0, before, app.plan)
   app.add_course(:course(2))
-  if edit app.form is some(form) { form.fields[0].value = "Speeches" }
+  app.fill_in(:name, "Speeches")
   expect app.accept_form() is none and costs_no_more_than(0, before, app.plan)
 }

@@ -68,9 +68,7 @@ fn notice(edit app: App) {
 
 // The help would list S and D as "shift+s" and "shift+d", which 80 columns have no room for.
 fn keys(app: App) {
-  if app.screen is :menu or app.form is not none or app.question is not none {
-    return ui.key_help()
-  }
+  if app.screen is :menu or app.form is not none { return ui.key_help() }
 
   ui.row(gap: 2, () => {
     ui.key_help()

@@ -32,7 +32,7 @@ test "the box says when a dish is due out of the oven, or that the oven is too s
 test "the box begins with the oven on the card, where that stands in for a busy one" {
   var tester = overrun_toast([])
   _ = tester.press("{right}S1\r")
-  expect tester.started_in(1) == 2 and tester.app.question is none
+  expect tester.started_in(1) == 2 and tester.app.form is none
 }
 
 test "a card that says NOW doesn't stand for an oven that was busy at the time that I give" {
@@ -101,7 +101,7 @@ test "one Enter in the S box records the oven in the box, or is refused" {
     planned = slot.oven else continue
     before = tester.app.plan.meal
     _ = tester.press_on(at, "S")
-    if tester.app.question is none { continue }
+    if tester.app.form is none { continue }
 
     (minutes, oven) = (rng.between(1, 20), if rng.chance(0.5) { planned } else { rng.below(3) })
     typed: Text = if oven == planned { "" } else { "{to_oven}{clear}{oven + 1}" }

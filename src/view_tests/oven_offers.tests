@@ -35,7 +35,7 @@ test "after any other key, or once the message has gone, I'm asked again" {
   }
 
   expect not screen.contains("s again")
-  if tester.app.form is not none or tester.app.question is not none { _ = tester.press(escape) }
+  if tester.app.form is not none { _ = tester.press(escape) }
   tester.app.selected = 1
   expect tester.press("s").contains("s again") and tester.app.plan.meal == unmarked
 }

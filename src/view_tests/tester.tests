@@ -103,7 +103,7 @@ pub fn Card.oven(self) -> Size? {
 // Reads a card from a copy of the program, so the screen and the chosen step stay as they are.
 pub fn Tester.card(self, at: Size, columns: Size = 80) -> Card {
   var reader = Tester { app: @app, session: ui.Session.new((columns, 24)), clock: @clock }
-  (reader.app.screen, reader.app.selected, reader.app.question) = (:countdown, at, none)
+  (reader.app.screen, reader.app.selected, reader.app.form) = (:countdown, at, none)
   rows = reader.press("").lines().filter_map(line => line.cut_text("▌").1.map(row => "{row}"))
   var detail = ""
   for column, letter in rows[2].char_list() {
