@@ -127,7 +127,8 @@ pub fn move_step(edit meal: Meal, item: Item, offset: Int) -> Item {
   :step(dish, position + offset)
 }
 
-pub fn move_dinner(edit meal: Meal, serve_at: Time) {
+// Every course moves with it, since each follows the one before by its gap.
+pub fn set_serving_time(edit meal: Meal, serve_at: Time) {
   claim rules.only_cancels_put_offs(old meal, meal) and meal.serve_at == serve_at
 
   before = copy meal

@@ -213,7 +213,7 @@ pub fn Form.apply(self, entry: Entry, edit meal: Meal, local: Zone) {
   }
 
   match entry.item {
-    :serving => edits.move_dinner(edit meal, @serving_time(local))
+    :serving => edits.set_serving_time(edit meal, @serving_time(local))
     :kitchen => meal.kitchen = @kitchen(meal)
     :course(at) => {
       var course = if entry.is_new { Course { name: "" } } else { meal.courses[at] }

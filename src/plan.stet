@@ -154,7 +154,7 @@ fn build(
     meal: copy meal,
     made_at: problem.now,
     serve_times: copy layout.serve_times,
-    running_order: by_start(bookings),
+    running_order: running_order_of(bookings),
     bookings,
     holdups,
     calls: copy called,
@@ -182,7 +182,7 @@ spec fn is_running_order(bookings: [Booking], order: [Size]) -> Bool {
     }
 }
 
-fn by_start(bookings: [Booking]) -> List<Size> {
+fn running_order_of(bookings: [Booking]) -> List<Size> {
   claim is_running_order(bookings, result)
 
   List.filled_by(bookings.size, at => Size(at)).sorted_by(at => bookings[at].slot.start)

@@ -99,15 +99,18 @@ fn most_delayed(problem: Problem, planned: Layout) -> Size {
   claim rules.is_most_delayed(problem.meal, problem.tasks, planned.serve_times, result)
 
   (meal, times) = (problem.meal, planned.serve_times)
-  var worst: Size? = none, worst_delay = 0
+
+  // A course that's over can't be helped, so its delay isn't counted, and any course with work left
+  // and a delay of its own outranks it. It only stands in while there's none.
+  var worst: Size? = none, delay_to_come = 0
   for course, time in times {
     invariant if worst is some(found) {
       delay = rules.own_delay(meal, times, found)
       found < course
         and rules.is_most_delayed(meal, problem.tasks, times[..course], found)
-        and worst_delay == if rules.has_work_left(meal, problem.tasks, found) { delay } else { 0 }
+        and delay_to_come == if rules.has_work_left(meal, problem.tasks, found) { delay } else { 0 }
     } else {
-      worst_delay == 0 and every each in 0..course { rules.own_delay(meal, times, each) <= 0 }
+      delay_to_come == 0 and every each in 0..course { rules.own_delay(meal, times, each) <= 0 }
     }
 
     turn = if course == 0 {
@@ -116,12 +119,12 @@ fn most_delayed(problem: Problem, planned: Layout) -> Size {
       times[course - 1] + meal.courses[course].gap_minutes * 60
     }
 
-    if time - turn <= worst_delay { continue }
+    if time - turn <= delay_to_come { continue }
     has_work_left = problem.tasks.any(
       task => meal.course_of(task) == course and task.step.progress is not :done(_)
     )
-    if has_work_left { worst_delay = time - turn }
-    if has_work_left or worst_delay == 0 { worst = course }
+    if has_work_left { delay_to_come = time - turn }
+    if has_work_left or delay_to_come == 0 { worst = course }
   }
 
   worst else panic("a late meal has a course that adds delay")

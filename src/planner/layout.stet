@@ -190,7 +190,7 @@ fn give_way(problem: Problem, strategy: Strategy, planned: Layout) -> Layout {
   proved require is_finished(problem, planned) and has_chosen_ovens(problem, strategy, planned)
   claim is_finished(problem, result) and has_chosen_ovens(problem, strategy, result)
 
-  order = by_start(problem, planned)
+  order = unstarted_by_start(problem, planned)
   var layout = problem.base
   for turn, at in order {
     var from = planned.places[at].start
@@ -345,7 +345,7 @@ fn put_back(problem: Problem, planned: Layout, gains: [Bool], take sooner: Layou
 
   var layout = sooner
   if not gains.has(false) { return layout }
-  for _, at in reverse by_start(problem, layout) {
+  for _, at in reverse unstarted_by_start(problem, layout) {
     course = problem.course_of(at)
     needed_by = if problem.finishes_dish(at) {
       layout.serve_times[course]
@@ -382,7 +382,7 @@ pub fn start_sooner(
     soundness.gains_a_second_where_it_can(problem, planned, result)
   }
 
-  order = by_start(problem, planned)
+  order = unstarted_by_start(problem, planned)
   var layout = problem.base
   proof soundness.finished_can_be_followed(problem, planned)
   for turn, at in order {
@@ -442,7 +442,7 @@ spec fn moves_at_most(
 }
 
 // The tasks that haven't started, in the order that they're planned to.
-fn by_start(problem: Problem, planned: Layout) -> List<Size> {
+fn unstarted_by_start(problem: Problem, planned: Layout) -> List<Size> {
   proved require is_finished(problem, planned)
   claim is_valid_order(problem.tasks, result) and soundness.is_by_start(result, planned.places)
 
@@ -654,28 +654,28 @@ fn Layout.earliest_place(self, step: Step, from: Time, required: Size?) -> Place
   earliest = @cooks.earliest_start(from, seconds, cook_need(step))
   heat = step.heat else return Place { start: earliest, end: earliest + seconds }
 
-  var best: Offer? = none
+  var best: Bid? = none
   for oven, timeline in @ovens {
-    invariant if best is some(offer) {
-      start = earliest + offer.lost
-      is_allowed(offer.oven, @ovens.size, required)
-        and offer.lost >= 0
-        and @are_both_free(@ovens[offer.oven], step, heat, start, start + seconds)
+    invariant if best is some(bid) {
+      start = earliest + bid.lost
+      is_allowed(bid.oven, @ovens.size, required)
+        and bid.lost >= 0
+        and @are_both_free(@ovens[bid.oven], step, heat, start, start + seconds)
         and every sooner in earliest..start {
-          not @are_both_free(@ovens[offer.oven], step, heat, sooner, sooner + seconds)
+          not @are_both_free(@ovens[bid.oven], step, heat, sooner, sooner + seconds)
         }
     }
 
     if not @can_use(oven, heat, required) { continue }
     start = @earliest_with(timeline, step, heat, earliest)
-    best = better_offer(best, Offer {
+    best = better_bid(best, Bid {
       lost: start - earliest,
       is_alone: not timeline.is_in_use(start),
       oven,
     })
   }
 
-  Offer { lost, oven, .. } = best else panic("a meal is only planned if each step fits an oven")
+  Bid { lost, oven, .. } = best else panic("a meal is only planned if each step fits an oven")
   Place { start: earliest + lost, end: earliest + lost + seconds, oven }
 }
 
@@ -734,18 +734,18 @@ fn Layout.latest_place(self, step: Step, deadline: Time, required: Size?) -> Pla
 
   heat = step.heat else return Place { start: latest - seconds, end: latest }
 
-  var best: Offer? = none
+  var best: Bid? = none
   for oven, timeline in @ovens {
-    invariant if best is some(offer) {
-      end = latest - offer.lost
-      is_allowed(offer.oven, @ovens.size, required)
-        and offer.lost >= 0
-        and @are_both_free(@ovens[offer.oven], step, heat, end - seconds, end)
+    invariant if best is some(bid) {
+      end = latest - bid.lost
+      is_allowed(bid.oven, @ovens.size, required)
+        and bid.lost >= 0
+        and @are_both_free(@ovens[bid.oven], step, heat, end - seconds, end)
     }
 
     invariant every other in 0..oven {
       if @can_use(other, heat, required) {
-        best is some(offer) and every later in latest - offer.lost + 1..latest + 1 {
+        best is some(bid) and every later in latest - bid.lost + 1..latest + 1 {
           not @are_both_free(@ovens[other], step, heat, later - seconds, later)
         }
       }
@@ -754,10 +754,10 @@ fn Layout.latest_place(self, step: Step, deadline: Time, required: Size?) -> Pla
     if not @can_use(oven, heat, required) { continue }
     end = @latest_with(timeline, step, heat, latest)
     is_shared = timeline.is_in_use(end - 1) or timeline.is_in_use(end - seconds)
-    best = better_offer(best, Offer { lost: latest - end, is_alone: not is_shared, oven })
+    best = better_bid(best, Bid { lost: latest - end, is_alone: not is_shared, oven })
   }
 
-  Offer { lost, oven, .. } = best else panic("a meal is only planned if each step fits an oven")
+  Bid { lost, oven, .. } = best else panic("a meal is only planned if each step fits an oven")
 
   Place { start: latest - lost - seconds, end: latest - lost, oven }
 }
@@ -781,13 +781,13 @@ fn Layout.latest_with(self, oven: Timeline, step: Step, heat: Heat, deadline: Ti
   }
 }
 
-// An oven for a step, and the seconds that waiting for it would lose. Sharing one breaks a tie,
-// since that leaves another free for a different temperature.
-data Offer { lost: Int, is_alone: Bool, oven: Size }
-Offer is Ordered
+// An oven's bid for a step, with the seconds that waiting for it would lose. Sharing one breaks a
+// tie, since that leaves another free for a different temperature.
+data Bid { lost: Int, is_alone: Bool, oven: Size }
+Bid is Ordered
 
-fn better_offer(best: Offer?, offer: Offer) -> Offer {
-  if best is some(other) and other < offer { other } else { offer }
+fn better_bid(best: Bid?, bid: Bid) -> Bid {
+  if best is some(other) and other < bid { other } else { bid }
 }
 
 fn Layout.can_use(self, oven: Size, heat: Heat, required: Size?) -> Bool {
