@@ -140,12 +140,10 @@ pub fn Calls.choose(
 
   var cards = List<Call>(), busy = underway(bookings)
   for round in Round.all {
-    invariant can_be_obeyed(kitchen, bookings, cards, now)
     invariant busy == underway(bookings) + cards.map(call => call.job)
 
     for at in ready {
       invariant can_be_obeyed(kitchen, bookings, cards, now)
-      invariant busy == underway(bookings) + cards.map(call => call.job)
       invariant leave_the_plan_safe(kitchen, bookings, cards)
         and @are_in_kept_ovens(bookings, cards)
 
@@ -213,11 +211,7 @@ pub fn in_called_ovens(bookings: [Booking], cards: [Call]) -> List<Booking> {
   claim result == moved_for(bookings, cards)
 
   var moved = copy bookings
-  for count, call in cards {
-    invariant moved == moved_for(bookings, cards[..count])
-
-    moved[call.at].slot.oven = call.job.slot.oven
-  }
+  for call in cards { moved[call.at].slot.oven = call.job.slot.oven }
 
   moved
 }
