@@ -7,7 +7,7 @@
 4. No course is planned before its dishes are ready, or sooner after the one before than the gap that I set.
 5. No course is late if beginning the same remaining work sooner would help.
 6. If any course will be late, I'm told how late, and what's holding up the one that adds the most delay. Whatever is said to hold it up can be seen doing so in the plan.
-7. A delay never costs any course more than its own length, and doing just what the plan says costs nothing, unless a later course keeps food from waiting too long.
+7. A delay never costs any course more than its own length, and doing just what the plan says costs nothing, unless being later keeps food from waiting too long.
 8. A step is only recorded in an oven that the screen named for it, or that I chose.
 9. A step that I record afterwards has exactly the start and end that I gave, and its timer runs out just when it would have if I'd pressed `s` at that time. No other step's marks change.
 10. The timers never stand still without my being told.
